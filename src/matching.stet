@@ -1,0 +1,144 @@
+// Decides which documents concern the disputed purchase.
+//
+// A document is tied to the payment by its transaction number, or else by its order number. Order
+// numbers are weaker, since shops reuse them and one order can be paid for twice, so one counts
+// only if it leads to this payment and to no other.
+import ./records { Document, Name, Payment }
+
+pub table Mismatch  | explanation: Str {
+  other_merchant    | "it's from another merchant"
+  other_transaction | "it's for another transaction"
+  other_card        | "it's for another card"
+  other_currency    | "it's in another currency"
+  other_order       | "it's for another order"
+  wrong_date        | "its date doesn't fit the payment's"
+  no_link           | "nothing ties it to the payment"
+  order_in_doubt    | "the payment's documents disagree on its order"
+  order_shared      | "its order number is also used by another purchase"
+}
+
+// Whether all that the document says about its purchase is true of the payment.
+pub spec fn agrees(payment: Payment, document: Document) -> Bool {
+  stated = document.purchase
+  stated.merchant == payment.merchant
+    and (stated.transaction is none or stated.transaction == payment.transaction)
+    and (stated.card is none or stated.card == payment.card)
+    and (stated.currency is none or stated.currency == payment.currency)
+    and (stated.order is none or payment.order is none or stated.order == payment.order)
+    and document.date >= payment.date
+    and (document.date == payment.date or document.details is :refund(_) | :delivery(_))
+}
+
+// Whether the document says which order the payment was for.
+pub spec fn names_both(payment: Payment, document: Document) -> Bool {
+  agrees(payment, document)
+    and document.purchase.transaction is not none
+    and document.purchase.order is not none
+}
+
+// Whether the payment is known to be for this order, and nothing says that it was for another.
+spec fn was_for(payment: Payment, documents: [Document], order: Name) -> Bool {
+  payment.order == order
+    or (documents.any(other => names_both(payment, other) and other.purchase.order == order)
+      and documents.all(other => not names_both(payment, other) or other.purchase.order == order))
+}
+
+spec fn is_used_elsewhere(payment: Payment, documents: [Document], order: Name) -> Bool {
+  documents.any(
+    other => other.purchase.merchant == payment.merchant
+      and other.purchase.order == order
+      and not agrees(payment, other)
+  )
+}
+
+// What it means for one of a case's documents to concern the disputed purchase.
+pub spec fn belongs(payment: Payment, documents: [Document], document: Document) -> Bool {
+  names_transaction = document.purchase.transaction == payment.transaction
+  agrees(payment, document) and match document.purchase.order {
+    none => names_transaction
+    some(order) => was_for(payment, documents, order)
+      and (names_transaction
+        or (document.details is not :terminal(_)
+          and not is_used_elsewhere(payment, documents, order)))
+  }
+}
+
+// What a case's documents show about the payment's order number.
+pub type Order = unknown | in_doubt | known(number: Name, is_shared: Bool)
+
+pub fn find_order(payment: Payment, documents: [Document]) -> Order {
+  number = payment.order
+    else documents.first_where(document => is_link(payment, document))?.purchase.order
+    else return :unknown
+
+  if documents.any(other => is_link(payment, other) and other.purchase.order != number) {
+    return :in_doubt
+  }
+
+  is_shared = documents.any(
+    other => other.purchase.merchant == payment.merchant
+      and other.purchase.order == number
+      and contradiction(payment, other) is not none
+  )
+
+  :known(number, is_shared)
+}
+
+// Returns why the document can't be taken to concern the purchase, or none if it does.
+pub fn mismatch(payment: Payment, order: Order, document: Document) -> Mismatch? {
+  if contradiction(payment, document) is some(found) { return found }
+
+  stated = document.purchase
+  if stated.transaction is not none {
+    return if stated.order is not none and order is :in_doubt { :order_in_doubt } else { none }
+  }
+
+  // A terminal record is of one transaction, which an order number doesn't pin down.
+  if stated.order is none or document.details is :terminal(_) { return :no_link }
+  match order {
+    :unknown => :no_link
+    :in_doubt => :order_in_doubt
+    :known(number, _) if stated.order != number => :other_order
+    :known(_, is_shared) => if is_shared { :order_shared } else { none }
+  }
+}
+
+// Whether the document ties an order number to the payment.
+pub fn is_link(payment: Payment, document: Document) -> Bool {
+  claim result == names_both(payment, document)
+
+  document.purchase.transaction is not none
+    and document.purchase.order is not none
+    and contradiction(payment, document) is none
+}
+
+fn contradiction(payment: Payment, document: Document) -> Mismatch? {
+  claim (result is none) == agrees(payment, document)
+
+  stated = document.purchase
+  if stated.merchant != payment.merchant { return :other_merchant }
+  if stated.transaction is some(number) and number != payment.transaction {
+    return :other_transaction
+  }
+
+  if stated.card is some(card) and card != payment.card { return :other_card }
+  if stated.currency is some(code) and code != payment.currency { return :other_currency }
+  if stated.order is some(order) and payment.order is some(ours) and order != ours {
+    return :other_order
+  }
+
+  date_fits = match document.details {
+    :terminal(_) | :receipt(_) => document.date == payment.date
+    :refund(_) | :delivery(_) => document.date >= payment.date
+  }
+
+  if date_fits { none } else { :wrong_date }
+}
+
+// No document of another purchase gets in, and none of this purchase's is left out.
+pub proof fn matching_is_exact(payment: Payment, documents: [Document], document: Document) {
+  require documents.has(document)
+
+  claim (mismatch(payment, find_order(payment, documents), document) is none)
+    == belongs(payment, documents, document)
+}
