@@ -1,0 +1,89 @@
+// Sorts a case's documents into those that a defense may use and those that are set aside.
+import unicode
+import ./matching { Mismatch }
+import ./records { Case, Dispute, Document, Name, Reading }
+
+// Why a document of the right purchase still proves nothing.
+pub table Flaw      | explanation: Str {
+  declined          | "the payment wasn't approved"
+  readings_conflict | "the terminal records disagree on how the card was read"
+  not_completed     | "the refund hasn't gone through"
+  not_delivered     | "the parcel wasn't delivered"
+  after_dispute     | "the parcel arrived after the dispute was filed"
+  wrong_address     | "the parcel isn't shown to have gone to the receipt's address"
+}
+
+pub type Objection = mismatch(Mismatch) | flaw(Flaw)
+pub data SetAside { id: Name, objection: Objection }
+pub data Screened { usable: List<Document>, set_aside: List<SetAside> }
+
+pub fn screen(case: Case) -> Screened {
+  claim every document in result.usable {
+    case.documents.has(document)
+      and matching.belongs(case.dispute.payment, case.documents, document)
+  }
+
+  claim result.usable.size + result.set_aside.size == case.documents.size
+
+  payment = case.dispute.payment
+  order = matching.find_order(payment, case.documents)
+  facts = Facts.of(case, order)
+
+  var usable = List<Document>(), set_aside = List<SetAside>()
+  for document in case.documents {
+    if matching.mismatch(payment, order, document) is some(mismatch) {
+      set_aside.push(SetAside { id: document.id, objection: :mismatch(mismatch) })
+    } else if flaw_in(document, case.dispute, facts) is some(flaw) {
+      set_aside.push(SetAside { id: document.id, objection: :flaw(flaw) })
+    } else {
+      proof matching.matching_is_exact(payment, case.documents, document)
+      usable.push(document)
+    }
+  }
+
+  Screened { usable, set_aside }
+}
+
+// What the purchase's documents say between them, which each one is then held to.
+type Facts { readings: Set<Reading>, addresses: Set<Text> }
+
+fn Facts.of(case: Case, order: matching.Order) -> Facts {
+  var facts = Facts { readings: Set(), addresses: Set() }
+  for document in case.documents {
+    mismatch = matching.mismatch(case.dispute.payment, order, document)
+    match document.details {
+      // A record of this transaction can't be used if its order is in doubt, but it still
+      // conflicts.
+      :terminal(record) => if record.approved and mismatch is none | some(:order_in_doubt) {
+        _ = facts.readings.add(record.reading)
+      }
+      :receipt(receipt) => if mismatch is none and receipt.ship_to is some(address) {
+        _ = facts.addresses.add(address_key(address))
+      }
+      :refund(_) | :delivery(_) => {}
+    }
+  }
+
+  facts
+}
+
+fn flaw_in(document: Document, dispute: Dispute, facts: Facts) -> Flaw? {
+  match document.details {
+    :terminal(record) if not record.approved => :declined
+    :terminal(_) if facts.readings.size > 1 => :readings_conflict
+    :refund(refund) if refund.status != :completed => :not_completed
+    :delivery(parcel) if parcel.status != :delivered => :not_delivered
+    :delivery(_) if document.date > dispute.filed => :after_dispute
+    :delivery(parcel) if not facts.allows_address(parcel.address) => :wrong_address
+    :terminal(_) | :receipt(_) | :refund(_) | :delivery(_) => none
+  }
+}
+
+fn Facts.allows_address(self, address: Name?) -> Bool {
+  @addresses.is_empty() or (address is some(given) and @addresses.has(address_key(given)))
+}
+
+// Carriers change an address's case, commas and periods. Any other difference may be another door.
+fn address_key(address: Str) -> Text {
+  unicode.name_key(address).replace(",", " ").replace(".", " ").words().list().join(" ")
+}

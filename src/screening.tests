@@ -1,0 +1,63 @@
+import ./records { Delivery, DeliveryStatus, Receipt, Refund, RefundStatus }
+import ./samples { document, march, parcel, receipt, terminal }
+
+// Returns the objection to each document, or none if it's usable.
+fn objections(documents: [Document]) -> List<Objection?> {
+  screened = screen(Case { dispute: samples.dispute(), documents: copy documents })
+  documents.map(given => screened.set_aside.first_where(aside => aside.id == given.id)?.objection)
+}
+
+test "another purchase's record is set aside, and conflicts with nothing" {
+  expect objections([document("a", terminal(:chip)), document("b", terminal(:keyed), "T2")])
+    == [none, :mismatch(:other_transaction)]
+}
+
+test "a declined chip read doesn't speak for the swipe that followed it" {
+  declined = document("a", terminal(:chip, approved: false))
+  expect objections([declined, document("b", terminal(:swipe))]) == [:flaw(:declined), none]
+}
+
+test "approved records have to agree on how the card was read" {
+  chip = document("a", terminal(:chip))
+  expect objections([chip, document("b", terminal(:chip))]) == [none, none]
+  expect objections([chip, document("b", terminal(:keyed))])
+    == [:flaw(:readings_conflict), :flaw(:readings_conflict)]
+}
+
+test "doubt about the order doesn't hide a conflicting record" {
+  expect objections([
+    document("a", terminal(:chip)),
+    document("b", terminal(:keyed), order: "7"),
+    document("c", receipt(), order: "8"),
+  ]) == [:flaw(:readings_conflict), :mismatch(:order_in_doubt), :mismatch(:order_in_doubt)]
+}
+
+test "a refund counts once it has gone through" {
+  refund = Refund { amount: 1, status: each(RefundStatus.pending, :failed) }
+  expect objections([document("a", :refund(refund))]) == [:flaw(:not_completed)]
+}
+
+test "a parcel counts if it arrived by the day of the dispute" {
+  status = each(DeliveryStatus.in_transit, :returned, :lost)
+  expect objections([
+    document("a", :delivery(Delivery { status, contents: :whole_order })),
+    Document { ..document("b", parcel()), date: march(20) },
+    Document { ..document("c", parcel()), date: march(21) },
+  ]) == [:flaw(:not_delivered), none, :flaw(:after_dispute)]
+}
+
+fn counts_as_delivered(ship_to: Name?, address: Name?) -> Bool {
+  objections([
+    document("a", :receipt(Receipt { total: 1, ship_to })),
+    document("b", :delivery(Delivery { status: :delivered, contents: :whole_order, address })),
+  ]) == [none, none]
+}
+
+test counts_as_delivered {
+  "1 Elm St., Köln", " 1 ELM ST  KÖLN"     => true
+  "1 Elm St", "11 Elm St"                  => false
+  "Flat 1, 12 Elm St", "Flat 11, 2 Elm St" => false
+  "1 Elm St", none                         => false
+  none, "1 Elm St"                         => true
+  none, none                               => true
+}
