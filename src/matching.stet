@@ -112,6 +112,11 @@ pub fn is_link(payment: Payment, document: Document) -> Bool {
     and contradiction(payment, document) is none
 }
 
+// Whether it takes another document to show that this one concerns the payment.
+pub fn needs_link(payment: Payment, document: Document) -> Bool {
+  document.purchase.transaction is none and payment.order is none
+}
+
 fn contradiction(payment: Payment, document: Document) -> Mismatch? {
   claim (result is none) == agrees(payment, document)
 

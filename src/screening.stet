@@ -11,6 +11,7 @@ pub table Flaw      | explanation: Str {
   not_delivered     | "the parcel wasn't delivered"
   after_dispute     | "the parcel arrived after the dispute was filed"
   wrong_address     | "the parcel isn't shown to have gone to the receipt's address"
+  link_set_aside    | "what ties its order to the payment was set aside"
 }
 
 pub type Objection = mismatch(Mismatch) | flaw(Flaw)
@@ -28,6 +29,11 @@ pub fn screen(case: Case) -> Screened {
   payment = case.dispute.payment
   order = matching.find_order(payment, case.documents)
   facts = Facts.of(case, order)
+  has_link = case.documents.any(
+    document => matching.is_link(payment, document)
+      and matching.mismatch(payment, order, document) is none
+      and flaw_in(document, case.dispute, facts) is none
+  )
 
   var usable = List<Document>(), set_aside = List<SetAside>()
   for document in case.documents {
@@ -35,6 +41,8 @@ pub fn screen(case: Case) -> Screened {
       set_aside.push(SetAside { id: document.id, objection: :mismatch(mismatch) })
     } else if flaw_in(document, case.dispute, facts) is some(flaw) {
       set_aside.push(SetAside { id: document.id, objection: :flaw(flaw) })
+    } else if matching.needs_link(payment, document) and not has_link {
+      set_aside.push(SetAside { id: document.id, objection: :flaw(:link_set_aside) })
     } else {
       proof matching.matching_is_exact(payment, case.documents, document)
       usable.push(document)

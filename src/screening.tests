@@ -32,6 +32,13 @@ test "doubt about the order doesn't hide a conflicting record" {
   ]) == [:flaw(:readings_conflict), :mismatch(:order_in_doubt), :mismatch(:order_in_doubt)]
 }
 
+test "an order number isn't enough if what ties it to the payment can't be shown" {
+  declined = document("a", terminal(approved: false), order: "7")
+  by_order = document("b", parcel(), none, "7")
+  expect objections([declined, by_order]) == [:flaw(:declined), :flaw(:link_set_aside)]
+  expect objections([by_order, document("c", receipt(), order: "7")]) == [none, none]
+}
+
 test "a refund counts once it has gone through" {
   refund = Refund { amount: 1, status: each(RefundStatus.pending, :failed) }
   expect objections([document("a", :refund(refund))]) == [:flaw(:not_completed)]

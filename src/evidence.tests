@@ -1,0 +1,55 @@
+import ./records { Details, Line, Name, Packed, Quantity, Receipt }
+import ./samples { document, parcel, receipt, refund, terminal }
+
+fn listed(requires: [Requirement], usable: [Document]) -> List<(Name, List<Purpose>)> {
+  select(samples.dispute(), usable, requires).map(one => (one.document.id, one.purposes))
+}
+
+fn ids(requires: [Requirement], usable: [Document]) -> List<Name> {
+  listed(requires, usable).map(((id, _)) => id)
+}
+
+fn mugs(quantity: Quantity) -> Details { parcel(:items([Packed { item: "mug", quantity }])) }
+
+test "documents that the defense has no use for are left out" {
+  usable = [document("slip", terminal()), document("bill", receipt()), document("box", parcel())]
+  expect listed([:issuer_liable], usable) == [("slip", [:requirement(:issuer_liable)])]
+  expect listed([], usable) == []
+}
+
+test "one document that meets two requirements beats two that meet one each" {
+  expect ids(
+    [:signed_receipt, :final_sale],
+    [
+      document("signed", :receipt(Receipt { total: 10_000, signed: true })),
+      document("final", :receipt(Receipt { total: 10_000, final_sale: true })),
+      document("both", :receipt(Receipt { total: 10_000, signed: true, final_sale: true })),
+    ],
+  ) == ["both"]
+}
+
+test "every parcel that adds something is listed, with the receipt that prices it" {
+  lines: List<Line> = [Line { item: "mug", quantity: 4, amount: 10_000 }]
+  expect ids(
+    [:delivered],
+    [
+      document("bill", :receipt(Receipt { total: 10_000, lines })),
+      document("first", mugs(3)),
+      document("second", mugs(1)),
+      document("spare", mugs(1)),
+    ],
+  ) == ["bill", "first", "second"]
+}
+
+test "a delivery that goes by its order number brings its link" {
+  bill = document("bill", receipt(), order: "7")
+  by_order = document("box", parcel(), none, "7")
+  expect listed([:delivered], [by_order, bill])
+    == [("bill", [:link]), ("box", [:requirement(:delivered)])]
+  expect ids([:delivered], [by_order, bill, document("direct", parcel())]) == ["direct"]
+}
+
+test "refunds are listed as far as they change the amounts" {
+  usable = [document("a", refund(6000)), document("b", refund(4000)), document("c", refund(1))]
+  expect listed([], usable) == [("a", [:refund]), ("b", [:refund])]
+}
