@@ -1,0 +1,120 @@
+// The library's entry point: `judge` weighs a case against the evidence rules.
+import ./amounts { Split }
+import ./defenses
+import ./evidence { Exhibit }
+import ./liability { Liability }
+import ./matching
+import ./reasons { Defense, Reason, Requirement, Rules }
+import ./records { Amount, Case, Dispute, Document, Name }
+import ./screening { SetAside }
+
+pub data Verdict {
+  reason: Reason,
+  liability: Liability?,  // none without a usable terminal record
+  findings: List<Finding>,
+  defense: Defense?,  // none if no defense lets anything be contested
+  split: Split,
+  evidence: List<Exhibit>,
+  set_aside: List<SetAside>,
+}
+
+// How one of the reason's defenses fared. `unmet` has the requirements that nothing backs.
+pub data Finding { defense: Defense, contested: Amount, unmet: List<Requirement> }
+
+pub data RepeatedDocument { id: Name }
+
+pub RepeatedDocument is Shown {
+  fn text(self) -> Text { "more than one document has the id \"{@id}\"" }
+}
+
+pub fn judge(rules: Rules, case: Case) -> Verdict {
+  spec dispute = case.dispute
+
+  // Nothing is listed from another purchase.
+  claim if succeeds {
+    every exhibit in result.evidence {
+      case.documents.has(exhibit.document)
+        and matching.belongs(dispute.payment, case.documents, exhibit.document)
+    }
+  }
+
+  // The three amounts add up.
+  claim if succeeds {
+    result.split.refunded + result.split.contested + result.split.conceded == dispute.amount
+  }
+
+  // The defense is one that the rules give for this reason, and each document has a part in it.
+  claim if succeeds {
+    rules.reasons.has(result.reason) and result.reason.code == dispute.reason
+  }
+
+  claim if succeeds and result.defense is some(defense) { result.reason.defenses.has(defense) }
+  claim if succeeds {
+    every exhibit in result.evidence {
+      not exhibit.purposes.is_empty() and every purpose in exhibit.purposes {
+        evidence.serves(dispute, exhibit.document, requirements(result.defense), purpose)
+      }
+    }
+  }
+
+  // Nothing is contested unless the listed documents meet all of the defense's requirements.
+  claim if succeeds and result.split.contested > 0 {
+    result.defense is some(defense) and every needed in defense.requires {
+      result.evidence.any(exhibit => defenses.shows(dispute, exhibit.document, needed))
+    }
+  }
+
+  reason = rules.reason(case.dispute.reason)
+  check_ids(case.documents)
+  screened = screening.screen(case)
+  findings = reason.defenses.map(defense => try_defense(case.dispute, screened.usable, defense))
+  defense = strongest(findings)
+  requires = requirements(defense)
+  listed = evidence.select(case.dispute, screened.usable, requires)
+
+  Verdict {
+    reason,
+    liability: find_liability(screened.usable),
+    findings,
+    defense,
+    // The amounts come from the list alone, since that's all that the issuer will see.
+    split: defenses.assess(case.dispute, listed.map(exhibit => exhibit.document), requires),
+    evidence: listed,
+    set_aside: screened.set_aside,
+  }
+}
+
+// A refund or a parcel that was handed in twice would be counted twice.
+fn check_ids(documents: [Document]) {
+  var seen = Set<Text>()
+  for document in documents {
+    if not seen.add(document.id) { fail RepeatedDocument { id: document.id } }
+  }
+}
+
+fn try_defense(dispute: Dispute, usable: [Document], defense: Defense) -> Finding {
+  Finding {
+    defense,
+    contested: defenses.assess(dispute, usable, defense.requires).contested,
+    unmet: defense.requires.filter(needed => defenses.backed(dispute, usable, needed) == 0),
+  }
+}
+
+// In a tie, the rules' order decides.
+fn strongest(findings: [Finding]) -> Defense? {
+  best = try findings.min_by(finding => -finding.contested)
+  if best.contested > 0 { best.defense } else { none }
+}
+
+fn requirements(defense: Defense?) -> List<Requirement> {
+  if defense is some(chosen) { chosen.requires } else { [] }
+}
+
+// Usable terminal records all agree on the reading, so the first speaks for them.
+fn find_liability(usable: [Document]) -> Liability? {
+  for document in usable {
+    if document.details is :terminal(record) { return liability.for_reading(record.reading) }
+  }
+
+  none
+}
