@@ -1,0 +1,181 @@
+// Judges generated cases, and compares each verdict with a plain model and with related cases.
+import random
+import ./amounts { Split }
+import ./disputes { Verdict }
+import ./reasons { Defense, Reason, Requirement, Rules }
+import ./records {
+  Amount, Case, Credit, Details, Dispute, Document, Line, Packed, Receipt, Reference,
+}
+import ./samples
+
+// The order is a teapot for 60.00 and four mugs at 10.00.
+table Paper      | details: Details {
+  chip           | samples.terminal(:chip)
+  keyed          | samples.terminal(:keyed)
+  declined       | samples.terminal(:chip, approved: false)
+  bill           | :receipt(Receipt { total: 10_000, lines: order_lines() })
+  signed_for_80  | :receipt(Receipt { total: 8000, signed: true })
+  everything     | samples.parcel()
+  teapot         | samples.parcel(:items([Packed { item: "teapot", quantity: 1 }]), signed: true)
+  three_mugs     | samples.parcel(:items([Packed { item: "mug", quantity: 3 }]))
+  refund_25      | samples.refund(2500)
+  refund_one_mug | samples.refund(1000, [Credit { item: "mug", amount: 1000 }])
+}
+
+fn order_lines() -> List<Line> {
+  [
+    Line { item: "teapot", quantity: 1, amount: 6000 },
+    Line { item: "mug", quantity: 4, amount: 4000 },
+  ]
+}
+
+type Tie = transaction | both | order | other_purchase | other_card
+data Sheet { paper: Paper, tie: Tie }
+data Plan { disputed: Amount, deducted: Amount, requires: List<Requirement>, sheets: List<Sheet> }
+
+fn Plan.draw(edit rng: random.Rng) -> Plan {
+  needs = [Requirement.issuer_liable, :signed_receipt, :delivered, :signed_delivery]
+  var plan = Plan {
+    disputed: [10_000, 10_000, 7500, 3000][rng.below(4)],
+    deducted: 0,
+    requires: [],
+    sheets: [],
+  }
+
+  if plan.disputed < 10_000 and rng.below(2) == 0 { plan.deducted = 2500 }
+  for _ in 0..=rng.below(2) { plan.requires.push(needs[rng.below(needs.size)]) }
+  for _ in 0..rng.below(14) {
+    paper = Paper.all[rng.below(Paper.all.size)]
+    plan.sheets.push(Sheet { paper, tie: Tie.all[rng.below(Tie.all.size)] })
+  }
+
+  plan
+}
+
+fn Plan.documents(self) -> List<Document> {
+  var documents = List<Document>()
+  for at, sheet in @sheets {
+    var document = samples.document("{at}", sheet.paper.details)
+    match sheet.tie {
+      :transaction => {}
+      :both => document.purchase.order = "7"
+      :order => document = samples.document("{at}", sheet.paper.details, none, "7")
+      :other_purchase => document = samples.document("{at}", sheet.paper.details, "T2", "8")
+      :other_card => document.purchase.card = "1111"
+    }
+
+    documents.push(document)
+  }
+
+  documents
+}
+
+fn Plan.judge(self, documents: [Document]) -> Verdict {
+  defense = Defense { name: "defense", requires: @requires }
+  rules = Rules { reasons: [Reason { code: "reason", title: "Reason", defenses: [defense] }] }
+  dispute = Dispute { ..samples.dispute(@disputed), deducted_refunds: @deducted }
+  disputes.judge(rules, Case { dispute, documents: copy documents })
+}
+
+// The model's view of which papers count. It calls none of the library.
+fn Plan.counted(self) -> List<Paper> {
+  ours = @sheets.filter(sheet => sheet.tie is :transaction | :both and sheet.paper != :declined)
+  conflict = ours.any(sheet => sheet.paper == :chip) and ours.any(sheet => sheet.paper == :keyed)
+  direct = ours.filter(sheet => not (conflict and sheet.paper is :chip | :keyed))
+  by_order = @sheets.filter(
+    sheet => sheet.tie == :order
+      and sheet.paper is not :chip | :keyed | :declined
+      and direct.any(link => link.tie == :both)
+  )
+
+  (direct + by_order).map(sheet => sheet.paper)
+}
+
+// How much of the 100.00 the shop can't account for under one requirement.
+fn unexplained(papers: [Paper], requirement: Requirement) -> Int {
+  if requirement == :issuer_liable {
+    return if papers.has(:chip) { 0 } else { 10_000 }
+  }
+
+  if requirement == :signed_receipt {
+    return if papers.has(:signed_for_80) { 2000 } else { 10_000 }
+  }
+
+  unsigned_counts = requirement == :delivered
+  if unsigned_counts and papers.has(:everything) { return 0 }
+  mugs = if unsigned_counts { 3 * papers.count(paper => paper == :three_mugs) } else { 0 }
+  if not papers.has(:bill) or (mugs == 0 and not papers.has(:teapot)) { return 10_000 }
+  missing_mugs = max(4 - mugs - papers.count(paper => paper == :refund_one_mug), 0)
+  1000 * missing_mugs + if papers.has(:teapot) { 0 } else { 6000 }
+}
+
+fn Plan.model(self) -> Split {
+  papers = @counted()
+  general = 2500 * papers.count(paper => paper == :refund_25)
+  paid_back = general + 1000 * papers.count(paper => paper == :refund_one_mug)
+  refunded = min(max(paid_back - @deducted, 0), @disputed)
+  gap = @requires.map(needed => unexplained(papers, needed)).max() else panic("there's one")
+  conceded = min(max(gap - general, 0), @disputed - refunded)
+  Split { refunded, contested: @disputed - refunded - conceded, conceded }
+}
+
+fn for_plans<E>(seed: u64, check: fn(Plan) fails E) {
+  var rng = random.new(seed)
+  for _ in 0..20 { check(Plan.draw(edit rng)) }
+}
+
+test "the amounts match a plain model" (seed: u64) {
+  for_plans(seed, plan => {
+    verdict = plan.judge(plan.documents())
+    expect verdict.split == plan.model()
+    expect verdict.findings[0].contested == verdict.split.contested
+  })
+}
+
+test "the listed documents are enough by themselves, and none can be spared" (seed: u64) {
+  for_plans(seed, plan => {
+    verdict = plan.judge(plan.documents())
+    listed = verdict.evidence.map(exhibit => exhibit.document)
+    expect plan.judge(listed).split == verdict.split
+    for spared in listed {
+      expect plan.judge(listed.filter(document => document != spared)).split != verdict.split
+    }
+  })
+}
+
+test "another purchase's documents change nothing" (seed: u64) {
+  for_plans(seed, plan => {
+    all = plan.documents()
+    ours = all.filter(one => one.purchase.transaction != "T2" and one.purchase.card is none)
+    expect Verdict { ..plan.judge(all), set_aside: [] }
+      == Verdict { ..plan.judge(ours), set_aside: [] }
+  })
+}
+
+test "the documents' order doesn't change the amounts or who is liable" (seed: u64) {
+  for_plans(seed, plan => {
+    forward = plan.judge(plan.documents())
+    backward = plan.judge(plan.documents().reversed())
+    expect forward.split == backward.split and forward.liability == backward.liability
+  })
+}
+
+// Here the amounts and quantities are any that the types allow, and every document is this sale's.
+test "odd amounts never lead the shop to pay back more than it was paid" (
+  dispute: Dispute,
+  defense: Defense,
+  given: List<Details>,
+) {
+  payment = dispute.payment
+  purchase = Reference { merchant: payment.merchant, transaction: payment.transaction }
+  var documents = List<Document>(), paid_back: i128 = 0
+  for at, details in given {
+    documents.push(Document { id: "{at}", date: payment.date, purchase, details })
+    if details is :refund(refund) and refund.status == :completed { paid_back += refund.amount }
+  }
+
+  rules = Rules { reasons: [Reason { code: dispute.reason, title: "Reason", defenses: [defense] }] }
+  verdict = disputes.judge(rules, Case { dispute, documents })
+  expect verdict.split.conceded == 0 or paid_back + verdict.split.conceded <= payment.amount
+  expect verdict.split.contested == verdict.findings[0].contested
+}
