@@ -13,6 +13,13 @@ pub fn refund_amount(document: Document) -> Amount {
   if document.details is :refund(refund) { refund.amount } else { 0 }
 }
 
+// The refunds that count toward the dispute: those that the issuer hasn't deducted, up to its
+// amount.
+pub spec fn counted_refunds(dispute: Dispute, documents: [Document]) -> Int {
+  paid_back = documents.sum(document => refund_amount(document))
+  min(max(paid_back - dispute.deducted_refunds, 0), dispute.amount)
+}
+
 // The part of the refunds that names no goods.
 pub fn general_refunds(documents: [Document]) -> i128 {
   claim 0 <= result <= total_refunds(documents)
@@ -30,7 +37,7 @@ fn general_amount(document: Document) -> Amount {
 pub fn split(dispute: Dispute, documents: [Document], backed: Amount) -> Split {
   spec refunds = total_refunds(documents)
   claim result.refunded + result.contested + result.conceded == dispute.amount
-  claim result.refunded == (refunds - dispute.deducted_refunds).clamp(0, dispute.amount)
+  claim result.refunded == counted_refunds(dispute, documents)
   claim result.contested <= backed
 
   // The shop doesn't give back more than it was paid, or anything at all with a full defense.

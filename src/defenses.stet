@@ -39,6 +39,7 @@ pub fn supports(dispute: Dispute, document: Document, requirement: Requirement) 
 // Divides the disputed amount as these documents justify. A defense goes as far as its weakest
 // requirement, and an empty `requires` stands for having no defense.
 pub fn assess(dispute: Dispute, documents: [Document], requires: [Requirement]) -> Split {
+  claim every needed in requires { result.contested <= backed(dispute, documents, needed) }
   claim if result.contested > 0 {
     not requires.is_empty()
       and every requirement in requires { documents.any(one => shows(dispute, one, requirement)) }

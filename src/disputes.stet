@@ -64,6 +64,28 @@ pub fn judge(rules: Rules, case: Case) -> Verdict {
     }
   }
 
+  // No more is contested than they back.
+  claim if succeeds and result.defense is some(defense) {
+    every needed in defense.requires {
+      result.split.contested
+        <= defenses.backed(dispute, result.evidence.map(exhibit => exhibit.document), needed)
+    }
+  }
+
+  // Every usable refund counts, so the shop doesn't pay twice.
+  spec usable = screening.screen(case).usable
+  claim if succeeds {
+    result.split.refunded == amounts.counted_refunds(dispute, usable)
+  }
+
+  claim if succeeds and result.split.conceded > 0 {
+    amounts.total_refunds(usable) + result.split.conceded <= dispute.payment.amount
+  }
+
+  claim if succeeds {
+    (result.split.recommendation() == :accept) == (result.split.conceded == dispute.amount)
+  }
+
   reason = rules.reason(case.dispute.reason)
   check_ids(case.documents)
   screened = screening.screen(case)

@@ -1,4 +1,5 @@
 // Chooses the documents to send, and says what each one is for.
+import ./amounts
 import ./defenses
 import ./matching
 import ./reasons { Requirement }
@@ -17,6 +18,9 @@ pub fn select(dispute: Dispute, usable: [Document], requires: [Requirement]) -> 
       and not exhibit.purposes.is_empty()
       and every purpose in exhibit.purposes { serves(dispute, exhibit.document, requires, purpose) }
   }
+
+  claim amounts.counted_refunds(dispute, result.map(exhibit => exhibit.document))
+    == amounts.counted_refunds(dispute, usable)
 
   kept = prune(dispute, usable, requires)
   with_link = kept.any(document => matching.needs_link(dispute.payment, document))
@@ -49,6 +53,7 @@ fn purposes(
   with_link: Bool,
 ) -> List<Purpose> {
   claim every purpose in result { serves(dispute, document, requires, purpose) }
+  claim if document.details is :refund(_) { not result.is_empty() }
 
   var found = List<Purpose>()
   for needed in requires {
@@ -63,6 +68,7 @@ fn purposes(
 // Tries leaving out each document, and puts it back if the rest won't do.
 fn prune(dispute: Dispute, usable: [Document], requires: [Requirement]) -> List<Document> {
   claim every document in result { usable.has(document) }
+  claim amounts.counted_refunds(dispute, result) == amounts.counted_refunds(dispute, usable)
 
   // The last are tried first. Those that need a link have to be, so that no link is kept for a
   // document that's then dropped. After them, the least useful go first.

@@ -24,6 +24,20 @@ pub fn screen(case: Case) -> Screened {
       and matching.belongs(case.dispute.payment, case.documents, document)
   }
 
+  // A refund counts only if it went through, and then always if it needs no link.
+  claim every document in result.usable {
+    if document.details is :refund(refund) { refund.status == :completed }
+  }
+
+  claim every document in case.documents {
+    if document.details is :refund(refund)
+        and refund.status == :completed
+        and matching.belongs(case.dispute.payment, case.documents, document)
+        and not matching.needs_link(case.dispute.payment, document) {
+      result.usable.has(document)
+    }
+  }
+
   claim result.usable.size + result.set_aside.size == case.documents.size
 
   payment = case.dispute.payment
