@@ -1,0 +1,38 @@
+#!/usr/bin/env python3
+# Runs the built program on a shop's whole archive, in which the disputed order has many parcels.
+import json
+import os
+import subprocess
+import sys
+
+other_purchases, parcels = map(int, sys.argv[1:] or [100_000, 500])
+rules = os.path.join(os.path.dirname(__file__), "../examples/rules.json")
+
+
+def document(name, purchase, details):
+    return {"id": name, "date": "2026-03-10", "purchase": {"merchant": "shop", **purchase}, "details": details}
+
+
+def parcel(name, order, item):
+    contents = {"items": [{"item": item, "quantity": 1}]}
+    return document(name, {"order": order}, {"kind": "delivery", "status": "delivered", "contents": contents})
+
+
+# The last item is on the receipt, but in no parcel.
+lines = [{"item": f"item-{n}", "quantity": 1, "amount": 100} for n in range(parcels + 1)]
+total = 100 * len(lines)
+documents = [parcel(f"other-{n}", f"order-{n}", f"item-{parcels}") for n in range(other_purchases)]
+documents += [parcel(f"parcel-{n}", "ours", f"item-{n}") for n in range(parcels)]
+documents.append(
+    document("receipt", {"transaction": "T1", "order": "ours"}, {"kind": "receipt", "total": total, "lines": lines})
+)
+
+payment = {"merchant": "shop", "transaction": "T1", "date": "2026-03-10", "card": "4242", "amount": total, "currency": "EUR"}
+dispute = {"id": "D1", "reason": "not_received", "filed": "2026-04-01", "amount": total, "payment": payment}
+case = json.dumps({"dispute": dispute, "documents": documents}).encode()
+
+command = [os.environ["PROGRAM"], "--rules", rules, "--json"]
+verdict = json.loads(subprocess.run(command, input=case, stdout=subprocess.PIPE, check=True).stdout)
+assert (verdict["refunded"], verdict["contested"], verdict["conceded"]) == (0, total - 100, 100)
+assert len(verdict["evidence"]) == parcels + 1
+assert len(verdict["set_aside"]) == other_purchases
