@@ -3,6 +3,8 @@
 ## Open questions about the spec
 - **Is proof of a refund a requirement of every reason?** Taken as yes, whatever the rules list. A shop that accepts a dispute it has already refunded pays twice, so a full refund gives "contest" and a partial one at least "contest in part".
 - **How is "charged twice" defended without the other purchase's receipt?** The spec forbids relying on it. So the dispute names the order that was already paid, and this purchase's own receipt has to be for another.
+- **Does a document that only ties an order number to the payment "support a requirement"?** Taken as yes, when another listed document has only that order number, since the issuer can't connect it otherwise.
+- **Is liability for the card read part of the supplied rules?** Taken as no. It's one fixed table, after the usual chip liability shift. The rules say for which reasons it matters. Online payments and 3-D Secure aren't covered.
 
 ## Rules that must always hold
 1. A defense never relies on a document belonging to another purchase.
@@ -11,3 +13,27 @@
 4. A shop is never told to contest more than the listed documents back up.
 5. A shop is never told to give back more than it was paid, or to accept a dispute that it has refunded.
 6. The card's issuer is never called liable for a keyed number, or for a chip card that the shop chose to swipe.
+
+## Other rules
+Matching documents:
+- Merchants, transactions, orders and items are compared exactly. A document with no currency is taken to be in the payment's.
+- Terminal records and receipts are from the payment's day. Refunds and deliveries are from that day or later.
+- A different amount doesn't make a document another purchase's, since the amount may be what's disputed.
+- A terminal record has to name the transaction.
+- The payment's order is the one that the dispute gives, or else the one that its documents give beside the transaction. If they give two, every document that names an order is set aside.
+- A document with only an order number is set aside if the merchant has that number on a document that contradicts the payment, or if all that links it was set aside.
+- A repeated document id refuses the case, as does a reason that the rules lack or have twice.
+
+Weighing them:
+- Declined terminal records are set aside, and so are approved ones that disagree on how the card was read. With none left, liability is unknown.
+- A parcel counts if it was delivered by the day the dispute was filed. If any receipt has an address, the parcel has to match one, apart from case, spacing, commas and periods.
+- A completed refund counts even if it came after the dispute.
+- A terminal record or a receipt backs up to its own amount. Of several, the one that backs most is used.
+- A parcel marked `whole_order` backs the whole payment. Otherwise parcels back the receipt's total, less the missing goods' share of it. Fractions go to the cardholder.
+- A defense backs as much as its weakest requirement. Defenses aren't added together: the one that contests most is chosen, and the rules' first in a tie.
+
+Amounts:
+- Refunds count toward the disputed amount, up to all of it, except for the dispute's `deducted_refunds`. For a partial dispute, that's also how to say that a refund was for another part of the payment.
+- The shop concedes what the defense doesn't back, so a partial dispute is taken to be about that part.
+- A refund that names goods makes up only for those goods. One that names none makes up for anything that isn't backed.
+- Deadlines for filing and for answering aren't checked.
