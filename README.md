@@ -71,6 +71,7 @@ Every reason also requires proof of a `refund` that's claimed, and a `link` to t
 
 ## What's proved
 
+- A well-formed case is refused only if a document's id is repeated, or the rules don't have its reason exactly once.
 - Every document that a defense is tested on, or that's listed, concerns the disputed purchase. It contradicts nothing about the payment, and names either its transaction or an order that the case ties to this payment and no other.
 - The refunded, contested and conceded amounts add up to the disputed amount, and "accept" is recommended exactly when all of it is conceded.
 - Every listed document supports a requirement of a defense that the rules give for the dispute's reason, or is a refund or a link.

@@ -29,6 +29,17 @@ pub RepeatedDocument is Shown {
 
 pub fn judge(rules: Rules, case: Case) -> Verdict {
   spec dispute = case.dispute
+  spec usable = screening.screen(case).usable
+
+  // A case is refused only for its reason or a repeated id.
+  claim succeeds
+    == (rules.reasons.count(reason => reason.code == dispute.reason) == 1
+      and has_distinct_ids(case.documents))
+
+  // Each defense is tested, and only on the usable documents, which are all this purchase's.
+  claim if succeeds {
+    result.findings == result.reason.defenses.map(defense => try_defense(dispute, usable, defense))
+  }
 
   // Nothing is listed from another purchase.
   claim if succeeds {
@@ -73,7 +84,6 @@ pub fn judge(rules: Rules, case: Case) -> Verdict {
   }
 
   // Every usable refund counts, so the shop doesn't pay twice.
-  spec usable = screening.screen(case).usable
   claim if succeeds {
     result.split.refunded == amounts.counted_refunds(dispute, usable)
   }
@@ -106,10 +116,23 @@ pub fn judge(rules: Rules, case: Case) -> Verdict {
   }
 }
 
+spec fn has_distinct_ids(documents: [Document]) -> Bool {
+  every i in 0..documents.size {
+    every j in 0..i { documents[i].id != documents[j].id }
+  }
+}
+
 // A refund or a parcel that was handed in twice would be counted twice.
 fn check_ids(documents: [Document]) {
+  claim succeeds == has_distinct_ids(documents)
+
   var seen = Set<Text>()
-  for document in documents {
+  for at, document in documents {
+    invariant has_distinct_ids(documents[..at])
+    invariant every id: Text {
+      seen.has(id) == any j in 0..at { documents[j].id == id }
+    }
+
     if not seen.add(document.id) { fail RepeatedDocument { id: document.id } }
   }
 }
