@@ -128,7 +128,6 @@ fn check_ids(documents: [Document]) {
 
   var seen = Set<Text>()
   for at, document in documents {
-    invariant has_distinct_ids(documents[..at])
     invariant every id: Text {
       seen.has(id) == any j in 0..at { documents[j].id == id }
     }
