@@ -1,11 +1,5 @@
 # Notes
 
-## Open questions about the spec
-- **Is proof of a refund a requirement of every reason?** Taken as yes, whatever the rules list. A shop that accepts a dispute it has already refunded pays twice, so a full refund gives "contest" and a partial one at least "contest in part".
-- **How is "charged twice" defended without the other purchase's receipt?** The spec forbids relying on it. So the dispute names the order that was already paid, and this purchase's own receipt has to be for another.
-- **Does a document that only ties an order number to the payment "support a requirement"?** Taken as yes, when another listed document has only that order number, since the issuer can't connect it otherwise.
-- **Is liability for the card read part of the supplied rules?** Taken as no. It's one fixed table, after the usual chip liability shift. The rules say for which reasons it matters. Online payments and 3-D Secure aren't covered.
-
 ## Rules that must always hold
 1. A defense never relies on a document belonging to another purchase.
 2. Refunded, contested and conceded amounts add up exactly to the disputed amount.
@@ -25,6 +19,10 @@ Matching documents:
 - A repeated document id refuses the case, as does a reason that the rules lack or have twice.
 
 Weighing them:
+- Proof of a refund is a requirement of every reason, whatever the rules list. So a full refund gives "contest", and a partial one at least "contest in part".
+- A link from an order number to the payment is a requirement of every reason too. It's listed when another listed document has only that number.
+- "Charged twice" is defended from this purchase's own documents. The dispute names the order that was already paid, and this purchase's receipt has to be for another.
+- Liability for the card read is one fixed table, after the usual chip liability shift. The supplied rules only say for which reasons it matters. Online payments and 3-D Secure aren't covered.
 - Declined terminal records are set aside, and so are approved ones that disagree on how the card was read. With none left, liability is unknown.
 - A parcel counts if it was delivered by the day the dispute was filed. If any receipt has an address, the parcel has to match one, apart from case, spacing, commas and periods.
 - A completed refund counts even if it came after the dispute.
