@@ -1,0 +1,110 @@
+// When a parcel or a refund that names only an order number is taken to be this payment's.
+import ./disputes
+import ./reasons { Defense, Reason, Rules }
+import ./records { Case, Contents, Dispute, Document, Line, Name, Receipt }
+import ./report
+import ./samples { document, march, parcel, refund, terminal }
+
+fn slip() -> Document { document("slip", terminal(), order: "7") }
+
+fn bill() -> Document {
+  lines: List<Line> = [
+    Line { item: "teapot", quantity: 1, amount: 6000 },
+    Line { item: "mug", quantity: 4, amount: 4000 },
+  ]
+
+  document("bill", :receipt(Receipt { total: 10_000, lines }), order: "7")
+}
+
+fn box(take contents: Contents = :whole_order) -> Document {
+  Document { ..document("box", parcel(contents), none, "7"), date: march(13) }
+}
+
+fn declined(take transaction: Name = "T0", day: Int = 10) -> Document {
+  record = document("declined", terminal(approved: false), transaction, "7")
+  Document { ..record, date: march(day) }
+}
+
+fn report_on(documents: [Document], dispute: Dispute = samples.dispute()) -> Text {
+  defense = Defense { name: "Goods were delivered", requires: [:itemized_receipt, :delivered] }
+  reason = Reason { code: "reason", title: "Goods not received", defenses: [defense] }
+  case = Case { dispute, documents: copy documents }
+  report.as_text(dispute, disputes.judge(Rules { reasons: [reason] }, case))
+}
+
+// Each of these reports lacks only the lines under "Set aside".
+const contested = """
+  Dispute D1: Goods not received, 100.00 EUR
+  Recommendation: contest
+    Refunded:  0.00 EUR
+    Contested: 100.00 EUR
+    Conceded:  0.00 EUR
+  Liable for the card read: the issuer, as the card's chip was read
+  Defenses:
+    Goods were delivered (chosen): contests 100.00 EUR
+  Evidence to send:
+    bill: a receipt lists the goods; goods were delivered; the order was paid for by this payment
+    box: goods were delivered
+  Set aside:
+  """
+
+const accepted = """
+  Dispute D1: Goods not received, 100.00 EUR
+  Recommendation: accept
+    Refunded:  0.00 EUR
+    Contested: 0.00 EUR
+    Conceded:  100.00 EUR
+  Liable for the card read: the issuer, as the card's chip was read
+  Defenses:
+    Goods were delivered: nothing shows that goods were delivered
+  Evidence to send: none
+  Set aside:
+  """
+
+test "a declined first try doesn't cost the shop its parcel" {
+  expect report_on([declined(), slip(), bill(), box()]) == """
+    {contested}
+      declined: it's for another transaction
+
+    """
+}
+
+test "a declined first try doesn't make the shop pay a refund twice" {
+  back = Document { ..document("back", refund(10_000), none, "7"), date: march(17) }
+  expect report_on([declined(), slip(), back]) == """
+    Dispute D1: Goods not received, 100.00 EUR
+    Recommendation: contest
+      Refunded:  100.00 EUR
+      Contested: 0.00 EUR
+      Conceded:  0.00 EUR
+    Liable for the card read: the issuer, as the card's chip was read
+    Defenses:
+      Goods were delivered: nothing shows that a receipt lists the goods, or that goods were delivered
+    Evidence to send:
+      slip: the order was paid for by this payment
+      back: money was refunded
+    Set aside:
+      declined: it's for another transaction
+
+    """
+}
+
+test "an approved record of another transaction casts doubt on the order number" {
+  other = document("other", terminal(), "T2", "7")
+  expect report_on([declined(), slip(), bill(), box(), other]) == """
+    {accepted}
+      declined: it's for another transaction
+      box: its order number is also used by another purchase
+      other: it's for another transaction
+
+    """
+}
+
+test "a declined record from a later day casts doubt on the order number" {
+  expect report_on([slip(), bill(), box(), declined("T2", 11)]) == """
+    {accepted}
+      box: its order number is also used by another purchase
+      declined: it's for another transaction
+
+    """
+}
