@@ -43,6 +43,10 @@ spec fn was_for(payment: Payment, documents: [Document], order: Name) -> Bool {
       and documents.all(other => not names_both(payment, other) or other.purchase.order == order))
 }
 
+spec fn is_declined_try(payment: Payment, document: Document) -> Bool {
+  document.details is :terminal(record) and not record.approved and document.date <= payment.date
+}
+
 spec fn is_used_elsewhere(payment: Payment, documents: [Document], order: Name) -> Bool {
   documents.any(
     other => other.purchase.merchant == payment.merchant
@@ -146,4 +150,19 @@ pub proof fn matching_is_exact(payment: Payment, documents: [Document], document
 
   claim (mismatch(payment, find_order(payment, documents), document) is none)
     == belongs(payment, documents, document)
+}
+
+// Whether the document records no sale besides the disputed one, so that it says nothing new.
+spec fn is_noise(payment: Payment, document: Document) -> Bool {
+  is_declined_try(payment, document)
+    and document.purchase.transaction is some(number)
+    and number != payment.transaction
+}
+
+// Every document is matched as it would be if the records had no noise.
+pub proof fn noise_changes_nothing(payment: Payment, documents: [Document], document: Document) {
+  spec rest = documents.filter(other => not is_noise(payment, other))
+
+  claim mismatch(payment, find_order(payment, documents), document)
+    == mismatch(payment, find_order(payment, rest), document)
 }

@@ -1,12 +1,16 @@
 // Judges generated cases, and compares each verdict with a plain model and with related cases.
 import random
+import sim
 import ./amounts { Split }
 import ./disputes { Verdict }
+import ./matching { Mismatch }
 import ./reasons { Defense, Reason, Requirement, Rules }
 import ./records {
-  Amount, Case, Credit, Details, Dispute, Document, Line, Packed, Receipt, Reference,
+  Amount, Case, Credit, Currency, Details, Dispute, Document, LastFour, Line, Name, Packed, Reading,
+  Receipt, Reference, TerminalRecord,
 }
 import ./samples
+import ./screening { SetAside }
 
 // The order is a teapot for 60.00 and four mugs at 10.00.
 table Paper      | details: Details {
@@ -31,7 +35,22 @@ fn order_lines() -> List<Line> {
 
 type Tie = transaction | both | order | other_purchase | other_card
 data Sheet { paper: Paper, tie: Tie }
-data Plan { disputed: Amount, deducted: Amount, requires: List<Requirement>, sheets: List<Sheet> }
+
+// Records that contradict the payment, yet have its order number. The payment is T1, on the 10th.
+table Stray      | paper: Paper | transaction: Name | day: Int | casts_doubt: Bool {
+  first_try      | :declined    | "T0"              | 10       | false
+  earlier_try    | :declined    | "T0"              | 9        | false
+  later_try      | :declined    | "T3"              | 11       | true
+  second_payment | :chip        | "T3"              | 10       | true
+}
+
+data Plan {
+  disputed: Amount,
+  deducted: Amount,
+  requires: List<Requirement>,
+  sheets: List<Sheet>,
+  strays: List<Stray>,
+}
 
 fn Plan.draw(edit rng: random.Rng) -> Plan {
   needs = [Requirement.issuer_liable, :signed_receipt, :delivered, :signed_delivery]
@@ -40,6 +59,7 @@ fn Plan.draw(edit rng: random.Rng) -> Plan {
     deducted: 0,
     requires: [],
     sheets: [],
+    strays: [],
   }
 
   if plan.disputed < 10_000 and rng.below(2) == 0 { plan.deducted = 2500 }
@@ -49,6 +69,7 @@ fn Plan.draw(edit rng: random.Rng) -> Plan {
     plan.sheets.push(Sheet { paper, tie: Tie.all[rng.below(Tie.all.size)] })
   }
 
+  while rng.below(3) == 0 { plan.strays.push(Stray.all[rng.below(Stray.all.size)]) }
   plan
 }
 
@@ -65,6 +86,11 @@ fn Plan.documents(self) -> List<Document> {
     }
 
     documents.push(document)
+  }
+
+  for at, stray in @strays {
+    document = samples.document("stray {at}", stray.paper.details, stray.transaction, "7")
+    documents.push(Document { ..document, date: samples.march(stray.day) })
   }
 
   documents
@@ -86,6 +112,7 @@ fn Plan.counted(self) -> List<Paper> {
     sheet => sheet.tie == :order
       and sheet.paper is not :chip | :keyed | :declined
       and direct.any(link => link.tie == :both)
+      and not @strays.any(stray => stray.casts_doubt)
   )
 
   (direct + by_order).map(sheet => sheet.paper)
@@ -149,6 +176,37 @@ test "another purchase's documents change nothing" (seed: u64) {
     ours = all.filter(one => one.purchase.transaction != "T2" and one.purchase.card is none)
     expect Verdict { ..plan.judge(all), set_aside: [] }
       == Verdict { ..plan.judge(ours), set_aside: [] }
+  })
+}
+
+// Wherever it's filed, `extra` adds its own line to those set aside, and changes nothing else.
+fn Plan.expect_only_set_aside(self, extra: Document, why: Mismatch) {
+  plain = @judge(@documents())
+  var documents = @documents()
+  documents.insert(Sim.below(documents.size + 1), extra)
+  verdict = @judge(documents)
+  expect verdict.set_aside.has(SetAside { id: extra.id, objection: :mismatch(why) })
+  others = verdict.set_aside.filter(aside => aside.id != extra.id)
+  expect Verdict { ..verdict, set_aside: others } == plain
+}
+
+test "a declined try under another transaction is only set aside" (
+  seed: u64,
+  amount: Amount,
+  reading: Reading,
+  card: LastFour?,
+  currency: Currency?,
+) {
+  for_plans(seed, plan => {
+    order: Name? = if Sim.below(4) == 0 { "8" } else { "7" }
+    declined = Document {
+      id: "try",
+      date: samples.march(10 - Sim.below(3)),
+      purchase: Reference { merchant: "shop", transaction: "T0", order, card, currency },
+      details: :terminal(TerminalRecord { amount, approved: false, reading }),
+    }
+
+    plan.expect_only_set_aside(declined, :other_transaction)
   })
 }
 
