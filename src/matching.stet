@@ -52,6 +52,7 @@ spec fn is_used_elsewhere(payment: Payment, documents: [Document], order: Name) 
     other => other.purchase.merchant == payment.merchant
       and other.purchase.order == order
       and not agrees(payment, other)
+      and not is_declined_try(payment, other)
   )
 }
 
@@ -82,10 +83,20 @@ pub fn find_order(payment: Payment, documents: [Document]) -> Order {
   is_shared = documents.any(
     other => other.purchase.merchant == payment.merchant
       and other.purchase.order == number
-      and contradiction(payment, other) is not none
+      and suggests_another_sale(payment, other)
   )
 
   :known(number, is_shared)
+}
+
+// A document can contradict the payment and still come from the same sale.
+fn suggests_another_sale(payment: Payment, document: Document) -> Bool {
+  if contradiction(payment, document) is none { return false }
+  match document.details {
+    // Tries at a sale end when it's paid for, so one from a later day may be at another.
+    :terminal(record) => record.approved or document.date > payment.date
+    :receipt(_) | :refund(_) | :delivery(_) => true
+  }
 }
 
 // Returns why the document can't be taken to concern the purchase, or none if it does.
