@@ -1,9 +1,9 @@
 // When a parcel or a refund that names only an order number is taken to be this payment's.
 import ./disputes
 import ./reasons { Defense, Reason, Rules }
-import ./records { Case, Contents, Dispute, Document, Line, Name, Receipt }
+import ./records { Case, Contents, Dispute, Document, Line, Name, Packed, Receipt }
 import ./report
-import ./samples { document, march, parcel, refund, terminal }
+import ./samples { document, march, parcel, receipt, refund, terminal }
 
 fn slip() -> Document { document("slip", terminal(), order: "7") }
 
@@ -24,6 +24,8 @@ fn declined(take transaction: Name = "T0", day: Int = 10) -> Document {
   record = document("declined", terminal(approved: false), transaction, "7")
   Document { ..record, date: march(day) }
 }
+
+fn reprint() -> Document { Document { ..bill(), id: "copy", date: march(22) } }
 
 fn report_on(documents: [Document], dispute: Dispute = samples.dispute()) -> Text {
   defense = Defense { name: "Goods were delivered", requires: [:itemized_receipt, :delivered] }
@@ -105,6 +107,60 @@ test "a declined record from a later day casts doubt on the order number" {
     {accepted}
       box: its order number is also used by another purchase
       declined: it's for another transaction
+
+    """
+}
+
+test "a reprinted receipt doesn't cost the shop its parcel" {
+  expect report_on([slip(), bill(), box(), reprint()]) == """
+    {contested}
+      copy: its date doesn't fit the payment's
+
+    """
+}
+
+test "nor do a reprint and another card's try the day before, if the dispute gives the order" {
+  var dispute = samples.dispute(), other_card = declined(day: 9)
+  dispute.payment.order = "7"
+  other_card.purchase.card = "1111"
+  some_goods =
+    box(:items([Packed { item: "teapot", quantity: 1 }, Packed { item: "mug", quantity: 1 }]))
+  expect report_on([other_card, slip(), bill(), some_goods, reprint()], dispute) == """
+    Dispute D1: Goods not received, 100.00 EUR
+    Recommendation: contest in part
+      Refunded:  0.00 EUR
+      Contested: 70.00 EUR
+      Conceded:  30.00 EUR
+    Liable for the card read: the issuer, as the card's chip was read
+    Defenses:
+      Goods were delivered (chosen): contests 70.00 EUR
+    Evidence to send:
+      bill: a receipt lists the goods; goods were delivered
+      box: goods were delivered
+    Set aside:
+      declined: it's for another transaction
+      copy: its date doesn't fit the payment's
+
+    """
+}
+
+test "a receipt that differs from a reprint in any way casts doubt on the order number" {
+  var near = List.filled(7, reprint())
+  near[0].details = receipt(4000)
+  near[1].details = receipt(10_001)
+  near[2].date = march(9)
+  near[3].purchase.transaction = none
+  near[4].purchase.transaction = "T2"
+  near[5].purchase.card = "1111"
+  near[6].purchase.currency = "USD"
+  why = List.filled(4, "its date doesn't fit the payment's")
+    + ["it's for another transaction", "it's for another card", "it's in another currency"]
+
+  at = each(0..7)
+  expect report_on([slip(), bill(), box(), near[at]]) == """
+    {accepted}
+      box: its order number is also used by another purchase
+      copy: {why[at]}
 
     """
 }
