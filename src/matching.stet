@@ -47,6 +47,13 @@ spec fn is_declined_try(payment: Payment, document: Document) -> Bool {
   document.details is :terminal(record) and not record.approved and document.date <= payment.date
 }
 
+spec fn is_reprint(payment: Payment, document: Document) -> Bool {
+  document.details is :receipt(receipt)
+    and receipt.total == payment.amount
+    and document.date > payment.date
+    and names_both(payment, Document { ..document, date: payment.date })
+}
+
 spec fn is_used_elsewhere(payment: Payment, documents: [Document], order: Name) -> Bool {
   documents.any(
     other => other.purchase.merchant == payment.merchant
@@ -165,9 +172,10 @@ pub proof fn matching_is_exact(payment: Payment, documents: [Document], document
 
 // Whether the document records no sale besides the disputed one, so that it says nothing new.
 spec fn is_noise(payment: Payment, document: Document) -> Bool {
-  is_declined_try(payment, document)
-    and document.purchase.transaction is some(number)
-    and number != payment.transaction
+  is_reprint(payment, document)
+    or (is_declined_try(payment, document)
+      and document.purchase.transaction is some(number)
+      and number != payment.transaction)
 }
 
 // Every document is matched as it would be if the records had no noise.

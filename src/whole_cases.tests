@@ -37,11 +37,13 @@ type Tie = transaction | both | order | other_purchase | other_card
 data Sheet { paper: Paper, tie: Tie }
 
 // Records that contradict the payment, yet have its order number. The payment is T1, on the 10th.
-table Stray      | paper: Paper | transaction: Name | day: Int | casts_doubt: Bool {
-  first_try      | :declined    | "T0"              | 10       | false
-  earlier_try    | :declined    | "T0"              | 9        | false
-  later_try      | :declined    | "T3"              | 11       | true
-  second_payment | :chip        | "T3"              | 10       | true
+table Stray      | paper: Paper   | transaction: Name | day: Int | casts_doubt: Bool {
+  first_try      | :declined      | "T0"              | 10       | false
+  earlier_try    | :declined      | "T0"              | 9        | false
+  later_try      | :declined      | "T3"              | 11       | true
+  second_payment | :chip          | "T3"              | 10       | true
+  reprint        | :bill          | "T1"              | 22       | false
+  later_receipt  | :signed_for_80 | "T1"              | 22       | true
 }
 
 data Plan {
@@ -207,6 +209,18 @@ test "a declined try under another transaction is only set aside" (
     }
 
     plan.expect_only_set_aside(declined, :other_transaction)
+  })
+}
+
+// The copy may show anything, such as a signature or an address that the original lacks.
+test "a reprint is only set aside" (seed: u64, receipt: Receipt) {
+  for_plans(seed, plan => {
+    var reprint =
+      samples.document("copy", :receipt(Receipt { ..receipt, total: 10_000 }), order: "7")
+    reprint.date = samples.march(11 + Sim.below(21))
+    if Sim.below(2) == 0 { reprint.purchase.card = "4242" }
+    if Sim.below(2) == 0 { reprint.purchase.currency = "EUR" }
+    plan.expect_only_set_aside(reprint, :wrong_date)
   })
 }
 
