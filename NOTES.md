@@ -7,7 +7,7 @@
 4. A shop is never told to contest more than the listed documents back up.
 5. A shop is never told to give back more than it was paid, or to accept a dispute that it has refunded.
 6. The card's issuer is never called liable for a keyed number, or for a chip card that the shop chose to swipe.
-7. A declined try under another transaction, from the payment's day or earlier, changes nothing in a verdict except to add its own line to those set aside.
+7. A declined try under another transaction, from the payment's day or earlier, or a reprint, changes nothing in a verdict except to add its own line to those set aside.
 
 ## Other rules
 Matching documents:
@@ -17,7 +17,7 @@ Matching documents:
 - A terminal record has to name the transaction.
 - The payment's order is the one that the dispute gives, or else the one that its documents give beside the transaction. If they give two, every document that names an order is set aside.
 - A document with only an order number is set aside if the merchant has that number on a document that contradicts the payment, or if all that links it was set aside.
-- A declined terminal record from the payment's day or earlier casts no such doubt, whatever its transaction, card or currency.
+- A declined terminal record from the payment's day or earlier casts no such doubt, whatever its transaction, card or currency. Nor does a reprint: a receipt that names the payment's transaction and order, has its amount as the total, and contradicts it only by a later date. Both are still set aside.
 - A repeated document id refuses the case, as does a reason that the rules lack or have twice.
 
 Weighing them:

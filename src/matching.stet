@@ -60,6 +60,7 @@ spec fn is_used_elsewhere(payment: Payment, documents: [Document], order: Name) 
       and other.purchase.order == order
       and not agrees(payment, other)
       and not is_declined_try(payment, other)
+      and not is_reprint(payment, other)
   )
 }
 
@@ -98,11 +99,16 @@ pub fn find_order(payment: Payment, documents: [Document]) -> Order {
 
 // A document can contradict the payment and still come from the same sale.
 fn suggests_another_sale(payment: Payment, document: Document) -> Bool {
-  if contradiction(payment, document) is none { return false }
+  found = contradiction(payment, document) else return false
   match document.details {
     // Tries at a sale end when it's paid for, so one from a later day may be at another.
     :terminal(record) => record.approved or document.date > payment.date
-    :receipt(_) | :refund(_) | :delivery(_) => true
+    // This lets off a reprint. The date is checked last, so `wrong_date` means all else agrees.
+    :receipt(receipt) => not (found == :wrong_date
+      and document.date > payment.date
+      and document.purchase.transaction == payment.transaction
+      and receipt.total == payment.amount)
+    :refund(_) | :delivery(_) => true
   }
 }
 
