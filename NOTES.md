@@ -8,6 +8,7 @@
 5. A shop is never told to give back more than it was paid, or to accept a dispute that it has refunded.
 6. The card's issuer is never called liable for a keyed number, or for a chip card that the shop chose to swipe.
 7. A declined try under another transaction, from the payment's day or earlier, or a reprint, changes nothing in a verdict except to add its own line to those set aside.
+8. A parcel or a refund that names only an order number is never used when the records show that another of the shop's payments was approved for that number.
 
 ## Other rules
 Matching documents:

@@ -41,6 +41,11 @@ pub fn judge(rules: Rules, case: Case) -> Verdict {
     result.findings == result.reason.defenses.map(defense => try_defense(dispute, usable, defense))
   }
 
+  // Only usable documents are listed.
+  claim if succeeds {
+    every exhibit in result.evidence { usable.has(exhibit.document) }
+  }
+
   // Nothing is listed from another purchase.
   claim if succeeds {
     every exhibit in result.evidence {

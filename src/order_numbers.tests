@@ -102,6 +102,18 @@ test "an approved record of another transaction casts doubt on the order number"
     """
 }
 
+test "so does a receipt of a transaction whose approved record names no order" {
+  paid = [document("other", terminal(), "T0"), document("its bill", receipt(), "T0", "7")]
+  expect report_on(paid + [declined(), slip(), bill(), box()]) == """
+    {accepted}
+      other: it's for another transaction
+      its bill: it's for another transaction
+      declined: it's for another transaction
+      box: its order number is also used by another purchase
+
+    """
+}
+
 test "a declined record from a later day casts doubt on the order number" {
   expect report_on([slip(), bill(), box(), declined("T2", 11)]) == """
     {accepted}

@@ -24,6 +24,30 @@ pub fn screen(case: Case) -> Screened {
       and matching.belongs(case.dispute.payment, case.documents, document)
   }
 
+  // An order number alone is never enough once another payment was approved for it.
+  claim every document in result.usable {
+    if document.purchase.transaction is none {
+      every other in case.documents {
+        if other.details is :terminal(record)
+            and record.approved
+            and other.purchase.merchant == case.dispute.payment.merchant
+            and other.purchase.order == document.purchase.order
+            and other.purchase.transaction is some(number) {
+          number == case.dispute.payment.transaction
+        }
+      }
+    }
+  }
+
+  // No declined record or reprint is used, as evidence or as a link.
+  claim every document in result.usable {
+    match document.details {
+      :terminal(record) => record.approved
+      :receipt(_) => document.date == case.dispute.payment.date
+      :refund(_) | :delivery(_) => true
+    }
+  }
+
   // A refund counts only if it went through, and then always if it needs no link.
   claim every document in result.usable {
     if document.details is :refund(refund) { refund.status == :completed }
