@@ -1,4 +1,4 @@
-import ./records { Delivery, DeliveryStatus, Receipt, Refund, RefundStatus }
+import ./records { Delivery, DeliveryStatus, Details, Receipt, Refund, RefundStatus }
 import ./samples { document, march, parcel, receipt, terminal }
 
 // Returns the objection to each document, or none if it's usable.
@@ -53,11 +53,14 @@ test "a parcel counts if it arrived by the day of the dispute" {
   ]) == [:flaw(:not_delivered), none, :flaw(:after_dispute)]
 }
 
+fn bill_to(take ship_to: Name?) -> Details { :receipt(Receipt { total: 1, ship_to }) }
+
+fn parcel_to(take address: Name?) -> Details {
+  :delivery(Delivery { status: :delivered, contents: :whole_order, address })
+}
+
 fn counts_as_delivered(ship_to: Name?, address: Name?) -> Bool {
-  objections([
-    document("a", :receipt(Receipt { total: 1, ship_to })),
-    document("b", :delivery(Delivery { status: :delivered, contents: :whole_order, address })),
-  ]) == [none, none]
+  objections([document("a", bill_to(ship_to)), document("b", parcel_to(address))]) == [none, none]
 }
 
 test counts_as_delivered {
@@ -67,4 +70,13 @@ test counts_as_delivered {
   "1 Elm St", none                         => false
   none, "1 Elm St"                         => true
   none, none                               => true
+}
+
+test "a declined record doesn't bring in another receipt's address" {
+  expect objections([
+    document("a", terminal(approved: false), order: "7"),
+    document("b", bill_to("2 Oak St"), none, "7"),
+    document("c", bill_to("1 Elm St")),
+    document("d", parcel_to("2 Oak St")),
+  ]) == [:flaw(:declined), :flaw(:link_set_aside), none, :flaw(:wrong_address)]
 }
