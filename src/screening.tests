@@ -1,5 +1,5 @@
 import ./records { Delivery, DeliveryStatus, Details, Receipt, Refund, RefundStatus }
-import ./samples { document, march, parcel, receipt, terminal }
+import ./samples { document, march, parcel, receipt, refund, terminal }
 
 // Returns the objection to each document, or none if it's usable.
 fn objections(documents: [Document]) -> List<Objection?> {
@@ -79,4 +79,30 @@ test "a declined record doesn't bring in another receipt's address" {
     document("c", bill_to("1 Elm St")),
     document("d", parcel_to("2 Oak St")),
   ]) == [:flaw(:declined), :flaw(:link_set_aside), none, :flaw(:wrong_address)]
+}
+
+// Tries the document with the transaction, the order number or both.
+fn tied_each_way(take id: Name, take details: Details) -> Document {
+  var tied = document(id, details, order: "7")
+  match each(0..3) {
+    0 => tied.purchase.transaction = none
+    1 => tied.purchase.order = none
+    else => {}
+  }
+
+  tied
+}
+
+test "the same documents are usable with a declined record of the payment as without it" {
+  addresses: List<Name?> = [none, "1 Elm St", "2 Oak St"]
+  documents: List<Document> = [
+    tied_each_way("a", bill_to(each(addresses))),
+    tied_each_way("b", bill_to("1 Elm St")),
+    tied_each_way("c", each(parcel_to("1 Elm St"), parcel_to("2 Oak St"), terminal(), refund(1))),
+  ]
+
+  declined = tied_each_way("d", terminal(:keyed, approved: false))
+  dispute = samples.dispute()
+  expect screen(Case { dispute, documents: documents + [declined] }).usable
+    == screen(Case { dispute, documents }).usable
 }
