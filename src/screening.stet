@@ -94,9 +94,17 @@ pub fn screen(case: Case) -> Screened {
 type Facts { readings: Set<Reading>, addresses: Set<Text> }
 
 fn Facts.of(case: Case, order: matching.Order) -> Facts {
+  // A declined record is no link, so a receipt that only it ties to the payment gives no address.
+  payment = case.dispute.payment
+  order_is_tied = case.documents.any(
+    document => matching.is_link(payment, document)
+      and not (document.details is :terminal(record) and not record.approved)
+  )
+
   var facts = Facts { readings: Set(), addresses: Set() }
   for document in case.documents {
-    mismatch = matching.mismatch(case.dispute.payment, order, document)
+    if matching.needs_link(payment, document) and not order_is_tied { continue }
+    mismatch = matching.mismatch(payment, order, document)
     match document.details {
       // A record of this transaction can't be used if its order is in doubt, but it still
       // conflicts.
