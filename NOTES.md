@@ -1,11 +1,14 @@
 # Notes
 
+## Open questions about the spec
+- **Does a declined try count against its order number if that transaction was later approved, on a record that names no order?** Taken as no, since a declined try never shows another purchase (rule 7). But if only the declined record has the number, a parcel or a refund of that other payment can be taken for this one's, which rule 8 may be meant to stop.
+
 ## Rules that must always hold
 1. A defense never relies on a document belonging to another purchase.
 2. Refunded, contested and conceded amounts add up exactly to the disputed amount.
 3. Every document in the recommended list supports a requirement for that dispute's reason.
 4. A shop is never told to contest more than the listed documents back up.
-5. A shop is never told to give back more than it was paid, or to accept a dispute that it has refunded.
+5. A shop is never told to give back more than it was paid, or to accept a dispute that it has refunded. A refund that can't be tied to the payment is shown as set aside, and isn't counted.
 6. The card's issuer is never called liable for a keyed number, or for a chip card that the shop chose to swipe.
 7. A declined try under another transaction, from the payment's day or earlier, or a reprint, changes nothing in a verdict except to add its own line to those set aside.
 8. A parcel or a refund that names only an order number is never used when the records show that another of the shop's payments was approved for that number.

@@ -52,6 +52,21 @@ A `Case` and `Rules` can also be built directly. The library reads no files and 
 
 Each document has its own `id`, a `date`, its `details`, and a `purchase` that names the merchant and the transaction or order. A refund names the original payment's transaction. Documents of other purchases may be mixed in. [NOTES.md](NOTES.md) says how they're told apart, and how the amounts are worked out.
 
+## Order numbers
+
+A parcel or a refund that names only an order number is set aside if the shop has that number on a document that contradicts the payment. Two kinds of document cast no such doubt, though they're set aside themselves, and are never evidence or a link:
+
+- A declined terminal record from the payment's day or earlier, whatever its transaction or card.
+- A reprint: a receipt that names the payment's transaction and order, has its amount as the total, and contradicts it only by a later date. It needs an `id` of its own.
+
+The records can't always settle whose order a number is:
+
+- Every other contradiction casts doubt, even if it's innocent. That includes an approved record of another transaction, a declined record from a later day, and a later receipt with another total or card.
+- Another purchase with the same number goes unnoticed if it isn't in the records, or if only a declined try from the payment's day or earlier has the number. That's so even if the try's transaction was then approved, on a record that names no order.
+- If the dispute gives no order, and records of its transaction and day give two, neither is trusted, even if one record was declined.
+
+**A refund that can't be tied to the payment is shown as set aside, and isn't counted.** So look for refunds under "Set aside" before you accept a dispute. Naming the payment's transaction on a refund or a parcel ties it, even if the order number is shared.
+
 ## The rules
 
 Each dispute reason lists its defenses, and each defense lists requirements that all have to be met. [examples/rules.json](examples/rules.json) is an illustration, and not any card network's rules.
@@ -72,7 +87,10 @@ Every reason also requires proof of a `refund` that's claimed, and a `link` to t
 ## What's proved
 
 - A well-formed case is refused only if a document's id is repeated, or the rules don't have its reason exactly once.
-- Every document that a defense is tested on, or that's listed, concerns the disputed purchase. It contradicts nothing about the payment, and names either its transaction or an order that the case ties to this payment and no other.
+- Every document that a defense is tested on, or that's listed, concerns the disputed purchase. It contradicts nothing about the payment, and names either its transaction or an order that the case ties to this payment and that's not in doubt, as "Order numbers" says.
+- A document that names only an order number is never used if an approved terminal record of another of the shop's transactions has that number.
+- Reprints, and declined tries under another transaction from the payment's day or earlier, don't change which documents are matched to the purchase, or why one isn't. That the rest of the verdict stays the same is only tested.
+- No declined record or reprint is used in a defense or listed.
 - The refunded, contested and conceded amounts add up to the disputed amount, and "accept" is recommended exactly when all of it is conceded.
 - Every listed document supports a requirement of a defense that the rules give for the dispute's reason, or is a refund or a link.
 - Nothing is contested unless the listed documents meet each of that defense's requirements, and no more than they back. Which document meets which requirement, and how much it backs, is only tested.
@@ -83,7 +101,7 @@ Every reason also requires proof of a `refund` that's claimed, and a `link` to t
 
 - That the strongest defense is chosen, and that the amounts match a plain model on generated cases.
 - That the list has the links it needs, and no document that could be left out. It isn't always the shortest possible list.
-- Setting aside declined, conflicting, late and misdelivered records.
+- Setting aside conflicting, late and misdelivered records, and those that only a declined record ties to the payment.
 - Reading JSON, writing the verdict, and the command. Ranges are checked as a case is read or built.
 
 Time grows in step with the archive, and with the square of the disputed purchase's own documents. An archive of 100,000 takes under 2 seconds, and one purchase with 10,000 parcels takes 13.
