@@ -1,0 +1,85 @@
+// What the verdict on a plan should be, worked out from NOTES.md. It calls none of the library.
+import ./amounts { Split }
+import ./liability { Party }
+import ./plans { Paper, Plan, Sheet }
+import ./reasons { Requirement }
+
+// The sheets that aren't set aside.
+pub fn counted(plan: Plan) -> List<Sheet> {
+  sound =
+    plan.sheets.filter(sheet => sheet.paper is not :declined | :late | :lost | :pending_refund)
+
+  named = sound.filter(sheet => sheet.tie is :transaction | :both)
+  slips = named.filter(sheet => sheet.paper.kind == :terminal)
+  conflict = slips.any(slip => reading_of(slip.paper) != reading_of(slips[0].paper))
+  direct = named.filter(sheet => not (conflict and sheet.paper.kind == :terminal))
+
+  is_tied = plan.gives_order or direct.any(link => link.tie == :both)
+  if not is_tied or plan.strays.any(stray => stray.casts_doubt) { return direct }
+  direct + sound.filter(sheet => sheet.tie == :order and sheet.paper.kind != :terminal)
+}
+
+fn reading_of(paper: Paper) -> Paper {
+  if paper == :chip_for_70 { :chip } else { paper }
+}
+
+pub fn liable(sheets: [Sheet]) -> Party? {
+  slip = try sheets.first_where(sheet => sheet.paper.kind == :terminal)
+  if slip.paper is :swiped | :keyed { :merchant } else { :issuer }
+}
+
+// How much of the 100.00 one terminal record or receipt backs.
+table face_value(requirement: Requirement, paper: Paper) -> Int {
+  :approved                     | :swiped or :keyed                   => 10_000
+  :approved or :issuer_liable   | :chip or :chip_and_pin or :fallback => 10_000
+  :approved or :issuer_liable   | :chip_for_70                        => 7000
+  :cardholder_verified          | :chip_and_pin                       => 10_000
+  :receipt or :itemized_receipt | :bill                               => 10_000
+  :receipt or :itemized_receipt | :bill_for_90                        => 9000
+  :receipt or :signed_receipt   | :signed_for_80                      => 8000
+  :receipt or :final_sale       | :final_for_50                       => 5000
+  :receipt or :handed_over      | :handed_for_120                     => 10_000
+  _                             | _                                   => 0
+}
+
+fn copies(sheets: [Sheet], paper: Paper) -> Int { sheets.count(sheet => sheet.paper == paper) }
+
+fn backed(plan: Plan, sheets: [Sheet], requirement: Requirement) -> Int {
+  match requirement {
+    :delivered => delivered(sheets)
+    :signed_delivery =>
+      delivered(sheets.filter(sheet => sheet.paper is not :everything | :three_mugs))
+    :separate_order if plan.already_paid != "6" => 0
+    :separate_order => backed(plan, sheets.filter(sheet => sheet.tie != :transaction), :receipt)
+    else => sheets.map(sheet => face_value(requirement, sheet.paper)).max() else 0
+  }
+}
+
+fn delivered(sheets: [Sheet]) -> Int {
+  if copies(sheets, :everything) > 0 { return 10_000 }
+  teapots = min(copies(sheets, :teapot), 1)
+  mugs = min(3 * copies(sheets, :three_mugs), 4)
+  if teapots + mugs == 0 { return 0 }
+
+  // The teapot costs as much as six mugs.
+  mug_price = bill_total(sheets) / 10
+  mug_refunds = 1000 * copies(sheets, :refund_one_mug)
+  6 * mug_price * teapots + min(mug_price * mugs + mug_refunds, 4 * mug_price)
+}
+
+fn bill_total(sheets: [Sheet]) -> Int {
+  sheets.map(sheet => face_value(:itemized_receipt, sheet.paper)).max() else 0
+}
+
+pub fn unmet(plan: Plan, sheets: [Sheet], requires: [Requirement]) -> List<Requirement> {
+  requires.filter(needed => backed(plan, sheets, needed) == 0)
+}
+
+pub fn split(plan: Plan, sheets: [Sheet], requires: [Requirement]) -> Split {
+  general = 2500 * copies(sheets, :refund_25)
+  paid_back = general + 1000 * copies(sheets, :refund_one_mug)
+  refunded = min(max(paid_back - plan.deducted, 0), plan.disputed)
+  weakest = requires.map(needed => backed(plan, sheets, needed)).min() else panic("there's one")
+  conceded = min(max(10_000 - weakest - general, 0), plan.disputed - refunded)
+  Split { refunded, contested: plan.disputed - refunded - conceded, conceded }
+}

@@ -1,0 +1,150 @@
+// Draws cases about the sample payment from a small stock of papers, so that they often overlap.
+import random
+import ./disputes { Verdict }
+import ./reasons { Defense, Reason, Requirement, Rules }
+import ./records {
+  Amount, Case, Credit, Delivery, Details, Dispute, Document, Line, Name, Packed, Quantity, Reading,
+  Receipt, Refund, TerminalRecord,
+}
+import ./samples
+
+pub type Kind = terminal | receipt | parcel | refund
+
+// The order is a teapot for 60.00 and four mugs at 10.00. The dispute is filed on the 20th.
+pub table Paper  | kind: Kind | day: Int | details: Details {
+  chip           | :terminal  | 10       | samples.terminal(:chip)
+  chip_for_70    | :terminal  | 10       | samples.terminal(:chip, 7000)
+  chip_and_pin   | :terminal  | 10       | with_pin()
+  fallback       | :terminal  | 10       | samples.terminal(:fallback)
+  swiped         | :terminal  | 10       | samples.terminal(:swipe)
+  keyed          | :terminal  | 10       | samples.terminal(:keyed)
+  declined       | :terminal  | 10       | samples.terminal(:chip, approved: false)
+  bill           | :receipt   | 10       | :receipt(Receipt { total: 10_000, lines: order_lines() })
+  bill_for_90    | :receipt   | 10       | :receipt(Receipt { total: 9000, lines: order_lines() })
+  signed_for_80  | :receipt   | 10       | :receipt(Receipt { total: 8000, signed: true })
+  final_for_50   | :receipt   | 10       | :receipt(Receipt { total: 5000, final_sale: true })
+  handed_for_120 | :receipt   | 10       | :receipt(Receipt { total: 12_000, handed_over: true })
+  everything     | :parcel    | 10       | samples.parcel()
+  teapot         | :parcel    | 13       | parcel_of("teapot", 1, signed: true)
+  three_mugs     | :parcel    | 20       | parcel_of("mug", 3, signed: false)
+  late           | :parcel    | 21       | samples.parcel(signed: true)
+  lost           | :parcel    | 13       | :delivery(Delivery { status: :lost, contents: :whole_order })
+  refund_25      | :refund    | 10       | samples.refund(2500)
+  refund_one_mug | :refund    | 25       | samples.refund(1000, [Credit { item: "mug", amount: 1000 }])
+  pending_refund | :refund    | 13       | :refund(Refund { amount: 10_000, status: :pending })
+}
+
+fn with_pin() -> Details {
+  reading = Reading { ..samples.reading(:chip), verification: :pin }
+  :terminal(TerminalRecord { amount: 10_000, approved: true, reading })
+}
+
+fn order_lines() -> List<Line> {
+  [
+    Line { item: "teapot", quantity: 1, amount: 6000 },
+    Line { item: "mug", quantity: 4, amount: 4000 },
+  ]
+}
+
+fn parcel_of(take item: Name, quantity: Quantity, signed: Bool) -> Details {
+  samples.parcel(:items([Packed { item, quantity }]), signed)
+}
+
+pub type Tie = transaction | both | order | other_purchase | other_card
+pub data Sheet { id: Name, paper: Paper, tie: Tie }
+
+// Records that contradict the payment, yet have its order number. The payment is T1, on the 10th.
+pub table Stray  | paper: Paper   | transaction: Name | day: Int | casts_doubt: Bool {
+  first_try      | :declined      | "T0"              | 10       | false
+  earlier_try    | :declined      | "T0"              | 9        | false
+  later_try      | :declined      | "T3"              | 11       | true
+  second_payment | :chip          | "T3"              | 10       | true
+  reprint        | :bill          | "T1"              | 22       | false
+  later_receipt  | :signed_for_80 | "T1"              | 22       | true
+  other_refund   | :refund_25     | "T3"              | 13       | true
+  earlier_parcel | :everything    | "T1"              | 9        | true
+}
+
+pub data Plan {
+  disputed: Amount,
+  deducted: Amount = 0,
+  gives_order: Bool,  // whether the dispute says that the payment was for order 7
+  already_paid: Name?,
+  defenses: List<Defense> = [],
+  sheets: List<Sheet> = [],
+  strays: List<Stray> = [],
+}
+
+fn pick<T: Copy>(edit rng: random.Rng, choices: [T]) -> T { choices[rng.below(choices.size)] }
+
+pub fn Plan.draw(edit rng: random.Rng) -> Plan {
+  paid_orders: List<Name?> = [none, "6", "6", "7"]
+  var plan = Plan {
+    disputed: pick(edit rng, [10_000, 10_000, 7500, 3000]),
+    gives_order: rng.below(4) == 0,
+    already_paid: pick(edit rng, paid_orders),
+  }
+
+  if plan.disputed < 10_000 and rng.below(2) == 0 { plan.deducted = 2500 }
+
+  // Deliveries have the most rules, so they're asked for most often.
+  needs = Requirement.all[..] + [Requirement.delivered, :delivered, :delivered, :signed_delivery]
+  for at in 0..=rng.below(3) {
+    requires = List.filled_by(1 + rng.below(3), _ => pick(edit rng, needs))
+    plan.defenses.push(Defense { name: "defense {at}", requires })
+  }
+
+  // Most terminal records repeat one paper, or they'd nearly always conflict.
+  usual = pick(edit rng, Paper.all.filter(paper => paper.kind == :terminal))
+  ties = Tie.all[..] + [Tie.transaction, :both, :order]
+  for at in 0..rng.below(20) {
+    var paper = pick(edit rng, Paper.all)
+    if paper.kind == :terminal and rng.below(3) > 0 { paper = usual }
+    plan.sheets.push(Sheet { id: "{at}", paper, tie: pick(edit rng, ties) })
+  }
+
+  while rng.below(3) == 0 { plan.strays.push(pick(edit rng, Stray.all)) }
+  plan
+}
+
+fn Sheet.document(self) -> Document {
+  var document = samples.document(@id, @paper.details)
+  document.date = samples.march(@paper.day)
+  match @tie {
+    :transaction => {}
+    :both => document.purchase.order = "7"
+    :order => {
+      document.purchase.transaction = none
+      document.purchase.order = "7"
+    }
+    :other_purchase => {
+      document.purchase.transaction = "T2"
+      document.purchase.order = "8"
+    }
+    :other_card => document.purchase.card = "1111"
+  }
+
+  document
+}
+
+pub fn Plan.documents(self) -> List<Document> {
+  var documents = @sheets.map(sheet => sheet.document())
+  for at, stray in @strays {
+    document = samples.document("stray {at}", stray.paper.details, stray.transaction, "7")
+    documents.push(Document { ..document, date: samples.march(stray.day) })
+  }
+
+  documents
+}
+
+pub fn Plan.dispute(self) -> Dispute {
+  var dispute = Dispute { ..samples.dispute(@disputed), deducted_refunds: @deducted }
+  dispute.already_paid_order = @already_paid
+  if @gives_order { dispute.payment.order = "7" }
+  dispute
+}
+
+pub fn Plan.judge(self, documents: [Document]) -> Verdict {
+  rules = Rules { reasons: [Reason { code: "reason", title: "Reason", defenses: @defenses }] }
+  disputes.judge(rules, Case { dispute: @dispute(), documents: copy documents })
+}
