@@ -66,12 +66,17 @@ pub fn screen(case: Case) -> Screened {
 
   payment = case.dispute.payment
   order = matching.find_order(payment, case.documents)
-  facts = Facts.of(case, order)
+  var facts = Facts.of(case, order)
   has_link = case.documents.any(
     document => matching.is_link(payment, document)
       and matching.mismatch(payment, order, document) is none
       and flaw_in(document, case.dispute, facts) is none
   )
+
+  // Without a link, the receipts that need one are set aside, and can't overrule those that remain.
+  if not has_link and not facts.direct_addresses.is_empty() {
+    facts.addresses = facts.direct_addresses
+  }
 
   var usable = List<Document>(), set_aside = List<SetAside>()
   for document in case.documents {
@@ -91,7 +96,11 @@ pub fn screen(case: Case) -> Screened {
 }
 
 // What the purchase's documents say between them, which each one is then held to.
-type Facts { readings: Set<Reading>, addresses: Set<Text> }
+type Facts {
+  readings: Set<Reading>,
+  addresses: Set<Text>,
+  direct_addresses: Set<Text>,  // those on the receipts that need no link
+}
 
 fn Facts.of(case: Case, order: matching.Order) -> Facts {
   // A declined record is no link, so a receipt that only it ties to the payment gives no address.
@@ -101,7 +110,7 @@ fn Facts.of(case: Case, order: matching.Order) -> Facts {
       and not (document.details is :terminal(record) and not record.approved)
   )
 
-  var facts = Facts { readings: Set(), addresses: Set() }
+  var facts = Facts { readings: Set(), addresses: Set(), direct_addresses: Set() }
   for document in case.documents {
     if matching.needs_link(payment, document) and not order_is_tied { continue }
     mismatch = matching.mismatch(payment, order, document)
@@ -112,7 +121,9 @@ fn Facts.of(case: Case, order: matching.Order) -> Facts {
         _ = facts.readings.add(record.reading)
       }
       :receipt(receipt) => if mismatch is none and receipt.ship_to is some(address) {
-        _ = facts.addresses.add(address_key(address))
+        key = address_key(address)
+        if not matching.needs_link(payment, document) { _ = facts.direct_addresses.add(key) }
+        _ = facts.addresses.add(key)
       }
       :refund(_) | :delivery(_) => {}
     }

@@ -81,6 +81,30 @@ test "a declined record doesn't bring in another receipt's address" {
   ]) == [:flaw(:declined), :flaw(:link_set_aside), none, :flaw(:wrong_address)]
 }
 
+// The link that's set aside is a conflicting record, a pending refund or a misdelivered parcel.
+fn with_link_set_aside(rest: [Document]) -> List<Objection?> {
+  pending: Details = :refund(Refund { amount: 1, status: :pending })
+  link = document("link", each(terminal(:chip), pending, parcel_to("3 Ash St")), order: "7")
+  objections(rest + [link, document("keyed", terminal(:keyed))]).first_items(rest.size)
+}
+
+test "a receipt that's set aside doesn't overrule the address on one that isn't" {
+  expect with_link_set_aside([
+    document("a", bill_to("2 Oak St"), none, "7"),
+    document("b", bill_to("1 Elm St")),
+    document("c", parcel_to("2 Oak St")),
+    document("d", parcel_to("1 Elm St")),
+  ]) == [:flaw(:link_set_aside), none, :flaw(:wrong_address), none]
+}
+
+test "but if no other has an address, a parcel is still held to it" {
+  expect with_link_set_aside([
+    document("a", bill_to("2 Oak St"), none, "7"),
+    document("b", parcel_to("2 Oak St")),
+    document("c", parcel_to("1 Elm St")),
+  ]) == [:flaw(:link_set_aside), none, :flaw(:wrong_address)]
+}
+
 // Tries the document with the transaction, the order number or both.
 fn tied_each_way(take id: Name, take details: Details) -> Document {
   var tied = document(id, details, order: "7")
