@@ -27,6 +27,7 @@ Matching documents:
 Weighing them:
 - Proof of a refund is a requirement of every reason, whatever the rules list. So a full refund gives "contest", and a partial one at least "contest in part".
 - A link from an order number to the payment is a requirement of every reason too. It's listed when another listed document has only that number.
+- So is a receipt with a listed parcel's address, if the list would otherwise have only receipts for other addresses.
 - "Charged twice" is defended from this purchase's own documents. The dispute names the order that was already paid, and this purchase's receipt has to be for another.
 - Liability for the card read is one fixed table, after the usual chip liability shift. The supplied rules only say for which reasons it matters. Online payments and 3-D Secure aren't covered.
 - Declined terminal records are set aside, and so are approved ones that disagree on how the card was read. With none left, liability is unknown.

@@ -82,7 +82,7 @@ Each dispute reason lists its defenses, and each defense lists requirements that
 | `separate_order` | one for another order than the dispute's `already_paid_order` |
 | `delivered`, `signed_delivery` | delivered parcels, or those that were signed for. An itemized receipt prices their contents |
 
-Every reason also requires proof of a `refund` that's claimed, and a `link` to the payment for any document that only has an order number.
+Every reason also requires proof of a `refund` that's claimed, a `link` to the payment for any document that only has an order number, and a receipt with a parcel's `address` if the list would otherwise have only receipts for other addresses.
 
 ## What's proved
 

@@ -1,13 +1,16 @@
 // Chooses the documents to send, and says what each one is for.
+import ./addresses
 import ./amounts
 import ./defenses
 import ./matching
 import ./reasons { Requirement }
-import ./records { Dispute, Document }
+import ./records { Case, Dispute, Document }
+import ./screening
 
-// Whatever its rules list, every reason also requires proof of any refund that's claimed, and a
-// `link` from the payment to any order number that other evidence goes by.
-pub type Purpose = requirement(Requirement) | refund | link
+// Whatever its rules list, every reason also requires proof of any refund that's claimed, a `link`
+// from the payment to any order number that other evidence goes by, and a receipt with a parcel's
+// `address` if another receipt would put it in doubt.
+pub type Purpose = requirement(Requirement) | refund | link | address
 
 pub data Exhibit { document: Document, purposes: List<Purpose> }
 
@@ -22,12 +25,18 @@ pub fn select(dispute: Dispute, usable: [Document], requires: [Requirement]) -> 
   claim amounts.counted_refunds(dispute, result.map(exhibit => exhibit.document))
     == amounts.counted_refunds(dispute, usable)
 
-  kept = prune(dispute, usable, requires)
+  ranked = rank(dispute, usable, requires)
+  var kept = prune(dispute, ranked, requires), doors = Set<Text>()
+  if not addresses.agree(kept) {
+    kept = prune_with_addresses(dispute, ranked, requires)
+    doors = Set.of(kept.filter_map(document => addresses.on_parcel(document)))
+  }
+
   with_link = kept.any(document => matching.needs_link(dispute.payment, document))
   kept
     .map(document => Exhibit {
       document,
-      purposes: purposes(dispute, document, requires, with_link),
+      purposes: purposes(dispute, document, requires, with_link, doors),
     })
     .filter(exhibit => not exhibit.purposes.is_empty())
 }
@@ -43,14 +52,17 @@ pub spec fn serves(
     :requirement(needed) => requires.has(needed) and defenses.supports(dispute, document, needed)
     :refund => document.details is :refund(_)
     :link => matching.names_both(dispute.payment, document)
+    :address => document.details is :receipt(receipt) and receipt.ship_to is not none
   }
 }
 
+// `doors` has the parcels' addresses, if receipts have to account for them.
 fn purposes(
   dispute: Dispute,
   document: Document,
   requires: [Requirement],
   with_link: Bool,
+  doors: Set<Text>,
 ) -> List<Purpose> {
   claim every purpose in result { serves(dispute, document, requires, purpose) }
   claim if document.details is :refund(_) { not result.is_empty() }
@@ -62,25 +74,29 @@ fn purposes(
 
   if document.details is :refund(_) { found.push(:refund) }
   if with_link and matching.is_link(dispute.payment, document) { found.push(:link) }
+  if addresses.on_receipt(document) is some(address) and doors.has(address) { found.push(:address) }
   found
 }
 
-// Tries leaving out each document, and puts it back if the rest won't do.
-fn prune(dispute: Dispute, usable: [Document], requires: [Requirement]) -> List<Document> {
-  claim every document in result { usable.has(document) }
-  claim amounts.counted_refunds(dispute, result) == amounts.counted_refunds(dispute, usable)
-
-  // The last are tried first. Those that need a link have to be, so that no link is kept for a
-  // document that's then dropped. After them, the least useful go first.
-  var kept = usable.sorted_by(
+// The last are the first to be left out. Those that need a link have to be, so that no link is kept
+// for a document that's then dropped. After them, the least useful go first.
+fn rank(dispute: Dispute, usable: [Document], requires: [Requirement]) -> List<Document> {
+  usable.sorted_by(
     document => (
       matching.needs_link(dispute.payment, document),
-      -purposes(dispute, document, requires, true).size,
+      -purposes(dispute, document, requires, true, Set()).size,
     )
   )
+}
 
-  target = defenses.assess(dispute, kept, requires)
-  for at in reverse 0..usable.size {
+// Tries leaving out each document, and puts it back if the rest won't do.
+fn prune(dispute: Dispute, ranked: [Document], requires: [Requirement]) -> List<Document> {
+  claim every document in result { ranked.has(document) }
+  claim amounts.counted_refunds(dispute, result) == amounts.counted_refunds(dispute, ranked)
+
+  target = defenses.assess(dispute, ranked, requires)
+  var kept = copy ranked
+  for at in reverse 0..ranked.size {
     document = kept.remove(at)
     if not is_linked(dispute, kept) or defenses.assess(dispute, kept, requires) != target {
       kept.insert(at, document)
@@ -88,6 +104,42 @@ fn prune(dispute: Dispute, usable: [Document], requires: [Requirement]) -> List<
   }
 
   kept
+}
+
+// For the rare case in which `prune` keeps a parcel, and only receipts for other addresses. Here
+// leaving out one document can free another that was already tried, so it takes several passes.
+fn prune_with_addresses(
+  dispute: Dispute,
+  ranked: [Document],
+  requires: [Requirement],
+) -> List<Document> {
+  claim every document in result { ranked.has(document) }
+  claim amounts.counted_refunds(dispute, result) == amounts.counted_refunds(dispute, ranked)
+
+  target = defenses.assess(dispute, ranked, requires)
+  var kept = copy ranked
+  loop {
+    size_before = kept.size
+    for at in reverse 0..size_before {
+      if at >= kept.size { continue }
+      document = kept.remove(at)
+      if is_linked(dispute, kept)
+          and (addresses.on_receipt(document) is none or addresses.agree(kept)) {
+        if defenses.assess(dispute, kept, requires) != target { kept.insert(at, document) }
+        continue
+      }
+
+      // Others rely on this document, but they may be able to go with it.
+      rest = screening.screen(Case { dispute, documents: copy kept }).usable
+      if defenses.assess(dispute, rest, requires) == target {
+        kept = rest
+      } else {
+        kept.insert(at, document)
+      }
+    }
+
+    if kept.size == size_before { return kept }
+  }
 }
 
 fn is_linked(dispute: Dispute, documents: [Document]) -> Bool {

@@ -1,4 +1,4 @@
-import ./records { Details, Line, Name, Packed, Quantity, Receipt }
+import ./records { Delivery, Details, Line, Name, Packed, Quantity, Receipt }
 import ./samples { document, parcel, receipt, refund, terminal }
 
 fn listed(requires: [Requirement], usable: [Document]) -> List<(Name, List<Purpose>)> {
@@ -52,4 +52,58 @@ test "a delivery that goes by its order number brings its link" {
 test "refunds are listed as far as they change the amounts" {
   usable = [document("a", refund(6000)), document("b", refund(4000)), document("c", refund(1))]
   expect listed([], usable) == [("a", [:refund]), ("b", [:refund])]
+}
+
+fn bill_to(take ship_to: Name, signed: Bool = false) -> Details {
+  :receipt(Receipt { total: 10_000, signed, ship_to })
+}
+
+fn parcel_to(take address: Name) -> Details {
+  :delivery(Delivery { status: :delivered, contents: :whole_order, address })
+}
+
+test "a parcel isn't sent with only a receipt for another address" {
+  usable = [
+    document("first", bill_to("1 Elm St", signed: true)),
+    document("moved", bill_to("2 Oak St")),
+    document("box", parcel_to("2 Oak St")),
+  ]
+
+  expect listed([:signed_receipt, :delivered], usable) == [
+    ("first", [:requirement(:signed_receipt)]),
+    ("box", [:requirement(:delivered)]),
+    ("moved", [:address]),
+  ]
+
+  expect ids([:receipt, :delivered], usable) == ["moved", "box"]
+  expect ids([:delivered], usable) == ["box"]
+}
+
+test "a receipt that's there for its address brings its link" {
+  expect ids(
+    [:signed_receipt, :delivered],
+    [
+      document("first", bill_to("1 Elm St", signed: true)),
+      document("box", parcel_to("2 Oak St")),
+      document("moved", bill_to("2 Oak St"), none, "7"),
+      document("slip", terminal(), order: "7"),
+    ],
+  ) == ["first", "box", "slip", "moved"]
+}
+
+test "a parcel and a receipt that only vouch for each other are both left out" {
+  expect ids(
+    [:signed_receipt, :delivered],
+    [
+      document("first", bill_to("1 Elm St", signed: true)),
+      document("box", parcel_to("2 Oak St")),
+      document("moved", bill_to("2 Oak St")),
+      document(
+        "gift",
+        :delivery(Delivery { status: :delivered, contents: :items([]), address: "3 Ash St" }),
+        order: "7",
+      ),
+      document("gift note", bill_to("3 Ash St"), none, "7"),
+    ],
+  ) == ["first", "box", "moved"]
 }

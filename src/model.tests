@@ -6,17 +6,38 @@ import ./reasons { Requirement }
 
 // The sheets that aren't set aside.
 pub fn counted(plan: Plan) -> List<Sheet> {
-  sound =
-    plan.sheets.filter(sheet => sheet.paper is not :declined | :late | :lost | :pending_refund)
+  // A parcel is held to the receipts that anything but a declined record ties to the payment.
+  approved = plan.sheets.filter(sheet => sheet.paper != :declined)
+  tied = ours(plan, approved)
 
-  named = sound.filter(sheet => sheet.tie is :transaction | :both)
-  slips = named.filter(sheet => sheet.paper.kind == :terminal)
+  slips = tied.filter(sheet => sheet.paper.kind == :terminal)
   conflict = slips.any(slip => reading_of(slip.paper) != reading_of(slips[0].paper))
-  direct = named.filter(sheet => not (conflict and sheet.paper.kind == :terminal))
+  sound = approved.filter(
+    sheet => sheet.paper is not :late | :lost | :pending_refund
+      and not (conflict and sheet.paper.kind == :terminal)
+      and not is_misdelivered(sheet, tied)
+  )
 
-  is_tied = plan.gives_order or direct.any(link => link.tie == :both)
-  if not is_tied or plan.strays.any(stray => stray.casts_doubt) { return direct }
-  direct + sound.filter(sheet => sheet.tie == :order and sheet.paper.kind != :terminal)
+  // It's also held to just those that are left.
+  left = ours(plan, sound)
+  left.filter(sheet => not is_misdelivered(sheet, left))
+}
+
+// Those of the sheets that name the transaction, or an order that they tie to it.
+fn ours(plan: Plan, sheets: [Sheet]) -> List<Sheet> {
+  order_counts = (plan.gives_order or sheets.any(link => link.tie == :both))
+    and not plan.strays.any(stray => stray.casts_doubt)
+  sheets.filter(
+    sheet => sheet.tie is :transaction | :both
+      or (sheet.tie == :order and order_counts and sheet.paper.kind != :terminal)
+  )
+}
+
+fn is_misdelivered(sheet: Sheet, among: [Sheet]) -> Bool {
+  doors = among.filter(one => one.paper.kind == :receipt).filter_map(one => one.address.door)
+  sheet.paper.kind == :parcel
+    and not doors.is_empty()
+    and not doors.any(door => sheet.address.door == door)
 }
 
 fn reading_of(paper: Paper) -> Paper {

@@ -51,7 +51,17 @@ fn parcel_of(take item: Name, quantity: Quantity, signed: Bool) -> Details {
 }
 
 pub type Tie = transaction | both | order | other_purchase | other_card
-pub data Sheet { id: Name, paper: Paper, tie: Tie }
+
+// Where a receipt says to ship to, or where a parcel went. Other papers have no address.
+pub table Address | written: Name? | door: Int? {
+  blank           | none           | none
+  elm             | "1 Elm St."    | 1
+  elm_in_capitals | "1, ELM ST"    | 1
+  oak             | "2 Oak St."    | 2
+  ash             | "3 Ash St."    | 3
+}
+
+pub data Sheet { id: Name, paper: Paper, tie: Tie, address: Address }
 
 // Records that contradict the payment, yet have its order number. The payment is T1, on the 10th.
 pub table Stray  | paper: Paper   | transaction: Name | day: Int | casts_doubt: Bool {
@@ -97,19 +107,41 @@ pub fn Plan.draw(edit rng: random.Rng) -> Plan {
   // Most terminal records repeat one paper, or they'd nearly always conflict.
   usual = pick(edit rng, Paper.all.filter(paper => paper.kind == :terminal))
   ties = Tie.all[..] + [Tie.transaction, :both, :order]
+  addresses = Address.all[..=rng.below(Address.all.size)]
   for at in 0..rng.below(20) {
     var paper = pick(edit rng, Paper.all)
     if paper.kind == :terminal and rng.below(3) > 0 { paper = usual }
-    plan.sheets.push(Sheet { id: "{at}", paper, tie: pick(edit rng, ties) })
+    address = if paper.kind is :receipt | :parcel { pick(edit rng, addresses) } else { :blank }
+    plan.sheets.push(Sheet { id: "{at}", paper, tie: pick(edit rng, ties), address })
   }
 
   while rng.below(3) == 0 { plan.strays.push(pick(edit rng, Stray.all)) }
   plan
 }
 
+// Draws only receipts and parcels of this purchase, and a defense that needs both.
+pub fn Plan.draw_shipments(edit rng: random.Rng) -> Plan {
+  on_paper = [Requirement.receipt, :itemized_receipt, :signed_receipt]
+  defense = Defense { name: "defense", requires: [pick(edit rng, on_paper), :delivered] }
+  var plan = Plan { disputed: 10_000, gives_order: false, already_paid: none, defenses: [defense] }
+  papers = [Paper.bill, :signed_for_80, :final_for_50, :everything, :teapot, :three_mugs]
+  for at in 0..4 + rng.below(8) {
+    plan.sheets.push(Sheet {
+      id: "{at}",
+      paper: pick(edit rng, papers),
+      tie: pick(edit rng, [Tie.transaction, :transaction, :both, :order, :order]),
+      address: pick(edit rng, Address.all),
+    })
+  }
+
+  plan
+}
+
 fn Sheet.document(self) -> Document {
   var document = samples.document(@id, @paper.details)
   document.date = samples.march(@paper.day)
+  if edit document.details is :receipt(receipt) { receipt.ship_to = @address.written }
+  if edit document.details is :delivery(parcel) { parcel.address = @address.written }
   match @tie {
     :transaction => {}
     :both => document.purchase.order = "7"

@@ -56,6 +56,7 @@ fn describe(purpose: Purpose) -> Text {
     :requirement(needed) => needed.description
     :refund => "money was refunded"
     :link => "the order was paid for by this payment"
+    :address => "a parcel went to the address on this receipt"
   }
 }
 
@@ -145,6 +146,7 @@ fn purpose_code(purpose: Purpose) -> Text {
     :requirement(needed) => needed.name
     :refund => "refund"
     :link => "link"
+    :address => "address"
   }
 }
 

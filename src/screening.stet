@@ -1,5 +1,5 @@
 // Sorts a case's documents into those that a defense may use and those that are set aside.
-import unicode
+import ./addresses
 import ./matching { Mismatch }
 import ./records { Case, Dispute, Document, Name, Reading }
 
@@ -120,10 +120,9 @@ fn Facts.of(case: Case, order: matching.Order) -> Facts {
       :terminal(record) => if record.approved and mismatch is none | some(:order_in_doubt) {
         _ = facts.readings.add(record.reading)
       }
-      :receipt(receipt) => if mismatch is none and receipt.ship_to is some(address) {
-        key = address_key(address)
-        if not matching.needs_link(payment, document) { _ = facts.direct_addresses.add(key) }
-        _ = facts.addresses.add(key)
+      :receipt(_) => if mismatch is none and addresses.on_receipt(document) is some(address) {
+        if not matching.needs_link(payment, document) { _ = facts.direct_addresses.add(address) }
+        _ = facts.addresses.add(address)
       }
       :refund(_) | :delivery(_) => {}
     }
@@ -139,16 +138,7 @@ fn flaw_in(document: Document, dispute: Dispute, facts: Facts) -> Flaw? {
     :refund(refund) if refund.status != :completed => :not_completed
     :delivery(parcel) if parcel.status != :delivered => :not_delivered
     :delivery(_) if document.date > dispute.filed => :after_dispute
-    :delivery(parcel) if not facts.allows_address(parcel.address) => :wrong_address
+    :delivery(_) if not addresses.allow(facts.addresses, document) => :wrong_address
     :terminal(_) | :receipt(_) | :refund(_) | :delivery(_) => none
   }
-}
-
-fn Facts.allows_address(self, address: Name?) -> Bool {
-  @addresses.is_empty() or (address is some(given) and @addresses.has(address_key(given)))
-}
-
-// Carriers change an address's case, commas and periods. Any other difference may be another door.
-fn address_key(address: Str) -> Text {
-  unicode.name_key(address).replace(",", " ").replace(".", " ").words().list().join(" ")
 }

@@ -33,6 +33,16 @@ test "the generated cases reach every requirement, and choose among defenses" {
   expect chosen.size == 3
 }
 
+test "the generated shipments often list a receipt for its address" {
+  var rng = random.new(1), found = 0
+  for _ in 0..200 {
+    plan = Plan.draw_shipments(edit rng)
+    if plan.judge(plan.documents()).evidence.any(one => one.purposes.has(:address)) { found += 1 }
+  }
+
+  expect found >= 20
+}
+
 test "the verdict matches a plain model" (seed: u64) {
   for_plans(seed, plan => {
     verdict = plan.judge(plan.documents())
@@ -54,18 +64,27 @@ test "the verdict matches a plain model" (seed: u64) {
   })
 }
 
-test "the listed documents are enough by themselves, and none can be spared" (seed: u64) {
-  for_plans(seed, plan => {
-    verdict = plan.judge(plan.documents())
-    listed = verdict.evidence.map(exhibit => exhibit.document)
-    expect plan.judge(listed).split == verdict.split
+fn Plan.expect_just_enough(self) {
+  verdict = @judge(@documents())
+  listed = verdict.evidence.map(exhibit => exhibit.document)
+  again = @judge(listed)
+  expect again.split == verdict.split and again.set_aside == []
 
-    // A later defense that ties with the chosen one may need fewer documents.
-    alone = if verdict.defense is some(chosen) { Plan { ..plan, defenses: [chosen] } } else { plan }
-    for spared in listed {
-      expect alone.judge(listed.filter(document => document != spared)).split != verdict.split
-    }
-  })
+  // A later defense that ties with the chosen one may need fewer documents.
+  var alone = copy self
+  if verdict.defense is some(chosen) { alone.defenses = [chosen] }
+  for spared in listed {
+    expect alone.judge(listed.filter(document => document != spared)).split != verdict.split
+  }
+}
+
+test "the listed documents are enough by themselves, and none can be spared" (seed: u64) {
+  for_plans(seed, plan => plan.expect_just_enough())
+}
+
+test "that holds when receipts and parcels have many addresses" (seed: u64) {
+  var rng = random.new(seed)
+  for _ in 0..40 { Plan.draw_shipments(edit rng).expect_just_enough() }
 }
 
 test "another purchase's documents change nothing" (seed: u64) {
