@@ -101,6 +101,30 @@ pub fn judge(rules: Rules, case: Case) -> Verdict {
     (result.split.recommendation() == :accept) == (result.split.conceded == dispute.amount)
   }
 
+  // Liability goes by the usable terminal records, and is unknown only if there are none.
+  claim if succeeds {
+    (result.liability is none) == usable.all(document => document.details is not :terminal(_))
+  }
+
+  claim if succeeds and result.liability is some(found) {
+    every document in usable {
+      if document.details is :terminal(record) {
+        (found.party == :issuer) == liability.favors_shop(record.reading)
+      }
+    }
+  }
+
+  // Rule 6, whether the record of the keyed number or the swipe is used or set aside.
+  claim if succeeds and blames_issuer(result) {
+    every document in case.documents {
+      if screening.approved_reading(dispute.payment, document) is some(reading) {
+        not liability.avoids_chip(reading)
+      }
+    }
+  }
+
+  claim if succeeds and blames_issuer(result) { result.liability?.party == :issuer }
+
   reason = rules.reason(case.dispute.reason)
   check_ids(case.documents)
   screened = screening.screen(case)
@@ -119,6 +143,16 @@ pub fn judge(rules: Rules, case: Case) -> Verdict {
     evidence: listed,
     set_aside: screened.set_aside,
   }
+}
+
+// Whether any part of the verdict calls the issuer liable.
+spec fn blames_issuer(verdict: Verdict) -> Bool {
+  verdict.liability?.party == :issuer
+    or verdict.evidence.any(exhibit => exhibit.purposes.has(:requirement(:issuer_liable)))
+    or verdict.findings.any(
+      finding => finding.defense.requires.has(:issuer_liable)
+        and (finding.contested > 0 or not finding.unmet.has(:issuer_liable))
+    )
 }
 
 spec fn has_distinct_ids(documents: [Document]) -> Bool {

@@ -32,6 +32,7 @@ pub fn select(dispute: Dispute, usable: [Document], requires: [Requirement]) -> 
     doors = Set.of(kept.filter_map(document => addresses.on_parcel(document)))
   }
 
+  prove amounts.counted_refunds(dispute, kept) == amounts.counted_refunds(dispute, usable)
   with_link = kept.any(document => matching.needs_link(dispute.payment, document))
   kept
     .map(document => Exhibit {
@@ -81,6 +82,9 @@ fn purposes(
 // The last are the first to be left out. Those that need a link have to be, so that no link is kept
 // for a document that's then dropped. After them, the least useful go first.
 fn rank(dispute: Dispute, usable: [Document], requires: [Requirement]) -> List<Document> {
+  claim is_permutation(result, usable)
+  claim amounts.counted_refunds(dispute, result) == amounts.counted_refunds(dispute, usable)
+
   usable.sorted_by(
     document => (
       matching.needs_link(dispute.payment, document),

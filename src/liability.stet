@@ -24,7 +24,23 @@ table classify(method: Method, card_has_chip: Bool, terminal_reads_chips: Bool) 
   :swipe       | true  | true  => :chip_bypassed
 }
 
+// The readings that README.md gives for `issuer_liable`.
+pub spec fn favors_shop(reading: Reading) -> Bool {
+  reading.method is :chip | :contactless
+    or (reading.method == :fallback and reading.terminal_reads_chips)
+    or (reading.method is :swipe | :fallback and not reading.card_has_chip)
+}
+
+// Whether the number was keyed, or a chip card was swiped without its chip being tried.
+pub spec fn avoids_chip(reading: Reading) -> Bool {
+  chip_was_tried = reading.method != :swipe and reading.terminal_reads_chips
+  reading.method == :keyed
+    or (reading.method is :swipe | :fallback and reading.card_has_chip and not chip_was_tried)
+}
+
 pub fn for_reading(reading: Reading) -> Liability {
+  claim (result.party == :issuer) == favors_shop(reading)
+
   // A shop can't shift a loss by keying a number, or by not using a card's chip.
   claim if reading.method == :keyed { result.party == :merchant }
   claim if reading.method == :swipe and reading.card_has_chip { result.party == :merchant }

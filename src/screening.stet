@@ -1,7 +1,7 @@
 // Sorts a case's documents into those that a defense may use and those that are set aside.
 import ./addresses
 import ./matching { Mismatch }
-import ./records { Case, Dispute, Document, Name, Reading }
+import ./records { Case, Dispute, Document, Name, Payment, Reading }
 
 // Why a document of the right purchase still proves nothing.
 pub table Flaw      | explanation: Str {
@@ -17,6 +17,19 @@ pub table Flaw      | explanation: Str {
 pub type Objection = mismatch(Mismatch) | flaw(Flaw)
 pub data SetAside { id: Name, objection: Objection }
 pub data Screened { usable: List<Document>, set_aside: List<SetAside> }
+
+// How the card was read, if this is an approved record of the payment, be it usable or not.
+pub spec fn approved_reading(payment: Payment, document: Document) -> Reading? {
+  :terminal(record) = document.details else return none
+  is_ours = document.purchase.transaction is not none and matching.agrees(payment, document)
+  if is_ours and record.approved { record.reading } else { none }
+}
+
+pub spec fn is_undisputed(case: Case, reading: Reading) -> Bool {
+  every other in case.documents {
+    if approved_reading(case.dispute.payment, other) is some(found) { found == reading }
+  }
+}
 
 pub fn screen(case: Case) -> Screened {
   claim every document in result.usable {
@@ -45,6 +58,19 @@ pub fn screen(case: Case) -> Screened {
       :terminal(record) => record.approved
       :receipt(_) => document.date == case.dispute.payment.date
       :refund(_) | :delivery(_) => true
+    }
+  }
+
+  // An approved record is used unless another reads the card differently.
+  claim every document in result.usable {
+    if document.details is :terminal(record) { is_undisputed(case, record.reading) }
+  }
+
+  claim every document in case.documents {
+    if approved_reading(case.dispute.payment, document) is some(reading)
+        and matching.belongs(case.dispute.payment, case.documents, document)
+        and is_undisputed(case, reading) {
+      result.usable.has(document)
     }
   }
 
@@ -78,8 +104,15 @@ pub fn screen(case: Case) -> Screened {
     facts.addresses = facts.direct_addresses
   }
 
+  prove every reading in facts.readings {
+    if is_undisputed(case, reading) { facts.readings.size == 1 }
+  } by {
+    prove every other in facts.readings { other == reading }
+  }
+
   var usable = List<Document>(), set_aside = List<SetAside>()
   for document in case.documents {
+    proof matching.matching_is_exact(payment, case.documents, document)
     if matching.mismatch(payment, order, document) is some(mismatch) {
       set_aside.push(SetAside { id: document.id, objection: :mismatch(mismatch) })
     } else if flaw_in(document, case.dispute, facts) is some(flaw) {
@@ -87,7 +120,6 @@ pub fn screen(case: Case) -> Screened {
     } else if matching.needs_link(payment, document) and not has_link {
       set_aside.push(SetAside { id: document.id, objection: :flaw(:link_set_aside) })
     } else {
-      proof matching.matching_is_exact(payment, case.documents, document)
       usable.push(document)
     }
   }
@@ -103,6 +135,11 @@ type Facts {
 }
 
 fn Facts.of(case: Case, order: matching.Order) -> Facts {
+  claim every reading: Reading {
+    result.readings.has(reading)
+      == case.documents.any(one => approved_reading(case.dispute.payment, one) == reading)
+  }
+
   // A declined record is no link, so a receipt that only it ties to the payment gives no address.
   payment = case.dispute.payment
   order_is_tied = case.documents.any(
