@@ -94,11 +94,17 @@ pub fn judge(rules: Rules, case: Case) -> Verdict {
   }
 
   claim if succeeds and result.split.conceded > 0 {
-    amounts.total_refunds(usable) + result.split.conceded <= dispute.payment.amount
+    amounts.paid_back(usable) + result.split.conceded <= dispute.payment.amount
   }
 
   claim if succeeds {
     (result.split.recommendation() == :accept) == (result.split.conceded == dispute.amount)
+      and (result.split.recommendation() == :contest) == (result.split.conceded == 0)
+  }
+
+  // The shop never accepts a dispute that it has refunded, even in part.
+  claim if succeeds and amounts.paid_back(usable) > dispute.deducted_refunds {
+    result.split.recommendation() != :accept
   }
 
   // Liability goes by the usable terminal records, and is unknown only if there are none.

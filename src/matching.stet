@@ -36,6 +36,20 @@ pub spec fn names_both(payment: Payment, document: Document) -> Bool {
     and document.purchase.order is not none
 }
 
+// Whether it's only an order number that ties the document, and the dispute doesn't give that
+// number.
+pub spec fn goes_by_order(payment: Payment, document: Document) -> Bool {
+  document.purchase.transaction != payment.transaction and payment.order is none
+}
+
+// Whether someone with only the dispute and these documents could tie this one to the payment.
+pub spec fn is_tied(payment: Payment, documents: [Document], document: Document) -> Bool {
+  not goes_by_order(payment, document)
+    or documents.any(
+      link => names_both(payment, link) and link.purchase.order == document.purchase.order
+    )
+}
+
 // Whether the payment is known to be for this order, and nothing says that it was for another.
 spec fn was_for(payment: Payment, documents: [Document], order: Name) -> Bool {
   payment.order == order

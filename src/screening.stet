@@ -74,7 +74,7 @@ pub fn screen(case: Case) -> Screened {
     }
   }
 
-  // A refund counts only if it went through, and then always if it needs no link.
+  // A refund counts only if it went through, and then always if it has any link that it needs.
   claim every document in result.usable {
     if document.details is :refund(refund) { refund.status == :completed }
   }
@@ -83,12 +83,24 @@ pub fn screen(case: Case) -> Screened {
     if document.details is :refund(refund)
         and refund.status == :completed
         and matching.belongs(case.dispute.payment, case.documents, document)
-        and not matching.needs_link(case.dispute.payment, document) {
+        and matching.is_tied(case.dispute.payment, result.usable, document) {
       result.usable.has(document)
     }
   }
 
+  claim every document in result.usable {
+    matching.is_tied(case.dispute.payment, result.usable, document)
+  }
+
+  // No document is lost, or used twice.
   claim result.usable.size + result.set_aside.size == case.documents.size
+  claim every document in case.documents {
+    result.usable.has(document) or result.set_aside.any(aside => aside.id == document.id)
+  }
+
+  claim every document: Document {
+    result.usable.count_of(document) <= case.documents.count_of(document)
+  }
 
   payment = case.dispute.payment
   order = matching.find_order(payment, case.documents)
@@ -111,7 +123,23 @@ pub fn screen(case: Case) -> Screened {
   }
 
   var usable = List<Document>(), set_aside = List<SetAside>()
-  for document in case.documents {
+  for at, document in case.documents {
+    invariant every one in usable {
+      case.documents.has(one) and matching.belongs(payment, case.documents, one)
+    }
+
+    invariant has_link or every one in usable {
+      not matching.goes_by_order(payment, one) and not matching.names_both(payment, one)
+    }
+
+    invariant every one in case.documents[..at] {
+      if matching.mismatch(payment, order, one) is none
+          and flaw_in(one, case.dispute, facts) is none
+          and (has_link or not matching.needs_link(payment, one)) {
+        usable.has(one)
+      }
+    }
+
     proof matching.matching_is_exact(payment, case.documents, document)
     if matching.mismatch(payment, order, document) is some(mismatch) {
       set_aside.push(SetAside { id: document.id, objection: :mismatch(mismatch) })
@@ -122,6 +150,14 @@ pub fn screen(case: Case) -> Screened {
     } else {
       usable.push(document)
     }
+  }
+
+  prove has_link == usable.any(one => matching.names_both(payment, one))
+  prove every one in case.documents {
+    (matching.mismatch(payment, order, one) is none)
+      == matching.belongs(payment, case.documents, one)
+  } by {
+    matching.matching_is_exact(payment, case.documents, one)
   }
 
   Screened { usable, set_aside }
@@ -139,6 +175,8 @@ fn Facts.of(case: Case, order: matching.Order) -> Facts {
     result.readings.has(reading)
       == case.documents.any(one => approved_reading(case.dispute.payment, one) == reading)
   }
+
+  claim every address in result.direct_addresses { result.addresses.has(address) }
 
   // A declined record is no link, so a receipt that only it ties to the payment gives no address.
   payment = case.dispute.payment
