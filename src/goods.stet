@@ -1,20 +1,82 @@
 // Prices the goods on a receipt that neither arrived nor were refunded.
-import ./records { Credit, Packed, Receipt }
+import ./records { Credit, Line, Packed, Receipt }
 
 // For each item, how many arrived and how much was refunded.
 pub type Tally { arrived: Map<Text, Int>, credited: Map<Text, i128> }
 
-pub fn Tally.new() -> Tally { Tally { arrived: Map(), credited: Map() } }
+pub spec fn Tally.arrived_of(self, item: Text) -> Int { @arrived.get(item) else 0 }
+pub spec fn Tally.credited_for(self, item: Text) -> Int { @credited.get(item) else 0 }
+
+pub spec fn packed_of(contents: [Packed], item: Text) -> Int {
+  contents.sum(packed => if packed.item == item { packed.quantity } else { 0 })
+}
+
+pub spec fn credit_for(credits: [Credit], item: Text) -> Int {
+  credits.sum(credit => if credit.item == item { credit.amount } else { 0 })
+}
+
+pub fn Tally.new() -> Tally {
+  claim every item: Text {
+    result.arrived_of(item) == 0 and result.credited_for(item) == 0
+  }
+
+  Tally { arrived: Map(), credited: Map() }
+}
 
 pub fn Tally.add_parcel(edit self, contents: [Packed]) {
+  claim every item: Text {
+    @arrived_of(item) == (old self).arrived_of(item) + packed_of(contents, item)
+      and @credited_for(item) == (old self).credited_for(item)
+  }
+
   for packed in contents { @arrived.get_or_insert(packed.item, 0) += packed.quantity }
 }
 
 pub fn Tally.add_refund(edit self, credits: [Credit]) {
+  claim every item: Text {
+    @credited_for(item) == (old self).credited_for(item) + credit_for(credits, item)
+      and @arrived_of(item) == (old self).arrived_of(item)
+  }
+
   for credit in credits { @credited.get_or_insert(credit.item, 0) += credit.amount }
 }
 
 pub fn is_itemized(receipt: Receipt) -> Bool { receipt.lines.any(line => line.amount > 0) }
+
+// The items on these lines, once each.
+pub spec fn items(lines: [Line]) -> [Text] {
+  last = lines.last() else return []
+  before = items(lines[..lines.size - 1])
+  if before.has(last.item) { before } else { before + [last.item] }
+}
+
+spec fn quantity_of(lines: [Line], item: Text) -> Int {
+  claim result >= 0
+
+  lines.sum(line => if line.item == item { line.quantity } else { 0 })
+}
+
+spec fn price_of(lines: [Line], item: Text) -> Int {
+  claim result >= 0
+
+  lines.sum(line => if line.item == item { line.amount } else { 0 })
+}
+
+spec fn rounded_up(numerator: Int, denominator: Int) -> Int {
+  if denominator > 0 { (numerator + denominator - 1).floor_div(denominator) } else { 0 }
+}
+
+// What's owed for one item: the missing part's share of the total, less the item's refunds.
+pub spec fn owed_for(receipt: Receipt, item: Text, arrived: Int, credited: Int) -> Int {
+  ordered = quantity_of(receipt.lines, item)
+  list_price = rounded_up(price_of(receipt.lines, item) * max(ordered - arrived, 0), ordered)
+  price = rounded_up(receipt.total * list_price, receipt.lines.sum(line => line.amount))
+  max(price - credited, 0)
+}
+
+pub spec fn Tally.owed(self, receipt: Receipt, names: [Text]) -> Int {
+  names.sum(item => owed_for(receipt, item, @arrived_of(item), @credited_for(item)))
+}
 
 // All of a receipt's lines for one item.
 type ItemTotal { quantity: Int = 0, amount: Int = 0 }
@@ -23,9 +85,17 @@ type ItemTotal { quantity: Int = 0, amount: Int = 0 }
 // so tax, shipping and discounts are spread by price. Fractions go to the cardholder.
 pub fn Tally.shortfall(self, receipt: Receipt) -> i128 {
   require is_itemized(receipt)
+  claim result == @owed(receipt, items(receipt.lines))
 
   var order = Map<Text, ItemTotal>()
-  for line in receipt.lines {
+  for at, line in receipt.lines {
+    invariant order.keys() == items(receipt.lines[..at])
+    invariant every _, total in order { total.quantity > 0 and total.amount >= 0 }
+    invariant every item: Text {
+      (order.get(item)?.quantity else 0) == quantity_of(receipt.lines[..at], item)
+        and (order.get(item)?.amount else 0) == price_of(receipt.lines[..at], item)
+    }
+
     edit ordered = order.get_or_insert(line.item, ItemTotal {})
     ordered.quantity += line.quantity
     ordered.amount += line.amount
@@ -34,9 +104,16 @@ pub fn Tally.shortfall(self, receipt: Receipt) -> i128 {
   list_total = receipt.lines.sum(line => Int(line.amount))
   var shortfall: i128 = 0
   for item, ordered in order {
+    invariant shortfall + @owed(receipt, _rest.keys()) == @owed(receipt, order.keys())
+
     missing = max(ordered.quantity - (@arrived.get(item) else 0), 0)
     list_price = share(ordered.amount, missing, ordered.quantity)
     price = share(receipt.total, list_price, list_total)
+    prove ordered.quantity == quantity_of(receipt.lines, item)
+    prove ordered.amount == price_of(receipt.lines, item)
+    prove list_total == receipt.lines.sum(line => line.amount) and list_total > 0
+    prove max(price - @credited_for(item), 0)
+      == owed_for(receipt, item, @arrived_of(item), @credited_for(item))
     shortfall += max(i128(price) - (@credited.get(item) else 0), 0)
   }
 
@@ -44,5 +121,9 @@ pub fn Tally.shortfall(self, receipt: Receipt) -> i128 {
 }
 
 fn share(amount: Int, part: Int, whole: Int) -> Int {
+  claim if amount >= 0 and part >= 0 and whole > 0 {
+    result == rounded_up(amount * part, whole) and result >= 0
+  }
+
   amount.mul_div(part, whole, :up) else panic("a part is no more than the whole, which is above 0")
 }
