@@ -1,5 +1,6 @@
 // Tests a defense: which documents meet each requirement, and how much of the payment they back.
 import ./amounts { Split }
+import ./backing
 import ./goods { Tally }
 import ./liability
 import ./reasons { Requirement }
@@ -7,13 +8,17 @@ import ./records { Amount, Dispute, Document }
 
 // Whether the document meets the requirement, for at least a part of the payment.
 pub fn shows(dispute: Dispute, document: Document, requirement: Requirement) -> Bool {
+  claim result == backing.meets(dispute, document, requirement)
+
   details = document.details
   match requirement {
     :approved => details is :terminal(record) and record.approved
-    :issuer_liable =>
-      details is :terminal(record) and liability.for_reading(record.reading).party == :issuer
-    :cardholder_verified =>
-      details is :terminal(record) and record.reading.verification is :pin | :device
+    :issuer_liable => details is :terminal(record)
+      and record.approved
+      and liability.for_reading(record.reading).party == :issuer
+    :cardholder_verified => details is :terminal(record)
+      and record.approved
+      and record.reading.verification is :pin | :device
     :receipt => details is :receipt(_)
     :itemized_receipt => details is :receipt(receipt) and goods.is_itemized(receipt)
     :signed_receipt => details is :receipt(receipt) and receipt.signed
@@ -31,6 +36,8 @@ pub fn shows(dispute: Dispute, document: Document, requirement: Requirement) -> 
 
 // A receipt doesn't show a delivery, but it supports one by saying what the goods were worth.
 pub fn supports(dispute: Dispute, document: Document, requirement: Requirement) -> Bool {
+  claim result == backing.bears_on(dispute, document, requirement)
+
   shows(dispute, document, requirement)
     or (requirement is :delivered | :signed_delivery
       and shows(dispute, document, :itemized_receipt))
@@ -39,25 +46,44 @@ pub fn supports(dispute: Dispute, document: Document, requirement: Requirement) 
 // Divides the disputed amount as these documents justify. A defense goes as far as its weakest
 // requirement, and an empty `requires` stands for having no defense.
 pub fn assess(dispute: Dispute, documents: [Document], requires: [Requirement]) -> Split {
-  claim every needed in requires { result.contested <= backed(dispute, documents, needed) }
   claim if result.contested > 0 {
     not requires.is_empty()
-      and every requirement in requires { documents.any(one => shows(dispute, one, requirement)) }
+      and every needed in requires { documents.any(one => backing.meets(dispute, one, needed)) }
   }
 
-  weakest = requires.map(requirement => backed(dispute, documents, requirement)).min() else 0
-  amounts.split(dispute, documents, weakest)
+  amounts.split(dispute, documents, weakest(dispute, documents, requires))
+}
+
+pub fn weakest(dispute: Dispute, documents: [Document], requires: [Requirement]) -> Amount {
+  claim every amount: Int {
+    backing.defends(dispute, documents, requires, amount) == (amount <= result)
+  }
+
+  requires.map(requirement => backed(dispute, documents, requirement)).min() else 0
 }
 
 // How much of the payment the documents account for under one requirement.
 pub fn backed(dispute: Dispute, documents: [Document], requirement: Requirement) -> Amount {
+  claim every amount: Int {
+    backing.backs(dispute, documents, requirement, amount) == (amount <= result)
+  }
+
   claim if result > 0 {
-    documents.any(document => shows(dispute, document, requirement))
+    documents.any(document => backing.meets(dispute, document, requirement))
   }
 
   paid = dispute.payment.amount
   var best: Amount = 0, has_parcel = false, tally = Tally.new()
-  for document in documents {
+  for at, document in documents {
+    invariant has_parcel == any one in documents[..at] {
+      one.details is :delivery(_) and backing.meets(dispute, one, requirement)
+    }
+
+    invariant every item: Text {
+      tally.arrived_of(item) == backing.arrived(dispute, documents[..at], requirement, item)
+        and tally.credited_for(item) == backing.credited(documents[..at], item)
+    }
+
     if document.details is :refund(refund) { tally.add_refund(refund.items) }
     if not shows(dispute, document, requirement) { continue }
     match document.details {
@@ -72,10 +98,18 @@ pub fn backed(dispute: Dispute, documents: [Document], requirement: Requirement)
     }
   }
 
+  prove if has_parcel { requirement is :delivered | :signed_delivery }
+  prove every bill in documents {
+    backing.goods_value(dispute, documents, requirement, bill) == value_on(bill, tally, paid)
+  }
+
   if has_parcel { delivered_value(documents, tally, paid) } else { best }
 }
 
 fn delivered_value(documents: [Document], tally: Tally, paid: Amount) -> Amount {
+  claim every bill in documents { value_on(bill, tally, paid) <= result }
+  claim result == 0 or any bill in documents { value_on(bill, tally, paid) == result }
+
   var best: Amount = 0
   for document in documents {
     if document.details is :receipt(receipt) and goods.is_itemized(receipt) {
@@ -85,4 +119,12 @@ fn delivered_value(documents: [Document], tally: Tally, paid: Amount) -> Amount 
   }
 
   best
+}
+
+spec fn value_on(bill: Document, tally: Tally, paid: Amount) -> Int {
+  claim result <= paid
+
+  :receipt(receipt) = bill.details else return 0
+  if not backing.prices_goods(bill) { return 0 }
+  min(receipt.total, paid) - tally.owed(receipt, goods.items(receipt.lines))
 }

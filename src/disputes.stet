@@ -1,5 +1,6 @@
 // The library's entry point: `judge` weighs a case against the evidence rules.
 import ./amounts { Split }
+import ./backing
 import ./defenses
 import ./evidence { Exhibit }
 import ./liability { Liability }
@@ -38,7 +39,8 @@ pub fn judge(rules: Rules, case: Case) -> Verdict {
 
   // Each defense is tested, and only on the usable documents, which are all this purchase's.
   claim if succeeds {
-    result.findings == result.reason.defenses.map(defense => try_defense(dispute, usable, defense))
+    result.findings.map(finding => finding.defense) == result.reason.defenses
+      and every finding in result.findings { is_fair(dispute, usable, finding) }
   }
 
   // Only usable documents are listed.
@@ -76,16 +78,15 @@ pub fn judge(rules: Rules, case: Case) -> Verdict {
   // Nothing is contested unless the listed documents meet all of the defense's requirements.
   claim if succeeds and result.split.contested > 0 {
     result.defense is some(defense) and every needed in defense.requires {
-      result.evidence.any(exhibit => defenses.shows(dispute, exhibit.document, needed))
+      result.evidence.any(exhibit => backing.meets(dispute, exhibit.document, needed))
     }
   }
 
-  // No more is contested than they back.
-  claim if succeeds and result.defense is some(defense) {
-    every needed in defense.requires {
-      result.split.contested
-        <= defenses.backed(dispute, result.evidence.map(exhibit => exhibit.document), needed)
-    }
+  // No more is contested than they back, and no goods that they show were refunded.
+  claim if succeeds and result.split.contested > 0 {
+    sent = result.evidence.map(exhibit => exhibit.document)
+    claimed = result.split.contested + amounts.paid_for_goods(sent)
+    backing.defends(dispute, sent, requirements(result.defense), claimed)
   }
 
   // Every usable refund counts, so the shop doesn't pay twice.
@@ -151,6 +152,16 @@ pub fn judge(rules: Rules, case: Case) -> Verdict {
   }
 }
 
+// Whether the finding contests all that the documents allow and no more, and names what they lack.
+spec fn is_fair(dispute: Dispute, documents: [Document], finding: Finding) -> Bool {
+  requires = finding.defense.requires
+  finding.unmet == requires.filter(needed => not backing.backs(dispute, documents, needed, 1))
+    and any most: Amount {
+      backing.is_limit(dispute, documents, requires, most)
+        and finding.contested == amounts.contestable(dispute, documents, most)
+    }
+}
+
 // Whether any part of the verdict calls the issuer liable.
 spec fn blames_issuer(verdict: Verdict) -> Bool {
   verdict.liability?.party == :issuer
@@ -182,6 +193,13 @@ fn check_ids(documents: [Document]) {
 }
 
 fn try_defense(dispute: Dispute, usable: [Document], defense: Defense) -> Finding {
+  claim result.defense == defense and is_fair(dispute, usable, result)
+  claim every needed in defense.requires {
+    if result.contested > 0 or not result.unmet.has(needed) {
+      usable.any(document => backing.meets(dispute, document, needed))
+    }
+  }
+
   Finding {
     defense,
     contested: defenses.assess(dispute, usable, defense.requires).contested,

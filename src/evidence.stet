@@ -1,6 +1,7 @@
 // Chooses the documents to send, and says what each one is for.
 import ./addresses
 import ./amounts
+import ./backing
 import ./defenses
 import ./matching
 import ./reasons { Requirement }
@@ -50,7 +51,7 @@ pub spec fn serves(
   purpose: Purpose,
 ) -> Bool {
   match purpose {
-    :requirement(needed) => requires.has(needed) and defenses.supports(dispute, document, needed)
+    :requirement(needed) => requires.has(needed) and backing.bears_on(dispute, document, needed)
     :refund => document.details is :refund(_)
     :link => matching.names_both(dispute.payment, document)
     :address => document.details is :receipt(receipt) and receipt.ship_to is not none

@@ -75,6 +75,8 @@ pub spec fn owed_for(receipt: Receipt, item: Text, arrived: Int, credited: Int) 
 }
 
 pub spec fn Tally.owed(self, receipt: Receipt, names: [Text]) -> Int {
+  claim result >= 0
+
   names.sum(item => owed_for(receipt, item, @arrived_of(item), @credited_for(item)))
 }
 

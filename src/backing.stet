@@ -1,0 +1,121 @@
+// What README.md and NOTES.md mean by a document meeting a requirement, and backing an amount. The
+// claims are stated in these terms, so nothing here may call the code that they judge.
+import ./amounts
+import ./goods
+import ./liability
+import ./reasons { Requirement }
+import ./records { Dispute, Document, Packed }
+
+pub spec fn meets(dispute: Dispute, document: Document, needed: Requirement) -> Bool {
+  order = document.purchase.order
+  match document.details {
+    :terminal(record) => record.approved and match needed {
+      :approved => true
+      :issuer_liable => liability.favors_shop(record.reading)
+      :cardholder_verified => record.reading.verification is :pin | :device
+      else => false
+    }
+    :receipt(receipt) => match needed {
+      :receipt => true
+      :itemized_receipt => prices_goods(document)
+      :signed_receipt => receipt.signed
+      :final_sale => receipt.final_sale
+      :handed_over => receipt.handed_over
+      :separate_order => order is not none
+        and dispute.already_paid_order is not none
+        and order != dispute.already_paid_order
+      else => false
+    }
+    :delivery(parcel) => parcel.status == :delivered
+      and (needed == :delivered or (needed == :signed_delivery and parcel.signed))
+    :refund(_) => false
+  }
+}
+
+pub spec fn prices_goods(document: Document) -> Bool {
+  document.details is :receipt(receipt) and any line in receipt.lines { line.amount != 0 }
+}
+
+// Whether the document meets the requirement, or prices the goods that do.
+pub spec fn bears_on(dispute: Dispute, document: Document, needed: Requirement) -> Bool {
+  meets(dispute, document, needed)
+    or (needed is :delivered | :signed_delivery and prices_goods(document))
+}
+
+// Whether the documents account for at least this much of the payment, under one requirement.
+pub spec fn backs(
+  dispute: Dispute,
+  documents: [Document],
+  needed: Requirement,
+  amount: Int,
+) -> Bool {
+  amount <= 0
+    or (amount <= dispute.payment.amount and any document in documents {
+      meets(dispute, document, needed) and match document.details {
+        :terminal(record) => amount <= record.amount
+        :receipt(receipt) => amount <= receipt.total
+        :delivery(parcel) => parcel.contents == :whole_order
+          or any bill in documents { amount <= goods_value(dispute, documents, needed, bill) }
+        :refund(_) => false
+      }
+    })
+}
+
+// Going by one receipt, what the goods that arrived or were refunded are worth.
+pub spec fn goods_value(
+  dispute: Dispute,
+  documents: [Document],
+  needed: Requirement,
+  bill: Document,
+) -> Int {
+  :receipt(receipt) = bill.details else return 0
+  if not prices_goods(bill) { return 0 }
+  min(receipt.total, dispute.payment.amount) - goods.items(receipt.lines).sum(
+    item => goods.owed_for(
+      receipt,
+      item,
+      arrived(dispute, documents, needed, item),
+      credited(documents, item),
+    )
+  )
+}
+
+pub spec fn arrived(
+  dispute: Dispute,
+  documents: [Document],
+  needed: Requirement,
+  item: Text,
+) -> Int {
+  documents.sum(document => goods.packed_of(contents(dispute, document, needed), item))
+}
+
+spec fn contents(dispute: Dispute, document: Document, needed: Requirement) -> [Packed] {
+  :delivery(parcel) = document.details else return []
+  if parcel.contents is :items(packed) and meets(dispute, document, needed) { packed } else { [] }
+}
+
+pub spec fn credited(documents: [Document], item: Text) -> Int {
+  documents.sum(document => goods.credit_for(amounts.credits(document), item))
+}
+
+// A defense backs as much as its weakest requirement. An empty `requires` stands for no defense.
+pub spec fn defends(
+  dispute: Dispute,
+  documents: [Document],
+  requires: [Requirement],
+  amount: Int,
+) -> Bool {
+  amount <= 0
+    or (not requires.is_empty()
+      and every needed in requires { backs(dispute, documents, needed, amount) })
+}
+
+pub spec fn is_limit(
+  dispute: Dispute,
+  documents: [Document],
+  requires: [Requirement],
+  most: Int,
+) -> Bool {
+  defends(dispute, documents, requires, most)
+    and not defends(dispute, documents, requires, most + 1)
+}
