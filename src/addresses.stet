@@ -8,11 +8,23 @@ fn key(address: Str) -> Text {
 }
 
 pub fn on_receipt(document: Document) -> Text? {
+  claim (result is not none)
+    == (document.details is :receipt(receipt) and receipt.ship_to is not none)
+  claim if document.details is :receipt(receipt) and receipt.ship_to is some(address) {
+    result == key(address)
+  }
+
   :receipt(receipt) = document.details else return none
   key(try receipt.ship_to)
 }
 
 pub fn on_parcel(document: Document) -> Text? {
+  claim (result is not none)
+    == (document.details is :delivery(parcel) and parcel.address is not none)
+  claim if document.details is :delivery(parcel) and parcel.address is some(address) {
+    result == key(address)
+  }
+
   :delivery(parcel) = document.details else return none
   key(try parcel.address)
 }
@@ -22,8 +34,20 @@ pub fn allow(expected: Set<Text>, parcel: Document) -> Bool {
   expected.is_empty() or (on_parcel(parcel) is some(address) and expected.has(address))
 }
 
-// Whether the receipts among these documents allow every parcel among them.
+pub spec fn went_to(parcel: Document, receipt: Document) -> Bool {
+  on_receipt(receipt) is some(address) and on_parcel(parcel) == address
+}
+
+// Whether each parcel went to the address on one of the receipts, if any of them has one.
+pub spec fn are_consistent(documents: [Document]) -> Bool {
+  documents.all(document => on_receipt(document) is none) or every parcel in documents {
+    parcel.details is not :delivery(_) or any receipt in documents { went_to(parcel, receipt) }
+  }
+}
+
 pub fn agree(documents: [Document]) -> Bool {
+  claim result == are_consistent(documents)
+
   expected = Set.of(documents.filter_map(document => on_receipt(document)))
   documents.all(document => document.details is not :delivery(_) or allow(expected, document))
 }

@@ -39,7 +39,7 @@ pub spec fn names_both(payment: Payment, document: Document) -> Bool {
 // Whether it's only an order number that ties the document, and the dispute doesn't give that
 // number.
 pub spec fn goes_by_order(payment: Payment, document: Document) -> Bool {
-  document.purchase.transaction != payment.transaction and payment.order is none
+  document.purchase.transaction is none and payment.order is none
 }
 
 // Whether someone with only the dispute and these documents could tie this one to the payment.

@@ -92,6 +92,15 @@ pub fn screen(case: Case) -> Screened {
     matching.is_tied(case.dispute.payment, result.usable, document)
   }
 
+  // A parcel counts only if it arrived in time, and where the usable receipts say.
+  claim every document in result.usable {
+    if document.details is :delivery(parcel) {
+      parcel.status == :delivered and document.date <= case.dispute.filed
+    }
+  }
+
+  claim addresses.are_consistent(result.usable)
+
   // No document is lost, or used twice.
   claim result.usable.size + result.set_aside.size == case.documents.size
   claim every document in case.documents {
@@ -128,6 +137,10 @@ pub fn screen(case: Case) -> Screened {
       case.documents.has(one) and matching.belongs(payment, case.documents, one)
     }
 
+    invariant every one in usable {
+      one.details is not :delivery(_) or addresses.allow(facts.addresses, one)
+    }
+
     invariant has_link or every one in usable {
       not matching.goes_by_order(payment, one) and not matching.names_both(payment, one)
     }
@@ -160,6 +173,14 @@ pub fn screen(case: Case) -> Screened {
     matching.matching_is_exact(payment, case.documents, one)
   }
 
+  prove every one in usable {
+    if addresses.on_receipt(one) is some(address) { facts.addresses.has(address) }
+  }
+
+  prove if usable.any(one => addresses.on_receipt(one) is not none) {
+    every address in facts.addresses { usable.any(one => addresses.on_receipt(one) == address) }
+  }
+
   Screened { usable, set_aside }
 }
 
@@ -170,6 +191,11 @@ type Facts {
   direct_addresses: Set<Text>,  // those on the receipts that need no link
 }
 
+spec fn gives(case: Case, order: matching.Order, receipt: Document, address: Text) -> Bool {
+  matching.mismatch(case.dispute.payment, order, receipt) is none
+    and addresses.on_receipt(receipt) == address
+}
+
 fn Facts.of(case: Case, order: matching.Order) -> Facts {
   claim every reading: Reading {
     result.readings.has(reading)
@@ -177,6 +203,21 @@ fn Facts.of(case: Case, order: matching.Order) -> Facts {
   }
 
   claim every address in result.direct_addresses { result.addresses.has(address) }
+  claim every address: Text {
+    result.direct_addresses.has(address) == any one in case.documents {
+      gives(case, order, one, address) and not matching.goes_by_order(case.dispute.payment, one)
+    }
+  }
+
+  claim if case.documents.any(
+    one => matching.names_both(case.dispute.payment, one)
+      and not (one.details is :terminal(record) and not record.approved)
+  ) {
+    every address: Text {
+      result.addresses.has(address)
+        == any one in case.documents { gives(case, order, one, address) }
+    }
+  }
 
   // A declined record is no link, so a receipt that only it ties to the payment gives no address.
   payment = case.dispute.payment
