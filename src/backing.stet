@@ -1,6 +1,8 @@
 // What README.md and NOTES.md mean by a document meeting a requirement, and backing an amount. The
 // claims are stated in these terms, so nothing here may call the code that they judge.
-import ./amounts
+part proofs/backing
+
+import ./amounts { Split }
 import ./goods
 import ./liability
 import ./reasons { Requirement }
@@ -110,12 +112,41 @@ pub spec fn defends(
       and every needed in requires { backs(dispute, documents, needed, amount) })
 }
 
-pub spec fn is_limit(
+// What has to be backed: all of the payment that's neither conceded nor made up for by a refund
+// that names no goods.
+pub spec fn at_stake(dispute: Dispute, documents: [Document], split: Split) -> Int {
+  general_refunds = amounts.paid_back(documents) - amounts.paid_for_goods(documents)
+  dispute.payment.amount - split.conceded - general_refunds
+}
+
+// Whether the documents are enough for what the split says is refunded and contested.
+pub spec fn justifies(
   dispute: Dispute,
   documents: [Document],
   requires: [Requirement],
-  most: Int,
+  split: Split,
 ) -> Bool {
-  defends(dispute, documents, requires, most)
-    and not defends(dispute, documents, requires, most + 1)
+  split.refunded <= amounts.counted_refunds(dispute, documents)
+    and (split.contested == 0
+      or defends(dispute, documents, requires, at_stake(dispute, documents, split)))
+}
+
+// Whether it's also the best split for the shop that they justify. Only one is.
+pub spec fn is_best(
+  dispute: Dispute,
+  documents: [Document],
+  requires: [Requirement],
+  split: Split,
+) -> Bool {
+  split.refunded + split.contested + split.conceded == dispute.amount
+    and split.refunded == amounts.counted_refunds(dispute, documents)
+    and justifies(dispute, documents, requires, split)
+    and (split.conceded == 0
+      or not defends(dispute, documents, requires, at_stake(dispute, documents, split) + 1))
+}
+
+// Whether the document is no refund, and has nothing to do with the requirements.
+pub spec fn is_idle(dispute: Dispute, document: Document, requires: [Requirement]) -> Bool {
+  document.details is not :refund(_)
+    and every needed in requires { not bears_on(dispute, document, needed) }
 }

@@ -46,6 +46,14 @@ pub fn supports(dispute: Dispute, document: Document, requirement: Requirement) 
 // Divides the disputed amount as these documents justify. A defense goes as far as its weakest
 // requirement, and an empty `requires` stands for having no defense.
 pub fn assess(dispute: Dispute, documents: [Document], requires: [Requirement]) -> Split {
+  claim backing.is_best(dispute, documents, requires, result)
+  claim result.contested == 0
+    or backing.defends(
+      dispute,
+      documents,
+      requires,
+      result.contested + amounts.paid_for_goods(documents),
+    )
   claim if result.contested > 0 {
     not requires.is_empty()
       and every needed in requires { documents.any(one => backing.meets(dispute, one, needed)) }
@@ -54,7 +62,7 @@ pub fn assess(dispute: Dispute, documents: [Document], requires: [Requirement]) 
   amounts.split(dispute, documents, weakest(dispute, documents, requires))
 }
 
-pub fn weakest(dispute: Dispute, documents: [Document], requires: [Requirement]) -> Amount {
+fn weakest(dispute: Dispute, documents: [Document], requires: [Requirement]) -> Amount {
   claim every amount: Int {
     backing.defends(dispute, documents, requires, amount) == (amount <= result)
   }

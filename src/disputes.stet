@@ -156,9 +156,8 @@ pub fn judge(rules: Rules, case: Case) -> Verdict {
 spec fn is_fair(dispute: Dispute, documents: [Document], finding: Finding) -> Bool {
   requires = finding.defense.requires
   finding.unmet == requires.filter(needed => not backing.backs(dispute, documents, needed, 1))
-    and any most: Amount {
-      backing.is_limit(dispute, documents, requires, most)
-        and finding.contested == amounts.contestable(dispute, documents, most)
+    and any split: Split {
+      backing.is_best(dispute, documents, requires, split) and finding.contested == split.contested
     }
 }
 

@@ -129,3 +129,31 @@ fn share(amount: Int, part: Int, whole: Int) -> Int {
 
   amount.mul_div(part, whole, :up) else panic("a part is no more than the whole, which is above 0")
 }
+
+pub proof fn more_leaves_less_owed(
+  receipt: Receipt,
+  item: Text,
+  arrived: Int,
+  credited: Int,
+  more_arrived: Int,
+  more_credited: Int,
+) {
+  require arrived <= more_arrived, credited <= more_credited
+  claim owed_for(receipt, item, more_arrived, more_credited)
+    <= owed_for(receipt, item, arrived, credited)
+
+  ordered = quantity_of(receipt.lines, item)
+  price = price_of(receipt.lines, item)
+  share_grows(price, max(ordered - more_arrived, 0), max(ordered - arrived, 0), ordered)
+  share_grows(
+    receipt.total,
+    rounded_up(price * max(ordered - more_arrived, 0), ordered),
+    rounded_up(price * max(ordered - arrived, 0), ordered),
+    receipt.lines.sum(line => line.amount),
+  )
+}
+
+proof fn share_grows(amount: Int, part: Int, larger_part: Int, whole: Int) {
+  require amount >= 0, part <= larger_part
+  claim rounded_up(amount * part, whole) <= rounded_up(amount * larger_part, whole)
+}

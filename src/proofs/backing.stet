@@ -1,0 +1,187 @@
+// How what's justified changes as documents are left out or reordered.
+part of backing
+
+// Whether `more` has all that's of use in `fewer`.
+spec fn covers(
+  dispute: Dispute,
+  more: [Document],
+  fewer: [Document],
+  requires: [Requirement],
+) -> Bool {
+  (every document in fewer { more.has(document) or is_idle(dispute, document, requires) })
+    and amounts.paid_back(fewer) <= amounts.paid_back(more)
+    and amounts.paid_back(fewer) - amounts.paid_for_goods(fewer)
+      <= amounts.paid_back(more) - amounts.paid_for_goods(more)
+    and every needed in requires { tallies_cover(dispute, more, fewer, needed) }
+}
+
+spec fn tallies_cover(
+  dispute: Dispute,
+  more: [Document],
+  fewer: [Document],
+  needed: Requirement,
+) -> Bool {
+  every item: Text {
+    arrived(dispute, fewer, needed, item) <= arrived(dispute, more, needed, item)
+      and credited(fewer, item) <= credited(more, item)
+  }
+}
+
+proof fn goods_keep_value(
+  dispute: Dispute,
+  more: [Document],
+  fewer: [Document],
+  needed: Requirement,
+  bill: Document,
+) {
+  require tallies_cover(dispute, more, fewer, needed)
+  claim goods_value(dispute, fewer, needed, bill) <= goods_value(dispute, more, needed, bill)
+
+  if bill.details is :receipt(receipt) {
+    prove every item in goods.items(receipt.lines) {
+      goods.owed_for(receipt, item, arrived(dispute, more, needed, item), credited(more, item))
+        <= goods.owed_for(
+          receipt,
+          item,
+          arrived(dispute, fewer, needed, item),
+          credited(fewer, item),
+        )
+    } by {
+      goods.more_leaves_less_owed(
+        receipt,
+        item,
+        arrived(dispute, fewer, needed, item),
+        credited(fewer, item),
+        arrived(dispute, more, needed, item),
+        credited(more, item),
+      )
+    }
+  }
+}
+
+proof fn cover_defends(
+  dispute: Dispute,
+  more: [Document],
+  fewer: [Document],
+  requires: [Requirement],
+  amount: Int,
+  less: Int,
+) {
+  require covers(dispute, more, fewer, requires), less <= amount
+  claim if defends(dispute, fewer, requires, amount) { defends(dispute, more, requires, less) }
+
+  prove every needed in requires {
+    if backs(dispute, fewer, needed, amount) { backs(dispute, more, needed, less) }
+  } by {
+    prove every bill in fewer {
+      goods_value(dispute, fewer, needed, bill) <= goods_value(dispute, more, needed, bill)
+    } by {
+      goods_keep_value(dispute, more, fewer, needed, bill)
+    }
+  }
+}
+
+proof fn cover_justifies(
+  dispute: Dispute,
+  more: [Document],
+  fewer: [Document],
+  requires: [Requirement],
+  split: Split,
+) {
+  require covers(dispute, more, fewer, requires)
+  claim if justifies(dispute, fewer, requires, split) { justifies(dispute, more, requires, split) }
+
+  cover_defends(
+    dispute,
+    more,
+    fewer,
+    requires,
+    at_stake(dispute, fewer, split),
+    at_stake(dispute, more, split),
+  )
+}
+
+// Leaving a document out never justifies more, and if it's idle, never less.
+pub proof fn leaving_out(
+  dispute: Dispute,
+  documents: [Document],
+  at: Int,
+  requires: [Requirement],
+  split: Split,
+) {
+  require 0 <= at < documents.size
+
+  spec rest = documents.without(at)
+  claim amounts.paid_back(rest) <= amounts.paid_back(documents)
+  claim if justifies(dispute, rest, requires, split) {
+    justifies(dispute, documents, requires, split)
+  }
+
+  claim if is_idle(dispute, documents[at], requires)
+      and justifies(dispute, documents, requires, split) {
+    justifies(dispute, rest, requires, split)
+  }
+
+  prove every needed in requires {
+    every item: Text {
+      arrived(dispute, rest, needed, item)
+        == arrived(dispute, documents, needed, item)
+          - goods.packed_of(contents(dispute, documents[at], needed), item)
+    }
+  }
+
+  prove every item: Text {
+    credited(rest, item)
+      == credited(documents, item) - goods.credit_for(amounts.credits(documents[at]), item)
+  }
+
+  cover_justifies(dispute, documents, rest, requires, split)
+  if is_idle(dispute, documents[at], requires) {
+    cover_justifies(dispute, rest, documents, requires, split)
+  }
+}
+
+pub proof fn order_is_ignored(
+  dispute: Dispute,
+  a: [Document],
+  b: [Document],
+  requires: [Requirement],
+  split: Split,
+) {
+  require is_permutation(a, b)
+  claim if is_best(dispute, a, requires, split) { is_best(dispute, b, requires, split) }
+
+  prove amounts.paid_back(a) == amounts.paid_back(b)
+    and amounts.paid_for_goods(a) == amounts.paid_for_goods(b)
+  prove every needed in requires {
+    every item: Text {
+      arrived(dispute, a, needed, item) == arrived(dispute, b, needed, item)
+    }
+  }
+
+  prove every item: Text { credited(a, item) == credited(b, item) }
+
+  cover_justifies(dispute, b, a, requires, split)
+  cover_defends(
+    dispute,
+    a,
+    b,
+    requires,
+    at_stake(dispute, b, split) + 1,
+    at_stake(dispute, a, split) + 1,
+  )
+}
+
+// No split with the same refunds is justified that contests more than the best one.
+pub proof fn best_contests_most(
+  dispute: Dispute,
+  documents: [Document],
+  requires: [Requirement],
+  best: Split,
+  other: Split,
+) {
+  require is_best(dispute, documents, requires, best)
+  require other.refunded == best.refunded,
+    other.refunded + other.contested + other.conceded == dispute.amount
+  claim if justifies(dispute, documents, requires, other) { other.contested <= best.contested }
+}
