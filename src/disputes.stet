@@ -1,4 +1,5 @@
 // The library's entry point: `judge` weighs a case against the evidence rules.
+import ./addresses
 import ./amounts { Split }
 import ./backing
 import ./defenses
@@ -84,9 +85,50 @@ pub fn judge(rules: Rules, case: Case) -> Verdict {
 
   // No more is contested than they back, and no goods that they show were refunded.
   claim if succeeds and result.split.contested > 0 {
-    sent = result.evidence.map(exhibit => exhibit.document)
-    claimed = result.split.contested + amounts.paid_for_goods(sent)
-    backing.defends(dispute, sent, requirements(result.defense), claimed)
+    list = result.evidence.map(exhibit => exhibit.document)
+    claimed = result.split.contested + amounts.paid_for_goods(list)
+    backing.defends(dispute, list, requirements(result.defense), claimed)
+  }
+
+  // The list can be checked by itself. It ties each order number that it goes by to the payment,
+  // and no parcel on it is at odds with its receipts.
+  claim if succeeds {
+    list = evidence.documents_of(result.evidence)
+    addresses.are_consistent(list)
+      and every document in list { matching.is_tied(dispute.payment, list, document) }
+  }
+
+  // A link is listed only for a listed document that goes by its order number, and one that's good
+  // for nothing else only if no other would do.
+  claim if succeeds {
+    every at, link in result.evidence {
+      if link.purposes.has(:link) {
+        result.evidence.any(
+          other => matching.goes_by_order(dispute.payment, other.document)
+            and other.document.purchase.order == link.document.purchase.order
+        )
+          and (link.purposes != [:link]
+            or evidence.is_only_link(dispute, evidence.documents_of(result.evidence), at))
+      }
+    }
+  }
+
+  // An address is listed only for a listed parcel that went there.
+  claim if succeeds {
+    every receipt in result.evidence {
+      if receipt.purposes.has(:address) {
+        result.evidence.any(parcel => addresses.went_to(parcel.document, receipt.document))
+      }
+    }
+  }
+
+  // The list gives the same amounts as all the usable documents, and has none to spare.
+  claim if succeeds {
+    list = evidence.documents_of(result.evidence)
+    chosen = requirements(result.defense)
+    backing.is_best(dispute, usable, chosen, result.split)
+      and backing.is_best(dispute, list, chosen, result.split)
+      and evidence.has_no_spare(dispute, list, chosen, result.split)
   }
 
   // Every usable refund counts, so the shop doesn't pay twice.
@@ -140,13 +182,28 @@ pub fn judge(rules: Rules, case: Case) -> Verdict {
   requires = requirements(defense)
   listed = evidence.select(case.dispute, screened.usable, requires)
 
+  // The amounts come from the list alone, since that's all that the issuer will see.
+  sent = listed.map(exhibit => exhibit.document)
+  split = defenses.assess(case.dispute, sent, requires)
+  prove sent == evidence.documents_of(listed)
+  prove every other: Split {
+    if backing.is_best(dispute, sent, requires, other) { other == split }
+  } by {
+    backing.best_is_unique(dispute, sent, requires, other, split)
+  }
+
+  prove every a in usable {
+    every b in usable {
+      a.purchase.order is none or b.purchase.order is none or a.purchase.order == b.purchase.order
+    }
+  }
+
   Verdict {
     reason,
     liability: find_liability(screened.usable),
     findings,
     defense,
-    // The amounts come from the list alone, since that's all that the issuer will see.
-    split: defenses.assess(case.dispute, listed.map(exhibit => exhibit.document), requires),
+    split,
     evidence: listed,
     set_aside: screened.set_aside,
   }

@@ -1,6 +1,8 @@
 // Chooses the documents to send, and says what each one is for.
+part proofs/evidence
+
 import ./addresses
-import ./amounts
+import ./amounts { Split }
 import ./backing
 import ./defenses
 import ./matching
@@ -17,30 +19,133 @@ pub data Exhibit { document: Document, purposes: List<Purpose> }
 
 // Returns documents that justify the same amounts as all of `usable`, with none to spare.
 pub fn select(dispute: Dispute, usable: [Document], requires: [Requirement]) -> List<Exhibit> {
+  proved require stand_alone(dispute, usable)
+
   claim every exhibit in result {
     usable.has(exhibit.document)
       and not exhibit.purposes.is_empty()
       and every purpose in exhibit.purposes { serves(dispute, exhibit.document, requires, purpose) }
   }
 
-  claim amounts.counted_refunds(dispute, result.map(exhibit => exhibit.document))
-    == amounts.counted_refunds(dispute, usable)
-
-  ranked = rank(dispute, usable, requires)
-  var kept = prune(dispute, ranked, requires), doors = Set<Text>()
-  if not addresses.agree(kept) {
-    kept = prune_with_addresses(dispute, ranked, requires)
-    doors = Set.of(kept.filter_map(document => addresses.on_parcel(document)))
+  claim stand_alone(dispute, documents_of(result))
+  claim any split: Split {
+    backing.is_best(dispute, usable, requires, split)
+      and backing.is_best(dispute, documents_of(result), requires, split)
+      and has_no_spare(dispute, documents_of(result), requires, split)
   }
 
-  prove amounts.counted_refunds(dispute, kept) == amounts.counted_refunds(dispute, usable)
+  // A link or an address is listed only for a listed document that needs it.
+  claim every exhibit in result {
+    if exhibit.purposes.has(:link) {
+      result.any(other => matching.goes_by_order(dispute.payment, other.document))
+    }
+  }
+
+  claim every at in 0..result.size {
+    if result[at].purposes == [:link] { is_only_link(dispute, documents_of(result), at) }
+  }
+
+  claim every exhibit in result {
+    if exhibit.purposes.has(:address) {
+      result.any(other => addresses.went_to(other.document, exhibit.document))
+    }
+  }
+
+  ranked = rank(dispute, usable, requires)
+  target = defenses.assess(dispute, ranked, requires)
+  proof backing.order_is_ignored(dispute, ranked, usable, requires, target)
+  prove stand_alone(dispute, ranked)
+
+  var kept = prune(dispute, ranked, requires, target), doors = Set<Text>()
+  if not addresses.agree(kept) {
+    kept = prune_with_addresses(dispute, ranked, requires, target)
+    doors = doors_of(kept)
+  }
+
+  prove every at in 0..kept.size {
+    is_needed(dispute, kept, at, requires, target) or vouches(kept[at], doors)
+  } by {
+    if not is_needed(dispute, kept, at, requires, target) {
+      prove not addresses.are_consistent(kept.without(at))
+      prove any parcel in kept { addresses.went_to(parcel, kept[at]) }
+    }
+  }
+
+  prove every at in 0..kept.size {
+    not backing.is_idle(dispute, kept[at], requires)
+      or vouches(kept[at], doors)
+      or is_only_link(dispute, kept, at)
+  } by {
+    backing.leaving_out(dispute, kept, at, requires, target)
+  }
+
+  prove every receipt in kept {
+    if vouches(receipt, doors) {
+      any parcel in kept { addresses.went_to(parcel, receipt) }
+    }
+  }
+
   with_link = kept.any(document => matching.needs_link(dispute.payment, document))
-  kept
-    .map(document => Exhibit {
-      document,
-      purposes: purposes(dispute, document, requires, with_link, doors),
-    })
-    .filter(exhibit => not exhibit.purposes.is_empty())
+  exhibits = kept.map(document => Exhibit {
+    document,
+    purposes: purposes(dispute, document, requires, with_link, doors),
+  })
+
+  prove documents_of(exhibits) == kept
+  prove every exhibit in exhibits {
+    exhibit.purposes.has(:address) == vouches(exhibit.document, doors)
+  }
+
+  prove has_no_spare(dispute, documents_of(exhibits), requires, target)
+  prove backing.is_best(dispute, documents_of(exhibits), requires, target)
+  exhibits
+}
+
+pub spec fn documents_of(exhibits: [Exhibit]) -> [Document] {
+  exhibits.map(exhibit => exhibit.document)
+}
+
+// Whether the documents have the link and the addresses that they need.
+pub spec fn stand_alone(dispute: Dispute, documents: [Document]) -> Bool {
+  has_link(dispute, documents) and addresses.are_consistent(documents)
+}
+
+pub spec fn has_link(dispute: Dispute, documents: [Document]) -> Bool {
+  documents.all(document => not matching.goes_by_order(dispute.payment, document))
+    or documents.any(document => matching.names_both(dispute.payment, document))
+}
+
+// Whether another of the documents needs a link, and this is the only one.
+pub spec fn is_only_link(dispute: Dispute, documents: [Document], at: Int) -> Bool {
+  0 <= at < documents.size
+    and matching.names_both(dispute.payment, documents[at])
+    and not has_link(dispute, documents.without(at))
+}
+
+// Whether the rest would lack a link or an address, or justify less, without any one document.
+pub spec fn has_no_spare(
+  dispute: Dispute,
+  documents: [Document],
+  requires: [Requirement],
+  split: Split,
+) -> Bool {
+  every at in 0..documents.size {
+    is_needed(dispute, documents, at, requires, split)
+      or not addresses.are_consistent(documents.without(at))
+  }
+}
+
+// Whether the document is needed for the amounts, or as the link.
+spec fn is_needed(
+  dispute: Dispute,
+  documents: [Document],
+  at: Int,
+  requires: [Requirement],
+  split: Split,
+) -> Bool {
+  0 <= at < documents.size
+    and (not has_link(dispute, documents.without(at))
+      or not backing.justifies(dispute, documents.without(at), requires, split))
 }
 
 // Whether the purpose is one that the defense has, and the document is good for it.
@@ -58,6 +163,14 @@ pub spec fn serves(
   }
 }
 
+fn doors_of(documents: [Document]) -> Set<Text> {
+  claim every door: Text {
+    result.has(door) == any parcel in documents { addresses.on_parcel(parcel) == door }
+  }
+
+  Set.of(documents.filter_map(document => addresses.on_parcel(document)))
+}
+
 // `doors` has the parcels' addresses, if receipts have to account for them.
 fn purposes(
   dispute: Dispute,
@@ -67,7 +180,12 @@ fn purposes(
   doors: Set<Text>,
 ) -> List<Purpose> {
   claim every purpose in result { serves(dispute, document, requires, purpose) }
-  claim if document.details is :refund(_) { not result.is_empty() }
+  claim result.has(:link) == (with_link and matching.names_both(dispute.payment, document))
+  claim result.has(:address) == vouches(document, doors)
+  claim result.has(:refund) == (document.details is :refund(_))
+  claim every needed in requires {
+    result.has(:requirement(needed)) == backing.bears_on(dispute, document, needed)
+  }
 
   var found = List<Purpose>()
   for needed in requires {
@@ -84,7 +202,7 @@ fn purposes(
 // for a document that's then dropped. After them, the least useful go first.
 fn rank(dispute: Dispute, usable: [Document], requires: [Requirement]) -> List<Document> {
   claim is_permutation(result, usable)
-  claim amounts.counted_refunds(dispute, result) == amounts.counted_refunds(dispute, usable)
+  claim are_ranked(dispute, result)
 
   usable.sorted_by(
     document => (
@@ -95,16 +213,35 @@ fn rank(dispute: Dispute, usable: [Document], requires: [Requirement]) -> List<D
 }
 
 // Tries leaving out each document, and puts it back if the rest won't do.
-fn prune(dispute: Dispute, ranked: [Document], requires: [Requirement]) -> List<Document> {
+fn prune(
+  dispute: Dispute,
+  ranked: [Document],
+  requires: [Requirement],
+  target: Split,
+) -> List<Document> {
+  proved require backing.is_best(dispute, ranked, requires, target)
+  proved require has_link(dispute, ranked) and are_ranked(dispute, ranked)
   claim every document in result { ranked.has(document) }
-  claim amounts.counted_refunds(dispute, result) == amounts.counted_refunds(dispute, ranked)
+  claim backing.is_best(dispute, result, requires, target) and has_link(dispute, result)
+  claim every at in 0..result.size { is_needed(dispute, result, at, requires, target) }
 
-  target = defenses.assess(dispute, ranked, requires)
   var kept = copy ranked
   for at in reverse 0..ranked.size {
+    invariant at <= kept.size and kept[..at] == ranked[..at] and are_ranked(dispute, kept)
+    invariant every document in kept { ranked.has(document) }
+    invariant backing.is_best(dispute, kept, requires, target) and has_link(dispute, kept)
+    invariant every tried in at..kept.size { is_needed(dispute, kept, tried, requires, target) }
+
+    spec before = kept
     document = kept.remove(at)
-    if not is_linked(dispute, kept) or defenses.assess(dispute, kept, requires) != target {
+    if not is_linked(dispute, kept) or not gives(dispute, kept, requires, target) {
+      proof backing.stays_best(dispute, before, at, requires, target)
       kept.insert(at, document)
+      prove kept == before
+    } else {
+      prove every tried in at..kept.size { is_needed(dispute, kept, tried, requires, target) } by {
+        stays_needed(dispute, before, at, tried + 1, requires, target)
+      }
     }
   }
 
@@ -117,29 +254,50 @@ fn prune_with_addresses(
   dispute: Dispute,
   ranked: [Document],
   requires: [Requirement],
+  target: Split,
 ) -> List<Document> {
+  proved require backing.is_best(dispute, ranked, requires, target) and stand_alone(dispute, ranked)
   claim every document in result { ranked.has(document) }
-  claim amounts.counted_refunds(dispute, result) == amounts.counted_refunds(dispute, ranked)
+  claim backing.is_best(dispute, result, requires, target) and stand_alone(dispute, result)
+  claim has_no_spare(dispute, result, requires, target)
 
-  target = defenses.assess(dispute, ranked, requires)
   var kept = copy ranked
   loop {
+    invariant every document in kept { ranked.has(document) }
+    invariant backing.is_best(dispute, kept, requires, target) and stand_alone(dispute, kept)
+
     size_before = kept.size
     for at in reverse 0..size_before {
+      invariant kept.size <= size_before and every document in kept { ranked.has(document) }
+      invariant backing.is_best(dispute, kept, requires, target) and stand_alone(dispute, kept)
+      invariant kept.size < size_before or every tried in at..kept.size {
+        is_needed(dispute, kept, tried, requires, target)
+          or not addresses.are_consistent(kept.without(tried))
+      }
+
       if at >= kept.size { continue }
+      spec before = kept
       document = kept.remove(at)
       if is_linked(dispute, kept)
           and (addresses.on_receipt(document) is none or addresses.agree(kept)) {
-        if defenses.assess(dispute, kept, requires) != target { kept.insert(at, document) }
+        proof backing.stays_best(dispute, before, at, requires, target)
+        prove addresses.are_consistent(kept)
+        if not gives(dispute, kept, requires, target) {
+          kept.insert(at, document)
+          prove kept == before
+        }
+
         continue
       }
 
       // Others rely on this document, but they may be able to go with it.
       rest = screening.screen(Case { dispute, documents: copy kept }).usable
-      if defenses.assess(dispute, rest, requires) == target {
+      prove stand_alone(dispute, rest) and rest.size <= kept.size
+      if gives(dispute, rest, requires, target) {
         kept = rest
       } else {
         kept.insert(at, document)
+        prove kept == before
       }
     }
 
@@ -147,7 +305,17 @@ fn prune_with_addresses(
   }
 }
 
+fn gives(dispute: Dispute, documents: [Document], requires: [Requirement], target: Split) -> Bool {
+  claim result == backing.is_best(dispute, documents, requires, target)
+
+  split = defenses.assess(dispute, documents, requires)
+  proof backing.best_is_unique(dispute, documents, requires, split, target)
+  split == target
+}
+
 fn is_linked(dispute: Dispute, documents: [Document]) -> Bool {
+  claim result == has_link(dispute, documents)
+
   not documents.any(document => matching.needs_link(dispute.payment, document))
     or documents.any(document => matching.is_link(dispute.payment, document))
 }

@@ -172,16 +172,34 @@ pub proof fn order_is_ignored(
   )
 }
 
-// No split with the same refunds is justified that contests more than the best one.
-pub proof fn best_contests_most(
+pub proof fn best_is_unique(
   dispute: Dispute,
   documents: [Document],
   requires: [Requirement],
-  best: Split,
-  other: Split,
+  a: Split,
+  b: Split,
 ) {
-  require is_best(dispute, documents, requires, best)
-  require other.refunded == best.refunded,
-    other.refunded + other.contested + other.conceded == dispute.amount
-  claim if justifies(dispute, documents, requires, other) { other.contested <= best.contested }
+  claim if is_best(dispute, documents, requires, a) and is_best(dispute, documents, requires, b) {
+    a == b
+  }
+}
+
+// If the rest still justify the best split, it's the best for them too.
+pub proof fn stays_best(
+  dispute: Dispute,
+  documents: [Document],
+  at: Int,
+  requires: [Requirement],
+  split: Split,
+) {
+  require 0 <= at < documents.size, is_best(dispute, documents, requires, split)
+
+  spec rest = documents.without(at)
+  claim justifies(dispute, rest, requires, split) == is_best(dispute, rest, requires, split)
+
+  leaving_out(dispute, documents, at, requires, split)
+  if split.conceded > 0 and split.contested + split.refunded + split.conceded == dispute.amount {
+    better = Split { ..split, contested: split.contested + 1, conceded: split.conceded - 1 }
+    leaving_out(dispute, documents, at, requires, better)
+  }
 }
