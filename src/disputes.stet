@@ -131,6 +131,18 @@ pub fn judge(rules: Rules, case: Case) -> Verdict {
       and evidence.has_no_spare(dispute, list, chosen, result.split)
   }
 
+  // No defense would contest more, and one is named just if something is contested.
+  claim if succeeds {
+    (result.defense is none) == (result.split.contested == 0)
+      and every finding in result.findings { finding.contested <= result.split.contested }
+  }
+
+  // In a tie, the rules' first is chosen.
+  claim if succeeds and result.defense is some(defense) {
+    result.findings.first_where(finding => finding.contested == result.split.contested)?.defense
+      == defense
+  }
+
   // Every usable refund counts, so the shop doesn't pay twice.
   claim if succeeds {
     result.split.refunded == amounts.counted_refunds(dispute, usable)
@@ -190,6 +202,16 @@ pub fn judge(rules: Rules, case: Case) -> Verdict {
     if backing.is_best(dispute, sent, requires, other) { other == split }
   } by {
     backing.best_is_unique(dispute, sent, requires, other, split)
+  }
+
+  prove every finding in findings {
+    if defense == finding.defense { finding.contested == split.contested }
+  } by {
+    prove every other: Split {
+      if backing.is_best(dispute, usable, requires, other) { other == split }
+    } by {
+      backing.best_is_unique(dispute, usable, requires, other, split)
+    }
   }
 
   prove every a in usable {
@@ -265,6 +287,15 @@ fn try_defense(dispute: Dispute, usable: [Document], defense: Defense) -> Findin
 
 // In a tie, the rules' order decides.
 fn strongest(findings: [Finding]) -> Defense? {
+  claim (result is none) == findings.all(finding => finding.contested == 0)
+  claim if result is some(defense) {
+    any at in 0..findings.size {
+      findings[at].defense == defense
+        and findings.all(other => other.contested <= findings[at].contested)
+        and findings[..at].all(earlier => earlier.contested < findings[at].contested)
+    }
+  }
+
   best = try findings.min_by(finding => -finding.contested)
   if best.contested > 0 { best.defense } else { none }
 }
