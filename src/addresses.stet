@@ -30,7 +30,13 @@ pub fn on_parcel(document: Document) -> Text? {
 }
 
 // `expected` has the addresses on the receipts. If there are none, any will do.
+pub spec fn is_allowed(expected: Set<Text>, parcel: Document) -> Bool {
+  expected.is_empty() or any address in expected { on_parcel(parcel) == address }
+}
+
 pub fn allow(expected: Set<Text>, parcel: Document) -> Bool {
+  claim result == is_allowed(expected, parcel)
+
   expected.is_empty() or (on_parcel(parcel) is some(address) and expected.has(address))
 }
 

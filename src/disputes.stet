@@ -9,6 +9,7 @@ import ./matching
 import ./reasons { Defense, Reason, Requirement, Rules }
 import ./records { Amount, Case, Dispute, Document, Name }
 import ./screening { SetAside }
+import ./usability
 
 pub data Verdict {
   reason: Reason,
@@ -178,7 +179,7 @@ pub fn judge(rules: Rules, case: Case) -> Verdict {
   // Rule 6, whether the record of the keyed number or the swipe is used or set aside.
   claim if succeeds and blames_issuer(result) {
     every document in case.documents {
-      if screening.approved_reading(dispute.payment, document) is some(reading) {
+      if usability.approved_reading(dispute.payment, document) is some(reading) {
         not liability.avoids_chip(reading)
       }
     }
@@ -229,6 +230,18 @@ pub fn judge(rules: Rules, case: Case) -> Verdict {
     evidence: listed,
     set_aside: screened.set_aside,
   }
+}
+
+// Rule 7: reprints and declined tries change nothing but what's set aside.
+pub proof fn noise_changes_no_verdict(rules: Rules, noisy: Case, quiet: Case) {
+  require quiet.dispute == noisy.dispute
+  require quiet.documents
+    == noisy.documents.filter(one => not matching.is_noise(noisy.dispute.payment, one))
+  claim if judge(rules, noisy) returns with_noise and judge(rules, quiet) returns without {
+    Verdict { ..with_noise, set_aside: [] } == Verdict { ..without, set_aside: [] }
+  }
+
+  usability.noise_is_never_used(noisy.dispute, noisy.documents)
 }
 
 // Whether the finding contests all that the documents allow and no more, and names what they lack.

@@ -191,7 +191,7 @@ pub proof fn matching_is_exact(payment: Payment, documents: [Document], document
 }
 
 // Whether the document records no sale besides the disputed one, so that it says nothing new.
-spec fn is_noise(payment: Payment, document: Document) -> Bool {
+pub spec fn is_noise(payment: Payment, document: Document) -> Bool {
   is_reprint(payment, document)
     or (is_declined_try(payment, document)
       and document.purchase.transaction is some(number)

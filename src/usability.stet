@@ -1,0 +1,226 @@
+// Which documents NOTES.md says are usable. `screen` is proved to agree, so this mustn't call it.
+import ./addresses
+import ./matching
+import ./records { Dispute, Document, Payment, Reading }
+
+// How the card was read, if this is an approved record of the payment, be it usable or not.
+pub spec fn approved_reading(payment: Payment, document: Document) -> Reading? {
+  :terminal(record) = document.details else return none
+  is_ours = document.purchase.transaction is not none and matching.agrees(payment, document)
+  if is_ours and record.approved { record.reading } else { none }
+}
+
+pub spec fn is_undisputed(payment: Payment, documents: [Document], reading: Reading) -> Bool {
+  every other in documents {
+    if approved_reading(payment, other) is some(found) { found == reading }
+  }
+}
+
+// Whether anything but a declined record names both the transaction and an order.
+pub spec fn names_order(payment: Payment, documents: [Document]) -> Bool {
+  documents.any(
+    link => matching.names_both(payment, link)
+      and not (link.details is :terminal(record) and not record.approved)
+  )
+}
+
+// Whether the document is this purchase's receipt, and has an address. One that has only an order
+// number counts if `by_order` is true.
+pub spec fn gives_address(
+  payment: Payment,
+  documents: [Document],
+  receipt: Document,
+  by_order: Bool,
+) -> Bool {
+  matching.belongs(payment, documents, receipt)
+    and addresses.on_receipt(receipt) is not none
+    and (by_order or not matching.goes_by_order(payment, receipt))
+}
+
+pub spec fn went_astray(
+  payment: Payment,
+  documents: [Document],
+  document: Document,
+  by_order: Bool,
+) -> Bool {
+  document.details is :delivery(_)
+    and documents.any(receipt => gives_address(payment, documents, receipt, by_order))
+    and not documents.any(
+      receipt => gives_address(payment, documents, receipt, by_order)
+        and addresses.went_to(document, receipt)
+    )
+}
+
+// Whether the document is usable, provided that a link is.
+pub spec fn is_sound(dispute: Dispute, documents: [Document], document: Document) -> Bool {
+  payment = dispute.payment
+  matching.belongs(payment, documents, document) and match document.details {
+    :terminal(record) => record.approved and is_undisputed(payment, documents, record.reading)
+    :receipt(_) => true
+    :refund(refund) => refund.status == :completed
+    :delivery(parcel) => parcel.status == :delivered
+      and document.date <= dispute.filed
+      and not went_astray(payment, documents, document, names_order(payment, documents))
+  }
+}
+
+pub spec fn has_sound_link(dispute: Dispute, documents: [Document]) -> Bool {
+  documents.any(
+    link => matching.names_both(dispute.payment, link) and is_sound(dispute, documents, link)
+  )
+}
+
+pub spec fn is_usable(dispute: Dispute, documents: [Document], document: Document) -> Bool {
+  opaque
+
+  is_sound(dispute, documents, document)
+    and (has_sound_link(dispute, documents)
+      or not (matching.goes_by_order(dispute.payment, document)
+        or went_astray(dispute.payment, documents, document, false)))
+}
+
+pub spec fn usable(dispute: Dispute, documents: [Document]) -> [Document] {
+  spec payment = dispute.payment
+
+  claim every document in result {
+    documents.has(document) and matching.belongs(payment, documents, document)
+  }
+
+  // An order number alone is never enough once another payment was approved for it.
+  claim every document in result {
+    if document.purchase.transaction is none {
+      every other in documents {
+        if other.details is :terminal(record)
+            and record.approved
+            and other.purchase.merchant == payment.merchant
+            and other.purchase.order == document.purchase.order
+            and other.purchase.transaction is some(number) {
+          number == payment.transaction
+        }
+      }
+    }
+  }
+
+  // No declined record or reprint is used, as evidence or as a link.
+  claim every document in result {
+    match document.details {
+      :terminal(record) => record.approved
+      :receipt(_) => document.date == payment.date
+      :refund(_) | :delivery(_) => true
+    }
+  }
+
+  // An approved record is used unless another reads the card differently.
+  claim every document in result {
+    if document.details is :terminal(record) { is_undisputed(payment, documents, record.reading) }
+  }
+
+  claim every document in documents {
+    if approved_reading(payment, document) is some(reading)
+        and matching.belongs(payment, documents, document)
+        and is_undisputed(payment, documents, reading) {
+      result.has(document)
+    }
+  }
+
+  // A refund counts only if it went through, and then always if it has any link that it needs.
+  claim every document in result {
+    if document.details is :refund(refund) { refund.status == :completed }
+  }
+
+  claim every document in documents {
+    if document.details is :refund(refund)
+        and refund.status == :completed
+        and matching.belongs(payment, documents, document)
+        and matching.is_tied(payment, result, document) {
+      result.has(document)
+    }
+  }
+
+  claim every document in result { matching.is_tied(payment, result, document) }
+
+  // A parcel counts only if it arrived in time, and where the usable receipts say.
+  claim every document in result {
+    if document.details is :delivery(parcel) {
+      parcel.status == :delivered and document.date <= dispute.filed
+    }
+  }
+
+  claim addresses.are_consistent(result)
+
+  documents.filter(document => is_usable(dispute, documents, document))
+}
+
+// The same documents are usable with reprints and declined tries as without them.
+pub proof fn noise_is_never_used(dispute: Dispute, documents: [Document]) {
+  spec payment = dispute.payment
+  spec rest = documents.filter(other => not matching.is_noise(payment, other))
+  claim usable(dispute, documents) == usable(dispute, rest)
+
+  prove every one in documents {
+    matching.belongs(payment, documents, one) == matching.belongs(payment, rest, one)
+  }
+
+  prove every one in documents {
+    if matching.agrees(payment, one) { rest.has(one) }
+  }
+
+  prove names_order(payment, documents) == names_order(payment, rest)
+  prove every reading: Reading {
+    is_undisputed(payment, documents, reading) == is_undisputed(payment, rest, reading)
+  }
+
+  prove every one in documents {
+    every by_order: Bool {
+      went_astray(payment, documents, one, by_order) == went_astray(payment, rest, one, by_order)
+    }
+  }
+
+  prove every one in documents {
+    is_sound(dispute, documents, one) == is_sound(dispute, rest, one)
+  }
+
+  prove has_sound_link(dispute, documents) == has_sound_link(dispute, rest)
+  prove every one in documents {
+    is_usable(dispute, documents, one)
+      == (not matching.is_noise(payment, one) and is_usable(dispute, rest, one))
+  } by {
+    prove went_astray(payment, documents, one, false) == went_astray(payment, rest, one, false)
+    prove is_sound(dispute, documents, one) == is_sound(dispute, rest, one)
+    prove if matching.is_noise(payment, one) { not is_sound(dispute, documents, one) }
+    unfold is_usable(dispute, documents, one)
+    unfold is_usable(dispute, rest, one)
+  }
+
+  filters_agree(dispute, documents, rest, documents)
+}
+
+proof fn filters_agree(
+  dispute: Dispute,
+  noisy: [Document],
+  quiet: [Document],
+  documents: [Document],
+) {
+  require every one in documents {
+    is_usable(dispute, noisy, one)
+      == (not matching.is_noise(dispute.payment, one) and is_usable(dispute, quiet, one))
+  }
+
+  claim documents.filter(one => is_usable(dispute, noisy, one))
+    == documents
+      .filter(other => not matching.is_noise(dispute.payment, other))
+      .filter(one => is_usable(dispute, quiet, one))
+
+  if documents.last() is some(last) {
+    before = documents[..documents.size - 1]
+    filters_agree(dispute, noisy, quiet, before)
+    filter_join(before, [last], one => is_usable(dispute, noisy, one))
+    filter_join(before, [last], other => not matching.is_noise(dispute.payment, other))
+    filter_join(
+      before.filter(other => not matching.is_noise(dispute.payment, other)),
+      [last].filter(other => not matching.is_noise(dispute.payment, other)),
+      one => is_usable(dispute, quiet, one),
+    )
+    prove documents == before + [last]
+  }
+}
