@@ -314,6 +314,8 @@ fn strongest(findings: [Finding]) -> Defense? {
 }
 
 fn requirements(defense: Defense?) -> List<Requirement> {
+  claim result == (defense?.requires else [])
+
   if defense is some(chosen) { chosen.requires } else { [] }
 }
 
