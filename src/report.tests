@@ -1,3 +1,5 @@
+import random
+import ./plans { Plan }
 import ./reasons { Rules }
 import ./records { Case }
 import ./samples
@@ -10,6 +12,8 @@ test money {
   5, "USD"      => "0.05 USD"
   500, "JPY"    => "500 JPY"
   1005, "KWD"   => "1.005 KWD"
+  500, "XOF"    => "500 XOF"
+  1005, "CLF"   => "0.1005 CLF"
 }
 
 test "the text gives the advice, the evidence and what was set aside" {
@@ -65,4 +69,85 @@ test "a case with no documents is accepted, and its id can't forge a line" {
   expect lines.contains("Liable for the card read: unknown")
   expect lines.ends_with("Evidence to send: none\nSet aside: none\n")
   expect as_json(dispute, verdict).contains(`"liability": null`)
+}
+
+// No claim covers the reports, so these read them back and compare them with the verdict.
+fn for_verdicts<E>(seed: u64, check: fn(Dispute, Verdict) fails E) {
+  var rng = random.new(seed)
+  for at in 0..20 {
+    plan = if at % 2 == 0 { Plan.draw(edit rng) } else { Plan.draw_shipments(edit rng) }
+    check(plan.dispute(), plan.judge(plan.documents()))
+  }
+}
+
+test "the JSON has the verdict's amounts, party and documents" (seed: u64) {
+  for_verdicts(seed, (dispute, verdict) => {
+    read = json.decode_strict<Summary>(as_json(dispute, verdict))
+    split = verdict.split
+    expect (read.refunded, read.contested, read.conceded)
+      == (split.refunded, split.contested, split.conceded)
+    expect read.disputed == read.refunded + read.contested + read.conceded
+    expect read.recommendation == split.recommendation()
+    expect read.liability?.party == verdict.liability?.party
+    expect read.defense == verdict.defense?.name
+    expect read.defenses.map(one => (one.contested, one.unmet))
+      == verdict.findings.map(one => (one.contested, one.unmet))
+    expect read.evidence.map(one => one.id) == verdict.evidence.map(one => one.document.id)
+    expect read.evidence.map(one => one.supports.size)
+      == verdict.evidence.map(one => one.purposes.size)
+    expect read.set_aside.map(one => one.id) == verdict.set_aside.map(one => one.id)
+  })
+}
+
+fn after(text: Str, label: Str) -> Text {
+  line = text.lines().first_where(one => one.starts_with(label)) else panic("it has the label")
+  line.trim_prefix(label).trim()
+}
+
+fn cents(text: Str, label: Str) -> Int? {
+  after(text, label).trim_suffix(" EUR").replace(".", "").to_int()
+}
+
+// What comes before the colon on each line under the title.
+fn entries(text: Str, title: Str) -> List<Text> {
+  var found = List<Text>(), is_inside = false
+  for line in text.lines() {
+    if not line.starts_with("  ") {
+      is_inside = line.starts_with(title)
+    } else if is_inside {
+      found.push(line.trim().cut(':').0)
+    }
+  }
+
+  found
+}
+
+test "the text has the verdict's amounts, party and documents" (seed: u64) {
+  for_verdicts(seed, (dispute, verdict) => {
+    text = as_text(dispute, verdict)
+    expect cents(text, "  Refunded:") == verdict.split.refunded
+    expect cents(text, "  Contested:") == verdict.split.contested
+    expect cents(text, "  Conceded:") == verdict.split.conceded
+    expect after(text, "Recommendation:") == match verdict.split.recommendation() {
+      :contest => "contest"
+      :contest_in_part => "contest in part"
+      :accept => "accept"
+    }
+
+    expect after(text, "Liable for the card read:").cut(',').0 == match verdict.liability?.party {
+      some(:issuer) => "the issuer"
+      some(:merchant) => "the merchant"
+      none => "unknown"
+    }
+
+    expect entries(text, "Defenses").filter_map(name => name.strip_suffix(" (chosen)")).get(0)
+      == verdict.defense?.name
+    expect entries(text, "Evidence to send") == verdict.evidence.map(one => one.document.id)
+    expect entries(text, "Set aside") == verdict.set_aside.map(one => one.id)
+  })
+}
+
+test "a receipt that's listed for its address says so" {
+  expect describe(:address) == "a parcel went to the address on this receipt"
+  expect purpose_code(:address) == "address"
 }

@@ -29,10 +29,22 @@ documents.append(
 
 payment = {"merchant": "shop", "transaction": "T1", "date": "2026-03-10", "card": "4242", "amount": total, "currency": "EUR"}
 dispute = {"id": "D1", "reason": "not_received", "filed": "2026-04-01", "amount": total, "payment": payment}
-case = json.dumps({"dispute": dispute, "documents": documents}).encode()
 
-command = [os.environ["PROGRAM"], "--rules", rules, "--json"]
-verdict = json.loads(subprocess.run(command, input=case, stdout=subprocess.PIPE, check=True).stdout)
-assert (verdict["refunded"], verdict["contested"], verdict["conceded"]) == (0, total - 100, 100)
-assert len(verdict["evidence"]) == parcels + 1
-assert len(verdict["set_aside"]) == other_purchases
+
+def check(listed):
+    case = json.dumps({"dispute": dispute, "documents": documents}).encode()
+    command = [os.environ["PROGRAM"], "--rules", rules, "--json"]
+    verdict = json.loads(subprocess.run(command, input=case, stdout=subprocess.PIPE, check=True).stdout)
+    assert (verdict["refunded"], verdict["contested"], verdict["conceded"]) == (0, total - 100, 100)
+    assert len(verdict["evidence"]) == listed
+    assert len(verdict["set_aside"]) == other_purchases
+
+
+check(listed=parcels + 1)
+
+# The parcels went to an address that only a second receipt gives, so that one is listed too.
+documents[-1]["details"]["ship_to"] = "1 Elm St"
+for sent in documents[:-1]:
+    sent["details"]["address"] = "2 Oak St"
+documents.append(document("moved", {"order": "ours"}, {"kind": "receipt", "total": total, "ship_to": "2 Oak St"}))
+check(listed=parcels + 2)

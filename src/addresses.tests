@@ -1,0 +1,20 @@
+// The claims compare addresses by `key` too, so only these tests say what it ignores.
+fn is_same_door(a: Str, b: Str) -> Bool { key(a) == key(b) }
+
+test is_same_door {
+  "1 Elm St., Köln", " 1 ELM ST  KÖLN "    => true
+  "1 Elm St,Köln", "1 Elm St.\nKöln"       => true
+  "1 Elm St", "1 Elm Street"               => false
+  "1 Elm St", "Elm St 1"                   => false
+  "1 Elm St", "1 Elm St, Flat 2"           => false
+  "1a Elm St", "1b Elm St"                 => false
+  "1-3 Elm St", "13 Elm St"                => false
+  "1/3 Elm St", "1-3 Elm St"               => false
+  "1.3 Elm St", "13 Elm St"                => false
+  "Flat 1, 12 Elm St", "Flat 11, 2 Elm St" => false
+  "東京都港区1", "東京都北区1"             => false
+}
+
+test "another flat or house number is another door" (a: (u8, u8), b: (u8, u8)) {
+  expect is_same_door("Flat {a.0}, {a.1} Elm St.", "FLAT {b.0} {b.1} ELM ST") == (a == b)
+}
