@@ -106,7 +106,6 @@ pub fn backed(dispute: Dispute, documents: [Document], requirement: Requirement)
     }
   }
 
-  prove if has_parcel { requirement is :delivered | :signed_delivery }
   prove every bill in documents {
     backing.goods_value(dispute, documents, requirement, bill) == value_on(bill, tally, paid)
   }

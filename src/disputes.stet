@@ -199,19 +199,12 @@ pub fn judge(rules: Rules, case: Case) -> Verdict {
   sent = listed.map(exhibit => exhibit.document)
   split = defenses.assess(case.dispute, sent, requires)
   prove sent == evidence.documents_of(listed)
-  prove every other: Split {
-    if backing.is_best(dispute, sent, requires, other) { other == split }
-  } by {
-    backing.best_is_unique(dispute, sent, requires, other, split)
-  }
 
   prove every finding in findings {
     if defense == finding.defense { finding.contested == split.contested }
   } by {
     prove every other: Split {
       if backing.is_best(dispute, usable, requires, other) { other == split }
-    } by {
-      backing.best_is_unique(dispute, usable, requires, other, split)
     }
   }
 

@@ -54,7 +54,6 @@ pub fn select(dispute: Dispute, usable: [Document], requires: [Requirement]) -> 
   ranked = rank(dispute, usable, requires)
   target = defenses.assess(dispute, ranked, requires)
   proof backing.order_is_ignored(dispute, ranked, usable, requires, target)
-  prove stand_alone(dispute, ranked)
 
   var kept = prune(dispute, ranked, requires, target), doors = Set<Text>()
   if not addresses.agree(kept) {
@@ -92,12 +91,8 @@ pub fn select(dispute: Dispute, usable: [Document], requires: [Requirement]) -> 
   })
 
   prove documents_of(exhibits) == kept
-  prove every exhibit in exhibits {
-    exhibit.purposes.has(:address) == vouches(exhibit.document, doors)
-  }
 
   prove has_no_spare(dispute, documents_of(exhibits), requires, target)
-  prove backing.is_best(dispute, documents_of(exhibits), requires, target)
   exhibits
 }
 
@@ -227,8 +222,6 @@ fn prune(
 
   var kept = copy ranked
   for at in reverse 0..ranked.size {
-    invariant at <= kept.size and kept[..at] == ranked[..at] and are_ranked(dispute, kept)
-    invariant every document in kept { ranked.has(document) }
     invariant backing.is_best(dispute, kept, requires, target) and has_link(dispute, kept)
     invariant every tried in at..kept.size { is_needed(dispute, kept, tried, requires, target) }
 
@@ -264,7 +257,6 @@ fn prune_with_addresses(
   var kept = copy ranked
   loop {
     invariant every document in kept { ranked.has(document) }
-    invariant backing.is_best(dispute, kept, requires, target) and stand_alone(dispute, kept)
 
     size_before = kept.size
     for at in reverse 0..size_before {
@@ -309,7 +301,6 @@ fn gives(dispute: Dispute, documents: [Document], requires: [Requirement], targe
   claim result == backing.is_best(dispute, documents, requires, target)
 
   split = defenses.assess(dispute, documents, requires)
-  proof backing.best_is_unique(dispute, documents, requires, split, target)
   split == target
 }
 

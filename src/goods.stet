@@ -144,7 +144,6 @@ pub proof fn more_leaves_less_owed(
 
   ordered = quantity_of(receipt.lines, item)
   price = price_of(receipt.lines, item)
-  share_grows(price, max(ordered - more_arrived, 0), max(ordered - arrived, 0), ordered)
   share_grows(
     receipt.total,
     rounded_up(price * max(ordered - more_arrived, 0), ordered),

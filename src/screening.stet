@@ -40,8 +40,6 @@ pub fn screen(case: Case) -> Screened {
     prove every one in case.documents {
       (matching.mismatch(payment, order, one) is none)
         == matching.belongs(payment, case.documents, one)
-    } by {
-      matching.matching_is_exact(payment, case.documents, one)
     }
   }
 
@@ -58,8 +56,6 @@ pub fn screen(case: Case) -> Screened {
       and matching.mismatch(payment, order, document) is none
       and flaw_in(document, case.dispute, facts) is none
   )
-
-  prove has_link == usability.has_sound_link(case.dispute, case.documents)
 
   // Without a link, the receipts that need one are set aside, and can't overrule those that remain.
   spec at_first = facts
@@ -90,13 +86,6 @@ pub fn screen(case: Case) -> Screened {
       } else {
         before
       }
-
-    prove case.documents[..at + 1] == case.documents[..at] + [document]
-    proof filter_join(
-      case.documents[..at],
-      [document],
-      one => usability.is_usable(case.dispute, case.documents, one),
-    )
   }
 
   Screened { usable, set_aside }

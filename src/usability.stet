@@ -214,13 +214,10 @@ proof fn filters_agree(
   if documents.last() is some(last) {
     before = documents[..documents.size - 1]
     filters_agree(dispute, noisy, quiet, before)
-    filter_join(before, [last], one => is_usable(dispute, noisy, one))
-    filter_join(before, [last], other => not matching.is_noise(dispute.payment, other))
     filter_join(
       before.filter(other => not matching.is_noise(dispute.payment, other)),
       [last].filter(other => not matching.is_noise(dispute.payment, other)),
       one => is_usable(dispute, quiet, one),
     )
-    prove documents == before + [last]
   }
 }

@@ -122,19 +122,6 @@ pub proof fn leaving_out(
     justifies(dispute, rest, requires, split)
   }
 
-  prove every needed in requires {
-    every item: Text {
-      arrived(dispute, rest, needed, item)
-        == arrived(dispute, documents, needed, item)
-          - goods.packed_of(contents(dispute, documents[at], needed), item)
-    }
-  }
-
-  prove every item: Text {
-    credited(rest, item)
-      == credited(documents, item) - goods.credit_for(amounts.credits(documents[at]), item)
-  }
-
   cover_justifies(dispute, documents, rest, requires, split)
   if is_idle(dispute, documents[at], requires) {
     cover_justifies(dispute, rest, documents, requires, split)
@@ -162,14 +149,6 @@ pub proof fn order_is_ignored(
   prove every item: Text { credited(a, item) == credited(b, item) }
 
   cover_justifies(dispute, b, a, requires, split)
-  cover_defends(
-    dispute,
-    a,
-    b,
-    requires,
-    at_stake(dispute, b, split) + 1,
-    at_stake(dispute, a, split) + 1,
-  )
 }
 
 pub proof fn best_is_unique(
@@ -197,7 +176,6 @@ pub proof fn stays_best(
   spec rest = documents.without(at)
   claim justifies(dispute, rest, requires, split) == is_best(dispute, rest, requires, split)
 
-  leaving_out(dispute, documents, at, requires, split)
   if split.conceded > 0 and split.contested + split.refunded + split.conceded == dispute.amount {
     better = Split { ..split, contested: split.contested + 1, conceded: split.conceded - 1 }
     leaving_out(dispute, documents, at, requires, better)

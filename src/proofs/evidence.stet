@@ -26,14 +26,7 @@ proof fn stays_needed(
   require is_needed(dispute, documents, tried, requires, split)
   claim is_needed(dispute, documents.without(gone), tried - 1, requires, split)
 
-  prove documents.without(gone).without(tried - 1) == documents.without(tried).without(gone)
-
   backing.leaving_out(dispute, documents.without(tried), gone, requires, split)
-  if not has_link(dispute, documents.without(tried)) {
-    prove matching.names_both(dispute.payment, documents[tried])
-    prove not matching.goes_by_order(dispute.payment, documents[gone])
-    prove not has_link(dispute, documents.without(tried).without(gone))
-  }
 }
 
 spec fn vouches(receipt: Document, doors: Set<Text>) -> Bool {

@@ -48,8 +48,6 @@ proof fn addresses_are_exact(case: Case, found: Set<Text>, by_order: Bool, parce
       addresses.on_receipt(one) is some(address) and found.has(address)
     }
   }
-
-  if not found.is_empty() { prove found.has(found.keys()[0]) }
 }
 
 proof fn flaws_are_exact(case: Case, facts: Facts, document: Document) {
