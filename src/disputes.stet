@@ -208,6 +208,7 @@ pub fn judge(rules: Rules, case: Case) -> Verdict {
     }
   }
 
+  // The usable documents name one order between them, so any link among them serves for all.
   prove every a in usable {
     every b in usable {
       a.purchase.order is none or b.purchase.order is none or a.purchase.order == b.purchase.order

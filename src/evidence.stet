@@ -61,6 +61,7 @@ pub fn select(dispute: Dispute, usable: [Document], requires: [Requirement]) -> 
     doors = doors_of(kept)
   }
 
+  // What can't be spared has a purpose: it bears on the amounts, or gives an address or the link.
   prove every at in 0..kept.size {
     is_needed(dispute, kept, at, requires, target) or vouches(kept[at], doors)
   } by {
@@ -91,7 +92,6 @@ pub fn select(dispute: Dispute, usable: [Document], requires: [Requirement]) -> 
   })
 
   prove documents_of(exhibits) == kept
-
   prove has_no_spare(dispute, documents_of(exhibits), requires, target)
   exhibits
 }

@@ -40,6 +40,9 @@ pub fn screen(case: Case) -> Screened {
     prove every one in case.documents {
       (matching.mismatch(payment, order, one) is none)
         == matching.belongs(payment, case.documents, one)
+    } by {
+      // This is where the code's matching meets its definition.
+      matching.matching_is_exact(payment, case.documents, one)
     }
   }
 

@@ -27,6 +27,12 @@ proof fn stays_needed(
   claim is_needed(dispute, documents.without(gone), tried - 1, requires, split)
 
   backing.leaving_out(dispute, documents.without(tried), gone, requires, split)
+
+  // If it's the only link, the ranking says that the one that goes isn't what needs it.
+  if not has_link(dispute, documents.without(tried)) {
+    prove matching.names_both(dispute.payment, documents[tried])
+    prove not matching.goes_by_order(dispute.payment, documents[gone])
+  }
 }
 
 spec fn vouches(receipt: Document, doors: Set<Text>) -> Bool {
