@@ -2,6 +2,8 @@
 
 ## Open questions about the spec
 - **Does a declined try count against its order number if that transaction was later approved, on a record that names no order?** Taken as no, since a declined try never shows another purchase (rule 7). But if only the declined record has the number, a parcel or a refund of that other payment can be taken for this one's, which rule 8 may be meant to stop.
+- **Should an approved record that names the payment's transaction, but has another day, card, currency or order, count against the issuer's liability?** Taken as no, since it's set aside as another purchase's (rule 1). So if it says "keyed" and the payment's own record says "chip", the issuer is called liable, which rule 6 may be meant to stop.
+- **Should a parcel count if it matches one of the purchase's receipts, and another gives a different address?** Taken as yes, since an order can be redirected or split. The list never shows the parcel with only the other receipt.
 
 ## Rules that must always hold
 1. A defense never relies on a document belonging to another purchase.

@@ -86,22 +86,49 @@ Every reason also requires proof of a `refund` that's claimed, a `link` to the p
 
 ## What's proved
 
+Which documents are used:
+
 - A well-formed case is refused only if a document's id is repeated, or the rules don't have its reason exactly once.
 - Every document that a defense is tested on, or that's listed, concerns the disputed purchase. It contradicts nothing about the payment, and names either its transaction or an order that the case ties to this payment and that's not in doubt, as "Order numbers" says.
+- Exactly the documents that NOTES.md allows are used, and every other is shown as set aside. So no declined record, reprint, unfinished refund, or late or undelivered parcel is used, nor a parcel for another address than the usable receipts give.
 - A document that names only an order number is never used if an approved terminal record of another of the shop's transactions has that number.
-- Reprints, and declined tries under another transaction from the payment's day or earlier, don't change which documents are matched to the purchase, or why one isn't. That the rest of the verdict stays the same is only tested.
-- No declined record or reprint is used in a defense or listed.
-- The refunded, contested and conceded amounts add up to the disputed amount, and "accept" is recommended exactly when all of it is conceded.
-- Every listed document supports a requirement of a defense that the rules give for the dispute's reason, or is a refund or a link.
-- Nothing is contested unless the listed documents meet each of that defense's requirements, and no more than they back. Which document meets which requirement, and how much it backs, is only tested.
-- Only completed refunds count, and none is set aside if it concerns the purchase and names the transaction. What's conceded never takes the total paid back, with the usable refunds, above the payment.
-- A keyed number or a chip card swiped without fallback leaves the merchant liable, and a chip or contactless read the issuer. Choosing the terminal record that this goes by is only tested.
+- Reprints, and declined tries under another transaction from the payment's day or earlier, change nothing in a verdict but the list of what's set aside. That they add only their own lines to it is only tested.
+
+The amounts:
+
+- The refunded, contested and conceded amounts add up to the disputed amount. "Accept" is recommended exactly when all of it is conceded, and "contest" when none is.
+- Each defense contests exactly what NOTES.md says that the usable documents allow, with missing goods priced as it says. The one that contests most is chosen, and the first in a tie.
+- Nothing is contested unless the listed documents meet each of that defense's requirements, and no more than they back, less any goods that they show were refunded.
+- Every completed refund of the purchase is used, unless it needs a link and none is usable. A dispute is never accepted if those come to more than the issuer deducted, and what's conceded never takes them above the payment.
+
+The list:
+
+- Every listed document supports a requirement of the chosen defense, which is one that the rules give for the dispute's reason, or is a refund, a link or a receipt with a listed parcel's address.
+- The list gives the same amounts as all the usable documents. A document with only an order number has a link for that number listed too, unless the dispute gives it. If a listed receipt has an address, every listed parcel matches a listed receipt.
+- No one document can be left out without losing one of those three things. A link is listed only if a listed document needs it, and a document that's only a link is the only link.
+
+Liability:
+
+- The issuer is called liable exactly when there's a usable terminal record, and it has one of the readings that the table gives for `issuer_liable`.
+- No part of a verdict calls the issuer liable if an approved record of the payment shows a keyed number, or a chip card swiped without trying its chip. That holds even if the record was set aside for a conflict, or for doubt about its order.
+
+Where the proofs stop:
+
+- They're about `judge`, for calls that return. That it never panics is only tested.
+- They hold the code to plain definitions, mainly in [src/matching.stet](src/matching.stet), [src/usability.stet](src/usability.stet), [src/backing.stet](src/backing.stet), [src/goods.stet](src/goods.stet) and [src/amounts.stet](src/amounts.stet). That those say what NOTES.md does is only tested, against a separate model.
+- They compare addresses as the code does. Which spellings are the same address is only tested.
+- A record that contradicts the payment, as by its day or its card, is taken for another purchase's, even if it names the transaction. It has no effect on liability.
+- The list isn't always the shortest possible, and a later defense that ties may need fewer documents.
 
 ## What's only tested
 
-- That the strongest defense is chosen, and that the amounts match a plain model on generated cases.
-- That the list has the links it needs, and no document that could be left out. It isn't always the shortest possible list.
-- Setting aside conflicting, late and misdelivered records, and those that only a declined record ties to the payment.
-- Reading JSON, writing the verdict, and the command. Ranges are checked as a case is read or built.
+- That verdicts match a plain model, on generated cases with every requirement, up to three defenses, and addresses.
+- That judging just the listed documents gives the same amounts again, and sets none aside.
+- The reason that's given for setting a document aside, and which of a party's explanations is given for liability.
+- Reading JSON, writing the verdict as text or JSON, and the command.
 
-Time grows in step with the archive, and with the square of the disputed purchase's own documents. An archive of 100,000 takes under 2 seconds, and one purchase with 10,000 parcels takes 13.
+## What's checked at run time
+
+Ranges, and the other rules on a case's fields, are checked as it's read or built. Running totals of goods are checked for overflow.
+
+Time grows in step with the archive, and with the square of the disputed purchase's own documents. An archive of 100,000 takes under 2 seconds, and one purchase with 10,000 parcels takes 13. That's about doubled if the list has to be chosen again for a parcel's address.
