@@ -2,17 +2,23 @@
 fn is_same_door(a: Str, b: Str) -> Bool { key(a) == key(b) }
 
 test is_same_door {
-  "1 Elm St., Köln", " 1 ELM ST  KÖLN "    => true
-  "1 Elm St,Köln", "1 Elm St.\nKöln"       => true
-  "1 Elm St", "1 Elm Street"               => false
-  "1 Elm St", "Elm St 1"                   => false
-  "1 Elm St", "1 Elm St, Flat 2"           => false
-  "1a Elm St", "1b Elm St"                 => false
-  "1-3 Elm St", "13 Elm St"                => false
-  "1/3 Elm St", "1-3 Elm St"               => false
-  "1.3 Elm St", "13 Elm St"                => false
-  "Flat 1, 12 Elm St", "Flat 11, 2 Elm St" => false
-  "東京都港区1", "東京都北区1"             => false
+  "1 Elm St., Köln", " 1 ELM ST  KÖLN "       => true
+  "1 Elm St,Köln", "1 Elm St.\nKöln"          => true
+  "P.O. Box 12", "PO BOX 12"                  => true
+  "1 K St N.W., D.C.", "1 K ST NW DC"         => true
+  "London SW1A 1AA", "LONDON SW1A1AA"         => true
+  "1\u{a0}Elm St", "1 Elm St"                 => true
+  "東京都 港区1", "東京都港区1"               => true
+  "Kadıköy 1, İstanbul", "KADIKÖY 1 istanbul" => true
+  "1 Elm St", "1 Elm Street"                  => false
+  "1 Elm St", "Elm St 1"                      => false
+  "1 Elm St", "1 Elm St, Flat 2"              => false
+  "1a Elm St", "1b Elm St"                    => false
+  "1-3 Elm St", "13 Elm St"                   => false
+  "1/3 Elm St", "1-3 Elm St"                  => false
+  "1.3 Elm St", "13 Elm St"                   => false
+  "Flat 1, 12 Elm St", "Flat 11, 2 Elm St"    => false
+  "東京都港区1", "東京都北区1"                => false
 }
 
 test "another flat or house number is another door" (a: (u8, u8), b: (u8, u8)) {

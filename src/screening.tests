@@ -65,6 +65,7 @@ fn counts_as_delivered(ship_to: Name?, address: Name?) -> Bool {
 
 test counts_as_delivered {
   "1 Elm St., Köln", " 1 ELM ST  KÖLN"     => true
+  "P.O. Box 12", "PO BOX 12"               => true
   "1 Elm St", "11 Elm St"                  => false
   "Flat 1, 12 Elm St", "Flat 11, 2 Elm St" => false
   "1 Elm St", none                         => false
