@@ -24,3 +24,30 @@ test is_same_door {
 test "another flat or house number is another door" (a: (u8, u8), b: (u8, u8)) {
   expect is_same_door("Flat {a.0}, {a.1} Elm St.", "FLAT {b.0} {b.1} ELM ST") == (a == b)
 }
+
+const separators: List<Text> = [" ", ",", ".", ". ", "\n", "\u{a0}", "\u{3000}"]
+
+test "spacing, commas and periods matter only between two digits" (start: Text, end: Text) {
+  left = each('k', '7', 'ö', '区', '٧')
+  right = each('k', '7', 'ö', '区', '٧')
+  spaced = "{start}{left} {right}{end}"
+  expect is_same_door(spaced, "{start}{left}{each(separators)}{right}{end}")
+  expect is_same_door(spaced, "{start}{left}{right}{end}")
+    == not (unicode.is_digit(left) and unicode.is_digit(right))
+}
+
+test "every letter is the same in capitals and in small letters" {
+  for code in 0..0x20000 {
+    letter = Char.of(u32(code)) else continue
+    street = "1 {letter}a St"
+    expect is_same_door(street, unicode.upper(street))
+      and is_same_door(street, unicode.lower(street))
+  }
+}
+
+test "another letter or digit is another door" (start: Text, end: Text) {
+  signs = ['a', 'b', 'ä', '1', '2', '-', '/', '港', '北']
+  a = each(signs)
+  b = each(signs)
+  expect is_same_door("{start}{a}{end}", "{start}{b}{end}") == (a == b)
+}
