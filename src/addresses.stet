@@ -2,9 +2,20 @@
 import unicode
 import ./records { Document }
 
-// Carriers change an address's case, commas and periods. Any other difference may be another door.
+// Carriers change an address's case, spacing, commas and periods. Any other difference may be
+// another door, and so may a gap between digits: "Flat 1, 12" isn't "Flat 11, 2".
 fn key(address: Str) -> Text {
-  unicode.name_key(address).replace(",", " ").replace(".", " ").words().list().join(" ")
+  var joined = "", after_digit = false
+  for word in unicode.split_where(address, c => c.is_space() or c is ',' | '.') {
+    chars = word.char_list()
+    if chars.is_empty() { continue }
+    if after_digit and unicode.is_digit(chars[0]) { joined.push(' ') }
+    joined.add(word)
+    after_digit = unicode.is_digit(chars[chars.size - 1])
+  }
+
+  // Turkish pairs ı with I and i with İ, which `name_key` doesn't.
+  unicode.name_key(joined).replace("ı", "i").replace("i\u{307}", "i")
 }
 
 pub fn on_receipt(document: Document) -> Text? {
