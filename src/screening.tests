@@ -106,6 +106,24 @@ test "but if no other has an address, a parcel is still held to it" {
   ]) == [:flaw(:link_set_aside), none, :flaw(:wrong_address)]
 }
 
+test "doubt about the order doesn't hide a receipt's address" {
+  expect objections([
+    document("a", bill_to("1 Elm St"), order: "7"),
+    document("b", terminal(approved: each(true, false)), order: "8"),
+    document("c", parcel_to("2 Oak St")),
+    document("d", parcel_to("1 Elm St")),
+  ]) == [:mismatch(:order_in_doubt), :mismatch(:order_in_doubt), :flaw(:wrong_address), none]
+}
+
+test "nor does it let that address overrule a usable receipt's" {
+  expect objections([
+    document("a", bill_to("1 Elm St"), order: "7"),
+    document("b", terminal(), order: "8"),
+    document("c", bill_to("2 Oak St")),
+    document("d", parcel_to("1 Elm St")),
+  ]) == [:mismatch(:order_in_doubt), :mismatch(:order_in_doubt), none, :flaw(:wrong_address)]
+}
+
 // Tries the document with the transaction, the order number or both.
 fn tied_each_way(take id: Name, take details: Details) -> Document {
   var tied = document(id, details, order: "7")
