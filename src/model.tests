@@ -19,18 +19,26 @@ pub fn counted(plan: Plan) -> List<Sheet> {
   )
 
   // It's also held to just those that are left.
-  left = ours(plan, sound)
+  left = ours(plan, sound).filter(sheet => sheet.tie == :transaction or not has_two_orders(plan))
   left.filter(sheet => not is_misdelivered(sheet, left))
 }
 
 // Those of the sheets that name the transaction, or an order that they tie to it.
 fn ours(plan: Plan, sheets: [Sheet]) -> List<Sheet> {
   order_counts = (plan.gives_order or sheets.any(link => link.tie == :both))
+    and not has_two_orders(plan)
     and not plan.strays.any(stray => stray.casts_doubt)
   sheets.filter(
     sheet => sheet.tie is :transaction | :both
+      or (sheet.tie == :second_order and not plan.gives_order)
       or (sheet.tie == :order and order_counts and sheet.paper.kind != :terminal)
   )
+}
+
+fn has_two_orders(plan: Plan) -> Bool {
+  not plan.gives_order
+    and plan.sheets.any(sheet => sheet.tie == :both)
+    and plan.sheets.any(sheet => sheet.tie == :second_order)
 }
 
 fn is_misdelivered(sheet: Sheet, among: [Sheet]) -> Bool {
@@ -70,8 +78,11 @@ fn backed(plan: Plan, sheets: [Sheet], requirement: Requirement) -> Int {
     :delivered => delivered(sheets)
     :signed_delivery =>
       delivered(sheets.filter(sheet => sheet.paper is not :everything | :three_mugs))
-    :separate_order if plan.already_paid != "6" => 0
-    :separate_order => backed(plan, sheets.filter(sheet => sheet.tie != :transaction), :receipt)
+    :separate_order if plan.already_paid is none => 0
+    :separate_order => {
+      with_order = sheets.filter(sheet => sheet.tie != :transaction)
+      backed(plan, with_order.filter(sheet => sheet.tie.order_id != plan.already_paid), :receipt)
+    }
     else => sheets.map(sheet => face_value(requirement, sheet.paper)).max() else 0
   }
 }

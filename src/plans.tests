@@ -50,7 +50,15 @@ fn parcel_of(take item: Name, quantity: Quantity, signed: Bool) -> Details {
   samples.parcel(:items([Packed { item, quantity }]), signed)
 }
 
-pub type Tie = transaction | both | order | other_purchase | other_card
+// What a sheet says of its purchase. The payment is T1, and usually for order 7.
+pub table Tie    | transaction_id: Name? | order_id: Name? {
+  transaction    | "T1"                  | none
+  both           | "T1"                  | "7"
+  order          | none                  | "7"
+  second_order   | "T1"                  | "8"
+  other_purchase | "T2"                  | "8"
+  other_card     | "T1"                  | none
+}
 
 // Where a receipt says to ship to, or where a parcel went. Other papers have no address.
 pub table Address | written: Name? | door: Int? {
@@ -106,7 +114,10 @@ pub fn Plan.draw(edit rng: random.Rng) -> Plan {
 
   // Most terminal records repeat one paper, or they'd nearly always conflict.
   usual = pick(edit rng, Paper.all.filter(paper => paper.kind == :terminal))
-  ties = Tie.all[..] + [Tie.transaction, :both, :order]
+  var ties = Tie.all[..] + [Tie.transaction, :both, :order]
+
+  // A second order sets aside most of a case, so few have one.
+  if rng.below(4) > 0 { ties.retain(tie => tie != :second_order) }
   addresses = Address.all[..=rng.below(Address.all.size)]
   for at in 0..rng.below(20) {
     var paper = pick(edit rng, Paper.all)
@@ -138,24 +149,11 @@ pub fn Plan.draw_shipments(edit rng: random.Rng) -> Plan {
 }
 
 fn Sheet.document(self) -> Document {
-  var document = samples.document(@id, @paper.details)
+  var document = samples.document(@id, @paper.details, @tie.transaction_id, @tie.order_id)
   document.date = samples.march(@paper.day)
   if edit document.details is :receipt(receipt) { receipt.ship_to = @address.written }
   if edit document.details is :delivery(parcel) { parcel.address = @address.written }
-  match @tie {
-    :transaction => {}
-    :both => document.purchase.order = "7"
-    :order => {
-      document.purchase.transaction = none
-      document.purchase.order = "7"
-    }
-    :other_purchase => {
-      document.purchase.transaction = "T2"
-      document.purchase.order = "8"
-    }
-    :other_card => document.purchase.card = "1111"
-  }
-
+  if @tie == :other_card { document.purchase.card = "1111" }
   document
 }
 

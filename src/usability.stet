@@ -79,6 +79,15 @@ pub spec fn is_usable(dispute: Dispute, documents: [Document], document: Documen
         or went_astray(dispute.payment, documents, document, false)))
 }
 
+// Whether a receipt that names the payment's transaction has an address, be it usable or not.
+spec fn names_address(payment: Payment, documents: [Document]) -> Bool {
+  any receipt in documents {
+    matching.agrees(payment, receipt)
+      and receipt.purchase.transaction is not none
+      and addresses.on_receipt(receipt) is not none
+  }
+}
+
 pub spec fn usable(dispute: Dispute, documents: [Document]) -> [Document] {
   spec payment = dispute.payment
 
@@ -147,6 +156,15 @@ pub spec fn usable(dispute: Dispute, documents: [Document]) -> [Document] {
   }
 
   claim addresses.are_consistent(result)
+
+  // Once a receipt for the transaction has an address, no other record can make any door do.
+  claim every parcel in result {
+    if parcel.details is :delivery(_) and names_address(payment, documents) {
+      any receipt in documents {
+        matching.agrees(payment, receipt) and addresses.went_to(parcel, receipt)
+      }
+    }
+  }
 
   documents.filter(document => is_usable(dispute, documents, document))
 }
