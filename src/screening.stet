@@ -60,7 +60,7 @@ pub fn screen(case: Case) -> Screened {
       and flaw_in(document, case.dispute, facts) is none
   )
 
-  // Without a link, the receipts that need one are set aside, and can't overrule those that remain.
+  // Without a link, receipts that rely on an order are set aside, and can't overrule the others.
   spec at_first = facts
   if not has_link and not facts.direct_addresses.is_empty() {
     facts.addresses = facts.direct_addresses
@@ -98,7 +98,7 @@ pub fn screen(case: Case) -> Screened {
 type Facts {
   readings: Set<Reading>,
   addresses: Set<Text>,
-  direct_addresses: Set<Text>,  // those on the receipts that need no link
+  direct_addresses: Set<Text>,  // those on the receipts that are usable with no link
 }
 
 fn Facts.of(case: Case, order: matching.Order) -> Facts {
@@ -140,9 +140,13 @@ fn Facts.of(case: Case, order: matching.Order) -> Facts {
       :terminal(record) => if record.approved and mismatch is none | some(:order_in_doubt) {
         _ = facts.readings.add(record.reading)
       }
-      :receipt(_) => if mismatch is none and addresses.on_receipt(document) is some(address) {
-        if not matching.needs_link(payment, document) { _ = facts.direct_addresses.add(address) }
+      // Nor can such a receipt be used, but it still says where the goods should go.
+      :receipt(_) => if (mismatch is none or matching.is_link(payment, document))
+          and addresses.on_receipt(document) is some(address) {
         _ = facts.addresses.add(address)
+        if mismatch is none and not matching.needs_link(payment, document) {
+          _ = facts.direct_addresses.add(address)
+        }
       }
       :refund(_) | :delivery(_) => {}
     }

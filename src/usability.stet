@@ -24,17 +24,21 @@ pub spec fn names_order(payment: Payment, documents: [Document]) -> Bool {
   )
 }
 
-// Whether the document is this purchase's receipt, and has an address. One that has only an order
-// number counts if `by_order` is true.
+// Whether the document is this purchase's receipt, and has an address. If `by_order` is true, that
+// includes one that has only an order number, and one of this transaction whose order is in doubt.
 pub spec fn gives_address(
   payment: Payment,
   documents: [Document],
   receipt: Document,
   by_order: Bool,
 ) -> Bool {
-  matching.belongs(payment, documents, receipt)
-    and addresses.on_receipt(receipt) is not none
-    and (by_order or not matching.goes_by_order(payment, receipt))
+  belongs = matching.belongs(payment, documents, receipt)
+  addresses.on_receipt(receipt) is not none
+    and if by_order {
+      belongs or matching.names_both(payment, receipt)
+    } else {
+      belongs and not matching.goes_by_order(payment, receipt)
+    }
 }
 
 pub spec fn went_astray(
