@@ -20,3 +20,11 @@ grep -qF 'in the case' err
 code=0
 "$PROGRAM" --rules rules.json missing-parcel.json > /dev/full 2> err || code=$?
 [ "$code" = 3 ]
+
+# Descriptor 4 is a pipe that nobody reads any more.
+mkfifo pipe
+exec 3<> pipe 4> pipe 3<&-
+code=0
+"$PROGRAM" --rules rules.json missing-parcel.json >&4 2> err || code=$?
+[ "$code" = 3 ]
+grep -qF 'the output is incomplete' err
