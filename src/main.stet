@@ -38,9 +38,7 @@ fn run(options: Options) {
     report.as_text(case.dispute, verdict)
   }
 
-  io.with_stdout(add => add(output)) catch e {
-    fail Failure.write_failed("the output is incomplete: {e}")
-  }
+  io.write_stdout(output) catch e { fail Failure.write_failed("the output is incomplete: {e}") }
 }
 
 fn report_error(exit_code: u8, message: Str) -> u8 {
