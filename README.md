@@ -30,13 +30,10 @@ Set aside:
 
 ## The library
 
-From a module in src/:
+Add it to your project with `stet add THIS_FOLDER shop/disputes`. [disputes.stet](disputes.stet) lists all that it offers.
 
 ```stet
-import ./amounts { Recommendation }
-import ./disputes
-import ./reasons { Rules }
-import ./records { Case }
+import shop/disputes { Case, Recommendation, Rules }
 
 pub fn advise(rules_json: Str, case_json: Str) -> Recommendation {
   verdict = disputes.judge(Rules.from_json(rules_json), Case.from_json(case_json))

@@ -26,7 +26,7 @@ pub data Defense { name: Name, requires: List<Requirement> }
 
 pub Rules is Json
 
-pub fn Rules.from_json(source: [u8]) -> Rules { json.decode_strict<Rules>(source) }
+pub fn Rules.from_json(source: [u8]) -> Rules fails json.Error { json.decode_strict<Rules>(source) }
 
 pub type LookupError = unknown_reason(code: Text) | repeated_reason(code: Text)
 
@@ -39,7 +39,7 @@ pub LookupError is Shown {
   }
 }
 
-pub fn Rules.reason(self, code: Str) -> Reason {
+pub fn Rules.reason(self, code: Str) -> Reason fails LookupError {
   claim succeeds == (@reasons.count(reason => reason.code == code) == 1)
   claim if succeeds { result.code == code and @reasons.has(result) }
 

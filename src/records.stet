@@ -109,4 +109,4 @@ pub Case is Json
 pub Details is Json { tag = :member("kind") }
 
 // Unknown fields are refused, since a misspelled `card` would otherwise go unchecked.
-pub fn Case.from_json(source: [u8]) -> Case { json.decode_strict<Case>(source) }
+pub fn Case.from_json(source: [u8]) -> Case fails json.Error { json.decode_strict<Case>(source) }
