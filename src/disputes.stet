@@ -50,6 +50,11 @@ pub fn judge(rules: Rules, case: Case) -> Verdict {
     every exhibit in result.evidence { usable.has(exhibit.document) }
   }
 
+  // Every other document is shown as set aside, so no refund goes uncounted without a word.
+  claim if succeeds {
+    result.set_aside.map(aside => aside.id) == usability.unusable_ids(dispute, case.documents)
+  }
+
   // Nothing is listed from another purchase.
   claim if succeeds {
     every exhibit in result.evidence {

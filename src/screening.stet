@@ -23,6 +23,8 @@ pub data Screened { usable: List<Document>, set_aside: List<SetAside> }
 
 pub fn screen(case: Case) -> Screened {
   claim result.usable == usability.usable(case.dispute, case.documents)
+  claim result.set_aside.map(aside => aside.id)
+    == usability.unusable_ids(case.dispute, case.documents)
 
   // No document is lost, or used twice.
   claim result.usable.size + result.set_aside.size == case.documents.size
@@ -70,6 +72,10 @@ pub fn screen(case: Case) -> Screened {
   for at, document in case.documents {
     invariant usable
       == case.documents[..at].filter(one => usability.is_usable(case.dispute, case.documents, one))
+    invariant set_aside.map(aside => aside.id)
+      == case.documents[..at]
+        .filter(one => not usability.is_usable(case.dispute, case.documents, one))
+        .map(one => one.id)
 
     spec before = usable
     proof choice_is_exact(case, at_first, facts, has_link, document)

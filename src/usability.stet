@@ -1,7 +1,7 @@
 // Which documents NOTES.md says are usable. `screen` is proved to agree, so this mustn't call it.
 import ./addresses
 import ./matching
-import ./records { Dispute, Document, Payment, Reading }
+import ./records { Dispute, Document, Name, Payment, Reading }
 
 // How the card was read, if this is an approved record of the payment, be it usable or not.
 pub spec fn approved_reading(payment: Payment, document: Document) -> Reading? {
@@ -171,6 +171,10 @@ pub spec fn usable(dispute: Dispute, documents: [Document]) -> [Document] {
   }
 
   documents.filter(document => is_usable(dispute, documents, document))
+}
+
+pub spec fn unusable_ids(dispute: Dispute, documents: [Document]) -> [Name] {
+  documents.filter(one => not is_usable(dispute, documents, one)).map(one => one.id)
 }
 
 // The same documents are usable with reprints and declined tries as without them.
