@@ -50,7 +50,14 @@ pub fn judge(rules: Rules, case: Case) -> Verdict {
     every exhibit in result.evidence { usable.has(exhibit.document) }
   }
 
-  // Every other document is shown as set aside, so no refund goes uncounted without a word.
+  // None is listed twice, which would count one refund or parcel as two.
+  claim if succeeds {
+    every document: Document {
+      evidence.documents_of(result.evidence).count_of(document) <= 1
+    }
+  }
+
+  // Every document that isn't usable is shown as set aside, so no refund is dropped in silence.
   claim if succeeds {
     result.set_aside.map(aside => aside.id) == usability.unusable_ids(dispute, case.documents)
   }

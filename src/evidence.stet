@@ -27,6 +27,7 @@ pub fn select(dispute: Dispute, usable: [Document], requires: [Requirement]) -> 
       and every purpose in exhibit.purposes { serves(dispute, exhibit.document, requires, purpose) }
   }
 
+  claim is_drawn_from(documents_of(result), usable)
   claim stand_alone(dispute, documents_of(result))
   claim any split: Split {
     backing.is_best(dispute, usable, requires, split)
@@ -98,6 +99,11 @@ pub fn select(dispute: Dispute, usable: [Document], requires: [Requirement]) -> 
 
 pub spec fn documents_of(exhibits: [Exhibit]) -> [Document] {
   exhibits.map(exhibit => exhibit.document)
+}
+
+// Whether no document is among the chosen more often than it was given.
+spec fn is_drawn_from(chosen: [Document], given: [Document]) -> Bool {
+  every document: Document { chosen.count_of(document) <= given.count_of(document) }
 }
 
 // Whether the documents have the link and the addresses that they need.
@@ -217,6 +223,7 @@ fn prune(
   proved require backing.is_best(dispute, ranked, requires, target)
   proved require has_link(dispute, ranked) and are_ranked(dispute, ranked)
   claim every document in result { ranked.has(document) }
+  claim is_drawn_from(result, ranked)
   claim backing.is_best(dispute, result, requires, target) and has_link(dispute, result)
   claim every at in 0..result.size { is_needed(dispute, result, at, requires, target) }
 
@@ -251,6 +258,7 @@ fn prune_with_addresses(
 ) -> List<Document> {
   proved require backing.is_best(dispute, ranked, requires, target) and stand_alone(dispute, ranked)
   claim every document in result { ranked.has(document) }
+  claim is_drawn_from(result, ranked)
   claim backing.is_best(dispute, result, requires, target) and stand_alone(dispute, result)
   claim has_no_spare(dispute, result, requires, target)
 
