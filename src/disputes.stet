@@ -212,6 +212,9 @@ pub fn judge(rules: Rules, case: Case) -> Verdict {
   split = defenses.assess(case.dispute, sent, requires)
   prove sent == evidence.documents_of(listed)
 
+  // A document that was listed twice would have been given twice, and refused for its id.
+  prove every document: Document { case.documents.count_of(document) <= 1 }
+
   prove every finding in findings {
     if defense == finding.defense { finding.contested == split.contested }
   } by {

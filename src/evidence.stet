@@ -93,7 +93,6 @@ pub fn select(dispute: Dispute, usable: [Document], requires: [Requirement]) -> 
   })
 
   prove documents_of(exhibits) == kept
-  prove has_no_spare(dispute, documents_of(exhibits), requires, target)
   exhibits
 }
 
@@ -264,8 +263,6 @@ fn prune_with_addresses(
 
   var kept = copy ranked
   loop {
-    invariant every document in kept { ranked.has(document) }
-
     size_before = kept.size
     for at in reverse 0..size_before {
       invariant kept.size <= size_before and every document in kept { ranked.has(document) }

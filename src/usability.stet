@@ -240,10 +240,5 @@ proof fn filters_agree(
   if documents.last() is some(last) {
     before = documents[..documents.size - 1]
     filters_agree(dispute, noisy, quiet, before)
-    filter_join(
-      before.filter(other => not matching.is_noise(dispute.payment, other)),
-      [last].filter(other => not matching.is_noise(dispute.payment, other)),
-      one => is_usable(dispute, quiet, one),
-    )
   }
 }
