@@ -2,7 +2,11 @@
 
 ## Open questions about the spec
 - **Does a declined try count against its order number if that transaction was later approved, on a record that names no order?** Taken as no, since a declined try never shows another purchase (rule 7). But if only the declined record has the number, a parcel or a refund of that other payment can be taken for this one's, which rule 8 may be meant to stop.
-- **Should an approved record that names the payment's transaction, but has another day, card, currency or order, count against the issuer's liability?** Taken as no, since it's set aside as another purchase's (rule 1). So if it says "keyed" and the payment's own record says "chip", the issuer is called liable, which rule 6 may be meant to stop.
+- **Can a shop use one transaction number twice?** The program takes neither side, and each answer shows a fault. An approved record with the payment's number, but another day, card, currency or order, is set aside as another purchase's. If numbers never repeat, it's this payment's, and when it says "keyed" and another record says "chip", calling the issuer liable breaks rule 6. If they do repeat, a later parcel or refund with that number may be the other purchase's, and using it breaks rule 1.
+- **Should a completed refund that names the payment's transaction count, if it also names an order that's in doubt?** Taken as no, since its transaction may be the mistake (rule 1). So a refund under a return number of its own, or one declined try of the payment with another order number, can have the shop accept a dispute that it has refunded, which rule 5 may be meant to stop.
+- **Whose is an approved terminal record with the order number and no transaction?** Taken as nobody's: it's set aside, and casts no doubt. If it says "keyed" and the payment's record says "chip", either it's this payment's (rule 6) or the order was paid for twice (rule 8), yet the verdict doesn't change.
+- **Should "charged twice" be contested if the records show a second approved payment for this very order?** Taken as yes, if the dispute's `already_paid_order` is any other text, even "#315" for "315". The alternative is to concede, though one order can fairly be paid for in two parts.
+- **Should a reprint that keeps its original's id be set aside?** Taken as no: like any repeated id, it refuses the case, though rule 7 says that a reprint changes nothing.
 - **Should a parcel count if it matches one of the purchase's receipts, and another gives a different address?** Taken as yes, since an order can be redirected or split. The list never shows the parcel with only the other receipt.
 
 ## Rules that must always hold
@@ -36,7 +40,7 @@ Weighing them:
 - A parcel counts if it was delivered by the day the dispute was filed. If any receipt has an address, the parcel has to match one, apart from case, spacing, commas and periods. A gap between two digits does count. A receipt that only a declined record ties to the payment gives no address. One whose link was set aside for another reason, or that names the transaction and an order that's in doubt, gives its address only if no usable receipt has one. Any other receipt that's set aside gives none.
 - A completed refund counts even if it came after the dispute.
 - A terminal record or a receipt backs up to its own amount. Of several, the one that backs most is used.
-- A parcel marked `whole_order` backs the whole payment. Otherwise parcels back the receipt's total, less the missing goods' share of it. Fractions go to the cardholder.
+- A parcel marked `whole_order` backs the whole payment. Otherwise parcels back the receipt's total, less the missing goods' share of it. An item that's on several lines is priced at their average. Fractions go to the cardholder.
 - A defense backs as much as its weakest requirement. Defenses aren't added together: the one that contests most is chosen, and the rules' first in a tie.
 
 Amounts:

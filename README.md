@@ -62,7 +62,7 @@ The records can't always settle whose order a number is:
 - Another purchase with the same number goes unnoticed if it isn't in the records, or if only a declined try from the payment's day or earlier has the number. That's so even if the try's transaction was then approved, on a record that names no order.
 - If the dispute gives no order, and records of its transaction and day give two, neither is trusted, even if one record was declined.
 
-**A refund that can't be tied to the payment is shown as set aside, and isn't counted.** So look for refunds under "Set aside" before you accept a dispute. Naming the payment's transaction on a refund or a parcel ties it, even if the order number is shared.
+**A refund that can't be tied to the payment is shown as set aside, and isn't counted.** So look for refunds under "Set aside" before you accept a dispute. Naming the payment's transaction on a refund or a parcel ties it, even if the order number is shared. But if the payment's records give two orders, one that names either is still set aside.
 
 ## The rules
 
@@ -88,6 +88,7 @@ Which documents are used:
 - A well-formed case is refused only if a document's id is repeated, or the rules don't have its reason exactly once.
 - Every document that a defense is tested on, or that's listed, concerns the disputed purchase. It contradicts nothing about the payment, and names either its transaction or an order that the case ties to this payment and that's not in doubt, as "Order numbers" says.
 - Exactly the documents that NOTES.md allows are used, and every other is shown as set aside. So no declined record, reprint, unfinished refund, or late or undelivered parcel is used, nor a parcel for another address than the usable receipts give.
+- If a receipt names the payment's transaction, contradicts nothing about it and has an address, then a parcel is used only if it went there, or to another receipt's address. That holds even if the receipt was set aside for doubt about its order.
 - A document that names only an order number is never used if an approved terminal record of another of the shop's transactions has that number.
 - Reprints, and declined tries under another transaction from the payment's day or earlier, change nothing in a verdict but the list of what's set aside. That they add only their own lines to it is only tested.
 
@@ -96,12 +97,12 @@ The amounts:
 - The refunded, contested and conceded amounts add up to the disputed amount. "Accept" is recommended exactly when all of it is conceded, and "contest" when none is.
 - Each defense contests exactly what NOTES.md says that the usable documents allow, with missing goods priced as it says. The one that contests most is chosen, and the first in a tie.
 - Nothing is contested unless the listed documents meet each of that defense's requirements, and no more than they back, less any goods that they show were refunded.
-- Every completed refund of the purchase is used, unless it needs a link and none is usable. A dispute is never accepted if those come to more than the issuer deducted, and what's conceded never takes them above the payment.
+- Every completed refund of the purchase is used, unless it names an order that's in doubt, or needs a link and none is usable. A dispute is never accepted if those come to more than the issuer deducted, and what's conceded never takes them above the payment.
 
 The list:
 
 - Every listed document supports a requirement of the chosen defense, which is one that the rules give for the dispute's reason, or is a refund, a link or a receipt with a listed parcel's address.
-- The list gives the same amounts as all the usable documents. A document with only an order number has a link for that number listed too, unless the dispute gives it. If a listed receipt has an address, every listed parcel matches a listed receipt.
+- The list names no document twice, and gives the same amounts as all the usable documents. A document with only an order number has a link for that number listed too, unless the dispute gives it. If a listed receipt has an address, every listed parcel matches a listed receipt.
 - No one document can be left out without losing one of those three things. A link is listed only if a listed document needs it, and a document that's only a link is the only link.
 
 Liability:
@@ -122,10 +123,10 @@ Where the proofs stop:
 - That verdicts match a plain model, on generated cases with every requirement, up to three defenses, and addresses.
 - That judging just the listed documents gives the same amounts again, and sets none aside.
 - The reason that's given for setting a document aside, and which of a party's explanations is given for liability.
-- Reading JSON, writing the verdict as text or JSON, and the command.
+- Reading JSON, writing the verdict as text or JSON, the command, and adding the library to another project.
 
 ## What's checked at run time
 
 Ranges, and the other rules on a case's fields, are checked as it's read or built. Running totals of goods are checked for overflow.
 
-Time grows in step with the archive, and with the square of the disputed purchase's own documents. An archive of 100,000 takes under 2 seconds, and one purchase with 10,000 parcels takes 13. That's about doubled if the list has to be chosen again for a parcel's address.
+Time grows in step with the archive, and with the square of the disputed purchase's own documents. An archive of 100,000 takes under 2 seconds, and one purchase with 10,000 parcels takes 13. It's slower if the list has to be chosen again for a parcel's address: about twice for one address, and 5 seconds for 2,000 parcels that each have a receipt and an address of their own. Each itemized receipt is priced afresh, so 500 parcels with 500 receipts of 500 lines take 8 seconds.
