@@ -5,9 +5,9 @@ import ./records { Case, Contents, Dispute, Document, Line, Name, Packed, Receip
 import ./report
 import ./samples { document, march, parcel, receipt, refund, terminal }
 
-fn slip() -> Document { document("slip", terminal(), order: "7") }
+pub fn slip() -> Document { document("slip", terminal(), order: "7") }
 
-fn bill() -> Document {
+pub fn bill() -> Document {
   lines: List<Line> = [
     Line { item: "teapot", quantity: 1, amount: 6000 },
     Line { item: "mug", quantity: 4, amount: 4000 },
@@ -16,7 +16,7 @@ fn bill() -> Document {
   document("bill", :receipt(Receipt { total: 10_000, lines }), order: "7")
 }
 
-fn box(take contents: Contents = :whole_order) -> Document {
+pub fn box(take contents: Contents = :whole_order) -> Document {
   Document { ..document("box", parcel(contents), none, "7"), date: march(13) }
 }
 
@@ -27,7 +27,7 @@ fn declined(take transaction: Name = "T0", day: Int = 10) -> Document {
 
 fn reprint() -> Document { Document { ..bill(), id: "copy", date: march(22) } }
 
-fn report_on(documents: [Document], dispute: Dispute = samples.dispute()) -> Text {
+pub fn report_on(documents: [Document], dispute: Dispute = samples.dispute()) -> Text {
   defense = Defense { name: "Goods were delivered", requires: [:itemized_receipt, :delivered] }
   reason = Reason { code: "reason", title: "Goods not received", defenses: [defense] }
   case = Case { dispute, documents: copy documents }
@@ -35,7 +35,7 @@ fn report_on(documents: [Document], dispute: Dispute = samples.dispute()) -> Tex
 }
 
 // Each of these reports lacks only the lines under "Set aside".
-const contested = """
+pub const contested = """
   Dispute D1: Goods not received, 100.00 EUR
   Recommendation: contest
     Refunded:  0.00 EUR
@@ -50,7 +50,7 @@ const contested = """
   Set aside:
   """
 
-const accepted = """
+pub const accepted = """
   Dispute D1: Goods not received, 100.00 EUR
   Recommendation: accept
     Refunded:  0.00 EUR
