@@ -1,7 +1,7 @@
 // What the verdict on a plan should be, worked out from NOTES.md. It calls none of the library.
 import ./amounts { Split }
 import ./liability { Party }
-import ./plans { Paper, Plan, Sheet }
+import ./plans { Paper, Plan, Sheet, Tie }
 import ./reasons { Requirement }
 
 // The sheets that aren't set aside.
@@ -19,26 +19,46 @@ pub fn counted(plan: Plan) -> List<Sheet> {
   )
 
   // It's also held to just those that are left.
-  left = ours(plan, sound).filter(sheet => sheet.tie == :transaction or not has_two_orders(plan))
+  left = ours(plan, sound).filter(
+    sheet => sheet.tie == :transaction or sheet.paper.kind == :refund or not has_two_orders(plan)
+  )
+
   left.filter(sheet => not is_misdelivered(sheet, left))
 }
 
 // Those of the sheets that name the transaction, or an order that they tie to it.
 fn ours(plan: Plan, sheets: [Sheet]) -> List<Sheet> {
-  order_counts = (plan.gives_order or sheets.any(link => link.tie == :both))
+  order_counts = (plan.gives_order or has_link(sheets, :both))
     and not has_two_orders(plan)
     and not plan.strays.any(stray => stray.casts_doubt)
-  sheets.filter(
-    sheet => sheet.tie is :transaction | :both
-      or (sheet.tie == :second_order and not plan.gives_order)
-      or (sheet.tie == :order and order_counts and sheet.paper.kind != :terminal)
-  )
+  sheets.filter(sheet => match sheet.tie {
+    :transaction => true
+    :both | :second_order if sheet.paper.kind == :refund => not is_typo(plan, sheet)
+    :both => true
+    :second_order => not plan.gives_order
+    :order => order_counts and sheet.paper.kind != :terminal
+    :other_purchase | :other_card => false
+  })
+}
+
+fn has_link(sheets: [Sheet], tie: Tie) -> Bool {
+  sheets.any(sheet => sheet.tie == tie and sheet.paper.kind != :refund)
 }
 
 fn has_two_orders(plan: Plan) -> Bool {
-  not plan.gives_order
-    and plan.sheets.any(sheet => sheet.tie == :both)
-    and plan.sheets.any(sheet => sheet.tie == :second_order)
+  not plan.gives_order and has_link(plan.sheets, :both) and has_link(plan.sheets, :second_order)
+}
+
+// Whether another transaction paid for the refund's order, and this one is said to be for another.
+fn is_typo(plan: Plan, refund: Sheet) -> Bool {
+  if refund.tie == :both {
+    plan.strays.has(:second_payment)
+      and not plan.gives_order
+      and has_link(plan.sheets, :second_order)
+  } else {
+    plan.sheets.any(sheet => sheet.tie == :other_purchase and sheet.paper.is_approval())
+      and (plan.gives_order or has_link(plan.sheets, :both))
+  }
 }
 
 fn is_misdelivered(sheet: Sheet, among: [Sheet]) -> Bool {

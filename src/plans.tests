@@ -34,6 +34,8 @@ pub table Paper  | kind: Kind | day: Int | details: Details {
   pending_refund | :refund    | 13       | :refund(Refund { amount: 10_000, status: :pending })
 }
 
+pub fn Paper.is_approval(self) -> Bool { @kind == :terminal and self != :declined }
+
 fn with_pin() -> Details {
   reading = Reading { ..samples.reading(:chip), verification: :pin }
   :terminal(TerminalRecord { amount: 10_000, approved: true, reading })

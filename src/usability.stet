@@ -92,6 +92,19 @@ spec fn names_address(payment: Payment, documents: [Document]) -> Bool {
   }
 }
 
+// Whether an approved record that isn't this payment's has the document's transaction or order.
+spec fn has_anothers_number(payment: Payment, documents: [Document], document: Document) -> Bool {
+  any other in documents {
+    other.details is :terminal(record)
+      and record.approved
+      and other.purchase.merchant == payment.merchant
+      and other.purchase.transaction is not none
+      and not matching.agrees(payment, other)
+      and (other.purchase.transaction == document.purchase.transaction
+        or (other.purchase.order is not none and other.purchase.order == document.purchase.order))
+  }
+}
+
 pub spec fn usable(dispute: Dispute, documents: [Document]) -> [Document] {
   spec payment = dispute.payment
 
@@ -146,6 +159,17 @@ pub spec fn usable(dispute: Dispute, documents: [Document]) -> [Document] {
         and refund.status == :completed
         and matching.belongs(payment, documents, document)
         and matching.is_tied(payment, result, document) {
+      result.has(document)
+    }
+  }
+
+  // No order number loses a refund that names the transaction, if no other payment has either.
+  claim every document in documents {
+    if document.details is :refund(refund)
+        and refund.status == :completed
+        and document.purchase.transaction == payment.transaction
+        and matching.agrees(Payment { ..payment, order: none }, document)
+        and not has_anothers_number(payment, documents, document) {
       result.has(document)
     }
   }
