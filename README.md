@@ -62,7 +62,9 @@ The records can't always settle whose order a number is:
 - Another purchase with the same number goes unnoticed if it isn't in the records, or if only a declined try from the payment's day or earlier has the number. That's so even if the try's transaction was then approved, on a record that names no order.
 - If the dispute gives no order, and records of its transaction and day give two, neither is trusted, even if one record was declined.
 
-**A refund that can't be tied to the payment is shown as set aside, and isn't counted.** So look for refunds under "Set aside" before you accept a dispute. Naming the payment's transaction on a refund or a parcel ties it, even if the order number is shared. But if the payment's records give two orders, one that names either is still set aside.
+**A refund that can't be tied to the payment is shown as set aside, and isn't counted.** So look for refunds under "Set aside" before you accept a dispute. Naming the payment's transaction on a refund or a parcel ties it, even if the order number is shared. But if the payment's records give two orders, a parcel that names either is still set aside.
+
+A refund that names the transaction may give any order, such as its own return number, and is never a link. It's only taken for a typo if another of the shop's transactions was approved for that order, and the dispute or a link gives this payment a different one.
 
 ## The rules
 

@@ -223,10 +223,13 @@ pub fn judge(rules: Rules, case: Case) -> Verdict {
     }
   }
 
-  // The usable documents name one order between them, so any link among them serves for all.
-  prove every a in usable {
-    every b in usable {
-      a.purchase.order is none or b.purchase.order is none or a.purchase.order == b.purchase.order
+  // The usable documents go by one order between them, so any link among them serves for all.
+  prove every link in usable {
+    every other in usable {
+      if matching.gives_order(dispute.payment, link)
+          and matching.goes_by_order(dispute.payment, other) {
+        link.purchase.order == other.purchase.order
+      }
     }
   }
 

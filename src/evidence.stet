@@ -112,13 +112,13 @@ pub spec fn stand_alone(dispute: Dispute, documents: [Document]) -> Bool {
 
 pub spec fn has_link(dispute: Dispute, documents: [Document]) -> Bool {
   documents.all(document => not matching.goes_by_order(dispute.payment, document))
-    or documents.any(document => matching.names_both(dispute.payment, document))
+    or documents.any(document => matching.gives_order(dispute.payment, document))
 }
 
 // Whether another of the documents needs a link, and this is the only one.
 pub spec fn is_only_link(dispute: Dispute, documents: [Document], at: Int) -> Bool {
   0 <= at < documents.size
-    and matching.names_both(dispute.payment, documents[at])
+    and matching.gives_order(dispute.payment, documents[at])
     and not has_link(dispute, documents.without(at))
 }
 
@@ -158,7 +158,7 @@ pub spec fn serves(
   match purpose {
     :requirement(needed) => requires.has(needed) and backing.bears_on(dispute, document, needed)
     :refund => document.details is :refund(_)
-    :link => matching.names_both(dispute.payment, document)
+    :link => matching.gives_order(dispute.payment, document)
     :address => document.details is :receipt(receipt) and receipt.ship_to is not none
   }
 }
@@ -180,7 +180,7 @@ fn purposes(
   doors: Set<Text>,
 ) -> List<Purpose> {
   claim every purpose in result { serves(dispute, document, requires, purpose) }
-  claim result.has(:link) == (with_link and matching.names_both(dispute.payment, document))
+  claim result.has(:link) == (with_link and matching.gives_order(dispute.payment, document))
   claim result.has(:address) == vouches(document, doors)
   claim result.has(:refund) == (document.details is :refund(_))
   claim every needed in requires {

@@ -29,11 +29,16 @@ pub spec fn agrees(payment: Payment, document: Document) -> Bool {
     and (document.date == payment.date or document.details is :refund(_) | :delivery(_))
 }
 
-// Whether the document says which order the payment was for.
+// Whether the document fits the payment, and has both its transaction and an order.
 pub spec fn names_both(payment: Payment, document: Document) -> Bool {
   agrees(payment, document)
     and document.purchase.transaction is not none
     and document.purchase.order is not none
+}
+
+// Whether the document says which order the payment was for. A refund's may be a return number.
+pub spec fn gives_order(payment: Payment, document: Document) -> Bool {
+  names_both(payment, document) and document.details is not :refund(_)
 }
 
 // Whether it's only an order number that ties the document, and the dispute doesn't give that
@@ -46,15 +51,15 @@ pub spec fn goes_by_order(payment: Payment, document: Document) -> Bool {
 pub spec fn is_tied(payment: Payment, documents: [Document], document: Document) -> Bool {
   not goes_by_order(payment, document)
     or documents.any(
-      link => names_both(payment, link) and link.purchase.order == document.purchase.order
+      link => gives_order(payment, link) and link.purchase.order == document.purchase.order
     )
 }
 
 // Whether the payment is known to be for this order, and nothing says that it was for another.
 spec fn was_for(payment: Payment, documents: [Document], order: Name) -> Bool {
   payment.order == order
-    or (documents.any(other => names_both(payment, other) and other.purchase.order == order)
-      and documents.all(other => not names_both(payment, other) or other.purchase.order == order))
+    or (documents.any(other => gives_order(payment, other) and other.purchase.order == order)
+      and documents.all(other => not gives_order(payment, other) or other.purchase.order == order))
 }
 
 spec fn is_declined_try(payment: Payment, document: Document) -> Bool {
@@ -78,8 +83,37 @@ spec fn is_used_elsewhere(payment: Payment, documents: [Document], order: Name) 
   )
 }
 
+// Whether the document is a refund that names the transaction, and fits it apart from any order.
+pub spec fn refunds_payment(payment: Payment, document: Document) -> Bool {
+  document.details is :refund(_)
+    and document.purchase.transaction is not none
+    and agrees(Payment { ..payment, order: none }, document)
+}
+
+// Whether another of the shop's transactions was approved for the order.
+spec fn is_paid_elsewhere(payment: Payment, documents: [Document], order: Name) -> Bool {
+  documents.any(
+    other => other.details is :terminal(record)
+      and record.approved
+      and other.purchase.merchant == payment.merchant
+      and other.purchase.transaction is some(number)
+      and number != payment.transaction
+      and other.purchase.order == order
+  )
+}
+
+// Whether the refund is likelier to be for another transaction than the one that it names.
+spec fn is_mistyped(payment: Payment, documents: [Document], refund: Document) -> Bool {
+  refund.purchase.order is some(order)
+    and is_paid_elsewhere(payment, documents, order)
+    and ((payment.order is some(ours) and ours != order)
+      or documents.any(link => gives_order(payment, link) and link.purchase.order != order))
+}
+
 // What it means for one of a case's documents to concern the disputed purchase.
 pub spec fn belongs(payment: Payment, documents: [Document], document: Document) -> Bool {
+  if refunds_payment(payment, document) { return not is_mistyped(payment, documents, document) }
+
   names_transaction = document.purchase.transaction == payment.transaction
   agrees(payment, document) and match document.purchase.order {
     none => names_transaction
@@ -91,9 +125,33 @@ pub spec fn belongs(payment: Payment, documents: [Document], document: Document)
 }
 
 // What a case's documents show about the payment's order number.
-pub type Order = unknown | in_doubt | known(number: Name, is_shared: Bool)
+type Order = unknown | in_doubt | known(number: Name, is_shared: Bool)
 
-pub fn find_order(payment: Payment, documents: [Document]) -> Order {
+// What they show about the numbers that could tie a document to the payment.
+pub type Numbers {
+  order: Order,
+  paid_elsewhere: Set<Text>,  // the orders that the shop's other transactions were approved for
+}
+
+pub fn Numbers.of(payment: Payment, documents: [Document]) -> Numbers {
+  var paid_elsewhere = Set<Text>()
+  for document in documents {
+    if is_other_payment(payment, document) and document.purchase.order is some(order) {
+      _ = paid_elsewhere.add(order)
+    }
+  }
+
+  Numbers { order: find_order(payment, documents), paid_elsewhere }
+}
+
+// Whether the document is an approved record of another of the shop's transactions.
+fn is_other_payment(payment: Payment, document: Document) -> Bool {
+  document.details is :terminal(record)
+    and record.approved
+    and contradiction(payment, document) == :other_transaction
+}
+
+fn find_order(payment: Payment, documents: [Document]) -> Order {
   number = payment.order
     else documents.first_where(document => is_link(payment, document))?.purchase.order
     else return :unknown
@@ -127,10 +185,15 @@ fn suggests_another_sale(payment: Payment, document: Document) -> Bool {
 }
 
 // Returns why the document can't be taken to concern the purchase, or none if it does.
-pub fn mismatch(payment: Payment, order: Order, document: Document) -> Mismatch? {
-  if contradiction(payment, document) is some(found) { return found }
-
+pub fn mismatch(payment: Payment, numbers: Numbers, document: Document) -> Mismatch? {
   stated = document.purchase
+  order = numbers.order
+  if is_direct_refund(payment, document) {
+    is_typo = stated.order is some(number) and numbers.is_anothers_order(number)
+    return if is_typo { :other_order } else { none }
+  }
+
+  if contradiction(payment, document) is some(found) { return found }
   if stated.transaction is not none {
     return if stated.order is not none and order is :in_doubt { :order_in_doubt } else { none }
   }
@@ -145,12 +208,31 @@ pub fn mismatch(payment: Payment, order: Order, document: Document) -> Mismatch?
   }
 }
 
+// Such a refund's order may be its own return number, so that contradicts nothing.
+fn is_direct_refund(payment: Payment, document: Document) -> Bool {
+  claim result == refunds_payment(payment, document)
+
+  document.details is :refund(_)
+    and document.purchase.transaction == payment.transaction
+    and contradiction(Payment { ..payment, order: none }, document) is none
+}
+
+// Whether another transaction paid for the order, and something gives this payment a different one.
+fn Numbers.is_anothers_order(self, number: Name) -> Bool {
+  @paid_elsewhere.has(number) and match @order {
+    :unknown => false
+    :in_doubt => true
+    :known(ours, _) => ours != number
+  }
+}
+
 // Whether the document ties an order number to the payment.
 pub fn is_link(payment: Payment, document: Document) -> Bool {
-  claim result == names_both(payment, document)
+  claim result == gives_order(payment, document)
 
   document.purchase.transaction is not none
     and document.purchase.order is not none
+    and document.details is not :refund(_)
     and contradiction(payment, document) is none
 }
 
@@ -186,7 +268,7 @@ fn contradiction(payment: Payment, document: Document) -> Mismatch? {
 pub proof fn matching_is_exact(payment: Payment, documents: [Document], document: Document) {
   require documents.has(document)
 
-  claim (mismatch(payment, find_order(payment, documents), document) is none)
+  claim (mismatch(payment, Numbers.of(payment, documents), document) is none)
     == belongs(payment, documents, document)
 }
 
@@ -202,6 +284,6 @@ pub spec fn is_noise(payment: Payment, document: Document) -> Bool {
 pub proof fn noise_changes_nothing(payment: Payment, documents: [Document], document: Document) {
   spec rest = documents.filter(other => not is_noise(payment, other))
 
-  claim mismatch(payment, find_order(payment, documents), document)
-    == mismatch(payment, find_order(payment, rest), document)
+  claim mismatch(payment, Numbers.of(payment, documents), document)
+    == mismatch(payment, Numbers.of(payment, rest), document)
 }

@@ -1,8 +1,8 @@
 import ./samples { document, march, parcel, receipt, refund, terminal }
 
 fn mismatches(documents: [Document], payment: Payment = samples.payment()) -> List<Mismatch?> {
-  order = find_order(payment, documents)
-  documents.map(each_document => mismatch(payment, order, each_document))
+  numbers = Numbers.of(payment, documents)
+  documents.map(each_document => mismatch(payment, numbers, each_document))
 }
 
 fn link() -> Document { document("receipt", receipt(), order: "7") }

@@ -2,7 +2,7 @@
 part proofs/screening
 
 import ./addresses
-import ./matching { Mismatch }
+import ./matching { Mismatch, Numbers }
 import ./records { Case, Dispute, Document, Name, Reading }
 import ./usability
 
@@ -37,10 +37,10 @@ pub fn screen(case: Case) -> Screened {
   }
 
   payment = case.dispute.payment
-  order = matching.find_order(payment, case.documents)
-  prove is_matched_by(case, order) by {
+  numbers = Numbers.of(payment, case.documents)
+  prove is_matched_by(case, numbers) by {
     prove every one in case.documents {
-      (matching.mismatch(payment, order, one) is none)
+      (matching.mismatch(payment, numbers, one) is none)
         == matching.belongs(payment, case.documents, one)
     } by {
       // This is where the code's matching meets its definition.
@@ -48,7 +48,7 @@ pub fn screen(case: Case) -> Screened {
     }
   }
 
-  var facts = Facts.of(case, order)
+  var facts = Facts.of(case, numbers)
   prove every one in case.documents {
     usability.is_sound(case.dispute, case.documents, one)
       == (matching.belongs(payment, case.documents, one) and is_flawless(one, case.dispute, facts))
@@ -58,7 +58,7 @@ pub fn screen(case: Case) -> Screened {
 
   has_link = case.documents.any(
     document => matching.is_link(payment, document)
-      and matching.mismatch(payment, order, document) is none
+      and matching.mismatch(payment, numbers, document) is none
       and flaw_in(document, case.dispute, facts) is none
   )
 
@@ -79,7 +79,7 @@ pub fn screen(case: Case) -> Screened {
 
     spec before = usable
     proof choice_is_exact(case, at_first, facts, has_link, document)
-    if matching.mismatch(payment, order, document) is some(mismatch) {
+    if matching.mismatch(payment, numbers, document) is some(mismatch) {
       set_aside.push(SetAside { id: document.id, objection: :mismatch(mismatch) })
     } else if flaw_in(document, case.dispute, facts) is some(flaw) {
       set_aside.push(SetAside { id: document.id, objection: :flaw(flaw) })
@@ -107,8 +107,8 @@ type Facts {
   direct_addresses: Set<Text>,  // those on the receipts that are usable with no link
 }
 
-fn Facts.of(case: Case, order: matching.Order) -> Facts {
-  proved require is_matched_by(case, order)
+fn Facts.of(case: Case, numbers: Numbers) -> Facts {
+  proved require is_matched_by(case, numbers)
   claim has_readings(case, result.readings)
   claim has_addresses(case, result.direct_addresses, false)
   claim has_addresses(
@@ -139,7 +139,7 @@ fn Facts.of(case: Case, order: matching.Order) -> Facts {
     }
 
     if matching.needs_link(payment, document) and not order_is_tied { continue }
-    mismatch = matching.mismatch(payment, order, document)
+    mismatch = matching.mismatch(payment, numbers, document)
     match document.details {
       // A record of this transaction can't be used if its order is in doubt, but it still
       // conflicts.

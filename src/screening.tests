@@ -82,10 +82,10 @@ test "a declined record doesn't bring in another receipt's address" {
   ]) == [:flaw(:declined), :flaw(:link_set_aside), none, :flaw(:wrong_address)]
 }
 
-// The link that's set aside is a conflicting record, a pending refund or a misdelivered parcel.
+// The link that's set aside is a conflicting record, or a lost or misdelivered parcel.
 fn with_link_set_aside(rest: [Document]) -> List<Objection?> {
-  pending: Details = :refund(Refund { amount: 1, status: :pending })
-  link = document("link", each(terminal(:chip), pending, parcel_to("3 Ash St")), order: "7")
+  lost: Details = :delivery(Delivery { status: :lost, contents: :whole_order })
+  link = document("link", each(terminal(:chip), lost, parcel_to("3 Ash St")), order: "7")
   objections(rest + [link, document("keyed", terminal(:keyed))]).first_items(rest.size)
 }
 

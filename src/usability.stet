@@ -16,10 +16,10 @@ pub spec fn is_undisputed(payment: Payment, documents: [Document], reading: Read
   }
 }
 
-// Whether anything but a declined record names both the transaction and an order.
+// Whether anything but a declined record gives the payment an order.
 pub spec fn names_order(payment: Payment, documents: [Document]) -> Bool {
   documents.any(
-    link => matching.names_both(payment, link)
+    link => matching.gives_order(payment, link)
       and not (link.details is :terminal(record) and not record.approved)
   )
 }
@@ -70,7 +70,7 @@ pub spec fn is_sound(dispute: Dispute, documents: [Document], document: Document
 
 pub spec fn has_sound_link(dispute: Dispute, documents: [Document]) -> Bool {
   documents.any(
-    link => matching.names_both(dispute.payment, link) and is_sound(dispute, documents, link)
+    link => matching.gives_order(dispute.payment, link) and is_sound(dispute, documents, link)
   )
 }
 

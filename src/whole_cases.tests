@@ -87,10 +87,17 @@ test "that holds when receipts and parcels have many addresses" (seed: u64) {
   for _ in 0..40 { Plan.draw_shipments(edit rng).expect_just_enough() }
 }
 
-test "another purchase's documents change nothing" (seed: u64) {
+test "another purchase's documents change nothing, unless they show a typo" (seed: u64) {
   for_plans(seed, plan => {
     all = plan.documents()
-    ours = all.filter(one => one.purchase.transaction != "T2" and one.purchase.card is none)
+    may_be_typo = plan.sheets.any(one => one.paper.kind == :refund and one.tie == :second_order)
+    others = plan.sheets.filter(one => match one.tie {
+      :other_purchase => not (may_be_typo and one.paper.is_approval())
+      :other_card => true
+      else => false
+    })
+
+    ours = all.filter(one => not others.any(other => other.id == one.id))
     expect Verdict { ..plan.judge(all), set_aside: [] }
       == Verdict { ..plan.judge(ours), set_aside: [] }
   })

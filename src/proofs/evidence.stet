@@ -30,7 +30,7 @@ proof fn stays_needed(
 
   // If it's the only link, the ranking says that the one that goes isn't what needs it.
   if not has_link(dispute, documents.without(tried)) {
-    prove matching.names_both(dispute.payment, documents[tried])
+    prove matching.gives_order(dispute.payment, documents[tried])
     prove not matching.goes_by_order(dispute.payment, documents[gone])
   }
 }

@@ -1,10 +1,10 @@
 // Why the facts that `screen` gathers find the same flaws as the definitions in usability.stet.
 part of screening
 
-spec fn is_matched_by(case: Case, order: matching.Order) -> Bool {
+spec fn is_matched_by(case: Case, numbers: Numbers) -> Bool {
   payment = case.dispute.payment
   every one in case.documents {
-    (matching.mismatch(payment, order, one) is none)
+    (matching.mismatch(payment, numbers, one) is none)
       == matching.belongs(payment, case.documents, one)
   }
 }
