@@ -27,11 +27,14 @@ fn declined(take transaction: Name = "T0", day: Int = 10) -> Document {
 
 fn reprint() -> Document { Document { ..bill(), id: "copy", date: march(22) } }
 
-pub fn report_on(documents: [Document], dispute: Dispute = samples.dispute()) -> Text {
+pub fn rules() -> Rules {
   defense = Defense { name: "Goods were delivered", requires: [:itemized_receipt, :delivered] }
-  reason = Reason { code: "reason", title: "Goods not received", defenses: [defense] }
+  Rules { reasons: [Reason { code: "reason", title: "Goods not received", defenses: [defense] }] }
+}
+
+pub fn report_on(documents: [Document], dispute: Dispute = samples.dispute()) -> Text {
   case = Case { dispute, documents: copy documents }
-  report.as_text(dispute, disputes.judge(Rules { reasons: [reason] }, case))
+  report.as_text(dispute, disputes.judge(rules(), case))
 }
 
 // Each of these reports lacks only the lines under "Set aside".

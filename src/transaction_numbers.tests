@@ -1,0 +1,153 @@
+// When a parcel or a refund is taken to be this payment's, though another has its transaction
+// number.
+import json
+import ./disputes
+import ./order_numbers { accepted, bill, contested, report_on, rules, slip }
+import ./records { Case, Contents, Credit, Document, Method, Name, Packed, Reference }
+import ./report
+import ./samples { document, march, parcel, refund, terminal }
+
+const shared = "its transaction number is also used by another purchase"
+
+// Another customer's payment, two days later, which the terminal also numbered T1.
+fn other() -> Document {
+  var record = Document { ..document("other", terminal(:keyed, 2500)), date: march(12) }
+  record.purchase.card = "1111"
+  record
+}
+
+fn box(
+  day: Int = 13,
+  take order: Name? = none,
+  take contents: Contents = :whole_order,
+) -> Document {
+  Document { ..document("box", parcel(contents), order: order), date: march(day) }
+}
+
+fn back(take order: Name? = none) -> Document {
+  Document { ..document("back", refund(10_000), order: order), date: march(17) }
+}
+
+// Why the document is set aside, or none if it's usable.
+fn objection(tried: Document, others: [Document], take order: Name? = none) -> Text? {
+  var dispute = samples.dispute()
+  dispute.payment.order = order
+  text = report_on(others + [tried], dispute)
+  set_aside = try text.cut_text("Set aside:").1
+  line = try set_aside.cut_text("\n  {tried.id}: ").1
+  line.trim()
+}
+
+test "a parcel with only a shared number may be another customer's" {
+  expect report_on([slip(), bill(), other(), box(each(12, 13))]) == """
+    {accepted}
+      other: it's for another card
+      box: {shared}
+
+    """
+}
+
+test "an earlier day, the payment's order or its card still ties a document" {
+  mugs = box(order: "7", contents: :items([Packed { item: "mug", quantity: 2 }]))
+  teapot = box(11, contents: :items([Packed { item: "teapot", quantity: 1 }]))
+  var on_card = Document { ..back(), details: refund(1000, [Credit { item: "mug", amount: 1000 }]) }
+  on_card.purchase.card = "4242"
+  early = Document { ..teapot, id: "early" }
+  stray = Document { ..box(14, "9"), id: "stray" }
+  case = Case {
+    dispute: samples.dispute(),
+    documents: [slip(), bill(), other(), mugs, early, stray, on_card],
+  }
+
+  expect report.as_json(case.dispute, disputes.judge(rules(), case))
+    == json.pretty(
+      [
+        `{"dispute":"D1","reason":"reason","recommendation":"contest_in_part","currency":"EUR",`,
+        `"disputed":10000,"refunded":1000,"contested":8000,"conceded":1000,`,
+        `"liability":{"party":"issuer","why":"chip_read"},"defense":"Goods were delivered",`,
+        `"defenses":[{"name":"Goods were delivered","contested":8000,"unmet":[]}],`,
+        `"evidence":[{"id":"bill","supports":["itemized_receipt","delivered"]},`,
+        `{"id":"box","supports":["delivered"]},{"id":"early","supports":["delivered"]},`,
+        `{"id":"back","supports":["refund"]}],`,
+        `"set_aside":[{"id":"other","why":"other_card"},{"id":"stray","why":"transaction_shared"}]}`,
+      ].join("")
+    ) + "\n"
+}
+
+test "a record that differs only in its day, and has the payment's amount, shares nothing" {
+  batch = Document {
+    ..document("batch", terminal(each(Method.chip, :keyed))),
+    date: march(each(9, 11)),
+  }
+
+  expect report_on([slip(), bill(), batch, box()]) == """
+    {contested.replace("; the order was paid for by this payment", "")}
+      batch: its date doesn't fit the payment's
+
+    """
+}
+
+test "any other contradiction on an approved record shares the number" {
+  var near = List.filled(5, document("other", terminal()))
+  near[0].purchase.card = "1111"
+  near[1].purchase.currency = "USD"
+  near[2].purchase.order = "8"
+  near[3] = Document { ..near[3], date: march(9), details: terminal(amount: 2500) }
+  near[4] = Document { ..other(), details: terminal() }
+  expect objection(each(box(), back()), [near[each(0..5)]], "7") == shared
+}
+
+test "only the shop's approved record of that transaction does" {
+  var near = List.filled(5, other())
+  near[0].details = terminal(approved: false)
+  near[1].details = samples.receipt()
+  near[2].purchase.merchant = "bakery"
+  near[3].purchase.transaction = none
+  near[4] = document("tip", terminal(amount: 11_000))
+  expect objection(each(box(), back()), [near[each(0..5)]]) is none
+}
+
+test "the payment's card answers only the records that have another" {
+  var on_card = box(), later = Document { ..other(), id: "later", date: march(13) }
+  on_card.purchase.card = "4242"
+  later.purchase.card = if each(true, false) { "4242" } else { none }
+  expect objection(on_card, [other(), later]) == shared
+  expect objection(Document { ..on_card, date: march(12) }, [later, other()]) is none
+}
+
+test "an uncertain document needs an order that's known, undoubted and unshared" {
+  tried = each(box(order: "7"), back("7"))
+  expect objection(tried, [other(), slip()]) is none
+  expect objection(tried, [other()], "7") is none
+  expect objection(tried, [other()]) == shared
+  expect objection(tried, [other(), slip(), document("b", terminal(), order: "8")]) == shared
+  expect objection(tried, [other(), slip(), document("b", terminal(), "T2", "7")]) == shared
+}
+
+test "that outranks a return number, and a contradiction is told first" {
+  expect objection(back("R-7"), [other(), slip()]) == shared
+  expect objection(back("R-7"), [other(), slip()], "7") == "it's for another order"
+
+  var theirs = box()
+  theirs.purchase.card = "1111"
+  expect objection(theirs, [other()]) == "it's for another card"
+}
+
+test "an uncertain parcel is no link" {
+  by_order = document("back", refund(1), none, "7")
+  declined = document("declined", terminal(approved: false), order: "7")
+  expect objection(by_order, [other(), box(order: "7")]) == "nothing ties it to the payment"
+  expect objection(by_order, [other(), box(order: "7"), declined])
+    == "what ties its order to the payment was set aside"
+}
+
+test "nor is it listed as one" {
+  priced = Document { ..bill(), purchase: Reference { merchant: "shop", order: "7" } }
+  expect report_on([other(), box(order: "7"), priced, slip()]).contains("""
+    Evidence to send:
+      box: goods were delivered
+      slip: the order was paid for by this payment
+      bill: a receipt lists the goods; goods were delivered
+    Set aside:
+    """)
+}
