@@ -20,7 +20,7 @@ pub fn counted(plan: Plan) -> List<Sheet> {
 
   // It's also held to just those that are left.
   left = ours(plan, sound).filter(
-    sheet => sheet.tie == :transaction or sheet.paper.kind == :refund or not has_two_orders(plan)
+    sheet => sheet.tie.order_id is none or sheet.paper.kind == :refund or not has_two_orders(plan)
   )
 
   left.filter(sheet => not is_misdelivered(sheet, left))
@@ -28,25 +28,53 @@ pub fn counted(plan: Plan) -> List<Sheet> {
 
 // Those of the sheets that name the transaction, or an order that they tie to it.
 fn ours(plan: Plan, sheets: [Sheet]) -> List<Sheet> {
-  order_counts = (plan.gives_order or has_link(sheets, :both))
-    and not has_two_orders(plan)
-    and not plan.strays.any(stray => stray.casts_doubt)
+  order_counts = (plan.gives_order or has_link(plan, sheets, :both)) and is_trusted(plan, :both)
   sheets.filter(sheet => match sheet.tie {
-    :transaction => true
+    :other_purchase | :other_card => false
+    :order => order_counts and sheet.paper.kind != :terminal
+    :transaction | :own_card => not is_uncertain(plan, sheet)
+    :both | :second_order if is_uncertain(plan, sheet) => is_trusted(plan, sheet.tie)
     :both | :second_order if sheet.paper.kind == :refund => not is_typo(plan, sheet)
     :both => true
     :second_order => not plan.gives_order
-    :order => order_counts and sheet.paper.kind != :terminal
-    :other_purchase | :other_card => false
   })
 }
 
-fn has_link(sheets: [Sheet], tie: Tie) -> Bool {
-  sheets.any(sheet => sheet.tie == tie and sheet.paper.kind != :refund)
+// Whether the tie's order is the payment's, and is neither in doubt nor shared.
+fn is_trusted(plan: Plan, tie: Tie) -> Bool {
+  is_ours = if plan.gives_order { tie == :both } else { has_link(plan, plan.sheets, tie) }
+  is_shared = if tie == :both {
+    plan.strays.any(stray => stray.casts_doubt)
+  } else {
+    plan.sheets.any(sheet => sheet.tie == :other_purchase and sheet.paper != :declined)
+  }
+
+  is_ours and not is_shared and not has_two_orders(plan)
+}
+
+// Whether a sheet that names T1 could be for another payment with that number.
+fn is_uncertain(plan: Plan, sheet: Sheet) -> Bool {
+  // Each of those payments has a day, and maybe a card.
+  var others = plan.twins.filter(twin => twin.shares_number).map(twin => (twin.day, twin.card))
+  for slip in plan.sheets.filter(one => one.paper.is_approval()) {
+    if slip.tie == :other_card or (slip.tie == :second_order and plan.gives_order) {
+      others.push((slip.paper.day, slip.tie.card))
+    }
+  }
+
+  sheet.paper.kind is :parcel | :refund and others.any(
+    ((day, card)) => day <= sheet.paper.day and not (sheet.tie == :own_card and card == "1111")
+  )
+}
+
+fn has_link(plan: Plan, sheets: [Sheet], tie: Tie) -> Bool {
+  sheets.any(
+    sheet => sheet.tie == tie and sheet.paper.kind != :refund and not is_uncertain(plan, sheet)
+  )
 }
 
 fn has_two_orders(plan: Plan) -> Bool {
-  not plan.gives_order and has_link(plan.sheets, :both) and has_link(plan.sheets, :second_order)
+  not plan.gives_order and has_link(plan, plan.sheets, :both) and has_link(plan, plan.sheets, :second_order)
 }
 
 // Whether another transaction paid for the refund's order, and this one is said to be for another.
@@ -54,10 +82,10 @@ fn is_typo(plan: Plan, refund: Sheet) -> Bool {
   if refund.tie == :both {
     plan.strays.has(:second_payment)
       and not plan.gives_order
-      and has_link(plan.sheets, :second_order)
+      and has_link(plan, plan.sheets, :second_order)
   } else {
     plan.sheets.any(sheet => sheet.tie == :other_purchase and sheet.paper.is_approval())
-      and (plan.gives_order or has_link(plan.sheets, :both))
+      and (plan.gives_order or has_link(plan, plan.sheets, :both))
   }
 }
 
@@ -100,7 +128,7 @@ fn backed(plan: Plan, sheets: [Sheet], requirement: Requirement) -> Int {
       delivered(sheets.filter(sheet => sheet.paper is not :everything | :three_mugs))
     :separate_order if plan.already_paid is none => 0
     :separate_order => {
-      with_order = sheets.filter(sheet => sheet.tie != :transaction)
+      with_order = sheets.filter(sheet => sheet.tie.order_id is not none)
       backed(plan, with_order.filter(sheet => sheet.tie.order_id != plan.already_paid), :receipt)
     }
     else => sheets.map(sheet => face_value(requirement, sheet.paper)).max() else 0

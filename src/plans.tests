@@ -3,7 +3,7 @@ import random
 import ./disputes { Verdict }
 import ./reasons { Defense, Reason, Requirement, Rules }
 import ./records {
-  Amount, Case, Credit, Delivery, Details, Dispute, Document, Line, Name, Packed, Quantity, Reading,
+  Amount, Case, Credit, Delivery, Details, Dispute, Document, LastFour, Line, Name, Packed, Quantity, Reading,
   Receipt, Refund, TerminalRecord,
 }
 import ./samples
@@ -53,13 +53,14 @@ fn parcel_of(take item: Name, quantity: Quantity, signed: Bool) -> Details {
 }
 
 // What a sheet says of its purchase. The payment is T1, and usually for order 7.
-pub table Tie    | transaction_id: Name? | order_id: Name? {
-  transaction    | "T1"                  | none
-  both           | "T1"                  | "7"
-  order          | none                  | "7"
-  second_order   | "T1"                  | "8"
-  other_purchase | "T2"                  | "8"
-  other_card     | "T1"                  | none
+pub table Tie    | transaction_id: Name? | order_id: Name? | card: LastFour? {
+  transaction    | "T1"                  | none            | none
+  both           | "T1"                  | "7"             | none
+  order          | none                  | "7"             | none
+  second_order   | "T1"                  | "8"             | none
+  other_purchase | "T2"                  | "8"             | none
+  other_card     | "T1"                  | none            | "1111"
+  own_card       | "T1"                  | none            | "4242"
 }
 
 // Where a receipt says to ship to, or where a parcel went. Other papers have no address.
@@ -85,6 +86,17 @@ pub table Stray  | paper: Paper   | transaction: Name | day: Int | casts_doubt: 
   earlier_parcel | :everything    | "T1"              | 9        | true
 }
 
+// Terminal records from other days that have the payment's transaction number, and no order.
+pub table Twin   | paper: Paper | day: Int | card: LastFour? | shares_number: Bool {
+  other_customer | :chip_for_70 | 13       | "1111"          | true
+  same_price     | :keyed       | 11       | "1111"          | true
+  same_card      | :chip_for_70 | 14       | "4242"          | true
+  no_card        | :chip_for_70 | 21       | none            | true
+  day_before     | :chip_for_70 | 9        | none            | true
+  late_batch     | :keyed       | 11       | "4242"          | false
+  turned_down    | :declined    | 11       | "1111"          | false
+}
+
 pub data Plan {
   disputed: Amount,
   deducted: Amount = 0,
@@ -93,6 +105,7 @@ pub data Plan {
   defenses: List<Defense> = [],
   sheets: List<Sheet> = [],
   strays: List<Stray> = [],
+  twins: List<Twin> = [],
 }
 
 fn pick<T: Copy>(edit rng: random.Rng, choices: [T]) -> T { choices[rng.below(choices.size)] }
@@ -129,6 +142,7 @@ pub fn Plan.draw(edit rng: random.Rng) -> Plan {
   }
 
   while rng.below(3) == 0 { plan.strays.push(pick(edit rng, Stray.all)) }
+  while rng.below(3) == 0 { plan.twins.push(pick(edit rng, Twin.all)) }
   plan
 }
 
@@ -147,6 +161,7 @@ pub fn Plan.draw_shipments(edit rng: random.Rng) -> Plan {
     })
   }
 
+  if rng.below(3) == 0 { plan.twins.push(:other_customer) }
   plan
 }
 
@@ -155,7 +170,7 @@ fn Sheet.document(self) -> Document {
   document.date = samples.march(@paper.day)
   if edit document.details is :receipt(receipt) { receipt.ship_to = @address.written }
   if edit document.details is :delivery(parcel) { parcel.address = @address.written }
-  if @tie == :other_card { document.purchase.card = "1111" }
+  document.purchase.card = @tie.card
   document
 }
 
@@ -164,6 +179,13 @@ pub fn Plan.documents(self) -> List<Document> {
   for at, stray in @strays {
     document = samples.document("stray {at}", stray.paper.details, stray.transaction, "7")
     documents.push(Document { ..document, date: samples.march(stray.day) })
+  }
+
+  for at, twin in @twins {
+    var document = samples.document("twin {at}", twin.paper.details)
+    document.date = samples.march(twin.day)
+    document.purchase.card = twin.card
+    documents.push(document)
   }
 
   documents

@@ -127,6 +127,24 @@ pub spec fn usable(dispute: Dispute, documents: [Document]) -> [Document] {
     }
   }
 
+  // Nor is a transaction number alone, from the day that another payment was approved with it.
+  claim every document in result {
+    if document.details is :refund(_) | :delivery(_)
+        and document.purchase.order is none
+        and document.purchase.card is none {
+      every other in documents {
+        if other.details is :terminal(record)
+            and record.approved
+            and other.purchase.merchant == payment.merchant
+            and other.purchase.transaction == document.purchase.transaction
+            and other.date <= document.date {
+          matching.agrees(payment, Document { ..other, date: payment.date })
+            and (other.date == payment.date or record.amount == payment.amount)
+        }
+      }
+    }
+  }
+
   // No declined record or reprint is used, as evidence or as a link.
   claim every document in result {
     match document.details {

@@ -70,12 +70,24 @@ fn Plan.expect_just_enough(self) {
   again = @judge(listed)
   expect again.split == verdict.split and again.set_aside == []
 
+  // A listed parcel would pass for a link, without the records that make it uncertain.
+  has_link = verdict.evidence.any(exhibit => exhibit.purposes.has(:link))
+  twins = @documents().filter(one => has_link and is_twin(one))
+  expect @judge(listed + twins).split == verdict.split
+
   // A later defense that ties with the chosen one may need fewer documents.
   var alone = copy self
   if verdict.defense is some(chosen) { alone.defenses = [chosen] }
   for spared in listed {
-    expect alone.judge(listed.filter(document => document != spared)).split != verdict.split
+    rest = listed.filter(document => document != spared)
+    expect alone.judge(rest + twins).split != verdict.split
   }
+}
+
+fn is_twin(document: Document) -> Bool {
+  document.details is :terminal(_)
+    and document.purchase.transaction == "T1"
+    and (document.date != samples.march(10) or document.purchase.card == "1111")
 }
 
 test "the listed documents are enough by themselves, and none can be spared" (seed: u64) {
@@ -87,13 +99,19 @@ test "that holds when receipts and parcels have many addresses" (seed: u64) {
   for _ in 0..40 { Plan.draw_shipments(edit rng).expect_just_enough() }
 }
 
-test "another purchase's documents change nothing, unless they show a typo" (seed: u64) {
+test "another purchase's documents change nothing, unless they show a typo or a reused number" (
+  seed: u64,
+) {
   for_plans(seed, plan => {
     all = plan.documents()
     may_be_typo = plan.sheets.any(one => one.paper.kind == :refund and one.tie == :second_order)
+    may_be_uncertain = plan.sheets.any(
+      one => one.paper.kind is :parcel | :refund and one.tie is :transaction | :both | :second_order
+    )
+
     others = plan.sheets.filter(one => match one.tie {
       :other_purchase => not (may_be_typo and one.paper.is_approval())
-      :other_card => true
+      :other_card => not (may_be_uncertain and one.paper.is_approval())
       else => false
     })
 
