@@ -2,7 +2,6 @@
 
 ## Open questions about the spec
 - **Does a declined try count against its order number if that transaction was later approved, on a record that names no order?** Taken as no, since a declined try never shows another purchase (rule 7). But if only the declined record has the number, a parcel or a refund of that other payment can be taken for this one's, which rule 8 may be meant to stop.
-- **Can a shop use one transaction number twice?** The program takes neither side, and each answer shows a fault. An approved record with the payment's number, but another day, card, currency or order, is set aside as another purchase's. If numbers never repeat, it's this payment's, and when it says "keyed" and another record says "chip", calling the issuer liable breaks rule 6. If they do repeat, a later parcel or refund with that number may be the other purchase's, and using it breaks rule 1.
 - **Whose is an approved terminal record with the order number and no transaction?** Taken as nobody's: it's set aside, and casts no doubt. If it says "keyed" and the payment's record says "chip", either it's this payment's (rule 6) or the order was paid for twice (rule 8), yet the verdict doesn't change.
 - **Should "charged twice" be contested if the records show a second approved payment for this very order?** Taken as yes, if the dispute's `already_paid_order` is any other text, even "#315" for "315". The alternative is to concede, though one order can fairly be paid for in two parts.
 - **Should a reprint that keeps its original's id be set aside?** Taken as no: like any repeated id, it refuses the case, though rule 7 says that a reprint changes nothing.
@@ -17,6 +16,7 @@
 6. The card's issuer is never called liable for a keyed number, or for a chip card that the shop chose to swipe.
 7. A declined try under another transaction, from the payment's day or earlier, or a reprint, changes nothing in a verdict except to add its own line to those set aside.
 8. A parcel or a refund that names only an order number is never used when the records show that another of the shop's payments was approved for that number.
+9. A parcel or a refund that names only a shared transaction number is never used from the other payment's day on.
 
 ## Other rules
 Matching documents:
@@ -24,9 +24,12 @@ Matching documents:
 - Terminal records and receipts are from the payment's day. Refunds and deliveries are from that day or later.
 - A different amount doesn't make a document another purchase's, since the amount may be what's disputed.
 - A terminal record has to name the transaction.
-- A link is a document that fits the payment, and names both its transaction and an order. A refund is never one.
+- A link is a document that fits the payment, and names both its transaction and an order. A refund is never one, and nor is an uncertain parcel.
 - The payment's order is the one that the dispute gives, or else the one that its links give, even those that are set aside. If they give two, the order is in doubt, and every document that names an order is set aside, but for the refunds of the next line.
 - A refund that names the payment's transaction, and otherwise fits it, is this purchase's whatever order it names. The exception is a likely typo: an approved terminal record of another of the shop's transactions has the refund's order, and the dispute or a link gives a different one. That refund is set aside as for another order.
+- An approved terminal record with the payment's merchant and transaction that contradicts the payment shows that the number is shared, unless it differs only in its day and has the payment's amount. Either way it's set aside, and has no bearing on liability.
+- A refund or a parcel that names a shared number is uncertain if it's from such a record's day or later. A record with another card doesn't count against a document with the payment's card.
+- An uncertain document is used only if it names the payment's order, and that order is neither in doubt nor shared. It then needs no link in the list. Otherwise it's set aside for its shared transaction number, unless it contradicts the payment, as by another order than the dispute gives. This outranks the rule on a refund's order.
 - A document with only an order number is set aside if the merchant has that number on a document that contradicts the payment, or if all that links it was set aside.
 - A declined terminal record from the payment's day or earlier casts no such doubt, whatever its transaction, card or currency. Nor does a reprint: a receipt that names the payment's transaction and order, has its amount as the total, and contradicts it only by a later date. Both are still set aside.
 - A repeated document id refuses the case, as does a reason that the rules lack or have twice.

@@ -62,9 +62,20 @@ The records can't always settle whose order a number is:
 - Another purchase with the same number goes unnoticed if it isn't in the records, or if only a declined try from the payment's day or earlier has the number. That's so even if the try's transaction was then approved, on a record that names no order.
 - If the dispute gives no order, and records of its transaction and day give two, neither is trusted, even if one record was declined.
 
-**A refund that can't be tied to the payment is shown as set aside, and isn't counted.** So look for refunds under "Set aside" before you accept a dispute. Naming the payment's transaction on a refund or a parcel ties it, even if the order number is shared. But if the payment's records give two orders, a parcel that names either is still set aside.
+Naming the payment's transaction on a refund or a parcel ties it, even if the order number is shared, so long as the transaction's isn't. But if the payment's records give two orders, a parcel that names either is still set aside.
 
 A refund that names the transaction may give any order, such as its own return number, and is never a link. It's only taken for a typo if another of the shop's transactions was approved for that order, and the dispute or a link gives this payment a different one.
+
+## Transaction numbers
+
+Terminals reuse numbers. An approved terminal record that has the payment's merchant and transaction, but contradicts the payment, shows that the number is shared, unless it differs only in its day and has the payment's amount.
+
+From that record's day on, a refund or a parcel that names the number is uncertain, unless it has the payment's card and the record has another. An uncertain document is no link. It's used only if it names the payment's order, and that order is neither in doubt nor shared. Otherwise it's set aside, as `transaction_shared` in JSON. The limits:
+
+- Receipts aren't held to this. One from another purchase with the same number and day is taken for this one's, unless it contradicts the payment. So is a terminal record.
+- A shared number goes unnoticed if the other payment's approved record isn't in the case, or has the same amount and nothing but its day contradicts the payment. An order contradicts it only if the dispute gives another.
+
+**A refund that can't be tied to the payment is shown as set aside, and isn't counted.** So look for refunds under "Set aside" before you accept a dispute.
 
 ## The rules
 

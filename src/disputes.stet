@@ -5,7 +5,7 @@ import ./backing
 import ./defenses
 import ./evidence { Exhibit }
 import ./liability { Liability }
-import ./matching
+import ./matching { Reuse }
 import ./reasons { Defense, Reason, Requirement, Rules }
 import ./records { Amount, Case, Dispute, Document, Name }
 import ./screening { SetAside }
@@ -33,6 +33,7 @@ pub RepeatedDocument is Shown {
 pub fn judge(rules: Rules, case: Case) -> Verdict {
   spec dispute = case.dispute
   spec usable = screening.screen(case).usable
+  spec reuse = Reuse.of(dispute.payment, case.documents)
 
   // A case is refused only for its reason or a repeated id.
   claim succeeds
@@ -84,7 +85,7 @@ pub fn judge(rules: Rules, case: Case) -> Verdict {
   claim if succeeds {
     every exhibit in result.evidence {
       not exhibit.purposes.is_empty() and every purpose in exhibit.purposes {
-        evidence.serves(dispute, exhibit.document, requirements(result.defense), purpose)
+        evidence.serves(dispute, reuse, exhibit.document, requirements(result.defense), purpose)
       }
     }
   }
@@ -107,8 +108,9 @@ pub fn judge(rules: Rules, case: Case) -> Verdict {
   // and no parcel on it is at odds with its receipts.
   claim if succeeds {
     list = evidence.documents_of(result.evidence)
-    addresses.are_consistent(list)
-      and every document in list { matching.is_tied(dispute.payment, list, document) }
+    addresses.are_consistent(list) and every document in list {
+      matching.is_tied(dispute.payment, case.documents, list, document)
+    }
   }
 
   // A link is listed only for a listed document that goes by its order number, and one that's good
@@ -121,7 +123,7 @@ pub fn judge(rules: Rules, case: Case) -> Verdict {
             and other.document.purchase.order == link.document.purchase.order
         )
           and (link.purposes != [:link]
-            or evidence.is_only_link(dispute, evidence.documents_of(result.evidence), at))
+            or evidence.is_only_link(dispute, reuse, evidence.documents_of(result.evidence), at))
       }
     }
   }
@@ -141,7 +143,7 @@ pub fn judge(rules: Rules, case: Case) -> Verdict {
     chosen = requirements(result.defense)
     backing.is_best(dispute, usable, chosen, result.split)
       and backing.is_best(dispute, list, chosen, result.split)
-      and evidence.has_no_spare(dispute, list, chosen, result.split)
+      and evidence.has_no_spare(dispute, reuse, list, chosen, result.split)
   }
 
   // No defense would contest more, and one is named just if something is contested.
@@ -205,7 +207,12 @@ pub fn judge(rules: Rules, case: Case) -> Verdict {
   findings = reason.defenses.map(defense => try_defense(case.dispute, screened.usable, defense))
   defense = strongest(findings)
   requires = requirements(defense)
-  listed = evidence.select(case.dispute, screened.usable, requires)
+  listed = evidence.select(
+    case.dispute,
+    Reuse.of(case.dispute.payment, case.documents),
+    screened.usable,
+    requires,
+  )
 
   // The amounts come from the list alone, since that's all that the issuer will see.
   sent = listed.map(exhibit => exhibit.document)
@@ -226,7 +233,7 @@ pub fn judge(rules: Rules, case: Case) -> Verdict {
   // The usable documents go by one order between them, so any link among them serves for all.
   prove every link in usable {
     every other in usable {
-      if matching.gives_order(dispute.payment, link)
+      if matching.gives_order(dispute.payment, case.documents, link)
           and matching.goes_by_order(dispute.payment, other) {
         link.purchase.order == other.purchase.order
       }

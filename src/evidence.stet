@@ -5,7 +5,7 @@ import ./addresses
 import ./amounts { Split }
 import ./backing
 import ./defenses
-import ./matching
+import ./matching { Reuse }
 import ./reasons { Requirement }
 import ./records { Case, Dispute, Document }
 import ./screening
@@ -18,21 +18,28 @@ pub type Purpose = requirement(Requirement) | refund | link | address
 pub data Exhibit { document: Document, purposes: List<Purpose> }
 
 // Returns documents that justify the same amounts as all of `usable`, with none to spare.
-pub fn select(dispute: Dispute, usable: [Document], requires: [Requirement]) -> List<Exhibit> {
-  proved require stand_alone(dispute, usable)
+pub fn select(
+  dispute: Dispute,
+  reuse: Reuse,
+  usable: [Document],
+  requires: [Requirement],
+) -> List<Exhibit> {
+  proved require stand_alone(dispute, reuse, usable)
 
   claim every exhibit in result {
     usable.has(exhibit.document)
       and not exhibit.purposes.is_empty()
-      and every purpose in exhibit.purposes { serves(dispute, exhibit.document, requires, purpose) }
+      and every purpose in exhibit.purposes {
+        serves(dispute, reuse, exhibit.document, requires, purpose)
+      }
   }
 
   claim is_drawn_from(documents_of(result), usable)
-  claim stand_alone(dispute, documents_of(result))
+  claim stand_alone(dispute, reuse, documents_of(result))
   claim any split: Split {
     backing.is_best(dispute, usable, requires, split)
       and backing.is_best(dispute, documents_of(result), requires, split)
-      and has_no_spare(dispute, documents_of(result), requires, split)
+      and has_no_spare(dispute, reuse, documents_of(result), requires, split)
   }
 
   // A link or an address is listed only for a listed document that needs it.
@@ -43,7 +50,7 @@ pub fn select(dispute: Dispute, usable: [Document], requires: [Requirement]) -> 
   }
 
   claim every at in 0..result.size {
-    if result[at].purposes == [:link] { is_only_link(dispute, documents_of(result), at) }
+    if result[at].purposes == [:link] { is_only_link(dispute, reuse, documents_of(result), at) }
   }
 
   claim every exhibit in result {
@@ -52,21 +59,21 @@ pub fn select(dispute: Dispute, usable: [Document], requires: [Requirement]) -> 
     }
   }
 
-  ranked = rank(dispute, usable, requires)
+  ranked = rank(dispute, reuse, usable, requires)
   target = defenses.assess(dispute, ranked, requires)
   proof backing.order_is_ignored(dispute, ranked, usable, requires, target)
 
-  var kept = prune(dispute, ranked, requires, target), doors = Set<Text>()
+  var kept = prune(dispute, reuse, ranked, requires, target), doors = Set<Text>()
   if not addresses.agree(kept) {
-    kept = prune_with_addresses(dispute, ranked, requires, target)
+    kept = prune_with_addresses(dispute, reuse, ranked, requires, target)
     doors = doors_of(kept)
   }
 
   // What can't be spared has a purpose: it bears on the amounts, or gives an address or the link.
   prove every at in 0..kept.size {
-    is_needed(dispute, kept, at, requires, target) or vouches(kept[at], doors)
+    is_needed(dispute, reuse, kept, at, requires, target) or vouches(kept[at], doors)
   } by {
-    if not is_needed(dispute, kept, at, requires, target) {
+    if not is_needed(dispute, reuse, kept, at, requires, target) {
       prove not addresses.are_consistent(kept.without(at))
       prove any parcel in kept { addresses.went_to(parcel, kept[at]) }
     }
@@ -75,7 +82,7 @@ pub fn select(dispute: Dispute, usable: [Document], requires: [Requirement]) -> 
   prove every at in 0..kept.size {
     not backing.is_idle(dispute, kept[at], requires)
       or vouches(kept[at], doors)
-      or is_only_link(dispute, kept, at)
+      or is_only_link(dispute, reuse, kept, at)
   } by {
     backing.leaving_out(dispute, kept, at, requires, target)
   }
@@ -89,7 +96,7 @@ pub fn select(dispute: Dispute, usable: [Document], requires: [Requirement]) -> 
   with_link = kept.any(document => matching.needs_link(dispute.payment, document))
   exhibits = kept.map(document => Exhibit {
     document,
-    purposes: purposes(dispute, document, requires, with_link, doors),
+    purposes: purposes(dispute, reuse, document, requires, with_link, doors),
   })
 
   prove documents_of(exhibits) == kept
@@ -106,31 +113,32 @@ spec fn is_drawn_from(chosen: [Document], given: [Document]) -> Bool {
 }
 
 // Whether the documents have the link and the addresses that they need.
-pub spec fn stand_alone(dispute: Dispute, documents: [Document]) -> Bool {
-  has_link(dispute, documents) and addresses.are_consistent(documents)
+pub spec fn stand_alone(dispute: Dispute, reuse: Reuse, documents: [Document]) -> Bool {
+  has_link(dispute, reuse, documents) and addresses.are_consistent(documents)
 }
 
-pub spec fn has_link(dispute: Dispute, documents: [Document]) -> Bool {
+pub spec fn has_link(dispute: Dispute, reuse: Reuse, documents: [Document]) -> Bool {
   documents.all(document => not matching.goes_by_order(dispute.payment, document))
-    or documents.any(document => matching.gives_order(dispute.payment, document))
+    or documents.any(document => matching.is_link(dispute.payment, reuse, document))
 }
 
 // Whether another of the documents needs a link, and this is the only one.
-pub spec fn is_only_link(dispute: Dispute, documents: [Document], at: Int) -> Bool {
+pub spec fn is_only_link(dispute: Dispute, reuse: Reuse, documents: [Document], at: Int) -> Bool {
   0 <= at < documents.size
-    and matching.gives_order(dispute.payment, documents[at])
-    and not has_link(dispute, documents.without(at))
+    and matching.is_link(dispute.payment, reuse, documents[at])
+    and not has_link(dispute, reuse, documents.without(at))
 }
 
 // Whether the rest would lack a link or an address, or justify less, without any one document.
 pub spec fn has_no_spare(
   dispute: Dispute,
+  reuse: Reuse,
   documents: [Document],
   requires: [Requirement],
   split: Split,
 ) -> Bool {
   every at in 0..documents.size {
-    is_needed(dispute, documents, at, requires, split)
+    is_needed(dispute, reuse, documents, at, requires, split)
       or not addresses.are_consistent(documents.without(at))
   }
 }
@@ -138,19 +146,21 @@ pub spec fn has_no_spare(
 // Whether the document is needed for the amounts, or as the link.
 spec fn is_needed(
   dispute: Dispute,
+  reuse: Reuse,
   documents: [Document],
   at: Int,
   requires: [Requirement],
   split: Split,
 ) -> Bool {
   0 <= at < documents.size
-    and (not has_link(dispute, documents.without(at))
+    and (not has_link(dispute, reuse, documents.without(at))
       or not backing.justifies(dispute, documents.without(at), requires, split))
 }
 
 // Whether the purpose is one that the defense has, and the document is good for it.
 pub spec fn serves(
   dispute: Dispute,
+  reuse: Reuse,
   document: Document,
   requires: [Requirement],
   purpose: Purpose,
@@ -158,7 +168,7 @@ pub spec fn serves(
   match purpose {
     :requirement(needed) => requires.has(needed) and backing.bears_on(dispute, document, needed)
     :refund => document.details is :refund(_)
-    :link => matching.gives_order(dispute.payment, document)
+    :link => matching.is_link(dispute.payment, reuse, document)
     :address => document.details is :receipt(receipt) and receipt.ship_to is not none
   }
 }
@@ -174,13 +184,14 @@ fn doors_of(documents: [Document]) -> Set<Text> {
 // `doors` has the parcels' addresses, if receipts have to account for them.
 fn purposes(
   dispute: Dispute,
+  reuse: Reuse,
   document: Document,
   requires: [Requirement],
   with_link: Bool,
   doors: Set<Text>,
 ) -> List<Purpose> {
-  claim every purpose in result { serves(dispute, document, requires, purpose) }
-  claim result.has(:link) == (with_link and matching.gives_order(dispute.payment, document))
+  claim every purpose in result { serves(dispute, reuse, document, requires, purpose) }
+  claim result.has(:link) == (with_link and matching.is_link(dispute.payment, reuse, document))
   claim result.has(:address) == vouches(document, doors)
   claim result.has(:refund) == (document.details is :refund(_))
   claim every needed in requires {
@@ -193,21 +204,26 @@ fn purposes(
   }
 
   if document.details is :refund(_) { found.push(:refund) }
-  if with_link and matching.is_link(dispute.payment, document) { found.push(:link) }
+  if with_link and matching.is_link(dispute.payment, reuse, document) { found.push(:link) }
   if addresses.on_receipt(document) is some(address) and doors.has(address) { found.push(:address) }
   found
 }
 
 // The last are the first to be left out. Those that need a link have to be, so that no link is kept
 // for a document that's then dropped. After them, the least useful go first.
-fn rank(dispute: Dispute, usable: [Document], requires: [Requirement]) -> List<Document> {
+fn rank(
+  dispute: Dispute,
+  reuse: Reuse,
+  usable: [Document],
+  requires: [Requirement],
+) -> List<Document> {
   claim is_permutation(result, usable)
   claim are_ranked(dispute, result)
 
   usable.sorted_by(
     document => (
       matching.needs_link(dispute.payment, document),
-      -purposes(dispute, document, requires, true, Set()).size,
+      -purposes(dispute, reuse, document, requires, true, Set()).size,
     )
   )
 }
@@ -215,31 +231,36 @@ fn rank(dispute: Dispute, usable: [Document], requires: [Requirement]) -> List<D
 // Tries leaving out each document, and puts it back if the rest won't do.
 fn prune(
   dispute: Dispute,
+  reuse: Reuse,
   ranked: [Document],
   requires: [Requirement],
   target: Split,
 ) -> List<Document> {
   proved require backing.is_best(dispute, ranked, requires, target)
-  proved require has_link(dispute, ranked) and are_ranked(dispute, ranked)
+  proved require has_link(dispute, reuse, ranked) and are_ranked(dispute, ranked)
   claim every document in result { ranked.has(document) }
   claim is_drawn_from(result, ranked)
-  claim backing.is_best(dispute, result, requires, target) and has_link(dispute, result)
-  claim every at in 0..result.size { is_needed(dispute, result, at, requires, target) }
+  claim backing.is_best(dispute, result, requires, target) and has_link(dispute, reuse, result)
+  claim every at in 0..result.size { is_needed(dispute, reuse, result, at, requires, target) }
 
   var kept = copy ranked
   for at in reverse 0..ranked.size {
-    invariant backing.is_best(dispute, kept, requires, target) and has_link(dispute, kept)
-    invariant every tried in at..kept.size { is_needed(dispute, kept, tried, requires, target) }
+    invariant backing.is_best(dispute, kept, requires, target) and has_link(dispute, reuse, kept)
+    invariant every tried in at..kept.size {
+      is_needed(dispute, reuse, kept, tried, requires, target)
+    }
 
     spec before = kept
     document = kept.remove(at)
-    if not is_linked(dispute, kept) or not gives(dispute, kept, requires, target) {
+    if not is_linked(dispute, reuse, kept) or not gives(dispute, kept, requires, target) {
       proof backing.stays_best(dispute, before, at, requires, target)
       kept.insert(at, document)
       prove kept == before
     } else {
-      prove every tried in at..kept.size { is_needed(dispute, kept, tried, requires, target) } by {
-        stays_needed(dispute, before, at, tried + 1, requires, target)
+      prove every tried in at..kept.size {
+        is_needed(dispute, reuse, kept, tried, requires, target)
+      } by {
+        stays_needed(dispute, reuse, before, at, tried + 1, requires, target)
       }
     }
   }
@@ -251,31 +272,34 @@ fn prune(
 // leaving out one document can free another that was already tried, so it takes several passes.
 fn prune_with_addresses(
   dispute: Dispute,
+  reuse: Reuse,
   ranked: [Document],
   requires: [Requirement],
   target: Split,
 ) -> List<Document> {
-  proved require backing.is_best(dispute, ranked, requires, target) and stand_alone(dispute, ranked)
+  proved require backing.is_best(dispute, ranked, requires, target)
+    and stand_alone(dispute, reuse, ranked)
   claim every document in result { ranked.has(document) }
   claim is_drawn_from(result, ranked)
-  claim backing.is_best(dispute, result, requires, target) and stand_alone(dispute, result)
-  claim has_no_spare(dispute, result, requires, target)
+  claim backing.is_best(dispute, result, requires, target) and stand_alone(dispute, reuse, result)
+  claim has_no_spare(dispute, reuse, result, requires, target)
 
   var kept = copy ranked
   loop {
     size_before = kept.size
     for at in reverse 0..size_before {
       invariant kept.size <= size_before and every document in kept { ranked.has(document) }
-      invariant backing.is_best(dispute, kept, requires, target) and stand_alone(dispute, kept)
+      invariant backing.is_best(dispute, kept, requires, target)
+        and stand_alone(dispute, reuse, kept)
       invariant kept.size < size_before or every tried in at..kept.size {
-        is_needed(dispute, kept, tried, requires, target)
+        is_needed(dispute, reuse, kept, tried, requires, target)
           or not addresses.are_consistent(kept.without(tried))
       }
 
       if at >= kept.size { continue }
       spec before = kept
       document = kept.remove(at)
-      if is_linked(dispute, kept)
+      if is_linked(dispute, reuse, kept)
           and (addresses.on_receipt(document) is none or addresses.agree(kept)) {
         proof backing.stays_best(dispute, before, at, requires, target)
         prove addresses.are_consistent(kept)
@@ -287,10 +311,11 @@ fn prune_with_addresses(
         continue
       }
 
-      // Others rely on this document, but they may be able to go with it.
+      // Others rely on this document, but they may be able to go with it. Screened by themselves,
+      // they could take an uncertain parcel for their link.
       rest = screening.screen(Case { dispute, documents: copy kept }).usable
-      prove stand_alone(dispute, rest) and rest.size <= kept.size
-      if gives(dispute, rest, requires, target) {
+      prove addresses.are_consistent(rest) and rest.size <= kept.size
+      if is_linked(dispute, reuse, rest) and gives(dispute, rest, requires, target) {
         kept = rest
       } else {
         kept.insert(at, document)
@@ -309,9 +334,9 @@ fn gives(dispute: Dispute, documents: [Document], requires: [Requirement], targe
   split == target
 }
 
-fn is_linked(dispute: Dispute, documents: [Document]) -> Bool {
-  claim result == has_link(dispute, documents)
+fn is_linked(dispute: Dispute, reuse: Reuse, documents: [Document]) -> Bool {
+  claim result == has_link(dispute, reuse, documents)
 
   not documents.any(document => matching.needs_link(dispute.payment, document))
-    or documents.any(document => matching.is_link(dispute.payment, document))
+    or documents.any(document => matching.is_link(dispute.payment, reuse, document))
 }

@@ -2,7 +2,8 @@ import ./records { Delivery, Details, Line, Name, Packed, Quantity, Receipt }
 import ./samples { document, parcel, receipt, refund, terminal }
 
 fn listed(requires: [Requirement], usable: [Document]) -> List<(Name, List<Purpose>)> {
-  select(samples.dispute(), usable, requires).map(one => (one.document.id, one.purposes))
+  reuse = Reuse.of(samples.payment(), usable)
+  select(samples.dispute(), reuse, usable, requires).map(one => (one.document.id, one.purposes))
 }
 
 fn ids(requires: [Requirement], usable: [Document]) -> List<Name> {

@@ -2,19 +2,22 @@
 //
 // A document is tied to the payment by its transaction number, or else by its order number. Order
 // numbers are weaker, since shops reuse them and one order can be paid for twice, so one counts
-// only if it leads to this payment and to no other.
+// only if it leads to this payment and to no other. Terminals reuse transaction numbers too, so
+// from the day that another payment has this one's, a refund or a parcel needs the order as well.
+import time
 import ./records { Document, Name, Payment }
 
-pub table Mismatch  | explanation: Str {
-  other_merchant    | "it's from another merchant"
-  other_transaction | "it's for another transaction"
-  other_card        | "it's for another card"
-  other_currency    | "it's in another currency"
-  other_order       | "it's for another order"
-  wrong_date        | "its date doesn't fit the payment's"
-  no_link           | "nothing ties it to the payment"
-  order_in_doubt    | "the payment's documents disagree on its order"
-  order_shared      | "its order number is also used by another purchase"
+pub table Mismatch   | explanation: Str {
+  other_merchant     | "it's from another merchant"
+  other_transaction  | "it's for another transaction"
+  other_card         | "it's for another card"
+  other_currency     | "it's in another currency"
+  other_order        | "it's for another order"
+  wrong_date         | "its date doesn't fit the payment's"
+  no_link            | "nothing ties it to the payment"
+  order_in_doubt     | "the payment's documents disagree on its order"
+  order_shared       | "its order number is also used by another purchase"
+  transaction_shared | "its transaction number is also used by another purchase"
 }
 
 // Whether all that the document says about its purchase is true of the payment.
@@ -36,9 +39,35 @@ pub spec fn names_both(payment: Payment, document: Document) -> Bool {
     and document.purchase.order is not none
 }
 
+// Whether the document is an approved record of another payment with this one's transaction number.
+pub spec fn shares_transaction(payment: Payment, document: Document) -> Bool {
+  document.details is :terminal(record)
+    and record.approved
+    and document.purchase.merchant == payment.merchant
+    and document.purchase.transaction == payment.transaction
+    and not agrees(payment, document)
+    and not (record.amount == payment.amount
+      and agrees(payment, Document { ..document, date: payment.date }))
+}
+
+// Whether the document is a refund or a parcel whose transaction number may mean such a payment.
+pub spec fn is_uncertain(payment: Payment, documents: [Document], document: Document) -> Bool {
+  document.details is :refund(_) | :delivery(_)
+    and document.purchase.transaction == payment.transaction
+    and documents.any(
+      other => shares_transaction(payment, other)
+        and other.date <= document.date
+        and not (document.purchase.card == payment.card
+          and other.purchase.card is some(card)
+          and card != payment.card)
+    )
+}
+
 // Whether the document says which order the payment was for. A refund's may be a return number.
-pub spec fn gives_order(payment: Payment, document: Document) -> Bool {
-  names_both(payment, document) and document.details is not :refund(_)
+pub spec fn gives_order(payment: Payment, documents: [Document], document: Document) -> Bool {
+  names_both(payment, document)
+    and document.details is not :refund(_)
+    and not is_uncertain(payment, documents, document)
 }
 
 // Whether it's only an order number that ties the document, and the dispute doesn't give that
@@ -47,19 +76,29 @@ pub spec fn goes_by_order(payment: Payment, document: Document) -> Bool {
   document.purchase.transaction is none and payment.order is none
 }
 
-// Whether someone with only the dispute and these documents could tie this one to the payment.
-pub spec fn is_tied(payment: Payment, documents: [Document], document: Document) -> Bool {
+// Whether the documents that were chosen from a case's have any link that this one needs.
+pub spec fn is_tied(
+  payment: Payment,
+  documents: [Document],
+  chosen: [Document],
+  document: Document,
+) -> Bool {
   not goes_by_order(payment, document)
-    or documents.any(
-      link => gives_order(payment, link) and link.purchase.order == document.purchase.order
+    or chosen.any(
+      link => gives_order(payment, documents, link)
+        and link.purchase.order == document.purchase.order
     )
 }
 
 // Whether the payment is known to be for this order, and nothing says that it was for another.
 spec fn was_for(payment: Payment, documents: [Document], order: Name) -> Bool {
   payment.order == order
-    or (documents.any(other => gives_order(payment, other) and other.purchase.order == order)
-      and documents.all(other => not gives_order(payment, other) or other.purchase.order == order))
+    or (documents.any(
+      other => gives_order(payment, documents, other) and other.purchase.order == order
+    )
+      and documents.all(
+        other => not gives_order(payment, documents, other) or other.purchase.order == order
+      ))
 }
 
 spec fn is_declined_try(payment: Payment, document: Document) -> Bool {
@@ -107,21 +146,67 @@ spec fn is_mistyped(payment: Payment, documents: [Document], refund: Document) -
   refund.purchase.order is some(order)
     and is_paid_elsewhere(payment, documents, order)
     and ((payment.order is some(ours) and ours != order)
-      or documents.any(link => gives_order(payment, link) and link.purchase.order != order))
+      or documents.any(
+        link => gives_order(payment, documents, link) and link.purchase.order != order
+      ))
 }
 
 // What it means for one of a case's documents to concern the disputed purchase.
 pub spec fn belongs(payment: Payment, documents: [Document], document: Document) -> Bool {
-  if refunds_payment(payment, document) { return not is_mistyped(payment, documents, document) }
+  is_certain = document.purchase.transaction == payment.transaction
+    and not is_uncertain(payment, documents, document)
+  if is_certain and refunds_payment(payment, document) {
+    return not is_mistyped(payment, documents, document)
+  }
 
-  names_transaction = document.purchase.transaction == payment.transaction
   agrees(payment, document) and match document.purchase.order {
-    none => names_transaction
+    none => is_certain
     some(order) => was_for(payment, documents, order)
-      and (names_transaction
+      and (is_certain
         or (document.details is not :terminal(_)
           and not is_used_elsewhere(payment, documents, order)))
   }
+}
+
+// The first days on which other payments had this one's transaction number.
+pub type Reuse {
+  since: time.Date?,
+  on_card_since: time.Date?,  // leaves out the records that have another card
+}
+
+pub fn Reuse.of(payment: Payment, documents: [Document]) -> Reuse {
+  claim every document: Document {
+    result.covers(payment, document) == is_uncertain(payment, documents, document)
+  }
+
+  others = documents.filter(document => shows_reuse(payment, document))
+  on_card = others.filter(other => contradiction(payment, other) != :other_card)
+  Reuse {
+    since: others.map(other => other.date).min(),
+    on_card_since: on_card.map(other => other.date).min(),
+  }
+}
+
+fn shows_reuse(payment: Payment, document: Document) -> Bool {
+  claim result == shares_transaction(payment, document)
+
+  :terminal(record) = document.details else return false
+  if not record.approved or document.purchase.transaction != payment.transaction { return false }
+  match contradiction(payment, document) {
+    none | some(:other_merchant) => false
+    // The payment itself may have been recorded again, as in the next day's batch.
+    some(:wrong_date) => record.amount != payment.amount
+    some(_) => true
+  }
+}
+
+// Whether the document is uncertain, as its transaction number may mean one of those payments.
+pub fn Reuse.covers(self, payment: Payment, document: Document) -> Bool {
+  since = if document.purchase.card == payment.card { @on_card_since } else { @since }
+  since is some(day)
+    and document.date >= day
+    and document.details is :refund(_) | :delivery(_)
+    and document.purchase.transaction == payment.transaction
 }
 
 // What a case's documents show about the payment's order number.
@@ -129,6 +214,7 @@ type Order = unknown | in_doubt | known(number: Name, is_shared: Bool)
 
 // What they show about the numbers that could tie a document to the payment.
 pub type Numbers {
+  pub readonly reuse: Reuse,
   order: Order,
   paid_elsewhere: Set<Text>,  // the orders that the shop's other transactions were approved for
 }
@@ -141,7 +227,8 @@ pub fn Numbers.of(payment: Payment, documents: [Document]) -> Numbers {
     }
   }
 
-  Numbers { order: find_order(payment, documents), paid_elsewhere }
+  reuse = Reuse.of(payment, documents)
+  Numbers { reuse, order: find_order(payment, reuse, documents), paid_elsewhere }
 }
 
 // Whether the document is an approved record of another of the shop's transactions.
@@ -151,12 +238,12 @@ fn is_other_payment(payment: Payment, document: Document) -> Bool {
     and contradiction(payment, document) == :other_transaction
 }
 
-fn find_order(payment: Payment, documents: [Document]) -> Order {
+fn find_order(payment: Payment, reuse: Reuse, documents: [Document]) -> Order {
   number = payment.order
-    else documents.first_where(document => is_link(payment, document))?.purchase.order
+    else documents.first_where(document => is_link(payment, reuse, document))?.purchase.order
     else return :unknown
 
-  if documents.any(other => is_link(payment, other) and other.purchase.order != number) {
+  if documents.any(other => is_link(payment, reuse, other) and other.purchase.order != number) {
     return :in_doubt
   }
 
@@ -188,12 +275,18 @@ fn suggests_another_sale(payment: Payment, document: Document) -> Bool {
 pub fn mismatch(payment: Payment, numbers: Numbers, document: Document) -> Mismatch? {
   stated = document.purchase
   order = numbers.order
-  if is_direct_refund(payment, document) {
+  is_certain = not numbers.reuse.covers(payment, document)
+  if is_certain and is_direct_refund(payment, document) {
     is_typo = stated.order is some(number) and numbers.is_anothers_order(number)
     return if is_typo { :other_order } else { none }
   }
 
   if contradiction(payment, document) is some(found) { return found }
+  if not is_certain {
+    is_tied_by_order = order is :known(number, false) and stated.order == number
+    return if is_tied_by_order { none } else { :transaction_shared }
+  }
+
   if stated.transaction is not none {
     return if stated.order is not none and order is :in_doubt { :order_in_doubt } else { none }
   }
@@ -227,13 +320,12 @@ fn Numbers.is_anothers_order(self, number: Name) -> Bool {
 }
 
 // Whether the document ties an order number to the payment.
-pub fn is_link(payment: Payment, document: Document) -> Bool {
-  claim result == gives_order(payment, document)
-
+pub fn is_link(payment: Payment, reuse: Reuse, document: Document) -> Bool {
   document.purchase.transaction is not none
     and document.purchase.order is not none
     and document.details is not :refund(_)
     and contradiction(payment, document) is none
+    and not reuse.covers(payment, document)
 }
 
 // Whether it takes another document to show that this one concerns the payment.

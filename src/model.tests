@@ -62,9 +62,10 @@ fn is_uncertain(plan: Plan, sheet: Sheet) -> Bool {
     }
   }
 
-  sheet.paper.kind is :parcel | :refund and others.any(
-    ((day, card)) => day <= sheet.paper.day and not (sheet.tie == :own_card and card == "1111")
-  )
+  sheet.paper.kind is :parcel | :refund
+    and others.any(
+      ((day, card)) => day <= sheet.paper.day and not (sheet.tie == :own_card and card == "1111")
+    )
 }
 
 fn has_link(plan: Plan, sheets: [Sheet], tie: Tie) -> Bool {
@@ -74,7 +75,9 @@ fn has_link(plan: Plan, sheets: [Sheet], tie: Tie) -> Bool {
 }
 
 fn has_two_orders(plan: Plan) -> Bool {
-  not plan.gives_order and has_link(plan, plan.sheets, :both) and has_link(plan, plan.sheets, :second_order)
+  not plan.gives_order
+    and has_link(plan, plan.sheets, :both)
+    and has_link(plan, plan.sheets, :second_order)
 }
 
 // Whether another transaction paid for the refund's order, and this one is said to be for another.

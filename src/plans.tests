@@ -3,8 +3,8 @@ import random
 import ./disputes { Verdict }
 import ./reasons { Defense, Reason, Requirement, Rules }
 import ./records {
-  Amount, Case, Credit, Delivery, Details, Dispute, Document, LastFour, Line, Name, Packed, Quantity, Reading,
-  Receipt, Refund, TerminalRecord,
+  Amount, Case, Credit, Delivery, Details, Dispute, Document, LastFour, Line, Name, Packed,
+  Quantity, Reading, Receipt, Refund, TerminalRecord,
 }
 import ./samples
 

@@ -57,7 +57,7 @@ pub fn screen(case: Case) -> Screened {
   }
 
   has_link = case.documents.any(
-    document => matching.is_link(payment, document)
+    document => matching.is_link(payment, numbers.reuse, document)
       and matching.mismatch(payment, numbers, document) is none
       and flaw_in(document, case.dispute, facts) is none
   )
@@ -121,7 +121,7 @@ fn Facts.of(case: Case, numbers: Numbers) -> Facts {
   // A declined record is no link, so a receipt that only it ties to the payment gives no address.
   payment = case.dispute.payment
   order_is_tied = case.documents.any(
-    document => matching.is_link(payment, document)
+    document => matching.is_link(payment, numbers.reuse, document)
       and not (document.details is :terminal(record) and not record.approved)
   )
 
@@ -147,7 +147,7 @@ fn Facts.of(case: Case, numbers: Numbers) -> Facts {
         _ = facts.readings.add(record.reading)
       }
       // Nor can such a receipt be used, but it still says where the goods should go.
-      :receipt(_) => if (mismatch is none or matching.is_link(payment, document))
+      :receipt(_) => if (mismatch is none or matching.is_link(payment, numbers.reuse, document))
           and addresses.on_receipt(document) is some(address) {
         _ = facts.addresses.add(address)
         if mismatch is none and not matching.needs_link(payment, document) {

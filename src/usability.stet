@@ -19,7 +19,7 @@ pub spec fn is_undisputed(payment: Payment, documents: [Document], reading: Read
 // Whether anything but a declined record gives the payment an order.
 pub spec fn names_order(payment: Payment, documents: [Document]) -> Bool {
   documents.any(
-    link => matching.gives_order(payment, link)
+    link => matching.gives_order(payment, documents, link)
       and not (link.details is :terminal(record) and not record.approved)
   )
 }
@@ -70,7 +70,8 @@ pub spec fn is_sound(dispute: Dispute, documents: [Document], document: Document
 
 pub spec fn has_sound_link(dispute: Dispute, documents: [Document]) -> Bool {
   documents.any(
-    link => matching.gives_order(dispute.payment, link) and is_sound(dispute, documents, link)
+    link => matching.gives_order(dispute.payment, documents, link)
+      and is_sound(dispute, documents, link)
   )
 }
 
@@ -176,7 +177,7 @@ pub spec fn usable(dispute: Dispute, documents: [Document]) -> [Document] {
     if document.details is :refund(refund)
         and refund.status == :completed
         and matching.belongs(payment, documents, document)
-        and matching.is_tied(payment, result, document) {
+        and matching.is_tied(payment, documents, result, document) {
       result.has(document)
     }
   }
@@ -192,7 +193,7 @@ pub spec fn usable(dispute: Dispute, documents: [Document]) -> [Document] {
     }
   }
 
-  claim every document in result { matching.is_tied(payment, result, document) }
+  claim every document in result { matching.is_tied(payment, documents, result, document) }
 
   // A parcel counts only if it arrived in time, and where the usable receipts say.
   claim every document in result {

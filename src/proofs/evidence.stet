@@ -15,6 +15,7 @@ spec fn are_ranked(dispute: Dispute, documents: [Document]) -> Bool {
 // A document that was needed still is when an earlier one goes, which is why one pass is enough.
 proof fn stays_needed(
   dispute: Dispute,
+  reuse: Reuse,
   documents: [Document],
   gone: Int,
   tried: Int,
@@ -22,15 +23,15 @@ proof fn stays_needed(
   split: Split,
 ) {
   require 0 <= gone < tried < documents.size
-  require are_ranked(dispute, documents), has_link(dispute, documents)
-  require is_needed(dispute, documents, tried, requires, split)
-  claim is_needed(dispute, documents.without(gone), tried - 1, requires, split)
+  require are_ranked(dispute, documents), has_link(dispute, reuse, documents)
+  require is_needed(dispute, reuse, documents, tried, requires, split)
+  claim is_needed(dispute, reuse, documents.without(gone), tried - 1, requires, split)
 
   backing.leaving_out(dispute, documents.without(tried), gone, requires, split)
 
   // If it's the only link, the ranking says that the one that goes isn't what needs it.
-  if not has_link(dispute, documents.without(tried)) {
-    prove matching.gives_order(dispute.payment, documents[tried])
+  if not has_link(dispute, reuse, documents.without(tried)) {
+    prove matching.is_link(dispute.payment, reuse, documents[tried])
     prove not matching.goes_by_order(dispute.payment, documents[gone])
   }
 }

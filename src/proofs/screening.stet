@@ -5,7 +5,9 @@ spec fn is_matched_by(case: Case, numbers: Numbers) -> Bool {
   payment = case.dispute.payment
   every one in case.documents {
     (matching.mismatch(payment, numbers, one) is none)
-      == matching.belongs(payment, case.documents, one)
+        == matching.belongs(payment, case.documents, one)
+      and matching.is_link(payment, numbers.reuse, one)
+        == matching.gives_order(payment, case.documents, one)
   }
 }
 
