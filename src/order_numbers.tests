@@ -117,6 +117,39 @@ test "so does a receipt of a transaction whose approved record names no order" {
     """
 }
 
+test "so does a declined try whose transaction was approved that day with no order" {
+  other = document("other", terminal(), "T0")
+  expect report_on([declined(), other, slip(), bill(), box()]) == """
+    {accepted}
+      declined: it's for another transaction
+      other: it's for another transaction
+      box: its order number is also used by another purchase
+
+    """
+}
+
+test "but not if that record differs in any way" {
+  var near = List.filled(6, document("other", terminal(), "T0"))
+  near[0].details = terminal(approved: false)
+  near[1].details = receipt()
+  near[2].date = march(11)
+  near[3].purchase.merchant = "bakery"
+  near[4].purchase.transaction = "T2"
+  near[5].purchase.order = "8"
+  expect report_on([declined(), near[each(0..6)], slip(), bill(), box()]).starts_with(contested)
+}
+
+test "nor if the try names no transaction, or the payment's" {
+  transaction: Name? = if each(true, false) { "T1" } else { none }
+  var tries: List<Document> = [declined(day: 9), document("other", terminal())]
+  for edit one in tries {
+    one.date = march(9)
+    one.purchase.transaction = transaction
+  }
+
+  expect report_on(tries + [slip(), bill(), box()]).starts_with(contested)
+}
+
 test "a declined record from a later day casts doubt on the order number" {
   expect report_on([slip(), bill(), box(), declined("T2", 11)]) == """
     {accepted}
