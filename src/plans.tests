@@ -79,6 +79,7 @@ pub table Stray  | paper: Paper   | transaction: Name | day: Int | casts_doubt: 
   first_try      | :declined      | "T0"              | 10       | false
   earlier_try    | :declined      | "T0"              | 9        | false
   later_try      | :declined      | "T3"              | 11       | true
+  retried        | :declined      | "T4"              | 9        | true
   second_payment | :chip          | "T3"              | 10       | true
   reprint        | :bill          | "T1"              | 22       | false
   later_receipt  | :signed_for_80 | "T1"              | 22       | true
@@ -179,6 +180,12 @@ pub fn Plan.documents(self) -> List<Document> {
   for at, stray in @strays {
     document = samples.document("stray {at}", stray.paper.details, stray.transaction, "7")
     documents.push(Document { ..document, date: samples.march(stray.day) })
+
+    // That try's transaction then went through, on a record with no order.
+    if stray == :retried {
+      approval = samples.document("retry {at}", samples.terminal(), stray.transaction)
+      documents.push(Document { ..approval, date: samples.march(stray.day) })
+    }
   }
 
   for at, twin in @twins {

@@ -128,7 +128,28 @@ pub spec fn usable(dispute: Dispute, documents: [Document]) -> [Document] {
     }
   }
 
-  // Nor is a transaction number alone, from the day that another payment was approved with it.
+  // That holds too if the approved record has no order, and any other of its records that day does.
+  claim every document in result {
+    if document.purchase.transaction is none {
+      every other in documents {
+        if other.purchase.merchant == payment.merchant
+            and other.purchase.order == document.purchase.order
+            and other.purchase.transaction is some(number)
+            and number != payment.transaction {
+          not any paid in documents {
+            paid.details is :terminal(record)
+              and record.approved
+              and paid.purchase.merchant == payment.merchant
+              and paid.purchase.transaction == number
+              and paid.purchase.order is none
+              and paid.date == other.date
+          }
+        }
+      }
+    }
+  }
+
+  // A transaction number alone isn't enough from the day that another payment was approved with it.
   claim every document in result {
     if document.details is :refund(_) | :delivery(_)
         and document.purchase.order is none
