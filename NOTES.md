@@ -1,7 +1,6 @@
 # Notes
 
 ## Open questions about the spec
-- **Does a declined try count against its order number if that transaction was later approved, on a record that names no order?** Taken as no, since a declined try never shows another purchase (rule 7). But if only the declined record has the number, a parcel or a refund of that other payment can be taken for this one's, which rule 8 may be meant to stop.
 - **Whose is an approved terminal record with the order number and no transaction?** Taken as nobody's: it's set aside, and casts no doubt. If it says "keyed" and the payment's record says "chip", either it's this payment's (rule 6) or the order was paid for twice (rule 8), yet the verdict doesn't change.
 - **Should "charged twice" be contested if the records show a second approved payment for this very order?** Taken as yes, if the dispute's `already_paid_order` is any other text, even "#315" for "315". The alternative is to concede, though one order can fairly be paid for in two parts.
 - **Should a reprint that keeps its original's id be set aside?** Taken as no: like any repeated id, it refuses the case, though rule 7 says that a reprint changes nothing.
@@ -14,7 +13,7 @@
 4. A shop is never told to contest more than the listed documents back up.
 5. A shop is never told to give back more than it was paid, or to accept a dispute that it has refunded. A refund that can't be tied to the payment is shown as set aside, and isn't counted. A completed refund that names the payment's transaction, and otherwise fits it, is counted whatever its order, unless another approved payment has either number.
 6. The card's issuer is never called liable for a keyed number, or for a chip card that the shop chose to swipe.
-7. A declined try under another transaction, from the payment's day or earlier, or a reprint, changes nothing in a verdict except to add its own line to those set aside.
+7. A declined try under another transaction, from the payment's day or earlier, or a reprint, changes nothing in a verdict except to add its own line to those set aside. The exception is a try whose transaction went through: if an approved terminal record with its merchant, transaction and day names no order, the try casts doubt on its order number.
 8. A parcel or a refund that names only an order number is never used when the records show that another of the shop's payments was approved for that number.
 9. A parcel or a refund that names only a shared transaction number is never used from the other payment's day on.
 
@@ -31,7 +30,7 @@ Matching documents:
 - A refund or a parcel that names a shared number is uncertain if it's from such a record's day or later. A record with another card doesn't count against a document with the payment's card.
 - An uncertain document is used only if it names the payment's order, and that order is neither in doubt nor shared. It then needs no link in the list. Otherwise it's set aside for its shared transaction number, unless it contradicts the payment, as by another order than the dispute gives. This outranks the rule on a refund's order.
 - A document with only an order number is set aside if the merchant has that number on a document that contradicts the payment, or if all that links it was set aside.
-- A declined terminal record from the payment's day or earlier casts no such doubt, whatever its transaction, card or currency. Nor does a reprint: a receipt that names the payment's transaction and order, has its amount as the total, and contradicts it only by a later date. Both are still set aside.
+- A declined terminal record from the payment's day or earlier casts no such doubt, whatever its transaction, card or currency, but for the exception in rule 7. Nor does a reprint: a receipt that names the payment's transaction and order, has its amount as the total, and contradicts it only by a later date. Both are still set aside.
 - A repeated document id refuses the case, as does a reason that the rules lack or have twice.
 
 Weighing them:

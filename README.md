@@ -53,13 +53,13 @@ Each document has its own `id`, a `date`, its `details`, and a `purchase` that n
 
 A parcel or a refund that names only an order number is set aside if the shop has that number on a document that contradicts the payment. Two kinds of document cast no such doubt, though they're set aside themselves, and are never evidence or a link:
 
-- A declined terminal record from the payment's day or earlier, whatever its transaction or card.
+- A declined terminal record from the payment's day or earlier, whatever its transaction or card. But a try under another transaction does cast doubt if an approved terminal record with its merchant, transaction and day names no order.
 - A reprint: a receipt that names the payment's transaction and order, has its amount as the total, and contradicts it only by a later date. It needs an `id` of its own.
 
 The records can't always settle whose order a number is:
 
 - Every other contradiction casts doubt, even if it's innocent. That includes an approved record of another transaction, a declined record from a later day, and a later receipt with another total or card.
-- Another purchase with the same number goes unnoticed if it isn't in the records, or if only a declined try from the payment's day or earlier has the number. That's so even if the try's transaction was then approved, on a record that names no order.
+- Another purchase with the same number goes unnoticed if it isn't in the records, or if only a declined try from the payment's day or earlier has the number. That's so even if the try was then approved on another day, or under a new transaction number or this payment's, on a record that names no order.
 - If the dispute gives no order, and records of its transaction and day give two, neither is trusted, even if one record was declined.
 
 Naming the payment's transaction on a refund or a parcel ties it, even if the order number is shared, so long as the transaction's isn't. But if the payment's records give two orders, a parcel that names either is still set aside.

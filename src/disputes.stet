@@ -254,8 +254,9 @@ pub fn judge(rules: Rules, case: Case) -> Verdict {
 // Rule 7: reprints and declined tries change nothing but what's set aside.
 pub proof fn noise_changes_no_verdict(rules: Rules, noisy: Case, quiet: Case) {
   require quiet.dispute == noisy.dispute
-  require quiet.documents
-    == noisy.documents.filter(one => not matching.is_noise(noisy.dispute.payment, one))
+  require quiet.documents == noisy.documents.filter(
+    one => not matching.is_noise(noisy.dispute.payment, noisy.documents, one)
+  )
   claim if judge(rules, noisy) returns with_noise and judge(rules, quiet) returns without {
     Verdict { ..with_noise, set_aside: [] } == Verdict { ..without, set_aside: [] }
   }

@@ -101,8 +101,34 @@ spec fn was_for(payment: Payment, documents: [Document], order: Name) -> Bool {
       ))
 }
 
-spec fn is_declined_try(payment: Payment, document: Document) -> Bool {
-  document.details is :terminal(record) and not record.approved and document.date <= payment.date
+// Whether the document is an approved record of another of the shop's transactions.
+spec fn is_approved_elsewhere(payment: Payment, document: Document) -> Bool {
+  document.details is :terminal(record)
+    and record.approved
+    and document.purchase.merchant == payment.merchant
+    and document.purchase.transaction is some(number)
+    and number != payment.transaction
+}
+
+// Whether the document has an order, and another of the shop's transactions, which was approved
+// that day on a record with no order.
+spec fn went_through(payment: Payment, documents: [Document], document: Document) -> Bool {
+  document.purchase.merchant == payment.merchant
+    and document.purchase.order is not none
+    and documents.any(
+      other => is_approved_elsewhere(payment, other)
+        and other.purchase.transaction == document.purchase.transaction
+        and other.date == document.date
+        and other.purchase.order is none
+    )
+}
+
+// Whether the document is a declined try that casts no doubt on its order.
+spec fn is_failed_try(payment: Payment, documents: [Document], document: Document) -> Bool {
+  document.details is :terminal(record)
+    and not record.approved
+    and document.date <= payment.date
+    and not went_through(payment, documents, document)
 }
 
 spec fn is_reprint(payment: Payment, document: Document) -> Bool {
@@ -117,7 +143,7 @@ spec fn is_used_elsewhere(payment: Payment, documents: [Document], order: Name) 
     other => other.purchase.merchant == payment.merchant
       and other.purchase.order == order
       and not agrees(payment, other)
-      and not is_declined_try(payment, other)
+      and not is_failed_try(payment, documents, other)
       and not is_reprint(payment, other)
   )
 }
@@ -129,22 +155,12 @@ pub spec fn refunds_payment(payment: Payment, document: Document) -> Bool {
     and agrees(Payment { ..payment, order: none }, document)
 }
 
-// Whether another of the shop's transactions was approved for the order.
-spec fn is_paid_elsewhere(payment: Payment, documents: [Document], order: Name) -> Bool {
-  documents.any(
-    other => other.details is :terminal(record)
-      and record.approved
-      and other.purchase.merchant == payment.merchant
-      and other.purchase.transaction is some(number)
-      and number != payment.transaction
-      and other.purchase.order == order
-  )
-}
-
 // Whether the refund is likelier to be for another transaction than the one that it names.
 spec fn is_mistyped(payment: Payment, documents: [Document], refund: Document) -> Bool {
   refund.purchase.order is some(order)
-    and is_paid_elsewhere(payment, documents, order)
+    and documents.any(
+      other => is_approved_elsewhere(payment, other) and other.purchase.order == order
+    )
     and ((payment.order is some(ours) and ours != order)
       or documents.any(
         link => gives_order(payment, documents, link) and link.purchase.order != order
@@ -231,8 +247,9 @@ pub fn Numbers.of(payment: Payment, documents: [Document]) -> Numbers {
   Numbers { reuse, order: find_order(payment, reuse, documents), paid_elsewhere }
 }
 
-// Whether the document is an approved record of another of the shop's transactions.
 fn is_other_payment(payment: Payment, document: Document) -> Bool {
+  claim result == is_approved_elsewhere(payment, document)
+
   document.details is :terminal(record)
     and record.approved
     and contradiction(payment, document) == :other_transaction
@@ -247,10 +264,19 @@ fn find_order(payment: Payment, reuse: Reuse, documents: [Document]) -> Order {
     return :in_doubt
   }
 
+  // The shop's other transactions that were approved with no order, and their days.
+  var orderless = Set<(Name?, time.Date)>()
+  for other in documents {
+    if other.purchase.order is none and is_other_payment(payment, other) {
+      _ = orderless.add((other.purchase.transaction, other.date))
+    }
+  }
+
   is_shared = documents.any(
     other => other.purchase.merchant == payment.merchant
       and other.purchase.order == number
-      and suggests_another_sale(payment, other)
+      and (suggests_another_sale(payment, other)
+        or orderless.has((other.purchase.transaction, other.date)))
   )
 
   :known(number, is_shared)
@@ -365,16 +391,16 @@ pub proof fn matching_is_exact(payment: Payment, documents: [Document], document
 }
 
 // Whether the document records no sale besides the disputed one, so that it says nothing new.
-pub spec fn is_noise(payment: Payment, document: Document) -> Bool {
+pub spec fn is_noise(payment: Payment, documents: [Document], document: Document) -> Bool {
   is_reprint(payment, document)
-    or (is_declined_try(payment, document)
+    or (is_failed_try(payment, documents, document)
       and document.purchase.transaction is some(number)
       and number != payment.transaction)
 }
 
 // Every document is matched as it would be if the records had no noise.
 pub proof fn noise_changes_nothing(payment: Payment, documents: [Document], document: Document) {
-  spec rest = documents.filter(other => not is_noise(payment, other))
+  spec rest = documents.filter(other => not is_noise(payment, documents, other))
 
   claim mismatch(payment, Numbers.of(payment, documents), document)
     == mismatch(payment, Numbers.of(payment, rest), document)

@@ -244,7 +244,7 @@ pub spec fn unusable_ids(dispute: Dispute, documents: [Document]) -> [Name] {
 // The same documents are usable with reprints and declined tries as without them.
 pub proof fn noise_is_never_used(dispute: Dispute, documents: [Document]) {
   spec payment = dispute.payment
-  spec rest = documents.filter(other => not matching.is_noise(payment, other))
+  spec rest = documents.filter(other => not matching.is_noise(payment, documents, other))
   claim usable(dispute, documents) == usable(dispute, rest)
 
   prove every one in documents {
@@ -273,11 +273,11 @@ pub proof fn noise_is_never_used(dispute: Dispute, documents: [Document]) {
   prove has_sound_link(dispute, documents) == has_sound_link(dispute, rest)
   prove every one in documents {
     is_usable(dispute, documents, one)
-      == (not matching.is_noise(payment, one) and is_usable(dispute, rest, one))
+      == (not matching.is_noise(payment, documents, one) and is_usable(dispute, rest, one))
   } by {
     prove went_astray(payment, documents, one, false) == went_astray(payment, rest, one, false)
     prove is_sound(dispute, documents, one) == is_sound(dispute, rest, one)
-    prove if matching.is_noise(payment, one) { not is_sound(dispute, documents, one) }
+    prove if matching.is_noise(payment, documents, one) { not is_sound(dispute, documents, one) }
     unfold is_usable(dispute, documents, one)
     unfold is_usable(dispute, rest, one)
   }
@@ -293,12 +293,12 @@ proof fn filters_agree(
 ) {
   require every one in documents {
     is_usable(dispute, noisy, one)
-      == (not matching.is_noise(dispute.payment, one) and is_usable(dispute, quiet, one))
+      == (not matching.is_noise(dispute.payment, noisy, one) and is_usable(dispute, quiet, one))
   }
 
   claim documents.filter(one => is_usable(dispute, noisy, one))
     == documents
-      .filter(other => not matching.is_noise(dispute.payment, other))
+      .filter(other => not matching.is_noise(dispute.payment, noisy, other))
       .filter(one => is_usable(dispute, quiet, one))
 
   if documents.last() is some(last) {
