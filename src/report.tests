@@ -1,6 +1,6 @@
 import random
 import ./plans { Plan }
-import ./reasons { Rules }
+import ./reasons { Defense, Reason, Rules }
 import ./records { Case }
 import ./samples
 
@@ -69,6 +69,18 @@ test "a case with no documents is accepted, and its id can't forge a line" {
   expect lines.contains("Liable for the card read: unknown")
   expect lines.ends_with("Evidence to send: none\nSet aside: none\n")
   expect as_json(dispute, verdict).contains(`"liability": null`)
+}
+
+test "a defense that's listed twice is chosen once" {
+  defense = Defense { name: "Goods were delivered", requires: [:delivered] }
+  reason = Reason { code: "reason", title: "Reason", defenses: [defense, defense] }
+  case = Case { dispute: samples.dispute(), documents: [samples.document("box", samples.parcel())] }
+  expect as_text(case.dispute, disputes.judge(Rules { reasons: [reason] }, case)).contains("""
+    Defenses:
+      Goods were delivered (chosen): contests 100.00 EUR
+      Goods were delivered: contests 100.00 EUR
+    Evidence to send:
+    """)
 }
 
 // No claim covers the reports, so these read them back and compare them with the verdict.
