@@ -87,7 +87,14 @@ test "a defense that's listed twice is chosen once" {
 fn for_verdicts<E>(seed: u64, check: fn(Dispute, Verdict) fails E) {
   var rng = random.new(seed)
   for at in 0..20 {
-    plan = if at % 2 == 0 { Plan.draw(edit rng) } else { Plan.draw_shipments(edit rng) }
+    var plan = if at % 2 == 0 { Plan.draw(edit rng) } else { Plan.draw_shipments(edit rng) }
+
+    // Rules may repeat a defense, or only its name.
+    if rng.below(2) == 0 { plan.defenses += plan.defenses.reversed() }
+    if rng.below(4) == 0 {
+      for edit defense in plan.defenses { defense.name = "defense" }
+    }
+
     check(plan.dispute(), plan.judge(plan.documents()))
   }
 }
@@ -152,8 +159,11 @@ test "the text has the verdict's amounts, party and documents" (seed: u64) {
       none => "unknown"
     }
 
-    expect entries(text, "Defenses").filter_map(name => name.strip_suffix(" (chosen)")).get(0)
-      == verdict.defense?.name
+    // The first defense that contests the most is marked, and no other.
+    var names: List<Text> = verdict.findings.map(one => one.defense.name)
+    best = verdict.findings.find_where(one => one.contested == verdict.split.contested)
+    if best is some(at) and verdict.split.contested > 0 { names[at] += " (chosen)" }
+    expect entries(text, "Defenses") == names
     expect entries(text, "Evidence to send") == verdict.evidence.map(one => one.document.id)
     expect entries(text, "Set aside") == verdict.set_aside.map(one => one.id)
   })
