@@ -24,11 +24,15 @@ pub fn as_text(dispute: Dispute, verdict: Verdict) -> Text {
     },
   ]
 
-  add_section(edit lines, "Defenses", verdict.findings.map(finding => {
-    mark = if verdict.defense == finding.defense { " (chosen)" } else { "" }
-    "{finding.defense.name}{mark}: {outcome(finding, currency)}"
-  }))
+  // The rules may list a defense twice, and then it's the first that was chosen.
+  chosen = verdict.findings.find_where(finding => verdict.defense == finding.defense)
+  var outcomes = List<Text>()
+  for at, finding in verdict.findings {
+    mark = if chosen == at { " (chosen)" } else { "" }
+    outcomes.push("{finding.defense.name}{mark}: {outcome(finding, currency)}")
+  }
 
+  add_section(edit lines, "Defenses", outcomes)
   add_section(edit lines, "Evidence to send", verdict.evidence.map(exhibit => {
     "{exhibit.document.id}: {exhibit.purposes.map(purpose => describe(purpose)).join("; ")}"
   }))
