@@ -128,6 +128,15 @@ pub fn judge(rules: Rules, case: Case) -> Verdict {
     }
   }
 
+  // No refund or uncertain parcel is passed off as the link.
+  claim if succeeds {
+    every link in result.evidence {
+      if link.purposes.has(:link) {
+        matching.gives_order(dispute.payment, case.documents, link.document)
+      }
+    }
+  }
+
   // An address is listed only for a listed parcel that went there.
   claim if succeeds {
     every receipt in result.evidence {
@@ -261,6 +270,7 @@ pub proof fn noise_changes_no_verdict(rules: Rules, noisy: Case, quiet: Case) {
     Verdict { ..with_noise, set_aside: [] } == Verdict { ..without, set_aside: [] }
   }
 
+  matching.noise_shares_no_number(noisy.dispute.payment, noisy.documents)
   usability.noise_is_never_used(noisy.dispute, noisy.documents)
 }
 

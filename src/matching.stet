@@ -50,16 +50,19 @@ pub spec fn shares_transaction(payment: Payment, document: Document) -> Bool {
       and agrees(payment, Document { ..document, date: payment.date }))
 }
 
+// A record with another card doesn't count against a document that's `on_card`, with the payment's.
+spec fn counts_against(payment: Payment, record: Document, on_card: Bool) -> Bool {
+  shares_transaction(payment, record)
+    and not (on_card and record.purchase.card is some(card) and card != payment.card)
+}
+
 // Whether the document is a refund or a parcel whose transaction number may mean such a payment.
 pub spec fn is_uncertain(payment: Payment, documents: [Document], document: Document) -> Bool {
   document.details is :refund(_) | :delivery(_)
     and document.purchase.transaction == payment.transaction
     and documents.any(
-      other => shares_transaction(payment, other)
+      other => counts_against(payment, other, document.purchase.card == payment.card)
         and other.date <= document.date
-        and not (document.purchase.card == payment.card
-          and other.purchase.card is some(card)
-          and card != payment.card)
     )
 }
 
@@ -195,12 +198,31 @@ pub fn Reuse.of(payment: Payment, documents: [Document]) -> Reuse {
     result.covers(payment, document) == is_uncertain(payment, documents, document)
   }
 
-  others = documents.filter(document => shows_reuse(payment, document))
-  on_card = others.filter(other => contradiction(payment, other) != :other_card)
   Reuse {
-    since: others.map(other => other.date).min(),
-    on_card_since: on_card.map(other => other.date).min(),
+    since: first_reuse(payment, documents, false),
+    on_card_since: first_reuse(payment, documents, true),
   }
+}
+
+// With `on_card`, the records that have another card are left out.
+fn first_reuse(payment: Payment, documents: [Document], on_card: Bool) -> time.Date? {
+  claim every other in documents {
+    if counts_against(payment, other, on_card) { result is some(day) and day <= other.date }
+  }
+
+  claim result is none or any other in documents {
+    counts_against(payment, other, on_card) and result == other.date
+  }
+
+  var first: time.Date? = none
+  for other in documents {
+    if not shows_reuse(payment, other) { continue }
+    if on_card and contradiction(payment, other) == :other_card { continue }
+    if first is some(day) and day <= other.date { continue }
+    first = other.date
+  }
+
+  first
 }
 
 fn shows_reuse(payment: Payment, document: Document) -> Bool {
@@ -228,6 +250,22 @@ pub fn Reuse.covers(self, payment: Payment, document: Document) -> Bool {
 // What a case's documents show about the payment's order number.
 type Order = unknown | in_doubt | known(number: Name, is_shared: Bool)
 
+spec fn is_order_of(payment: Payment, documents: [Document], order: Order) -> Bool {
+  match order {
+    :unknown =>
+      payment.order is none and not documents.any(link => gives_order(payment, documents, link))
+    :in_doubt => payment.order is none and any one in documents {
+      any other in documents {
+        gives_order(payment, documents, one)
+          and gives_order(payment, documents, other)
+          and one.purchase.order != other.purchase.order
+      }
+    }
+    :known(number, is_shared) => was_for(payment, documents, number)
+      and is_shared == is_used_elsewhere(payment, documents, number)
+  }
+}
+
 // What they show about the numbers that could tie a document to the payment.
 pub type Numbers {
   pub readonly reuse: Reuse,
@@ -236,6 +274,14 @@ pub type Numbers {
 }
 
 pub fn Numbers.of(payment: Payment, documents: [Document]) -> Numbers {
+  claim result.reuse == Reuse.of(payment, documents)
+  claim is_order_of(payment, documents, result.order)
+  claim every order: Text {
+    result.paid_elsewhere.has(order) == documents.any(
+      other => is_approved_elsewhere(payment, other) and other.purchase.order == order
+    )
+  }
+
   var paid_elsewhere = Set<Text>()
   for document in documents {
     if is_other_payment(payment, document) and document.purchase.order is some(order) {
@@ -256,6 +302,12 @@ fn is_other_payment(payment: Payment, document: Document) -> Bool {
 }
 
 fn find_order(payment: Payment, reuse: Reuse, documents: [Document]) -> Order {
+  proved require every link in documents {
+    is_link(payment, reuse, link) == gives_order(payment, documents, link)
+  }
+
+  claim is_order_of(payment, documents, result)
+
   number = payment.order
     else documents.first_where(document => is_link(payment, reuse, document))?.purchase.order
     else return :unknown
@@ -266,9 +318,25 @@ fn find_order(payment: Payment, reuse: Reuse, documents: [Document]) -> Order {
 
   // The shop's other transactions that were approved with no order, and their days.
   var orderless = Set<(Name?, time.Date)>()
-  for other in documents {
+  for at, other in documents {
+    invariant every key: (Name?, time.Date) {
+      orderless.has(key) == any one in documents[..at] {
+        is_approved_elsewhere(payment, one)
+          and one.purchase.order is none
+          and key.0 == one.purchase.transaction
+          and key.1 == one.date
+      }
+    }
+
     if other.purchase.order is none and is_other_payment(payment, other) {
       _ = orderless.add((other.purchase.transaction, other.date))
+    }
+  }
+
+  prove every other in documents {
+    if other.purchase.merchant == payment.merchant and other.purchase.order == number {
+      orderless.has((other.purchase.transaction, other.date))
+        == went_through(payment, documents, other)
     }
   }
 
@@ -347,6 +415,11 @@ fn Numbers.is_anothers_order(self, number: Name) -> Bool {
 
 // Whether the document ties an order number to the payment.
 pub fn is_link(payment: Payment, reuse: Reuse, document: Document) -> Bool {
+  claim result
+    == (names_both(payment, document)
+      and document.details is not :refund(_)
+      and not reuse.covers(payment, document))
+
   document.purchase.transaction is not none
     and document.purchase.order is not none
     and document.details is not :refund(_)
@@ -404,4 +477,37 @@ pub proof fn noise_changes_nothing(payment: Payment, documents: [Document], docu
 
   claim mismatch(payment, Numbers.of(payment, documents), document)
     == mismatch(payment, Numbers.of(payment, rest), document)
+
+  noise_shares_no_number(payment, documents)
+  prove every one: Document {
+    gives_order(payment, documents, one) == gives_order(payment, rest, one)
+  }
+
+  prove every one in documents {
+    went_through(payment, documents, one) == went_through(payment, rest, one)
+  }
+
+  prove every order: Name {
+    is_used_elsewhere(payment, documents, order) == is_used_elsewhere(payment, rest, order)
+  }
+
+  prove every one in documents {
+    if gives_order(payment, documents, one) { rest.has(one) }
+  }
+
+  prove is_order_of(payment, documents, Numbers.of(payment, rest).order)
+  prove Numbers.of(payment, documents).order == Numbers.of(payment, rest).order
+}
+
+pub proof fn noise_shares_no_number(payment: Payment, documents: [Document]) {
+  spec rest = documents.filter(other => not is_noise(payment, documents, other))
+
+  claim Reuse.of(payment, documents) == Reuse.of(payment, rest)
+
+  prove every one in documents {
+    if shares_transaction(payment, one) { rest.has(one) }
+  }
+
+  prove first_reuse(payment, documents, false) == first_reuse(payment, rest, false)
+  prove first_reuse(payment, documents, true) == first_reuse(payment, rest, true)
 }

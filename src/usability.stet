@@ -248,6 +248,10 @@ pub proof fn noise_is_never_used(dispute: Dispute, documents: [Document]) {
   claim usable(dispute, documents) == usable(dispute, rest)
 
   prove every one in documents {
+    matching.gives_order(payment, documents, one) == matching.gives_order(payment, rest, one)
+  }
+
+  prove every one in documents {
     matching.belongs(payment, documents, one) == matching.belongs(payment, rest, one)
   }
 
