@@ -499,15 +499,14 @@ pub proof fn noise_changes_nothing(payment: Payment, documents: [Document], docu
   prove Numbers.of(payment, documents).order == Numbers.of(payment, rest).order
 }
 
+// Nor does noise change which documents are uncertain.
 pub proof fn noise_shares_no_number(payment: Payment, documents: [Document]) {
   spec rest = documents.filter(other => not is_noise(payment, documents, other))
 
   claim Reuse.of(payment, documents) == Reuse.of(payment, rest)
 
+  // Only an approved record shares the number, and none of those is noise.
   prove every one in documents {
     if shares_transaction(payment, one) { rest.has(one) }
   }
-
-  prove first_reuse(payment, documents, false) == first_reuse(payment, rest, false)
-  prove first_reuse(payment, documents, true) == first_reuse(payment, rest, true)
 }
