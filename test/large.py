@@ -48,3 +48,19 @@ for sent in documents[:-1]:
     sent["details"]["address"] = "2 Oak St"
 documents.append(document("moved", {"order": "ours"}, {"kind": "receipt", "total": total, "ship_to": "2 Oak St"}))
 check(listed=parcels + 2)
+
+# Many other payments reuse the transaction number, and many tries at the order were declined. The
+# refunds have only return numbers, so they may be for those payments.
+reading = {"method": "chip", "card_has_chip": True, "terminal_reads_chips": True, "verification": "pin"}
+approved = {"kind": "terminal", "amount": 1, "approved": True, "reading": reading}
+refund = {"kind": "refund", "amount": 0, "status": "completed"}
+for n in range(other_purchases):
+    purchase, details = [
+        ({"transaction": "T1", "card": "1111"}, approved),
+        ({"transaction": "T1", "order": f"return-{n}"}, refund),
+        ({"transaction": f"try-{n}", "order": "ours"}, {**approved, "approved": False}),
+        ({"transaction": f"sale-{n}"}, approved),
+        ({"transaction": f"sale-{n}", "order": f"order-{n}"}, approved),
+    ][n % 5]
+    documents[n] = document(f"other-{n}", purchase, details)
+check(listed=parcels + 2)
