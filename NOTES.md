@@ -1,10 +1,9 @@
 # Notes
 
 ## Open questions about the spec
-- **Whose is an approved terminal record with the order number and no transaction?** Taken as nobody's: it's set aside, and casts no doubt. If it says "keyed" and the payment's record says "chip", either it's this payment's (rule 6) or the order was paid for twice (rule 8), yet the verdict doesn't change.
-- **Should "charged twice" be contested if the records show a second approved payment for this very order?** Taken as yes, if the dispute's `already_paid_order` is any other text, even "#315" for "315". The alternative is to concede, though one order can fairly be paid for in two parts.
-- **Should a reprint that keeps its original's id be set aside?** Taken as no: like any repeated id, it refuses the case, though rule 7 says that a reprint changes nothing.
-- **Should a parcel count if it matches one of the purchase's receipts, and another gives a different address?** Taken as yes, since an order can be redirected or split. The list never shows the parcel with only the other receipt.
+- **Does a record of the payment's transaction and amount, from another day, share the number if its order differs only from the links'?** Taken as no, since an order contradicts the payment only if the dispute gives another. If that record is another customer's, their parcel can be used, which rule 1 may be meant to stop.
+- **Does a declined record of the payment count as one of its links, if nothing else gives the order?** Taken as yes, as it already gives the payment an order, though it's never listed. So it can tie an uncertain document, or show that a refund is a typo.
+- **Should a declined try cast doubt on its order if another payment with this one's transaction number was then approved, with no order?** Taken as no, since rule 7's exception is for another transaction. A parcel with only that order may then be the other payment's, which rule 8 may be meant to stop.
 
 ## Rules that must always hold
 1. A defense never relies on a document belonging to another purchase.
@@ -12,8 +11,8 @@
 3. Every document in the recommended list supports a requirement for that dispute's reason.
 4. A shop is never told to contest more than the listed documents back up.
 5. A shop is never told to give back more than it was paid, or to accept a dispute that it has refunded. A refund that can't be tied to the payment is shown as set aside, and isn't counted. A completed refund that names the payment's transaction, and otherwise fits it, is counted whatever its order, unless another approved payment has either number.
-6. The card's issuer is never called liable for a keyed number, or for a chip card that the shop chose to swipe.
-7. A declined try under another transaction, from the payment's day or earlier, or a reprint, changes nothing in a verdict except to add its own line to those set aside. The exception is a try whose transaction went through: if an approved terminal record with its merchant, transaction and day names no order, the try casts doubt on its order number.
+6. The card's issuer is never called liable for a keyed number, or for a chip card that the shop chose to swipe. That's judged by the records that fit the payment.
+7. A declined try under another transaction, from the payment's day or earlier, or a reprint with an id of its own, changes nothing in a verdict except to add its own line to those set aside. The exception is a try whose transaction went through: if an approved terminal record with its merchant, transaction and day names no order, the try casts doubt on its order number.
 8. A parcel or a refund that names only an order number is never used when the records show that another of the shop's payments was approved for that number.
 9. A parcel or a refund that names only a shared transaction number is never used from the other payment's day on.
 
@@ -22,7 +21,7 @@ Matching documents:
 - Merchants, transactions, orders and items are compared exactly. A document with no currency is taken to be in the payment's.
 - Terminal records and receipts are from the payment's day. Refunds and deliveries are from that day or later.
 - A different amount doesn't make a document another purchase's, since the amount may be what's disputed.
-- A terminal record has to name the transaction.
+- A terminal record with no transaction is nobody's. It's set aside and has no bearing on liability. It casts doubt on its order number only if it contradicts the payment.
 - A link is a document that fits the payment, and names both its transaction and an order. A refund is never one, and nor is an uncertain parcel.
 - The payment's order is the one that the dispute gives, or else the one that its links give, even those that are set aside. If they give two, the order is in doubt, and every document that names an order is set aside, but for the refunds of the next line.
 - A refund that names the payment's transaction, and otherwise fits it, is this purchase's whatever order it names. The exception is a likely typo: an approved terminal record of another of the shop's transactions has the refund's order, and the dispute or a link gives a different one. That refund is set aside as for another order.
@@ -31,20 +30,20 @@ Matching documents:
 - An uncertain document is used only if it names the payment's order, and that order is neither in doubt nor shared. It then needs no link in the list. Otherwise it's set aside for its shared transaction number, unless it contradicts the payment, as by another order than the dispute gives. This outranks the rule on a refund's order.
 - A document with only an order number is set aside if the merchant has that number on a document that contradicts the payment, or if all that links it was set aside.
 - A declined terminal record from the payment's day or earlier casts no such doubt, whatever its transaction, card or currency, but for the exception in rule 7. Nor does a reprint: a receipt that names the payment's transaction and order, has its amount as the total, and contradicts it only by a later date. Both are still set aside.
-- A repeated document id refuses the case, as does a reason that the rules lack or have twice.
+- A repeated document id refuses the case, even on a reprint, as does a reason that the rules lack or have twice.
 
 Weighing them:
 - Proof of a refund is a requirement of every reason, whatever the rules list. So a full refund gives "contest", and a partial one at least "contest in part".
 - A link from an order number to the payment is a requirement of every reason too. It's listed when another listed document has only that number.
 - So is a receipt with a listed parcel's address, if the list would otherwise have only receipts for other addresses.
-- "Charged twice" is defended from this purchase's own documents. The dispute names the order that was already paid, and this purchase's receipt has to be for another.
+- "Charged twice" is defended from this purchase's own documents. The dispute names the order that was already paid, and this purchase's receipt has to be for another. The two are compared exactly, so "#315" is another order than "315".
 - Liability for the card read is one fixed table, after the usual chip liability shift. The supplied rules only say for which reasons it matters. Online payments and 3-D Secure aren't covered.
 - Declined terminal records are set aside, and so are approved ones that disagree on how the card was read. With none left, liability is unknown.
-- A parcel counts if it was delivered by the day the dispute was filed. If any receipt has an address, the parcel has to match one, apart from case, spacing, commas and periods. A gap between two digits does count. A receipt that only a declined record ties to the payment gives no address. One whose link was set aside for another reason, or that names the transaction and an order that's in doubt, gives its address only if no usable receipt has one. Any other receipt that's set aside gives none.
+- A parcel counts if it was delivered by the day the dispute was filed. If any receipt has an address, the parcel may match any one of the purchase's receipts, and has to match one, apart from case, spacing, commas and periods. A gap between two digits does count. A receipt that only a declined record ties to the payment gives no address. One whose link was set aside for another reason, or that names the transaction and an order that's in doubt, gives its address only if no usable receipt has one. Any other receipt that's set aside gives none.
 - A completed refund counts even if it came after the dispute.
 - A terminal record or a receipt backs up to its own amount. Of several, the one that backs most is used.
 - A parcel marked `whole_order` backs the whole payment. Otherwise parcels back the receipt's total, less the missing goods' share of it. An item that's on several lines is priced at their average. Fractions go to the cardholder.
-- A defense backs as much as its weakest requirement. Defenses aren't added together: the one that contests most is chosen, and the rules' first in a tie.
+- A defense backs as much as its weakest requirement. Defenses aren't added together: the one that contests most is chosen, and the rules' first in a tie. If it's listed twice, only the first is marked as chosen.
 
 Amounts:
 - Refunds count toward the disputed amount, up to all of it, except for the dispute's `deducted_refunds`. For a partial dispute, that's also how to say that a refund was for another part of the payment.

@@ -51,7 +51,7 @@ Each document has its own `id`, a `date`, its `details`, and a `purchase` that n
 
 ## Order numbers
 
-A parcel or a refund that names only an order number is set aside if the shop has that number on a document that contradicts the payment. Two kinds of document cast no such doubt, though they're set aside themselves, and are never evidence or a link:
+A parcel or a refund that names only an order number is set aside if the shop has that number on a document that contradicts the payment. Two kinds of document cast no such doubt, though they're set aside themselves, and are never listed, even as a link:
 
 - A declined terminal record from the payment's day or earlier, whatever its transaction or card. But a try under another transaction does cast doubt if an approved terminal record with its merchant, transaction and day names no order.
 - A reprint: a receipt that names the payment's transaction and order, has its amount as the total, and contradicts it only by a later date. It needs an `id` of its own.
@@ -77,6 +77,13 @@ From that record's day on, a refund or a parcel that names the number is uncerta
 
 **A refund that can't be tied to the payment is shown as set aside, and isn't counted.** So look for refunds under "Set aside" before you accept a dispute.
 
+## Other limits
+
+- A terminal record with no transaction is nobody's. Even if it has the order and says "keyed", it has no bearing on liability.
+- The dispute's `already_paid_order` is compared exactly. If it says "#315", a receipt for "315" is for a separate order.
+- A reprint that keeps its original's `id` refuses the case.
+- A parcel may match any one of the purchase's receipts, though another gives a different address.
+
 ## The rules
 
 Each dispute reason lists its defenses, and each defense lists requirements that all have to be met. [examples/rules.json](examples/rules.json) is an illustration, and not any card network's rules.
@@ -99,24 +106,26 @@ Every reason also requires proof of a `refund` that's claimed, a `link` to the p
 Which documents are used:
 
 - A well-formed case is refused only if a document's id is repeated, or the rules don't have its reason exactly once.
-- Every document that a defense is tested on, or that's listed, concerns the disputed purchase. It contradicts nothing about the payment, and names either its transaction or an order that the case ties to this payment and that's not in doubt, as "Order numbers" says.
+- Every document that a defense is tested on, or that's listed, concerns the disputed purchase. It contradicts nothing about the payment, apart from a refund's order. It names either the transaction or an order that the case ties to this payment, and that number is free of doubt, as "Order numbers" and "Transaction numbers" say.
 - Exactly the documents that NOTES.md allows are used, and every other is shown as set aside. So no declined record, reprint, unfinished refund, or late or undelivered parcel is used, nor a parcel for another address than the usable receipts give.
 - If a receipt names the payment's transaction, contradicts nothing about it and has an address, then a parcel is used only if it went there, or to another receipt's address. That holds even if the receipt was set aside for doubt about its order.
-- A document that names only an order number is never used if an approved terminal record of another of the shop's transactions has that number.
-- Reprints, and declined tries under another transaction from the payment's day or earlier, change nothing in a verdict but the list of what's set aside. That they add only their own lines to it is only tested.
+- A document that names only an order number is never used if an approved terminal record of another of the shop's transactions has that number. Nor is it if such a record names no order, and another document of its transaction and day has the number.
+- A parcel or a refund that names only the transaction, with no order or card, is never used from the day of a record that shows the number is shared.
+- Reprints, and declined tries under another transaction from the payment's day or earlier, change nothing in a verdict but the list of what's set aside, unless the try's transaction was approved that day on a record with no order. That they add only their own lines to it is only tested.
 
 The amounts:
 
 - The refunded, contested and conceded amounts add up to the disputed amount. "Accept" is recommended exactly when all of it is conceded, and "contest" when none is.
 - Each defense contests exactly what NOTES.md says that the usable documents allow, with missing goods priced as it says. The one that contests most is chosen, and the first in a tie.
 - Nothing is contested unless the listed documents meet each of that defense's requirements, and no more than they back, less any goods that they show were refunded.
-- Every completed refund of the purchase is used, unless it names an order that's in doubt, or needs a link and none is usable. A dispute is never accepted if those come to more than the issuer deducted, and what's conceded never takes them above the payment.
+- A completed refund that names the payment's transaction, and otherwise fits it, is counted whatever its order, unless an approved terminal record that names a transaction, and contradicts the payment, has either number.
+- Every completed refund that NOTES.md ties to the purchase is used, unless it needs a link and none is usable. A dispute is never accepted if those come to more than the issuer deducted, and what's conceded never takes them above the payment.
 
 The list:
 
 - Every listed document supports a requirement of the chosen defense, which is one that the rules give for the dispute's reason, or is a refund, a link or a receipt with a listed parcel's address.
 - The list names no document twice, and gives the same amounts as all the usable documents. A document with only an order number has a link for that number listed too, unless the dispute gives it. If a listed receipt has an address, every listed parcel matches a listed receipt.
-- No one document can be left out without losing one of those three things. A link is listed only if a listed document needs it, and a document that's only a link is the only link.
+- No one document can be left out without losing one of those three things. A link is listed only if a listed document needs it, and a document that's only a link is the only link. No refund or uncertain parcel is listed as one.
 
 Liability:
 
@@ -133,10 +142,10 @@ Where the proofs stop:
 
 ## What's only tested
 
-- That verdicts match a plain model, on generated cases with every requirement, up to three defenses, and addresses.
+- That verdicts match a plain model, on generated cases with every requirement, up to three defenses, addresses, and shared numbers.
 - That judging just the listed documents gives the same amounts again, and sets none aside.
 - The reason that's given for setting a document aside, and which of a party's explanations is given for liability.
-- Reading JSON, writing the verdict as text or JSON, the command, and adding the library to another project.
+- Reading JSON, writing the verdict as text or JSON, with one defense marked as chosen, the command, and adding the library to another project.
 
 ## What's checked at run time
 
