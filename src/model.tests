@@ -53,7 +53,7 @@ fn is_trusted(plan: Plan, tie: Tie) -> Bool {
 }
 
 // Whether a sheet that names T1 could be for another payment with that number.
-fn is_uncertain(plan: Plan, sheet: Sheet) -> Bool {
+pub fn is_uncertain(plan: Plan, sheet: Sheet) -> Bool {
   // Each of those payments has a day, and maybe a card.
   var others = plan.twins.filter(twin => twin.shares_number).map(twin => (twin.day, twin.card))
   for slip in plan.sheets.filter(one => one.paper.is_approval()) {

@@ -124,6 +124,11 @@ test "an uncertain document needs an order that's known, undoubted and unshared"
   expect objection(tried, [other(), slip(), document("b", terminal(), "T2", "7")]) == shared
 }
 
+test "another purchase's receipt shares that order too" {
+  theirs = document("theirs", samples.receipt(), "T2", "7")
+  expect objection(box(order: "7"), [other(), bill(), theirs]) == shared
+}
+
 test "that outranks a return number, and a contradiction is told first" {
   expect objection(back("R-7"), [other(), slip()]) == shared
   expect objection(back("R-7"), [other(), slip()], "7") == "it's for another order"

@@ -109,7 +109,12 @@ test "another purchase's documents change nothing, unless they show a typo or a 
       one => one.paper.kind is :parcel | :refund and one.tie is :transaction | :both | :second_order
     )
 
+    // An uncertain document may go by order 8, which the other purchase shares.
+    goes_by_their_order = not plan.gives_order
+      and plan.sheets.any(one => one.tie == :second_order and model.is_uncertain(plan, one))
+
     others = plan.sheets.filter(one => match one.tie {
+      :other_purchase if goes_by_their_order => one.paper == :declined
       :other_purchase => not (may_be_typo and one.paper.is_approval())
       :other_card => not (may_be_uncertain and one.paper.is_approval())
       else => false
