@@ -1,9 +1,10 @@
 # Notes
 
 ## Open questions about the spec
-- **Does a record of the payment's transaction and amount, from another day, share the number if its order differs only from the links'?** Taken as no, since an order contradicts the payment only if the dispute gives another. If that record is another customer's, their parcel can be used, which rule 1 may be meant to stop.
-- **Does a declined record of the payment count as one of its links, if nothing else gives the order?** Taken as yes, as it already gives the payment an order, though it's never listed. So it can tie an uncertain document, or show that a refund is a typo.
-- **Should a declined try cast doubt on its order if another payment with this one's transaction number was then approved, with no order?** Taken as no, since rule 7's exception is for another transaction. A parcel with only that order may then be the other payment's, which rule 8 may be meant to stop.
+- **Should rule 10 hold when the order record is set aside, as its order is shared or in doubt?** Taken as no, since the rest is then "judged as today". So a receipt or a `whole_order` parcel that names the transaction can back the whole payment, though the record lists others.
+- **Is a record that's set aside still a link?** Taken as yes, like any other. So if it gives one order and the terminal record another, neither is trusted.
+- **May another payment's refund be dated before that payment?** Taken as yes, from the order record's date on, which is the only limit that was given.
+- **Do goods that another payment's refund names count on a receipt that's this payment's alone?** Taken as yes, since the cardholder has had that money back. If both payments bought the same item, the refund may have been for the other's.
 
 ## Rules that must always hold
 1. A defense never relies on a document belonging to another purchase.
@@ -12,41 +13,60 @@
 4. A shop is never told to contest more than the listed documents back up.
 5. A shop is never told to give back more than it was paid, or to accept a dispute that it has refunded. A refund that can't be tied to the payment is shown as set aside, and isn't counted. A completed refund that names the payment's transaction, and otherwise fits it, is counted whatever its order, unless another approved payment has either number.
 6. The card's issuer is never called liable for a keyed number, or for a chip card that the shop chose to swipe. That's judged by the records that fit the payment.
-7. A declined try under another transaction, from the payment's day or earlier, or a reprint with an id of its own, changes nothing in a verdict except to add its own line to those set aside. The exception is a try whose transaction went through: if an approved terminal record with its merchant, transaction and day names no order, the try casts doubt on its order number.
-8. A parcel or a refund that names only an order number is never used when the records show that another of the shop's payments was approved for that number.
+7. A declined try under another transaction, from the payment's day or earlier, or a reprint with an id of its own, changes nothing in a verdict except to add its own line to those set aside. The exception is a try whose transaction went through: if an approved terminal record with its merchant, transaction and day names no order, the try casts doubt on its order number. "Order records" below says which receipts are no reprints, and which tries get more grace.
+8. A parcel or a refund that names only an order number is never used when the records show that another of the shop's payments was approved for that number, unless the order record lists that payment.
 9. A parcel or a refund that names only a shared transaction number is never used from the other payment's day on.
+10. A document for the whole order never defends money that the order's other payments already covered.
+11. Another payment's refund never counts toward this dispute's "Refunded".
 
 ## Other rules
 Matching documents:
 - Merchants, transactions, orders and items are compared exactly. A document with no currency is taken to be in the payment's.
-- Terminal records and receipts are from the payment's day. Refunds and deliveries are from that day or later.
+- Terminal records and receipts are from the payment's day. Refunds and deliveries are from that day or later. An order record widens this, as below.
 - A different amount doesn't make a document another purchase's, since the amount may be what's disputed.
 - A terminal record with no transaction is nobody's. It's set aside and has no bearing on liability. It casts doubt on its order number only if it contradicts the payment.
-- A link is a document that fits the payment, and names both its transaction and an order. A refund is never one, and nor is an uncertain parcel.
+- A link is a document that fits the payment, and names both its transaction and an order. A refund is never one, and nor is an uncertain parcel. A declined record can be one, though it's never listed.
 - The payment's order is the one that the dispute gives, or else the one that its links give, even those that are set aside. If they give two, the order is in doubt, and every document that names an order is set aside, but for the refunds of the next line.
 - A refund that names the payment's transaction, and otherwise fits it, is this purchase's whatever order it names. The exception is a likely typo: an approved terminal record of another of the shop's transactions has the refund's order, and the dispute or a link gives a different one. That refund is set aside as for another order.
-- An approved terminal record with the payment's merchant and transaction that contradicts the payment shows that the number is shared, unless it differs only in its day and has the payment's amount. Either way it's set aside, and has no bearing on liability.
+- An approved terminal record with the payment's merchant and transaction that contradicts the payment shows that the number is shared, unless it differs only in its day and has the payment's amount. Even then it does if it names an order, and a link other than a parcel gives another. Either way it's set aside, and has no bearing on liability.
 - A refund or a parcel that names a shared number is uncertain if it's from such a record's day or later. A record with another card doesn't count against a document with the payment's card.
 - An uncertain document is used only if it names the payment's order, and that order is neither in doubt nor shared. It then needs no link in the list. Otherwise it's set aside for its shared transaction number, unless it contradicts the payment, as by another order than the dispute gives. This outranks the rule on a refund's order.
 - A document with only an order number is set aside if the merchant has that number on a document that contradicts the payment, or if all that links it was set aside.
-- A declined terminal record from the payment's day or earlier casts no such doubt, whatever its transaction, card or currency, but for the exception in rule 7. Nor does a reprint: a receipt that names the payment's transaction and order, has its amount as the total, and contradicts it only by a later date. Both are still set aside.
+- A declined terminal record from the payment's day or earlier casts no such doubt, whatever its transaction, card or currency, but for the exception in rule 7, which a try under the payment's own number never meets. Nor does a reprint: a receipt that names the payment's transaction and order, has its amount as the total, and contradicts it only by a later date. Both are still set aside.
 - A repeated document id refuses the case, even on a reprint, as does a reason that the rules lack or have twice.
+
+Order records:
+- An order record is invalid if it names no order, has no payments, repeats a transaction, or has a payment before its own date.
+- It fits if it lists the payment's transaction and day, and contradicts the payment only by an earlier date, if at all. It's then a link. Two that fit refuse the case.
+- Any other casts doubt on its order number. It's set aside for its contradiction, dates apart, or else because nothing ties it to the payment.
+- If the order is in doubt, or shared even under the next lines, the record is set aside for that reason, and changes no other rule.
+- Otherwise, for the shop's documents that name its order, from its date on:
+  - Receipts and parcels may precede or follow the payment, so such a receipt is no reprint. A receipt from after the filing is set aside for its date, which casts no doubt.
+  - Receipts, parcels and refunds may name another listed transaction, and then any card.
+  - A terminal record with another listed payment's transaction and day is set aside as that payment's, whatever else it says. It casts no doubt, and has no bearing on liability.
+  - The grace for declined tries runs to the last listed payment's day.
+  - With several payments, a refund that names no transaction is set aside for that, whatever else it says. It casts no doubt.
 
 Weighing them:
 - Proof of a refund is a requirement of every reason, whatever the rules list. So a full refund gives "contest", and a partial one at least "contest in part".
 - A link from an order number to the payment is a requirement of every reason too. It's listed when another listed document has only that number.
 - So is a receipt with a listed parcel's address, if the list would otherwise have only receipts for other addresses.
-- "Charged twice" is defended from this purchase's own documents. The dispute names the order that was already paid, and this purchase's receipt has to be for another. The two are compared exactly, so "#315" is another order than "315".
+- So is another payment's refund, if the amounts depend on it.
+- The order record is listed only if the rest of the list, judged without it, would lose a document or give other amounts, under the chosen defense or a better one. No other document is listed just to stand in for it as the link. It comes first, as the only link, with the rest in the case's order.
+- "Charged twice" is defended from this purchase's own documents. The dispute names the order that was already paid, and this purchase's receipt has to be for another. The two are compared exactly, so "#315" is another order than "315". Or else an order record with several payments shows that the amount was due.
 - Liability for the card read is one fixed table, after the usual chip liability shift. The supplied rules only say for which reasons it matters. Online payments and 3-D Secure aren't covered.
 - Declined terminal records are set aside, and so are approved ones that disagree on how the card was read. With none left, liability is unknown.
 - A parcel counts if it was delivered by the day the dispute was filed. If any receipt has an address, the parcel may match any one of the purchase's receipts, and has to match one, apart from case, spacing, commas and periods. A gap between two digits does count. A receipt that only a declined record ties to the payment gives no address. One whose link was set aside for another reason, or that names the transaction and an order that's in doubt, gives its address only if no usable receipt has one. Any other receipt that's set aside gives none.
 - A completed refund counts even if it came after the dispute.
 - A terminal record or a receipt backs up to its own amount. Of several, the one that backs most is used.
 - A parcel marked `whole_order` backs the whole payment. Otherwise parcels back the receipt's total, less the missing goods' share of it. An item that's on several lines is priced at their average. Fractions go to the cardholder.
+- With an order record, receipts and the goods they price are valued against the sum of its payments, this one at the dispute's figure. A `whole_order` parcel is valued as a receipt for the record's total, and so is the record itself for `amount_due`.
+- They back this payment only with what's left after the other payments. Those count as their sum, less their completed refunds' part that names no goods, never below 0. Goods that those refunds name count as refunded goods.
+- A receipt that names the payment's transaction, with a total no higher than the payment, is this payment's alone. Nothing is taken off it, or off its goods, for the other payments.
 - A defense backs as much as its weakest requirement. Defenses aren't added together: the one that contests most is chosen, and the rules' first in a tie. If it's listed twice, only the first is marked as chosen.
 
 Amounts:
-- Refunds count toward the disputed amount, up to all of it, except for the dispute's `deducted_refunds`. For a partial dispute, that's also how to say that a refund was for another part of the payment.
+- This payment's refunds count toward the disputed amount, up to all of it, except for the dispute's `deducted_refunds`. For a partial dispute, that's also how to say that a refund was for another part of the payment.
 - The shop concedes what the defense doesn't back, so a partial dispute is taken to be about that part.
 - A refund that names goods makes up only for those goods. One that names none makes up for anything that isn't backed.
 - Deadlines for filing and for answering aren't checked.
