@@ -39,20 +39,40 @@ pub spec fn names_both(payment: Payment, document: Document) -> Bool {
     and document.purchase.order is not none
 }
 
+// Whether the document names an order, and a link other than a parcel gives another.
+spec fn differs_from_link(payment: Payment, documents: [Document], document: Document) -> Bool {
+  document.purchase.order is not none
+    and documents.any(
+      link => names_both(payment, link)
+        and link.details is not :refund(_) | :delivery(_)
+        and link.purchase.order != document.purchase.order
+    )
+}
+
 // Whether the document is an approved record of another payment with this one's transaction number.
-pub spec fn shares_transaction(payment: Payment, document: Document) -> Bool {
+pub spec fn shares_transaction(
+  payment: Payment,
+  documents: [Document],
+  document: Document,
+) -> Bool {
   document.details is :terminal(record)
     and record.approved
     and document.purchase.merchant == payment.merchant
     and document.purchase.transaction == payment.transaction
     and not agrees(payment, document)
     and not (record.amount == payment.amount
-      and agrees(payment, Document { ..document, date: payment.date }))
+      and agrees(payment, Document { ..document, date: payment.date })
+      and not differs_from_link(payment, documents, document))
 }
 
 // A record with another card doesn't count against a document that's `on_card`, with the payment's.
-spec fn counts_against(payment: Payment, record: Document, on_card: Bool) -> Bool {
-  shares_transaction(payment, record)
+spec fn counts_against(
+  payment: Payment,
+  documents: [Document],
+  record: Document,
+  on_card: Bool,
+) -> Bool {
+  shares_transaction(payment, documents, record)
     and not (on_card and record.purchase.card is some(card) and card != payment.card)
 }
 
@@ -61,7 +81,7 @@ pub spec fn is_uncertain(payment: Payment, documents: [Document], document: Docu
   document.details is :refund(_) | :delivery(_)
     and document.purchase.transaction == payment.transaction
     and documents.any(
-      other => counts_against(payment, other, document.purchase.card == payment.card)
+      other => counts_against(payment, documents, other, document.purchase.card == payment.card)
         and other.date <= document.date
     )
 }
@@ -207,16 +227,19 @@ pub fn Reuse.of(payment: Payment, documents: [Document]) -> Reuse {
 // With `on_card`, the records that have another card are left out.
 fn first_reuse(payment: Payment, documents: [Document], on_card: Bool) -> time.Date? {
   claim every other in documents {
-    if counts_against(payment, other, on_card) { result is some(day) and day <= other.date }
+    if counts_against(payment, documents, other, on_card) {
+      result is some(day) and day <= other.date
+    }
   }
 
   claim result is none or any other in documents {
-    counts_against(payment, other, on_card) and result == other.date
+    counts_against(payment, documents, other, on_card) and result == other.date
   }
 
+  orders = linked_orders(payment, documents)
   var first: time.Date? = none
   for other in documents {
-    if not shows_reuse(payment, other) { continue }
+    if not shows_reuse(payment, orders, other) { continue }
     if on_card and contradiction(payment, other) == :other_card { continue }
     if first is some(day) and day <= other.date { continue }
     first = other.date
@@ -225,15 +248,27 @@ fn first_reuse(payment: Payment, documents: [Document], on_card: Bool) -> time.D
   first
 }
 
-fn shows_reuse(payment: Payment, document: Document) -> Bool {
-  claim result == shares_transaction(payment, document)
+// Parcels are left out, since whether one is a link depends on whether the number was reused.
+fn linked_orders(payment: Payment, documents: [Document]) -> Set<Text> {
+  var orders = Set<Text>()
+  for link in documents {
+    if link.details is :refund(_) | :delivery(_) or link.purchase.transaction is none { continue }
+    if contradiction(payment, link) is none and link.purchase.order is some(order) {
+      _ = orders.add(order)
+    }
+  }
 
+  orders
+}
+
+fn shows_reuse(payment: Payment, orders: Set<Text>, document: Document) -> Bool {
   :terminal(record) = document.details else return false
   if not record.approved or document.purchase.transaction != payment.transaction { return false }
   match contradiction(payment, document) {
     none | some(:other_merchant) => false
     // The payment itself may have been recorded again, as in the next day's batch.
     some(:wrong_date) => record.amount != payment.amount
+      or (document.purchase.order is some(theirs) and orders.any(ours => ours != theirs))
     some(_) => true
   }
 }
@@ -507,6 +542,6 @@ pub proof fn noise_shares_no_number(payment: Payment, documents: [Document]) {
 
   // Only an approved record shares the number, and none of those is noise.
   prove every one in documents {
-    if shares_transaction(payment, one) { rest.has(one) }
+    if shares_transaction(payment, documents, one) { rest.has(one) }
   }
 }

@@ -54,8 +54,15 @@ fn is_trusted(plan: Plan, tie: Tie) -> Bool {
 
 // Whether a sheet that names T1 could be for another payment with that number.
 pub fn is_uncertain(plan: Plan, sheet: Sheet) -> Bool {
+  has_order = plan.gives_order
+    or plan.sheets.any(
+      one => one.tie is :both | :second_order and one.paper.kind is :terminal | :receipt
+    )
+
   // Each of those payments has a day, and maybe a card.
-  var others = plan.twins.filter(twin => twin.shares_number).map(twin => (twin.day, twin.card))
+  var others = plan.twins
+    .filter(twin => twin.shares_number or (twin == :next_order and has_order))
+    .map(twin => (twin.day, twin.card))
   for slip in plan.sheets.filter(one => one.paper.is_approval()) {
     if slip.tie == :other_card or (slip.tie == :second_order and plan.gives_order) {
       others.push((slip.paper.day, slip.tie.card))

@@ -87,15 +87,17 @@ pub table Stray  | paper: Paper   | transaction: Name | day: Int | casts_doubt: 
   earlier_parcel | :everything    | "T1"              | 9        | true
 }
 
-// Terminal records from other days that have the payment's transaction number, and no order.
-pub table Twin   | paper: Paper | day: Int | card: LastFour? | shares_number: Bool {
-  other_customer | :chip_for_70 | 13       | "1111"          | true
-  same_price     | :keyed       | 11       | "1111"          | true
-  same_card      | :chip_for_70 | 14       | "4242"          | true
-  no_card        | :chip_for_70 | 21       | none            | true
-  day_before     | :chip_for_70 | 9        | none            | true
-  late_batch     | :keyed       | 11       | "4242"          | false
-  turned_down    | :declined    | 11       | "1111"          | false
+// Terminal records from other days that have the payment's transaction number.
+pub table Twin   | paper: Paper | day: Int | card: LastFour? | order: Name? | shares_number: Bool {
+  other_customer | :chip_for_70 | 13       | "1111"          | none         | true
+  same_price     | :keyed       | 11       | "1111"          | none         | true
+  same_card      | :chip_for_70 | 14       | "4242"          | none         | true
+  no_card        | :chip_for_70 | 21       | none            | none         | true
+  day_before     | :chip_for_70 | 9        | none            | none         | true
+  late_batch     | :keyed       | 11       | "4242"          | none         | false
+  turned_down    | :declined    | 11       | "1111"          | none         | false
+  // This one shares it too, if the payment is known to be for another order.
+  next_order     | :chip        | 11       | none            | "9"          | false
 }
 
 pub data Plan {
@@ -189,7 +191,7 @@ pub fn Plan.documents(self) -> List<Document> {
   }
 
   for at, twin in @twins {
-    var document = samples.document("twin {at}", twin.paper.details)
+    var document = samples.document("twin {at}", twin.paper.details, order: twin.order)
     document.date = samples.march(twin.day)
     document.purchase.card = twin.card
     documents.push(document)

@@ -87,6 +87,22 @@ test "a record that differs only in its day, and has the payment's amount, share
     """
 }
 
+fn batch_for(take order: Name) -> Document {
+  Document { ..document("batch", terminal(), order: order), date: march(11) }
+}
+
+test "but it does if a link gives another order than the record's" {
+  link = each(slip(), bill(), document("declined", terminal(approved: false), order: "7"))
+  expect objection(each(box(), back()), [link, batch_for("8")]) == shared
+  expect objection(box(), [link, batch_for("7")]) is none
+  expect objection(box(), [link, document("b", terminal(), order: "8"), batch_for("7")]) == shared
+}
+
+test "a parcel's order or a refund's isn't enough for that" {
+  early = Document { ..each(box(order: "7"), back("7")), id: "early", date: march(10) }
+  expect objection(box(), [early, batch_for("8")]) is none
+}
+
 test "any other contradiction on an approved record shares the number" {
   var near = List.filled(5, document("other", terminal()))
   near[0].purchase.card = "1111"

@@ -161,7 +161,14 @@ pub spec fn usable(dispute: Dispute, documents: [Document]) -> [Document] {
             and other.purchase.transaction == document.purchase.transaction
             and other.date <= document.date {
           matching.agrees(payment, Document { ..other, date: payment.date })
-            and (other.date == payment.date or record.amount == payment.amount)
+            and (other.date == payment.date
+              or (record.amount == payment.amount
+                and (other.purchase.order is none or every link in documents {
+                  if link.details is not :refund(_) | :delivery(_)
+                      and matching.names_both(payment, link) {
+                    link.purchase.order == other.purchase.order
+                  }
+                })))
         }
       }
     }
