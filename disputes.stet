@@ -12,7 +12,8 @@ import ./src/records
 import ./src/report
 import ./src/screening
 
-pub fn judge(rules: Rules, case: Case) -> Verdict fails LookupError | RepeatedDocument {
+pub fn judge(rules: Rules, case: Case) -> Verdict
+    fails LookupError | RepeatedDocument | RivalOrderRecords {
   // So all that's proved of that function holds for this one.
   claim same as judging.judge
 
@@ -47,6 +48,8 @@ pub type Delivery = records.Delivery
 pub type DeliveryStatus = records.DeliveryStatus
 pub type Contents = records.Contents
 pub type Packed = records.Packed
+pub type OrderRecord = records.OrderRecord
+pub type ListedPayment = records.ListedPayment
 pub type Amount = records.Amount
 pub type Quantity = records.Quantity
 pub type Name = records.Name
@@ -70,3 +73,4 @@ pub type Mismatch = matching.Mismatch
 // Why a case is refused.
 pub type LookupError = reasons.LookupError
 pub type RepeatedDocument = judging.RepeatedDocument
+pub type RivalOrderRecords = judging.RivalOrderRecords

@@ -30,7 +30,7 @@ pub spec fn meets(dispute: Dispute, document: Document, needed: Requirement) -> 
     }
     :delivery(parcel) => parcel.status == :delivered
       and (needed == :delivered or (needed == :signed_delivery and parcel.signed))
-    :refund(_) => false
+    :refund(_) | :order(_) => false
   }
 }
 
@@ -58,7 +58,7 @@ pub spec fn backs(
         :receipt(receipt) => amount <= receipt.total
         :delivery(parcel) => parcel.contents == :whole_order
           or any bill in documents { amount <= goods_value(dispute, documents, needed, bill) }
-        :refund(_) => false
+        :refund(_) | :order(_) => false
       }
     })
 }

@@ -102,7 +102,7 @@ pub fn backed(dispute: Dispute, documents: [Document], requirement: Requirement)
         tally.add_parcel(contents)
         has_parcel = true
       }
-      :refund(_) => {}
+      :refund(_) | :order(_) => {}
     }
   }
 

@@ -7,7 +7,7 @@ import ./evidence { Exhibit }
 import ./liability { Liability }
 import ./matching { Reuse }
 import ./reasons { Defense, Reason, Requirement, Rules }
-import ./records { Amount, Case, Dispute, Document, Name }
+import ./records { Amount, Case, Dispute, Document, Name, Payment }
 import ./screening { SetAside }
 import ./usability
 
@@ -30,15 +30,25 @@ pub RepeatedDocument is Shown {
   fn text(self) -> Text { "more than one document has the id \"{@id}\"" }
 }
 
+// Two order records fit the payment, and nothing says which is right.
+pub data RivalOrderRecords { first: Name, second: Name }
+
+pub RivalOrderRecords is Shown {
+  fn text(self) -> Text {
+    "the order records \"{@first}\" and \"{@second}\" both fit the payment"
+  }
+}
+
 pub fn judge(rules: Rules, case: Case) -> Verdict {
   spec dispute = case.dispute
   spec usable = screening.screen(case).usable
   spec reuse = Reuse.of(dispute.payment, case.documents)
 
-  // A case is refused only for its reason or a repeated id.
+  // A case is refused only for its reason, a repeated id or a second order record.
   claim succeeds
     == (rules.reasons.count(reason => reason.code == dispute.reason) == 1
-      and has_distinct_ids(case.documents))
+      and has_distinct_ids(case.documents)
+      and case.documents.count(one => matching.is_order_record(dispute.payment, one)) <= 1)
 
   // Each defense is tested, and only on the usable documents, which are all this purchase's.
   claim if succeeds {
@@ -212,6 +222,7 @@ pub fn judge(rules: Rules, case: Case) -> Verdict {
 
   reason = rules.reason(case.dispute.reason)
   check_ids(case.documents)
+  check_order_records(case.dispute.payment, case.documents)
   screened = screening.screen(case)
   findings = reason.defenses.map(defense => try_defense(case.dispute, screened.usable, defense))
   defense = strongest(findings)
@@ -310,6 +321,14 @@ fn check_ids(documents: [Document]) {
     }
 
     if not seen.add(document.id) { fail RepeatedDocument { id: document.id } }
+  }
+}
+
+fn check_order_records(payment: Payment, documents: [Document]) {
+  claim succeeds == (documents.count(one => matching.is_order_record(payment, one)) <= 1)
+
+  if documents.filter(one => matching.is_fitting_record(payment, one)) is [first, second, ..] {
+    fail RivalOrderRecords { first: first.id, second: second.id }
   }
 }
 

@@ -5,7 +5,7 @@
 // only if it leads to this payment and to no other. Terminals reuse transaction numbers too, so
 // from the day that another payment has this one's, a refund or a parcel needs the order as well.
 import time
-import ./records { Document, Name, Payment }
+import ./records { Document, Name, OrderRecord, Payment }
 
 pub table Mismatch   | explanation: Str {
   other_merchant     | "it's from another merchant"
@@ -28,14 +28,24 @@ pub spec fn agrees(payment: Payment, document: Document) -> Bool {
     and (stated.card is none or stated.card == payment.card)
     and (stated.currency is none or stated.currency == payment.currency)
     and (stated.order is none or payment.order is none or stated.order == payment.order)
-    and document.date >= payment.date
-    and (document.date == payment.date or document.details is :refund(_) | :delivery(_))
+    and match document.details {
+      :terminal(_) | :receipt(_) => document.date == payment.date
+      :refund(_) | :delivery(_) => document.date >= payment.date
+      :order(record) => any listed in record.payments {
+        listed.transaction == payment.transaction and listed.date == payment.date
+      }
+    }
+}
+
+// Whether the document is an order record that lists the payment, and fits it.
+pub spec fn is_order_record(payment: Payment, document: Document) -> Bool {
+  document.details is :order(_) and agrees(payment, document)
 }
 
 // Whether the document fits the payment, and has both its transaction and an order.
 pub spec fn names_both(payment: Payment, document: Document) -> Bool {
   agrees(payment, document)
-    and document.purchase.transaction is not none
+    and (document.purchase.transaction is not none or document.details is :order(_))
     and document.purchase.order is not none
 }
 
@@ -96,7 +106,9 @@ pub spec fn gives_order(payment: Payment, documents: [Document], document: Docum
 // Whether it's only an order number that ties the document, and the dispute doesn't give that
 // number.
 pub spec fn goes_by_order(payment: Payment, document: Document) -> Bool {
-  document.purchase.transaction is none and payment.order is none
+  document.purchase.transaction is none
+    and payment.order is none
+    and document.details is not :order(_)
 }
 
 // Whether the documents that were chosen from a case's have any link that this one needs.
@@ -193,6 +205,7 @@ spec fn is_mistyped(payment: Payment, documents: [Document], refund: Document) -
 // What it means for one of a case's documents to concern the disputed purchase.
 pub spec fn belongs(payment: Payment, documents: [Document], document: Document) -> Bool {
   is_certain = document.purchase.transaction == payment.transaction
+    and document.details is not :order(_)
     and not is_uncertain(payment, documents, document)
   if is_certain and refunds_payment(payment, document) {
     return not is_mistyped(payment, documents, document)
@@ -252,7 +265,7 @@ fn first_reuse(payment: Payment, documents: [Document], on_card: Bool) -> time.D
 fn linked_orders(payment: Payment, documents: [Document]) -> Set<Text> {
   var orders = Set<Text>()
   for link in documents {
-    if link.details is :refund(_) | :delivery(_) or link.purchase.transaction is none { continue }
+    if link.details is :refund(_) | :delivery(_) or not names_transaction(link) { continue }
     if contradiction(payment, link) is none and link.purchase.order is some(order) {
       _ = orders.add(order)
     }
@@ -396,7 +409,7 @@ fn suggests_another_sale(payment: Payment, document: Document) -> Bool {
       and document.date > payment.date
       and document.purchase.transaction == payment.transaction
       and receipt.total == payment.amount)
-    :refund(_) | :delivery(_) => true
+    :refund(_) | :delivery(_) | :order(_) => true
   }
 }
 
@@ -416,7 +429,8 @@ pub fn mismatch(payment: Payment, numbers: Numbers, document: Document) -> Misma
     return if is_tied_by_order { none } else { :transaction_shared }
   }
 
-  if stated.transaction is not none {
+  // An order record speaks for its whole order, so it's only as good as that number.
+  if stated.transaction is not none and document.details is not :order(_) {
     return if stated.order is not none and order is :in_doubt { :order_in_doubt } else { none }
   }
 
@@ -455,7 +469,7 @@ pub fn is_link(payment: Payment, reuse: Reuse, document: Document) -> Bool {
       and document.details is not :refund(_)
       and not reuse.covers(payment, document))
 
-  document.purchase.transaction is not none
+  names_transaction(document)
     and document.purchase.order is not none
     and document.details is not :refund(_)
     and contradiction(payment, document) is none
@@ -464,7 +478,18 @@ pub fn is_link(payment: Payment, reuse: Reuse, document: Document) -> Bool {
 
 // Whether it takes another document to show that this one concerns the payment.
 pub fn needs_link(payment: Payment, document: Document) -> Bool {
-  document.purchase.transaction is none and payment.order is none
+  not names_transaction(document) and payment.order is none
+}
+
+// An order record names its transactions in its list of payments.
+fn names_transaction(document: Document) -> Bool {
+  document.purchase.transaction is not none or document.details is :order(_)
+}
+
+pub fn is_fitting_record(payment: Payment, document: Document) -> Bool {
+  claim result == is_order_record(payment, document)
+
+  document.details is :order(_) and contradiction(payment, document) is none
 }
 
 fn contradiction(payment: Payment, document: Document) -> Mismatch? {
@@ -482,12 +507,16 @@ fn contradiction(payment: Payment, document: Document) -> Mismatch? {
     return :other_order
   }
 
-  date_fits = match document.details {
-    :terminal(_) | :receipt(_) => document.date == payment.date
-    :refund(_) | :delivery(_) => document.date >= payment.date
+  match document.details {
+    :terminal(_) | :receipt(_) if document.date != payment.date => :wrong_date
+    :refund(_) | :delivery(_) if document.date < payment.date => :wrong_date
+    :order(record) if not lists(record, payment.transaction, payment.date) => :no_link
+    else => none
   }
+}
 
-  if date_fits { none } else { :wrong_date }
+fn lists(record: OrderRecord, transaction: Name, day: time.Date) -> Bool {
+  record.payments.any(listed => listed.transaction == transaction and listed.date == day)
 }
 
 // No document of another purchase gets in, and none of this purchase's is left out.

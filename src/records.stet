@@ -44,6 +44,10 @@ pub data Payment {
 
 // `id` is the document's own number, such as a refund's reference or a parcel's tracking number.
 pub data Document { id: Name, date: time.Date, purchase: Reference, details: Details }
+  where details is not :order(_) or purchase.order is not none,
+    "an order record has to name its order",
+    not (details is :order(record) and record.payments.any(listed => listed.date < date)),
+    "a payment can't be from before its order was opened"
 
 // What a document says about the purchase that it concerns.
 pub data Reference {
@@ -54,7 +58,12 @@ pub data Reference {
   currency: Currency? = none,
 }
 
-pub type Details = terminal(TerminalRecord) | receipt(Receipt) | refund(Refund) | delivery(Delivery)
+pub type Details =
+  | terminal(TerminalRecord)
+  | receipt(Receipt)
+  | refund(Refund)
+  | delivery(Delivery)
+  | order(OrderRecord)
 
 pub data TerminalRecord { amount: Amount, approved: Bool, reading: Reading }
 
@@ -104,6 +113,17 @@ pub data Delivery {
 
 pub type Contents = whole_order | items(List<Packed>)
 pub data Packed { item: Name, quantity: Quantity }
+
+// All the payments for one order. Its document is dated the day that the order was opened.
+pub data OrderRecord { total: Amount, payments: List<ListedPayment> }
+  where not payments.is_empty(), "an order record needs at least one payment",
+    not repeats_transaction(payments), "a transaction is listed twice"
+
+pub data ListedPayment { transaction: Name, date: time.Date, amount: Amount }
+
+fn repeats_transaction(payments: [ListedPayment]) -> Bool {
+  Set.of(payments.map(listed => listed.transaction)).size < payments.size
+}
 
 pub Case is Json
 pub Details is Json { tag = :member("kind") }

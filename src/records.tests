@@ -6,7 +6,7 @@ fn refusal(from: Str, to: Str) -> Text {
   "accepted"
 }
 
-test "a case is read with every kind of document" {
+test "a case is read with its documents" {
   case = Case.from_json(sample)
   expect case.dispute.payment.transaction == "T-7781"
   expect case.documents.size == 6
@@ -41,4 +41,27 @@ test "a malformed field is refused" {
   expect refusal("6000", "60.5").starts_with("documents[1].details.lines[0].amount: ")
   expect refusal("6000", "-1").starts_with("documents[1].details.lines[0].amount: ")
   expect refusal(`"order": "316"`, `"ordre": "316"`).starts_with("documents[4].purchase.ordre: ")
+}
+
+// Returns why the sample is refused with an order record of November 1 put first.
+fn with_order_record(purchase: Str, payments: [Str]) -> Text {
+  details = `{"kind": "order", "total": 100, "payments": [` + payments.join(", ") + "]}"
+  record =
+    `{"id": "sale", "date": "2026-11-01", "purchase": ` + purchase + `, "details": ` + details
+  refusal(`"documents": [`, `"documents": [` + record + "},")
+}
+
+test "an order record names its order, and lists each payment once, from its own date on" {
+  order = `{"merchant": "shop", "order": "315"}`
+  deposit = `{"transaction": "T0", "date": "2026-11-01", "amount": 30}`
+  balance = `{"transaction": "T1", "date": "2026-11-02", "amount": 70}`
+  expect with_order_record(order, [deposit, balance]) == "accepted"
+  expect with_order_record(`{"merchant": "shop", "transaction": "T1"}`, [balance])
+    == "documents[0]: an order record has to name its order"
+  expect with_order_record(order, [])
+    == "documents[0].details: an order record needs at least one payment"
+  expect with_order_record(order, [deposit, balance.replace("T1", "T0")])
+    == "documents[0].details: a transaction is listed twice"
+  expect with_order_record(order, [balance, deposit.replace("11-01", "10-31")])
+    == "documents[0]: a payment can't be from before its order was opened"
 }

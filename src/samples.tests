@@ -1,8 +1,8 @@
 // Builds the cases that the tests share: payment T1 of 100.00 on March 10, for order 7.
 import time
 import ./records {
-  Amount, Contents, Credit, Delivery, Details, Dispute, Document, Method, Name, Payment, Reading,
-  Receipt, Reference, Refund, TerminalRecord,
+  Amount, Contents, Credit, Delivery, Details, Dispute, Document, ListedPayment, Method, Name,
+  OrderRecord, Payment, Reading, Receipt, Reference, Refund, TerminalRecord,
 }
 
 pub fn march(day: Int) -> time.Date { time.Date.of(2026, 3, day) else panic("March has 31 days") }
@@ -48,4 +48,14 @@ pub fn refund(amount: Amount, take items: List<Credit> = []) -> Details {
 
 pub fn parcel(take contents: Contents = :whole_order, signed: Bool = false) -> Details {
   :delivery(Delivery { status: :delivered, contents, signed })
+}
+
+pub fn listed(take transaction: Name, day: Int, amount: Amount) -> ListedPayment {
+  ListedPayment { transaction, date: march(day), amount }
+}
+
+// The record of order 7, which was opened on March 3. It lists the others, and then the payment.
+pub fn order_record(total: Amount = 10_000, others: [ListedPayment] = []) -> Document {
+  record = OrderRecord { total, payments: others + [listed("T1", 10, 10_000)] }
+  Document { ..document("sale", :order(record), none, "7"), date: march(3) }
 }

@@ -154,7 +154,7 @@ fn Facts.of(case: Case, numbers: Numbers) -> Facts {
           _ = facts.direct_addresses.add(address)
         }
       }
-      :refund(_) | :delivery(_) => {}
+      :refund(_) | :delivery(_) | :order(_) => {}
     }
   }
 
@@ -171,6 +171,6 @@ fn flaw_in(document: Document, dispute: Dispute, facts: Facts) -> Flaw? {
     :delivery(parcel) if parcel.status != :delivered => :not_delivered
     :delivery(_) if document.date > dispute.filed => :after_dispute
     :delivery(_) if not addresses.allow(facts.addresses, document) => :wrong_address
-    :terminal(_) | :receipt(_) | :refund(_) | :delivery(_) => none
+    :terminal(_) | :receipt(_) | :refund(_) | :delivery(_) | :order(_) => none
   }
 }

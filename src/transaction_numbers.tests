@@ -29,7 +29,7 @@ fn back(take order: Name? = none) -> Document {
 }
 
 // Why the document is set aside, or none if it's usable.
-fn objection(tried: Document, others: [Document], take order: Name? = none) -> Text? {
+pub fn objection(tried: Document, others: [Document], take order: Name? = none) -> Text? {
   var dispute = samples.dispute()
   dispute.payment.order = order
   text = report_on(others + [tried], dispute)

@@ -60,7 +60,7 @@ pub spec fn is_sound(dispute: Dispute, documents: [Document], document: Document
   payment = dispute.payment
   matching.belongs(payment, documents, document) and match document.details {
     :terminal(record) => record.approved and is_undisputed(payment, documents, record.reading)
-    :receipt(_) => true
+    :receipt(_) | :order(_) => true
     :refund(refund) => refund.status == :completed
     :delivery(parcel) => parcel.status == :delivered
       and document.date <= dispute.filed
@@ -179,7 +179,7 @@ pub spec fn usable(dispute: Dispute, documents: [Document]) -> [Document] {
     match document.details {
       :terminal(record) => record.approved
       :receipt(_) => document.date == payment.date
-      :refund(_) | :delivery(_) => true
+      :refund(_) | :delivery(_) | :order(_) => true
     }
   }
 

@@ -7,8 +7,8 @@ import ./model
 import ./plans { Plan }
 import ./reasons { Defense, Reason, Requirement, Rules }
 import ./records {
-  Amount, Case, Currency, Details, Dispute, Document, LastFour, Name, Reading, Receipt, Reference,
-  TerminalRecord,
+  Amount, Case, Currency, Details, Dispute, Document, LastFour, ListedPayment, Name, OrderRecord,
+  Payment, Reading, Receipt, Reference, TerminalRecord,
 }
 import ./samples
 import ./screening { SetAside }
@@ -177,6 +177,28 @@ test "the documents' order doesn't change the amounts or who is liable" (seed: u
   })
 }
 
+// The record as a document. If it `fits`, its first payment becomes the disputed one.
+fn record_of(payment: Payment, take id: Name, record: OrderRecord, fits: Bool) -> Document {
+  var payments = List<ListedPayment>()
+  for at, listed in record.payments {
+    transaction: Name = if fits and at == 0 {
+      payment.transaction
+    } else {
+      "{payment.transaction}-{at}"
+    }
+
+    payments.push(ListedPayment { transaction, date: payment.date, amount: listed.amount })
+  }
+
+  order: Name = if fits { payment.order else "7" } else { "not {payment.order else "7"}" }
+  Document {
+    id,
+    date: payment.date,
+    purchase: Reference { merchant: payment.merchant, order },
+    details: :order(OrderRecord { total: record.total, payments }),
+  }
+}
+
 // Here the amounts and quantities are any that the types allow, and every document is this sale's.
 test "odd amounts never lead the shop to pay back more than it was paid" (
   dispute: Dispute,
@@ -187,7 +209,14 @@ test "odd amounts never lead the shop to pay back more than it was paid" (
   purchase = Reference { merchant: payment.merchant, transaction: payment.transaction }
   var documents = List<Document>(), paid_back: i128 = 0
   for at, details in given {
-    documents.push(Document { id: "{at}", date: payment.date, purchase, details })
+    documents.push(
+      if details is :order(record) {
+        record_of(payment, "{at}", record, fits: not documents.any(one => one.details is :order(_)))
+      } else {
+        Document { id: "{at}", date: payment.date, purchase, details }
+      }
+    )
+
     if details is :refund(refund) and refund.status == :completed { paid_back += refund.amount }
   }
 

@@ -32,7 +32,7 @@ spec fn has_addresses(case: Case, found: Set<Text>, by_order: Bool) -> Bool {
 spec fn is_flawless(document: Document, dispute: Dispute, facts: Facts) -> Bool {
   match document.details {
     :terminal(record) => record.approved and facts.readings.size <= 1
-    :receipt(_) => true
+    :receipt(_) | :order(_) => true
     :refund(refund) => refund.status == :completed
     :delivery(parcel) => parcel.status == :delivered
       and document.date <= dispute.filed
