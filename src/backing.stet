@@ -7,6 +7,7 @@ import ./goods
 import ./liability
 import ./reasons { Requirement }
 import ./records { Dispute, Document, Packed }
+import ./sales { Sale }
 
 pub spec fn meets(dispute: Dispute, document: Document, needed: Requirement) -> Bool {
   order = document.purchase.order
@@ -47,6 +48,7 @@ pub spec fn bears_on(dispute: Dispute, document: Document, needed: Requirement) 
 // Whether the documents account for at least this much of the payment, under one requirement.
 pub spec fn backs(
   dispute: Dispute,
+  sale: Sale,
   documents: [Document],
   needed: Requirement,
   amount: Int,
@@ -55,24 +57,49 @@ pub spec fn backs(
     or (amount <= dispute.payment.amount and any document in documents {
       meets(dispute, document, needed) and match document.details {
         :terminal(record) => amount <= record.amount
-        :receipt(receipt) => amount <= receipt.total
-        :delivery(parcel) => parcel.contents == :whole_order
-          or any bill in documents { amount <= goods_value(dispute, documents, needed, bill) }
+        :receipt(_) => amount <= face_value(dispute, sale, documents, document)
+        :delivery(parcel) => (parcel.contents == :whole_order
+            and amount <= left_of(dispute, sale, documents, sale.total))
+          or any bill in documents {
+            amount <= goods_value(dispute, sale, documents, needed, bill)
+          }
         :refund(_) | :order(_) => false
       }
     })
 }
 
+// What a receipt for the whole order, with this total, leaves after the other payments.
+pub spec fn left_of(dispute: Dispute, sale: Sale, _documents: [Document], total: Int) -> Int {
+  min(total, dispute.payment.amount + sale.others) - sale.others
+}
+
+// Whether the document is a receipt for this payment alone.
+pub spec fn is_own_receipt(dispute: Dispute, document: Document) -> Bool {
+  document.details is :receipt(receipt)
+    and document.purchase.transaction == dispute.payment.transaction
+    and receipt.total <= dispute.payment.amount
+}
+
+pub spec fn face_value(dispute: Dispute, sale: Sale, documents: [Document], bill: Document) -> Int {
+  :receipt(receipt) = bill.details else return 0
+  if is_own_receipt(dispute, bill) {
+    receipt.total
+  } else {
+    left_of(dispute, sale, documents, receipt.total)
+  }
+}
+
 // Going by one receipt, what the goods that arrived or were refunded are worth.
 pub spec fn goods_value(
   dispute: Dispute,
+  sale: Sale,
   documents: [Document],
   needed: Requirement,
   bill: Document,
 ) -> Int {
   :receipt(receipt) = bill.details else return 0
   if not prices_goods(bill) { return 0 }
-  min(receipt.total, dispute.payment.amount) - goods.items(receipt.lines).sum(
+  face_value(dispute, sale, documents, bill) - goods.items(receipt.lines).sum(
     item => goods.owed_for(
       receipt,
       item,
@@ -103,13 +130,14 @@ pub spec fn credited(documents: [Document], item: Text) -> Int {
 // A defense backs as much as its weakest requirement. An empty `requires` stands for no defense.
 pub spec fn defends(
   dispute: Dispute,
+  sale: Sale,
   documents: [Document],
   requires: [Requirement],
   amount: Int,
 ) -> Bool {
   amount <= 0
     or (not requires.is_empty()
-      and every needed in requires { backs(dispute, documents, needed, amount) })
+      and every needed in requires { backs(dispute, sale, documents, needed, amount) })
 }
 
 // What has to be backed: all of the payment that's neither conceded nor made up for by a refund
@@ -122,27 +150,29 @@ pub spec fn at_stake(dispute: Dispute, documents: [Document], split: Split) -> I
 // Whether the documents are enough for what the split says is refunded and contested.
 pub spec fn justifies(
   dispute: Dispute,
+  sale: Sale,
   documents: [Document],
   requires: [Requirement],
   split: Split,
 ) -> Bool {
   split.refunded <= amounts.counted_refunds(dispute, documents)
     and (split.contested == 0
-      or defends(dispute, documents, requires, at_stake(dispute, documents, split)))
+      or defends(dispute, sale, documents, requires, at_stake(dispute, documents, split)))
 }
 
 // Whether it's also the best split for the shop that they justify. Only one is.
 pub spec fn is_best(
   dispute: Dispute,
+  sale: Sale,
   documents: [Document],
   requires: [Requirement],
   split: Split,
 ) -> Bool {
   split.refunded + split.contested + split.conceded == dispute.amount
     and split.refunded == amounts.counted_refunds(dispute, documents)
-    and justifies(dispute, documents, requires, split)
+    and justifies(dispute, sale, documents, requires, split)
     and (split.conceded == 0
-      or not defends(dispute, documents, requires, at_stake(dispute, documents, split) + 1))
+      or not defends(dispute, sale, documents, requires, at_stake(dispute, documents, split) + 1))
 }
 
 // Whether the document is no refund, and has nothing to do with the requirements.

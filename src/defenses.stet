@@ -4,7 +4,8 @@ import ./backing
 import ./goods { Tally }
 import ./liability
 import ./reasons { Requirement }
-import ./records { Amount, Dispute, Document }
+import ./records { Amount, Dispute, Document, Payment }
+import ./sales { Sale }
 
 // Whether the document meets the requirement, for at least a part of the payment.
 pub fn shows(dispute: Dispute, document: Document, requirement: Requirement) -> Bool {
@@ -45,11 +46,17 @@ pub fn supports(dispute: Dispute, document: Document, requirement: Requirement) 
 
 // Divides the disputed amount as these documents justify. A defense goes as far as its weakest
 // requirement, and an empty `requires` stands for having no defense.
-pub fn assess(dispute: Dispute, documents: [Document], requires: [Requirement]) -> Split {
-  claim backing.is_best(dispute, documents, requires, result)
+pub fn assess(
+  dispute: Dispute,
+  sale: Sale,
+  documents: [Document],
+  requires: [Requirement],
+) -> Split {
+  claim backing.is_best(dispute, sale, documents, requires, result)
   claim result.contested == 0
     or backing.defends(
       dispute,
+      sale,
       documents,
       requires,
       result.contested + amounts.paid_for_goods(documents),
@@ -59,29 +66,35 @@ pub fn assess(dispute: Dispute, documents: [Document], requires: [Requirement]) 
       and every needed in requires { documents.any(one => backing.meets(dispute, one, needed)) }
   }
 
-  amounts.split(dispute, documents, weakest(dispute, documents, requires))
+  amounts.split(dispute, documents, weakest(dispute, sale, documents, requires))
 }
 
-fn weakest(dispute: Dispute, documents: [Document], requires: [Requirement]) -> Amount {
+fn weakest(dispute: Dispute, sale: Sale, documents: [Document], requires: [Requirement]) -> Amount {
   claim every amount: Int {
-    backing.defends(dispute, documents, requires, amount) == (amount <= result)
+    backing.defends(dispute, sale, documents, requires, amount) == (amount <= result)
   }
 
-  requires.map(requirement => backed(dispute, documents, requirement)).min() else 0
+  requires.map(requirement => backed(dispute, sale, documents, requirement)).min() else 0
 }
 
 // How much of the payment the documents account for under one requirement.
-pub fn backed(dispute: Dispute, documents: [Document], requirement: Requirement) -> Amount {
+pub fn backed(
+  dispute: Dispute,
+  sale: Sale,
+  documents: [Document],
+  requirement: Requirement,
+) -> Amount {
   claim every amount: Int {
-    backing.backs(dispute, documents, requirement, amount) == (amount <= result)
+    backing.backs(dispute, sale, documents, requirement, amount) == (amount <= result)
   }
 
   claim if result > 0 {
     documents.any(document => backing.meets(dispute, document, requirement))
   }
 
-  paid = dispute.payment.amount
-  var best: Amount = 0, has_parcel = false, tally = Tally.new()
+  payment = dispute.payment
+  share = Share { all_payments: sale.others + payment.amount, covered: sale.others }
+  var best: i128 = 0, has_parcel = false, tally = Tally.new()
   for at, document in documents {
     invariant has_parcel == any one in documents[..at] {
       one.details is :delivery(_) and backing.meets(dispute, one, requirement)
@@ -95,43 +108,61 @@ pub fn backed(dispute: Dispute, documents: [Document], requirement: Requirement)
     if document.details is :refund(refund) { tally.add_refund(refund.items) }
     if not shows(dispute, document, requirement) { continue }
     match document.details {
-      :terminal(record) => best = max(best, min(record.amount, paid))
-      :receipt(receipt) => best = max(best, min(receipt.total, paid))
+      :terminal(record) => best = max(best, record.amount)
+      :receipt(receipt) => best = max(best, share.of_receipt(payment, document, receipt.total))
       :delivery(parcel) => {
-        :items(contents) = parcel.contents else return paid
-        tally.add_parcel(contents)
+        match parcel.contents {
+          :whole_order => best = max(best, share.of_order(sale.total))
+          :items(contents) => tally.add_parcel(contents)
+        }
+
         has_parcel = true
       }
       :refund(_) | :order(_) => {}
     }
+
+    if best >= payment.amount { return payment.amount }
   }
 
   prove every bill in documents {
-    backing.goods_value(dispute, documents, requirement, bill) == value_on(bill, tally, paid)
+    backing.goods_value(dispute, sale, documents, requirement, bill)
+      == value_on(payment, share, bill, tally)
   }
 
-  if has_parcel { delivered_value(documents, tally, paid) } else { best }
+  if has_parcel {
+    best = max(best, delivered_value(payment, share, documents, tally))
+  }
+
+  Amount(min(best, payment.amount))
 }
 
-fn delivered_value(documents: [Document], tally: Tally, paid: Amount) -> Amount {
-  claim every bill in documents { value_on(bill, tally, paid) <= result }
-  claim result == 0 or any bill in documents { value_on(bill, tally, paid) == result }
+// Works out this payment's share of a total. `covered` is what the other payments count as.
+data Share { all_payments: i128, covered: i128 }
 
-  var best: Amount = 0
+fn Share.of_order(self, total: Amount) -> i128 { min(i128(total), @all_payments) - @covered }
+
+fn Share.of_receipt(self, payment: Payment, bill: Document, total: Amount) -> i128 {
+  is_own = total <= payment.amount and bill.purchase.transaction == payment.transaction
+  if is_own { total } else { @of_order(total) }
+}
+
+fn delivered_value(payment: Payment, share: Share, documents: [Document], tally: Tally) -> i128 {
+  claim result >= 0 and every bill in documents { value_on(payment, share, bill, tally) <= result }
+  claim result == 0 or any bill in documents { value_on(payment, share, bill, tally) == result }
+
+  var best: i128 = 0
   for document in documents {
     if document.details is :receipt(receipt) and goods.is_itemized(receipt) {
-      value = i128(min(receipt.total, paid)) - tally.shortfall(receipt)
-      if value > best { best = Amount(value) }
+      best =
+        max(best, share.of_receipt(payment, document, receipt.total) - tally.shortfall(receipt))
     }
   }
 
   best
 }
 
-spec fn value_on(bill: Document, tally: Tally, paid: Amount) -> Int {
-  claim result <= paid
-
+spec fn value_on(payment: Payment, share: Share, bill: Document, tally: Tally) -> Int {
   :receipt(receipt) = bill.details else return 0
   if not backing.prices_goods(bill) { return 0 }
-  min(receipt.total, paid) - tally.owed(receipt, goods.items(receipt.lines))
+  share.of_receipt(payment, bill, receipt.total) - tally.owed(receipt, goods.items(receipt.lines))
 }

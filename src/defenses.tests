@@ -1,5 +1,5 @@
 import ./records { Credit, Details, Line, Name, Packed, Receipt, TerminalRecord, Verification }
-import ./samples { document, parcel, receipt, refund, terminal }
+import ./samples { document, listed, order_record, parcel, receipt, refund, terminal }
 
 fn met_by(details: Details) -> List<Requirement> {
   Requirement.all.filter(
@@ -54,7 +54,11 @@ test is_separate {
 }
 
 fn contested(requires: [Requirement], given: [Details]) -> Int {
-  assess(samples.dispute(), given.map(details => document("a", details)), requires).contested
+  contested_with(requires, given.map(details => document("a", details)))
+}
+
+fn contested_with(requires: [Requirement], usable: [Document]) -> Int {
+  assess(samples.dispute(), Sale.of(samples.payment(), usable), usable, requires).contested
 }
 
 test "a defense goes as far as its weakest requirement" {
@@ -86,4 +90,51 @@ test "a card that paid for part of an order bears all that's missing from it" {
 test "goods that were delivered and then refunded aren't contested" {
   returned = refund(6000, [Credit { item: "teapot", amount: 6000 }])
   expect contested([:delivered], [itemized(), parcel_of("teapot"), returned]) == 0
+}
+
+// The payment of 100.00 follows a deposit of 50.00.
+fn with_deposit(total: Amount = 15_000) -> Document { order_record(total, [listed("T0", 3, 5000)]) }
+
+fn backed_by_receipt(transaction: Name?, total: Amount) -> Int {
+  contested_with([:receipt], [with_deposit(), document("a", receipt(total), transaction, "7")])
+}
+
+test backed_by_receipt {
+  none, 20_000 => 10_000
+  none, 15_000 => 10_000
+  none, 10_000 => 5000
+  "T0", 5000   => 0
+  none, 4000   => 0
+  // Only a receipt with the transaction, and no more than the payment, is this payment's alone.
+  "T1", 4000   => 4000
+  "T1", 10_000 => 10_000
+  "T1", 10_001 => 5001
+}
+
+test "goods back what's left after the other payments, unless their receipt is this payment's" {
+  teapot = document("box", parcel_of("teapot"))
+  invoice = document("invoice", itemized(15_000), none, "7")
+  expect contested_with([:delivered], [with_deposit(), invoice, teapot]) == 4000
+  expect contested_with([:delivered], [with_deposit(), document("own", itemized()), teapot]) == 6000
+
+  // The order isn't paid off, so its missing goods come out of what was paid.
+  larger = document("invoice", itemized(20_000), none, "7")
+  expect contested_with([:delivered], [with_deposit(20_000), larger, teapot]) == 2000
+}
+
+test "a parcel of the whole order is worth the record's total, and no less than its goods" {
+  whole = document("box", parcel())
+  expect contested_with([:delivered], [with_deposit(), whole]) == 10_000
+  expect contested_with([:delivered], [with_deposit(7000), whole]) == 2000
+  expect contested_with([:delivered], [order_record(7000), whole]) == 7000
+
+  goods = [document("own", itemized()), document("part", parcel_of("teapot"))]
+  expect contested_with([:delivered], [with_deposit(7000), whole] + goods) == 6000
+}
+
+test "the payment counts at the dispute's figure, and its terminal record is its own" {
+  var record = with_deposit()
+  if edit record.details is :order(order) { order.payments[1].amount = 1 }
+  expect contested_with([:delivered], [record, document("box", parcel())]) == 10_000
+  expect contested_with([:approved], [with_deposit(0), document("slip", terminal())]) == 10_000
 }

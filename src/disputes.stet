@@ -7,7 +7,8 @@ import ./evidence { Exhibit }
 import ./liability { Liability }
 import ./matching { Reuse }
 import ./reasons { Defense, Reason, Requirement, Rules }
-import ./records { Amount, Case, Dispute, Document, Name, Payment }
+import ./records { Amount, Case, Dispute, Document, Name, OrderRecord, Payment }
+import ./sales { Sale }
 import ./screening { SetAside }
 import ./usability
 
@@ -42,6 +43,7 @@ pub RivalOrderRecords is Shown {
 pub fn judge(rules: Rules, case: Case) -> Verdict {
   spec dispute = case.dispute
   spec usable = screening.screen(case).usable
+  spec order = Sale.of(dispute.payment, usable)
   spec reuse = Reuse.of(dispute.payment, case.documents)
 
   // A case is refused only for its reason, a repeated id or a second order record.
@@ -53,7 +55,7 @@ pub fn judge(rules: Rules, case: Case) -> Verdict {
   // Each defense is tested, and only on the usable documents, which are all this purchase's.
   claim if succeeds {
     result.findings.map(finding => finding.defense) == result.reason.defenses
-      and every finding in result.findings { is_fair(dispute, usable, finding) }
+      and every finding in result.findings { is_fair(dispute, order, usable, finding) }
   }
 
   // Only usable documents are listed.
@@ -111,7 +113,23 @@ pub fn judge(rules: Rules, case: Case) -> Verdict {
   claim if succeeds and result.split.contested > 0 {
     list = result.evidence.map(exhibit => exhibit.document)
     claimed = result.split.contested + amounts.paid_for_goods(list)
-    backing.defends(dispute, list, requirements(result.defense), claimed)
+    backing.defends(dispute, order, list, requirements(result.defense), claimed)
+  }
+
+  // Rule 10. Unless a terminal record or this payment's own receipt meets a requirement, some total
+  // has room for what's contested on top of what the other payments covered.
+  claim if succeeds and result.split.contested > 0 {
+    every record in usable {
+      if record.details is :order(whole) {
+        covered = sales.paid_by_others(dispute.payment, whole)
+        every needed in requirements(result.defense) {
+          any exhibit in result.evidence {
+            backing.bears_on(dispute, exhibit.document, needed)
+              and has_room(dispute, whole, exhibit.document, covered + result.split.contested)
+          }
+        }
+      }
+    }
   }
 
   // The list can be checked by itself. It ties each order number that it goes by to the payment,
@@ -160,9 +178,9 @@ pub fn judge(rules: Rules, case: Case) -> Verdict {
   claim if succeeds {
     list = evidence.documents_of(result.evidence)
     chosen = requirements(result.defense)
-    backing.is_best(dispute, usable, chosen, result.split)
-      and backing.is_best(dispute, list, chosen, result.split)
-      and evidence.has_no_spare(dispute, reuse, list, chosen, result.split)
+    backing.is_best(dispute, order, usable, chosen, result.split)
+      and backing.is_best(dispute, order, list, chosen, result.split)
+      and evidence.has_no_spare(dispute, order, reuse, list, chosen, result.split)
   }
 
   // No defense would contest more, and one is named just if something is contested.
@@ -224,11 +242,14 @@ pub fn judge(rules: Rules, case: Case) -> Verdict {
   check_ids(case.documents)
   check_order_records(case.dispute.payment, case.documents)
   screened = screening.screen(case)
-  findings = reason.defenses.map(defense => try_defense(case.dispute, screened.usable, defense))
+  sale = Sale.of(case.dispute.payment, screened.usable)
+  findings =
+    reason.defenses.map(defense => try_defense(case.dispute, sale, screened.usable, defense))
   defense = strongest(findings)
   requires = requirements(defense)
   listed = evidence.select(
     case.dispute,
+    sale,
     Reuse.of(case.dispute.payment, case.documents),
     screened.usable,
     requires,
@@ -236,7 +257,7 @@ pub fn judge(rules: Rules, case: Case) -> Verdict {
 
   // The amounts come from the list alone, since that's all that the issuer will see.
   sent = listed.map(exhibit => exhibit.document)
-  split = defenses.assess(case.dispute, sent, requires)
+  split = defenses.assess(case.dispute, sale, sent, requires)
   prove sent == evidence.documents_of(listed)
 
   // A document that was listed twice would have been given twice, and refused for its id.
@@ -246,7 +267,7 @@ pub fn judge(rules: Rules, case: Case) -> Verdict {
     if defense == finding.defense { finding.contested == split.contested }
   } by {
     prove every other: Split {
-      if backing.is_best(dispute, usable, requires, other) { other == split }
+      if backing.is_best(dispute, sale, usable, requires, other) { other == split }
     }
   }
 
@@ -286,12 +307,24 @@ pub proof fn noise_changes_no_verdict(rules: Rules, noisy: Case, quiet: Case) {
 }
 
 // Whether the finding contests all that the documents allow and no more, and names what they lack.
-spec fn is_fair(dispute: Dispute, documents: [Document], finding: Finding) -> Bool {
+spec fn is_fair(dispute: Dispute, sale: Sale, documents: [Document], finding: Finding) -> Bool {
   requires = finding.defense.requires
-  finding.unmet == requires.filter(needed => not backing.backs(dispute, documents, needed, 1))
+  finding.unmet == requires.filter(needed => not backing.backs(dispute, sale, documents, needed, 1))
     and any split: Split {
-      backing.is_best(dispute, documents, requires, split) and finding.contested == split.contested
+      backing.is_best(dispute, sale, documents, requires, split)
+        and finding.contested == split.contested
     }
+}
+
+// Whether the document is for this payment alone, or has a total that's at least the amount.
+spec fn has_room(dispute: Dispute, whole: OrderRecord, document: Document, amount: Int) -> Bool {
+  match document.details {
+    :terminal(_) => true
+    :receipt(receipt) => backing.is_own_receipt(dispute, document) or amount <= receipt.total
+    :delivery(parcel) => parcel.contents == :whole_order and amount <= whole.total
+    :order(record) => amount <= record.total
+    :refund(_) => false
+  }
 }
 
 // Whether any part of the verdict calls the issuer liable.
@@ -332,8 +365,8 @@ fn check_order_records(payment: Payment, documents: [Document]) {
   }
 }
 
-fn try_defense(dispute: Dispute, usable: [Document], defense: Defense) -> Finding {
-  claim result.defense == defense and is_fair(dispute, usable, result)
+fn try_defense(dispute: Dispute, sale: Sale, usable: [Document], defense: Defense) -> Finding {
+  claim result.defense == defense and is_fair(dispute, sale, usable, result)
   claim every needed in defense.requires {
     if result.contested > 0 or not result.unmet.has(needed) {
       usable.any(document => backing.meets(dispute, document, needed))
@@ -342,8 +375,8 @@ fn try_defense(dispute: Dispute, usable: [Document], defense: Defense) -> Findin
 
   Finding {
     defense,
-    contested: defenses.assess(dispute, usable, defense.requires).contested,
-    unmet: defense.requires.filter(needed => defenses.backed(dispute, usable, needed) == 0),
+    contested: defenses.assess(dispute, sale, usable, defense.requires).contested,
+    unmet: defense.requires.filter(needed => defenses.backed(dispute, sale, usable, needed) == 0),
   }
 }
 

@@ -8,6 +8,7 @@ import ./defenses
 import ./matching { Reuse }
 import ./reasons { Requirement }
 import ./records { Case, Dispute, Document }
+import ./sales { Sale }
 import ./screening
 
 // Whatever its rules list, every reason also requires proof of any refund that's claimed, a `link`
@@ -20,6 +21,7 @@ pub data Exhibit { document: Document, purposes: List<Purpose> }
 // Returns documents that justify the same amounts as all of `usable`, with none to spare.
 pub fn select(
   dispute: Dispute,
+  sale: Sale,
   reuse: Reuse,
   usable: [Document],
   requires: [Requirement],
@@ -37,9 +39,9 @@ pub fn select(
   claim is_drawn_from(documents_of(result), usable)
   claim stand_alone(dispute, reuse, documents_of(result))
   claim any split: Split {
-    backing.is_best(dispute, usable, requires, split)
-      and backing.is_best(dispute, documents_of(result), requires, split)
-      and has_no_spare(dispute, reuse, documents_of(result), requires, split)
+    backing.is_best(dispute, sale, usable, requires, split)
+      and backing.is_best(dispute, sale, documents_of(result), requires, split)
+      and has_no_spare(dispute, sale, reuse, documents_of(result), requires, split)
   }
 
   // A link or an address is listed only for a listed document that needs it.
@@ -60,20 +62,20 @@ pub fn select(
   }
 
   ranked = rank(dispute, reuse, usable, requires)
-  target = defenses.assess(dispute, ranked, requires)
-  proof backing.order_is_ignored(dispute, ranked, usable, requires, target)
+  target = defenses.assess(dispute, sale, ranked, requires)
+  proof backing.order_is_ignored(dispute, sale, ranked, usable, requires, target)
 
-  var kept = prune(dispute, reuse, ranked, requires, target), doors = Set<Text>()
+  var kept = prune(dispute, sale, reuse, ranked, requires, target), doors = Set<Text>()
   if not addresses.agree(kept) {
-    kept = prune_with_addresses(dispute, reuse, ranked, requires, target)
+    kept = prune_with_addresses(dispute, sale, reuse, ranked, requires, target)
     doors = doors_of(kept)
   }
 
   // What can't be spared has a purpose: it bears on the amounts, or gives an address or the link.
   prove every at in 0..kept.size {
-    is_needed(dispute, reuse, kept, at, requires, target) or vouches(kept[at], doors)
+    is_needed(dispute, sale, reuse, kept, at, requires, target) or vouches(kept[at], doors)
   } by {
-    if not is_needed(dispute, reuse, kept, at, requires, target) {
+    if not is_needed(dispute, sale, reuse, kept, at, requires, target) {
       prove not addresses.are_consistent(kept.without(at))
       prove any parcel in kept { addresses.went_to(parcel, kept[at]) }
     }
@@ -84,7 +86,7 @@ pub fn select(
       or vouches(kept[at], doors)
       or is_only_link(dispute, reuse, kept, at)
   } by {
-    backing.leaving_out(dispute, kept, at, requires, target)
+    backing.leaving_out(dispute, sale, kept, at, requires, target)
   }
 
   prove every receipt in kept {
@@ -132,13 +134,14 @@ pub spec fn is_only_link(dispute: Dispute, reuse: Reuse, documents: [Document], 
 // Whether the rest would lack a link or an address, or justify less, without any one document.
 pub spec fn has_no_spare(
   dispute: Dispute,
+  sale: Sale,
   reuse: Reuse,
   documents: [Document],
   requires: [Requirement],
   split: Split,
 ) -> Bool {
   every at in 0..documents.size {
-    is_needed(dispute, reuse, documents, at, requires, split)
+    is_needed(dispute, sale, reuse, documents, at, requires, split)
       or not addresses.are_consistent(documents.without(at))
   }
 }
@@ -146,6 +149,7 @@ pub spec fn has_no_spare(
 // Whether the document is needed for the amounts, or as the link.
 spec fn is_needed(
   dispute: Dispute,
+  sale: Sale,
   reuse: Reuse,
   documents: [Document],
   at: Int,
@@ -154,7 +158,7 @@ spec fn is_needed(
 ) -> Bool {
   0 <= at < documents.size
     and (not has_link(dispute, reuse, documents.without(at))
-      or not backing.justifies(dispute, documents.without(at), requires, split))
+      or not backing.justifies(dispute, sale, documents.without(at), requires, split))
 }
 
 // Whether the purpose is one that the defense has, and the document is good for it.
@@ -231,36 +235,41 @@ fn rank(
 // Tries leaving out each document, and puts it back if the rest won't do.
 fn prune(
   dispute: Dispute,
+  sale: Sale,
   reuse: Reuse,
   ranked: [Document],
   requires: [Requirement],
   target: Split,
 ) -> List<Document> {
-  proved require backing.is_best(dispute, ranked, requires, target)
+  proved require backing.is_best(dispute, sale, ranked, requires, target)
   proved require has_link(dispute, reuse, ranked) and are_ranked(dispute, ranked)
   claim every document in result { ranked.has(document) }
   claim is_drawn_from(result, ranked)
-  claim backing.is_best(dispute, result, requires, target) and has_link(dispute, reuse, result)
-  claim every at in 0..result.size { is_needed(dispute, reuse, result, at, requires, target) }
+  claim backing.is_best(dispute, sale, result, requires, target)
+    and has_link(dispute, reuse, result)
+  claim every at in 0..result.size {
+    is_needed(dispute, sale, reuse, result, at, requires, target)
+  }
 
   var kept = copy ranked
   for at in reverse 0..ranked.size {
-    invariant backing.is_best(dispute, kept, requires, target) and has_link(dispute, reuse, kept)
+    invariant backing.is_best(dispute, sale, kept, requires, target)
+      and has_link(dispute, reuse, kept)
     invariant every tried in at..kept.size {
-      is_needed(dispute, reuse, kept, tried, requires, target)
+      is_needed(dispute, sale, reuse, kept, tried, requires, target)
     }
 
     spec before = kept
     document = kept.remove(at)
-    if not is_linked(dispute, reuse, kept) or not gives(dispute, kept, requires, target) {
-      proof backing.stays_best(dispute, before, at, requires, target)
+    if not is_linked(dispute, reuse, kept) or not gives(dispute, sale, kept, requires, target) {
+      proof backing.stays_best(dispute, sale, before, at, requires, target)
       kept.insert(at, document)
       prove kept == before
     } else {
       prove every tried in at..kept.size {
-        is_needed(dispute, reuse, kept, tried, requires, target)
+        is_needed(dispute, sale, reuse, kept, tried, requires, target)
       } by {
-        stays_needed(dispute, reuse, before, at, tried + 1, requires, target)
+        stays_needed(dispute, sale, reuse, before, at, tried + 1, requires, target)
       }
     }
   }
@@ -272,27 +281,29 @@ fn prune(
 // leaving out one document can free another that was already tried, so it takes several passes.
 fn prune_with_addresses(
   dispute: Dispute,
+  sale: Sale,
   reuse: Reuse,
   ranked: [Document],
   requires: [Requirement],
   target: Split,
 ) -> List<Document> {
-  proved require backing.is_best(dispute, ranked, requires, target)
+  proved require backing.is_best(dispute, sale, ranked, requires, target)
     and stand_alone(dispute, reuse, ranked)
   claim every document in result { ranked.has(document) }
   claim is_drawn_from(result, ranked)
-  claim backing.is_best(dispute, result, requires, target) and stand_alone(dispute, reuse, result)
-  claim has_no_spare(dispute, reuse, result, requires, target)
+  claim backing.is_best(dispute, sale, result, requires, target)
+    and stand_alone(dispute, reuse, result)
+  claim has_no_spare(dispute, sale, reuse, result, requires, target)
 
   var kept = copy ranked
   loop {
     size_before = kept.size
     for at in reverse 0..size_before {
       invariant kept.size <= size_before and every document in kept { ranked.has(document) }
-      invariant backing.is_best(dispute, kept, requires, target)
+      invariant backing.is_best(dispute, sale, kept, requires, target)
         and stand_alone(dispute, reuse, kept)
       invariant kept.size < size_before or every tried in at..kept.size {
-        is_needed(dispute, reuse, kept, tried, requires, target)
+        is_needed(dispute, sale, reuse, kept, tried, requires, target)
           or not addresses.are_consistent(kept.without(tried))
       }
 
@@ -301,9 +312,9 @@ fn prune_with_addresses(
       document = kept.remove(at)
       if is_linked(dispute, reuse, kept)
           and (addresses.on_receipt(document) is none or addresses.agree(kept)) {
-        proof backing.stays_best(dispute, before, at, requires, target)
+        proof backing.stays_best(dispute, sale, before, at, requires, target)
         prove addresses.are_consistent(kept)
-        if not gives(dispute, kept, requires, target) {
+        if not gives(dispute, sale, kept, requires, target) {
           kept.insert(at, document)
           prove kept == before
         }
@@ -315,7 +326,7 @@ fn prune_with_addresses(
       // they could take an uncertain parcel for their link.
       rest = screening.screen(Case { dispute, documents: copy kept }).usable
       prove addresses.are_consistent(rest) and rest.size <= kept.size
-      if is_linked(dispute, reuse, rest) and gives(dispute, rest, requires, target) {
+      if is_linked(dispute, reuse, rest) and gives(dispute, sale, rest, requires, target) {
         kept = rest
       } else {
         kept.insert(at, document)
@@ -327,10 +338,16 @@ fn prune_with_addresses(
   }
 }
 
-fn gives(dispute: Dispute, documents: [Document], requires: [Requirement], target: Split) -> Bool {
-  claim result == backing.is_best(dispute, documents, requires, target)
+fn gives(
+  dispute: Dispute,
+  sale: Sale,
+  documents: [Document],
+  requires: [Requirement],
+  target: Split,
+) -> Bool {
+  claim result == backing.is_best(dispute, sale, documents, requires, target)
 
-  split = defenses.assess(dispute, documents, requires)
+  split = defenses.assess(dispute, sale, documents, requires)
   split == target
 }
 

@@ -3,7 +3,9 @@ import ./samples { document, parcel, receipt, refund, terminal }
 
 fn listed(requires: [Requirement], usable: [Document]) -> List<(Name, List<Purpose>)> {
   reuse = Reuse.of(samples.payment(), usable)
-  select(samples.dispute(), reuse, usable, requires).map(one => (one.document.id, one.purposes))
+  sale = Sale.of(samples.payment(), usable)
+  select(samples.dispute(), sale, reuse, usable, requires)
+    .map(one => (one.document.id, one.purposes))
 }
 
 fn ids(requires: [Requirement], usable: [Document]) -> List<Name> {

@@ -57,5 +57,6 @@ pub fn listed(take transaction: Name, day: Int, amount: Amount) -> ListedPayment
 // The record of order 7, which was opened on March 3. It lists the others, and then the payment.
 pub fn order_record(total: Amount = 10_000, others: [ListedPayment] = []) -> Document {
   record = OrderRecord { total, payments: others + [listed("T1", 10, 10_000)] }
-  Document { ..document("sale", :order(record), none, "7"), date: march(3) }
+  purchase = Reference { merchant: "shop", order: "7" }
+  Document { id: "sale", date: march(3), purchase, details: :order(record) }
 }

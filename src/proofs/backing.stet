@@ -29,13 +29,15 @@ spec fn tallies_cover(
 
 proof fn goods_keep_value(
   dispute: Dispute,
+  sale: Sale,
   more: [Document],
   fewer: [Document],
   needed: Requirement,
   bill: Document,
 ) {
   require tallies_cover(dispute, more, fewer, needed)
-  claim goods_value(dispute, fewer, needed, bill) <= goods_value(dispute, more, needed, bill)
+  claim goods_value(dispute, sale, fewer, needed, bill)
+    <= goods_value(dispute, sale, more, needed, bill)
 
   if bill.details is :receipt(receipt) {
     prove every item in goods.items(receipt.lines) {
@@ -61,6 +63,7 @@ proof fn goods_keep_value(
 
 proof fn cover_defends(
   dispute: Dispute,
+  sale: Sale,
   more: [Document],
   fewer: [Document],
   requires: [Requirement],
@@ -68,31 +71,38 @@ proof fn cover_defends(
   less: Int,
 ) {
   require covers(dispute, more, fewer, requires), less <= amount
-  claim if defends(dispute, fewer, requires, amount) { defends(dispute, more, requires, less) }
+  claim if defends(dispute, sale, fewer, requires, amount) {
+    defends(dispute, sale, more, requires, less)
+  }
 
   prove every needed in requires {
-    if backs(dispute, fewer, needed, amount) { backs(dispute, more, needed, less) }
+    if backs(dispute, sale, fewer, needed, amount) { backs(dispute, sale, more, needed, less) }
   } by {
     prove every bill in fewer {
-      goods_value(dispute, fewer, needed, bill) <= goods_value(dispute, more, needed, bill)
+      goods_value(dispute, sale, fewer, needed, bill)
+        <= goods_value(dispute, sale, more, needed, bill)
     } by {
-      goods_keep_value(dispute, more, fewer, needed, bill)
+      goods_keep_value(dispute, sale, more, fewer, needed, bill)
     }
   }
 }
 
 proof fn cover_justifies(
   dispute: Dispute,
+  sale: Sale,
   more: [Document],
   fewer: [Document],
   requires: [Requirement],
   split: Split,
 ) {
   require covers(dispute, more, fewer, requires)
-  claim if justifies(dispute, fewer, requires, split) { justifies(dispute, more, requires, split) }
+  claim if justifies(dispute, sale, fewer, requires, split) {
+    justifies(dispute, sale, more, requires, split)
+  }
 
   cover_defends(
     dispute,
+    sale,
     more,
     fewer,
     requires,
@@ -104,6 +114,7 @@ proof fn cover_justifies(
 // Leaving a document out never justifies more, and if it's idle, never less.
 pub proof fn leaving_out(
   dispute: Dispute,
+  sale: Sale,
   documents: [Document],
   at: Int,
   requires: [Requirement],
@@ -113,30 +124,31 @@ pub proof fn leaving_out(
 
   spec rest = documents.without(at)
   claim amounts.paid_back(rest) <= amounts.paid_back(documents)
-  claim if justifies(dispute, rest, requires, split) {
-    justifies(dispute, documents, requires, split)
+  claim if justifies(dispute, sale, rest, requires, split) {
+    justifies(dispute, sale, documents, requires, split)
   }
 
   claim if is_idle(dispute, documents[at], requires)
-      and justifies(dispute, documents, requires, split) {
-    justifies(dispute, rest, requires, split)
+      and justifies(dispute, sale, documents, requires, split) {
+    justifies(dispute, sale, rest, requires, split)
   }
 
-  cover_justifies(dispute, documents, rest, requires, split)
+  cover_justifies(dispute, sale, documents, rest, requires, split)
   if is_idle(dispute, documents[at], requires) {
-    cover_justifies(dispute, rest, documents, requires, split)
+    cover_justifies(dispute, sale, rest, documents, requires, split)
   }
 }
 
 pub proof fn order_is_ignored(
   dispute: Dispute,
+  sale: Sale,
   a: [Document],
   b: [Document],
   requires: [Requirement],
   split: Split,
 ) {
   require is_permutation(a, b)
-  claim if is_best(dispute, a, requires, split) { is_best(dispute, b, requires, split) }
+  claim if is_best(dispute, sale, a, requires, split) { is_best(dispute, sale, b, requires, split) }
 
   prove amounts.paid_back(a) == amounts.paid_back(b)
     and amounts.paid_for_goods(a) == amounts.paid_for_goods(b)
@@ -148,17 +160,19 @@ pub proof fn order_is_ignored(
 
   prove every item: Text { credited(a, item) == credited(b, item) }
 
-  cover_justifies(dispute, b, a, requires, split)
+  cover_justifies(dispute, sale, b, a, requires, split)
 }
 
 pub proof fn best_is_unique(
   dispute: Dispute,
+  sale: Sale,
   documents: [Document],
   requires: [Requirement],
   a: Split,
   b: Split,
 ) {
-  claim if is_best(dispute, documents, requires, a) and is_best(dispute, documents, requires, b) {
+  claim if is_best(dispute, sale, documents, requires, a)
+      and is_best(dispute, sale, documents, requires, b) {
     a == b
   }
 }
@@ -166,18 +180,20 @@ pub proof fn best_is_unique(
 // If the rest still justify the best split, it's the best for them too.
 pub proof fn stays_best(
   dispute: Dispute,
+  sale: Sale,
   documents: [Document],
   at: Int,
   requires: [Requirement],
   split: Split,
 ) {
-  require 0 <= at < documents.size, is_best(dispute, documents, requires, split)
+  require 0 <= at < documents.size, is_best(dispute, sale, documents, requires, split)
 
   spec rest = documents.without(at)
-  claim justifies(dispute, rest, requires, split) == is_best(dispute, rest, requires, split)
+  claim justifies(dispute, sale, rest, requires, split)
+    == is_best(dispute, sale, rest, requires, split)
 
   if split.conceded > 0 and split.contested + split.refunded + split.conceded == dispute.amount {
     better = Split { ..split, contested: split.contested + 1, conceded: split.conceded - 1 }
-    leaving_out(dispute, documents, at, requires, better)
+    leaving_out(dispute, sale, documents, at, requires, better)
   }
 }

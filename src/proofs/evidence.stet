@@ -15,6 +15,7 @@ spec fn are_ranked(dispute: Dispute, documents: [Document]) -> Bool {
 // A document that was needed still is when an earlier one goes, which is why one pass is enough.
 proof fn stays_needed(
   dispute: Dispute,
+  sale: Sale,
   reuse: Reuse,
   documents: [Document],
   gone: Int,
@@ -24,10 +25,10 @@ proof fn stays_needed(
 ) {
   require 0 <= gone < tried < documents.size
   require are_ranked(dispute, documents), has_link(dispute, reuse, documents)
-  require is_needed(dispute, reuse, documents, tried, requires, split)
-  claim is_needed(dispute, reuse, documents.without(gone), tried - 1, requires, split)
+  require is_needed(dispute, sale, reuse, documents, tried, requires, split)
+  claim is_needed(dispute, sale, reuse, documents.without(gone), tried - 1, requires, split)
 
-  backing.leaving_out(dispute, documents.without(tried), gone, requires, split)
+  backing.leaving_out(dispute, sale, documents.without(tried), gone, requires, split)
 
   // If it's the only link, the ranking says that the one that goes isn't what needs it.
   if not has_link(dispute, reuse, documents.without(tried)) {
