@@ -141,11 +141,18 @@ pub fn judge(rules: Rules, case: Case) -> Verdict {
     }
   }
 
-  // A link is listed only for a listed document that goes by its order number, and one that's good
-  // for nothing else only if no other would do.
+  // If the order record is listed, it comes first, as the only link.
+  claim if succeeds and result.evidence.any(exhibit => exhibit.document.details is :order(_)) {
+    result.evidence[0].document.details is :order(_) and every exhibit in result.evidence {
+      exhibit.purposes.has(:link) == (exhibit.document.details is :order(_))
+    }
+  }
+
+  // Any other link is listed only for a listed document that goes by its order number, and one
+  // that's good for nothing else only if no other would do.
   claim if succeeds {
     every at, link in result.evidence {
-      if link.purposes.has(:link) {
+      if link.purposes.has(:link) and link.document.details is not :order(_) {
         result.evidence.any(
           other => matching.goes_by_order(dispute.payment, other.document)
             and other.document.purchase.order == link.document.purchase.order
@@ -253,6 +260,7 @@ pub fn judge(rules: Rules, case: Case) -> Verdict {
     Reuse.of(case.dispute.payment, case.documents),
     screened.usable,
     requires,
+    reason.defenses,
   )
 
   // The amounts come from the list alone, since that's all that the issuer will see.

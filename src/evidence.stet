@@ -6,7 +6,7 @@ import ./amounts { Split }
 import ./backing
 import ./defenses
 import ./matching { Reuse }
-import ./reasons { Requirement }
+import ./reasons { Defense, Requirement }
 import ./records { Case, Dispute, Document }
 import ./sales { Sale }
 import ./screening
@@ -18,13 +18,15 @@ pub type Purpose = requirement(Requirement) | refund | link | address
 
 pub data Exhibit { document: Document, purposes: List<Purpose> }
 
-// Returns documents that justify the same amounts as all of `usable`, with none to spare.
+// Returns documents that justify the same amounts as all of `usable`, with none to spare. `rivals`
+// has all of the reason's defenses.
 pub fn select(
   dispute: Dispute,
   sale: Sale,
   reuse: Reuse,
   usable: [Document],
   requires: [Requirement],
+  rivals: [Defense],
 ) -> List<Exhibit> {
   proved require stand_alone(dispute, reuse, usable)
 
@@ -44,15 +46,26 @@ pub fn select(
       and has_no_spare(dispute, sale, reuse, documents_of(result), requires, split)
   }
 
-  // A link or an address is listed only for a listed document that needs it.
+  // The order record comes first, as the only link.
+  claim every record in result {
+    if record.document.details is :order(_) {
+      result[0].document.details is :order(_) and every exhibit in result {
+        exhibit.purposes.has(:link) == (exhibit.document.details is :order(_))
+      }
+    }
+  }
+
+  // Any other link, or an address, is listed only for a listed document that needs it.
   claim every exhibit in result {
-    if exhibit.purposes.has(:link) {
+    if exhibit.purposes.has(:link) and exhibit.document.details is not :order(_) {
       result.any(other => matching.goes_by_order(dispute.payment, other.document))
     }
   }
 
   claim every at in 0..result.size {
-    if result[at].purposes == [:link] { is_only_link(dispute, reuse, documents_of(result), at) }
+    if result[at].purposes == [:link] and result[at].document.details is not :order(_) {
+      is_only_link(dispute, reuse, documents_of(result), at)
+    }
   }
 
   claim every exhibit in result {
@@ -95,14 +108,54 @@ pub fn select(
     }
   }
 
-  with_link = kept.any(document => matching.needs_link(dispute.payment, document))
-  exhibits = kept.map(document => Exhibit {
-    document,
-    purposes: purposes(dispute, reuse, document, requires, with_link, doors),
+  if kept.any(document => is_record(document)) {
+    rest = kept.filter(document => not is_record(document))
+    can_go = is_linked(dispute, reuse, rest)
+      and gives(dispute, sale, rest, requires, target)
+      and is_judged_alike(dispute, rest, requires, rivals, target)
+    kept = if can_go { rest } else { in_case_order(kept, usable) }
+  }
+
+  has_record = kept.any(document => is_record(document))
+  needs_link = kept.any(document => matching.needs_link(dispute.payment, document))
+  exhibits = kept.map(document => {
+    with_link = if has_record { is_record(document) } else { needs_link }
+    Exhibit { document, purposes: purposes(dispute, reuse, document, requires, with_link, doors) }
   })
 
   prove documents_of(exhibits) == kept
   exhibits
+}
+
+fn is_record(document: Document) -> Bool { document.details is :order(_) }
+
+// Whether the documents, as a case of their own, would all be used and give the same amounts.
+fn is_judged_alike(
+  dispute: Dispute,
+  documents: [Document],
+  requires: [Requirement],
+  rivals: [Defense],
+  target: Split,
+) -> Bool {
+  sale = Sale.of(dispute.payment, documents)
+  screening.screen(Case { dispute, documents: copy documents }).set_aside.is_empty()
+    and gives(dispute, sale, documents, requires, target)
+    and rivals.all(
+      rival => defenses.assess(dispute, sale, documents, rival.requires).contested
+        <= target.contested
+    )
+}
+
+// The order record goes first.
+fn in_case_order(chosen: [Document], usable: [Document]) -> List<Document> {
+  var places = Map<Text, Int>()
+  for at, document in usable { places[document.id] = at }
+  chosen.sorted_by(
+    document => (
+      not is_record(document),
+      places.get(document.id) else panic("it was chosen from those"),
+    )
+  )
 }
 
 pub spec fn documents_of(exhibits: [Exhibit]) -> [Document] {
@@ -146,7 +199,8 @@ pub spec fn has_no_spare(
   }
 }
 
-// Whether the document is needed for the amounts, or as the link.
+// Whether the document is needed for the amounts, or as the link. Pruning takes the order record to
+// be needed, and leaves it to `select` to try the list without it.
 spec fn is_needed(
   dispute: Dispute,
   sale: Sale,
@@ -157,7 +211,8 @@ spec fn is_needed(
   split: Split,
 ) -> Bool {
   0 <= at < documents.size
-    and (not has_link(dispute, reuse, documents.without(at))
+    and (documents[at].details is :order(_)
+      or not has_link(dispute, reuse, documents.without(at))
       or not backing.justifies(dispute, sale, documents.without(at), requires, split))
 }
 
@@ -259,6 +314,7 @@ fn prune(
       is_needed(dispute, sale, reuse, kept, tried, requires, target)
     }
 
+    if is_record(kept[at]) { continue }
     spec before = kept
     document = kept.remove(at)
     if not is_linked(dispute, reuse, kept) or not gives(dispute, sale, kept, requires, target) {
@@ -307,7 +363,7 @@ fn prune_with_addresses(
           or not addresses.are_consistent(kept.without(tried))
       }
 
-      if at >= kept.size { continue }
+      if at >= kept.size or is_record(kept[at]) { continue }
       spec before = kept
       document = kept.remove(at)
       if is_linked(dispute, reuse, kept)

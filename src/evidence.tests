@@ -1,10 +1,10 @@
 import ./records { Delivery, Details, Line, Name, Packed, Quantity, Receipt }
-import ./samples { document, parcel, receipt, refund, terminal }
+import ./samples { document, order_record, parcel, receipt, refund, terminal }
 
 fn listed(requires: [Requirement], usable: [Document]) -> List<(Name, List<Purpose>)> {
   reuse = Reuse.of(samples.payment(), usable)
   sale = Sale.of(samples.payment(), usable)
-  select(samples.dispute(), sale, reuse, usable, requires)
+  select(samples.dispute(), sale, reuse, usable, requires, [])
     .map(one => (one.document.id, one.purposes))
 }
 
@@ -109,4 +109,62 @@ test "a parcel and a receipt that only vouch for each other are both left out" {
       document("gift note", bill_to("3 Ash St"), none, "7"),
     ],
   ) == ["first", "box", "moved"]
+}
+
+test "the order record is left out of a list that's judged the same without it" {
+  usable = [
+    document("box", parcel(), none, "7"),
+    order_record(),
+    document("bill", receipt(), order: "7"),
+  ]
+  expect listed([:receipt, :delivered], usable)
+    == [("bill", [:requirement(:receipt), :link]), ("box", [:requirement(:delivered)])]
+}
+
+test "it's listed if a document would be lost without it, and no other link is" {
+  usable = [
+    document("box", parcel(), none, "7"),
+    document("slip", terminal(), order: "7"),
+    order_record(),
+  ]
+  expect listed([:delivered], usable) == [("sale", [:link]), ("box", [:requirement(:delivered)])]
+}
+
+test "it's listed if the amounts would differ, and the rest follow in the case's order" {
+  usable = [
+    document("box", parcel(), none, "7"),
+    document("slip", terminal(), order: "7"),
+    order_record(7000),
+  ]
+  expect listed([:approved, :delivered], usable)
+    == [("sale", [:link]), ("box", [:requirement(:delivered)]), ("slip", [:requirement(:approved)])]
+}
+
+test "it's listed if another defense would contest more without it" {
+  slip = document("slip", terminal(amount: 7000))
+  usable = [slip, document("box", parcel()), order_record(7000)]
+  dispute = samples.dispute()
+  sale = Sale.of(dispute.payment, usable)
+  reuse = Reuse.of(dispute.payment, usable)
+  rivals = [Defense { name: "rival", requires: [:delivered] }]
+  expect ids([:approved, :delivered], usable) == ["slip", "box"]
+  expect select(dispute, sale, reuse, usable, [:approved, :delivered], rivals)
+      .map(one => one.document.id)
+    == ["sale", "slip", "box"]
+}
+
+test "an uncertain parcel doesn't take the record's place as the link" {
+  var twin = document("twin", terminal())
+  twin.purchase.card = "1111"
+  usable = [
+    document("box", parcel(), order: "7"),
+    document("bill", receipt(), none, "7"),
+    order_record(),
+  ]
+  dispute = samples.dispute()
+  sale = Sale.of(dispute.payment, usable)
+  reuse = Reuse.of(dispute.payment, [twin])
+  expect select(dispute, sale, reuse, usable, [:receipt, :delivered], [])
+      .map(one => one.document.id)
+    == ["sale", "box", "bill"]
 }
