@@ -28,7 +28,10 @@
     },
     {
       "code": "duplicate", "title": "Charged twice",
-      "defenses": [{ "name": "Separate purchase", "requires": ["approved", "itemized_receipt", "separate_order"] }]
+      "defenses": [
+        { "name": "Separate purchase", "requires": ["approved", "itemized_receipt", "separate_order"] },
+        { "name": "Amount was due", "requires": ["approved", "amount_due"] }
+      ]
     },
     {
       "code": "refund_not_received", "title": "Refund not received",

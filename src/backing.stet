@@ -31,7 +31,8 @@ pub spec fn meets(dispute: Dispute, document: Document, needed: Requirement) -> 
     }
     :delivery(parcel) => parcel.status == :delivered
       and (needed == :delivered or (needed == :signed_delivery and parcel.signed))
-    :refund(_) | :order(_) => false
+    :order(record) => needed == :amount_due and record.payments.size >= 2
+    :refund(_) => false
   }
 }
 
@@ -63,7 +64,8 @@ pub spec fn backs(
           or any bill in documents {
             amount <= goods_value(dispute, sale, documents, needed, bill)
           }
-        :refund(_) | :order(_) => false
+        :order(record) => amount <= left_of(dispute, sale, documents, record.total)
+        :refund(_) => false
       }
     })
 }

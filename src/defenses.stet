@@ -29,6 +29,7 @@ pub fn shows(dispute: Dispute, document: Document, requirement: Requirement) -> 
       and document.purchase.order is some(order)
       and dispute.already_paid_order is some(paid)
       and order != paid
+    :amount_due => details is :order(record) and record.payments.size > 1
     :delivered => details is :delivery(parcel) and parcel.status == :delivered
     :signed_delivery =>
       details is :delivery(parcel) and parcel.status == :delivered and parcel.signed
@@ -118,7 +119,8 @@ pub fn backed(
 
         has_parcel = true
       }
-      :refund(_) | :order(_) => {}
+      :order(record) => best = max(best, share.of_order(record.total))
+      :refund(_) => {}
     }
 
     if best >= payment.amount { return payment.amount }

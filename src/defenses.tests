@@ -138,3 +138,10 @@ test "the payment counts at the dispute's figure, and its terminal record is its
   expect contested_with([:delivered], [record, document("box", parcel())]) == 10_000
   expect contested_with([:approved], [with_deposit(0), document("slip", terminal())]) == 10_000
 }
+
+test "the amount was due as far as the record's total leaves room for it" {
+  expect contested_with([:amount_due], [with_deposit(each(15_000, 20_000))]) == 10_000
+  expect contested_with([:amount_due], [with_deposit(10_000)]) == 5000
+  expect contested_with([:amount_due], [with_deposit(5000)]) == 0
+  expect contested_with([:amount_due], [order_record()]) == 0
+}

@@ -64,6 +64,13 @@ test "the defense that contests most is chosen, and the first in a tie" {
     == "Goods were delivered"
 }
 
+test "the example rules answer a double charge with the order's balance" {
+  record = samples.order_record(15_000, [samples.listed("T0", 3, 5000)])
+  verdict = verdict_on("duplicate", [document("slip", terminal()), record])
+  expect verdict.defense?.name == "Amount was due" and verdict.split.contested == 10_000
+  expect verdict.ids() == ["sale", "slip"]
+}
+
 test "a document that's handed in twice is refused" {
   back = document("back", refund(5000))
   expect verdict_on("counterfeit", [back, back]) fails RepeatedDocument { id: "back" }

@@ -1,7 +1,7 @@
 // What the verdict on a plan should be, worked out from NOTES.md. It calls none of the library.
 import ./amounts { Split }
 import ./liability { Party }
-import ./plans { Paper, Plan, Sheet, Tie }
+import ./plans { Ledger, Paper, Plan, Sheet, Tie }
 import ./reasons { Requirement }
 
 // The sheets that aren't set aside.
@@ -24,6 +24,11 @@ pub fn counted(plan: Plan) -> List<Sheet> {
   )
 
   left.filter(sheet => not is_misdelivered(sheet, left))
+}
+
+// The order record, unless it's set aside.
+pub fn ledger(plan: Plan) -> Ledger? {
+  if is_trusted(plan, :both) { plan.ledger } else { none }
 }
 
 // Those of the sheets that name the transaction, or an order that they tie to it.
@@ -55,6 +60,7 @@ fn is_trusted(plan: Plan, tie: Tie) -> Bool {
 // Whether a sheet that names T1 could be for another payment with that number.
 pub fn is_uncertain(plan: Plan, sheet: Sheet) -> Bool {
   has_order = plan.gives_order
+    or plan.ledger is not none
     or plan.sheets.any(
       one => one.tie is :both | :second_order and one.paper.kind is :terminal | :receipt
     )
@@ -76,9 +82,10 @@ pub fn is_uncertain(plan: Plan, sheet: Sheet) -> Bool {
 }
 
 fn has_link(plan: Plan, sheets: [Sheet], tie: Tie) -> Bool {
-  sheets.any(
-    sheet => sheet.tie == tie and sheet.paper.kind != :refund and not is_uncertain(plan, sheet)
-  )
+  (tie == :both and plan.ledger is not none)
+    or sheets.any(
+      sheet => sheet.tie == tie and sheet.paper.kind != :refund and not is_uncertain(plan, sheet)
+    )
 }
 
 fn has_two_orders(plan: Plan) -> Bool {
@@ -115,7 +122,7 @@ pub fn liable(sheets: [Sheet]) -> Party? {
   if slip.paper is :swiped | :keyed { :merchant } else { :issuer }
 }
 
-// How much of the 100.00 one terminal record or receipt backs.
+// The amount on a terminal record or a receipt that meets the requirement.
 table face_value(requirement: Requirement, paper: Paper) -> Int {
   :approved                     | :swiped or :keyed                   => 10_000
   :approved or :issuer_liable   | :chip or :chip_and_pin or :fallback => 10_000
@@ -125,7 +132,7 @@ table face_value(requirement: Requirement, paper: Paper) -> Int {
   :receipt or :itemized_receipt | :bill_for_90                        => 9000
   :receipt or :signed_receipt   | :signed_for_80                      => 8000
   :receipt or :final_sale       | :final_for_50                       => 5000
-  :receipt or :handed_over      | :handed_for_120                     => 10_000
+  :receipt or :handed_over      | :handed_for_120                     => 12_000
   _                             | _                                   => 0
 }
 
@@ -133,32 +140,52 @@ fn copies(sheets: [Sheet], paper: Paper) -> Int { sheets.count(sheet => sheet.pa
 
 fn backed(plan: Plan, sheets: [Sheet], requirement: Requirement) -> Int {
   match requirement {
-    :delivered => delivered(sheets)
+    :amount_due => if ledger(plan) is some(record) and record.other is not none {
+      left_of(plan, record.total)
+    } else {
+      0
+    }
+    :delivered => delivered(plan, sheets)
     :signed_delivery =>
-      delivered(sheets.filter(sheet => sheet.paper is not :everything | :three_mugs))
+      delivered(plan, sheets.filter(sheet => sheet.paper is not :everything | :three_mugs))
     :separate_order if plan.already_paid is none => 0
     :separate_order => {
       with_order = sheets.filter(sheet => sheet.tie.order_id is not none)
       backed(plan, with_order.filter(sheet => sheet.tie.order_id != plan.already_paid), :receipt)
     }
-    else => sheets.map(sheet => face_value(requirement, sheet.paper)).max() else 0
+    else => sheets.map(sheet => worth(plan, sheet, requirement)).max() else 0
   }
 }
 
-fn delivered(sheets: [Sheet]) -> Int {
-  if copies(sheets, :everything) > 0 { return 10_000 }
-  teapots = min(copies(sheets, :teapot), 1)
-  mugs = min(3 * copies(sheets, :three_mugs), 4)
-  if teapots + mugs == 0 { return 0 }
-
-  // The teapot costs as much as six mugs.
-  mug_price = bill_total(sheets) / 10
-  mug_refunds = 1000 * copies(sheets, :refund_one_mug)
-  6 * mug_price * teapots + min(mug_price * mugs + mug_refunds, 4 * mug_price)
+// What a terminal record or a receipt backs.
+fn worth(plan: Plan, sheet: Sheet, requirement: Requirement) -> Int {
+  total = face_value(requirement, sheet.paper)
+  is_own = sheet.tie.transaction_id == "T1" and total <= 10_000
+  if is_own { total } else { left_of(plan, total) }
 }
 
-fn bill_total(sheets: [Sheet]) -> Int {
-  sheets.map(sheet => face_value(:itemized_receipt, sheet.paper)).max() else 0
+// What a total for the whole order leaves for this payment.
+fn left_of(plan: Plan, total: Int) -> Int {
+  other = ledger(plan)?.other else 0
+  (min(total, 10_000 + other) - other).clamp(0, 10_000)
+}
+
+fn delivered(plan: Plan, sheets: [Sheet]) -> Int {
+  has_everything = copies(sheets, :everything) > 0
+  teapots = min(copies(sheets, :teapot), 1)
+  mugs = min(3 * copies(sheets, :three_mugs), 4)
+  if teapots + mugs == 0 and not has_everything { return 0 }
+
+  var best = if has_everything { left_of(plan, ledger(plan)?.total else 10_000) } else { 0 }
+  for bill in sheets {
+    // The teapot costs as much as six mugs.
+    mug_price = face_value(:itemized_receipt, bill.paper) / 10
+    mug_refunds = 1000 * copies(sheets, :refund_one_mug)
+    missing = 6 * mug_price * (1 - teapots) + max(mug_price * (4 - mugs) - mug_refunds, 0)
+    best = max(best, worth(plan, bill, :itemized_receipt) - missing)
+  }
+
+  best
 }
 
 pub fn unmet(plan: Plan, sheets: [Sheet], requires: [Requirement]) -> List<Requirement> {

@@ -3,8 +3,8 @@ import random
 import ./disputes { Verdict }
 import ./reasons { Defense, Reason, Requirement, Rules }
 import ./records {
-  Amount, Case, Credit, Delivery, Details, Dispute, Document, LastFour, Line, Name, Packed,
-  Quantity, Reading, Receipt, Refund, TerminalRecord,
+  Amount, Case, Credit, Delivery, Details, Dispute, Document, LastFour, Line, ListedPayment, Name,
+  Packed, Quantity, Reading, Receipt, Refund, TerminalRecord,
 }
 import ./samples
 
@@ -100,6 +100,16 @@ pub table Twin   | paper: Paper | day: Int | card: LastFour? | order: Name? | sh
   next_order     | :chip        | 11       | none            | "9"          | false
 }
 
+// The record of order 7, which was opened on the 3rd. Its other payment, if it has one, is T5.
+pub table Ledger | total: Amount | other: Amount? | other_day: Int {
+  paid_at_once   | 10_000        | none           | 10
+  overpaid       | 7000          | none           | 10
+  with_deposit   | 12_000        | 2000           | 5
+  half_paid      | 30_000        | 5000           | 5
+  with_balance   | 13_000        | 4000           | 12
+  paid_twice     | 10_000        | 10_000         | 10
+}
+
 pub data Plan {
   disputed: Amount,
   deducted: Amount = 0,
@@ -109,6 +119,7 @@ pub data Plan {
   sheets: List<Sheet> = [],
   strays: List<Stray> = [],
   twins: List<Twin> = [],
+  ledger: Ledger? = none,
 }
 
 fn pick<T: Copy>(edit rng: random.Rng, choices: [T]) -> T { choices[rng.below(choices.size)] }
@@ -146,6 +157,7 @@ pub fn Plan.draw(edit rng: random.Rng) -> Plan {
 
   while rng.below(3) == 0 { plan.strays.push(pick(edit rng, Stray.all)) }
   while rng.below(3) == 0 { plan.twins.push(pick(edit rng, Twin.all)) }
+  if rng.below(3) == 0 { plan.ledger = pick(edit rng, Ledger.all) }
   plan
 }
 
@@ -165,6 +177,7 @@ pub fn Plan.draw_shipments(edit rng: random.Rng) -> Plan {
   }
 
   if rng.below(3) == 0 { plan.twins.push(:other_customer) }
+  if rng.below(3) == 0 { plan.ledger = pick(edit rng, Ledger.all) }
   plan
 }
 
@@ -195,6 +208,12 @@ pub fn Plan.documents(self) -> List<Document> {
     document.date = samples.march(twin.day)
     document.purchase.card = twin.card
     documents.push(document)
+  }
+
+  if @ledger is some(ledger) {
+    var others = List<ListedPayment>()
+    if ledger.other is some(amount) { others.push(samples.listed("T5", ledger.other_day, amount)) }
+    documents.push(samples.order_record(ledger.total, others))
   }
 
   documents

@@ -13,6 +13,7 @@ pub table Requirement | description: Str {
   final_sale          | "a receipt says that the sale was final"
   handed_over         | "the goods were handed over at the counter"
   separate_order      | "the payment was for another order than the one already paid"
+  amount_due          | "the payment was due on top of the order's other payments"
   delivered           | "goods were delivered"
   signed_delivery     | "goods were delivered and signed for"
 }

@@ -47,8 +47,10 @@ test "the verdict matches a plain model" (seed: u64) {
   for_plans(seed, plan => {
     verdict = plan.judge(plan.documents())
     counted = model.counted(plan)
+    var used = counted.map(sheet => sheet.id)
+    if model.ledger(plan) is not none { used.push("sale") }
     expect verdict.set_aside.map(aside => aside.id)
-      == plan.documents().map(one => one.id).filter(id => not counted.any(sheet => sheet.id == id))
+      == plan.documents().map(one => one.id).filter(id => not used.has(id))
     expect verdict.liability?.party == model.liable(counted)
 
     splits = plan.defenses.map(defense => model.split(plan, counted, defense.requires))
@@ -78,9 +80,21 @@ fn Plan.expect_just_enough(self) {
   // A later defense that ties with the chosen one may need fewer documents.
   var alone = copy self
   if verdict.defense is some(chosen) { alone.defenses = [chosen] }
-  for spared in listed {
-    rest = listed.filter(document => document != spared)
-    expect alone.judge(rest + twins).split != verdict.split
+
+  // The others are needed for what the order record says, whether or not it's listed.
+  others = listed.filter(document => document.id != "sale")
+  record = @documents().filter(one => one.id == "sale" and model.ledger(self) is not none)
+  for spared in others {
+    rest = others.filter(document => document != spared)
+    expect alone.judge(record + rest + twins).split != verdict.split
+  }
+
+  if others != listed {
+    expect listed == record + @documents().filter(one => others.has(one))
+    without = @judge(others + twins)
+    expect without.split != verdict.split
+      or alone.judge(others + twins).split != verdict.split
+      or without.set_aside.size > twins.size
   }
 }
 
