@@ -79,7 +79,7 @@ pub fn judge(rules: Rules, case: Case) -> Verdict {
   claim if succeeds {
     every exhibit in result.evidence {
       case.documents.has(exhibit.document)
-        and matching.belongs(dispute.payment, case.documents, exhibit.document)
+        and matching.belongs(dispute, case.documents, exhibit.document)
     }
   }
 

@@ -4,8 +4,9 @@
 // numbers are weaker, since shops reuse them and one order can be paid for twice, so one counts
 // only if it leads to this payment and to no other. Terminals reuse transaction numbers too, so
 // from the day that another payment has this one's, a refund or a parcel needs the order as well.
+// An order record widens the purchase to all the days and payments of its order.
 import time
-import ./records { Document, Name, OrderRecord, Payment }
+import ./records { Dispute, Document, ListedPayment, Name, OrderRecord, Payment }
 
 pub table Mismatch   | explanation: Str {
   other_merchant     | "it's from another merchant"
@@ -18,6 +19,7 @@ pub table Mismatch   | explanation: Str {
   order_in_doubt     | "the payment's documents disagree on its order"
   order_shared       | "its order number is also used by another purchase"
   transaction_shared | "its transaction number is also used by another purchase"
+  other_payment      | "it's for another payment of this order"
 }
 
 // Whether all that the document says about its purchase is true of the payment.
@@ -158,11 +160,54 @@ spec fn went_through(payment: Payment, documents: [Document], document: Document
     )
 }
 
+// The order record that fits the payment, be it trusted or not. A case with two is refused.
+spec fn fitting_record(payment: Payment, documents: [Document]) -> Document? {
+  documents.first_where(one => is_order_record(payment, one))
+}
+
+// The payments that the record lists, if the document names its order and is from its date on.
+pub spec fn payments_over(record: Document?, document: Document) -> [ListedPayment] {
+  opened = record else return []
+  :order(whole) = opened.details else return []
+  is_under = document.purchase.merchant == opened.purchase.merchant
+    and document.purchase.order == opened.purchase.order
+    and document.date >= opened.date
+  if is_under { whole.payments } else { [] }
+}
+
+// Whether the record makes the document a part of this purchase, whatever its day.
+spec fn fits_order(payment: Payment, record: Document?, document: Document) -> Bool {
+  stated = document.purchase
+  payments = payments_over(record, document)
+  names_another = stated.transaction != payment.transaction
+    and any listed in payments { stated.transaction == listed.transaction }
+  names_no_other = (stated.transaction is none or stated.transaction == payment.transaction)
+    and (stated.card is none or stated.card == payment.card)
+  not payments.is_empty()
+    and (stated.currency is none or stated.currency == payment.currency)
+    and match document.details {
+      :receipt(_) | :delivery(_) => names_another or names_no_other
+      :terminal(_) | :refund(_) | :order(_) => false
+    }
+}
+
+// Whether the document is the terminal's record of another of the listed payments.
+spec fn is_listed_payment(payment: Payment, record: Document?, document: Document) -> Bool {
+  document.details is :terminal(_)
+    and document.purchase.transaction != payment.transaction
+    and any listed in payments_over(record, document) {
+      document.purchase.transaction == listed.transaction and document.date == listed.date
+    }
+}
+
 // Whether the document is a declined try that casts no doubt on its order.
 spec fn is_failed_try(payment: Payment, documents: [Document], document: Document) -> Bool {
   document.details is :terminal(record)
     and not record.approved
-    and document.date <= payment.date
+    and (document.date <= payment.date
+      or any listed in payments_over(fitting_record(payment, documents), document) {
+        document.date <= listed.date
+      })
     and not went_through(payment, documents, document)
 }
 
@@ -174,13 +219,27 @@ spec fn is_reprint(payment: Payment, document: Document) -> Bool {
 }
 
 spec fn is_used_elsewhere(payment: Payment, documents: [Document], order: Name) -> Bool {
+  record = fitting_record(payment, documents)
   documents.any(
     other => other.purchase.merchant == payment.merchant
       and other.purchase.order == order
       and not agrees(payment, other)
       and not is_failed_try(payment, documents, other)
       and not is_reprint(payment, other)
+      and not fits_order(payment, record, other)
+      and not is_listed_payment(payment, record, other)
   )
+}
+
+// The record that fits, unless its order is in doubt or shared.
+pub spec fn trusted_record(payment: Payment, documents: [Document]) -> Document? {
+  record = fitting_record(payment, documents)
+  order = record?.purchase.order else return none
+  if was_for(payment, documents, order) and not is_used_elsewhere(payment, documents, order) {
+    record
+  } else {
+    none
+  }
 }
 
 // Whether the document is a refund that names the transaction, and fits it apart from any order.
@@ -203,7 +262,13 @@ spec fn is_mistyped(payment: Payment, documents: [Document], refund: Document) -
 }
 
 // What it means for one of a case's documents to concern the disputed purchase.
-pub spec fn belongs(payment: Payment, documents: [Document], document: Document) -> Bool {
+pub spec fn belongs(dispute: Dispute, documents: [Document], document: Document) -> Bool {
+  payment = dispute.payment
+  record = trusted_record(payment, documents)
+  if fits_order(payment, record, document) {
+    return document.details is not :receipt(_) or document.date <= dispute.filed
+  }
+
   is_certain = document.purchase.transaction == payment.transaction
     and document.details is not :order(_)
     and not is_uncertain(payment, documents, document)
@@ -318,12 +383,14 @@ spec fn is_order_of(payment: Payment, documents: [Document], order: Order) -> Bo
 pub type Numbers {
   pub readonly reuse: Reuse,
   order: Order,
+  record: Document?,          // the order record, unless it's set aside
   paid_elsewhere: Set<Text>,  // the orders that the shop's other transactions were approved for
 }
 
 pub fn Numbers.of(payment: Payment, documents: [Document]) -> Numbers {
   claim result.reuse == Reuse.of(payment, documents)
   claim is_order_of(payment, documents, result.order)
+  claim result.record == trusted_record(payment, documents)
   claim every order: Text {
     result.paid_elsewhere.has(order) == documents.any(
       other => is_approved_elsewhere(payment, other) and other.purchase.order == order
@@ -338,7 +405,10 @@ pub fn Numbers.of(payment: Payment, documents: [Document]) -> Numbers {
   }
 
   reuse = Reuse.of(payment, documents)
-  Numbers { reuse, order: find_order(payment, reuse, documents), paid_elsewhere }
+  fitting = copy documents.first_where(document => is_fitting_record(payment, document))
+  order = find_order(payment, reuse, fitting, documents)
+  record = if order is :known(_, false) { fitting } else { none }
+  Numbers { reuse, order, record, paid_elsewhere }
 }
 
 fn is_other_payment(payment: Payment, document: Document) -> Bool {
@@ -349,7 +419,8 @@ fn is_other_payment(payment: Payment, document: Document) -> Bool {
     and contradiction(payment, document) == :other_transaction
 }
 
-fn find_order(payment: Payment, reuse: Reuse, documents: [Document]) -> Order {
+fn find_order(payment: Payment, reuse: Reuse, record: Document?, documents: [Document]) -> Order {
+  proved require record == fitting_record(payment, documents)
   proved require every link in documents {
     is_link(payment, reuse, link) == gives_order(payment, documents, link)
   }
@@ -391,11 +462,44 @@ fn find_order(payment: Payment, reuse: Reuse, documents: [Document]) -> Order {
   is_shared = documents.any(
     other => other.purchase.merchant == payment.merchant
       and other.purchase.order == number
-      and (suggests_another_sale(payment, other)
-        or orderless.has((other.purchase.transaction, other.date)))
+      and match role_under(payment, record, other) {
+        none => suggests_another_sale(payment, other)
+          or orderless.has((other.purchase.transaction, other.date))
+        some(:declined_try) => orderless.has((other.purchase.transaction, other.date))
+        some(:fits | :other_payment) => false
+      }
   )
 
   :known(number, is_shared)
+}
+
+// How an order record accounts for a document that might otherwise be another purchase's.
+type Role = fits | other_payment | declined_try
+
+fn role_under(payment: Payment, record: Document?, document: Document) -> Role? {
+  opened = try record
+  :order(whole) = opened.details else return none
+  stated = document.purchase
+  if stated.merchant != opened.purchase.merchant or stated.order != opened.purchase.order {
+    return none
+  }
+
+  if document.date < opened.date { return none }
+
+  names_another = stated.transaction != payment.transaction
+    and whole.payments.any(listed => stated.transaction == listed.transaction)
+  is_in_currency = stated.currency is none or stated.currency == payment.currency
+  match document.details {
+    :terminal(_) if names_another and lists(whole, stated.transaction, document.date) =>
+      :other_payment
+    :terminal(slip)
+      if not slip.approved and whole.payments.any(listed => document.date <= listed.date) =>
+        :declined_try
+    :receipt(_) | :delivery(_) if names_another and is_in_currency => :fits
+    :receipt(_) | :delivery(_) if contradiction(payment, document) is none | some(:wrong_date) =>
+      :fits
+    else => none
+  }
 }
 
 // A document can contradict the payment and still come from the same sale.
@@ -414,7 +518,16 @@ fn suggests_another_sale(payment: Payment, document: Document) -> Bool {
 }
 
 // Returns why the document can't be taken to concern the purchase, or none if it does.
-pub fn mismatch(payment: Payment, numbers: Numbers, document: Document) -> Mismatch? {
+pub fn mismatch(dispute: Dispute, numbers: Numbers, document: Document) -> Mismatch? {
+  payment = dispute.payment
+  match role_under(payment, numbers.record, document) {
+    some(:fits) if document.details is :receipt(_) and document.date > dispute.filed =>
+      return :wrong_date
+    some(:fits) => return none
+    some(:other_payment) => return :other_payment
+    some(:declined_try) | none => {}
+  }
+
   stated = document.purchase
   order = numbers.order
   is_certain = not numbers.reuse.covers(payment, document)
@@ -515,32 +628,34 @@ fn contradiction(payment: Payment, document: Document) -> Mismatch? {
   }
 }
 
-fn lists(record: OrderRecord, transaction: Name, day: time.Date) -> Bool {
-  record.payments.any(listed => listed.transaction == transaction and listed.date == day)
+fn lists(record: OrderRecord, transaction: Name?, day: time.Date) -> Bool {
+  record.payments.any(listed => transaction == listed.transaction and day == listed.date)
 }
 
 // No document of another purchase gets in, and none of this purchase's is left out.
-pub proof fn matching_is_exact(payment: Payment, documents: [Document], document: Document) {
+pub proof fn matching_is_exact(dispute: Dispute, documents: [Document], document: Document) {
   require documents.has(document)
 
-  claim (mismatch(payment, Numbers.of(payment, documents), document) is none)
-    == belongs(payment, documents, document)
+  claim (mismatch(dispute, Numbers.of(dispute.payment, documents), document) is none)
+    == belongs(dispute, documents, document)
 }
 
 // Whether the document records no sale besides the disputed one, so that it says nothing new.
 pub spec fn is_noise(payment: Payment, documents: [Document], document: Document) -> Bool {
-  is_reprint(payment, document)
+  (is_reprint(payment, document)
+      and not fits_order(payment, trusted_record(payment, documents), document))
     or (is_failed_try(payment, documents, document)
       and document.purchase.transaction is some(number)
       and number != payment.transaction)
 }
 
 // Every document is matched as it would be if the records had no noise.
-pub proof fn noise_changes_nothing(payment: Payment, documents: [Document], document: Document) {
+pub proof fn noise_changes_nothing(dispute: Dispute, documents: [Document], document: Document) {
+  spec payment = dispute.payment
   spec rest = documents.filter(other => not is_noise(payment, documents, other))
 
-  claim mismatch(payment, Numbers.of(payment, documents), document)
-    == mismatch(payment, Numbers.of(payment, rest), document)
+  claim mismatch(dispute, Numbers.of(payment, documents), document)
+    == mismatch(dispute, Numbers.of(payment, rest), document)
 
   noise_shares_no_number(payment, documents)
   prove every one: Document {

@@ -2,7 +2,8 @@ import ./samples { document, march, parcel, receipt, refund, terminal }
 
 fn mismatches(documents: [Document], payment: Payment = samples.payment()) -> List<Mismatch?> {
   numbers = Numbers.of(payment, documents)
-  documents.map(each_document => mismatch(payment, numbers, each_document))
+  dispute = Dispute { ..samples.dispute(), payment }
+  documents.map(each_document => mismatch(dispute, numbers, each_document))
 }
 
 fn link() -> Document { document("receipt", receipt(), order: "7") }

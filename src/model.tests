@@ -1,19 +1,26 @@
 // What the verdict on a plan should be, worked out from NOTES.md. It calls none of the library.
 import ./amounts { Split }
 import ./liability { Party }
-import ./plans { Ledger, Paper, Plan, Sheet, Tie }
+import ./plans { Ledger, Paper, Plan, Sheet, Stray, Tie }
 import ./reasons { Requirement }
 
 // The sheets that aren't set aside.
 pub fn counted(plan: Plan) -> List<Sheet> {
   // A parcel is held to the receipts that anything but a declined record ties to the payment.
-  approved = plan.sheets.filter(sheet => sheet.paper != :declined)
+  var approved = plan.sheets.filter(sheet => sheet.paper != :declined)
+  for at, stray in plan.strays {
+    if stray == :earlier_parcel and ledger(plan) is not none {
+      approved.push(Sheet { id: "stray {at}", paper: stray.paper, tie: :both, address: :blank })
+    }
+  }
+
   tied = ours(plan, approved)
 
   slips = tied.filter(sheet => sheet.paper.kind == :terminal)
   conflict = slips.any(slip => reading_of(slip.paper) != reading_of(slips[0].paper))
   sound = approved.filter(
-    sheet => sheet.paper is not :late | :lost | :pending_refund
+    sheet => sheet.paper is not :lost | :pending_refund
+      and not (sheet.paper.kind == :parcel and sheet.day() > 20)
       and not (conflict and sheet.paper.kind == :terminal)
       and not is_misdelivered(sheet, tied)
   )
@@ -36,6 +43,8 @@ fn ours(plan: Plan, sheets: [Sheet]) -> List<Sheet> {
   order_counts = (plan.gives_order or has_link(plan, sheets, :both)) and is_trusted(plan, :both)
   sheets.filter(sheet => match sheet.tie {
     :other_purchase | :other_card => false
+    :invoiced | :other_payment =>
+      ledger(plan) is not none and sheet.paper.kind is :receipt | :parcel
     :order => order_counts and sheet.paper.kind != :terminal
     :transaction | :own_card => not is_uncertain(plan, sheet)
     :both | :second_order if is_uncertain(plan, sheet) => is_trusted(plan, sheet.tie)
@@ -49,12 +58,29 @@ fn ours(plan: Plan, sheets: [Sheet]) -> List<Sheet> {
 fn is_trusted(plan: Plan, tie: Tie) -> Bool {
   is_ours = if plan.gives_order { tie == :both } else { has_link(plan, plan.sheets, tie) }
   is_shared = if tie == :both {
-    plan.strays.any(stray => stray.casts_doubt)
+    plan.strays.any(stray => stray.casts_doubt and not excuses(plan.ledger, stray))
+      or plan.sheets.any(sheet => sheet.is_early() and not explains(plan.ledger, sheet))
   } else {
     plan.sheets.any(sheet => sheet.tie == :other_purchase and sheet.paper != :declined)
   }
 
   is_ours and not is_shared and not has_two_orders(plan)
+}
+
+fn excuses(record: Ledger?, stray: Stray) -> Bool {
+  last_day = record?.other_day else return false
+  stray is :later_receipt | :earlier_parcel or (stray == :later_try and stray.day <= last_day)
+}
+
+// Whether a sheet from the 5th casts no doubt on order 7.
+fn explains(record: Ledger?, sheet: Sheet) -> Bool {
+  if sheet.paper == :declined { return true }
+  if record is none or (sheet.tie == :other_payment and record?.other is none) { return false }
+  match sheet.paper.kind {
+    :receipt | :parcel => true
+    :terminal => sheet.tie == :other_payment and record?.other_day == 5
+    :refund => false
+  }
 }
 
 // Whether a sheet that names T1 could be for another payment with that number.
@@ -77,7 +103,7 @@ pub fn is_uncertain(plan: Plan, sheet: Sheet) -> Bool {
 
   sheet.paper.kind is :parcel | :refund
     and others.any(
-      ((day, card)) => day <= sheet.paper.day and not (sheet.tie == :own_card and card == "1111")
+      ((day, card)) => day <= sheet.day() and not (sheet.tie == :own_card and card == "1111")
     )
 }
 
@@ -97,7 +123,8 @@ fn has_two_orders(plan: Plan) -> Bool {
 // Whether another transaction paid for the refund's order, and this one is said to be for another.
 fn is_typo(plan: Plan, refund: Sheet) -> Bool {
   if refund.tie == :both {
-    plan.strays.has(:second_payment)
+    (plan.strays.has(:second_payment)
+        or plan.sheets.any(sheet => sheet.tie == :other_payment and sheet.paper.is_approval()))
       and not plan.gives_order
       and has_link(plan, plan.sheets, :second_order)
   } else {
@@ -171,7 +198,7 @@ fn left_of(plan: Plan, total: Int) -> Int {
 }
 
 fn delivered(plan: Plan, sheets: [Sheet]) -> Int {
-  has_everything = copies(sheets, :everything) > 0
+  has_everything = sheets.any(sheet => sheet.paper is :everything | :late)
   teapots = min(copies(sheets, :teapot), 1)
   mugs = min(3 * copies(sheets, :three_mugs), 4)
   if teapots + mugs == 0 and not has_everything { return 0 }

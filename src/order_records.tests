@@ -1,8 +1,8 @@
 // When an order record is taken to be this payment's, and which documents it then lets in.
 import ./disputes { RivalOrderRecords }
 import ./order_numbers { box, report_on, slip }
-import ./records { Document, OrderRecord, Reference }
-import ./samples { document, listed, march, order_record, terminal }
+import ./records { Details, Document, LastFour, Name, OrderRecord, Receipt, Reference }
+import ./samples { document, listed, march, order_record, parcel, receipt, terminal }
 import ./transaction_numbers { objection }
 
 const shared = "its order number is also used by another purchase"
@@ -70,7 +70,91 @@ test "a record is set aside if its order is in doubt or shared, even if it names
 
 test "a record's order shows that another day's payment shares the transaction number" {
   batch = Document { ..document("batch", terminal(), order: "8"), date: march(11) }
-  direct = Document { ..document("box", samples.parcel()), date: march(13) }
+  direct = Document { ..document("box", parcel()), date: march(13) }
   expect objection(direct, [order_record(), batch])
     == "its transaction number is also used by another purchase"
+}
+
+// A deposit on the 4th, this payment on the 10th and a last one on the 15th.
+fn in_three() -> Document {
+  order_record(15_000, [listed("T0", 4, 3000), listed("T2", 15, 2000)])
+}
+
+fn of_order(
+  take details: Details,
+  take transaction: Name?,
+  day: Int,
+  take card: LastFour? = none,
+) -> Document {
+  purchase = Reference { merchant: "shop", transaction, order: "7", card }
+  Document { id: "tried", date: march(day), purchase, details }
+}
+
+// Why the document is set aside beside that record, and whether it costs the shop the record.
+fn outcome(tried: Document, others: [Document] = []) -> (Text?, Bool) {
+  (objection(tried, others + [in_three()]), objection(in_three(), others + [tried]) == shared)
+}
+
+const wrong_date = "its date doesn't fit the payment's"
+const other_transaction = "it's for another transaction"
+const other_payment = "it's for another payment of this order"
+
+test "receipts and parcels may be from the record's date on" {
+  details = each(receipt(), parcel())
+  transaction: Name? = if each(true, false) { "T1" } else { none }
+  expect outcome(of_order(details, transaction, each(3, 9, 11, 20))) == (none, false)
+  expect outcome(of_order(details, transaction, 2)) == (wrong_date, true)
+}
+
+test "that takes the order's number, and the payment's card" {
+  expect outcome(Document { ..document("tried", receipt()), date: march(9) }) == (wrong_date, false)
+  expect outcome(of_order(receipt(), none, 9, "1111")) == ("it's for another card", true)
+}
+
+test "a receipt from after the filing casts no doubt, unless it's another transaction's" {
+  expect outcome(of_order(receipt(4000), each("T0", "T1"), 21)) == (wrong_date, false)
+  expect outcome(of_order(receipt(4000), "T9", 21)) == (other_transaction, true)
+}
+
+test "they may name another listed transaction, and then any card, but no other currency" {
+  var tried = of_order(each(receipt(), parcel()), each("T0", "T2"), 5, "1111")
+  expect outcome(tried) == (none, false)
+  tried.purchase.currency = "USD"
+  expect outcome(tried) == (other_transaction, true)
+}
+
+test "another payment's terminal record casts no doubt if it's from the listed day" {
+  details = terminal(:keyed, approved: each(true, false))
+  expect outcome(of_order(details, "T0", 4, "1111")) == (other_payment, false)
+  expect outcome(of_order(terminal(), "T0", 5)) == (other_transaction, true)
+  expect outcome(of_order(terminal(), "T1", 4)) == (wrong_date, true)
+}
+
+test "nor does its receipt, if that record names no order" {
+  deposit = Document { ..document("deposit", terminal(), "T0"), date: march(4) }
+  expect outcome(of_order(receipt(), "T0", 4), [deposit]) == (none, false)
+  expect objection(deposit, [in_three()]) == other_transaction
+}
+
+test "declined tries have until the last payment's day, unless they went through" {
+  declined = of_order(terminal(approved: false), "T9", 15)
+  expect outcome(declined) == (other_transaction, false)
+  expect outcome(Document { ..declined, date: march(16) }) == (other_transaction, true)
+
+  approval = Document { ..document("approval", terminal(), "T9"), date: march(15) }
+  expect outcome(declined, [approval]) == (other_transaction, true)
+}
+
+test "a record that's set aside lets nothing in" {
+  spoiler =
+    each(document("stranger", terminal(), "T9", "7"), document("slip", terminal(), order: "8"))
+  expect objection(of_order(receipt(), "T1", 9), [in_three(), spoiler]) == wrong_date
+  expect objection(of_order(terminal(), "T0", 4), [in_three(), spoiler]) == other_transaction
+}
+
+test "an invoice's address holds a parcel, and a late receipt's doesn't" {
+  invoice: Details = :receipt(Receipt { total: 15_000, ship_to: "1 Elm St" })
+  expect objection(box(), [in_three(), of_order(invoice, none, 3)])
+    == "the parcel isn't shown to have gone to the receipt's address"
+  expect objection(box(), [in_three(), of_order(invoice, "T1", 21)]) is none
 }

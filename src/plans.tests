@@ -61,6 +61,9 @@ pub table Tie    | transaction_id: Name? | order_id: Name? | card: LastFour? {
   other_purchase | "T2"                  | "8"             | none
   other_card     | "T1"                  | none            | "1111"
   own_card       | "T1"                  | none            | "4242"
+  // Only an order record can account for these, which are from the 5th.
+  invoiced       | none                  | "7"             | none
+  other_payment  | "T5"                  | "7"             | "1111"
 }
 
 // Where a receipt says to ship to, or where a parcel went. Other papers have no address.
@@ -73,6 +76,12 @@ pub table Address | written: Name? | door: Int? {
 }
 
 pub data Sheet { id: Name, paper: Paper, tie: Tie, address: Address }
+
+pub fn Sheet.is_early(self) -> Bool { @tie is :invoiced | :other_payment }
+
+pub fn Sheet.day(self) -> Int {
+  if @is_early() { 5 } else { @paper.day }
+}
 
 // Records that contradict the payment, yet have its order number. The payment is T1, on the 10th.
 pub table Stray  | paper: Paper   | transaction: Name | day: Int | casts_doubt: Bool {
@@ -147,6 +156,13 @@ pub fn Plan.draw(edit rng: random.Rng) -> Plan {
 
   // A second order sets aside most of a case, so few have one.
   if rng.below(4) > 0 { ties.retain(tie => tie != :second_order) }
+
+  // So do early papers, if no order record explains them.
+  if rng.below(2) == 0 { plan.ledger = pick(edit rng, Ledger.all) }
+  if plan.ledger is none and rng.below(8) > 0 {
+    ties.retain(tie => tie is not :invoiced | :other_payment)
+  }
+
   addresses = Address.all[..=rng.below(Address.all.size)]
   for at in 0..rng.below(20) {
     var paper = pick(edit rng, Paper.all)
@@ -157,7 +173,6 @@ pub fn Plan.draw(edit rng: random.Rng) -> Plan {
 
   while rng.below(3) == 0 { plan.strays.push(pick(edit rng, Stray.all)) }
   while rng.below(3) == 0 { plan.twins.push(pick(edit rng, Twin.all)) }
-  if rng.below(3) == 0 { plan.ledger = pick(edit rng, Ledger.all) }
   plan
 }
 
@@ -183,7 +198,7 @@ pub fn Plan.draw_shipments(edit rng: random.Rng) -> Plan {
 
 fn Sheet.document(self) -> Document {
   var document = samples.document(@id, @paper.details, @tie.transaction_id, @tie.order_id)
-  document.date = samples.march(@paper.day)
+  document.date = samples.march(@day())
   if edit document.details is :receipt(receipt) { receipt.ship_to = @address.written }
   if edit document.details is :delivery(parcel) { parcel.address = @address.written }
   document.purchase.card = @tie.card

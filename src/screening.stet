@@ -40,25 +40,26 @@ pub fn screen(case: Case) -> Screened {
   numbers = Numbers.of(payment, case.documents)
   prove is_matched_by(case, numbers) by {
     prove every one in case.documents {
-      (matching.mismatch(payment, numbers, one) is none)
-        == matching.belongs(payment, case.documents, one)
+      (matching.mismatch(case.dispute, numbers, one) is none)
+        == matching.belongs(case.dispute, case.documents, one)
     } by {
       // This is where the code's matching meets its definition.
-      matching.matching_is_exact(payment, case.documents, one)
+      matching.matching_is_exact(case.dispute, case.documents, one)
     }
   }
 
   var facts = Facts.of(case, numbers)
   prove every one in case.documents {
     usability.is_sound(case.dispute, case.documents, one)
-      == (matching.belongs(payment, case.documents, one) and is_flawless(one, case.dispute, facts))
+      == (matching.belongs(case.dispute, case.documents, one)
+        and is_flawless(one, case.dispute, facts))
   } by {
     flaws_are_exact(case, facts, one)
   }
 
   has_link = case.documents.any(
     document => matching.is_link(payment, numbers.reuse, document)
-      and matching.mismatch(payment, numbers, document) is none
+      and matching.mismatch(case.dispute, numbers, document) is none
       and flaw_in(document, case.dispute, facts) is none
   )
 
@@ -79,7 +80,7 @@ pub fn screen(case: Case) -> Screened {
 
     spec before = usable
     proof choice_is_exact(case, at_first, facts, has_link, document)
-    if matching.mismatch(payment, numbers, document) is some(mismatch) {
+    if matching.mismatch(case.dispute, numbers, document) is some(mismatch) {
       set_aside.push(SetAside { id: document.id, objection: :mismatch(mismatch) })
     } else if flaw_in(document, case.dispute, facts) is some(flaw) {
       set_aside.push(SetAside { id: document.id, objection: :flaw(flaw) })
@@ -139,7 +140,7 @@ fn Facts.of(case: Case, numbers: Numbers) -> Facts {
     }
 
     if matching.needs_link(payment, document) and not order_is_tied { continue }
-    mismatch = matching.mismatch(payment, numbers, document)
+    mismatch = matching.mismatch(case.dispute, numbers, document)
     match document.details {
       // A record of this transaction can't be used if its order is in doubt, but it still
       // conflicts.

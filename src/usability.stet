@@ -27,30 +27,30 @@ pub spec fn names_order(payment: Payment, documents: [Document]) -> Bool {
 // Whether the document is this purchase's receipt, and has an address. If `by_order` is true, that
 // includes one that has only an order number, and one of this transaction whose order is in doubt.
 pub spec fn gives_address(
-  payment: Payment,
+  dispute: Dispute,
   documents: [Document],
   receipt: Document,
   by_order: Bool,
 ) -> Bool {
-  belongs = matching.belongs(payment, documents, receipt)
+  belongs = matching.belongs(dispute, documents, receipt)
   addresses.on_receipt(receipt) is not none
     and if by_order {
-      belongs or matching.names_both(payment, receipt)
+      belongs or matching.names_both(dispute.payment, receipt)
     } else {
-      belongs and not matching.goes_by_order(payment, receipt)
+      belongs and not matching.goes_by_order(dispute.payment, receipt)
     }
 }
 
 pub spec fn went_astray(
-  payment: Payment,
+  dispute: Dispute,
   documents: [Document],
   document: Document,
   by_order: Bool,
 ) -> Bool {
   document.details is :delivery(_)
-    and documents.any(receipt => gives_address(payment, documents, receipt, by_order))
+    and documents.any(receipt => gives_address(dispute, documents, receipt, by_order))
     and not documents.any(
-      receipt => gives_address(payment, documents, receipt, by_order)
+      receipt => gives_address(dispute, documents, receipt, by_order)
         and addresses.went_to(document, receipt)
     )
 }
@@ -58,13 +58,13 @@ pub spec fn went_astray(
 // Whether the document is usable, provided that a link is.
 pub spec fn is_sound(dispute: Dispute, documents: [Document], document: Document) -> Bool {
   payment = dispute.payment
-  matching.belongs(payment, documents, document) and match document.details {
+  matching.belongs(dispute, documents, document) and match document.details {
     :terminal(record) => record.approved and is_undisputed(payment, documents, record.reading)
     :receipt(_) | :order(_) => true
     :refund(refund) => refund.status == :completed
     :delivery(parcel) => parcel.status == :delivered
       and document.date <= dispute.filed
-      and not went_astray(payment, documents, document, names_order(payment, documents))
+      and not went_astray(dispute, documents, document, names_order(payment, documents))
   }
 }
 
@@ -81,7 +81,7 @@ pub spec fn is_usable(dispute: Dispute, documents: [Document], document: Documen
   is_sound(dispute, documents, document)
     and (has_sound_link(dispute, documents)
       or not (matching.goes_by_order(dispute.payment, document)
-        or went_astray(dispute.payment, documents, document, false)))
+        or went_astray(dispute, documents, document, false)))
 }
 
 // Whether a receipt that names the payment's transaction has an address, be it usable or not.
@@ -110,10 +110,11 @@ pub spec fn usable(dispute: Dispute, documents: [Document]) -> [Document] {
   spec payment = dispute.payment
 
   claim every document in result {
-    documents.has(document) and matching.belongs(payment, documents, document)
+    documents.has(document) and matching.belongs(dispute, documents, document)
   }
 
-  // An order number alone is never enough once another payment was approved for it.
+  // An order number alone is never enough once another payment was approved for it, unless a
+  // usable order record lists that payment.
   claim every document in result {
     if document.purchase.transaction is none {
       every other in documents {
@@ -122,7 +123,11 @@ pub spec fn usable(dispute: Dispute, documents: [Document]) -> [Document] {
             and other.purchase.merchant == payment.merchant
             and other.purchase.order == document.purchase.order
             and other.purchase.transaction is some(number) {
-          number == payment.transaction
+          number == payment.transaction or any sale in result {
+            any listed in matching.payments_over(sale, other) {
+              listed.transaction == number and listed.date == other.date
+            }
+          }
         }
       }
     }
@@ -135,7 +140,10 @@ pub spec fn usable(dispute: Dispute, documents: [Document]) -> [Document] {
         if other.purchase.merchant == payment.merchant
             and other.purchase.order == document.purchase.order
             and other.purchase.transaction is some(number)
-            and number != payment.transaction {
+            and number != payment.transaction
+            and not any record in result {
+              any listed in matching.payments_over(record, other) { listed.transaction == number }
+            } {
           not any paid in documents {
             paid.details is :terminal(record)
               and record.approved
@@ -174,11 +182,14 @@ pub spec fn usable(dispute: Dispute, documents: [Document]) -> [Document] {
     }
   }
 
-  // No declined record or reprint is used, as evidence or as a link.
+  // No declined record or reprint is used, as evidence or as a link. A receipt from another day
+  // needs a usable record of its order, and is never from after the filing.
   claim every document in result {
     match document.details {
       :terminal(record) => record.approved
       :receipt(_) => document.date == payment.date
+        or (document.date <= dispute.filed
+          and any record in result { not matching.payments_over(record, document).is_empty() })
       :refund(_) | :delivery(_) | :order(_) => true
     }
   }
@@ -190,7 +201,7 @@ pub spec fn usable(dispute: Dispute, documents: [Document]) -> [Document] {
 
   claim every document in documents {
     if approved_reading(payment, document) is some(reading)
-        and matching.belongs(payment, documents, document)
+        and matching.belongs(dispute, documents, document)
         and is_undisputed(payment, documents, reading) {
       result.has(document)
     }
@@ -204,7 +215,7 @@ pub spec fn usable(dispute: Dispute, documents: [Document]) -> [Document] {
   claim every document in documents {
     if document.details is :refund(refund)
         and refund.status == :completed
-        and matching.belongs(payment, documents, document)
+        and matching.belongs(dispute, documents, document)
         and matching.is_tied(payment, documents, result, document) {
       result.has(document)
     }
@@ -236,7 +247,8 @@ pub spec fn usable(dispute: Dispute, documents: [Document]) -> [Document] {
   claim every parcel in result {
     if parcel.details is :delivery(_) and names_address(payment, documents) {
       any receipt in documents {
-        matching.agrees(payment, receipt) and addresses.went_to(parcel, receipt)
+        (matching.agrees(payment, receipt) or result.has(receipt))
+          and addresses.went_to(parcel, receipt)
       }
     }
   }
@@ -259,7 +271,7 @@ pub proof fn noise_is_never_used(dispute: Dispute, documents: [Document]) {
   }
 
   prove every one in documents {
-    matching.belongs(payment, documents, one) == matching.belongs(payment, rest, one)
+    matching.belongs(dispute, documents, one) == matching.belongs(dispute, rest, one)
   }
 
   prove every one in documents {
@@ -273,7 +285,7 @@ pub proof fn noise_is_never_used(dispute: Dispute, documents: [Document]) {
 
   prove every one in documents {
     every by_order: Bool {
-      went_astray(payment, documents, one, by_order) == went_astray(payment, rest, one, by_order)
+      went_astray(dispute, documents, one, by_order) == went_astray(dispute, rest, one, by_order)
     }
   }
 
@@ -286,7 +298,7 @@ pub proof fn noise_is_never_used(dispute: Dispute, documents: [Document]) {
     is_usable(dispute, documents, one)
       == (not matching.is_noise(payment, documents, one) and is_usable(dispute, rest, one))
   } by {
-    prove went_astray(payment, documents, one, false) == went_astray(payment, rest, one, false)
+    prove went_astray(dispute, documents, one, false) == went_astray(dispute, rest, one, false)
     prove is_sound(dispute, documents, one) == is_sound(dispute, rest, one)
     prove if matching.is_noise(payment, documents, one) { not is_sound(dispute, documents, one) }
     unfold is_usable(dispute, documents, one)

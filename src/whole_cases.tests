@@ -176,7 +176,10 @@ test "a reprint is only set aside" (seed: u64, receipt: Receipt) {
   for_plans(seed, plan => {
     var reprint =
       samples.document("copy", :receipt(Receipt { ..receipt, total: 10_000 }), order: "7")
-    reprint.date = samples.march(11 + Sim.below(21))
+
+    // Up to the filing, an order record makes it a receipt like any other.
+    first_day = if model.ledger(plan) is none { 11 } else { 21 }
+    reprint.date = samples.march(first_day + Sim.below(32 - first_day))
     if Sim.below(2) == 0 { reprint.purchase.card = "4242" }
     if Sim.below(2) == 0 { reprint.purchase.currency = "EUR" }
     plan.expect_only_set_aside(reprint, :wrong_date)

@@ -4,8 +4,8 @@ part of screening
 spec fn is_matched_by(case: Case, numbers: Numbers) -> Bool {
   payment = case.dispute.payment
   every one in case.documents {
-    (matching.mismatch(payment, numbers, one) is none)
-        == matching.belongs(payment, case.documents, one)
+    (matching.mismatch(case.dispute, numbers, one) is none)
+        == matching.belongs(case.dispute, case.documents, one)
       and matching.is_link(payment, numbers.reuse, one)
         == matching.gives_order(payment, case.documents, one)
   }
@@ -19,7 +19,7 @@ spec fn has_readings(case: Case, readings: Set<Reading>) -> Bool {
 }
 
 spec fn gives(case: Case, receipt: Document, by_order: Bool, address: Text) -> Bool {
-  usability.gives_address(case.dispute.payment, case.documents, receipt, by_order)
+  usability.gives_address(case.dispute, case.documents, receipt, by_order)
     and addresses.on_receipt(receipt) == address
 }
 
@@ -42,11 +42,11 @@ spec fn is_flawless(document: Document, dispute: Dispute, facts: Facts) -> Bool 
 
 proof fn addresses_are_exact(case: Case, found: Set<Text>, by_order: Bool, parcel: Document) {
   require has_addresses(case, found, by_order)
-  claim usability.went_astray(case.dispute.payment, case.documents, parcel, by_order)
+  claim usability.went_astray(case.dispute, case.documents, parcel, by_order)
     == (parcel.details is :delivery(_) and not addresses.is_allowed(found, parcel))
 
   prove every one in case.documents {
-    if usability.gives_address(case.dispute.payment, case.documents, one, by_order) {
+    if usability.gives_address(case.dispute, case.documents, one, by_order) {
       addresses.on_receipt(one) is some(address) and found.has(address)
     }
   }
@@ -59,7 +59,7 @@ proof fn flaws_are_exact(case: Case, facts: Facts, document: Document) {
   require has_addresses(case, facts.addresses, usability.names_order(payment, case.documents))
 
   claim usability.is_sound(case.dispute, case.documents, document)
-    == (matching.belongs(payment, case.documents, document)
+    == (matching.belongs(case.dispute, case.documents, document)
       and is_flawless(document, case.dispute, facts))
 
   addresses_are_exact(
@@ -87,7 +87,7 @@ proof fn choice_is_exact(
 ) {
   spec payment = case.dispute.payment
   spec direct = at_first.direct_addresses
-  spec belongs = matching.belongs(payment, case.documents, document)
+  spec belongs = matching.belongs(case.dispute, case.documents, document)
 
   require has_link == usability.has_sound_link(case.dispute, case.documents)
   require has_addresses(case, direct, false),
