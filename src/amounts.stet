@@ -1,17 +1,41 @@
 // Divides the disputed amount into what's refunded, contested and conceded.
-import ./records { Amount, Credit, Dispute, Document }
+import ./records { Amount, Credit, Dispute, Document, Payment }
 
 pub data Split { refunded: Amount, contested: Amount, conceded: Amount }
 pub type Recommendation = contest | contest_in_part | accept
 
-// What the documents show was paid back. It can be more than the payment.
-pub spec fn paid_back(documents: [Document]) -> Int {
-  documents.sum(document => if document.details is :refund(refund) { refund.amount } else { 0 })
+// Whether the document names another payment than this one.
+pub spec fn is_anothers(payment: Payment, document: Document) -> Bool {
+  document.purchase.transaction is some(number) and number != payment.transaction
+}
+
+// What the documents show was paid back of the payment. It can be more than the payment.
+pub spec fn paid_back(payment: Payment, documents: [Document]) -> Int {
+  documents.sum(document => if is_anothers(payment, document) { 0 } else { amount_of(document) })
 }
 
 // The part of that which names goods.
-pub spec fn paid_for_goods(documents: [Document]) -> Int {
-  documents.sum(document => credits(document).sum(credit => credit.amount))
+pub spec fn paid_for_goods(payment: Payment, documents: [Document]) -> Int {
+  documents.sum(document => if is_anothers(payment, document) { 0 } else { for_goods(document) })
+}
+
+// What they show was paid back of the order's other payments, without naming goods.
+pub spec fn paid_back_of_others(payment: Payment, documents: [Document]) -> Int {
+  documents.sum(document => if is_anothers(payment, document) {
+    amount_of(document) - for_goods(document)
+  } else {
+    0
+  })
+}
+
+pub spec fn amount_of(document: Document) -> Int {
+  if document.details is :refund(refund) { refund.amount } else { 0 }
+}
+
+spec fn for_goods(document: Document) -> Int {
+  claim 0 <= result <= amount_of(document)
+
+  credits(document).sum(credit => credit.amount)
 }
 
 pub spec fn credits(document: Document) -> [Credit] {
@@ -21,33 +45,60 @@ pub spec fn credits(document: Document) -> [Credit] {
 // The refunds that count toward the dispute: those that the issuer hasn't deducted, up to its
 // amount.
 pub spec fn counted_refunds(dispute: Dispute, documents: [Document]) -> Int {
-  min(max(paid_back(documents) - dispute.deducted_refunds, 0), dispute.amount)
+  min(max(paid_back(dispute.payment, documents) - dispute.deducted_refunds, 0), dispute.amount)
 }
 
 // What's left to contest: the rest of the dispute, or else what's backed and wasn't paid back. The
 // part of the payment that's neither disputed nor refunded is taken to be backed first.
 pub spec fn contestable(dispute: Dispute, documents: [Document], backed: Int) -> Int {
   open = dispute.amount - counted_refunds(dispute, documents)
-  undisputed = dispute.payment.amount - paid_back(documents) - open
-  min(max(backed - paid_for_goods(documents) - undisputed, 0), open)
+  undisputed = dispute.payment.amount - paid_back(dispute.payment, documents) - open
+  min(max(backed - paid_for_goods(dispute.payment, documents) - undisputed, 0), open)
 }
 
-fn total_refunds(documents: [Document]) -> i128 {
-  claim result == paid_back(documents)
+pub fn is_other_refund(payment: Payment, document: Document) -> Bool {
+  claim result == (document.details is :refund(_) and is_anothers(payment, document))
 
-  documents.sum(document => i128(refund_amount(document)))
+  document.details is :refund(_)
+    and document.purchase.transaction is not none
+    and document.purchase.transaction != payment.transaction
+}
+
+fn total_refunds(payment: Payment, documents: [Document]) -> i128 {
+  claim result == paid_back(payment, documents)
+
+  documents.sum(document => if is_other_refund(payment, document) {
+    0
+  } else {
+    i128(refund_amount(document))
+  })
 }
 
 fn refund_amount(document: Document) -> Amount {
   if document.details is :refund(refund) { refund.amount } else { 0 }
 }
 
-// The part of the refunds that names no goods.
-fn general_refunds(documents: [Document]) -> i128 {
-  claim 0 <= result <= paid_back(documents)
-  claim result == paid_back(documents) - paid_for_goods(documents)
+// The part of the payment's refunds that names no goods.
+fn general_refunds(payment: Payment, documents: [Document]) -> i128 {
+  claim 0 <= result <= paid_back(payment, documents)
+  claim result == paid_back(payment, documents) - paid_for_goods(payment, documents)
 
-  documents.sum(document => i128(general_amount(document)))
+  documents.sum(document => if is_other_refund(payment, document) {
+    0
+  } else {
+    i128(general_amount(document))
+  })
+}
+
+// The same for the order's other payments.
+pub fn others_general_refunds(payment: Payment, documents: [Document]) -> i128 {
+  claim result == paid_back_of_others(payment, documents) and result >= 0
+
+  documents.sum(document => if is_other_refund(payment, document) {
+    i128(general_amount(document))
+  } else {
+    0
+  })
 }
 
 fn general_amount(document: Document) -> Amount {
@@ -58,22 +109,25 @@ fn general_amount(document: Document) -> Amount {
 // `backed` is how much of the payment a defense accounts for. The shop concedes the rest, less any
 // refunds that name no goods, since those are taken to have been for it.
 pub fn split(dispute: Dispute, documents: [Document], backed: Amount) -> Split {
-  spec refunds = paid_back(documents)
+  spec refunds = paid_back(dispute.payment, documents)
   claim result.refunded + result.contested + result.conceded == dispute.amount
   claim result.refunded == counted_refunds(dispute, documents)
   claim result.contested == contestable(dispute, documents, backed)
 
   // The shop doesn't contest what isn't backed, or goods that it has refunded.
   claim result.contested <= backed
-  claim result.contested == 0 or result.contested + paid_for_goods(documents) <= backed
+  claim result.contested == 0
+    or result.contested + paid_for_goods(dispute.payment, documents) <= backed
 
   // The shop doesn't give back more than it was paid, or anything at all with a full defense.
   claim result.conceded == 0 or refunds + result.conceded <= dispute.payment.amount
   claim if backed >= dispute.payment.amount { result.conceded == 0 }
 
-  refunded = Amount((total_refunds(documents) - dispute.deducted_refunds).clamp(0, dispute.amount))
+  refunded = Amount(
+    (total_refunds(dispute.payment, documents) - dispute.deducted_refunds).clamp(0, dispute.amount)
+  )
   open = dispute.amount - refunded
-  owed = i128(dispute.payment.amount - backed) - general_refunds(documents)
+  owed = i128(dispute.payment.amount - backed) - general_refunds(dispute.payment, documents)
   conceded = Amount(owed.clamp(0, open))
   Split { refunded, contested: open - conceded, conceded }
 }

@@ -71,8 +71,9 @@ pub spec fn backs(
 }
 
 // What a receipt for the whole order, with this total, leaves after the other payments.
-pub spec fn left_of(dispute: Dispute, sale: Sale, _documents: [Document], total: Int) -> Int {
-  min(total, dispute.payment.amount + sale.others) - sale.others
+pub spec fn left_of(dispute: Dispute, sale: Sale, documents: [Document], total: Int) -> Int {
+  covered = max(sale.others - amounts.paid_back_of_others(dispute.payment, documents), 0)
+  min(total, dispute.payment.amount + sale.others) - covered
 }
 
 // Whether the document is a receipt for this payment alone.
@@ -145,7 +146,8 @@ pub spec fn defends(
 // What has to be backed: all of the payment that's neither conceded nor made up for by a refund
 // that names no goods.
 pub spec fn at_stake(dispute: Dispute, documents: [Document], split: Split) -> Int {
-  general_refunds = amounts.paid_back(documents) - amounts.paid_for_goods(documents)
+  general_refunds = amounts.paid_back(dispute.payment, documents)
+    - amounts.paid_for_goods(dispute.payment, documents)
   dispute.payment.amount - split.conceded - general_refunds
 }
 

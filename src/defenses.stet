@@ -60,7 +60,7 @@ pub fn assess(
       sale,
       documents,
       requires,
-      result.contested + amounts.paid_for_goods(documents),
+      result.contested + amounts.paid_for_goods(dispute.payment, documents),
     )
   claim if result.contested > 0 {
     not requires.is_empty()
@@ -94,7 +94,7 @@ pub fn backed(
   }
 
   payment = dispute.payment
-  share = Share { all_payments: sale.others + payment.amount, covered: sale.others }
+  share = Share.of(payment, sale, documents)
   var best: i128 = 0, has_parcel = false, tally = Tally.new()
   for at, document in documents {
     invariant has_parcel == any one in documents[..at] {
@@ -140,6 +140,12 @@ pub fn backed(
 
 // Works out this payment's share of a total. `covered` is what the other payments count as.
 data Share { all_payments: i128, covered: i128 }
+
+fn Share.of(payment: Payment, sale: Sale, documents: [Document]) -> Share {
+  // Most orders have no other payment, and those needn't be searched for its refunds.
+  returned = if sale.others == 0 { 0 } else { amounts.others_general_refunds(payment, documents) }
+  Share { all_payments: sale.others + payment.amount, covered: max(sale.others - returned, 0) }
+}
 
 fn Share.of_order(self, total: Amount) -> i128 { min(i128(total), @all_payments) - @covered }
 

@@ -145,3 +145,33 @@ test "the amount was due as far as the record's total leaves room for it" {
   expect contested_with([:amount_due], [with_deposit(5000)]) == 0
   expect contested_with([:amount_due], [order_record()]) == 0
 }
+
+// The order came to 120.00, and its deposit was refunded, at least in part.
+fn after_other_refund(amount: Amount) -> (Int, Int) {
+  usable = [with_deposit(12_000), document("back", refund(amount), "T0", "7")]
+  split = assess(samples.dispute(), Sale.of(samples.payment(), usable), usable, [:amount_due])
+  (split.refunded, split.contested)
+}
+
+test after_other_refund {
+  0    => (0, 7000)
+  1000 => (0, 8000)
+  5000 => (0, 10_000)
+}
+
+test "the other payments never count as less than nothing" {
+  back = document("back", refund(9000), "T0", "7")
+  expect contested_with([:amount_due], [with_deposit(6000), back]) == 6000
+}
+
+test "another payment's refund for goods makes up only for those goods" {
+  order = [
+    with_deposit(),
+    document("invoice", itemized(15_000), none, "7"),
+    document("box", parcel_of("teapot")),
+  ]
+  for (item, backed) in [("mug", 7000), ("teapot", 4000)] {
+    back = document("back", refund(3000, [Credit { item, amount: 3000 }]), "T0", "7")
+    expect contested_with([:delivered], order + [back]) == backed
+  }
+}

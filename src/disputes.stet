@@ -112,7 +112,7 @@ pub fn judge(rules: Rules, case: Case) -> Verdict {
   // No more is contested than they back, and no goods that they show were refunded.
   claim if succeeds and result.split.contested > 0 {
     list = result.evidence.map(exhibit => exhibit.document)
-    claimed = result.split.contested + amounts.paid_for_goods(list)
+    claimed = result.split.contested + amounts.paid_for_goods(dispute.payment, list)
     backing.defends(dispute, order, list, requirements(result.defense), claimed)
   }
 
@@ -122,6 +122,7 @@ pub fn judge(rules: Rules, case: Case) -> Verdict {
     every record in usable {
       if record.details is :order(whole) {
         covered = sales.paid_by_others(dispute.payment, whole)
+          - amounts.paid_back_of_others(dispute.payment, usable)
         every needed in requirements(result.defense) {
           any exhibit in result.evidence {
             backing.bears_on(dispute, exhibit.document, needed)
@@ -207,8 +208,17 @@ pub fn judge(rules: Rules, case: Case) -> Verdict {
     result.split.refunded == amounts.counted_refunds(dispute, usable)
   }
 
+  // Rule 11. What's called refunded is within the refunds that can only be this payment's.
+  claim if succeeds {
+    result.split.refunded <= usable.sum(one => if is_only_payment(dispute.payment, usable, one) {
+      amounts.amount_of(one)
+    } else {
+      0
+    })
+  }
+
   claim if succeeds and result.split.conceded > 0 {
-    amounts.paid_back(usable) + result.split.conceded <= dispute.payment.amount
+    amounts.paid_back(dispute.payment, usable) + result.split.conceded <= dispute.payment.amount
   }
 
   claim if succeeds {
@@ -217,7 +227,7 @@ pub fn judge(rules: Rules, case: Case) -> Verdict {
   }
 
   // The shop never accepts a dispute that it has refunded, even in part.
-  claim if succeeds and amounts.paid_back(usable) > dispute.deducted_refunds {
+  claim if succeeds and amounts.paid_back(dispute.payment, usable) > dispute.deducted_refunds {
     result.split.recommendation() != :accept
   }
 
@@ -333,6 +343,14 @@ spec fn has_room(dispute: Dispute, whole: OrderRecord, document: Document, amoun
     :order(record) => amount <= record.total
     :refund(_) => false
   }
+}
+
+// Whether the document names the payment, or names none in an order that has no other.
+spec fn is_only_payment(payment: Payment, usable: [Document], document: Document) -> Bool {
+  document.purchase.transaction == payment.transaction
+    or (document.purchase.transaction is none and every record in usable {
+      if record.details is :order(whole) { whole.payments.size == 1 }
+    })
 }
 
 // Whether any part of the verdict calls the issuer liable.

@@ -11,10 +11,11 @@ import ./records { Case, Dispute, Document }
 import ./sales { Sale }
 import ./screening
 
-// Whatever its rules list, every reason also requires proof of any refund that's claimed, a `link`
-// from the payment to any order number that other evidence goes by, and a receipt with a parcel's
-// `address` if another receipt would put it in doubt.
-pub type Purpose = requirement(Requirement) | refund | link | address
+// Whatever its rules list, every reason also requires proof of any refund that's claimed, be it
+// this payment's or an `other_refund` of its order, a `link` from the payment to any order number
+// that other evidence goes by, and a receipt with a parcel's `address` if another receipt would put
+// it in doubt.
+pub type Purpose = requirement(Requirement) | refund | other_refund | link | address
 
 pub data Exhibit { document: Document, purposes: List<Purpose> }
 
@@ -226,7 +227,9 @@ pub spec fn serves(
 ) -> Bool {
   match purpose {
     :requirement(needed) => requires.has(needed) and backing.bears_on(dispute, document, needed)
-    :refund => document.details is :refund(_)
+    :refund => document.details is :refund(_) and not amounts.is_anothers(dispute.payment, document)
+    :other_refund =>
+      document.details is :refund(_) and amounts.is_anothers(dispute.payment, document)
     :link => matching.is_link(dispute.payment, reuse, document)
     :address => document.details is :receipt(receipt) and receipt.ship_to is not none
   }
@@ -252,7 +255,7 @@ fn purposes(
   claim every purpose in result { serves(dispute, reuse, document, requires, purpose) }
   claim result.has(:link) == (with_link and matching.is_link(dispute.payment, reuse, document))
   claim result.has(:address) == vouches(document, doors)
-  claim result.has(:refund) == (document.details is :refund(_))
+  claim (result.has(:refund) or result.has(:other_refund)) == (document.details is :refund(_))
   claim every needed in requires {
     result.has(:requirement(needed)) == backing.bears_on(dispute, document, needed)
   }
@@ -262,7 +265,12 @@ fn purposes(
     if defenses.supports(dispute, document, needed) { _ = found.push_unique(:requirement(needed)) }
   }
 
-  if document.details is :refund(_) { found.push(:refund) }
+  if document.details is :refund(_) {
+    found.push(
+      if amounts.is_other_refund(dispute.payment, document) { :other_refund } else { :refund }
+    )
+  }
+
   if with_link and matching.is_link(dispute.payment, reuse, document) { found.push(:link) }
   if addresses.on_receipt(document) is some(address) and doors.has(address) { found.push(:address) }
   found

@@ -20,6 +20,7 @@ pub table Mismatch   | explanation: Str {
   order_shared       | "its order number is also used by another purchase"
   transaction_shared | "its transaction number is also used by another purchase"
   other_payment      | "it's for another payment of this order"
+  payment_unknown    | "it doesn't say which payment was refunded"
 }
 
 // Whether all that the document says about its purchase is true of the payment.
@@ -187,7 +188,8 @@ spec fn fits_order(payment: Payment, record: Document?, document: Document) -> B
     and (stated.currency is none or stated.currency == payment.currency)
     and match document.details {
       :receipt(_) | :delivery(_) => names_another or names_no_other
-      :terminal(_) | :refund(_) | :order(_) => false
+      :refund(_) => names_another
+      :terminal(_) | :order(_) => false
     }
 }
 
@@ -198,6 +200,13 @@ spec fn is_listed_payment(payment: Payment, record: Document?, document: Documen
     and any listed in payments_over(record, document) {
       document.purchase.transaction == listed.transaction and document.date == listed.date
     }
+}
+
+// Whether the document is a refund that could be for any of several listed payments.
+spec fn is_vague_refund(record: Document?, document: Document) -> Bool {
+  document.details is :refund(_)
+    and document.purchase.transaction is none
+    and payments_over(record, document).size >= 2
 }
 
 // Whether the document is a declined try that casts no doubt on its order.
@@ -228,6 +237,7 @@ spec fn is_used_elsewhere(payment: Payment, documents: [Document], order: Name) 
       and not is_reprint(payment, other)
       and not fits_order(payment, record, other)
       and not is_listed_payment(payment, record, other)
+      and not is_vague_refund(record, other)
   )
 }
 
@@ -265,6 +275,7 @@ spec fn is_mistyped(payment: Payment, documents: [Document], refund: Document) -
 pub spec fn belongs(dispute: Dispute, documents: [Document], document: Document) -> Bool {
   payment = dispute.payment
   record = trusted_record(payment, documents)
+  if is_vague_refund(record, document) { return false }
   if fits_order(payment, record, document) {
     return document.details is not :receipt(_) or document.date <= dispute.filed
   }
@@ -466,7 +477,7 @@ fn find_order(payment: Payment, reuse: Reuse, record: Document?, documents: [Doc
         none => suggests_another_sale(payment, other)
           or orderless.has((other.purchase.transaction, other.date))
         some(:declined_try) => orderless.has((other.purchase.transaction, other.date))
-        some(:fits | :other_payment) => false
+        some(:fits | :other_payment | :vague_refund) => false
       }
   )
 
@@ -474,7 +485,7 @@ fn find_order(payment: Payment, reuse: Reuse, record: Document?, documents: [Doc
 }
 
 // How an order record accounts for a document that might otherwise be another purchase's.
-type Role = fits | other_payment | declined_try
+type Role = fits | other_payment | vague_refund | declined_try
 
 fn role_under(payment: Payment, record: Document?, document: Document) -> Role? {
   opened = try record
@@ -495,7 +506,8 @@ fn role_under(payment: Payment, record: Document?, document: Document) -> Role? 
     :terminal(slip)
       if not slip.approved and whole.payments.any(listed => document.date <= listed.date) =>
         :declined_try
-    :receipt(_) | :delivery(_) if names_another and is_in_currency => :fits
+    :refund(_) if stated.transaction is none and whole.payments.size > 1 => :vague_refund
+    :receipt(_) | :delivery(_) | :refund(_) if names_another and is_in_currency => :fits
     :receipt(_) | :delivery(_) if contradiction(payment, document) is none | some(:wrong_date) =>
       :fits
     else => none
@@ -525,6 +537,7 @@ pub fn mismatch(dispute: Dispute, numbers: Numbers, document: Document) -> Misma
       return :wrong_date
     some(:fits) => return none
     some(:other_payment) => return :other_payment
+    some(:vague_refund) => return :payment_unknown
     some(:declined_try) | none => {}
   }
 

@@ -43,8 +43,8 @@ fn ours(plan: Plan, sheets: [Sheet]) -> List<Sheet> {
   order_counts = (plan.gives_order or has_link(plan, sheets, :both)) and is_trusted(plan, :both)
   sheets.filter(sheet => match sheet.tie {
     :other_purchase | :other_card => false
-    :invoiced | :other_payment =>
-      ledger(plan) is not none and sheet.paper.kind is :receipt | :parcel
+    :order | :invoiced if sheet.paper.kind == :refund and ledger(plan)?.other is not none => false
+    :invoiced | :other_payment => ledger(plan) is not none and sheet.paper.kind != :terminal
     :order => order_counts and sheet.paper.kind != :terminal
     :transaction | :own_card => not is_uncertain(plan, sheet)
     :both | :second_order if is_uncertain(plan, sheet) => is_trusted(plan, sheet.tie)
@@ -79,7 +79,7 @@ fn explains(record: Ledger?, sheet: Sheet) -> Bool {
   match sheet.paper.kind {
     :receipt | :parcel => true
     :terminal => sheet.tie == :other_payment and record?.other_day == 5
-    :refund => false
+    :refund => record?.other is not none
   }
 }
 
@@ -168,7 +168,7 @@ fn copies(sheets: [Sheet], paper: Paper) -> Int { sheets.count(sheet => sheet.pa
 fn backed(plan: Plan, sheets: [Sheet], requirement: Requirement) -> Int {
   match requirement {
     :amount_due => if ledger(plan) is some(record) and record.other is not none {
-      left_of(plan, record.total)
+      left_of(plan, sheets, record.total)
     } else {
       0
     }
@@ -178,23 +178,25 @@ fn backed(plan: Plan, sheets: [Sheet], requirement: Requirement) -> Int {
     :separate_order if plan.already_paid is none => 0
     :separate_order => {
       with_order = sheets.filter(sheet => sheet.tie.order_id is not none)
-      backed(plan, with_order.filter(sheet => sheet.tie.order_id != plan.already_paid), :receipt)
+      separate = with_order.filter(sheet => sheet.tie.order_id != plan.already_paid)
+      separate.map(sheet => worth(plan, sheets, sheet, :receipt)).max() else 0
     }
-    else => sheets.map(sheet => worth(plan, sheet, requirement)).max() else 0
+    else => sheets.map(sheet => worth(plan, sheets, sheet, requirement)).max() else 0
   }
 }
 
 // What a terminal record or a receipt backs.
-fn worth(plan: Plan, sheet: Sheet, requirement: Requirement) -> Int {
+fn worth(plan: Plan, sheets: [Sheet], sheet: Sheet, requirement: Requirement) -> Int {
   total = face_value(requirement, sheet.paper)
   is_own = sheet.tie.transaction_id == "T1" and total <= 10_000
-  if is_own { total } else { left_of(plan, total) }
+  if is_own { total } else { left_of(plan, sheets, total) }
 }
 
 // What a total for the whole order leaves for this payment.
-fn left_of(plan: Plan, total: Int) -> Int {
+fn left_of(plan: Plan, sheets: [Sheet], total: Int) -> Int {
   other = ledger(plan)?.other else 0
-  (min(total, 10_000 + other) - other).clamp(0, 10_000)
+  returned = 2500 * copies(sheets.filter(sheet => sheet.tie == :other_payment), :refund_25)
+  (min(total, 10_000 + other) - max(other - returned, 0)).clamp(0, 10_000)
 }
 
 fn delivered(plan: Plan, sheets: [Sheet]) -> Int {
@@ -203,13 +205,13 @@ fn delivered(plan: Plan, sheets: [Sheet]) -> Int {
   mugs = min(3 * copies(sheets, :three_mugs), 4)
   if teapots + mugs == 0 and not has_everything { return 0 }
 
-  var best = if has_everything { left_of(plan, ledger(plan)?.total else 10_000) } else { 0 }
+  var best = if has_everything { left_of(plan, sheets, ledger(plan)?.total else 10_000) } else { 0 }
   for bill in sheets {
     // The teapot costs as much as six mugs.
     mug_price = face_value(:itemized_receipt, bill.paper) / 10
     mug_refunds = 1000 * copies(sheets, :refund_one_mug)
     missing = 6 * mug_price * (1 - teapots) + max(mug_price * (4 - mugs) - mug_refunds, 0)
-    best = max(best, worth(plan, bill, :itemized_receipt) - missing)
+    best = max(best, worth(plan, sheets, bill, :itemized_receipt) - missing)
   }
 
   best
@@ -220,8 +222,9 @@ pub fn unmet(plan: Plan, sheets: [Sheet], requires: [Requirement]) -> List<Requi
 }
 
 pub fn split(plan: Plan, sheets: [Sheet], requires: [Requirement]) -> Split {
-  general = 2500 * copies(sheets, :refund_25)
-  paid_back = general + 1000 * copies(sheets, :refund_one_mug)
+  own = sheets.filter(sheet => sheet.tie != :other_payment)
+  general = 2500 * copies(own, :refund_25)
+  paid_back = general + 1000 * copies(own, :refund_one_mug)
   refunded = min(max(paid_back - plan.deducted, 0), plan.disputed)
   weakest = requires.map(needed => backed(plan, sheets, needed)).min() else panic("there's one")
   conceded = min(max(10_000 - weakest - general, 0), plan.disputed - refunded)

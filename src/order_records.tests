@@ -2,7 +2,7 @@
 import ./disputes { RivalOrderRecords }
 import ./order_numbers { box, report_on, slip }
 import ./records { Details, Document, LastFour, Name, OrderRecord, Receipt, Reference }
-import ./samples { document, listed, march, order_record, parcel, receipt, terminal }
+import ./samples { document, listed, march, order_record, parcel, receipt, refund, terminal }
 import ./transaction_numbers { objection }
 
 const shared = "its order number is also used by another purchase"
@@ -157,4 +157,18 @@ test "an invoice's address holds a parcel, and a late receipt's doesn't" {
   expect objection(box(), [in_three(), of_order(invoice, none, 3)])
     == "the parcel isn't shown to have gone to the receipt's address"
   expect objection(box(), [in_three(), of_order(invoice, "T1", 21)]) is none
+}
+
+test "another payment's refund may precede this payment, but this one's may not" {
+  expect outcome(of_order(refund(1), "T0", each(5, 25), "1111")) == (none, false)
+  expect outcome(of_order(refund(1), "T0", 2)) == (other_transaction, true)
+  expect outcome(of_order(refund(1), "T1", 9)) == (wrong_date, true)
+  expect outcome(document("tried", refund(1), "T0")) == (other_transaction, false)
+}
+
+test "a refund has to say which payment it's for, if there are several" {
+  card: LastFour? = if each(true, false) { "1111" } else { none }
+  expect outcome(of_order(refund(1), none, each(3, 12), card))
+    == ("it doesn't say which payment was refunded", false)
+  expect objection(of_order(refund(1), none, 12), [order_record()]) is none
 }

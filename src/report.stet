@@ -59,6 +59,7 @@ fn describe(purpose: Purpose) -> Text {
   match purpose {
     :requirement(needed) => needed.description
     :refund => "money was refunded"
+    :other_refund => "another payment of the order was refunded"
     :link => "the order was paid for by this payment"
     :address => "a parcel went to the address on this receipt"
   }
@@ -149,6 +150,7 @@ fn purpose_code(purpose: Purpose) -> Text {
   match purpose {
     :requirement(needed) => needed.name
     :refund => "refund"
+    :other_refund => "other_refund"
     :link => "link"
     :address => "address"
   }

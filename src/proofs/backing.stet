@@ -9,9 +9,11 @@ spec fn covers(
   requires: [Requirement],
 ) -> Bool {
   (every document in fewer { more.has(document) or is_idle(dispute, document, requires) })
-    and amounts.paid_back(fewer) <= amounts.paid_back(more)
-    and amounts.paid_back(fewer) - amounts.paid_for_goods(fewer)
-      <= amounts.paid_back(more) - amounts.paid_for_goods(more)
+    and amounts.paid_back(dispute.payment, fewer) <= amounts.paid_back(dispute.payment, more)
+    and amounts.paid_back(dispute.payment, fewer) - amounts.paid_for_goods(dispute.payment, fewer)
+      <= amounts.paid_back(dispute.payment, more) - amounts.paid_for_goods(dispute.payment, more)
+    and amounts.paid_back_of_others(dispute.payment, fewer)
+      <= amounts.paid_back_of_others(dispute.payment, more)
     and every needed in requires { tallies_cover(dispute, more, fewer, needed) }
 }
 
@@ -36,6 +38,8 @@ proof fn goods_keep_value(
   bill: Document,
 ) {
   require tallies_cover(dispute, more, fewer, needed)
+  require amounts.paid_back_of_others(dispute.payment, fewer)
+    <= amounts.paid_back_of_others(dispute.payment, more)
   claim goods_value(dispute, sale, fewer, needed, bill)
     <= goods_value(dispute, sale, more, needed, bill)
 
@@ -123,7 +127,7 @@ pub proof fn leaving_out(
   require 0 <= at < documents.size
 
   spec rest = documents.without(at)
-  claim amounts.paid_back(rest) <= amounts.paid_back(documents)
+  claim amounts.paid_back(dispute.payment, rest) <= amounts.paid_back(dispute.payment, documents)
   claim if justifies(dispute, sale, rest, requires, split) {
     justifies(dispute, sale, documents, requires, split)
   }
@@ -150,8 +154,8 @@ pub proof fn order_is_ignored(
   require is_permutation(a, b)
   claim if is_best(dispute, sale, a, requires, split) { is_best(dispute, sale, b, requires, split) }
 
-  prove amounts.paid_back(a) == amounts.paid_back(b)
-    and amounts.paid_for_goods(a) == amounts.paid_for_goods(b)
+  prove amounts.paid_back(dispute.payment, a) == amounts.paid_back(dispute.payment, b)
+    and amounts.paid_for_goods(dispute.payment, a) == amounts.paid_for_goods(dispute.payment, b)
   prove every needed in requires {
     every item: Text {
       arrived(dispute, a, needed, item) == arrived(dispute, b, needed, item)
