@@ -1,0 +1,278 @@
+// Whole verdicts on order 315, a teapot and four mugs for 100.00, as it's paid for in several ways.
+import json
+import time
+import ./disputes
+import ./reasons { Defense, Reason, Requirement, Rules }
+import ./records {
+  Amount, Case, Details, Dispute, Document, LastFour, Line, ListedPayment, Name, OrderRecord,
+  Packed, Payment, Receipt, Reference,
+}
+import ./report
+import ./samples { parcel, refund, terminal }
+
+fn date(month: Int, day: Int) -> time.Date {
+  time.Date.of(2026, month, day) else panic("the tests give real dates")
+}
+
+const opened = date(10, 20)
+const paid = date(11, 2)
+
+fn paper(
+  take id: Name,
+  date: time.Date,
+  take details: Details,
+  take transaction: Name? = none,
+  take card: LastFour? = none,
+) -> Document {
+  purchase = Reference { merchant: "shop", transaction, order: "315", card }
+  Document { id, date, purchase, details }
+}
+
+fn sale(take payments: List<ListedPayment>) -> Document {
+  paper("sale", payments[0].date, :order(OrderRecord { total: 10_000, payments }))
+}
+
+fn in_full(take transaction: Name) -> ListedPayment {
+  ListedPayment { transaction, date: paid, amount: 10_000 }
+}
+
+fn in_two() -> Document {
+  sale([
+    ListedPayment { transaction: "T0", date: opened, amount: 3000 },
+    ListedPayment { transaction: "T1", date: paid, amount: 7000 },
+  ])
+}
+
+fn goods(is_collected: Bool = false) -> Details {
+  lines: List<Line> = [
+    Line { item: "teapot", quantity: 1, amount: 6000 },
+    Line { item: "mug", quantity: 4, amount: 4000 },
+  ]
+
+  :receipt(Receipt { total: 10_000, lines, signed: is_collected, handed_over: is_collected })
+}
+
+fn invoice() -> Document { paper("invoice", opened, goods()) }
+
+fn deposit() -> Document {
+  paper("deposit", opened, terminal(:keyed, 3000), "T0", "1111")
+}
+
+fn balance() -> Document { paper("balance", paid, terminal(:chip, 7000), "T1", "4242") }
+fn box() -> Document { paper("box", date(11, 5), parcel()) }
+
+fn dispute_of(amount: Amount) -> Dispute {
+  payment = Payment { ..samples.payment(), date: paid, amount }
+  Dispute { id: "D1", reason: "reason", filed: date(12, 1), amount, payment }
+}
+
+fn reason(take title: Name, take name: Name, take requires: List<Requirement>) -> Rules {
+  Rules { reasons: [Reason { code: "reason", title, defenses: [Defense { name, requires }] }] }
+}
+
+const delivered =
+  reason("Goods not received", "Goods were delivered", [:itemized_receipt, :delivered])
+
+const collected =
+  reason("Goods not received", "Goods were collected", [:handed_over, :signed_receipt])
+
+fn report_on(rules: Rules, dispute: Dispute, documents: [Document]) -> Text {
+  report.as_text(dispute, disputes.judge(rules, Case { dispute, documents: copy documents }))
+}
+
+test "an invoice from ahead of the payment defends the balance" {
+  expect report_on(delivered, dispute_of(7000), [invoice(), deposit(), balance(), box(), in_two()])
+    == """
+      Dispute D1: Goods not received, 70.00 EUR
+      Recommendation: contest
+        Refunded:  0.00 EUR
+        Contested: 70.00 EUR
+        Conceded:  0.00 EUR
+      Liable for the card read: the issuer, as the card's chip was read
+      Defenses:
+        Goods were delivered (chosen): contests 70.00 EUR
+      Evidence to send:
+        sale: the order was paid for by this payment
+        invoice: a receipt lists the goods; goods were delivered
+        box: goods were delivered
+      Set aside:
+        deposit: it's for another payment of this order
+
+      """
+}
+
+test "but not once a payment that the record doesn't list has the order" {
+  stranger = paper("stranger", date(11, 3), terminal(:chip, 2500), "T2")
+  documents = [invoice(), deposit(), balance(), box(), in_two(), stranger]
+  expect report_on(delivered, dispute_of(7000), documents) == """
+    Dispute D1: Goods not received, 70.00 EUR
+    Recommendation: accept
+      Refunded:  0.00 EUR
+      Contested: 0.00 EUR
+      Conceded:  70.00 EUR
+    Liable for the card read: the issuer, as the card's chip was read
+    Defenses:
+      Goods were delivered: nothing shows that a receipt lists the goods, or that goods were delivered
+    Evidence to send: none
+    Set aside:
+      invoice: its date doesn't fit the payment's
+      deposit: it's for another transaction
+      box: its order number is also used by another purchase
+      sale: its order number is also used by another purchase
+      stranger: it's for another transaction
+
+    """
+}
+
+test "each refund counts against its own payment" {
+  teapot = paper("box", date(10, 28), parcel(:items([Packed { item: "teapot", quantity: 1 }])))
+  back0 = paper("back0", date(10, 30), refund(1000), "T0", "1111")
+  var back1 = paper("back1", date(11, 9), refund(500), "T1")
+  back1.purchase.order = none
+  loose = paper("loose", date(11, 10), refund(700))
+  case = Case {
+    dispute: dispute_of(7000),
+    documents: [in_two(), invoice(), deposit(), balance(), teapot, back0, back1, loose],
+  }
+
+  expect report.as_json(case.dispute, disputes.judge(delivered, case))
+    == json.pretty(
+      [
+        `{"dispute":"D1","reason":"reason","recommendation":"contest_in_part","currency":"EUR",`,
+        `"disputed":7000,"refunded":500,"contested":4000,"conceded":2500,`,
+        `"liability":{"party":"issuer","why":"chip_read"},"defense":"Goods were delivered",`,
+        `"defenses":[{"name":"Goods were delivered","contested":4000,"unmet":[]}],`,
+        `"evidence":[{"id":"sale","supports":["link"]},{"id":"invoice",`,
+        `"supports":["itemized_receipt","delivered"]},{"id":"box","supports":["delivered"]},`,
+        `{"id":"back0","supports":["other_refund"]},{"id":"back1","supports":["refund"]}],`,
+        `"set_aside":[{"id":"deposit","why":"other_payment"},{"id":"loose",`,
+        `"why":"payment_unknown"}]}`,
+      ].join("")
+    ) + "\n"
+}
+
+test "goods may be collected later, up to the filing" {
+  documents = [
+    sale([in_full("T1")]),
+    paper("slip", paid, terminal(), "T1"),
+    paper("pickup", date(11, 9), goods(is_collected: true), "T1"),
+    paper("copy", date(12, 3), goods()),
+  ]
+
+  expect report_on(collected, dispute_of(10_000), documents) == """
+    Dispute D1: Goods not received, 100.00 EUR
+    Recommendation: contest
+      Refunded:  0.00 EUR
+      Contested: 100.00 EUR
+      Conceded:  0.00 EUR
+    Liable for the card read: the issuer, as the card's chip was read
+    Defenses:
+      Goods were collected (chosen): contests 100.00 EUR
+    Evidence to send:
+      sale: the order was paid for by this payment
+      pickup: the goods were handed over at the counter; the cardholder signed a receipt
+    Set aside:
+      copy: its date doesn't fit the payment's
+
+    """
+}
+
+test "the balance's receipt defends the deposit" {
+  var dispute = dispute_of(3000)
+  dispute.payment = Payment { ..dispute.payment, transaction: "T0", date: opened, card: "1111" }
+  documents = [
+    in_two(),
+    paper("deposit", opened, terminal(:chip, 3000), "T0"),
+    paper("declined", paid, terminal(:chip, 7000, approved: false), "T7"),
+    balance(),
+    paper("pickup", paid, goods(is_collected: true), "T1", "4242"),
+  ]
+
+  expect report_on(collected, dispute, documents) == """
+    Dispute D1: Goods not received, 30.00 EUR
+    Recommendation: contest
+      Refunded:  0.00 EUR
+      Contested: 30.00 EUR
+      Conceded:  0.00 EUR
+    Liable for the card read: the issuer, as the card's chip was read
+    Defenses:
+      Goods were collected (chosen): contests 30.00 EUR
+    Evidence to send:
+      sale: the order was paid for by this payment
+      pickup: the goods were handed over at the counter; the cardholder signed a receipt
+    Set aside:
+      declined: it's for another transaction
+      balance: it's for another payment of this order
+
+    """
+}
+
+// The whole order was charged as T0, and again as T1.
+fn charged_twice(refunds: [Document]) -> Text {
+  rules = reason("Charged twice", "Amount was due", [:approved, :amount_due])
+  dispute = Dispute { ..dispute_of(10_000), already_paid_order: "315" }
+  documents = [
+    sale([in_full("T0"), in_full("T1")]),
+    paper("twin", paid, terminal(), "T0"),
+    paper("slip", paid, terminal(), "T1"),
+  ]
+
+  report_on(rules, dispute, documents + refunds)
+}
+
+test "a second charge for the whole order wasn't due" {
+  expect charged_twice([]) == """
+    Dispute D1: Charged twice, 100.00 EUR
+    Recommendation: accept
+      Refunded:  0.00 EUR
+      Contested: 0.00 EUR
+      Conceded:  100.00 EUR
+    Liable for the card read: the issuer, as the card's chip was read
+    Defenses:
+      Amount was due: nothing shows that the payment was due on top of the order's other payments
+    Evidence to send: none
+    Set aside:
+      twin: it's for another payment of this order
+
+    """
+}
+
+test "unless the first was refunded" {
+  expect charged_twice([paper("back", date(11, 3), refund(10_000), "T0")]) == """
+    Dispute D1: Charged twice, 100.00 EUR
+    Recommendation: contest
+      Refunded:  0.00 EUR
+      Contested: 100.00 EUR
+      Conceded:  0.00 EUR
+    Liable for the card read: the issuer, as the card's chip was read
+    Defenses:
+      Amount was due (chosen): contests 100.00 EUR
+    Evidence to send:
+      sale: the payment was due on top of the order's other payments; the order was paid for by this payment
+      slip: the payment was approved
+      back: another payment of the order was refunded
+    Set aside:
+      twin: it's for another payment of this order
+
+    """
+}
+
+test "a receipt for the balance alone needs no record in the list" {
+  rules = reason("Incorrect amount", "Amount was signed for", [:signed_receipt])
+  bill = paper("bill", paid, :receipt(Receipt { total: 6500, signed: true }), "T1")
+  expect report_on(rules, dispute_of(7000), [in_two(), deposit(), balance(), bill]) == """
+    Dispute D1: Incorrect amount, 70.00 EUR
+    Recommendation: contest in part
+      Refunded:  0.00 EUR
+      Contested: 65.00 EUR
+      Conceded:  5.00 EUR
+    Liable for the card read: the issuer, as the card's chip was read
+    Defenses:
+      Amount was signed for (chosen): contests 65.00 EUR
+    Evidence to send:
+      bill: the cardholder signed a receipt
+    Set aside:
+      deposit: it's for another payment of this order
+
+    """
+}
