@@ -35,7 +35,7 @@ def check(listed):
     case = json.dumps({"dispute": dispute, "documents": documents}).encode()
     command = [os.environ["PROGRAM"], "--rules", rules, "--json"]
     verdict = json.loads(subprocess.run(command, input=case, stdout=subprocess.PIPE, check=True).stdout)
-    assert (verdict["refunded"], verdict["contested"], verdict["conceded"]) == (0, total - 100, 100)
+    assert (verdict["refunded"], verdict["contested"], verdict["conceded"]) == (0, dispute["amount"] - 100, 100)
     assert len(verdict["evidence"]) == listed
     assert len(verdict["set_aside"]) == other_purchases
 
@@ -64,3 +64,20 @@ for n in range(other_purchases):
     ][n % 5]
     documents[n] = document(f"other-{n}", purchase, details)
 check(listed=parcels + 2)
+
+# The order was invoiced the month before, and paid for in many small parts besides this one. Each of
+# those has its terminal record, and the tries at the order went on up to the last.
+parts = [{"transaction": f"part-{n}", "date": "2026-03-20", "amount": 1} for n in range(parcels)]
+listed = parts + [{"transaction": "T1", "date": "2026-03-10", "amount": total - parcels}]
+record = document("sale", {"order": "ours"}, {"kind": "order", "total": total, "payments": listed})
+for tried in documents[2:other_purchases:5]:
+    tried["date"] = "2026-03-20"
+for n, part in enumerate(parts):
+    slip = document(f"other-{5 * n}", {"transaction": part["transaction"], "order": "ours"}, approved)
+    documents[5 * n] = {**slip, "date": part["date"]}
+documents.append(record)
+for early in documents[-3:]:
+    early["date"] = "2026-02-10"
+documents[-3]["purchase"].pop("transaction")
+payment["amount"] = dispute["amount"] = total - parcels
+check(listed=parcels + 3)
