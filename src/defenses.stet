@@ -106,6 +106,15 @@ pub fn backed(
         and tally.credited_for(item) == backing.credited(documents[..at], item)
     }
 
+    invariant 0 <= best < payment.amount
+    invariant every one in documents[..at] {
+      if backing.meets(dispute, one, requirement) { by_itself(payment, sale, share, one) <= best }
+    }
+
+    invariant best == 0 or any one in documents[..at] {
+      backing.meets(dispute, one, requirement) and by_itself(payment, sale, share, one) == best
+    }
+
     if document.details is :refund(refund) { tally.add_refund(refund.items) }
     if not shows(dispute, document, requirement) { continue }
     match document.details {
@@ -139,7 +148,7 @@ pub fn backed(
 }
 
 // Works out this payment's share of a total. `covered` is what the other payments count as.
-data Share { all_payments: i128, covered: i128 }
+data Share { all_payments: i128, covered: i128 } where all_payments >= 0, covered >= 0
 
 fn Share.of(payment: Payment, sale: Sale, documents: [Document]) -> Share {
   // Most orders have no other payment, and those needn't be searched for its refunds.
@@ -167,6 +176,21 @@ fn delivered_value(payment: Payment, share: Share, documents: [Document], tally:
   }
 
   best
+}
+
+// What the document backs if it meets a requirement, leaving aside any goods in it.
+spec fn by_itself(payment: Payment, sale: Sale, share: Share, document: Document) -> Int {
+  match document.details {
+    :terminal(record) => record.amount
+    :receipt(receipt) => share.of_receipt(payment, document, receipt.total)
+    :delivery(parcel) => if parcel.contents == :whole_order {
+      share.of_order(sale.total)
+    } else {
+      0
+    }
+    :order(record) => share.of_order(record.total)
+    :refund(_) => 0
+  }
 }
 
 spec fn value_on(payment: Payment, share: Share, bill: Document, tally: Tally) -> Int {

@@ -1,4 +1,6 @@
 // The library's entry point: `judge` weighs a case against the evidence rules.
+part proofs/disputes
+
 import ./addresses
 import ./amounts { Split }
 import ./backing
@@ -119,16 +121,10 @@ pub fn judge(rules: Rules, case: Case) -> Verdict {
   // Rule 10. Unless a terminal record or this payment's own receipt meets a requirement, some total
   // has room for what's contested on top of what the other payments covered.
   claim if succeeds and result.split.contested > 0 {
+    list = evidence.documents_of(result.evidence)
     every record in usable {
       if record.details is :order(whole) {
-        covered = sales.paid_by_others(dispute.payment, whole)
-          - amounts.paid_back_of_others(dispute.payment, usable)
-        every needed in requirements(result.defense) {
-          any exhibit in result.evidence {
-            backing.bears_on(dispute, exhibit.document, needed)
-              and has_room(dispute, whole, exhibit.document, covered + result.split.contested)
-          }
-        }
+        leaves_room(dispute, whole, list, requirements(result.defense), result.split.contested)
       }
     }
   }
@@ -191,6 +187,13 @@ pub fn judge(rules: Rules, case: Case) -> Verdict {
       and evidence.has_no_spare(dispute, order, reuse, list, chosen, result.split)
   }
 
+  // A list that leaves out a usable order record loses no document or money if it's judged alone.
+  claim if succeeds and evidence.names_record(usable) {
+    list = evidence.documents_of(result.evidence)
+    evidence.names_record(list)
+      or evidence.holds_alone(dispute, list, requirements(result.defense), result.split)
+  }
+
   // No defense would contest more, and one is named just if something is contested.
   claim if succeeds {
     (result.defense is none) == (result.split.contested == 0)
@@ -210,11 +213,7 @@ pub fn judge(rules: Rules, case: Case) -> Verdict {
 
   // Rule 11. What's called refunded is within the refunds that can only be this payment's.
   claim if succeeds {
-    result.split.refunded <= usable.sum(one => if is_only_payment(dispute.payment, usable, one) {
-      amounts.amount_of(one)
-    } else {
-      0
-    })
+    result.split.refunded <= surely_paid_back(dispute.payment, usable)
   }
 
   claim if succeeds and result.split.conceded > 0 {
@@ -289,6 +288,27 @@ pub fn judge(rules: Rules, case: Case) -> Verdict {
     }
   }
 
+  prove every record in usable {
+    if record.details is :order(whole) and split.contested > 0 {
+      leaves_room(dispute, whole, sent, requires, split.contested)
+    }
+  } by {
+    record_gives_sale(dispute, case.documents, record)
+    if record.details is :order(whole) {
+      backing_leaves_room(
+        dispute,
+        sale,
+        whole,
+        sent,
+        requires,
+        split.contested,
+        split.contested + amounts.paid_for_goods(dispute.payment, sent),
+      )
+    }
+  }
+
+  proof refunds_are_this_payments(dispute, case.documents)
+
   // The usable documents go by one order between them, so any link among them serves for all.
   prove every link in usable {
     every other in usable {
@@ -298,6 +318,17 @@ pub fn judge(rules: Rules, case: Case) -> Verdict {
       }
     }
   }
+
+  prove every one in sent {
+    usable.has(one)
+      and matching.is_link(dispute.payment, reuse, one)
+        == matching.gives_order(dispute.payment, case.documents, one)
+  }
+
+  prove evidence.has_link(dispute, reuse, sent)
+  prove every one in sent { matching.is_tied(dispute.payment, case.documents, sent, one) }
+
+  proof readings_agree(dispute, case.documents)
 
   Verdict {
     reason,
@@ -334,6 +365,23 @@ spec fn is_fair(dispute: Dispute, sale: Sale, documents: [Document], finding: Fi
     }
 }
 
+spec fn leaves_room(
+  dispute: Dispute,
+  whole: OrderRecord,
+  list: [Document],
+  requires: [Requirement],
+  contested: Int,
+) -> Bool {
+  covered = sales.paid_by_others(dispute.payment, whole)
+    - amounts.paid_back_of_others(dispute.payment, list)
+  every needed in requires {
+    any document in list {
+      backing.bears_on(dispute, document, needed)
+        and has_room(dispute, whole, document, covered + contested)
+    }
+  }
+}
+
 // Whether the document is for this payment alone, or has a total that's at least the amount.
 spec fn has_room(dispute: Dispute, whole: OrderRecord, document: Document, amount: Int) -> Bool {
   match document.details {
@@ -343,6 +391,10 @@ spec fn has_room(dispute: Dispute, whole: OrderRecord, document: Document, amoun
     :order(record) => amount <= record.total
     :refund(_) => false
   }
+}
+
+spec fn surely_paid_back(payment: Payment, usable: [Document]) -> Int {
+  usable.sum(one => if is_only_payment(payment, usable, one) { amounts.amount_of(one) } else { 0 })
 }
 
 // Whether the document names the payment, or names none in an order that has no other.
@@ -429,6 +481,14 @@ fn requirements(defense: Defense?) -> List<Requirement> {
 
 // Usable terminal records all agree on the reading, so the first speaks for them.
 fn find_liability(usable: [Document]) -> Liability? {
+  claim (result is none) == usable.all(document => document.details is not :terminal(_))
+  claim if result is some(found) {
+    any document in usable {
+      document.details is :terminal(record)
+        and (found.party == :issuer) == liability.favors_shop(record.reading)
+    }
+  }
+
   for document in usable {
     if document.details is :terminal(record) { return liability.for_reading(record.reading) }
   }

@@ -10,6 +10,7 @@ import ./reasons { Defense, Requirement }
 import ./records { Case, Dispute, Document }
 import ./sales { Sale }
 import ./screening
+import ./usability
 
 // Whatever its rules list, every reason also requires proof of any refund that's claimed, be it
 // this payment's or an `other_refund` of its order, a `link` from the payment to any order number
@@ -29,7 +30,7 @@ pub fn select(
   requires: [Requirement],
   rivals: [Defense],
 ) -> List<Exhibit> {
-  proved require stand_alone(dispute, reuse, usable)
+  proved require stand_alone(dispute, reuse, usable) and records_link(dispute, reuse, usable)
 
   claim every exhibit in result {
     usable.has(exhibit.document)
@@ -42,9 +43,7 @@ pub fn select(
   claim is_drawn_from(documents_of(result), usable)
   claim stand_alone(dispute, reuse, documents_of(result))
   claim any split: Split {
-    backing.is_best(dispute, sale, usable, requires, split)
-      and backing.is_best(dispute, sale, documents_of(result), requires, split)
-      and has_no_spare(dispute, sale, reuse, documents_of(result), requires, split)
+    is_enough(dispute, sale, reuse, usable, documents_of(result), requires, split)
   }
 
   // The order record comes first, as the only link.
@@ -96,11 +95,10 @@ pub fn select(
   }
 
   prove every at in 0..kept.size {
-    not backing.is_idle(dispute, kept[at], requires)
-      or vouches(kept[at], doors)
-      or is_only_link(dispute, reuse, kept, at)
+    has_own_purpose(dispute, kept[at], requires, doors)
+      or (not names_record(kept) and is_only_link(dispute, reuse, kept, at))
   } by {
-    backing.leaving_out(dispute, sale, kept, at, requires, target)
+    needed_has_purpose(dispute, sale, reuse, kept, at, requires, target)
   }
 
   prove every receipt in kept {
@@ -109,12 +107,74 @@ pub fn select(
     }
   }
 
-  if kept.any(document => is_record(document)) {
-    rest = kept.filter(document => not is_record(document))
-    can_go = is_linked(dispute, reuse, rest)
-      and gives(dispute, sale, rest, requires, target)
-      and is_judged_alike(dispute, rest, requires, rivals, target)
-    kept = if can_go { rest } else { in_case_order(kept, usable) }
+  spec pruned = kept
+  kept = settle_record(dispute, sale, reuse, kept, usable, requires, rivals, target)
+  prove every document in kept { usable.has(document) }
+  prove if names_record(pruned) {
+    every document in kept { has_own_purpose(dispute, document, requires, doors) }
+  }
+
+  prove every at in 0..kept.size {
+    has_own_purpose(dispute, kept[at], requires, doors)
+      or (not names_record(kept) and is_only_link(dispute, reuse, kept, at))
+  }
+
+  prove every receipt in kept {
+    if vouches(receipt, doors) {
+      any parcel in kept { addresses.went_to(parcel, receipt) }
+    }
+  }
+
+  prove records_link(dispute, reuse, kept)
+  prove names_record(pruned) == names_record(usable)
+  exhibits = label(dispute, reuse, kept, requires, doors)
+  prove is_enough(dispute, sale, reuse, usable, documents_of(exhibits), requires, target)
+  prove every parcel in kept {
+    any exhibit in exhibits { exhibit.document == parcel }
+  }
+
+  exhibits
+}
+
+// Says what each document is for.
+fn label(
+  dispute: Dispute,
+  reuse: Reuse,
+  kept: [Document],
+  requires: [Requirement],
+  doors: Set<Text>,
+) -> List<Exhibit> {
+  proved require records_link(dispute, reuse, kept)
+  proved require every at in 0..kept.size {
+    has_own_purpose(dispute, kept[at], requires, doors)
+      or (not names_record(kept) and is_only_link(dispute, reuse, kept, at))
+  }
+
+  claim documents_of(result) == kept
+  claim every exhibit in result {
+    not exhibit.purposes.is_empty() and every purpose in exhibit.purposes {
+      serves(dispute, reuse, exhibit.document, requires, purpose)
+    }
+  }
+
+  claim every exhibit in result {
+    exhibit.purposes.has(:link)
+      == if names_record(kept) {
+        exhibit.document.details is :order(_)
+      } else {
+        matching.is_link(dispute.payment, reuse, exhibit.document)
+          and kept.any(other => matching.goes_by_order(dispute.payment, other))
+      }
+  }
+
+  claim every at in 0..result.size {
+    if result[at].purposes == [:link] and result[at].document.details is not :order(_) {
+      is_only_link(dispute, reuse, kept, at)
+    }
+  }
+
+  claim every exhibit in result {
+    exhibit.purposes.has(:address) == vouches(exhibit.document, doors)
   }
 
   has_record = kept.any(document => is_record(document))
@@ -130,6 +190,45 @@ pub fn select(
 
 fn is_record(document: Document) -> Bool { document.details is :order(_) }
 
+// Leaves the order record out if the rest will do without it, and otherwise puts it first.
+fn settle_record(
+  dispute: Dispute,
+  sale: Sale,
+  reuse: Reuse,
+  take pruned: List<Document>,
+  usable: [Document],
+  requires: [Requirement],
+  rivals: [Defense],
+  target: Split,
+) -> List<Document> {
+  proved require is_lean(dispute, sale, reuse, pruned, requires, target)
+    and records_link(dispute, reuse, pruned)
+  claim is_lean(dispute, sale, reuse, result, requires, target)
+  claim is_drawn_from(result, pruned)
+  claim every document in result { pruned.has(document) }
+  claim every document in pruned { result.has(document) or document.details is :order(_) }
+  claim if names_record(result) { result[0].details is :order(_) }
+  claim if not names_record(pruned) { result == pruned }
+  claim if names_record(pruned) and not names_record(result) {
+    holds_alone(dispute, result, requires, target)
+  }
+
+  at = pruned.find_where(document => is_record(document)) else return pruned
+  var rest = copy pruned
+  _ = rest.remove(at)
+  if not rest.any(document => is_record(document))
+      and is_linked(dispute, reuse, rest)
+      and gives(dispute, sale, rest, requires, target)
+      and is_judged_alike(dispute, rest, requires, rivals, target) {
+    proof stays_lean(dispute, sale, reuse, pruned, at, requires, target)
+    return rest
+  }
+
+  sorted = in_case_order(pruned, usable)
+  proof lean_in_any_order(dispute, sale, reuse, pruned, sorted, requires, target)
+  sorted
+}
+
 // Whether the documents, as a case of their own, would all be used and give the same amounts.
 fn is_judged_alike(
   dispute: Dispute,
@@ -138,6 +237,10 @@ fn is_judged_alike(
   rivals: [Defense],
   target: Split,
 ) -> Bool {
+  claim if result and not names_record(documents) {
+    holds_alone(dispute, documents, requires, target)
+  }
+
   sale = Sale.of(dispute.payment, documents)
   screening.screen(Case { dispute, documents: copy documents }).set_aside.is_empty()
     and gives(dispute, sale, documents, requires, target)
@@ -149,6 +252,9 @@ fn is_judged_alike(
 
 // The order record goes first.
 fn in_case_order(chosen: [Document], usable: [Document]) -> List<Document> {
+  claim is_permutation(result, chosen)
+  claim if names_record(chosen) { result[0].details is :order(_) }
+
   var places = Map<Text, Int>()
   for at, document in usable { places[document.id] = at }
   chosen.sorted_by(
@@ -161,6 +267,46 @@ fn in_case_order(chosen: [Document], usable: [Document]) -> List<Document> {
 
 pub spec fn documents_of(exhibits: [Exhibit]) -> [Document] {
   exhibits.map(exhibit => exhibit.document)
+}
+
+// Whether the list gives the split that all the usable documents do, with none to spare.
+pub spec fn is_enough(
+  dispute: Dispute,
+  sale: Sale,
+  reuse: Reuse,
+  usable: [Document],
+  list: [Document],
+  requires: [Requirement],
+  split: Split,
+) -> Bool {
+  backing.is_best(dispute, sale, usable, requires, split)
+    and backing.is_best(dispute, sale, list, requires, split)
+    and has_no_spare(dispute, sale, reuse, list, requires, split)
+    and (not names_record(usable)
+      or names_record(list)
+      or holds_alone(dispute, list, requires, split))
+}
+
+pub spec fn names_record(documents: [Document]) -> Bool {
+  any document in documents { document.details is :order(_) }
+}
+
+pub spec fn records_link(dispute: Dispute, reuse: Reuse, documents: [Document]) -> Bool {
+  every record in documents {
+    if record.details is :order(_) { matching.is_link(dispute.payment, reuse, record) }
+  }
+}
+
+// Whether the documents, as a case with no order record, are all usable and give this split.
+pub spec fn holds_alone(
+  dispute: Dispute,
+  documents: [Document],
+  requires: [Requirement],
+  split: Split,
+) -> Bool {
+  alone = Sale { total: dispute.payment.amount, others: 0 }
+  usability.unusable_ids(dispute, documents).is_empty()
+    and backing.is_best(dispute, alone, documents, requires, split)
 }
 
 // Whether no document is among the chosen more often than it was given.
@@ -185,7 +331,8 @@ pub spec fn is_only_link(dispute: Dispute, reuse: Reuse, documents: [Document], 
     and not has_link(dispute, reuse, documents.without(at))
 }
 
-// Whether the rest would lack a link or an address, or justify less, without any one document.
+// Whether the rest would lack a link or an address, or justify less, without any one document but
+// the order record.
 pub spec fn has_no_spare(
   dispute: Dispute,
   sale: Sale,
@@ -195,9 +342,23 @@ pub spec fn has_no_spare(
   split: Split,
 ) -> Bool {
   every at in 0..documents.size {
-    is_needed(dispute, sale, reuse, documents, at, requires, split)
-      or not addresses.are_consistent(documents.without(at))
+    is_vital(dispute, sale, reuse, documents, at, requires, split)
   }
+}
+
+// Whether the document is needed, or gives an address that a parcel needs.
+spec fn is_vital(
+  dispute: Dispute,
+  sale: Sale,
+  reuse: Reuse,
+  documents: [Document],
+  at: Int,
+  requires: [Requirement],
+  split: Split,
+) -> Bool {
+  0 <= at < documents.size
+    and (is_needed(dispute, sale, reuse, documents, at, requires, split)
+      or not addresses.are_consistent(documents.without(at)))
 }
 
 // Whether the document is needed for the amounts, or as the link. Pruning takes the order record to
@@ -310,6 +471,7 @@ fn prune(
   claim is_drawn_from(result, ranked)
   claim backing.is_best(dispute, sale, result, requires, target)
     and has_link(dispute, reuse, result)
+  claim names_record(result) == names_record(ranked)
   claim every at in 0..result.size {
     is_needed(dispute, sale, reuse, result, at, requires, target)
   }
@@ -318,6 +480,7 @@ fn prune(
   for at in reverse 0..ranked.size {
     invariant backing.is_best(dispute, sale, kept, requires, target)
       and has_link(dispute, reuse, kept)
+    invariant names_record(kept) == names_record(ranked)
     invariant every tried in at..kept.size {
       is_needed(dispute, sale, reuse, kept, tried, requires, target)
     }
@@ -358,6 +521,7 @@ fn prune_with_addresses(
   claim backing.is_best(dispute, sale, result, requires, target)
     and stand_alone(dispute, reuse, result)
   claim has_no_spare(dispute, sale, reuse, result, requires, target)
+  claim names_record(result) == names_record(ranked)
 
   var kept = copy ranked
   loop {
@@ -366,6 +530,7 @@ fn prune_with_addresses(
       invariant kept.size <= size_before and every document in kept { ranked.has(document) }
       invariant backing.is_best(dispute, sale, kept, requires, target)
         and stand_alone(dispute, reuse, kept)
+      invariant names_record(kept) == names_record(ranked)
       invariant kept.size < size_before or every tried in at..kept.size {
         is_needed(dispute, sale, reuse, kept, tried, requires, target)
           or not addresses.are_consistent(kept.without(tried))
@@ -390,7 +555,9 @@ fn prune_with_addresses(
       // they could take an uncertain parcel for their link.
       rest = screening.screen(Case { dispute, documents: copy kept }).usable
       prove addresses.are_consistent(rest) and rest.size <= kept.size
-      if is_linked(dispute, reuse, rest) and gives(dispute, sale, rest, requires, target) {
+      if rest.any(one => is_record(one)) == kept.any(one => is_record(one))
+          and is_linked(dispute, reuse, rest)
+          and gives(dispute, sale, rest, requires, target) {
         kept = rest
       } else {
         kept.insert(at, document)

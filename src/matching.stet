@@ -5,6 +5,8 @@
 // only if it leads to this payment and to no other. Terminals reuse transaction numbers too, so
 // from the day that another payment has this one's, a refund or a parcel needs the order as well.
 // An order record widens the purchase to all the days and payments of its order.
+part proofs/matching
+
 import time
 import ./records { Dispute, Document, ListedPayment, Name, OrderRecord, Payment }
 
@@ -52,13 +54,16 @@ pub spec fn names_both(payment: Payment, document: Document) -> Bool {
     and document.purchase.order is not none
 }
 
+// Whether the document is a link other than a parcel.
+spec fn is_firm_link(payment: Payment, document: Document) -> Bool {
+  names_both(payment, document) and document.details is not :refund(_) | :delivery(_)
+}
+
 // Whether the document names an order, and a link other than a parcel gives another.
 spec fn differs_from_link(payment: Payment, documents: [Document], document: Document) -> Bool {
   document.purchase.order is not none
     and documents.any(
-      link => names_both(payment, link)
-        and link.details is not :refund(_) | :delivery(_)
-        and link.purchase.order != document.purchase.order
+      link => is_firm_link(payment, link) and link.purchase.order != document.purchase.order
     )
 }
 
@@ -162,7 +167,11 @@ spec fn went_through(payment: Payment, documents: [Document], document: Document
 }
 
 // The order record that fits the payment, be it trusted or not. A case with two is refused.
-spec fn fitting_record(payment: Payment, documents: [Document]) -> Document? {
+pub spec fn fitting_record(payment: Payment, documents: [Document]) -> Document? {
+  opaque
+
+  claim if result is some(record) { documents.has(record) and is_order_record(payment, record) }
+
   documents.first_where(one => is_order_record(payment, one))
 }
 
@@ -243,6 +252,15 @@ spec fn is_used_elsewhere(payment: Payment, documents: [Document], order: Name) 
 
 // The record that fits, unless its order is in doubt or shared.
 pub spec fn trusted_record(payment: Payment, documents: [Document]) -> Document? {
+  opaque
+
+  claim if result is some(record) {
+    result == fitting_record(payment, documents)
+      and record.purchase.order is some(order)
+      and was_for(payment, documents, order)
+      and not is_used_elsewhere(payment, documents, order)
+  }
+
   record = fitting_record(payment, documents)
   order = record?.purchase.order else return none
   if was_for(payment, documents, order) and not is_used_elsewhere(payment, documents, order) {
@@ -325,10 +343,15 @@ fn first_reuse(payment: Payment, documents: [Document], on_card: Bool) -> time.D
     counts_against(payment, documents, other, on_card) and result == other.date
   }
 
-  orders = linked_orders(payment, documents)
+  linked = documents.first_where(link => links_firmly(payment, link))?.purchase.order
+  has_two = documents.any(link => links_firmly(payment, link) and link.purchase.order != linked)
+
   var first: time.Date? = none
   for other in documents {
-    if not shows_reuse(payment, orders, other) { continue }
+    order = other.purchase.order
+    has_other_order = order is not none and linked is not none and (has_two or order != linked)
+    prove has_other_order == differs_from_link(payment, documents, other)
+    if not shows_reuse(payment, other, has_other_order) { continue }
     if on_card and contradiction(payment, other) == :other_card { continue }
     if first is some(day) and day <= other.date { continue }
     first = other.date
@@ -338,26 +361,22 @@ fn first_reuse(payment: Payment, documents: [Document], on_card: Bool) -> time.D
 }
 
 // Parcels are left out, since whether one is a link depends on whether the number was reused.
-fn linked_orders(payment: Payment, documents: [Document]) -> Set<Text> {
-  var orders = Set<Text>()
-  for link in documents {
-    if link.details is :refund(_) | :delivery(_) or not names_transaction(link) { continue }
-    if contradiction(payment, link) is none and link.purchase.order is some(order) {
-      _ = orders.add(order)
-    }
-  }
+fn links_firmly(payment: Payment, document: Document) -> Bool {
+  claim result == is_firm_link(payment, document)
 
-  orders
+  document.details is not :refund(_) | :delivery(_)
+    and names_transaction(document)
+    and document.purchase.order is not none
+    and contradiction(payment, document) is none
 }
 
-fn shows_reuse(payment: Payment, orders: Set<Text>, document: Document) -> Bool {
+fn shows_reuse(payment: Payment, document: Document, has_other_order: Bool) -> Bool {
   :terminal(record) = document.details else return false
   if not record.approved or document.purchase.transaction != payment.transaction { return false }
   match contradiction(payment, document) {
     none | some(:other_merchant) => false
     // The payment itself may have been recorded again, as in the next day's batch.
-    some(:wrong_date) => record.amount != payment.amount
-      or (document.purchase.order is some(theirs) and orders.any(ours => ours != theirs))
+    some(:wrong_date) => record.amount != payment.amount or has_other_order
     some(_) => true
   }
 }
@@ -488,6 +507,18 @@ fn find_order(payment: Payment, reuse: Reuse, record: Document?, documents: [Doc
 type Role = fits | other_payment | vague_refund | declined_try
 
 fn role_under(payment: Payment, record: Document?, document: Document) -> Role? {
+  claim if record is not some(opened) or is_order_record(payment, opened) {
+    (result == :fits) == fits_order(payment, record, document)
+  }
+
+  claim (result == :other_payment) == is_listed_payment(payment, record, document)
+  claim (result == :vague_refund) == is_vague_refund(record, document)
+  claim (result == :declined_try)
+    == (document.details is :terminal(slip)
+      and not slip.approved
+      and not is_listed_payment(payment, record, document)
+      and any listed in payments_over(record, document) { document.date <= listed.date })
+
   opened = try record
   :order(whole) = opened.details else return none
   stated = document.purchase
@@ -651,6 +682,16 @@ pub proof fn matching_is_exact(dispute: Dispute, documents: [Document], document
 
   claim (mismatch(dispute, Numbers.of(dispute.payment, documents), document) is none)
     == belongs(dispute, documents, document)
+
+  spec payment = dispute.payment
+  spec numbers = Numbers.of(payment, documents)
+  prove numbers.record == trusted_record(payment, documents)
+  prove numbers.reuse.covers(payment, document) == is_uncertain(payment, documents, document)
+  prove if is_listed_payment(payment, numbers.record, document) {
+    not belongs(dispute, documents, document)
+  }
+
+  prove if is_order_record(payment, document) { gives_order(payment, documents, document) }
 }
 
 // Whether the document records no sale besides the disputed one, so that it says nothing new.
@@ -671,18 +712,7 @@ pub proof fn noise_changes_nothing(dispute: Dispute, documents: [Document], docu
     == mismatch(dispute, Numbers.of(payment, rest), document)
 
   noise_shares_no_number(payment, documents)
-  prove every one: Document {
-    gives_order(payment, documents, one) == gives_order(payment, rest, one)
-  }
-
-  prove every one in documents {
-    went_through(payment, documents, one) == went_through(payment, rest, one)
-  }
-
-  prove every order: Name {
-    is_used_elsewhere(payment, documents, order) == is_used_elsewhere(payment, rest, order)
-  }
-
+  noise_casts_no_doubt(payment, documents)
   prove every one in documents {
     if gives_order(payment, documents, one) { rest.has(one) }
   }
@@ -696,6 +726,8 @@ pub proof fn noise_shares_no_number(payment: Payment, documents: [Document]) {
   spec rest = documents.filter(other => not is_noise(payment, documents, other))
 
   claim Reuse.of(payment, documents) == Reuse.of(payment, rest)
+
+  noise_is_no_link(payment, documents)
 
   // Only an approved record shares the number, and none of those is noise.
   prove every one in documents {

@@ -1,4 +1,6 @@
 // Which documents NOTES.md says are usable. `screen` is proved to agree, so this mustn't call it.
+part proofs/usability
+
 import ./addresses
 import ./matching
 import ./records { Dispute, Document, Name, Payment, Reading }
@@ -253,7 +255,25 @@ pub spec fn usable(dispute: Dispute, documents: [Document]) -> [Document] {
     }
   }
 
-  documents.filter(document => is_usable(dispute, documents, document))
+  kept = documents.filter(document => is_usable(dispute, documents, document))
+  prove if matching.trusted_record(payment, documents) is some(record) { kept.has(record) } by {
+    trusted_record_is_usable(dispute, documents)
+  }
+
+  prove every parcel in kept {
+    if parcel.details is :delivery(_) {
+      (not kept.any(receipt => addresses.on_receipt(receipt) is not none)
+          or any receipt in kept { addresses.went_to(parcel, receipt) })
+        and (not names_address(payment, documents) or any receipt in documents {
+          (matching.agrees(payment, receipt) or kept.has(receipt))
+            and addresses.went_to(parcel, receipt)
+        })
+    }
+  } by {
+    parcel_has_receipt(dispute, documents, parcel)
+  }
+
+  kept
 }
 
 pub spec fn unusable_ids(dispute: Dispute, documents: [Document]) -> [Name] {
@@ -267,40 +287,12 @@ pub proof fn noise_is_never_used(dispute: Dispute, documents: [Document]) {
   claim usable(dispute, documents) == usable(dispute, rest)
 
   prove every one in documents {
-    matching.gives_order(payment, documents, one) == matching.gives_order(payment, rest, one)
-  }
-
-  prove every one in documents {
-    matching.belongs(dispute, documents, one) == matching.belongs(dispute, rest, one)
-  }
-
-  prove every one in documents {
-    if matching.agrees(payment, one) { rest.has(one) }
-  }
-
-  prove names_order(payment, documents) == names_order(payment, rest)
-  prove every reading: Reading {
-    is_undisputed(payment, documents, reading) == is_undisputed(payment, rest, reading)
-  }
-
-  prove every one in documents {
-    every by_order: Bool {
-      went_astray(dispute, documents, one, by_order) == went_astray(dispute, rest, one, by_order)
-    }
-  }
-
-  prove every one in documents {
-    is_sound(dispute, documents, one) == is_sound(dispute, rest, one)
-  }
-
-  prove has_sound_link(dispute, documents) == has_sound_link(dispute, rest)
-  prove every one in documents {
     is_usable(dispute, documents, one)
       == (not matching.is_noise(payment, documents, one) and is_usable(dispute, rest, one))
   } by {
-    prove went_astray(dispute, documents, one, false) == went_astray(dispute, rest, one, false)
-    prove is_sound(dispute, documents, one) == is_sound(dispute, rest, one)
-    prove if matching.is_noise(payment, documents, one) { not is_sound(dispute, documents, one) }
+    noise_is_unsound(dispute, documents, one)
+    noise_changes_no_flaw(dispute, documents, one)
+    noise_changes_no_link(dispute, documents)
     unfold is_usable(dispute, documents, one)
     unfold is_usable(dispute, rest, one)
   }

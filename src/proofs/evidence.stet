@@ -40,3 +40,197 @@ proof fn stays_needed(
 spec fn vouches(receipt: Document, doors: Set<Text>) -> Bool {
   addresses.on_receipt(receipt) is some(door) and doors.has(door)
 }
+
+// Whether the documents give the split by themselves, with none to spare.
+spec fn is_lean(
+  dispute: Dispute,
+  sale: Sale,
+  reuse: Reuse,
+  documents: [Document],
+  requires: [Requirement],
+  split: Split,
+) -> Bool {
+  backing.is_best(dispute, sale, documents, requires, split)
+    and stand_alone(dispute, reuse, documents)
+    and has_no_spare(dispute, sale, reuse, documents, requires, split)
+}
+
+// Whether the document bears on the amounts, gives an address, or is the order record.
+spec fn has_own_purpose(
+  dispute: Dispute,
+  document: Document,
+  requires: [Requirement],
+  doors: Set<Text>,
+) -> Bool {
+  not backing.is_idle(dispute, document, requires)
+    or vouches(document, doors)
+    or document.details is :order(_)
+}
+
+proof fn needed_has_purpose(
+  dispute: Dispute,
+  sale: Sale,
+  reuse: Reuse,
+  documents: [Document],
+  at: Int,
+  requires: [Requirement],
+  split: Split,
+) {
+  require 0 <= at < documents.size, backing.justifies(dispute, sale, documents, requires, split)
+  require has_link(dispute, reuse, documents), records_link(dispute, reuse, documents)
+  claim if is_needed(dispute, sale, reuse, documents, at, requires, split) {
+    not backing.is_idle(dispute, documents[at], requires)
+      or documents[at].details is :order(_)
+      or (not names_record(documents) and is_only_link(dispute, reuse, documents, at))
+  }
+
+  backing.leaving_out(dispute, sale, documents, at, requires, split)
+  prove every record in documents { record == documents[at] or documents.without(at).has(record) }
+}
+
+// While the order record was there, no other document was kept as a link. So all are still needed.
+proof fn stays_lean(
+  dispute: Dispute,
+  sale: Sale,
+  reuse: Reuse,
+  documents: [Document],
+  gone: Int,
+  requires: [Requirement],
+  split: Split,
+) {
+  require 0 <= gone < documents.size, documents[gone].details is :order(_)
+  require is_lean(dispute, sale, reuse, documents, requires, split),
+    records_link(dispute, reuse, documents)
+
+  spec rest = documents.without(gone)
+  claim addresses.are_consistent(rest)
+  claim has_no_spare(dispute, sale, reuse, rest, requires, split)
+
+  record_has_no_address(documents, gone)
+  stay_vital(dispute, sale, reuse, documents, gone, rest.size, requires, split)
+}
+
+// The same as `has_no_spare`, of the first few documents, so that it can be proved by induction.
+spec fn are_vital(
+  dispute: Dispute,
+  sale: Sale,
+  reuse: Reuse,
+  documents: [Document],
+  count: Int,
+  requires: [Requirement],
+  split: Split,
+) -> Bool {
+  every at in 0..count {
+    is_vital(dispute, sale, reuse, documents, at, requires, split)
+  }
+}
+
+proof fn stay_vital(
+  dispute: Dispute,
+  sale: Sale,
+  reuse: Reuse,
+  documents: [Document],
+  gone: Int,
+  count: Int,
+  requires: [Requirement],
+  split: Split,
+) {
+  require 0 <= gone < documents.size,
+    documents[gone].details is :order(_),
+    0 <= count < documents.size
+  require has_no_spare(dispute, sale, reuse, documents, requires, split),
+    matching.is_link(dispute.payment, reuse, documents[gone])
+
+  spec rest = documents.without(gone)
+  claim are_vital(dispute, sale, reuse, rest, count, requires, split)
+
+  if count > 0 {
+    at = count - 1
+    stay_vital(dispute, sale, reuse, documents, gone, at, requires, split)
+    was_at = if at < gone { at } else { at + 1 }
+    record_at = if at < gone { gone - 1 } else { gone }
+    others = documents.without(was_at)
+    prove is_vital(dispute, sale, reuse, documents, was_at, requires, split)
+    prove rest[at] == documents[was_at] and others[record_at] == documents[gone]
+    prove others.without(record_at) == rest.without(at)
+    prove has_link(dispute, reuse, others)
+    backing.leaving_out(dispute, sale, others, record_at, requires, split)
+    record_has_no_address(others, record_at)
+    prove is_vital(dispute, sale, reuse, rest, at, requires, split)
+  }
+}
+
+proof fn record_has_no_address(documents: [Document], at: Int) {
+  require 0 <= at < documents.size, documents[at].details is :order(_)
+  claim addresses.are_consistent(documents.without(at)) == addresses.are_consistent(documents)
+
+  prove every one in documents { one == documents[at] or documents.without(at).has(one) }
+  prove every one in documents.without(at) { documents.has(one) }
+}
+
+proof fn lean_in_any_order(
+  dispute: Dispute,
+  sale: Sale,
+  reuse: Reuse,
+  a: [Document],
+  b: [Document],
+  requires: [Requirement],
+  split: Split,
+) {
+  require is_permutation(a, b), is_lean(dispute, sale, reuse, a, requires, split)
+  claim is_lean(dispute, sale, reuse, b, requires, split)
+
+  order_changes_nothing(dispute, sale, reuse, a, b, requires, split)
+  backing.order_is_ignored(dispute, sale, a, b, requires, split)
+  vital_in_any_order(dispute, sale, reuse, a, b, b.size, requires, split)
+}
+
+proof fn vital_in_any_order(
+  dispute: Dispute,
+  sale: Sale,
+  reuse: Reuse,
+  a: [Document],
+  b: [Document],
+  count: Int,
+  requires: [Requirement],
+  split: Split,
+) {
+  require is_permutation(a, b),
+    has_no_spare(dispute, sale, reuse, a, requires, split),
+    0 <= count <= b.size
+  claim are_vital(dispute, sale, reuse, b, count, requires, split)
+
+  if count > 0 {
+    at = count - 1
+    vital_in_any_order(dispute, sale, reuse, a, b, at, requires, split)
+    prove a.has(b[at])
+    if a.find(b[at]) is some(was_at) {
+      prove is_vital(dispute, sale, reuse, a, was_at, requires, split)
+      prove is_permutation(a.without(was_at), b.without(at))
+      order_changes_nothing(dispute, sale, reuse, a.without(was_at), b.without(at), requires, split)
+      prove is_vital(dispute, sale, reuse, b, at, requires, split)
+    }
+  }
+}
+
+proof fn order_changes_nothing(
+  dispute: Dispute,
+  sale: Sale,
+  reuse: Reuse,
+  a: [Document],
+  b: [Document],
+  requires: [Requirement],
+  split: Split,
+) {
+  require is_permutation(a, b)
+  claim has_link(dispute, reuse, a) == has_link(dispute, reuse, b)
+  claim addresses.are_consistent(a) == addresses.are_consistent(b)
+  claim if backing.justifies(dispute, sale, b, requires, split) {
+    backing.justifies(dispute, sale, a, requires, split)
+  }
+
+  prove every one in a { b.has(one) }
+  prove every one in b { a.has(one) }
+
+  backing.order_is_ignored(dispute, sale, b, a, requires, split)
+}

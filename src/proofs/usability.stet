@@ -1,0 +1,133 @@
+// Why a usable parcel has its receipt, and why noise makes no document more or less sound.
+part of usability
+
+proof fn parcel_has_receipt(dispute: Dispute, documents: [Document], parcel: Document) {
+  spec payment = dispute.payment
+
+  require parcel.details is :delivery(_), is_usable(dispute, documents, parcel)
+
+  claim if any receipt in documents {
+    is_usable(dispute, documents, receipt) and addresses.on_receipt(receipt) is not none
+  } {
+    any receipt in documents {
+      is_usable(dispute, documents, receipt) and addresses.went_to(parcel, receipt)
+    }
+  }
+
+  claim if names_address(payment, documents) {
+    any receipt in documents {
+      (matching.agrees(payment, receipt) or is_usable(dispute, documents, receipt))
+        and addresses.went_to(parcel, receipt)
+    }
+  }
+
+  trusted_record_is_usable(dispute, documents)
+  unfold is_usable(dispute, documents, parcel)
+  spec is_linked = has_sound_link(dispute, documents)
+  prove if is_linked { names_order(payment, documents) }
+  prove every receipt in documents {
+    if receipt.details is :receipt(_) {
+      is_usable(dispute, documents, receipt)
+        == (matching.belongs(dispute, documents, receipt)
+          and (is_linked or not matching.goes_by_order(payment, receipt)))
+    }
+  } by {
+    unfold is_usable(dispute, documents, receipt)
+  }
+
+  // With a usable link, the order isn't in doubt.
+  prove every receipt in documents {
+    if is_linked and receipt.details is :receipt(_) and matching.names_both(payment, receipt) {
+      matching.belongs(dispute, documents, receipt)
+    }
+  }
+
+  prove every receipt in documents {
+    if receipt.details is :receipt(_) and matching.belongs(dispute, documents, receipt) {
+      matching.agrees(payment, receipt) or is_linked
+    }
+  }
+
+  prove every receipt in documents {
+    gives_address(dispute, documents, receipt, is_linked)
+      == (is_usable(dispute, documents, receipt) and addresses.on_receipt(receipt) is not none)
+  }
+
+  prove not went_astray(dispute, documents, parcel, is_linked)
+}
+
+proof fn trusted_record_is_usable(dispute: Dispute, documents: [Document]) {
+  claim if matching.trusted_record(dispute.payment, documents) is some(record) {
+    documents.has(record)
+      and is_usable(dispute, documents, record)
+      and matching.gives_order(dispute.payment, documents, record)
+      and has_sound_link(dispute, documents)
+  }
+
+  if matching.trusted_record(dispute.payment, documents) is some(record) {
+    prove is_sound(dispute, documents, record)
+      and matching.gives_order(dispute.payment, documents, record)
+    unfold is_usable(dispute, documents, record)
+  }
+}
+
+proof fn noise_is_unsound(dispute: Dispute, documents: [Document], one: Document) {
+  claim if matching.is_noise(dispute.payment, documents, one) {
+    not is_sound(dispute, documents, one)
+  }
+}
+
+proof fn noise_changes_no_flaw(dispute: Dispute, documents: [Document], document: Document) {
+  spec payment = dispute.payment
+  spec rest = documents.filter(other => not matching.is_noise(payment, documents, other))
+
+  require documents.has(document)
+
+  claim went_astray(dispute, documents, document, false)
+    == went_astray(dispute, rest, document, false)
+  claim is_sound(dispute, documents, document) == is_sound(dispute, rest, document)
+  claim matching.gives_order(payment, documents, document)
+    == matching.gives_order(payment, rest, document)
+
+  matching.noise_is_no_link(payment, documents)
+  matching.noise_casts_no_doubt(payment, documents)
+  prove every one in documents {
+    matching.gives_order(payment, documents, one) == matching.gives_order(payment, rest, one)
+  }
+
+  prove every one in documents {
+    matching.belongs(dispute, documents, one) == matching.belongs(dispute, rest, one)
+  }
+
+  prove every one in documents {
+    if matching.belongs(dispute, documents, one) { rest.has(one) }
+  }
+
+  prove names_order(payment, documents) == names_order(payment, rest)
+  prove every reading: Reading {
+    is_undisputed(payment, documents, reading) == is_undisputed(payment, rest, reading)
+  }
+
+  prove went_astray(dispute, documents, document, false)
+    == went_astray(dispute, rest, document, false)
+  prove went_astray(dispute, documents, document, true)
+    == went_astray(dispute, rest, document, true)
+}
+
+proof fn noise_changes_no_link(dispute: Dispute, documents: [Document]) {
+  spec payment = dispute.payment
+  spec rest = documents.filter(other => not matching.is_noise(payment, documents, other))
+  claim has_sound_link(dispute, documents) == has_sound_link(dispute, rest)
+
+  if documents.first_where(
+    one => matching.gives_order(payment, documents, one) and is_sound(dispute, documents, one)
+  ) is some(link) {
+    noise_changes_no_flaw(dispute, documents, link)
+    noise_is_unsound(dispute, documents, link)
+    prove rest.has(link)
+  } else if rest.first_where(
+    one => matching.gives_order(payment, rest, one) and is_sound(dispute, rest, one)
+  ) is some(link) {
+    noise_changes_no_flaw(dispute, documents, link)
+  }
+}
