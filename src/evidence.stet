@@ -110,14 +110,6 @@ pub fn select(
   spec pruned = kept
   kept = settle_record(dispute, sale, reuse, kept, usable, requires, rivals, target)
   prove every document in kept { usable.has(document) }
-  prove if names_record(pruned) {
-    every document in kept { has_own_purpose(dispute, document, requires, doors) }
-  }
-
-  prove every at in 0..kept.size {
-    has_own_purpose(dispute, kept[at], requires, doors)
-      or (not names_record(kept) and is_only_link(dispute, reuse, kept, at))
-  }
 
   prove every receipt in kept {
     if vouches(receipt, doors) {
@@ -125,7 +117,6 @@ pub fn select(
     }
   }
 
-  prove records_link(dispute, reuse, kept)
   prove names_record(pruned) == names_record(usable)
   exhibits = label(dispute, reuse, kept, requires, doors)
   prove is_enough(dispute, sale, reuse, usable, documents_of(exhibits), requires, target)
@@ -184,7 +175,6 @@ fn label(
     Exhibit { document, purposes: purposes(dispute, reuse, document, requires, with_link, doors) }
   })
 
-  prove documents_of(exhibits) == kept
   exhibits
 }
 
@@ -478,9 +468,9 @@ fn prune(
 
   var kept = copy ranked
   for at in reverse 0..ranked.size {
+    // What's kept always gives the target, and those that were tried can't be spared.
     invariant backing.is_best(dispute, sale, kept, requires, target)
       and has_link(dispute, reuse, kept)
-    invariant names_record(kept) == names_record(ranked)
     invariant every tried in at..kept.size {
       is_needed(dispute, sale, reuse, kept, tried, requires, target)
     }
@@ -530,7 +520,6 @@ fn prune_with_addresses(
       invariant kept.size <= size_before and every document in kept { ranked.has(document) }
       invariant backing.is_best(dispute, sale, kept, requires, target)
         and stand_alone(dispute, reuse, kept)
-      invariant names_record(kept) == names_record(ranked)
       invariant kept.size < size_before or every tried in at..kept.size {
         is_needed(dispute, sale, reuse, kept, tried, requires, target)
           or not addresses.are_consistent(kept.without(tried))

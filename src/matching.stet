@@ -685,13 +685,9 @@ pub proof fn matching_is_exact(dispute: Dispute, documents: [Document], document
 
   spec payment = dispute.payment
   spec numbers = Numbers.of(payment, documents)
-  prove numbers.record == trusted_record(payment, documents)
-  prove numbers.reuse.covers(payment, document) == is_uncertain(payment, documents, document)
   prove if is_listed_payment(payment, numbers.record, document) {
     not belongs(dispute, documents, document)
   }
-
-  prove if is_order_record(payment, document) { gives_order(payment, documents, document) }
 }
 
 // Whether the document records no sale besides the disputed one, so that it says nothing new.

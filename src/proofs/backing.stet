@@ -158,8 +158,6 @@ pub proof fn order_is_ignored(
 
   claim if is_best(dispute, sale, a, requires, split) { is_best(dispute, sale, b, requires, split) }
 
-  prove amounts.paid_back(dispute.payment, a) == amounts.paid_back(dispute.payment, b)
-    and amounts.paid_for_goods(dispute.payment, a) == amounts.paid_for_goods(dispute.payment, b)
   prove amounts.paid_back_of_others(dispute.payment, a)
     == amounts.paid_back_of_others(dispute.payment, b)
   prove every needed in requires {

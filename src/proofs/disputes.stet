@@ -5,16 +5,6 @@ spec fn has_one_record(payment: Payment, documents: [Document]) -> Bool {
   documents.count(one => matching.is_order_record(payment, one)) <= 1
 }
 
-proof fn records_are_alike(payment: Payment, documents: [Document], a: Document, b: Document) {
-  require documents.has(a), documents.has(b)
-  require matching.is_order_record(payment, a), matching.is_order_record(payment, b)
-  claim if has_one_record(payment, documents) { a == b }
-
-  spec fitting = documents.filter(one => matching.is_order_record(payment, one))
-  prove fitting.has(a) and fitting.has(b)
-  prove fitting.size == documents.count(one => matching.is_order_record(payment, one))
-}
-
 proof fn usable_record_is_trusted(dispute: Dispute, documents: [Document], record: Document) {
   spec payment = dispute.payment
 
@@ -30,12 +20,6 @@ proof fn usable_record_is_trusted(dispute: Dispute, documents: [Document], recor
     prove matching.fitting_record(payment, documents) is not none by {
       unfold matching.fitting_record(payment, documents)
     }
-
-    if matching.fitting_record(payment, documents) is some(first) {
-      records_are_alike(payment, documents, first, record)
-    }
-
-    unfold matching.trusted_record(payment, documents)
   }
 }
 
@@ -48,7 +32,6 @@ proof fn record_gives_sale(dispute: Dispute, documents: [Document], record: Docu
     usable.first_where(one => one.details is :order(_)) == record
   }
 
-  usable_record_is_trusted(dispute, documents, record)
   if usable.first_where(one => one.details is :order(_)) is some(first) {
     usable_record_is_trusted(dispute, documents, first)
   }
@@ -68,13 +51,6 @@ proof fn backing_leaves_room(
       and sale.total == whole.total
       and sale.others == sales.paid_by_others(dispute.payment, whole) {
     leaves_room(dispute, whole, list, requires, contested)
-  }
-
-  prove every needed in requires {
-    every bill in list {
-      backing.goods_value(dispute, sale, list, needed, bill)
-        <= max(backing.face_value(dispute, sale, list, bill), 0)
-    }
   }
 }
 
@@ -96,15 +72,7 @@ proof fn refunds_are_this_payments(dispute: Dispute, documents: [Document]) {
     }
   } by {
     usable_record_is_trusted(dispute, documents, record)
-    prove matching.belongs(dispute, documents, refund)
-    prove record.date <= payment.date and refund.purchase.order == record.purchase.order
   }
-
-  sum_le(
-    usable,
-    one => if amounts.is_anothers(payment, one) { 0 } else { amounts.amount_of(one) },
-    one => if is_only_payment(payment, usable, one) { amounts.amount_of(one) } else { 0 },
-  )
 }
 
 proof fn readings_agree(dispute: Dispute, documents: [Document]) {
@@ -120,12 +88,6 @@ proof fn readings_agree(dispute: Dispute, documents: [Document]) {
   claim every one in usable {
     every other in usable {
       if one.details is :terminal(a) and other.details is :terminal(b) { a.reading == b.reading }
-    }
-  }
-
-  prove every one in usable {
-    if one.details is :terminal(record) {
-      usability.approved_reading(dispute.payment, one) == record.reading
     }
   }
 }

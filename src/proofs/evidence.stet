@@ -85,7 +85,6 @@ proof fn needed_has_purpose(
   }
 
   backing.leaving_out(dispute, sale, documents, at, requires, split)
-  prove every record in documents { record == documents[at] or documents.without(at).has(record) }
 }
 
 // While the order record was there, no other document was kept as a link. So all are still needed.
@@ -153,10 +152,8 @@ proof fn stay_vital(
     prove is_vital(dispute, sale, reuse, documents, was_at, requires, split)
     prove rest[at] == documents[was_at] and others[record_at] == documents[gone]
     prove others.without(record_at) == rest.without(at)
-    prove has_link(dispute, reuse, others)
     backing.leaving_out(dispute, sale, others, record_at, requires, split)
     record_has_no_address(others, record_at)
-    prove is_vital(dispute, sale, reuse, rest, at, requires, split)
   }
 }
 
@@ -164,7 +161,6 @@ proof fn record_has_no_address(documents: [Document], at: Int) {
   require 0 <= at < documents.size, documents[at].details is :order(_)
   claim addresses.are_consistent(documents.without(at)) == addresses.are_consistent(documents)
 
-  prove every one in documents { one == documents[at] or documents.without(at).has(one) }
   prove every one in documents.without(at) { documents.has(one) }
 }
 
@@ -203,10 +199,7 @@ proof fn vital_in_any_order(
   if count > 0 {
     at = count - 1
     vital_in_any_order(dispute, sale, reuse, a, b, at, requires, split)
-    prove a.has(b[at])
     if a.find(b[at]) is some(was_at) {
-      prove is_vital(dispute, sale, reuse, a, was_at, requires, split)
-      prove is_permutation(a.without(was_at), b.without(at))
       order_changes_nothing(dispute, sale, reuse, a.without(was_at), b.without(at), requires, split)
       prove is_vital(dispute, sale, reuse, b, at, requires, split)
     }
@@ -228,9 +221,6 @@ proof fn order_changes_nothing(
   claim if backing.justifies(dispute, sale, b, requires, split) {
     backing.justifies(dispute, sale, a, requires, split)
   }
-
-  prove every one in a { b.has(one) }
-  prove every one in b { a.has(one) }
 
   backing.order_is_ignored(dispute, sale, b, a, requires, split)
 }

@@ -13,22 +13,12 @@ pub proof fn noise_casts_no_doubt(payment: Payment, documents: [Document]) {
       and is_used_elsewhere(payment, documents, order) == is_used_elsewhere(payment, rest, order)
   }
 
-  claim trusted_record(payment, documents) == trusted_record(payment, rest) by {
-    unfold trusted_record(payment, documents)
-    unfold trusted_record(payment, rest)
-  }
+  claim trusted_record(payment, documents) == trusted_record(payment, rest)
 
   noise_is_no_link(payment, documents)
-  prove every one in documents {
-    shares_transaction(payment, documents, one) == shares_transaction(payment, rest, one)
-  }
 
   prove every one: Document {
     is_uncertain(payment, documents, one) == is_uncertain(payment, rest, one)
-  }
-
-  prove every one: Document {
-    gives_order(payment, documents, one) == gives_order(payment, rest, one)
   }
 
   prove every order: Name {
@@ -37,24 +27,10 @@ pub proof fn noise_casts_no_doubt(payment: Payment, documents: [Document]) {
 
   prove fitting_record(payment, documents) == fitting_record(payment, rest) by {
     first_record_stays(payment, documents, documents)
-    unfold fitting_record(payment, documents)
-    unfold fitting_record(payment, rest)
   }
 
   prove every one in documents {
     went_through(payment, documents, one) == went_through(payment, rest, one)
-  }
-
-  prove every one in documents {
-    is_failed_try(payment, documents, one) == is_failed_try(payment, rest, one)
-  }
-
-  prove every one in documents {
-    rest.has(one) or is_reprint(payment, one) or is_failed_try(payment, documents, one)
-  }
-
-  prove every order: Name {
-    is_used_elsewhere(payment, documents, order) == is_used_elsewhere(payment, rest, order)
   }
 }
 
@@ -71,10 +47,6 @@ pub proof fn noise_is_no_link(payment: Payment, documents: [Document]) {
   claim every one: Document {
     differs_from_link(payment, documents, one) == differs_from_link(payment, rest, one)
   }
-
-  prove every one in documents {
-    if agrees(payment, one) { rest.has(one) }
-  }
 }
 
 proof fn first_record_stays(payment: Payment, noisy: [Document], documents: [Document]) {
@@ -85,6 +57,5 @@ proof fn first_record_stays(payment: Payment, noisy: [Document], documents: [Doc
 
   if documents.last() is some(last) {
     first_record_stays(payment, noisy, documents[..documents.size - 1])
-    prove if is_order_record(payment, last) { not is_noise(payment, noisy, last) }
   }
 }

@@ -63,12 +63,6 @@ proof fn trusted_record_is_usable(dispute: Dispute, documents: [Document]) {
       and matching.gives_order(dispute.payment, documents, record)
       and has_sound_link(dispute, documents)
   }
-
-  if matching.trusted_record(dispute.payment, documents) is some(record) {
-    prove is_sound(dispute, documents, record)
-      and matching.gives_order(dispute.payment, documents, record)
-    unfold is_usable(dispute, documents, record)
-  }
 }
 
 proof fn noise_is_unsound(dispute: Dispute, documents: [Document], one: Document) {
@@ -91,9 +85,6 @@ proof fn noise_changes_no_flaw(dispute: Dispute, documents: [Document], document
 
   matching.noise_is_no_link(payment, documents)
   matching.noise_casts_no_doubt(payment, documents)
-  prove every one in documents {
-    matching.gives_order(payment, documents, one) == matching.gives_order(payment, rest, one)
-  }
 
   prove every one in documents {
     matching.belongs(dispute, documents, one) == matching.belongs(dispute, rest, one)
@@ -108,8 +99,6 @@ proof fn noise_changes_no_flaw(dispute: Dispute, documents: [Document], document
     is_undisputed(payment, documents, reading) == is_undisputed(payment, rest, reading)
   }
 
-  prove went_astray(dispute, documents, document, false)
-    == went_astray(dispute, rest, document, false)
   prove went_astray(dispute, documents, document, true)
     == went_astray(dispute, rest, document, true)
 }
