@@ -1,6 +1,6 @@
 # Card dispute evidence
 
-Judges whether a shop has grounds to contest a disputed card payment. It takes the dispute, the shop's terminal records, receipts, refunds and delivery records, and your evidence rules. It finds the documents that concern the purchase, says who is liable for the way the card was read, and tests each defense. It recommends **contest**, **contest in part** or **accept**, with the documents to send.
+Judges whether a shop has grounds to contest a disputed card payment. It takes the dispute, the shop's terminal records, receipts, refunds, delivery records and order records, and your evidence rules. It finds the documents that concern the purchase, says who is liable for the way the card was read, and tests each defense. It recommends **contest**, **contest in part** or **accept**, with the documents to send.
 
 ## The command
 
@@ -45,13 +45,43 @@ A `Case` and `Rules` can also be built directly. The library reads no files and 
 
 ## A case
 
-[examples/missing-parcel.json](examples/missing-parcel.json) has every kind of document, and [src/records.stet](src/records.stet) lists every field. Amounts are whole numbers of the currency's smallest unit, so 13200 is 132.00 EUR. Unknown fields are refused.
+[examples/missing-parcel.json](examples/missing-parcel.json) has every kind of document but the order record, and [src/records.stet](src/records.stet) lists every field. Amounts are whole numbers of the currency's smallest unit, so 13200 is 132.00 EUR. Unknown fields are refused.
 
 Each document has its own `id`, a `date`, its `details`, and a `purchase` that names the merchant and the transaction or order. A refund names the original payment's transaction. Documents of other purchases may be mixed in. [NOTES.md](NOTES.md) says how they're told apart, and how the amounts are worked out.
 
+## Orders that span days and payments
+
+If the shop invoiced ahead, took a deposit or handed the goods over later, add an order record. It's dated the day that the order was opened, names the order, and lists each payment once, none of them earlier:
+
+```json
+{
+  "id": "sale-315", "date": "2026-10-20",
+  "purchase": { "merchant": "harbor-pottery", "order": "315" },
+  "details": {
+    "kind": "order", "total": 10000,
+    "payments": [
+      { "transaction": "T0", "date": "2026-10-20", "amount": 3000 },
+      { "transaction": "T1", "date": "2026-11-02", "amount": 7000 }
+    ]
+  }
+}
+```
+
+It has to list the disputed payment's transaction and day, and two that fit refuse the case. For documents that name its order, from its date on:
+
+- Receipts and parcels may be from any day up to the filing. They, and refunds, may name another listed payment, with any card.
+- The other payments' terminal records are set aside, as `other_payment` in JSON, and cast no doubt. Nor do declined tries up to the last payment's day, or receipts from after the filing.
+- With several payments, a refund has to name its transaction, or it's set aside as `payment_unknown`.
+
+A receipt or a parcel for the whole order backs only what's left after the other payments. Their refunds make more room, and are listed as `other_refund` if they're needed, but never count as "Refunded". A receipt with this payment's transaction, for no more than the payment, is this payment's alone. The record is listed only if the rest would be judged otherwise without it, and then comes first. The limits:
+
+- Another sale with this order number and no transaction goes unnoticed.
+- Disputes on two payments may each concede the same goods.
+- If the order is in doubt, or shared by a document that the record doesn't account for, the record is set aside, and nothing in this section applies. A document that names the transaction may then back the whole payment.
+
 ## Order numbers
 
-A parcel or a refund that names only an order number is set aside if the shop has that number on a document that contradicts the payment. Two kinds of document cast no such doubt, though they're set aside themselves, and are never listed, even as a link:
+Unless an order record accounts for it, any document that contradicts the payment casts doubt on its order number. So does an order record that doesn't list the payment. A parcel or a refund that names only that number is then set aside. Two kinds of document cast no such doubt, though they're set aside themselves, and are never listed, even as a link:
 
 - A declined terminal record from the payment's day or earlier, whatever its transaction or card. But a try under another transaction does cast doubt if an approved terminal record with its merchant, transaction and day names no order.
 - A reprint: a receipt that names the payment's transaction and order, has its amount as the total, and contradicts it only by a later date. It needs an `id` of its own.
@@ -68,12 +98,12 @@ A refund that names the transaction may give any order, such as its own return n
 
 ## Transaction numbers
 
-Terminals reuse numbers. An approved terminal record that has the payment's merchant and transaction, but contradicts the payment, shows that the number is shared, unless it differs only in its day and has the payment's amount.
+Terminals reuse numbers. An approved terminal record that has the payment's merchant and transaction, but contradicts the payment, shows that the number is shared, unless it differs only in its day and has the payment's amount. Even then it does if it names an order, and a link other than a parcel gives another.
 
 From that record's day on, a refund or a parcel that names the number is uncertain, unless it has the payment's card and the record has another. An uncertain document is no link. It's used only if it names the payment's order, and that order is neither in doubt nor shared. Otherwise it's set aside, as `transaction_shared` in JSON. The limits:
 
 - Receipts aren't held to this. One from another purchase with the same number and day is taken for this one's, unless it contradicts the payment. So is a terminal record.
-- A shared number goes unnoticed if the other payment's approved record isn't in the case, or has the same amount and nothing but its day contradicts the payment. An order contradicts it only if the dispute gives another.
+- A shared number goes unnoticed if the other payment's approved record isn't in the case, or has the same amount and nothing but its day contradicts the payment. Its order gives it away only if the dispute, or a link other than a parcel, gives another.
 
 **A refund that can't be tied to the payment is shown as set aside, and isn't counted.** So look for refunds under "Set aside" before you accept a dispute.
 
@@ -97,35 +127,39 @@ Each dispute reason lists its defenses, and each defense lists requirements that
 | `itemized_receipt` | one with priced `lines` |
 | `signed_receipt`, `final_sale`, `handed_over` | one that's marked `signed`, `final_sale` or `handed_over` |
 | `separate_order` | one for another order than the dispute's `already_paid_order` |
+| `amount_due` | an order record with several payments, valued as a receipt for the whole order |
 | `delivered`, `signed_delivery` | delivered parcels, or those that were signed for. An itemized receipt prices their contents |
 
-Every reason also requires proof of a `refund` that's claimed, a `link` to the payment for any document that only has an order number, and a receipt with a parcel's `address` if the list would otherwise have only receipts for other addresses.
+Every reason also requires proof of a `refund` or an `other_refund` that's claimed, a `link` to the payment for any document that only has an order number or relies on the order record, and a receipt with a parcel's `address` if the list would otherwise have only receipts for other addresses.
 
 ## What's proved
 
 Which documents are used:
 
-- A well-formed case is refused only if a document's id is repeated, or the rules don't have its reason exactly once.
-- Every document that a defense is tested on, or that's listed, concerns the disputed purchase. It contradicts nothing about the payment, apart from a refund's order. It names either the transaction or an order that the case ties to this payment, and that number is free of doubt, as "Order numbers" and "Transaction numbers" say.
+- A well-formed case is refused only if a document's id is repeated, two order records fit, or the rules don't have its reason exactly once.
+- Every document that a defense is tested on, or that's listed, concerns the disputed purchase. It contradicts nothing about the payment, apart from a refund's order and what a usable order record allows. It names either the transaction or an order that the case ties to this payment, and that number is free of doubt, as "Order numbers" and "Transaction numbers" say.
 - Exactly the documents that NOTES.md allows are used, and every other is shown as set aside. So no declined record, reprint, unfinished refund, or late or undelivered parcel is used, nor a parcel for another address than the usable receipts give.
 - If a receipt names the payment's transaction, contradicts nothing about it and has an address, then a parcel is used only if it went there, or to another receipt's address. That holds even if the receipt was set aside for doubt about its order.
-- A document that names only an order number is never used if an approved terminal record of another of the shop's transactions has that number. Nor is it if such a record names no order, and another document of its transaction and day has the number.
+- A document that names only an order number is never used if an approved terminal record of another of the shop's transactions has that number, unless a usable order record lists that transaction and day. Nor is it if such a record names no order, and another document of its transaction and day has the number, unless the order record lists that transaction.
 - A parcel or a refund that names only the transaction, with no order or card, is never used from the day of a record that shows the number is shared.
-- Reprints, and declined tries under another transaction from the payment's day or earlier, change nothing in a verdict but the list of what's set aside, unless the try's transaction was approved that day on a record with no order. That they add only their own lines to it is only tested.
+- Reprints, and declined tries under another transaction from the payment's day or earlier, change nothing in a verdict but the list of what's set aside, unless the try's transaction was approved that day on a record with no order. A receipt under a usable order record is no reprint. That they add only their own lines to it is only tested.
 
 The amounts:
 
 - The refunded, contested and conceded amounts add up to the disputed amount. "Accept" is recommended exactly when all of it is conceded, and "contest" when none is.
 - Each defense contests exactly what NOTES.md says that the usable documents allow, with missing goods priced as it says. The one that contests most is chosen, and the first in a tie.
-- Nothing is contested unless the listed documents meet each of that defense's requirements, and no more than they back, less any goods that they show were refunded.
+- Nothing is contested unless the listed documents meet each of that defense's requirements, and no more than they back, less any goods that they show were refunded from this payment.
+- With a usable order record, each requirement has a listed terminal record, a listed receipt for this payment alone, or a total with room for what's contested on top of the other payments, less their listed refunds that name no goods.
+- "Refunded" is never more than the usable refunds that name this payment, or that name none and have no usable record of several payments.
 - A completed refund that names the payment's transaction, and otherwise fits it, is counted whatever its order, unless an approved terminal record that names a transaction, and contradicts the payment, has either number.
-- Every completed refund that NOTES.md ties to the purchase is used, unless it needs a link and none is usable. A dispute is never accepted if those come to more than the issuer deducted, and what's conceded never takes them above the payment.
+- Every completed refund that NOTES.md ties to the purchase is used, unless it needs a link and none is usable. A dispute is never accepted if this payment's come to more than the issuer deducted, and what's conceded never takes them above the payment.
 
 The list:
 
 - Every listed document supports a requirement of the chosen defense, which is one that the rules give for the dispute's reason, or is a refund, a link or a receipt with a listed parcel's address.
 - The list names no document twice, and gives the same amounts as all the usable documents. A document with only an order number has a link for that number listed too, unless the dispute gives it. If a listed receipt has an address, every listed parcel matches a listed receipt.
-- No one document can be left out without losing one of those three things. A link is listed only if a listed document needs it, and a document that's only a link is the only link. No refund or uncertain parcel is listed as one.
+- Apart from the order record, no one document can be left out without losing one of those three things. Any other link is listed only if a listed document needs it, and a document that's only a link is the only link. No refund or uncertain parcel is listed as one.
+- If the order record is listed, it comes first, as the only link. If it's usable and left out, the list loses no document when it's judged alone, and the chosen defense gives the same amounts.
 
 Liability:
 
@@ -142,8 +176,9 @@ Where the proofs stop:
 
 ## What's only tested
 
-- That verdicts match a plain model, on generated cases with every requirement, up to three defenses, addresses, and shared numbers.
+- That verdicts match a plain model, on generated cases with every requirement, up to three defenses, addresses, shared numbers and order records.
 - That judging just the listed documents gives the same amounts again, and sets none aside.
+- That the order record is listed only if it's needed, and that the rest are then in the case's order.
 - The reason that's given for setting a document aside, and which of a party's explanations is given for liability.
 - Reading JSON, writing the verdict as text or JSON, with one defense marked as chosen, the command, and adding the library to another project.
 
@@ -151,4 +186,4 @@ Where the proofs stop:
 
 Ranges, and the other rules on a case's fields, are checked as it's read or built. Running totals of goods are checked for overflow.
 
-Time grows in step with the archive, and with the square of the disputed purchase's own documents. An archive of 100,000 takes under 2 seconds, and one purchase with 10,000 parcels takes 13. It's slower if the list has to be chosen again for a parcel's address: about twice for one address, and 5 seconds for 2,000 parcels that each have a receipt and an address of their own. Each itemized receipt is priced afresh, so 500 parcels with 500 receipts of 500 lines take 8 seconds.
+Time grows in step with the archive, and with the square of the disputed purchase's own documents. An archive of 100,000 takes under 2 seconds, one purchase with 10,000 parcels takes 13, and an order with 10,000 payments and a refund for each takes 2. It's slower if the list has to be chosen again for a parcel's address: about twice for one address, and 5 seconds for 2,000 parcels that each have a receipt and an address of their own. Each itemized receipt is priced afresh, so 500 parcels with 500 receipts of 500 lines take 8 seconds.
