@@ -85,15 +85,9 @@ fn explains(record: Ledger?, sheet: Sheet) -> Bool {
 
 // Whether a sheet that names T1 could be for another payment with that number.
 pub fn is_uncertain(plan: Plan, sheet: Sheet) -> Bool {
-  has_order = plan.gives_order
-    or plan.ledger is not none
-    or plan.sheets.any(
-      one => one.tie is :both | :second_order and one.paper.kind is :terminal | :receipt
-    )
-
   // Each of those payments has a day, and maybe a card.
   var others = plan.twins
-    .filter(twin => twin.shares_number or (twin == :next_order and has_order))
+    .filter(twin => twin.shares_number or (twin == :next_order and has_order(plan)))
     .map(twin => (twin.day, twin.card))
   for slip in plan.sheets.filter(one => one.paper.is_approval()) {
     if slip.tie == :other_card or (slip.tie == :second_order and plan.gives_order) {
@@ -104,6 +98,15 @@ pub fn is_uncertain(plan: Plan, sheet: Sheet) -> Bool {
   sheet.paper.kind is :parcel | :refund
     and others.any(
       ((day, card)) => day <= sheet.day() and not (sheet.tie == :own_card and card == "1111")
+    )
+}
+
+// Whether anything but a parcel or a refund gives the payment an order.
+pub fn has_order(plan: Plan) -> Bool {
+  plan.gives_order
+    or plan.ledger is not none
+    or plan.sheets.any(
+      one => one.tie is :both | :second_order and one.paper.kind is :terminal | :receipt
     )
 }
 

@@ -172,3 +172,14 @@ test "nor is it listed as one" {
     Set aside:
     """)
 }
+
+test "not even if the link that's listed is all that makes it uncertain" {
+  priced = Document { ..bill(), purchase: Reference { merchant: "shop", order: "7" } }
+  expect report_on([batch_for("8"), box(order: "7"), priced, slip()]).contains("""
+    Evidence to send:
+      box: goods were delivered
+      slip: the order was paid for by this payment
+      bill: a receipt lists the goods; goods were delivered
+    Set aside:
+    """)
+}

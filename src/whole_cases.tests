@@ -74,7 +74,15 @@ fn Plan.expect_just_enough(self) {
 
   // A listed parcel would pass for a link, without the records that make it uncertain.
   has_link = verdict.evidence.any(exhibit => exhibit.purposes.has(:link))
-  twins = @documents().filter(one => has_link and is_twin(one))
+  var twins = @documents().filter(one => has_link and is_twin(one))
+
+  // One that only a link gives away gets another amount, so that it still counts without that link.
+  for edit twin in twins {
+    if twin.purchase.order == "9" and model.has_order(self) {
+      twin.details = samples.terminal(amount: 7000)
+    }
+  }
+
   expect @judge(listed + twins).split == verdict.split
 
   // A later defense that ties with the chosen one may need fewer documents.
