@@ -1,10 +1,10 @@
 # Notes
 
 ## Open questions about the spec
-- **Should rule 10 hold when the order record is set aside, as its order is shared or in doubt?** Taken as no, since the rest is then "judged as today". So a receipt or a `whole_order` parcel that names the transaction can back the whole payment, though the record lists others.
-- **Is a record that's set aside still a link?** Taken as yes, like any other. So if it gives one order and the terminal record another, neither is trusted.
-- **May another payment's refund be dated before that payment?** Taken as yes, from the order record's date on, which is the only limit that was given.
-- **Do goods that another payment's refund names count on a receipt that's this payment's alone?** Taken as yes, since the cardholder has had that money back. If both payments bought the same item, the refund may have been for the other's.
+- **Is a refund with another number taken if that number is another payment's?** Taken as no, though it names this payment's order and card, since rules 1 and 11 outrank the ticket. It's judged as before, so it casts doubt on the order number unless the order record lists that payment.
+- **Is it taken if the order has another payment that may be on the same card?** Taken as no, for the same rules, since it could be for either. It's taken if that payment is later than the refund, or on another card, or if the order number is shared only by something that shows no payment.
+- **Could cards tell an order record's payments apart?** Taken as no, as for a refund that names no transaction. The record gives no cards, and the other payments' terminal records are never sent. So with several payments the refund is set aside, though it casts no doubt.
+- **Are two refunds with different ids, and the same number of their own, one refund?** Taken as no. Both count, as rule 12 lets neither set the other aside.
 
 ## Rules that must always hold
 1. A defense never relies on a document belonging to another purchase.
@@ -16,8 +16,10 @@
 7. A declined try under another transaction, from the payment's day or earlier, or a reprint with an id of its own, changes nothing in a verdict except to add its own line to those set aside. The exception is a try whose transaction went through: if an approved terminal record with its merchant, transaction and day names no order, the try casts doubt on its order number. "Order records" below says which receipts are no reprints, and which tries get more grace.
 8. A parcel or a refund that names only an order number is never used when the records show that another of the shop's payments was approved for that number, unless the order record lists that payment.
 9. A parcel or a refund that names only a shared transaction number is never used from the other payment's day on.
-10. A document for the whole order never defends money that the order's other payments already covered.
+10. With a usable order record, a document for the whole order never defends money that the order's other payments already covered.
 11. Another payment's refund never counts toward this dispute's "Refunded".
+12. A refund that's taken under a number of its own never causes another document to be set aside.
+13. Only a completed refund counts, and it counts once.
 
 ## Other rules
 Matching documents:
@@ -35,14 +37,24 @@ Matching documents:
 - A declined terminal record from the payment's day or earlier casts no such doubt, whatever its transaction, card or currency, but for the exception in rule 7, which a try under the payment's own number never meets. Nor does a reprint: a receipt that names the payment's transaction and order, has its amount as the total, and contradicts it only by a later date. Both are still set aside.
 - A repeated document id refuses the case, even on a reprint, as does a reason that the rules lack or have twice.
 
+Refunds with a number of their own:
+- A refund has a number of its own if it names another transaction, the payment's merchant and card, and no other currency, is from the payment's day or later, and no other payment has that number.
+- It casts no doubt on its order number. It's this payment's if it names the payment's order, and no other payment has that order. It then counts, needs a link and is listed just like a refund that names only the order.
+- Otherwise it's set aside as for another transaction, or, if it names the order of a usable record of several payments, as not saying which was refunded.
+- Here another payment has the numbers on any of these documents of the shop's, if it's from the refund's day or earlier:
+  - An approved terminal record that contradicts the payment, unless it has another card, or has the payment's transaction and doesn't show that it's shared.
+  - A receipt that names another transaction, unless it has another card.
+  - An order record that lists another payment, whether or not it's usable. Its listed transactions count too.
+  - A declined try, a parcel or a refund that names an order, if its transaction went through as in rule 7.
+
 Order records:
 - An order record is invalid if it names no order, has no payments, repeats a transaction, or has a payment before its own date.
 - It fits if it lists the payment's transaction and day, and contradicts the payment only by an earlier date, if at all. It's then a link. Two that fit refuse the case.
 - Any other casts doubt on its order number. It's set aside for its contradiction, dates apart, or else because nothing ties it to the payment.
-- If the order is in doubt, or shared even under the next lines, the record is set aside for that reason, and changes no other rule.
+- If the order is in doubt, or shared even under the next lines, the record is set aside for that reason, and changes no other rule. It's still a link.
 - Otherwise, for the shop's documents that name its order, from its date on:
   - Receipts and parcels may precede or follow the payment, so such a receipt is no reprint. A receipt from after the filing is set aside for its date, which casts no doubt.
-  - Receipts, parcels and refunds may name another listed transaction, and then any card.
+  - Receipts, parcels and refunds may name another listed transaction, and then any card. Such a refund may precede the payment that it names.
   - A terminal record with another listed payment's transaction and day is set aside as that payment's, whatever else it says. It casts no doubt, and has no bearing on liability.
   - The grace for declined tries runs to the last listed payment's day.
   - With several payments, a refund that names no transaction is set aside for that, whatever else it says. It casts no doubt.
@@ -52,7 +64,7 @@ Weighing them:
 - A link from an order number to the payment is a requirement of every reason too. It's listed when another listed document has only that number.
 - So is a receipt with a listed parcel's address, if the list would otherwise have only receipts for other addresses.
 - So is another payment's refund, if the amounts depend on it.
-- The order record is listed only if the rest of the list, judged without it, would lose a document or give other amounts, under the chosen defense or a better one. No other document is listed just to stand in for it as the link. It comes first, as the only link, with the rest in the case's order.
+- The order record is listed only if the rest of the list, judged without it, would lose a document or give other amounts, under the chosen defense or a better one, or if another payment's refund is listed. No other document is listed just to stand in for it as the link. It comes first, as the only link, with the rest in the case's order.
 - "Charged twice" is defended from this purchase's own documents. The dispute names the order that was already paid, and this purchase's receipt has to be for another. The two are compared exactly, so "#315" is another order than "315". Or else an order record with several payments shows that the amount was due.
 - Liability for the card read is one fixed table, after the usual chip liability shift. The supplied rules only say for which reasons it matters. Online payments and 3-D Secure aren't covered.
 - Declined terminal records are set aside, and so are approved ones that disagree on how the card was read. With none left, liability is unknown.
@@ -61,7 +73,7 @@ Weighing them:
 - A terminal record or a receipt backs up to its own amount. Of several, the one that backs most is used.
 - A parcel marked `whole_order` backs the whole payment. Otherwise parcels back the receipt's total, less the missing goods' share of it. An item that's on several lines is priced at their average. Fractions go to the cardholder.
 - With an order record, receipts and the goods they price are valued against the sum of its payments, this one at the dispute's figure. A `whole_order` parcel is valued as a receipt for the record's total, and so is the record itself for `amount_due`.
-- They back this payment only with what's left after the other payments. Those count as their sum, less their completed refunds' part that names no goods, never below 0. Goods that those refunds name count as refunded goods.
+- They back this payment only with what's left after the other payments. Those count as their sum, less their completed refunds' part that names no goods, never below 0. Goods that those refunds name count as refunded goods, even on a receipt that's this payment's alone.
 - A receipt that names the payment's transaction, with a total no higher than the payment, is this payment's alone. Nothing is taken off it, or off its goods, for the other payments.
 - A defense backs as much as its weakest requirement. Defenses aren't added together: the one that contests most is chosen, and the rules' first in a tie. If it's listed twice, only the first is marked as chosen.
 
