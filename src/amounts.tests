@@ -1,10 +1,12 @@
 import ./records { Credit }
 import ./samples { document, refund }
 
+fn only_payment() -> Sale { Sale.of(samples.payment(), []) }
+
 // The payment is always 100.00.
 fn parts(disputed: Amount, deducted: Amount, refunds: Amount, backed: Amount) -> (Int, Int, Int) {
   dispute = Dispute { ..samples.dispute(disputed), deducted_refunds: deducted }
-  result = split(dispute, [document("a", refund(refunds))], backed)
+  result = split(dispute, only_payment(), [document("a", refund(refunds))], backed)
   (result.refunded, result.contested, result.conceded)
 }
 
@@ -28,7 +30,7 @@ test parts {
 
 test "a refund for some goods doesn't make up for others" {
   returned = document("a", refund(3000, [Credit { item: "mug", amount: 2500 }]))
-  expect split(samples.dispute(), [returned], 6000)
+  expect split(samples.dispute(), only_payment(), [returned], 6000)
     == Split { refunded: 3000, contested: 3500, conceded: 3500 }
 }
 

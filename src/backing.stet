@@ -72,7 +72,7 @@ pub spec fn backs(
 
 // What a receipt for the whole order, with this total, leaves after the other payments.
 pub spec fn left_of(dispute: Dispute, sale: Sale, documents: [Document], total: Int) -> Int {
-  covered = max(sale.others - amounts.paid_back_of_others(dispute.payment, documents), 0)
+  covered = max(sale.others - amounts.paid_back_of_others(dispute.payment, sale, documents), 0)
   min(total, dispute.payment.amount + sale.others) - covered
 }
 
@@ -145,9 +145,9 @@ pub spec fn defends(
 
 // What has to be backed: all of the payment that's neither conceded nor made up for by a refund
 // that names no goods.
-pub spec fn at_stake(dispute: Dispute, documents: [Document], split: Split) -> Int {
-  general_refunds = amounts.paid_back(dispute.payment, documents)
-    - amounts.paid_for_goods(dispute.payment, documents)
+pub spec fn at_stake(dispute: Dispute, sale: Sale, documents: [Document], split: Split) -> Int {
+  general_refunds = amounts.paid_back(dispute.payment, sale, documents)
+    - amounts.paid_for_goods(dispute.payment, sale, documents)
   dispute.payment.amount - split.conceded - general_refunds
 }
 
@@ -159,9 +159,9 @@ pub spec fn justifies(
   requires: [Requirement],
   split: Split,
 ) -> Bool {
-  split.refunded <= amounts.counted_refunds(dispute, documents)
+  split.refunded <= amounts.counted_refunds(dispute, sale, documents)
     and (split.contested == 0
-      or defends(dispute, sale, documents, requires, at_stake(dispute, documents, split)))
+      or defends(dispute, sale, documents, requires, at_stake(dispute, sale, documents, split)))
 }
 
 // Whether it's also the best split for the shop that they justify. Only one is.
@@ -173,10 +173,16 @@ pub spec fn is_best(
   split: Split,
 ) -> Bool {
   split.refunded + split.contested + split.conceded == dispute.amount
-    and split.refunded == amounts.counted_refunds(dispute, documents)
+    and split.refunded == amounts.counted_refunds(dispute, sale, documents)
     and justifies(dispute, sale, documents, requires, split)
     and (split.conceded == 0
-      or not defends(dispute, sale, documents, requires, at_stake(dispute, documents, split) + 1))
+      or not defends(
+        dispute,
+        sale,
+        documents,
+        requires,
+        at_stake(dispute, sale, documents, split) + 1,
+      ))
 }
 
 // Whether the document is no refund, and has nothing to do with the requirements.

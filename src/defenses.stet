@@ -60,14 +60,14 @@ pub fn assess(
       sale,
       documents,
       requires,
-      result.contested + amounts.paid_for_goods(dispute.payment, documents),
+      result.contested + amounts.paid_for_goods(dispute.payment, sale, documents),
     )
   claim if result.contested > 0 {
     not requires.is_empty()
       and every needed in requires { documents.any(one => backing.meets(dispute, one, needed)) }
   }
 
-  amounts.split(dispute, documents, weakest(dispute, sale, documents, requires))
+  amounts.split(dispute, sale, documents, weakest(dispute, sale, documents, requires))
 }
 
 fn weakest(dispute: Dispute, sale: Sale, documents: [Document], requires: [Requirement]) -> Amount {
@@ -152,7 +152,12 @@ data Share { all_payments: i128, covered: i128 } where all_payments >= 0, covere
 
 fn Share.of(payment: Payment, sale: Sale, documents: [Document]) -> Share {
   // Most orders have no other payment, and those needn't be searched for its refunds.
-  returned = if sale.others == 0 { 0 } else { amounts.others_general_refunds(payment, documents) }
+  returned = if sale.others == 0 {
+    0
+  } else {
+    amounts.others_general_refunds(payment, sale, documents)
+  }
+
   Share { all_payments: sale.others + payment.amount, covered: max(sale.others - returned, 0) }
 }
 

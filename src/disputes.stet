@@ -99,7 +99,14 @@ pub fn judge(rules: Rules, case: Case) -> Verdict {
   claim if succeeds {
     every exhibit in result.evidence {
       not exhibit.purposes.is_empty() and every purpose in exhibit.purposes {
-        evidence.serves(dispute, reuse, exhibit.document, requirements(result.defense), purpose)
+        evidence.serves(
+          dispute,
+          order,
+          reuse,
+          exhibit.document,
+          requirements(result.defense),
+          purpose,
+        )
       }
     }
   }
@@ -114,7 +121,7 @@ pub fn judge(rules: Rules, case: Case) -> Verdict {
   // No more is contested than they back, and no goods that they show were refunded.
   claim if succeeds and result.split.contested > 0 {
     list = result.evidence.map(exhibit => exhibit.document)
-    claimed = result.split.contested + amounts.paid_for_goods(dispute.payment, list)
+    claimed = result.split.contested + amounts.paid_for_goods(dispute.payment, order, list)
     backing.defends(dispute, order, list, requirements(result.defense), claimed)
   }
 
@@ -124,7 +131,14 @@ pub fn judge(rules: Rules, case: Case) -> Verdict {
     list = evidence.documents_of(result.evidence)
     every record in usable {
       if record.details is :order(whole) {
-        leaves_room(dispute, whole, list, requirements(result.defense), result.split.contested)
+        leaves_room(
+          dispute,
+          order,
+          whole,
+          list,
+          requirements(result.defense),
+          result.split.contested,
+        )
       }
     }
   }
@@ -208,7 +222,7 @@ pub fn judge(rules: Rules, case: Case) -> Verdict {
 
   // Every usable refund counts, so the shop doesn't pay twice.
   claim if succeeds {
-    result.split.refunded == amounts.counted_refunds(dispute, usable)
+    result.split.refunded == amounts.counted_refunds(dispute, order, usable)
   }
 
   // Rule 11. What's called refunded is within the refunds that can only be this payment's.
@@ -217,7 +231,8 @@ pub fn judge(rules: Rules, case: Case) -> Verdict {
   }
 
   claim if succeeds and result.split.conceded > 0 {
-    amounts.paid_back(dispute.payment, usable) + result.split.conceded <= dispute.payment.amount
+    amounts.paid_back(dispute.payment, order, usable) + result.split.conceded
+      <= dispute.payment.amount
   }
 
   claim if succeeds {
@@ -226,7 +241,8 @@ pub fn judge(rules: Rules, case: Case) -> Verdict {
   }
 
   // The shop never accepts a dispute that it has refunded, even in part.
-  claim if succeeds and amounts.paid_back(dispute.payment, usable) > dispute.deducted_refunds {
+  claim if succeeds
+      and amounts.paid_back(dispute.payment, order, usable) > dispute.deducted_refunds {
     result.split.recommendation() != :accept
   }
 
@@ -290,7 +306,7 @@ pub fn judge(rules: Rules, case: Case) -> Verdict {
 
   prove every record in usable {
     if record.details is :order(whole) and split.contested > 0 {
-      leaves_room(dispute, whole, sent, requires, split.contested)
+      leaves_room(dispute, sale, whole, sent, requires, split.contested)
     }
   } by {
     record_gives_sale(dispute, case.documents, record)
@@ -302,7 +318,7 @@ pub fn judge(rules: Rules, case: Case) -> Verdict {
         sent,
         requires,
         split.contested,
-        split.contested + amounts.paid_for_goods(dispute.payment, sent),
+        split.contested + amounts.paid_for_goods(dispute.payment, sale, sent),
       )
     }
   }
@@ -367,13 +383,14 @@ spec fn is_fair(dispute: Dispute, sale: Sale, documents: [Document], finding: Fi
 
 spec fn leaves_room(
   dispute: Dispute,
+  sale: Sale,
   whole: OrderRecord,
   list: [Document],
   requires: [Requirement],
   contested: Int,
 ) -> Bool {
   covered = sales.paid_by_others(dispute.payment, whole)
-    - amounts.paid_back_of_others(dispute.payment, list)
+    - amounts.paid_back_of_others(dispute.payment, sale, list)
   every needed in requires {
     any document in list {
       backing.bears_on(dispute, document, needed)

@@ -36,7 +36,7 @@ pub fn select(
     usable.has(exhibit.document)
       and not exhibit.purposes.is_empty()
       and every purpose in exhibit.purposes {
-        serves(dispute, reuse, exhibit.document, requires, purpose)
+        serves(dispute, sale, reuse, exhibit.document, requires, purpose)
       }
   }
 
@@ -74,7 +74,7 @@ pub fn select(
     }
   }
 
-  ranked = rank(dispute, reuse, usable, requires)
+  ranked = rank(dispute, sale, reuse, usable, requires)
   target = defenses.assess(dispute, sale, ranked, requires)
   proof backing.order_is_ignored(dispute, sale, ranked, usable, requires, target)
 
@@ -118,7 +118,7 @@ pub fn select(
   }
 
   prove names_record(pruned) == names_record(usable)
-  exhibits = label(dispute, reuse, kept, requires, doors)
+  exhibits = label(dispute, sale, reuse, kept, requires, doors)
   prove is_enough(dispute, sale, reuse, usable, documents_of(exhibits), requires, target)
   prove every parcel in kept {
     any exhibit in exhibits { exhibit.document == parcel }
@@ -130,6 +130,7 @@ pub fn select(
 // Says what each document is for.
 fn label(
   dispute: Dispute,
+  sale: Sale,
   reuse: Reuse,
   kept: [Document],
   requires: [Requirement],
@@ -144,7 +145,7 @@ fn label(
   claim documents_of(result) == kept
   claim every exhibit in result {
     not exhibit.purposes.is_empty() and every purpose in exhibit.purposes {
-      serves(dispute, reuse, exhibit.document, requires, purpose)
+      serves(dispute, sale, reuse, exhibit.document, requires, purpose)
     }
   }
 
@@ -172,7 +173,10 @@ fn label(
   needs_link = kept.any(document => matching.needs_link(dispute.payment, document))
   exhibits = kept.map(document => {
     with_link = if has_record { is_record(document) } else { needs_link }
-    Exhibit { document, purposes: purposes(dispute, reuse, document, requires, with_link, doors) }
+    Exhibit {
+      document,
+      purposes: purposes(dispute, sale, reuse, document, requires, with_link, doors),
+    }
   })
 
   exhibits
@@ -294,7 +298,7 @@ pub spec fn holds_alone(
   requires: [Requirement],
   split: Split,
 ) -> Bool {
-  alone = Sale { total: dispute.payment.amount, others: 0 }
+  alone = Sale { total: dispute.payment.amount, others: 0, has_other_payments: false }
   usability.unusable_ids(dispute, documents).is_empty()
     and backing.is_best(dispute, alone, documents, requires, split)
 }
@@ -371,6 +375,7 @@ spec fn is_needed(
 // Whether the purpose is one that the defense has, and the document is good for it.
 pub spec fn serves(
   dispute: Dispute,
+  sale: Sale,
   reuse: Reuse,
   document: Document,
   requires: [Requirement],
@@ -378,9 +383,10 @@ pub spec fn serves(
 ) -> Bool {
   match purpose {
     :requirement(needed) => requires.has(needed) and backing.bears_on(dispute, document, needed)
-    :refund => document.details is :refund(_) and not amounts.is_anothers(dispute.payment, document)
+    :refund =>
+      document.details is :refund(_) and not amounts.is_anothers(dispute.payment, sale, document)
     :other_refund =>
-      document.details is :refund(_) and amounts.is_anothers(dispute.payment, document)
+      document.details is :refund(_) and amounts.is_anothers(dispute.payment, sale, document)
     :link => matching.is_link(dispute.payment, reuse, document)
     :address => document.details is :receipt(receipt) and receipt.ship_to is not none
   }
@@ -397,13 +403,14 @@ fn doors_of(documents: [Document]) -> Set<Text> {
 // `doors` has the parcels' addresses, if receipts have to account for them.
 fn purposes(
   dispute: Dispute,
+  sale: Sale,
   reuse: Reuse,
   document: Document,
   requires: [Requirement],
   with_link: Bool,
   doors: Set<Text>,
 ) -> List<Purpose> {
-  claim every purpose in result { serves(dispute, reuse, document, requires, purpose) }
+  claim every purpose in result { serves(dispute, sale, reuse, document, requires, purpose) }
   claim result.has(:link) == (with_link and matching.is_link(dispute.payment, reuse, document))
   claim result.has(:address) == vouches(document, doors)
   claim (result.has(:refund) or result.has(:other_refund)) == (document.details is :refund(_))
@@ -418,7 +425,7 @@ fn purposes(
 
   if document.details is :refund(_) {
     found.push(
-      if amounts.is_other_refund(dispute.payment, document) { :other_refund } else { :refund }
+      if amounts.is_other_refund(dispute.payment, sale, document) { :other_refund } else { :refund }
     )
   }
 
@@ -431,6 +438,7 @@ fn purposes(
 // for a document that's then dropped. After them, the least useful go first.
 fn rank(
   dispute: Dispute,
+  sale: Sale,
   reuse: Reuse,
   usable: [Document],
   requires: [Requirement],
@@ -441,7 +449,7 @@ fn rank(
   usable.sorted_by(
     document => (
       matching.needs_link(dispute.payment, document),
-      -purposes(dispute, reuse, document, requires, true, Set()).size,
+      -purposes(dispute, sale, reuse, document, requires, true, Set()).size,
     )
   )
 }

@@ -4,16 +4,20 @@ part of backing
 // Whether `more` has all that's of use in `fewer`.
 spec fn covers(
   dispute: Dispute,
+  sale: Sale,
   more: [Document],
   fewer: [Document],
   requires: [Requirement],
 ) -> Bool {
   (every document in fewer { more.has(document) or is_idle(dispute, document, requires) })
-    and amounts.paid_back(dispute.payment, fewer) <= amounts.paid_back(dispute.payment, more)
-    and amounts.paid_back(dispute.payment, fewer) - amounts.paid_for_goods(dispute.payment, fewer)
-      <= amounts.paid_back(dispute.payment, more) - amounts.paid_for_goods(dispute.payment, more)
-    and amounts.paid_back_of_others(dispute.payment, fewer)
-      <= amounts.paid_back_of_others(dispute.payment, more)
+    and amounts.paid_back(dispute.payment, sale, fewer)
+      <= amounts.paid_back(dispute.payment, sale, more)
+    and amounts.paid_back(dispute.payment, sale, fewer)
+        - amounts.paid_for_goods(dispute.payment, sale, fewer)
+      <= amounts.paid_back(dispute.payment, sale, more)
+        - amounts.paid_for_goods(dispute.payment, sale, more)
+    and amounts.paid_back_of_others(dispute.payment, sale, fewer)
+      <= amounts.paid_back_of_others(dispute.payment, sale, more)
     and every needed in requires { tallies_cover(dispute, more, fewer, needed) }
 }
 
@@ -38,8 +42,8 @@ proof fn goods_keep_value(
   bill: Document,
 ) {
   require tallies_cover(dispute, more, fewer, needed)
-  require amounts.paid_back_of_others(dispute.payment, fewer)
-    <= amounts.paid_back_of_others(dispute.payment, more)
+  require amounts.paid_back_of_others(dispute.payment, sale, fewer)
+    <= amounts.paid_back_of_others(dispute.payment, sale, more)
   claim goods_value(dispute, sale, fewer, needed, bill)
     <= goods_value(dispute, sale, more, needed, bill)
 
@@ -74,7 +78,7 @@ proof fn cover_defends(
   amount: Int,
   less: Int,
 ) {
-  require covers(dispute, more, fewer, requires), less <= amount
+  require covers(dispute, sale, more, fewer, requires), less <= amount
   claim if defends(dispute, sale, fewer, requires, amount) {
     defends(dispute, sale, more, requires, less)
   }
@@ -99,7 +103,7 @@ proof fn cover_justifies(
   requires: [Requirement],
   split: Split,
 ) {
-  require covers(dispute, more, fewer, requires)
+  require covers(dispute, sale, more, fewer, requires)
   claim if justifies(dispute, sale, fewer, requires, split) {
     justifies(dispute, sale, more, requires, split)
   }
@@ -110,8 +114,8 @@ proof fn cover_justifies(
     more,
     fewer,
     requires,
-    at_stake(dispute, fewer, split),
-    at_stake(dispute, more, split),
+    at_stake(dispute, sale, fewer, split),
+    at_stake(dispute, sale, more, split),
   )
 }
 
@@ -127,7 +131,8 @@ pub proof fn leaving_out(
   require 0 <= at < documents.size
 
   spec rest = documents.without(at)
-  claim amounts.paid_back(dispute.payment, rest) <= amounts.paid_back(dispute.payment, documents)
+  claim amounts.paid_back(dispute.payment, sale, rest)
+    <= amounts.paid_back(dispute.payment, sale, documents)
   claim if justifies(dispute, sale, rest, requires, split) {
     justifies(dispute, sale, documents, requires, split)
   }
@@ -158,8 +163,8 @@ pub proof fn order_is_ignored(
 
   claim if is_best(dispute, sale, a, requires, split) { is_best(dispute, sale, b, requires, split) }
 
-  prove amounts.paid_back_of_others(dispute.payment, a)
-    == amounts.paid_back_of_others(dispute.payment, b)
+  prove amounts.paid_back_of_others(dispute.payment, sale, a)
+    == amounts.paid_back_of_others(dispute.payment, sale, b)
   prove every needed in requires {
     every item: Text {
       arrived(dispute, a, needed, item) == arrived(dispute, b, needed, item)

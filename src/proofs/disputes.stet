@@ -50,17 +50,18 @@ proof fn backing_leaves_room(
       and backing.defends(dispute, sale, list, requires, backed)
       and sale.total == whole.total
       and sale.others == sales.paid_by_others(dispute.payment, whole) {
-    leaves_room(dispute, whole, list, requires, contested)
+    leaves_room(dispute, sale, whole, list, requires, contested)
   }
 }
 
 proof fn refunds_are_this_payments(dispute: Dispute, documents: [Document]) {
   spec payment = dispute.payment
   spec usable = usability.usable(dispute, documents)
+  spec sale = Sale.of(payment, usable)
 
   require has_one_record(payment, documents)
 
-  claim amounts.paid_back(payment, usable) <= surely_paid_back(payment, usable)
+  claim amounts.paid_back(payment, sale, usable) <= surely_paid_back(payment, usable)
 
   prove every refund in usable {
     every record in usable {
