@@ -210,7 +210,9 @@ fn settle_record(
   at = pruned.find_where(document => is_record(document)) else return pruned
   var rest = copy pruned
   _ = rest.remove(at)
-  if not rest.any(document => is_record(document))
+
+  // Without the record, another payment's refund could pass for one with a number of its own.
+  if not rest.any(one => is_record(one) or amounts.is_other_refund(dispute.payment, sale, one))
       and is_linked(dispute, reuse, rest)
       and gives(dispute, sale, rest, requires, target)
       and is_judged_alike(dispute, rest, requires, rivals, target) {
@@ -435,7 +437,8 @@ fn purposes(
 }
 
 // The last are the first to be left out. Those that need a link have to be, so that no link is kept
-// for a document that's then dropped. After them, the least useful go first.
+// for a document that's then dropped. Another payment's refund is exempt, as its link is the order
+// record, which pruning always keeps. After them, the least useful go first.
 fn rank(
   dispute: Dispute,
   sale: Sale,
@@ -448,7 +451,8 @@ fn rank(
 
   usable.sorted_by(
     document => (
-      matching.needs_link(dispute.payment, document),
+      matching.needs_link(dispute.payment, document)
+        and not amounts.is_other_refund(dispute.payment, sale, document),
       -purposes(dispute, sale, reuse, document, requires, true, Set()).size,
     )
   )

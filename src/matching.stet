@@ -5,9 +5,11 @@
 // only if it leads to this payment and to no other. Terminals reuse transaction numbers too, so
 // from the day that another payment has this one's, a refund or a parcel needs the order as well.
 // An order record widens the purchase to all the days and payments of its order.
+// A refund with a number of its own goes by its order and card, unless it may be another payment's.
 part proofs/matching
 
 import time
+import ./first_days { FirstDays }
 import ./records { Dispute, Document, ListedPayment, Name, OrderRecord, Payment }
 
 pub table Mismatch   | explanation: Str {
@@ -111,10 +113,10 @@ pub spec fn gives_order(payment: Payment, documents: [Document], document: Docum
     and not is_uncertain(payment, documents, document)
 }
 
-// Whether it's only an order number that ties the document, and the dispute doesn't give that
-// number.
+// Whether it takes an order number to tie the document, and the dispute doesn't give that number.
 pub spec fn goes_by_order(payment: Payment, document: Document) -> Bool {
-  document.purchase.transaction is none
+  (document.purchase.transaction is none
+      or (document.details is :refund(_) and document.purchase.transaction != payment.transaction))
     and payment.order is none
     and document.details is not :order(_)
 }
@@ -163,6 +165,62 @@ spec fn went_through(payment: Payment, documents: [Document], document: Document
         and other.purchase.transaction == document.purchase.transaction
         and other.date == document.date
         and other.purchase.order is none
+    )
+}
+
+// Whether the document shows another of the shop's payments, which may have been on this card.
+spec fn shows_rival(payment: Payment, documents: [Document], document: Document) -> Bool {
+  stated = document.purchase
+  may_be_on_card = stated.card is none or stated.card == payment.card
+  stated.merchant == payment.merchant and match document.details {
+    :terminal(record) if record.approved => may_be_on_card
+      and if stated.transaction == payment.transaction {
+        // The links can be left out, since this only matters if it has the order that they give.
+        shares_transaction(payment, [], document)
+      } else {
+        not agrees(payment, document)
+      }
+    :receipt(_) =>
+      may_be_on_card and stated.transaction is some(number) and number != payment.transaction
+    :order(record) => any listed in record.payments {
+      listed.transaction != payment.transaction or listed.date != payment.date
+    }
+    :terminal(_) | :refund(_) | :delivery(_) => went_through(payment, documents, document)
+  }
+}
+
+spec fn has_transaction(document: Document, number: Name?) -> Bool {
+  number is not none
+    and (document.purchase.transaction == number
+      or (document.details is :order(record)
+        and any listed in record.payments { number == listed.transaction }))
+}
+
+// Whether it's a refund to the payment's card, and its transaction number is neither this
+// payment's nor, by then, another's.
+pub spec fn has_own_number(payment: Payment, documents: [Document], refund: Document) -> Bool {
+  stated = refund.purchase
+  refund.details is :refund(_)
+    and stated.transaction is not none
+    and stated.transaction != payment.transaction
+    and stated.merchant == payment.merchant
+    and stated.card == payment.card
+    and (stated.currency is none or stated.currency == payment.currency)
+    and refund.date >= payment.date
+    and not documents.any(
+      other => shows_rival(payment, documents, other)
+        and other.date <= refund.date
+        and has_transaction(other, stated.transaction)
+    )
+}
+
+// Whether another payment had the refund's order by then, so that it could be for either.
+spec fn has_rival(payment: Payment, documents: [Document], refund: Document) -> Bool {
+  refund.purchase.order is not none
+    and documents.any(
+      other => shows_rival(payment, documents, other)
+        and other.date <= refund.date
+        and other.purchase.order == refund.purchase.order
     )
 }
 
@@ -244,6 +302,7 @@ spec fn is_used_elsewhere(payment: Payment, documents: [Document], order: Name) 
       and not agrees(payment, other)
       and not is_failed_try(payment, documents, other)
       and not is_reprint(payment, other)
+      and not has_own_number(payment, documents, other)
       and not fits_order(payment, record, other)
       and not is_listed_payment(payment, record, other)
       and not is_vague_refund(record, other)
@@ -296,6 +355,11 @@ pub spec fn belongs(dispute: Dispute, documents: [Document], document: Document)
   if is_vague_refund(record, document) { return false }
   if fits_order(payment, record, document) {
     return document.details is not :receipt(_) or document.date <= dispute.filed
+  }
+
+  if has_own_number(payment, documents, document) {
+    order = document.purchase.order else return false
+    return was_for(payment, documents, order) and not has_rival(payment, documents, document)
   }
 
   is_certain = document.purchase.transaction == payment.transaction
@@ -390,6 +454,82 @@ pub fn Reuse.covers(self, payment: Payment, document: Document) -> Bool {
     and document.purchase.transaction == payment.transaction
 }
 
+// The shop's other transactions that were approved with no order, and their days.
+type Orderless = Set<(Name?, time.Date)>
+
+spec fn is_orderless_of(payment: Payment, documents: [Document], orderless: Orderless) -> Bool {
+  every key: (Name?, time.Date) {
+    orderless.has(key) == any one in documents {
+      is_approved_elsewhere(payment, one)
+        and one.purchase.order is none
+        and key.0 == one.purchase.transaction
+        and key.1 == one.date
+    }
+  }
+}
+
+fn find_orderless(payment: Payment, documents: [Document]) -> Orderless {
+  claim is_orderless_of(payment, documents, result)
+
+  var orderless = Set<(Name?, time.Date)>()
+  for at, other in documents {
+    invariant is_orderless_of(payment, documents[..at], orderless)
+
+    if other.purchase.order is none and is_other_payment(payment, other) {
+      _ = orderless.add((other.purchase.transaction, other.date))
+    }
+  }
+
+  orderless
+}
+
+// The numbers of the shop's other payments that a refund to the payment's card could be for.
+type Rivals { transactions: FirstDays, orders: FirstDays }
+
+fn Rivals.of(payment: Payment, orderless: Orderless, documents: [Document]) -> Rivals {
+  var transactions = FirstDays.new(), orders = FirstDays.new()
+  for document in documents {
+    if not is_rival(payment, orderless, document) { continue }
+    orders.add(document.purchase.order, document.date)
+    transactions.add(document.purchase.transaction, document.date)
+    if document.details is :order(record) {
+      for listed in record.payments { transactions.add(listed.transaction, document.date) }
+    }
+  }
+
+  Rivals { transactions, orders }
+}
+
+fn is_rival(payment: Payment, orderless: Orderless, document: Document) -> Bool {
+  stated = document.purchase
+  if stated.merchant != payment.merchant { return false }
+  is_other_card = stated.card is some(card) and card != payment.card
+  match document.details {
+    :terminal(record) if record.approved => not is_other_card
+      and if stated.transaction == payment.transaction {
+        shows_reuse(payment, document, has_other_order: false)
+      } else {
+        contradiction(payment, document) is not none
+      }
+    :receipt(_) => not is_other_card and contradiction(payment, document) == :other_transaction
+    :order(record) =>
+      record.payments.size > 1 or not lists(record, payment.transaction, payment.date)
+    :terminal(_) | :refund(_) | :delivery(_) =>
+      stated.order is not none and orderless.has((stated.transaction, document.date))
+  }
+}
+
+// Whether the document is a refund to the payment's card, under a number of its own.
+fn is_renumbered(payment: Payment, rivals: Rivals, document: Document) -> Bool {
+  stated = document.purchase
+  document.details is :refund(_)
+    and contradiction(payment, document) == :other_transaction
+    and stated.card == payment.card
+    and (stated.currency is none or stated.currency == payment.currency)
+    and document.date >= payment.date
+    and not rivals.transactions.seen_by(stated.transaction, document.date)
+}
+
 // What a case's documents show about the payment's order number.
 type Order = unknown | in_doubt | known(number: Name, is_shared: Bool)
 
@@ -412,6 +552,7 @@ spec fn is_order_of(payment: Payment, documents: [Document], order: Order) -> Bo
 // What they show about the numbers that could tie a document to the payment.
 pub type Numbers {
   pub readonly reuse: Reuse,
+  rivals: Rivals,
   order: Order,
   record: Document?,          // the order record, unless it's set aside
   paid_elsewhere: Set<Text>,  // the orders that the shop's other transactions were approved for
@@ -436,9 +577,11 @@ pub fn Numbers.of(payment: Payment, documents: [Document]) -> Numbers {
 
   reuse = Reuse.of(payment, documents)
   fitting = copy documents.first_where(document => is_fitting_record(payment, document))
-  order = find_order(payment, reuse, fitting, documents)
+  orderless = find_orderless(payment, documents)
+  rivals = Rivals.of(payment, orderless, documents)
+  order = find_order(payment, reuse, orderless, rivals, fitting, documents)
   record = if order is :known(_, false) { fitting } else { none }
-  Numbers { reuse, order, record, paid_elsewhere }
+  Numbers { reuse, rivals, order, record, paid_elsewhere }
 }
 
 fn is_other_payment(payment: Payment, document: Document) -> Bool {
@@ -449,7 +592,15 @@ fn is_other_payment(payment: Payment, document: Document) -> Bool {
     and contradiction(payment, document) == :other_transaction
 }
 
-fn find_order(payment: Payment, reuse: Reuse, record: Document?, documents: [Document]) -> Order {
+fn find_order(
+  payment: Payment,
+  reuse: Reuse,
+  orderless: Orderless,
+  rivals: Rivals,
+  record: Document?,
+  documents: [Document],
+) -> Order {
+  proved require is_orderless_of(payment, documents, orderless)
   proved require record == fitting_record(payment, documents)
   proved require every link in documents {
     is_link(payment, reuse, link) == gives_order(payment, documents, link)
@@ -465,23 +616,6 @@ fn find_order(payment: Payment, reuse: Reuse, record: Document?, documents: [Doc
     return :in_doubt
   }
 
-  // The shop's other transactions that were approved with no order, and their days.
-  var orderless = Set<(Name?, time.Date)>()
-  for at, other in documents {
-    invariant every key: (Name?, time.Date) {
-      orderless.has(key) == any one in documents[..at] {
-        is_approved_elsewhere(payment, one)
-          and one.purchase.order is none
-          and key.0 == one.purchase.transaction
-          and key.1 == one.date
-      }
-    }
-
-    if other.purchase.order is none and is_other_payment(payment, other) {
-      _ = orderless.add((other.purchase.transaction, other.date))
-    }
-  }
-
   prove every other in documents {
     if other.purchase.merchant == payment.merchant and other.purchase.order == number {
       orderless.has((other.purchase.transaction, other.date))
@@ -492,6 +626,7 @@ fn find_order(payment: Payment, reuse: Reuse, record: Document?, documents: [Doc
   is_shared = documents.any(
     other => other.purchase.merchant == payment.merchant
       and other.purchase.order == number
+      and not is_renumbered(payment, rivals, other)
       and match role_under(payment, record, other) {
         none => suggests_another_sale(payment, other)
           or orderless.has((other.purchase.transaction, other.date))
@@ -574,6 +709,13 @@ pub fn mismatch(dispute: Dispute, numbers: Numbers, document: Document) -> Misma
 
   stated = document.purchase
   order = numbers.order
+  if is_renumbered(payment, numbers.rivals, document)
+      and order is :known(number, _)
+      and stated.order == number {
+    if not numbers.rivals.orders.seen_by(stated.order, document.date) { return none }
+    return if numbers.record is none { :other_transaction } else { :payment_unknown }
+  }
+
   is_certain = not numbers.reuse.covers(payment, document)
   if is_certain and is_direct_refund(payment, document) {
     is_typo = stated.order is some(number) and numbers.is_anothers_order(number)
@@ -635,7 +777,10 @@ pub fn is_link(payment: Payment, reuse: Reuse, document: Document) -> Bool {
 
 // Whether it takes another document to show that this one concerns the payment.
 pub fn needs_link(payment: Payment, document: Document) -> Bool {
-  not names_transaction(document) and payment.order is none
+  payment.order is none and match document.details {
+    :refund(_) => document.purchase.transaction != payment.transaction
+    else => not names_transaction(document)
+  }
 }
 
 // An order record names its transactions in its list of payments.

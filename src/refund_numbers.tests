@@ -1,0 +1,165 @@
+// When a refund with another transaction number is taken to be this payment's.
+import ./order_numbers { bill, box, report_on, slip }
+import ./records { Amount, Details, Document, LastFour, Name, OrderRecord, Reference, Refund }
+import ./samples { document, listed, march, order_record, parcel, receipt, refund, terminal }
+import ./transaction_numbers { objection }
+
+const other_transaction = "it's for another transaction"
+const shared = "its order number is also used by another purchase"
+
+fn back(amount: Amount = 1000, take transaction: Name = "T9") -> Document {
+  purchase = Reference { merchant: "shop", transaction, order: "7", card: "4242" }
+  Document { id: "back", date: march(17), purchase, details: refund(amount) }
+}
+
+fn other(
+  take details: Details,
+  take transaction: Name?,
+  take order: Name?,
+  day: Int = 12,
+  take card: LastFour? = none,
+) -> Document {
+  purchase = Reference { merchant: "shop", transaction, order, card }
+  Document { id: "other", date: march(day), purchase, details }
+}
+
+// Why the refund is set aside, and why the parcel is.
+fn outcome(tried: Document, others: [Document] = []) -> (Text?, Text?) {
+  (objection(tried, others + [slip()]), objection(box(), others + [slip(), tried]))
+}
+
+test "a refund that names the order and the card is taken, and casts no doubt" {
+  var tried = Document { ..back(), date: march(each(10, 17, 25)) }
+  if each(true, false) { tried.purchase.currency = "EUR" }
+  expect outcome(tried) == (none, none)
+}
+
+test "one that hasn't gone through casts none either" {
+  details: Details = :refund(Refund { amount: 1000, status: each(:pending, :failed) })
+  expect outcome(Document { ..back(), details }) == ("the refund hasn't gone through", none)
+}
+
+test "one that differs in any way is judged as another transaction's" {
+  var near = List.filled(10, back())
+  near[0].purchase.card = none
+  near[1].purchase.card = "1111"
+  near[2].purchase.currency = "USD"
+  near[3].date = march(9)
+  near[4].details = receipt()
+  near[5].details = parcel()
+  near[6].details = terminal()
+  near[7].purchase.order = none
+  near[8].purchase.order = "8"
+  near[9].purchase.merchant = "bakery"
+  expect outcome(near[each(0..7)]) == (other_transaction, shared)
+  expect outcome(near[each(7, 8)]) == (other_transaction, none)
+  expect outcome(near[9]) == ("it's from another merchant", none)
+}
+
+test "the payment needs one order, and the refund is no link" {
+  expect objection(back(), [], "7") is none
+  expect objection(back(), []) == other_transaction
+  expect objection(box(), [back()]) == "nothing ties it to the payment"
+  expect objection(back(), [slip(), document("bill", receipt(), order: "8")]) == other_transaction
+
+  declined = document("declined", terminal(approved: false), order: "7")
+  expect objection(back(), [declined]) == "what ties its order to the payment was set aside"
+}
+
+fn record_of(take order: Name, take transaction: Name) -> Document {
+  record = OrderRecord { total: 10_000, payments: [listed(transaction, 19, 10_000)] }
+  other(:order(record), none, order)
+}
+
+test "a number that's another payment's isn't the refund's own" {
+  sales = [
+    other(terminal(), "T9", "7", 10, "4242"),
+    other(terminal(), "T9", "8", 17),
+    other(terminal(), "T9", none, 2),
+    other(terminal(), "T9", none, 17, "1111"),
+    other(receipt(), "T9", "8"),
+    record_of("8", "T9"),
+  ]
+  expect outcome(back(), [sales[each(0..6)]]) == (other_transaction, shared)
+}
+
+test "it is if that payment is later, declined, on another card or another shop's" {
+  var near = List.filled(4, other(terminal(), "T9", "8"))
+  near[0].date = march(18)
+  near[1].details = terminal(approved: false)
+  near[2].purchase.card = "1111"
+  near[3].purchase.merchant = "bakery"
+  expect outcome(back(), [near[each(0..4)]]) == (none, none)
+}
+
+test "the first of the payments with that number is the one that matters" {
+  sales = [
+    other(terminal(), "T9", "8", 18),
+    Document { ..other(terminal(), "T9", "8"), id: "first" },
+  ]
+  expect outcome(back(), sales) == (other_transaction, shared)
+  expect outcome(back(), sales.reversed()) == (other_transaction, shared)
+}
+
+test "it isn't taken if the order has another payment that may be on the card" {
+  sales = [
+    other(terminal(), "T2", "7", 10, "4242"),
+    other(terminal(), "T2", "7", 17),
+    other(terminal(), none, "7", 2),
+    other(terminal(amount: 7000), "T1", "7"),
+    other(receipt(), "T2", "7"),
+    record_of("7", "T2"),
+    record_of("7", "T1"),
+  ]
+  expect outcome(back(), [sales[each(0..7)]]) == (other_transaction, shared)
+
+  retried = other(terminal(approved: false), "T2", "7", 9)
+  approval = Document { ..other(terminal(), "T2", none, 9), id: "approval" }
+  expect outcome(back(), [retried, approval]) == (other_transaction, shared)
+}
+
+test "it is if the order number is shared in any other way" {
+  doubts = [
+    other(terminal(), "T2", "7", 12, "1111"),
+    other(receipt(), "T2", "7", 12, "1111"),
+    other(terminal(), "T2", "7", 18),
+    other(terminal(approved: false), "T2", "7"),
+    other(terminal(), "T1", "7", 11),
+    other(receipt(4000), "T1", "7"),
+    other(refund(1), "T8", "7"),
+  ]
+  expect outcome(back(), [doubts[each(0..7)]]) == (none, shared)
+}
+
+test "under an order record it's taken only if there's one payment" {
+  expect outcome(back(), [order_record()]) == (none, none)
+
+  in_two = order_record(13_000, [listed("T0", each(4, 19), each(0, 3000))])
+  expect outcome(back(), [in_two]) == ("it doesn't say which payment was refunded", none)
+}
+
+// Judged without the record, this list would give the same amounts, with T0 for the refund's own.
+test "a listed payment's refund to the same card stays that payment's, and keeps the record listed" {
+  var dispute = samples.dispute(7000)
+  dispute.deducted_refunds = 3000
+  dispute.payment.order = "7"
+  invoice = Document { ..bill(), purchase: box().purchase }
+  in_two = order_record(10_000, [listed("T0", 4, 3000)])
+  expect report_on([invoice, box(), back(3000, "T0"), in_two], dispute) == """
+    Dispute D1: Goods not received, 70.00 EUR
+    Recommendation: contest
+      Refunded:  0.00 EUR
+      Contested: 70.00 EUR
+      Conceded:  0.00 EUR
+    Liable for the card read: unknown, as there's no usable terminal record
+    Defenses:
+      Goods were delivered (chosen): contests 70.00 EUR
+    Evidence to send:
+      sale: the order was paid for by this payment
+      bill: a receipt lists the goods; goods were delivered
+      box: goods were delivered
+      back: another payment of the order was refunded
+    Set aside: none
+
+    """
+}
