@@ -40,11 +40,15 @@ pub fn ledger(plan: Plan) -> Ledger? {
 
 // Those of the sheets that name the transaction, or an order that they tie to it.
 fn ours(plan: Plan, sheets: [Sheet]) -> List<Sheet> {
-  order_counts = (plan.gives_order or has_link(plan, sheets, :both)) and is_trusted(plan, :both)
+  is_linked = plan.gives_order or ledger(plan) is not none or has_sheet_link(plan, sheets, :both)
+  order_counts = is_linked and is_trusted(plan, :both)
   sheets.filter(sheet => match sheet.tie {
     :other_purchase | :other_card => false
     :order | :invoiced if sheet.paper.kind == :refund and ledger(plan)?.other is not none => false
     :invoiced | :other_payment => ledger(plan) is not none and sheet.paper.kind != :terminal
+    :listed_number if plan.ledger?.other is not none => ledger(plan) is not none
+    :own_number | :listed_number =>
+      is_linked and not has_two_orders(plan) and not is_paid_twice(plan, sheet.day())
     :order => order_counts and sheet.paper.kind != :terminal
     :transaction | :own_card => not is_uncertain(plan, sheet)
     :both | :second_order if is_uncertain(plan, sheet) => is_trusted(plan, sheet.tie)
@@ -52,6 +56,13 @@ fn ours(plan: Plan, sheets: [Sheet]) -> List<Sheet> {
     :both => true
     :second_order => not plan.gives_order
   })
+}
+
+// Whether order 7 had another payment by that day, which may have been on the payment's card.
+fn is_paid_twice(plan: Plan, day: Int) -> Bool {
+  plan.ledger?.other is not none
+    or plan.strays.any(stray => stray is :retried | :second_payment and stray.day <= day)
+    or plan.sheets.any(sheet => sheet.tie == :invoiced and sheet.paper.is_approval())
 }
 
 // Whether the tie's order is the payment's, and is neither in doubt nor shared.
@@ -111,10 +122,13 @@ pub fn has_order(plan: Plan) -> Bool {
 }
 
 fn has_link(plan: Plan, sheets: [Sheet], tie: Tie) -> Bool {
-  (tie == :both and plan.ledger is not none)
-    or sheets.any(
-      sheet => sheet.tie == tie and sheet.paper.kind != :refund and not is_uncertain(plan, sheet)
-    )
+  (tie == :both and plan.ledger is not none) or has_sheet_link(plan, sheets, tie)
+}
+
+fn has_sheet_link(plan: Plan, sheets: [Sheet], tie: Tie) -> Bool {
+  sheets.any(
+    sheet => sheet.tie == tie and sheet.paper.kind != :refund and not is_uncertain(plan, sheet)
+  )
 }
 
 fn has_two_orders(plan: Plan) -> Bool {
@@ -166,6 +180,10 @@ table face_value(requirement: Requirement, paper: Paper) -> Int {
   _                             | _                                   => 0
 }
 
+fn is_anothers(plan: Plan, sheet: Sheet) -> Bool {
+  sheet.tie.transaction_id == "T5" and ledger(plan)?.other is not none
+}
+
 fn copies(sheets: [Sheet], paper: Paper) -> Int { sheets.count(sheet => sheet.paper == paper) }
 
 fn backed(plan: Plan, sheets: [Sheet], requirement: Requirement) -> Int {
@@ -198,7 +216,7 @@ fn worth(plan: Plan, sheets: [Sheet], sheet: Sheet, requirement: Requirement) ->
 // What a total for the whole order leaves for this payment.
 fn left_of(plan: Plan, sheets: [Sheet], total: Int) -> Int {
   other = ledger(plan)?.other else 0
-  returned = 2500 * copies(sheets.filter(sheet => sheet.tie == :other_payment), :refund_25)
+  returned = 2500 * copies(sheets.filter(sheet => is_anothers(plan, sheet)), :refund_25)
   (min(total, 10_000 + other) - max(other - returned, 0)).clamp(0, 10_000)
 }
 
@@ -225,7 +243,7 @@ pub fn unmet(plan: Plan, sheets: [Sheet], requires: [Requirement]) -> List<Requi
 }
 
 pub fn split(plan: Plan, sheets: [Sheet], requires: [Requirement]) -> Split {
-  own = sheets.filter(sheet => sheet.tie != :other_payment)
+  own = sheets.filter(sheet => not is_anothers(plan, sheet))
   general = 2500 * copies(own, :refund_25)
   paid_back = general + 1000 * copies(own, :refund_one_mug)
   refunded = min(max(paid_back - plan.deducted, 0), plan.disputed)

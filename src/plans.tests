@@ -61,6 +61,9 @@ pub table Tie    | transaction_id: Name? | order_id: Name? | card: LastFour? {
   other_purchase | "T2"                  | "8"             | none
   other_card     | "T1"                  | none            | "1111"
   own_card       | "T1"                  | none            | "4242"
+  // Only refunds have these. T5 may be another payment of the order.
+  own_number     | "T9"                  | "7"             | "4242"
+  listed_number  | "T5"                  | "7"             | "4242"
   // Only an order record can account for these, which are from the 5th.
   invoiced       | none                  | "7"             | none
   other_payment  | "T5"                  | "7"             | "1111"
@@ -153,6 +156,7 @@ pub fn Plan.draw(edit rng: random.Rng) -> Plan {
   // Most terminal records repeat one paper, or they'd nearly always conflict.
   usual = pick(edit rng, Paper.all.filter(paper => paper.kind == :terminal))
   var ties = Tie.all[..] + [Tie.transaction, :both, :order]
+  ties.retain(tie => tie is not :own_number | :listed_number)
 
   // A second order sets aside most of a case, so few have one.
   if rng.below(4) > 0 { ties.retain(tie => tie != :second_order) }
@@ -169,6 +173,15 @@ pub fn Plan.draw(edit rng: random.Rng) -> Plan {
     if paper.kind == :terminal and rng.below(3) > 0 { paper = usual }
     address = if paper.kind is :receipt | :parcel { pick(edit rng, addresses) } else { :blank }
     plan.sheets.push(Sheet { id: "{at}", paper, tie: pick(edit rng, ties), address })
+  }
+
+  while rng.below(3) == 0 {
+    plan.sheets.insert(rng.below(plan.sheets.size + 1), Sheet {
+      id: "{plan.sheets.size}",
+      paper: pick(edit rng, Paper.all.filter(paper => paper.kind == :refund)),
+      tie: pick(edit rng, [Tie.own_number, :own_number, :listed_number]),
+      address: :blank,
+    })
   }
 
   while rng.below(3) == 0 { plan.strays.push(pick(edit rng, Stray.all)) }

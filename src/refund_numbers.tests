@@ -63,7 +63,9 @@ test "the payment needs one order, and the refund is no link" {
   expect objection(back(), [slip(), document("bill", receipt(), order: "8")]) == other_transaction
 
   declined = document("declined", terminal(approved: false), order: "7")
-  expect objection(back(), [declined]) == "what ties its order to the payment was set aside"
+  link_set_aside = "what ties its order to the payment was set aside"
+  expect objection(back(), [declined]) == link_set_aside
+  expect objection(back(), [order_record(), other(refund(1), "T8", "7")]) == link_set_aside
 }
 
 fn record_of(take order: Name, take transaction: Name) -> Document {

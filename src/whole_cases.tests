@@ -8,7 +8,7 @@ import ./plans { Plan }
 import ./reasons { Defense, Reason, Requirement, Rules }
 import ./records {
   Amount, Case, Currency, Details, Dispute, Document, LastFour, ListedPayment, Name, OrderRecord,
-  Payment, Reading, Receipt, Reference, TerminalRecord,
+  Payment, Reading, Receipt, Reference, Refund, TerminalRecord,
 }
 import ./samples
 import ./screening { SetAside }
@@ -41,6 +41,19 @@ test "the generated shipments often list a receipt for its address" {
   }
 
   expect found >= 20
+}
+
+test "the generated refunds with a number of their own are often used, and often not" {
+  var rng = random.new(1), used = 0, set_aside = 0
+  for _ in 0..400 {
+    plan = Plan.draw(edit rng)
+    ids = plan.judge(plan.documents()).set_aside.map(aside => aside.id)
+    for sheet in plan.sheets.filter(one => one.tie == :own_number) {
+      if ids.has(sheet.id) { set_aside += 1 } else { used += 1 }
+    }
+  }
+
+  expect used >= 20 and set_aside >= 20
 }
 
 test "the verdict matches a plain model" (seed: u64) {
@@ -99,8 +112,15 @@ fn Plan.expect_just_enough(self) {
 
   if others != listed {
     expect listed == record + @documents().filter(one => others.has(one))
+
+    // Only the record shows that a listed payment's refund to this card isn't this payment's.
+    has_their_refund = verdict.evidence.any(
+      one => one.purposes == [:other_refund] and one.document.purchase.card == "4242"
+    )
+
     without = @judge(others + twins)
-    expect without.split != verdict.split
+    expect has_their_refund
+      or without.split != verdict.split
       or alone.judge(others + twins).split != verdict.split
       or without.set_aside.size > twins.size
   }
@@ -191,6 +211,47 @@ test "a reprint is only set aside" (seed: u64, receipt: Receipt) {
     if Sim.below(2) == 0 { reprint.purchase.card = "4242" }
     if Sim.below(2) == 0 { reprint.purchase.currency = "EUR" }
     plan.expect_only_set_aside(reprint, :wrong_date)
+  })
+}
+
+// The number is one that no plan has.
+fn renumbered(take details: Details) -> Document {
+  purchase = Reference { merchant: "shop", transaction: "R1", order: "7", card: "4242" }
+  Document { id: "back", date: samples.march(10 + Sim.below(22)), purchase, details }
+}
+
+test "a refund with a number of its own sets nothing else aside, and counts once if completed" (
+  seed: u64,
+  refund: Refund,
+) {
+  for_plans(seed, plan => {
+    whole = Plan { ..plan, disputed: 10_000, deducted: 0 }
+    plain = whole.judge(whole.documents())
+    verdict = whole.judge(whole.documents() + [renumbered(:refund(refund))])
+    expect verdict.set_aside.filter(aside => aside.id != "back") == plain.set_aside
+
+    is_taken = verdict.set_aside == plain.set_aside
+    expect refund.status == :completed or not is_taken
+    added = if is_taken { refund.amount } else { 0 }
+    expect verdict.split.refunded == min(plain.split.refunded + added, 10_000)
+  })
+}
+
+test "it gets the verdict of a refund that names only the order, wherever that one is used" (
+  seed: u64,
+) {
+  for_plans(seed, plan => {
+    back = renumbered(samples.refund(2500))
+    by_order = Document { ..back, purchase: Reference { merchant: "shop", order: "7" } }
+    others = plan.documents()
+    at = Sim.below(others.size + 1)
+    var expected = plan.judge(others[..at] + [by_order] + others[at..])
+    if expected.set_aside.any(aside => aside.id == "back") { return }
+    for edit exhibit in expected.evidence {
+      if exhibit.document == by_order { exhibit.document = back }
+    }
+
+    expect plan.judge(others[..at] + [back] + others[at..]) == expected
   })
 }
 
