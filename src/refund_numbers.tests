@@ -1,6 +1,12 @@
 // When a refund with another transaction number is taken to be this payment's.
-import ./order_numbers { bill, box, report_on, slip }
-import ./records { Amount, Details, Document, LastFour, Name, OrderRecord, Reference, Refund }
+import json
+import ./disputes
+import ./order_numbers { accepted, bill, box, contested, report_on, slip }
+import ./reasons { Defense, Reason, Rules }
+import ./records {
+  Amount, Case, Credit, Details, Document, LastFour, Name, OrderRecord, Packed, Reference, Refund,
+}
+import ./report
 import ./samples { document, listed, march, order_record, parcel, receipt, refund, terminal }
 import ./transaction_numbers { objection }
 
@@ -164,4 +170,156 @@ test "a listed payment's refund to the same card stays that payment's, and keeps
     Set aside: none
 
     """
+}
+
+test "a delivered order with a small refund is contested" {
+  expect report_on([slip(), bill(), box(), back()]) == """
+    Dispute D1: Goods not received, 100.00 EUR
+    Recommendation: contest
+      Refunded:  10.00 EUR
+      Contested: 90.00 EUR
+      Conceded:  0.00 EUR
+    Liable for the card read: the issuer, as the card's chip was read
+    Defenses:
+      Goods were delivered (chosen): contests 90.00 EUR
+    Evidence to send:
+      bill: a receipt lists the goods; goods were delivered; the order was paid for by this payment
+      box: goods were delivered
+      back: money was refunded
+    Set aside: none
+
+    """
+}
+
+test "a pending refund doesn't cost the shop its parcel" {
+  pending = Document { ..back(), details: :refund(Refund { amount: 1000, status: :pending }) }
+  expect report_on([slip(), bill(), box(), pending]) == """
+    {contested}
+      back: the refund hasn't gone through
+
+    """
+}
+
+test "one with no card still does" {
+  var cardless = back()
+  cardless.purchase.card = none
+  expect report_on([slip(), bill(), box(), cardless]) == """
+    {accepted}
+      box: {shared}
+      back: {other_transaction}
+
+    """
+}
+
+fn for_mugs(take id: Name, take transaction: Name, amount: Amount) -> Document {
+  details = refund(amount, [Credit { item: "mug", amount }])
+  Document { ..back(amount, transaction), id, details }
+}
+
+test "goods and deducted refunds work as for any refund" {
+  var dispute = samples.dispute(8000)
+  dispute.deducted_refunds = 2000
+  teapot = box(:items([Packed { item: "teapot", quantity: 1 }]))
+  documents = [bill(), teapot, for_mugs("first", "T8", 2000), for_mugs("second", "T9", 1000)]
+  expect report_on(documents, dispute) == """
+    Dispute D1: Goods not received, 80.00 EUR
+    Recommendation: contest in part
+      Refunded:  10.00 EUR
+      Contested: 60.00 EUR
+      Conceded:  10.00 EUR
+    Liable for the card read: unknown, as there's no usable terminal record
+    Defenses:
+      Goods were delivered (chosen): contests 60.00 EUR
+    Evidence to send:
+      bill: a receipt lists the goods; goods were delivered; the order was paid for by this payment
+      box: goods were delivered
+      first: money was refunded
+      second: money was refunded
+    Set aside: none
+
+    """
+}
+
+test "an order record of one payment is the refund's link" {
+  invoice = Document { ..bill(), id: "invoice", date: march(3), purchase: box().purchase }
+  expect report_on([order_record(), invoice, box(), back()]) == """
+    Dispute D1: Goods not received, 100.00 EUR
+    Recommendation: contest
+      Refunded:  10.00 EUR
+      Contested: 90.00 EUR
+      Conceded:  0.00 EUR
+    Liable for the card read: unknown, as there's no usable terminal record
+    Defenses:
+      Goods were delivered (chosen): contests 90.00 EUR
+    Evidence to send:
+      sale: the order was paid for by this payment
+      invoice: a receipt lists the goods; goods were delivered
+      box: goods were delivered
+      back: money was refunded
+    Set aside: none
+
+    """
+}
+
+fn refund_rules() -> Rules {
+  defense = Defense { name: "Sale was final", requires: [:final_sale] }
+  Rules { reasons: [Reason { code: "reason", title: "Refund not received", defenses: [defense] }] }
+}
+
+fn refund_report_on(documents: [Document]) -> Text {
+  case = Case { dispute: samples.dispute(), documents: copy documents }
+  report.as_text(case.dispute, disputes.judge(refund_rules(), case))
+}
+
+test "a full refund on the payment's day is listed with its link" {
+  var full = Document { ..back(10_000), date: march(10) }
+  full.purchase.currency = "EUR"
+  expect refund_report_on([slip(), full]) == """
+    Dispute D1: Refund not received, 100.00 EUR
+    Recommendation: contest
+      Refunded:  100.00 EUR
+      Contested: 0.00 EUR
+      Conceded:  0.00 EUR
+    Liable for the card read: the issuer, as the card's chip was read
+    Defenses:
+      Sale was final: nothing shows that a receipt says that the sale was final
+    Evidence to send:
+      slip: the order was paid for by this payment
+      back: money was refunded
+    Set aside: none
+
+    """
+}
+
+test "it's set aside if nothing gives the payment an order" {
+  expect refund_report_on([document("slip", terminal()), back(10_000)]) == """
+    Dispute D1: Refund not received, 100.00 EUR
+    Recommendation: accept
+      Refunded:  0.00 EUR
+      Contested: 0.00 EUR
+      Conceded:  100.00 EUR
+    Liable for the card read: the issuer, as the card's chip was read
+    Defenses:
+      Sale was final: nothing shows that a receipt says that the sale was final
+    Evidence to send: none
+    Set aside:
+      back: {other_transaction}
+
+    """
+}
+
+test "it needs no link if the dispute gives the order, and may come after the filing" {
+  var dispute = samples.dispute()
+  dispute.payment.order = "7"
+  case = Case { dispute, documents: [slip(), Document { ..back(4000), date: march(22) }] }
+  expected = [
+    `{"dispute":"D1","reason":"reason","recommendation":"contest_in_part","currency":"EUR",`,
+    `"disputed":10000,"refunded":4000,"contested":0,"conceded":6000,`,
+    `"liability":{"party":"issuer","why":"chip_read"},"defense":null,`,
+    `"defenses":[{"name":"Sale was final","contested":0,"unmet":["final_sale"]}],`,
+    `"evidence":[{"id":"back","supports":["refund"]}],"set_aside":[]}`,
+  ]
+
+  expect report.as_json(dispute, disputes.judge(refund_rules(), case))
+    == json.pretty(expected.join("")) + "\n"
 }
