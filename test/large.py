@@ -31,11 +31,12 @@ payment = {"merchant": "shop", "transaction": "T1", "date": "2026-03-10", "card"
 dispute = {"id": "D1", "reason": "not_received", "filed": "2026-04-01", "amount": total, "payment": payment}
 
 
-def check(listed):
+def check(listed, refunded=0):
     case = json.dumps({"dispute": dispute, "documents": documents}).encode()
     command = [os.environ["PROGRAM"], "--rules", rules, "--json"]
     verdict = json.loads(subprocess.run(command, input=case, stdout=subprocess.PIPE, check=True).stdout)
-    assert (verdict["refunded"], verdict["contested"], verdict["conceded"]) == (0, dispute["amount"] - 100, 100)
+    contested = dispute["amount"] - refunded - 100
+    assert (verdict["refunded"], verdict["contested"], verdict["conceded"]) == (refunded, contested, 100)
     assert len(verdict["evidence"]) == listed
     assert len(verdict["set_aside"]) == other_purchases
 
@@ -81,3 +82,15 @@ for early in documents[-3:]:
 documents[-3]["purchase"].pop("transaction")
 payment["amount"] = dispute["amount"] = total - parcels
 check(listed=parcels + 3)
+
+# Instead, the order had one payment, and was refunded in many small parts. Each has a number of its
+# own, which the terminal gave to a later payment too. The archive is all approved payments.
+payment["amount"] = dispute["amount"] = total
+documents = [document("slip", {"transaction": "T1", "order": "ours"}, approved)]
+for n in range(other_purchases):
+    sale = document(f"other-{n}", {"transaction": f"sale-{n}", "order": f"order-{n}"}, approved)
+    documents.append({**sale, "date": "2026-03-11"})
+for n in range(parcels):
+    purchase = {"transaction": f"sale-{n}", "order": "ours", "card": "4242"}
+    documents.append(document(f"back-{n}", purchase, {**refund, "amount": 100}))
+check(listed=parcels + 1, refunded=total - 100)
