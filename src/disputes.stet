@@ -225,9 +225,19 @@ pub fn judge(rules: Rules, case: Case) -> Verdict {
     result.split.refunded == amounts.counted_refunds(dispute, order, usable)
   }
 
+  // Rule 13. A refund with a number of its own counts for this payment, and not for another too.
+  claim if succeeds {
+    every refund in usable {
+      if refund.details is :refund(_) {
+        amounts.is_anothers(dispute.payment, order, refund)
+          == not is_only_payment(dispute.payment, case.documents, usable, refund)
+      }
+    }
+  }
+
   // Rule 11. What's called refunded is within the refunds that can only be this payment's.
   claim if succeeds {
-    result.split.refunded <= surely_paid_back(dispute.payment, usable)
+    result.split.refunded <= surely_paid_back(dispute.payment, case.documents, usable)
   }
 
   claim if succeeds and result.split.conceded > 0 {
@@ -323,7 +333,7 @@ pub fn judge(rules: Rules, case: Case) -> Verdict {
     }
   }
 
-  proof refunds_are_this_payments(dispute, case.documents)
+  proof refunds_are_this_payments(dispute, sale, case.documents)
 
   // The usable documents go by one order between them, so any link among them serves for all.
   prove every link in usable {
@@ -410,14 +420,25 @@ spec fn has_room(dispute: Dispute, whole: OrderRecord, document: Document, amoun
   }
 }
 
-spec fn surely_paid_back(payment: Payment, usable: [Document]) -> Int {
-  usable.sum(one => if is_only_payment(payment, usable, one) { amounts.amount_of(one) } else { 0 })
+spec fn surely_paid_back(payment: Payment, documents: [Document], usable: [Document]) -> Int {
+  usable.sum(one => if is_only_payment(payment, documents, usable, one) {
+    amounts.amount_of(one)
+  } else {
+    0
+  })
 }
 
-// Whether the document names the payment, or names none in an order that has no other.
-spec fn is_only_payment(payment: Payment, usable: [Document], document: Document) -> Bool {
+// Whether the document names the payment, or names no payment in an order that has no other.
+spec fn is_only_payment(
+  payment: Payment,
+  documents: [Document],
+  usable: [Document],
+  document: Document,
+) -> Bool {
+  names_none =
+    document.purchase.transaction is none or matching.has_own_number(payment, documents, document)
   document.purchase.transaction == payment.transaction
-    or (document.purchase.transaction is none and every record in usable {
+    or (names_none and every record in usable {
       if record.details is :order(whole) { whole.payments.size == 1 }
     })
 }

@@ -31,6 +31,7 @@ pub fn select(
   rivals: [Defense],
 ) -> List<Exhibit> {
   proved require stand_alone(dispute, reuse, usable) and records_link(dispute, reuse, usable)
+  proved require if sale.has_other_payments { names_record(usable) }
 
   claim every exhibit in result {
     usable.has(exhibit.document)
@@ -446,8 +447,10 @@ fn rank(
   usable: [Document],
   requires: [Requirement],
 ) -> List<Document> {
+  proved require records_link(dispute, reuse, usable)
+  proved require if sale.has_other_payments { names_record(usable) }
   claim is_permutation(result, usable)
-  claim are_ranked(dispute, result)
+  claim are_ranked(dispute, reuse, result)
 
   usable.sorted_by(
     document => (
@@ -468,7 +471,7 @@ fn prune(
   target: Split,
 ) -> List<Document> {
   proved require backing.is_best(dispute, sale, ranked, requires, target)
-  proved require has_link(dispute, reuse, ranked) and are_ranked(dispute, ranked)
+  proved require has_link(dispute, reuse, ranked) and are_ranked(dispute, reuse, ranked)
   claim every document in result { ranked.has(document) }
   claim is_drawn_from(result, ranked)
   claim backing.is_best(dispute, sale, result, requires, target)

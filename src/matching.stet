@@ -157,7 +157,7 @@ spec fn is_approved_elsewhere(payment: Payment, document: Document) -> Bool {
 
 // Whether the document has an order, and another of the shop's transactions, which was approved
 // that day on a record with no order.
-spec fn went_through(payment: Payment, documents: [Document], document: Document) -> Bool {
+pub spec fn went_through(payment: Payment, documents: [Document], document: Document) -> Bool {
   document.purchase.merchant == payment.merchant
     and document.purchase.order is not none
     and documents.any(
@@ -486,18 +486,72 @@ fn find_orderless(payment: Payment, documents: [Document]) -> Orderless {
 // The numbers of the shop's other payments that a refund to the payment's card could be for.
 type Rivals { transactions: FirstDays, orders: FirstDays }
 
+spec fn are_rivals_of(payment: Payment, documents: [Document], rivals: Rivals) -> Bool {
+  every refund: Document {
+    is_renumbered(payment, rivals, refund) == has_own_number(payment, documents, refund)
+      and rivals.orders.seen_by(refund.purchase.order, refund.date)
+        == has_rival(payment, documents, refund)
+  }
+}
+
 fn Rivals.of(payment: Payment, orderless: Orderless, documents: [Document]) -> Rivals {
+  proved require is_orderless_of(payment, documents, orderless)
+  claim are_rivals_of(payment, documents, result)
+
   var transactions = FirstDays.new(), orders = FirstDays.new()
-  for document in documents {
+  for at, document in documents {
+    invariant every number: Name? {
+      every day: time.Date {
+        transactions.seen_by(number, day) == any one in documents[..at] {
+          shows_rival(payment, documents, one) and one.date <= day and has_transaction(one, number)
+        }
+      }
+    }
+
+    invariant every number: Name? {
+      every day: time.Date {
+        orders.seen_by(number, day)
+          == (number is not none and any one in documents[..at] {
+            shows_rival(payment, documents, one)
+              and one.date <= day
+              and one.purchase.order == number
+          })
+      }
+    }
+
+    prove is_rival(payment, orderless, document) == shows_rival(payment, documents, document)
     if not is_rival(payment, orderless, document) { continue }
     orders.add(document.purchase.order, document.date)
-    transactions.add(document.purchase.transaction, document.date)
-    if document.details is :order(record) {
-      for listed in record.payments { transactions.add(listed.transaction, document.date) }
-    }
+    add_transactions(edit transactions, document)
   }
 
   Rivals { transactions, orders }
+}
+
+fn add_transactions(edit seen: FirstDays, document: Document) {
+  claim every number: Name? {
+    every day: time.Date {
+      seen.seen_by(number, day)
+        == ((old seen).seen_by(number, day)
+          or (document.date <= day and has_transaction(document, number)))
+    }
+  }
+
+  seen.add(document.purchase.transaction, document.date)
+  :order(record) = document.details else return
+  spec before = seen
+  for at, listed in record.payments {
+    invariant every number: Name? {
+      every day: time.Date {
+        seen.seen_by(number, day)
+          == (before.seen_by(number, day)
+            or (document.date <= day
+              and any one in record.payments[..at] { number == one.transaction }))
+      }
+    }
+
+    seen.add(listed.transaction, document.date)
+  }
 }
 
 fn is_rival(payment: Payment, orderless: Orderless, document: Document) -> Bool {
@@ -512,8 +566,9 @@ fn is_rival(payment: Payment, orderless: Orderless, document: Document) -> Bool 
         contradiction(payment, document) is not none
       }
     :receipt(_) => not is_other_card and contradiction(payment, document) == :other_transaction
-    :order(record) =>
-      record.payments.size > 1 or not lists(record, payment.transaction, payment.date)
+    :order(record) => record.payments.any(
+      listed => listed.transaction != payment.transaction or listed.date != payment.date
+    )
     :terminal(_) | :refund(_) | :delivery(_) =>
       stated.order is not none and orderless.has((stated.transaction, document.date))
   }
@@ -560,6 +615,7 @@ pub type Numbers {
 
 pub fn Numbers.of(payment: Payment, documents: [Document]) -> Numbers {
   claim result.reuse == Reuse.of(payment, documents)
+  claim are_rivals_of(payment, documents, result.rivals)
   claim is_order_of(payment, documents, result.order)
   claim result.record == trusted_record(payment, documents)
   claim every order: Text {
@@ -601,6 +657,7 @@ fn find_order(
   documents: [Document],
 ) -> Order {
   proved require is_orderless_of(payment, documents, orderless)
+  proved require are_rivals_of(payment, documents, rivals)
   proved require record == fitting_record(payment, documents)
   proved require every link in documents {
     is_link(payment, reuse, link) == gives_order(payment, documents, link)
@@ -854,6 +911,7 @@ pub proof fn noise_changes_nothing(dispute: Dispute, documents: [Document], docu
 
   noise_shares_no_number(payment, documents)
   noise_casts_no_doubt(payment, documents)
+  noise_is_no_rival(payment, documents)
   prove every one in documents {
     if gives_order(payment, documents, one) { rest.has(one) }
   }

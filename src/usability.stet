@@ -108,6 +108,21 @@ spec fn has_anothers_number(payment: Payment, documents: [Document], document: D
   }
 }
 
+// Whether a record of a sale that may not be this payment has either of the refund's numbers, or
+// could have: an order record might list the one, and an approval with no order be for the other.
+spec fn has_sale_with_number(payment: Payment, documents: [Document], refund: Document) -> Bool {
+  any other in documents {
+    other.purchase.merchant == payment.merchant and match other.details {
+      :order(record) => record.payments.size >= 2 or not matching.agrees(payment, other)
+      :terminal(_) | :receipt(_) => not matching.agrees(payment, other)
+        and (other.purchase.transaction == refund.purchase.transaction
+          or other.purchase.order is none
+          or other.purchase.order == refund.purchase.order)
+      :refund(_) | :delivery(_) => false
+    }
+  }
+}
+
 pub spec fn usable(dispute: Dispute, documents: [Document]) -> [Document] {
   spec payment = dispute.payment
 
@@ -156,6 +171,32 @@ pub spec fn usable(dispute: Dispute, documents: [Document]) -> [Document] {
           }
         }
       }
+    }
+  }
+
+  // Rule 11. A refund under another number is never used if, by its day, another payment was
+  // approved under that number or for its order, unless on another card, or a usable order record
+  // lists the number.
+  claim every refund in result {
+    if refund.details is :refund(_)
+        and refund.purchase.transaction is some(number)
+        and number != payment.transaction
+        and not any record in result {
+          any listed in matching.payments_over(record, refund) { listed.transaction == number }
+        } {
+      refund.purchase.card == payment.card
+        and refund.date >= payment.date
+        and every other in documents {
+          if other.details is :terminal(record)
+              and record.approved
+              and other.purchase.merchant == payment.merchant
+              and other.purchase.transaction is some(theirs)
+              and theirs != payment.transaction
+              and other.date <= refund.date
+              and (theirs == number or other.purchase.order == refund.purchase.order) {
+            other.purchase.card is some(card) and card != payment.card
+          }
+        }
     }
   }
 
@@ -234,6 +275,22 @@ pub spec fn usable(dispute: Dispute, documents: [Document]) -> [Document] {
     }
   }
 
+  // Nor does another transaction number, if the refund has the card and an order that the dispute
+  // or a usable link gives, and there's no sign of another payment with either number.
+  claim every document in documents {
+    if document.details is :refund(refund)
+        and refund.status == :completed
+        and document.purchase.card == payment.card
+        and document.purchase.order is not none
+        and document.purchase.transaction is some(number)
+        and number != payment.transaction
+        and matching.agrees(Payment { ..payment, transaction: number }, document)
+        and matching.is_tied(payment, documents, result, document)
+        and not has_sale_with_number(payment, documents, document) {
+      result.has(document)
+    }
+  }
+
   claim every document in result { matching.is_tied(payment, documents, result, document) }
 
   // A parcel counts only if it arrived in time, and where the usable receipts say.
@@ -260,6 +317,13 @@ pub spec fn usable(dispute: Dispute, documents: [Document]) -> [Document] {
     trusted_record_is_usable(dispute, documents)
   }
 
+  // A refund whose transaction went through has another payment's number, so it still casts doubt.
+  prove every one in documents {
+    if matching.has_own_number(payment, documents, one) {
+      not matching.went_through(payment, documents, one)
+    }
+  }
+
   prove every parcel in kept {
     if parcel.details is :delivery(_) {
       (not kept.any(receipt => addresses.on_receipt(receipt) is not none)
@@ -278,6 +342,26 @@ pub spec fn usable(dispute: Dispute, documents: [Document]) -> [Document] {
 
 pub spec fn unusable_ids(dispute: Dispute, documents: [Document]) -> [Name] {
   documents.filter(one => not is_usable(dispute, documents, one)).map(one => one.id)
+}
+
+// Rule 12: with a refund that has a number of its own, be it taken or not, the other documents are
+// as usable as without it.
+pub proof fn own_number_sets_nothing_aside(
+  dispute: Dispute,
+  before: [Document],
+  refund: Document,
+  after: [Document],
+  other: Document,
+) {
+  spec with_refund = before + [refund] + after
+  spec rest = before + after
+
+  require matching.has_own_number(dispute.payment, with_refund, refund)
+
+  claim is_usable(dispute, with_refund, other) == is_usable(dispute, rest, other)
+
+  matching.refund_is_no_record(dispute.payment, before, refund, after)
+  refund_changes_no_use(dispute, with_refund, rest, refund, other)
 }
 
 // The same documents are usable with reprints and declined tries as without them.

@@ -54,19 +54,50 @@ proof fn backing_leaves_room(
   }
 }
 
-proof fn refunds_are_this_payments(dispute: Dispute, documents: [Document]) {
+proof fn refunds_are_this_payments(dispute: Dispute, sale: Sale, documents: [Document]) {
   spec payment = dispute.payment
   spec usable = usability.usable(dispute, documents)
-  spec sale = Sale.of(payment, usable)
 
   require has_one_record(payment, documents)
+  require sale.has_other_payments
+    == (usable.first_where(one => one.details is :order(_))?.details is some(:order(whole))
+      and whole.payments.size >= 2)
 
-  claim amounts.paid_back(payment, sale, usable) <= surely_paid_back(payment, usable)
+  claim amounts.paid_back(payment, sale, usable) <= surely_paid_back(payment, documents, usable)
+  claim every refund in usable {
+    if refund.details is :refund(_) {
+      amounts.is_anothers(payment, sale, refund)
+        == not is_only_payment(payment, documents, usable, refund)
+    }
+  }
+
+  usability.trusted_record_is_usable(dispute, documents)
+  prove every record in usable {
+    if record.details is :order(whole) {
+      matching.trusted_record(payment, documents) == record
+        and matching.is_order_record(payment, record)
+        and sale.has_other_payments == (whole.payments.size >= 2)
+    }
+  } by {
+    usable_record_is_trusted(dispute, documents, record)
+    record_gives_sale(dispute, documents, record)
+  }
+
+  prove every refund in usable {
+    if refund.details is :refund(_)
+        and refund.purchase.transaction is some(number)
+        and number != payment.transaction {
+      matching.has_own_number(payment, documents, refund) == not sale.has_other_payments
+    }
+  } by {
+    matching.other_number_is_listed_or_own(dispute, documents, refund)
+  }
 
   prove every refund in usable {
     every record in usable {
       if refund.details is :refund(_)
-          and refund.purchase.transaction is none
+          and (refund.purchase.transaction is none
+            or matching.has_own_number(payment, documents, refund))
           and record.details is :order(whole) {
         whole.payments.size == 1
       }

@@ -1,15 +1,17 @@
 // Why pruning leaves no document to spare, and none without a purpose.
 part of evidence
 
-// Whether the documents that need a link come after all the others.
-spec fn are_ranked(dispute: Dispute, documents: [Document]) -> Bool {
-  every later in 0..documents.size {
-    every earlier in 0..later {
-      if matching.goes_by_order(dispute.payment, documents[earlier]) {
-        matching.goes_by_order(dispute.payment, documents[later])
+// Whether the documents that need a link come after all the others. That doesn't matter beside an
+// order record, which is a link that pruning always keeps.
+spec fn are_ranked(dispute: Dispute, reuse: Reuse, documents: [Document]) -> Bool {
+  (names_record(documents) and records_link(dispute, reuse, documents))
+    or every later in 0..documents.size {
+      every earlier in 0..later {
+        if matching.goes_by_order(dispute.payment, documents[earlier]) {
+          matching.goes_by_order(dispute.payment, documents[later])
+        }
       }
     }
-  }
 }
 
 // A document that was needed still is when an earlier one goes, which is why one pass is enough.
@@ -24,14 +26,15 @@ proof fn stays_needed(
   split: Split,
 ) {
   require 0 <= gone < tried < documents.size
-  require are_ranked(dispute, documents), has_link(dispute, reuse, documents)
+  require are_ranked(dispute, reuse, documents), has_link(dispute, reuse, documents)
   require is_needed(dispute, sale, reuse, documents, tried, requires, split)
   claim is_needed(dispute, sale, reuse, documents.without(gone), tried - 1, requires, split)
 
   backing.leaving_out(dispute, sale, documents.without(tried), gone, requires, split)
 
   // If it's the only link, the ranking says that the one that goes isn't what needs it.
-  if not has_link(dispute, reuse, documents.without(tried)) {
+  if documents[tried].details is not :order(_)
+      and not has_link(dispute, reuse, documents.without(tried)) {
     prove matching.is_link(dispute.payment, reuse, documents[tried])
     prove not matching.goes_by_order(dispute.payment, documents[gone])
   }

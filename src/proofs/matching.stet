@@ -59,3 +59,126 @@ proof fn first_record_stays(payment: Payment, noisy: [Document], documents: [Doc
     first_record_stays(payment, noisy, documents[..documents.size - 1])
   }
 }
+
+// A refund with another number is a listed payment's if there are several, and else has its own.
+pub proof fn other_number_is_listed_or_own(
+  dispute: Dispute,
+  documents: [Document],
+  refund: Document,
+) {
+  spec payment = dispute.payment
+
+  claim if refund.details is :refund(_)
+      and refund.purchase.transaction is some(number)
+      and number != payment.transaction
+      and belongs(dispute, documents, refund) {
+    has_own_number(payment, documents, refund)
+      == not (trusted_record(payment, documents)?.details is some(:order(whole))
+        and whole.payments.size >= 2)
+  }
+
+  if trusted_record(payment, documents) is some(record) and record.details is :order(whole) {
+    prove record.date <= payment.date
+    if whole.payments.size >= 2 {
+      prove whole.payments[0].transaction != whole.payments[1].transaction
+      prove shows_rival(payment, documents, record)
+    }
+  }
+}
+
+proof fn noise_is_no_rival(payment: Payment, documents: [Document]) {
+  spec rest = documents.filter(other => not is_noise(payment, documents, other))
+
+  claim every refund: Document {
+    has_own_number(payment, documents, refund) == has_own_number(payment, rest, refund)
+      and has_rival(payment, documents, refund) == has_rival(payment, rest, refund)
+  }
+
+  noise_is_no_link(payment, documents)
+  prove every one in documents {
+    shows_rival(payment, documents, one) == shows_rival(payment, rest, one)
+  }
+
+  prove every one in documents {
+    if shows_rival(payment, documents, one) { rest.has(one) }
+  }
+}
+
+// Whether `more` is `rest` and a refund with a number of its own.
+pub spec fn adds_own_refund(
+  payment: Payment,
+  more: [Document],
+  rest: [Document],
+  refund: Document,
+) -> Bool {
+  has_own_number(payment, more, refund)
+    and (every one in rest { more.has(one) })
+    and (every one in more { rest.has(one) or one == refund })
+    and fitting_record(payment, more) == fitting_record(payment, rest)
+}
+
+pub proof fn refund_is_no_record(
+  payment: Payment,
+  before: [Document],
+  refund: Document,
+  after: [Document],
+) {
+  require refund.details is :refund(_)
+  claim fitting_record(payment, before + [refund] + after)
+      == fitting_record(payment, before + after) by {
+    unfold fitting_record(payment, before + [refund] + after)
+    unfold fitting_record(payment, before + after)
+  }
+}
+
+pub proof fn refund_changes_no_match(
+  dispute: Dispute,
+  more: [Document],
+  rest: [Document],
+  refund: Document,
+) {
+  spec payment = dispute.payment
+
+  require adds_own_refund(payment, more, rest, refund)
+
+  claim every one: Document {
+    belongs(dispute, more, one) == belongs(dispute, rest, one)
+      and gives_order(payment, more, one) == gives_order(payment, rest, one)
+  }
+
+  prove every one: Document {
+    differs_from_link(payment, more, one) == differs_from_link(payment, rest, one)
+      and went_through(payment, more, one) == went_through(payment, rest, one)
+  }
+
+  prove every one: Document {
+    is_uncertain(payment, more, one) == is_uncertain(payment, rest, one)
+  }
+
+  prove every one: Document {
+    shows_rival(payment, more, one) == shows_rival(payment, rest, one)
+  }
+
+  prove if more.has(refund) { not shows_rival(payment, more, refund) }
+  prove every one: Document {
+    has_own_number(payment, more, one) == has_own_number(payment, rest, one)
+      and has_rival(payment, more, one) == has_rival(payment, rest, one)
+  }
+
+  prove every order: Name {
+    was_for(payment, more, order) == was_for(payment, rest, order)
+  }
+
+  prove every order: Name {
+    is_used_elsewhere(payment, more, order) == is_used_elsewhere(payment, rest, order)
+  }
+
+  prove trusted_record(payment, more) == trusted_record(payment, rest) by {
+    unfold trusted_record(payment, more)
+    unfold trusted_record(payment, rest)
+  }
+
+  prove every one: Document {
+    is_mistyped(payment, more, one) == is_mistyped(payment, rest, one)
+  }
+}

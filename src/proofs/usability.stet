@@ -56,7 +56,7 @@ proof fn parcel_has_receipt(dispute: Dispute, documents: [Document], parcel: Doc
   prove not went_astray(dispute, documents, parcel, is_linked)
 }
 
-proof fn trusted_record_is_usable(dispute: Dispute, documents: [Document]) {
+pub proof fn trusted_record_is_usable(dispute: Dispute, documents: [Document]) {
   claim if matching.trusted_record(dispute.payment, documents) is some(record) {
     documents.has(record)
       and is_usable(dispute, documents, record)
@@ -119,4 +119,71 @@ proof fn noise_changes_no_link(dispute: Dispute, documents: [Document]) {
   ) is some(link) {
     noise_changes_no_flaw(dispute, documents, link)
   }
+}
+
+proof fn refund_changes_no_flaw(
+  dispute: Dispute,
+  more: [Document],
+  rest: [Document],
+  refund: Document,
+  document: Document,
+) {
+  spec payment = dispute.payment
+
+  require matching.adds_own_refund(payment, more, rest, refund)
+
+  claim is_sound(dispute, more, document) == is_sound(dispute, rest, document)
+  claim went_astray(dispute, more, document, false) == went_astray(dispute, rest, document, false)
+  claim matching.gives_order(payment, more, document)
+    == matching.gives_order(payment, rest, document)
+
+  matching.refund_changes_no_match(dispute, more, rest, refund)
+  prove names_order(payment, more) == names_order(payment, rest)
+  prove every reading: Reading {
+    is_undisputed(payment, more, reading) == is_undisputed(payment, rest, reading)
+  }
+
+  prove went_astray(dispute, more, document, true) == went_astray(dispute, rest, document, true)
+}
+
+proof fn refund_changes_no_link(
+  dispute: Dispute,
+  more: [Document],
+  rest: [Document],
+  refund: Document,
+) {
+  spec payment = dispute.payment
+
+  require matching.adds_own_refund(payment, more, rest, refund)
+
+  claim has_sound_link(dispute, more) == has_sound_link(dispute, rest)
+
+  if more.first_where(
+    one => matching.gives_order(payment, more, one) and is_sound(dispute, more, one)
+  ) is some(link) {
+    refund_changes_no_flaw(dispute, more, rest, refund, link)
+    prove rest.has(link)
+  } else if rest.first_where(
+    one => matching.gives_order(payment, rest, one) and is_sound(dispute, rest, one)
+  ) is some(link) {
+    refund_changes_no_flaw(dispute, more, rest, refund, link)
+  }
+}
+
+proof fn refund_changes_no_use(
+  dispute: Dispute,
+  more: [Document],
+  rest: [Document],
+  refund: Document,
+  document: Document,
+) {
+  require matching.adds_own_refund(dispute.payment, more, rest, refund)
+
+  claim is_usable(dispute, more, document) == is_usable(dispute, rest, document) by {
+    unfold is_usable(dispute, more, document)
+    unfold is_usable(dispute, rest, document)
+  }
+
+  refund_changes_no_flaw(dispute, more, rest, refund, document)
+  refund_changes_no_link(dispute, more, rest, refund)
 }
