@@ -159,6 +159,11 @@ pub fn judge(rules: Rules, case: Case) -> Verdict {
     }
   }
 
+  // Another payment's refund is never listed without the record that shows whose it is.
+  claim if succeeds and result.evidence.any(exhibit => exhibit.purposes.has(:other_refund)) {
+    evidence.names_record(evidence.documents_of(result.evidence))
+  }
+
   // Any other link is listed only for a listed document that goes by its order number, and one
   // that's good for nothing else only if no other would do.
   claim if succeeds {

@@ -56,6 +56,10 @@ pub fn select(
     }
   }
 
+  claim if result.any(exhibit => exhibit.purposes.has(:other_refund)) {
+    names_record(documents_of(result))
+  }
+
   // Any other link, or an address, is listed only for a listed document that needs it.
   claim every exhibit in result {
     if exhibit.purposes.has(:link) and exhibit.document.details is not :order(_) {
@@ -206,6 +210,7 @@ fn settle_record(
   claim if not names_record(pruned) { result == pruned }
   claim if names_record(pruned) and not names_record(result) {
     holds_alone(dispute, result, requires, target)
+      and every one in result { not amounts.is_other_refund(dispute.payment, sale, one) }
   }
 
   at = pruned.find_where(document => is_record(document)) else return pruned
