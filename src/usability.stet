@@ -360,7 +360,6 @@ pub proof fn own_number_sets_nothing_aside(
 
   claim is_usable(dispute, with_refund, other) == is_usable(dispute, rest, other)
 
-  matching.refund_is_no_record(dispute.payment, before, refund, after)
   refund_changes_no_use(dispute, with_refund, rest, refund, other)
 }
 

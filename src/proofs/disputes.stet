@@ -17,9 +17,7 @@ proof fn usable_record_is_trusted(dispute: Dispute, documents: [Document], recor
 
   if record.details is :order(_) and usability.usable(dispute, documents).has(record) {
     prove matching.belongs(dispute, documents, record) and matching.is_order_record(payment, record)
-    prove matching.fitting_record(payment, documents) is not none by {
-      unfold matching.fitting_record(payment, documents)
-    }
+    prove matching.fitting_record(payment, documents) is not none
   }
 }
 
@@ -80,7 +78,6 @@ proof fn refunds_are_this_payments(dispute: Dispute, sale: Sale, documents: [Doc
     }
   } by {
     usable_record_is_trusted(dispute, documents, record)
-    record_gives_sale(dispute, documents, record)
   }
 
   prove every refund in usable {
@@ -102,8 +99,6 @@ proof fn refunds_are_this_payments(dispute: Dispute, sale: Sale, documents: [Doc
         whole.payments.size == 1
       }
     }
-  } by {
-    usable_record_is_trusted(dispute, documents, record)
   }
 }
 

@@ -79,10 +79,6 @@ pub proof fn other_number_is_listed_or_own(
 
   if trusted_record(payment, documents) is some(record) and record.details is :order(whole) {
     prove record.date <= payment.date
-    if whole.payments.size >= 2 {
-      prove whole.payments[0].transaction != whole.payments[1].transaction
-      prove shows_rival(payment, documents, record)
-    }
   }
 }
 
@@ -94,13 +90,8 @@ proof fn noise_is_no_rival(payment: Payment, documents: [Document]) {
       and has_rival(payment, documents, refund) == has_rival(payment, rest, refund)
   }
 
-  noise_is_no_link(payment, documents)
   prove every one in documents {
     shows_rival(payment, documents, one) == shows_rival(payment, rest, one)
-  }
-
-  prove every one in documents {
-    if shows_rival(payment, documents, one) { rest.has(one) }
   }
 }
 
@@ -115,20 +106,6 @@ pub spec fn adds_own_refund(
     and (every one in rest { more.has(one) })
     and (every one in more { rest.has(one) or one == refund })
     and fitting_record(payment, more) == fitting_record(payment, rest)
-}
-
-pub proof fn refund_is_no_record(
-  payment: Payment,
-  before: [Document],
-  refund: Document,
-  after: [Document],
-) {
-  require refund.details is :refund(_)
-  claim fitting_record(payment, before + [refund] + after)
-      == fitting_record(payment, before + after) by {
-    unfold fitting_record(payment, before + [refund] + after)
-    unfold fitting_record(payment, before + after)
-  }
 }
 
 pub proof fn refund_changes_no_match(
@@ -159,7 +136,6 @@ pub proof fn refund_changes_no_match(
     shows_rival(payment, more, one) == shows_rival(payment, rest, one)
   }
 
-  prove if more.has(refund) { not shows_rival(payment, more, refund) }
   prove every one: Document {
     has_own_number(payment, more, one) == has_own_number(payment, rest, one)
       and has_rival(payment, more, one) == has_rival(payment, rest, one)
@@ -173,10 +149,7 @@ pub proof fn refund_changes_no_match(
     is_used_elsewhere(payment, more, order) == is_used_elsewhere(payment, rest, order)
   }
 
-  prove trusted_record(payment, more) == trusted_record(payment, rest) by {
-    unfold trusted_record(payment, more)
-    unfold trusted_record(payment, rest)
-  }
+  prove trusted_record(payment, more) == trusted_record(payment, rest)
 
   prove every one: Document {
     is_mistyped(payment, more, one) == is_mistyped(payment, rest, one)
