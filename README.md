@@ -47,7 +47,28 @@ A `Case` and `Rules` can also be built directly. The library reads no files and 
 
 [examples/missing-parcel.json](examples/missing-parcel.json) has every kind of document but the order record, and [src/records.stet](src/records.stet) lists every field. Amounts are whole numbers of the currency's smallest unit, so 13200 is 132.00 EUR. Unknown fields are refused.
 
-Each document has its own `id`, a `date`, its `details`, and a `purchase` that names the merchant and the transaction or order. A refund names the original payment's transaction. Documents of other purchases may be mixed in. [NOTES.md](NOTES.md) says how they're told apart, and how the amounts are worked out.
+Each document has its own `id`, a `date`, its `details`, and a `purchase` that names the merchant and the transaction or order. A refund names the original payment's transaction, or else its order and card, as below. Documents of other purchases may be mixed in. [NOTES.md](NOTES.md) says how they're told apart, and how the amounts are worked out.
+
+## A refund with a number of its own
+
+Many terminals give a refund a new transaction number. Such a refund has to name the sale's `merchant`, `order` and `card`, be from the payment's day or later, and give no other currency:
+
+```json
+{
+  "id": "refund-89", "date": "2026-11-09",
+  "purchase": { "merchant": "harbor-pottery", "transaction": "T9", "order": "315", "card": "4242" },
+  "details": { "kind": "refund", "amount": 1000, "status": "completed" }
+}
+```
+
+It then counts like any refund, once it's completed, and casts no doubt on the order number. It's never a link, so the dispute or a usable link has to give the payment that order, and no link may give another. Without the order or the card, it's set aside as for another transaction.
+
+It's also set aside if it could be another payment's:
+
+- By its day, the records show another payment with its transaction number or its order, and not that it was on another card. NOTES.md lists what shows that.
+- The order record lists several payments. If the refund names one of them, it's that payment's. Otherwise it's set aside as `payment_unknown`.
+
+In those cases, enter it under the transaction that was refunded. A payment that isn't in the records goes unnoticed, and one slip that's entered twice, with two ids, counts as two refunds.
 
 ## Orders that span days and payments
 
@@ -71,9 +92,9 @@ It has to list the disputed payment's transaction and day, and two that fit refu
 
 - Receipts and parcels may be from any day up to the filing. They, and refunds, may name another listed payment, with any card.
 - The other payments' terminal records are set aside, as `other_payment` in JSON, and cast no doubt. Nor do declined tries up to the last payment's day, or receipts from after the filing.
-- With several payments, a refund has to name its transaction, or it's set aside as `payment_unknown`.
+- With several payments, a refund has to name the transaction that it refunds, or it's set aside as `payment_unknown`.
 
-A receipt or a parcel for the whole order backs only what's left after the other payments. Their refunds make more room, and are listed as `other_refund` if they're needed, but never count as "Refunded". A receipt with this payment's transaction, for no more than the payment, is this payment's alone. The record is listed only if the rest would be judged otherwise without it, and then comes first. The limits:
+A receipt or a parcel for the whole order backs only what's left after the other payments. Their refunds make more room, and are listed as `other_refund` if they're needed, but never count as "Refunded". A receipt with this payment's transaction, for no more than the payment, is this payment's alone. The record is listed only if the rest would be judged otherwise without it, or has another payment's refund, and then comes first. The limits:
 
 - Another sale with this order number and no transaction goes unnoticed.
 - Disputes on two payments may each concede the same goods.
@@ -81,7 +102,7 @@ A receipt or a parcel for the whole order backs only what's left after the other
 
 ## Order numbers
 
-Unless an order record accounts for it, any document that contradicts the payment casts doubt on its order number. So does an order record that doesn't list the payment. A parcel or a refund that names only that number is then set aside. Two kinds of document cast no such doubt, though they're set aside themselves, and are never listed, even as a link:
+Unless an order record accounts for it, or it's a refund with a number of its own, any document that contradicts the payment casts doubt on its order number. So does an order record that doesn't list the payment. A parcel or a refund that names only that number is then set aside. Two kinds of document cast no such doubt, though they're set aside themselves, and are never listed, even as a link:
 
 - A declined terminal record from the payment's day or earlier, whatever its transaction or card. But a try under another transaction does cast doubt if an approved terminal record with its merchant, transaction and day names no order.
 - A reprint: a receipt that names the payment's transaction and order, has its amount as the total, and contradicts it only by a later date. It needs an `id` of its own.
@@ -130,18 +151,20 @@ Each dispute reason lists its defenses, and each defense lists requirements that
 | `amount_due` | an order record with several payments, valued as a receipt for the whole order |
 | `delivered`, `signed_delivery` | delivered parcels, or those that were signed for. An itemized receipt prices their contents |
 
-Every reason also requires proof of a `refund` or an `other_refund` that's claimed, a `link` to the payment for any document that only has an order number or relies on the order record, and a receipt with a parcel's `address` if the list would otherwise have only receipts for other addresses.
+Every reason also requires proof of a `refund` or an `other_refund` that's claimed, a `link` to the payment for any document that goes by its order number or relies on the order record, and a receipt with a parcel's `address` if the list would otherwise have only receipts for other addresses.
 
 ## What's proved
 
 Which documents are used:
 
 - A well-formed case is refused only if a document's id is repeated, two order records fit, or the rules don't have its reason exactly once.
-- Every document that a defense is tested on, or that's listed, concerns the disputed purchase. It contradicts nothing about the payment, apart from a refund's order and what a usable order record allows. It names either the transaction or an order that the case ties to this payment, and that number is free of doubt, as "Order numbers" and "Transaction numbers" say.
+- Every document that a defense is tested on, or that's listed, concerns the disputed purchase. It contradicts nothing about the payment, apart from a refund's order or its own number, and what a usable order record allows. It names either the transaction or an order that the case ties to this payment, and that number is free of doubt, as "Order numbers" and "Transaction numbers" say. For a refund with a number of its own, it's enough that no other payment could be the refund's.
 - Exactly the documents that NOTES.md allows are used, and every other is shown as set aside. So no declined record, reprint, unfinished refund, or late or undelivered parcel is used, nor a parcel for another address than the usable receipts give.
 - If a receipt names the payment's transaction, contradicts nothing about it and has an address, then a parcel is used only if it went there, or to another receipt's address. That holds even if the receipt was set aside for doubt about its order.
 - A document that names only an order number is never used if an approved terminal record of another of the shop's transactions has that number, unless a usable order record lists that transaction and day. Nor is it if such a record names no order, and another document of its transaction and day has the number, unless the order record lists that transaction.
 - A parcel or a refund that names only the transaction, with no order or card, is never used from the day of a record that shows the number is shared.
+- A refund under another number, which no usable order record lists, is used only if it has the payment's card and isn't from before the payment. It's never used if another transaction was approved by its day under that number or for its order, unless on another card.
+- A refund with a number of its own makes no other document usable or unusable. That the reasons for setting them aside stay the same too is only tested.
 - Reprints, and declined tries under another transaction from the payment's day or earlier, change nothing in a verdict but the list of what's set aside, unless the try's transaction was approved that day on a record with no order. A receipt under a usable order record is no reprint. That they add only their own lines to it is only tested.
 
 The amounts:
@@ -150,16 +173,17 @@ The amounts:
 - Each defense contests exactly what NOTES.md says that the usable documents allow, with missing goods priced as it says. The one that contests most is chosen, and the first in a tie.
 - Nothing is contested unless the listed documents meet each of that defense's requirements, and no more than they back, less any goods that they show were refunded from this payment.
 - With a usable order record, each requirement has a listed terminal record, a listed receipt for this payment alone, or a total with room for what's contested on top of the other payments, less their listed refunds that name no goods.
-- "Refunded" is never more than the usable refunds that name this payment, or that name none and have no usable record of several payments.
+- "Refunded" is never more than the usable refunds that name this payment, or that name none or have a number of their own, and have no usable record of several payments. Each of those counts as this payment's, and not as another's too.
 - A completed refund that names the payment's transaction, and otherwise fits it, is counted whatever its order, unless an approved terminal record that names a transaction, and contradicts the payment, has either number.
+- So is one with another number, the payment's card and an order that the dispute or a usable link gives, if it otherwise fits and the records have no sign of another sale.
 - Every completed refund that NOTES.md ties to the purchase is used, unless it needs a link and none is usable. A dispute is never accepted if this payment's come to more than the issuer deducted, and what's conceded never takes them above the payment.
 
 The list:
 
 - Every listed document supports a requirement of the chosen defense, which is one that the rules give for the dispute's reason, or is a refund, a link or a receipt with a listed parcel's address.
-- The list names no document twice, and gives the same amounts as all the usable documents. A document with only an order number has a link for that number listed too, unless the dispute gives it. If a listed receipt has an address, every listed parcel matches a listed receipt.
+- The list names no document twice, and gives the same amounts as all the usable documents. A document with only an order number, or a refund with a number of its own, has a link for that number listed too, unless the dispute gives it. If a listed receipt has an address, every listed parcel matches a listed receipt.
 - Apart from the order record, no one document can be left out without losing one of those three things. Any other link is listed only if a listed document needs it, and a document that's only a link is the only link. No refund or uncertain parcel is listed as one.
-- If the order record is listed, it comes first, as the only link. If it's usable and left out, the list loses no document when it's judged alone, and the chosen defense gives the same amounts.
+- If the order record is listed, it comes first, as the only link. It's always listed if another payment's refund is. If it's usable and left out, the list loses no document when it's judged alone, and the chosen defense gives the same amounts.
 
 Liability:
 
@@ -176,7 +200,8 @@ Where the proofs stop:
 
 ## What's only tested
 
-- That verdicts match a plain model, on generated cases with every requirement, up to three defenses, addresses, shared numbers and order records.
+- That verdicts match a plain model, on generated cases with every requirement, up to three defenses, addresses, shared numbers, order records and refunds with numbers of their own.
+- That such a refund takes the same place in the list as one that names only the order.
 - That judging just the listed documents gives the same amounts again, and sets none aside.
 - That the order record is listed only if it's needed, and that the rest are then in the case's order.
 - The reason that's given for setting a document aside, and which of a party's explanations is given for liability.
