@@ -158,13 +158,14 @@ Every reason also requires proof of a `refund` or an `other_refund` that's claim
 Which documents are used:
 
 - A well-formed case is refused only if a document's id is repeated, two order records fit, or the rules don't have its reason exactly once.
-- Every document that a defense is tested on, or that's listed, concerns the disputed purchase. It contradicts nothing about the payment, apart from a refund's order or its own number, and what a usable order record allows. It names either the transaction or an order that the case ties to this payment, and that number is free of doubt, as "Order numbers" and "Transaction numbers" say. For a refund with a number of its own, it's enough that no other payment could be the refund's.
+- Every document that a defense is tested on, or that's listed, fits the disputed payment. It contradicts nothing about it, apart from a refund's order or its own number, and what a usable order record allows.
+- Each of those names the payment's transaction, or an order that the case ties to the payment, and that number is free of doubt, as "Order numbers" and "Transaction numbers" say. A refund with a number of its own is held only to the conditions in its own section.
 - Exactly the documents that NOTES.md allows are used, and every other is shown as set aside. So no declined record, reprint, unfinished refund, or late or undelivered parcel is used, nor a parcel for another address than the usable receipts give.
 - If a receipt names the payment's transaction, contradicts nothing about it and has an address, then a parcel is used only if it went there, or to another receipt's address. That holds even if the receipt was set aside for doubt about its order.
-- A document that names only an order number is never used if an approved terminal record of another of the shop's transactions has that number, unless a usable order record lists that transaction and day. Nor is it if such a record names no order, and another document of its transaction and day has the number, unless the order record lists that transaction.
+- A document that names only an order number is never used if another of the shop's transactions was approved for that order, unless a usable order record lists that transaction. The order has to be on the approved terminal record or, if that has none, on another document with its transaction and day.
 - A parcel or a refund that names only the transaction, with no order or card, is never used from the day of a record that shows the number is shared.
-- A refund under another number, which no usable order record lists, is used only if it has the payment's card and isn't from before the payment. It's never used if another transaction was approved by its day under that number or for its order, unless on another card.
-- A refund with a number of its own makes no other document usable or unusable. That the reasons for setting them aside stay the same too is only tested.
+- A refund under another number, which no usable order record lists, is used only if it has the payment's card and isn't from before the payment. It's never used if an approved terminal record of another transaction, from the refund's day or earlier, names the refund's number or order, unless that record has another card.
+- A refund that's taken under a number of its own makes no other document usable or unusable. That the reasons for setting them aside stay the same too is only tested. One that's set aside because another payment has its number can still cost the shop a parcel.
 - Reprints, and declined tries under another transaction from the payment's day or earlier, change nothing in a verdict but the list of what's set aside, unless the try's transaction was approved that day on a record with no order. A receipt under a usable order record is no reprint. That they add only their own lines to it is only tested.
 
 The amounts:
@@ -172,11 +173,12 @@ The amounts:
 - The refunded, contested and conceded amounts add up to the disputed amount. "Accept" is recommended exactly when all of it is conceded, and "contest" when none is.
 - Each defense contests exactly what NOTES.md says that the usable documents allow, with missing goods priced as it says. The one that contests most is chosen, and the first in a tie.
 - Nothing is contested unless the listed documents meet each of that defense's requirements, and no more than they back, less any goods that they show were refunded from this payment.
-- With a usable order record, each requirement has a listed terminal record, a listed receipt for this payment alone, or a total with room for what's contested on top of the other payments, less their listed refunds that name no goods.
-- "Refunded" is never more than the usable refunds that name this payment, or that name none or have a number of their own, and have no usable record of several payments. Each of those counts as this payment's, and not as another's too.
+- With a usable order record, a receipt or a parcel for the whole order should back only what's left after the other payments. That's proved for receipts and `whole_order` parcels, and for goods that are priced by a receipt for the whole order. It doesn't hold for goods that are priced by this payment's own receipt: one parcel can then defend two payments.
+- "Refunded" counts only completed refunds that name this payment, name no transaction, or have a number of their own. With a usable order record of several payments, they have to name this one. None counts twice, or for another payment too.
 - A completed refund that names the payment's transaction, and otherwise fits it, is counted whatever its order, unless an approved terminal record that names a transaction, and contradicts the payment, has either number.
-- So is one with another number, the payment's card and an order that the dispute or a usable link gives, if it otherwise fits and the records have no sign of another sale.
-- Every completed refund that NOTES.md ties to the purchase is used, unless it needs a link and none is usable. A dispute is never accepted if this payment's come to more than the issuer deducted, and what's conceded never takes them above the payment.
+- So is one with another number, the payment's card and an order that the dispute or a usable link gives, if it otherwise fits and the case has no other sale's documents. Beside other sales, only the next line is proved.
+- Every completed refund that NOTES.md ties to the purchase is used, unless it needs a link and none is usable.
+- A dispute is never accepted if this payment's usable refunds come to more than the issuer deducted. If anything is conceded, it and those refunds never add up to more than the payment. A refund that's set aside has neither protection.
 
 The list:
 
@@ -193,6 +195,7 @@ Liability:
 Where the proofs stop:
 
 - They're about `judge`, for calls that return. That it never panics is only tested.
+- A document that fits the payment can still be another purchase's. The proofs hold it to the rules in NOTES.md, which miss some cases, such as a receipt with the same transaction number and day, or a refund for a second payment whose records don't clearly name the order. They also take documents with different ids to be different refunds or parcels. [REVIEWS.md](REVIEWS.md) has examples.
 - They hold the code to plain definitions, mainly in [src/matching.stet](src/matching.stet), [src/usability.stet](src/usability.stet), [src/backing.stet](src/backing.stet), [src/goods.stet](src/goods.stet) and [src/amounts.stet](src/amounts.stet). That those say what NOTES.md does is only tested, against a separate model.
 - They compare addresses as the code does. Which spellings are the same address is only tested.
 - A record that contradicts the payment, as by its day or its card, is taken for another purchase's, even if it names the transaction. It has no effect on liability.
