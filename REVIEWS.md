@@ -90,3 +90,76 @@ In these, the shop is told to give back too much:
 - 30,000 random cases, with order records, shared numbers, addresses, all requirements and 12-digit amounts. None panicked. Shuffling the documents changed no amount, the list gave the same amounts when judged alone, the order record was listed only if needed, and a pending refund with its own number changed no other document's reason.
 - JSON that's cut short, doubled, deeply nested or has repeated or unknown fields, fractions and impossible dates: all refused. A byte order mark, line breaks in ids, a link, a folder, a full disk and piping the program into itself were all handled properly.
 - An archive of 100,000 took 0.3 s, and 10,000 refunds with their own numbers 1.5 s. An order record whose payments each have a receipt, a parcel and an address of their own took 1 s for 500, 6 s for 1,000 and 36 s for 2,000. No small shop has such an order, so it isn't counted as a bug.
+
+## 2027-01-09, second review, at f25ea9d
+
+Two more bugs were found, one of them minor. The code hasn't changed since the review above, so its findings stand and aren't repeated. This one looked at the amounts, partial disputes, the other dispute reasons and the library. The dispute and the usual sale are as above, and the usual receipt has a teapot for 60.00 and four mugs for 40.00.
+
+### Bug 4. Another payment's refund covers this payment's lost goods
+
+Two mugs are paid for by T0, cancelled and refunded. T1 then pays for a teapot and two mugs. The teapot arrives, and the mugs are lost:
+
+```json
+{"dispute": {"id": "D1", "reason": "not_received", "filed": "2026-12-01", "amount": 8000,
+  "payment": {"merchant": "shop", "transaction": "T1", "date": "2026-11-10", "card": "4242", "amount": 8000, "currency": "EUR"}},
+ "documents": [
+  {"id": "sale", "date": "2026-11-01", "purchase": {"merchant": "shop", "order": "315"},
+   "details": {"kind": "order", "total": 10000, "payments": [
+     {"transaction": "T0", "date": "2026-11-01", "amount": 2000}, {"transaction": "T1", "date": "2026-11-10", "amount": 8000}]}},
+  {"id": "refund-0", "date": "2026-11-03", "purchase": {"merchant": "shop", "transaction": "T0", "order": "315"},
+   "details": {"kind": "refund", "amount": 2000, "status": "completed", "items": [{"item": "mug", "amount": 2000}]}},
+  {"id": "bill-1", "date": "2026-11-10", "purchase": {"merchant": "shop", "transaction": "T1", "order": "315"},
+   "details": {"kind": "receipt", "total": 8000, "lines": [
+     {"item": "teapot", "quantity": 1, "amount": 6000}, {"item": "mug", "quantity": 2, "amount": 2000}]}},
+  {"id": "box-1", "date": "2026-11-12", "purchase": {"merchant": "shop", "transaction": "T1", "order": "315"},
+   "details": {"kind": "delivery", "status": "delivered", "contents": {"items": [{"item": "teapot", "quantity": 1}]}}},
+  {"id": "box-2", "date": "2026-11-12", "purchase": {"merchant": "shop", "transaction": "T1", "order": "315"},
+   "details": {"kind": "delivery", "status": "lost", "contents": {"items": [{"item": "mug", "quantity": 2}]}}}]}
+```
+
+- **Right:** contest 60.00, and concede 20.00. The cardholder paid 100.00, and got 20.00 back and 60.00 of goods. That's the answer without the order record, or if the refund names no goods, or with one receipt for the whole order.
+- **Got:** contest 80.00, sending `refund-0`, which is from a week before T1 was paid. A dispute of T0 counts the same refund as 20.00 "Refunded", so one refund answers for 40.00.
+
+NOTES.md allows it ("even on a receipt that's this payment's alone"). But the ticket for order records says that such a receipt and its goods "are valued as today", when T0's refund didn't count, and the money doesn't add up. It's apart from bug 1, since no parcel is shared.
+
+### Bug 5. Minor: missing goods are priced above their share, even if it's a whole number of cents
+
+The payment and the dispute are for 12.00. The receipt (T1, order 315) has one line, three mugs for 10.00, and a total of 12.00 with tax. A parcel for order 315 delivered two mugs. A completed refund of 4.00 names T1, and the item "mug" for 4.00.
+
+- **Right:** contest, with 4.00 refunded and 8.00 contested. The missing mug's share of the total is exactly 4.00, so there's no fraction to go to the cardholder.
+- **Got:** contest in part, with 7.99 contested and 0.01 conceded. Without the refund, 4.01 is conceded.
+- It grows with the receipt. With 40 items at 9.99, a total of 479.52 and 20 of them missing, 239.80 is conceded, where half is 239.76.
+
+### More gaps for the owner to decide
+
+README.md, NOTES.md or a ticket allows each of these, and each was seen. In these, the shop is told to give back too much:
+
+- **A double charge that was refunded is accepted, even with an order record.** The record lists T0 and T1 at 100.00 each for a total of 100.00, T0 is refunded in full, and T1 is disputed as `duplicate`. That's contested if the refund names T0 and order 315, and no goods. All 100.00 is conceded:
+  - if the refund also lists the goods, and then nothing is set aside to warn the shop;
+  - if it names only T0, as the refund in examples/missing-parcel.json names only its transaction, or gives a return number;
+  - if there's no refund because T0 was declined, as its terminal record shows.
+- **Goods that aren't paid for yet count as missing.** Three crates cost 300.00, and the record lists two payments of 100.00. Two crates were delivered, and the second payment is conceded in full. Likewise with no record, a payment of 100.00, a receipt for 200.00 and 150.00 delivered, 50.00 is conceded. A test shows that this is meant, but NOTES.md's "the receipt's total, less the missing goods' share" reads as backing all of it.
+- **An earlier approved sale with the number T1 loses a refund that names only T1,** even one from January 2025, on another card. A fully refunded dispute is accepted.
+- **A deposit's refund with its own number, from before the balance was paid, loses the whole order.** With 5.00 refunded that way, a delivered balance of 70.00 goes from "contest" to "accept".
+- **A day's difference loses the case.** The usual sale is accepted if its terminal record is repeated in the next day's batch, or if the dispute dates the payment a day later than the shop does.
+- **Two chip records that differ only in `verification` are both set aside,** so `counterfeit` and `not_authorized` are accepted. So is `counterfeit` if a declined try under T1 that day names order 314 and no card.
+- **An overcharge is paid back twice if its refund names the goods.** A mug is rung up twice, the signed receipt says 90.00, and 10.00 is refunded for "mug". `wrong_amount` concedes another 10.00.
+- **Documents for parts of a sale aren't added up.** With all of it delivered, 40.00 is conceded if there are receipts for 60.00 and 40.00. So it is if the teapot was collected and the mugs were shipped.
+
+In these, the shop contests what it may owe:
+
+- **`deducted_refunds` doesn't keep a refund to another part of the payment,** though NOTES.md says that's how to say so. The teapot arrives chipped, and 40.00 is refunded with no goods named. The mugs are lost, and 40.00 is disputed, with `deducted_refunds` of 40.00. All of it is contested as delivered. That's right if the field means that the issuer took the refund off a claim for 80.00, so its two meanings conflict.
+- **Another customer's parcel is sent,** and 100.00 contested:
+  - if it names T1 and order 400, this sale's documents name no order, and the records show that order 400 was card 1111's, by a later receipt for T1 or an approved record of T2;
+  - if this sale has an order record, and a sale of 20 November reuses order 315 with no transaction. Without the record, it's accepted.
+- **A signed order outranks the payment's own signed slip.** After a deposit of 30.00 on a signed order for 100.00, T1's slip and the order record both say 30.00, and 70.00 is charged. `wrong_amount` is contested in full.
+- **A parcel that went to the old address counts,** though a later receipt under the order record gives a new one.
+- **"Refund not received" is contested in full as a final sale,** though the case has the shop's own failed refund of it.
+
+### What else was tried
+
+- 10,000 orders built from a known answer, with up to three payments, one receipt for the whole order, tax or a discount in whole cents, missing goods, refunds and partial disputes. All gave that answer, and the text agreed with the JSON. No amount changed for another merchant's copies of the documents, for giving the order in the dispute, or for moving all the dates. One more refund never raised what's conceded, and one more parcel never lowered what's contested.
+- About 2,500 cases with one field of the wrong type, out of range, missing or unknown. Each invalid one was refused in one line, with exit code 1. So were UTF-16, bad UTF-8 and order numbers of Unicode spaces.
+- 24 pairs of addresses, with digits in four scripts, found nothing beyond bug 3. Currencies with 0, 3 and 4 decimals print properly.
+- The library, from another project: a case and rules built directly, a case written as JSON and read back, and a refusal.
+- 730 daily payments with receipts and parcels to two addresses, a receipt of 20,000 lines, 100,000 other order records, and 100,000 records that reuse T1 each took under a second.
