@@ -1,8 +1,9 @@
-// When a parcel or a refund is taken to be this payment's, though another has its transaction
-// number.
+// When a parcel, a refund or a receipt is taken to be this payment's, though another has its
+// transaction number.
 import json
 import ./disputes
 import ./order_numbers { accepted, bill, contested, report_on, rules, slip }
+import ./reasons { Defense }
 import ./records { Case, Contents, Credit, Document, Method, Name, Packed, Reference }
 import ./report
 import ./samples { document, march, parcel, refund, terminal }
@@ -182,4 +183,46 @@ test "not even if the link that's listed is all that makes it uncertain" {
       bill: a receipt lists the goods; goods were delivered
     Set aside:
     """)
+}
+
+// Another customer's sale on the payment's day, which the terminal also numbered T1.
+fn their_slip() -> Document {
+  var record = document("other-slip", terminal(), order: "400")
+  record.purchase.card = "1111"
+  record
+}
+
+fn their_bill() -> Document { document("other-bill", bill().details, order: "400") }
+
+test "another customer's receipt isn't sent" {
+  var ours = document("slip", terminal()), collected = their_bill()
+  ours.purchase.card = "4242"
+  if edit collected.details is :receipt(receipt) {
+    receipt.signed = true
+    receipt.handed_over = true
+  }
+
+  var both = rules()
+  both.reasons[0].defenses.push(Defense {
+    name: "Goods were collected",
+    requires: [:handed_over, :signed_receipt],
+  })
+
+  case = Case { dispute: samples.dispute(), documents: [ours, their_slip(), collected] }
+  expect report.as_text(case.dispute, disputes.judge(both, case)) == """
+    Dispute D1: Goods not received, 100.00 EUR
+    Recommendation: accept
+      Refunded:  0.00 EUR
+      Contested: 0.00 EUR
+      Conceded:  100.00 EUR
+    Liable for the card read: the issuer, as the card's chip was read
+    Defenses:
+      Goods were delivered: nothing shows that a receipt lists the goods, or that goods were delivered
+      Goods were collected: nothing shows that the goods were handed over at the counter, or that the cardholder signed a receipt
+    Evidence to send: none
+    Set aside:
+      other-slip: it's for another card
+      other-bill: {shared}
+
+    """
 }
