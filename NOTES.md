@@ -20,6 +20,7 @@
 11. Another payment's refund never counts toward this dispute's "Refunded".
 12. A refund that's taken under a number of its own never causes another document to be set aside.
 13. Only a completed refund counts, and it counts once.
+14. A defense never relies on a receipt that the records show is another card's sale.
 
 ## Other rules
 Matching documents:

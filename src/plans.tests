@@ -99,13 +99,14 @@ pub table Stray  | paper: Paper   | transaction: Name | day: Int | casts_doubt: 
   earlier_parcel | :everything    | "T1"              | 9        | true
 }
 
-// Terminal records from other days that have the payment's transaction number.
+// Other terminal records that have the payment's transaction number.
 pub table Twin   | paper: Paper | day: Int | card: LastFour? | order: Name? | shares_number: Bool {
   other_customer | :chip_for_70 | 13       | "1111"          | none         | true
   same_price     | :keyed       | 11       | "1111"          | none         | true
   same_card      | :chip_for_70 | 14       | "4242"          | none         | true
   no_card        | :chip_for_70 | 21       | none            | none         | true
   day_before     | :chip_for_70 | 9        | none            | none         | true
+  same_day       | :chip        | 10       | "1111"          | "400"        | true
   late_batch     | :keyed       | 11       | "4242"          | none         | false
   turned_down    | :declined    | 11       | "1111"          | none         | false
   // This one shares it too, if the payment is known to be for another order.

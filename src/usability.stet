@@ -225,6 +225,25 @@ pub spec fn usable(dispute: Dispute, documents: [Document]) -> [Document] {
     }
   }
 
+  // Rule 14. If the records show that an order was paid for on another card, by a payment with this
+  // one's number, then only the dispute or the payment's card makes a receipt for it this one's.
+  claim every receipt in result {
+    if receipt.details is :receipt(_) and receipt.purchase.order is not none {
+      every other in documents {
+        if other.details is :terminal(record)
+            and record.approved
+            and other.purchase.merchant == payment.merchant
+            and other.purchase.transaction == payment.transaction
+            and other.purchase.order == receipt.purchase.order
+            and other.date == receipt.date
+            and other.purchase.card is some(card)
+            and card != payment.card {
+          payment.order is not none or receipt.purchase.card == payment.card
+        }
+      }
+    }
+  }
+
   // No declined record or reprint is used, as evidence or as a link. A receipt from another day
   // needs a usable record of its order, and is never from after the filing.
   claim every document in result {

@@ -4,7 +4,7 @@ import sim
 import ./disputes { Verdict }
 import ./matching { Mismatch }
 import ./model
-import ./plans { Plan }
+import ./plans { Plan, Twin }
 import ./reasons { Defense, Reason, Requirement, Rules }
 import ./records {
   Amount, Case, Currency, Details, Dispute, Document, LastFour, ListedPayment, Name, OrderRecord,
@@ -211,6 +211,18 @@ test "a reprint is only set aside" (seed: u64, receipt: Receipt) {
     if Sim.below(2) == 0 { reprint.purchase.card = "4242" }
     if Sim.below(2) == 0 { reprint.purchase.currency = "EUR" }
     plan.expect_only_set_aside(reprint, :wrong_date)
+  })
+}
+
+// Whatever it shows, it mustn't back anything, put the order in doubt or give a parcel's address.
+test "the receipt for another card's sale is only set aside" (seed: u64, receipt: Receipt) {
+  for_plans(seed, drawn => {
+    plan = Plan { ..drawn, twins: drawn.twins + [Twin.same_day] }
+    theirs = samples.document("theirs", :receipt(receipt), order: Twin.same_day.order)
+    plan.expect_only_set_aside(
+      theirs,
+      if plan.gives_order { :other_order } else { :transaction_shared },
+    )
   })
 }
 
