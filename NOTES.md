@@ -28,10 +28,11 @@ Matching documents:
 - Terminal records and receipts are from the payment's day. Refunds and deliveries are from that day or later. An order record widens this, as below.
 - A different amount doesn't make a document another purchase's, since the amount may be what's disputed.
 - A terminal record with no transaction is nobody's. It's set aside and has no bearing on liability. It casts doubt on its order number only if it contradicts the payment.
-- A link is a document that fits the payment, and names both its transaction and an order. A refund is never one, and nor is an uncertain parcel. A declined record can be one, though it's never listed.
+- A link is a document that fits the payment, and names both its transaction and an order. A refund is never one, and nor is an uncertain parcel or another card's receipt. A declined record can be one, though it's never listed.
 - The payment's order is the one that the dispute gives, or else the one that its links give, even those that are set aside. If they give two, the order is in doubt, and every document that names an order is set aside, but for the refunds of the next line.
 - A refund that names the payment's transaction, and otherwise fits it, is this purchase's whatever order it names. The exception is a likely typo: an approved terminal record of another of the shop's transactions has the refund's order, and the dispute or a link gives a different one. That refund is set aside as for another order.
 - An approved terminal record with the payment's merchant and transaction that contradicts the payment shows that the number is shared, unless it differs only in its day and has the payment's amount. Even then it does if it names an order, and a link other than a parcel gives another. Either way it's set aside, and has no bearing on liability.
+- A receipt is another card's if it fits the payment, names its transaction and an order but no card, and an approved terminal record has its merchant, transaction, order and day, and another card. It's set aside for its shared transaction number. That doesn't apply if the dispute gives the order.
 - A refund or a parcel that names a shared number is uncertain if it's from such a record's day or later. A record with another card doesn't count against a document with the payment's card.
 - An uncertain document is used only if it names the payment's order, and that order is neither in doubt nor shared. It then needs no link in the list. Otherwise it's set aside for its shared transaction number, unless it contradicts the payment, as by another order than the dispute gives. This outranks the rule on a refund's order.
 - A document with only an order number is set aside if the merchant has that number on a document that contradicts the payment, or if all that links it was set aside.
@@ -69,7 +70,7 @@ Weighing them:
 - "Charged twice" is defended from this purchase's own documents. The dispute names the order that was already paid, and this purchase's receipt has to be for another. The two are compared exactly, so "#315" is another order than "315". Or else an order record with several payments shows that the amount was due.
 - Liability for the card read is one fixed table, after the usual chip liability shift. The supplied rules only say for which reasons it matters. Online payments and 3-D Secure aren't covered.
 - Declined terminal records are set aside, and so are approved ones that disagree on how the card was read. With none left, liability is unknown.
-- A parcel counts if it was delivered by the day the dispute was filed. If any receipt has an address, the parcel may match any one of the purchase's receipts, and has to match one, apart from case, spacing, commas and periods. A gap between two digits does count. A receipt that only a declined record ties to the payment gives no address. One whose link was set aside for another reason, or that names the transaction and an order that's in doubt, gives its address only if no usable receipt has one. Any other receipt that's set aside gives none.
+- A parcel counts if it was delivered by the day the dispute was filed. If any receipt has an address, the parcel may match any one of the purchase's receipts, and has to match one, apart from case, spacing, commas and periods. A gap between two digits does count. A receipt that only a declined record ties to the payment gives no address. One whose link was set aside for another reason, or that's a link to an order that's in doubt, gives its address only if no usable receipt has one. Any other receipt that's set aside gives none.
 - A completed refund counts even if it came after the dispute.
 - A terminal record or a receipt backs up to its own amount. Of several, the one that backs most is used.
 - A parcel marked `whole_order` backs the whole payment. Otherwise parcels back the receipt's total, less the missing goods' share of it. An item that's on several lines is priced at their average. Fractions go to the cardholder.

@@ -4,6 +4,7 @@
 // numbers are weaker, since shops reuse them and one order can be paid for twice, so one counts
 // only if it leads to this payment and to no other. Terminals reuse transaction numbers too, so
 // from the day that another payment has this one's, a refund or a parcel needs the order as well.
+// Nor does that number tie a receipt for an order that another card paid for under it.
 // An order record widens the purchase to all the days and payments of its order.
 // A refund with a number of its own goes by its order and card, unless it may be another payment's.
 part proofs/matching
@@ -56,16 +57,42 @@ pub spec fn names_both(payment: Payment, document: Document) -> Bool {
     and document.purchase.order is not none
 }
 
+// Whether the document is an approved record of the shop's, with a card that isn't the payment's.
+spec fn is_approved_on_other_card(payment: Payment, document: Document) -> Bool {
+  document.details is :terminal(record)
+    and record.approved
+    and document.purchase.merchant == payment.merchant
+    and document.purchase.card is some(card)
+    and card != payment.card
+}
+
+// Whether the document is a receipt that fits the payment, but is for another card's sale.
+pub spec fn is_strangers(payment: Payment, documents: [Document], document: Document) -> Bool {
+  document.details is :receipt(_)
+    and names_both(payment, document)
+    and document.purchase.card is none
+    and payment.order is none
+    and documents.any(
+      other => is_approved_on_other_card(payment, other)
+        and other.purchase.transaction == document.purchase.transaction
+        and other.purchase.order == document.purchase.order
+        and other.date == document.date
+    )
+}
+
 // Whether the document is a link other than a parcel.
-spec fn is_firm_link(payment: Payment, document: Document) -> Bool {
-  names_both(payment, document) and document.details is not :refund(_) | :delivery(_)
+spec fn is_firm_link(payment: Payment, documents: [Document], document: Document) -> Bool {
+  names_both(payment, document)
+    and document.details is not :refund(_) | :delivery(_)
+    and not is_strangers(payment, documents, document)
 }
 
 // Whether the document names an order, and a link other than a parcel gives another.
 spec fn differs_from_link(payment: Payment, documents: [Document], document: Document) -> Bool {
   document.purchase.order is not none
     and documents.any(
-      link => is_firm_link(payment, link) and link.purchase.order != document.purchase.order
+      link => is_firm_link(payment, documents, link)
+        and link.purchase.order != document.purchase.order
     )
 }
 
@@ -96,8 +123,9 @@ spec fn counts_against(
     and not (on_card and record.purchase.card is some(card) and card != payment.card)
 }
 
-// Whether the document is a refund or a parcel whose transaction number may mean such a payment.
+// Whether the document's transaction number may mean such a payment.
 pub spec fn is_uncertain(payment: Payment, documents: [Document], document: Document) -> Bool {
+  if document.details is :receipt(_) { return is_strangers(payment, documents, document) }
   document.details is :refund(_) | :delivery(_)
     and document.purchase.transaction == payment.transaction
     and documents.any(
@@ -378,10 +406,11 @@ pub spec fn belongs(dispute: Dispute, documents: [Document], document: Document)
   }
 }
 
-// The first days on which other payments had this one's transaction number.
+// What's known of the other payments that had this one's transaction number.
 pub type Reuse {
   since: time.Date?,
-  on_card_since: time.Date?,  // leaves out the records that have another card
+  on_card_since: time.Date?,    // leaves out the records that have another card
+  strangers_orders: Set<Text>,  // those that other cards paid for on the payment's day
 }
 
 pub fn Reuse.of(payment: Payment, documents: [Document]) -> Reuse {
@@ -389,14 +418,42 @@ pub fn Reuse.of(payment: Payment, documents: [Document]) -> Reuse {
     result.covers(payment, document) == is_uncertain(payment, documents, document)
   }
 
+  strangers_orders = Set.of(documents.filter_map(document => strangers_order(payment, document)))
   Reuse {
-    since: first_reuse(payment, documents, false),
-    on_card_since: first_reuse(payment, documents, true),
+    since: first_reuse(payment, strangers_orders, documents, false),
+    on_card_since: first_reuse(payment, strangers_orders, documents, true),
+    strangers_orders,
   }
 }
 
+fn strangers_order(payment: Payment, document: Document) -> Text? {
+  :terminal(record) = document.details else return none
+  if not record.approved or contradiction(payment, document) != :other_card { return none }
+  if document.purchase.transaction is none or document.date != payment.date { return none }
+  try document.purchase.order
+}
+
+fn is_strangers_receipt(payment: Payment, strangers_orders: Set<Text>, document: Document) -> Bool {
+  document.details is :receipt(_)
+    and payment.order is none
+    and document.purchase.card is none
+    and document.purchase.transaction == payment.transaction
+    and contradiction(payment, document) is none
+    and document.purchase.order is some(order)
+    and strangers_orders.has(order)
+}
+
 // With `on_card`, the records that have another card are left out.
-fn first_reuse(payment: Payment, documents: [Document], on_card: Bool) -> time.Date? {
+fn first_reuse(
+  payment: Payment,
+  strangers_orders: Set<Text>,
+  documents: [Document],
+  on_card: Bool,
+) -> time.Date? {
+  proved require every one in documents {
+    is_strangers_receipt(payment, strangers_orders, one) == is_strangers(payment, documents, one)
+  }
+
   claim every other in documents {
     if counts_against(payment, documents, other, on_card) {
       result is some(day) and day <= other.date
@@ -407,8 +464,11 @@ fn first_reuse(payment: Payment, documents: [Document], on_card: Bool) -> time.D
     counts_against(payment, documents, other, on_card) and result == other.date
   }
 
-  linked = documents.first_where(link => links_firmly(payment, link))?.purchase.order
-  has_two = documents.any(link => links_firmly(payment, link) and link.purchase.order != linked)
+  linked =
+    documents.first_where(link => links_firmly(payment, strangers_orders, link))?.purchase.order
+  has_two = documents.any(
+    link => links_firmly(payment, strangers_orders, link) and link.purchase.order != linked
+  )
 
   var first: time.Date? = none
   for other in documents {
@@ -425,13 +485,12 @@ fn first_reuse(payment: Payment, documents: [Document], on_card: Bool) -> time.D
 }
 
 // Parcels are left out, since whether one is a link depends on whether the number was reused.
-fn links_firmly(payment: Payment, document: Document) -> Bool {
-  claim result == is_firm_link(payment, document)
-
+fn links_firmly(payment: Payment, strangers_orders: Set<Text>, document: Document) -> Bool {
   document.details is not :refund(_) | :delivery(_)
     and names_transaction(document)
     and document.purchase.order is not none
     and contradiction(payment, document) is none
+    and not is_strangers_receipt(payment, strangers_orders, document)
 }
 
 fn shows_reuse(payment: Payment, document: Document, has_other_order: Bool) -> Bool {
@@ -447,6 +506,7 @@ fn shows_reuse(payment: Payment, document: Document, has_other_order: Bool) -> B
 
 // Whether the document is uncertain, as its transaction number may mean one of those payments.
 pub fn Reuse.covers(self, payment: Payment, document: Document) -> Bool {
+  if is_strangers_receipt(payment, @strangers_orders, document) { return true }
   since = if document.purchase.card == payment.card { @on_card_since } else { @since }
   since is some(day)
     and document.date >= day

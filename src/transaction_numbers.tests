@@ -226,3 +226,31 @@ test "another customer's receipt isn't sent" {
 
     """
 }
+
+test "a receipt is another card's only if an approved record has all of its numbers and its day" {
+  var near = List.filled(9, their_slip())
+  near[0].details = terminal(approved: false)
+  near[1].details = samples.receipt()
+  near[2].purchase.merchant = "bakery"
+  near[3].purchase.transaction = "T2"
+  near[4].purchase.transaction = none
+  near[5].purchase.order = "401"
+  near[6].purchase.card = "4242"
+  near[7].purchase.card = none
+  near[8].date = march(each(9, 11))
+  expect objection(their_bill(), [near[each(0..9)]]) is none
+}
+
+test "it's this payment's if it has the card or no order, or the dispute gives its order" {
+  var on_card = their_bill(), orderless = their_bill()
+  on_card.purchase.card = "4242"
+  orderless.purchase.order = none
+  expect objection(each(on_card, orderless), [their_slip()]) is none
+  expect objection(their_bill(), [their_slip()], "400") is none
+}
+
+test "another card's receipt doesn't make the payment's own batch record another payment" {
+  var on_card = box()
+  on_card.purchase.card = "4242"
+  expect objection(on_card, [slip(), batch_for("7"), their_slip(), their_bill()]) is none
+}

@@ -37,7 +37,7 @@ pub spec fn gives_address(
   belongs = matching.belongs(dispute, documents, receipt)
   addresses.on_receipt(receipt) is not none
     and if by_order {
-      belongs or matching.names_both(dispute.payment, receipt)
+      belongs or matching.gives_order(dispute.payment, documents, receipt)
     } else {
       belongs and not matching.goes_by_order(dispute.payment, receipt)
     }
@@ -86,11 +86,13 @@ pub spec fn is_usable(dispute: Dispute, documents: [Document], document: Documen
         or went_astray(dispute, documents, document, false)))
 }
 
-// Whether a receipt that names the payment's transaction has an address, be it usable or not.
+// Whether a receipt that names the payment's transaction has an address, be it usable or not, and
+// isn't for another card's sale.
 spec fn names_address(payment: Payment, documents: [Document]) -> Bool {
   any receipt in documents {
     matching.agrees(payment, receipt)
       and receipt.purchase.transaction is not none
+      and not matching.is_strangers(payment, documents, receipt)
       and addresses.on_receipt(receipt) is not none
   }
 }
@@ -216,7 +218,7 @@ pub spec fn usable(dispute: Dispute, documents: [Document]) -> [Document] {
               or (record.amount == payment.amount
                 and (other.purchase.order is none or every link in documents {
                   if link.details is not :refund(_) | :delivery(_)
-                      and matching.names_both(payment, link) {
+                      and matching.gives_order(payment, documents, link) {
                     link.purchase.order == other.purchase.order
                   }
                 })))
