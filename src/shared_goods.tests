@@ -1,0 +1,72 @@
+// Which goods defend this payment's own receipt, when the order's other payments have goods too.
+import ./order_numbers { accepted, bill, box, report_on, slip }
+import ./records {
+  Amount, Contents, Credit, Delivery, Details, Dispute, Document, Line, Name, OrderRecord, Packed,
+  Quantity, Receipt,
+}
+import ./samples { document, listed, march, order_record, parcel, refund }
+
+// Each payment is for two mugs, at 10.00 each.
+fn dispute() -> Dispute {
+  var for_two = samples.dispute(2000)
+  for_two.payment.amount = 2000
+  for_two
+}
+
+fn paid_by(transactions: [Name]) -> Document {
+  payments = transactions.map(one => listed(one, if one == "T1" { 10 } else { 3 }, 2000))
+  Document {
+    ..order_record(),
+    details: :order(OrderRecord { total: 2000 * payments.size, payments }),
+  }
+}
+
+fn paper(take id: Name, take transaction: Name?, take details: Details) -> Document {
+  document(id, details, transaction, "7")
+}
+
+fn sold(quantity: Quantity) -> Details {
+  total: Amount = 1000 * Int(quantity)
+  :receipt(Receipt { total, lines: [Line { item: "mug", quantity, amount: total }] })
+}
+
+fn mugs(quantity: Quantity) -> Contents { :items([Packed { item: "mug", quantity }]) }
+
+fn in_two() -> List<Document> {
+  [paid_by(["T0", "T1"]), paper("bill-0", "T0", sold(2)), paper("bill-1", "T1", sold(2))]
+}
+
+test "the first payment's parcel doesn't defend the second's lost goods" {
+  transaction: Name? = if each(true, false) { "T0" } else { none }
+  first = Document { ..paper("box-0", transaction, parcel(mugs(2))), date: march(5) }
+  lost = paper("box-1", "T1", :delivery(Delivery { status: :lost, contents: mugs(2) }))
+  expect report_on(in_two() + [first, lost], dispute()) == """
+    Dispute D1: Goods not received, 20.00 EUR
+    Recommendation: accept
+      Refunded:  0.00 EUR
+      Contested: 0.00 EUR
+      Conceded:  20.00 EUR
+    Liable for the card read: unknown, as there's no usable terminal record
+    Defenses:
+      Goods were delivered: nothing shows that goods were delivered
+    Evidence to send: none
+    Set aside:
+      box-1: the parcel wasn't delivered
+
+    """
+}
+
+test "a double charge is accepted, though its parcel lists the goods" {
+  var listing =
+    box(:items([Packed { item: "teapot", quantity: 1 }, Packed { item: "mug", quantity: 4 }]))
+  if each(false, true) { listing.purchase.transaction = "T1" }
+  twice = order_record(10_000, [listed("T0", 10, 10_000)])
+  expect report_on([twice, slip(), bill(), listing]) == "{accepted} none\n"
+}
+
+test "another payment's refund doesn't make up for this payment's lost goods" {
+  teapot = box(:items([Packed { item: "teapot", quantity: 1 }]))
+  canceled = paper("back", "T0", refund(2000, [Credit { item: "mug", amount: 2000 }]))
+  record = order_record(12_000, [listed("T0", 3, 2000)])
+  expect report_on([record, canceled, bill(), teapot]).contains("Conceded:  40.00 EUR")
+}
