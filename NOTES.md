@@ -21,6 +21,7 @@
 12. A refund that's taken under a number of its own never causes another document to be set aside.
 13. Only a completed refund counts, and it counts once.
 14. A defense never relies on a receipt that the records show is another card's sale.
+15. Goods that the records show another payment paid for never defend this payment's own receipt.
 
 ## Other rules
 Matching documents:

@@ -126,7 +126,8 @@ pub fn judge(rules: Rules, case: Case) -> Verdict {
   }
 
   // Rule 10. Unless a terminal record or this payment's own receipt meets a requirement, some total
-  // has room for what's contested on top of what the other payments covered.
+  // has room for what's contested on top of what the other payments covered. Pricing a parcel's
+  // goods doesn't meet one.
   claim if succeeds and result.split.contested > 0 {
     list = evidence.documents_of(result.evidence)
     every record in usable {
@@ -409,16 +410,26 @@ spec fn leaves_room(
   every needed in requires {
     any document in list {
       backing.bears_on(dispute, document, needed)
-        and has_room(dispute, whole, document, covered + contested)
+        and has_room(dispute, whole, document, needed, covered + contested)
     }
   }
 }
 
 // Whether the document is for this payment alone, or has a total that's at least the amount.
-spec fn has_room(dispute: Dispute, whole: OrderRecord, document: Document, amount: Int) -> Bool {
+spec fn has_room(
+  dispute: Dispute,
+  whole: OrderRecord,
+  document: Document,
+  needed: Requirement,
+  amount: Int,
+) -> Bool {
   match document.details {
     :terminal(_) => true
-    :receipt(receipt) => backing.is_own_receipt(dispute, document) or amount <= receipt.total
+    :receipt(receipt) => if backing.is_own_receipt(dispute, document) {
+      backing.meets(dispute, document, needed) or whole.payments.size == 1 or amount <= whole.total
+    } else {
+      amount <= receipt.total
+    }
     :delivery(parcel) => parcel.contents == :whole_order and amount <= whole.total
     :order(record) => amount <= record.total
     :refund(_) => false

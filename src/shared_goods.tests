@@ -1,8 +1,10 @@
 // Which goods defend this payment's own receipt, when the order's other payments have goods too.
-import ./order_numbers { accepted, bill, box, report_on, slip }
+import random
+import ./disputes
+import ./order_numbers { accepted, bill, box, report_on, rules, slip }
 import ./records {
-  Amount, Contents, Credit, Delivery, Details, Dispute, Document, Line, Name, OrderRecord, Packed,
-  Quantity, Receipt,
+  Amount, Case, Contents, Credit, Delivery, Details, Dispute, Document, Line, Name, OrderRecord,
+  Packed, Quantity, Receipt,
 }
 import ./samples { document, listed, march, order_record, parcel, refund }
 
@@ -69,4 +71,44 @@ test "another payment's refund doesn't make up for this payment's lost goods" {
   canceled = paper("back", "T0", refund(2000, [Credit { item: "mug", amount: 2000 }]))
   record = order_record(12_000, [listed("T0", 3, 2000)])
   expect report_on([record, canceled, bill(), teapot]).contains("Conceded:  40.00 EUR")
+}
+
+// What's contested if that payment is the one that's disputed.
+fn contested(documents: [Document], take transaction: Name = "T1") -> Int {
+  var disputed = dispute()
+  if transaction != "T1" { disputed.payment.date = march(3) }
+  disputed.payment.transaction = transaction
+  disputes.judge(rules(), Case { dispute: disputed, documents: copy documents }).split.contested
+}
+
+// Each mug of the order arrives, is refunded or is lost, so the right answers are known.
+test "disputes on all of an order's payments never contest more than arrived" (seed: u64) {
+  var rng = random.new(seed)
+  for _ in 0..20 {
+    payers: List<Name> = if rng.below(2) == 0 { ["T0", "T1"] } else { ["T0", "T1", "T2"] }
+    var documents = [paid_by(payers)][..] + payers.map(one => paper("bill {one}", one, sold(2)))
+    var arrived = List.filled(payers.size, 0), named = List.filled(payers.size, 0)
+    for mug in 0..2 * payers.size {
+      at = mug / 2
+      match rng.below(6) {
+        0 => {}
+        1 => documents.push(paper("{mug}", payers[at], refund(1000, [
+          Credit { item: "mug", amount: 1000 },
+        ])))
+        else => {
+          transaction: Name? = if rng.below(2) == 0 { payers[at] } else { none }
+          documents.push(paper("{mug}", transaction, parcel(mugs(1))))
+          arrived[at] += 1000
+          if transaction is not none { named[at] += 1000 }
+        }
+      }
+    }
+
+    // A payment never gets more than its own goods, or less than the parcels that name it.
+    for at, payer in payers {
+      found = contested(documents, payer)
+      expect named[at] <= found <= arrived[at]
+      if arrived.all(value => value == 2000) { expect found == 2000 }
+    }
+  }
 }

@@ -47,6 +47,7 @@ proof fn backing_leaves_room(
   claim if 0 < contested <= backed
       and backing.defends(dispute, sale, list, requires, backed)
       and sale.total == whole.total
+      and sale.has_other_payments == (whole.payments.size >= 2)
       and sale.others == sales.paid_by_others(dispute.payment, whole) {
     leaves_room(dispute, sale, whole, list, requires, contested)
   }
