@@ -76,8 +76,11 @@ Weighing them:
 - A terminal record or a receipt backs up to its own amount. Of several, the one that backs most is used.
 - A parcel marked `whole_order` backs the whole payment. Otherwise parcels back the receipt's total, less the missing goods' share of it. An item that's on several lines is priced at their average. Fractions go to the cardholder.
 - With an order record, receipts and the goods they price are valued against the sum of its payments, this one at the dispute's figure. A `whole_order` parcel is valued as a receipt for the record's total, and so is the record itself for `amount_due`.
-- They back this payment only with what's left after the other payments. Those count as their sum, less their completed refunds' part that names no goods, never below 0. Goods that those refunds name count as refunded goods, even on a receipt that's this payment's alone.
-- A receipt that names the payment's transaction, with a total no higher than the payment, is this payment's alone. Nothing is taken off it, or off its goods, for the other payments.
+- They back this payment only with what's left after the other payments. Those count as their sum, less their completed refunds' part that names no goods, never below 0. Goods that those refunds name count as refunded goods, but not on this payment's own receipt.
+- A receipt that names the payment's transaction, with a total no higher than the payment, is this payment's own. Nothing is taken off its total for the other payments. But with a usable record of several payments, for the goods on it:
+  - No document that names another payment counts them as delivered or refunded.
+  - Parcels that name only the order go first to the goods on each other payment's usable receipts that its own usable parcels didn't deliver, signed for or not. Of one payment's receipts, each item's highest quantity is taken. Its `whole_order` parcel delivers them all. None of these is listed for that, so the list alone may back more.
+  - They never back more than a `whole_order` parcel would.
 - A defense backs as much as its weakest requirement. Defenses aren't added together: the one that contests most is chosen, and the rules' first in a tie. If it's listed twice, only the first is marked as chosen.
 
 Amounts:

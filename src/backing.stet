@@ -6,7 +6,7 @@ import ./amounts { Split }
 import ./goods
 import ./liability
 import ./reasons { Requirement }
-import ./records { Dispute, Document, Packed }
+import ./records { Dispute, Document, Name, Packed }
 import ./sales { Sale }
 
 pub spec fn meets(dispute: Dispute, document: Document, needed: Requirement) -> Bool {
@@ -102,6 +102,19 @@ pub spec fn goods_value(
 ) -> Int {
   :receipt(receipt) = bill.details else return 0
   if not prices_goods(bill) { return 0 }
+  if sale.has_other_payments and is_own_receipt(dispute, bill) {
+    owed = goods.items(receipt.lines).sum(
+      item => goods.owed_for(
+        receipt,
+        item,
+        own_arrived(dispute, sale, documents, needed, item),
+        own_credited(dispute, documents, item),
+      )
+    )
+
+    return min(receipt.total - owed, left_of(dispute, sale, documents, sale.total))
+  }
+
   face_value(dispute, sale, documents, bill) - goods.items(receipt.lines).sum(
     item => goods.owed_for(
       receipt,
@@ -128,6 +141,41 @@ spec fn contents(dispute: Dispute, document: Document, needed: Requirement) -> [
 
 pub spec fn credited(documents: [Document], item: Text) -> Int {
   documents.sum(document => goods.credit_for(amounts.credits(document), item))
+}
+
+// What arrived for this payment: its own parcels' goods, and what the other payments leave of those
+// in the parcels that name no payment.
+pub spec fn own_arrived(
+  dispute: Dispute,
+  sale: Sale,
+  documents: [Document],
+  needed: Requirement,
+  item: Text,
+) -> Int {
+  arrived_under(dispute, documents, needed, item, dispute.payment.transaction)
+    + goods.less_awaited(arrived_under(dispute, documents, needed, item, none), sale.awaited, item)
+}
+
+pub spec fn arrived_under(
+  dispute: Dispute,
+  documents: [Document],
+  needed: Requirement,
+  item: Text,
+  transaction: Name?,
+) -> Int {
+  documents.sum(document => if document.purchase.transaction == transaction {
+    goods.packed_of(contents(dispute, document, needed), item)
+  } else {
+    0
+  })
+}
+
+pub spec fn own_credited(dispute: Dispute, documents: [Document], item: Text) -> Int {
+  documents.sum(document => if document.purchase.transaction == dispute.payment.transaction {
+    goods.credit_for(amounts.credits(document), item)
+  } else {
+    0
+  })
 }
 
 // A defense backs as much as its weakest requirement. An empty `requires` stands for no defense.

@@ -4,7 +4,7 @@ import ./backing
 import ./goods { Tally }
 import ./liability
 import ./reasons { Requirement }
-import ./records { Amount, Dispute, Document, Payment }
+import ./records { Amount, Dispute, Document, Name, Payment }
 import ./sales { Sale }
 
 // Whether the document meets the requirement, for at least a part of the payment.
@@ -135,16 +135,65 @@ pub fn backed(
     if best >= payment.amount { return payment.amount }
   }
 
-  prove every bill in documents {
-    backing.goods_value(dispute, sale, documents, requirement, bill)
-      == value_on(payment, share, bill, tally)
-  }
-
   if has_parcel {
-    best = max(best, delivered_value(payment, share, documents, tally))
+    own = own_goods(dispute, sale, documents, requirement)
+    prove every bill in documents {
+      backing.goods_value(dispute, sale, documents, requirement, bill)
+        == value_on(payment, sale, share, bill, tally, own)
+    }
+
+    best = max(best, delivered_value(payment, sale, share, documents, tally, own))
   }
 
   Amount(min(best, payment.amount))
+}
+
+// The goods that count on this payment's own receipt, if the order has other payments.
+fn own_goods(dispute: Dispute, sale: Sale, documents: [Document], needed: Requirement) -> Tally {
+  claim if sale.has_other_payments {
+    every item: Text {
+      result.arrived_of(item) == backing.own_arrived(dispute, sale, documents, needed, item)
+        and result.credited_for(item) == backing.own_credited(dispute, documents, item)
+    }
+  }
+
+  var tally = Tally.new()
+  if not sale.has_other_payments { return tally }
+  add_parcels(edit tally, dispute, documents, needed, none)
+  tally.withhold(sale.awaited)
+  add_parcels(edit tally, dispute, documents, needed, dispute.payment.transaction)
+  for document in documents {
+    if document.details is :refund(refund)
+        and document.purchase.transaction == dispute.payment.transaction {
+      tally.add_refund(refund.items)
+    }
+  }
+
+  tally
+}
+
+fn add_parcels(
+  edit tally: Tally,
+  dispute: Dispute,
+  documents: [Document],
+  needed: Requirement,
+  transaction: Name?,
+) {
+  claim every item: Text {
+    tally.credited_for(item) == (old tally).credited_for(item)
+      and tally.arrived_of(item)
+        == (old tally).arrived_of(item)
+          + backing.arrived_under(dispute, documents, needed, item, transaction)
+  }
+
+  for document in documents {
+    if document.purchase.transaction == transaction
+        and document.details is :delivery(parcel)
+        and parcel.contents is :items(contents)
+        and shows(dispute, document, needed) {
+      tally.add_parcel(contents)
+    }
+  }
 }
 
 // Works out this payment's share of a total. `covered` is what the other payments count as.
@@ -164,20 +213,38 @@ fn Share.of(payment: Payment, sale: Sale, documents: [Document]) -> Share {
 fn Share.of_order(self, total: Amount) -> i128 { min(i128(total), @all_payments) - @covered }
 
 fn Share.of_receipt(self, payment: Payment, bill: Document, total: Amount) -> i128 {
-  is_own = total <= payment.amount and bill.purchase.transaction == payment.transaction
-  if is_own { total } else { @of_order(total) }
+  if is_own(payment, bill, total) { total } else { @of_order(total) }
 }
 
-fn delivered_value(payment: Payment, share: Share, documents: [Document], tally: Tally) -> i128 {
-  claim result >= 0 and every bill in documents { value_on(payment, share, bill, tally) <= result }
-  claim result == 0 or any bill in documents { value_on(payment, share, bill, tally) == result }
+fn is_own(payment: Payment, bill: Document, total: Amount) -> Bool {
+  total <= payment.amount and bill.purchase.transaction == payment.transaction
+}
+
+// `tally` has all of the order's goods, and `own` has this payment's.
+fn delivered_value(
+  payment: Payment,
+  sale: Sale,
+  share: Share,
+  documents: [Document],
+  tally: Tally,
+  own: Tally,
+) -> i128 {
+  claim result >= 0
+    and every bill in documents { value_on(payment, sale, share, bill, tally, own) <= result }
+  claim result == 0
+    or any bill in documents { value_on(payment, sale, share, bill, tally, own) == result }
 
   var best: i128 = 0
-  for document in documents {
-    if document.details is :receipt(receipt) and goods.is_itemized(receipt) {
-      best =
-        max(best, share.of_receipt(payment, document, receipt.total) - tally.shortfall(receipt))
+  for bill in documents {
+    :receipt(receipt) = bill.details else continue
+    if not goods.is_itemized(receipt) { continue }
+    value = if sale.has_other_payments and is_own(payment, bill, receipt.total) {
+      min(i128(receipt.total) - own.shortfall(receipt), share.of_order(sale.total))
+    } else {
+      share.of_receipt(payment, bill, receipt.total) - tally.shortfall(receipt)
     }
+
+    best = max(best, value)
   }
 
   best
@@ -198,8 +265,20 @@ spec fn by_itself(payment: Payment, sale: Sale, share: Share, document: Document
   }
 }
 
-spec fn value_on(payment: Payment, share: Share, bill: Document, tally: Tally) -> Int {
+spec fn value_on(
+  payment: Payment,
+  sale: Sale,
+  share: Share,
+  bill: Document,
+  tally: Tally,
+  own: Tally,
+) -> Int {
   :receipt(receipt) = bill.details else return 0
   if not backing.prices_goods(bill) { return 0 }
-  share.of_receipt(payment, bill, receipt.total) - tally.owed(receipt, goods.items(receipt.lines))
+  items = goods.items(receipt.lines)
+  if sale.has_other_payments and is_own(payment, bill, receipt.total) {
+    min(receipt.total - own.owed(receipt, items), share.of_order(sale.total))
+  } else {
+    share.of_receipt(payment, bill, receipt.total) - tally.owed(receipt, items)
+  }
 }

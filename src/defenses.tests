@@ -122,14 +122,15 @@ test "goods back what's left after the other payments, unless their receipt is t
   expect contested_with([:delivered], [with_deposit(20_000), larger, teapot]) == 2000
 }
 
-test "a parcel of the whole order is worth the record's total, and no less than its goods" {
+test "a parcel of the whole order is worth the record's total, and its goods are worth no more" {
   whole = document("box", parcel())
   expect contested_with([:delivered], [with_deposit(), whole]) == 10_000
   expect contested_with([:delivered], [with_deposit(7000), whole]) == 2000
   expect contested_with([:delivered], [order_record(7000), whole]) == 7000
 
   goods = [document("own", itemized()), document("part", parcel_of("teapot"))]
-  expect contested_with([:delivered], [with_deposit(7000), whole] + goods) == 6000
+  expect contested_with([:delivered], [with_deposit(7000), whole] + goods) == 2000
+  expect contested_with([:delivered], [order_record(5000), whole] + goods) == 6000
 }
 
 test "the payment counts at the dispute's figure, and its terminal record is its own" {

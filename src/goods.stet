@@ -41,6 +41,22 @@ pub fn Tally.add_refund(edit self, credits: [Credit]) {
   for credit in credits { @credited.get_or_insert(credit.item, 0) += credit.amount }
 }
 
+// Takes these goods off what arrived, as far as that goes.
+pub fn Tally.withhold(edit self, awaited: Map<Text, Int>) {
+  claim every item: Text {
+    @credited_for(item) == (old self).credited_for(item)
+      and @arrived_of(item) == less_awaited((old self).arrived_of(item), awaited, item)
+  }
+
+  for item, quantity in awaited {
+    if edit @arrived.get(item) is some(count) { count = max(count - quantity, 0) }
+  }
+}
+
+pub spec fn less_awaited(arrived: Int, awaited: Map<Text, Int>, item: Text) -> Int {
+  if awaited.get(item) is some(quantity) { max(arrived - quantity, 0) } else { arrived }
+}
+
 pub fn is_itemized(receipt: Receipt) -> Bool { receipt.lines.any(line => line.amount > 0) }
 
 // The items on these lines, once each.

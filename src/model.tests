@@ -3,6 +3,7 @@ import ./amounts { Split }
 import ./liability { Party }
 import ./plans { Ledger, Paper, Plan, Sheet, Stray, Tie }
 import ./reasons { Requirement }
+import ./records { Name }
 
 // The sheets that aren't set aside.
 pub fn counted(plan: Plan) -> List<Sheet> {
@@ -209,9 +210,10 @@ fn backed(plan: Plan, sheets: [Sheet], requirement: Requirement) -> Int {
 // What a terminal record or a receipt backs.
 fn worth(plan: Plan, sheets: [Sheet], sheet: Sheet, requirement: Requirement) -> Int {
   total = face_value(requirement, sheet.paper)
-  is_own = sheet.tie.transaction_id == "T1" and total <= 10_000
-  if is_own { total } else { left_of(plan, sheets, total) }
+  if is_own(sheet, total) { total } else { left_of(plan, sheets, total) }
 }
+
+fn is_own(sheet: Sheet, total: Int) -> Bool { sheet.tie.transaction_id == "T1" and total <= 10_000 }
 
 // What a total for the whole order leaves for this payment.
 fn left_of(plan: Plan, sheets: [Sheet], total: Int) -> Int {
@@ -222,20 +224,53 @@ fn left_of(plan: Plan, sheets: [Sheet], total: Int) -> Int {
 
 fn delivered(plan: Plan, sheets: [Sheet]) -> Int {
   has_everything = sheets.any(sheet => sheet.paper is :everything | :late)
-  teapots = min(copies(sheets, :teapot), 1)
-  mugs = min(3 * copies(sheets, :three_mugs), 4)
-  if teapots + mugs == 0 and not has_everything { return 0 }
+  if goods_in(sheets) == (0, 0) and not has_everything { return 0 }
 
-  var best = if has_everything { left_of(plan, sheets, ledger(plan)?.total else 10_000) } else { 0 }
+  whole_order = left_of(plan, sheets, ledger(plan)?.total else 10_000)
+  var best = if has_everything { whole_order } else { 0 }
   for bill in sheets {
-    // The teapot costs as much as six mugs.
-    mug_price = face_value(:itemized_receipt, bill.paper) / 10
-    mug_refunds = 1000 * copies(sheets, :refund_one_mug)
-    missing = 6 * mug_price * (1 - teapots) + max(mug_price * (4 - mugs) - mug_refunds, 0)
-    best = max(best, worth(plan, sheets, bill, :itemized_receipt) - missing)
+    total = face_value(:itemized_receipt, bill.paper)
+    value = if ledger(plan)?.other is not none and is_own(bill, total) {
+      (teapots, mugs) = goods_in(naming(sheets, "T1"))
+      (loose_teapots, loose_mugs) = goods_in(naming(sheets, none))
+      (their_teapots, their_mugs) = awaited(plan)
+      arrived =
+        (teapots + max(loose_teapots - their_teapots, 0), mugs + max(loose_mugs - their_mugs, 0))
+      min(total - missing(total, arrived, naming(sheets, "T1")), whole_order)
+    } else {
+      worth(plan, sheets, bill, :itemized_receipt) - missing(total, goods_in(sheets), sheets)
+    }
+
+    best = max(best, value)
   }
 
   best
+}
+
+fn naming(sheets: [Sheet], transaction: Name?) -> List<Sheet> {
+  sheets.filter(sheet => sheet.tie.transaction_id == transaction)
+}
+
+// The teapots and the mugs in the parcels.
+fn goods_in(sheets: [Sheet]) -> (Int, Int) {
+  (copies(sheets, :teapot), 3 * copies(sheets, :three_mugs))
+}
+
+// Those that are on T5's receipts and not in its parcels, whatever is listed.
+pub fn awaited(plan: Plan) -> (Int, Int) {
+  theirs = naming(counted(plan), "T5")
+  has_bill = theirs.any(sheet => sheet.paper is :bill | :bill_for_90)
+  if not has_bill or theirs.any(sheet => sheet.paper is :everything | :late) { return (0, 0) }
+  (teapots, mugs) = goods_in(theirs)
+  (max(1 - teapots, 0), max(4 - mugs, 0))
+}
+
+// What's owed on a bill with this total. The teapot costs as much as six mugs.
+fn missing(total: Int, arrived: (Int, Int), refunds: [Sheet]) -> Int {
+  (teapots, mugs) = arrived
+  mug_price = total / 10
+  6 * mug_price * max(1 - teapots, 0)
+    + max(mug_price * (4 - mugs) - 1000 * copies(refunds, :refund_one_mug), 0)
 }
 
 pub fn unmet(plan: Plan, sheets: [Sheet], requires: [Requirement]) -> List<Requirement> {

@@ -210,6 +210,25 @@ pub fn Plan.draw_shipments(edit rng: random.Rng) -> Plan {
   plan
 }
 
+// The same for an order with another payment, which has receipts and parcels too.
+pub fn Plan.draw_installments(edit rng: random.Rng) -> Plan {
+  var plan = Plan.draw_shipments(edit rng)
+  plan.ledger = pick(edit rng, Ledger.all.filter(ledger => ledger.other is not none))
+  plan.defenses[0].requires[1] = pick(edit rng, [Requirement.delivered, :signed_delivery])
+  for _ in 0..6 {
+    paper =
+      pick(edit rng, [Paper.bill, :bill_for_90, :teapot, :teapot, :three_mugs, :refund_one_mug])
+    plan.sheets.push(Sheet {
+      id: "{plan.sheets.size}",
+      paper,
+      tie: pick(edit rng, [Tie.both, :order, :other_payment, :other_payment]),
+      address: if paper.kind == :refund { :blank } else { pick(edit rng, [Address.elm, :oak]) },
+    })
+  }
+
+  plan
+}
+
 fn Sheet.document(self) -> Document {
   var document = samples.document(@id, @paper.details, @tie.transaction_id, @tie.order_id)
   document.date = samples.march(@day())

@@ -1,7 +1,8 @@
 // Which goods defend this payment's own receipt, when the order's other payments have goods too.
 import random
-import ./disputes
+import ./disputes { Verdict }
 import ./order_numbers { accepted, bill, box, report_on, rules, slip }
+import ./reasons { Requirement }
 import ./records {
   Amount, Case, Contents, Credit, Delivery, Details, Dispute, Document, Line, Name, OrderRecord,
   Packed, Quantity, Receipt,
@@ -111,4 +112,59 @@ test "disputes on all of an order's payments never contest more than arrived" (s
       if arrived.all(value => value == 2000) { expect found == 2000 }
     }
   }
+}
+
+fn sent(take transaction: Name?, quantity: Quantity, signed: Bool = false) -> Document {
+  paper("{transaction else "order"} box of {quantity}", transaction, parcel(mugs(quantity), signed))
+}
+
+test "a parcel that names only the order goes first to what the others still await" {
+  expect contested(in_two() + [sent(none, 3)]) == 1000
+  expect contested(in_two() + [sent(none, 2), sent("T0", 1)]) == 1000
+  expect contested(in_two() + [sent(none, 2), sent("T0", 2)]) == 2000
+  expect contested(in_two() + [sent(none, 1), sent("T1", 1)]) == 1000
+  expect contested(in_two() + [sent("T0", 4)]) == 0
+}
+
+test "a payment's receipts count at each item's highest quantity" {
+  expect contested(in_two() + [paper("copy", "T0", sold(each(1, 2))), sent(none, 3)]) == 1000
+
+  line = Line { item: "mug", quantity: 1, amount: 0 }
+  three_lines = paper("copy", "T0", :receipt(Receipt { total: 0, lines: [line, line, line] }))
+  expect contested(in_two() + [three_lines, sent(none, 4)]) == 1000
+}
+
+test "each payment awaits its own goods, whatever another was sent" {
+  bills = in_two()[1..] + [paper("bill-2", "T2", sold(2))]
+  in_three = [paid_by(["T0", "T1", "T2"])][..] + bills
+  expect contested(in_three + [sent(none, 5)]) == 1000
+  expect contested(in_three + [sent(none, 3), sent("T0", 4)]) == 1000
+}
+
+test "without its receipt, another payment's goods go unnoticed" {
+  expect contested([paid_by(["T0", "T1"]), paper("bill-1", "T1", sold(2)), sent(none, 2)]) == 2000
+}
+
+fn verdict_on(requires: [Requirement], documents: [Document]) -> Verdict {
+  var needing = rules()
+  needing.reasons[0].defenses[0].requires = copy requires
+  disputes.judge(needing, Case { dispute: dispute(), documents: copy documents })
+}
+
+fn ids(verdict: Verdict) -> List<Name> { verdict.evidence.map(exhibit => exhibit.document.id) }
+
+test "the others' parcels needn't be signed for, and one signature isn't used twice" {
+  signed = sent(none, 2, signed: true)
+  theirs = each(sent("T0", 2), paper("all", "T0", parcel()))
+  expect verdict_on([:signed_delivery], in_two() + [signed, theirs]).split.contested == 2000
+  expect verdict_on([:signed_delivery], in_two() + [signed, sent(none, 3)]).split.contested == 0
+}
+
+test "the others' receipts and parcels aren't listed for what they await" {
+  expect ids(verdict_on([:delivered], in_two() + [sent("T0", 2), sent(none, 2)]))
+    == ["bill-1", "order box of 2"]
+  expect ids(verdict_on([:delivered], in_two() + [sent(none, 1), sent(none, 3)]))
+    == ["bill-1", "order box of 1", "order box of 3"]
+  expect ids(verdict_on([:delivered], in_two() + [sent(none, 3)]))
+    == ["sale", "bill-1", "order box of 3"]
 }

@@ -56,27 +56,33 @@ test "the generated refunds with a number of their own are often used, and often
   expect used >= 20 and set_aside >= 20
 }
 
+fn expect_as_modeled(plan: Plan) {
+  verdict = plan.judge(plan.documents())
+  counted = model.counted(plan)
+  var used = counted.map(sheet => sheet.id)
+  if model.ledger(plan) is not none { used.push("sale") }
+  expect verdict.set_aside.map(aside => aside.id)
+    == plan.documents().map(one => one.id).filter(id => not used.has(id))
+  expect verdict.liability?.party == model.liable(counted)
+
+  splits = plan.defenses.map(defense => model.split(plan, counted, defense.requires))
+  expect verdict.findings.map(finding => finding.contested) == splits.map(split => split.contested)
+  expect verdict.findings.map(finding => finding.unmet)
+    == plan.defenses.map(defense => model.unmet(plan, counted, defense.requires))
+
+  best = splits.find_where(split => splits.all(other => other.contested <= split.contested))
+    else panic("a plan has a defense")
+  expect verdict.split == splits[best]
+  expect verdict.defense == if splits[best].contested > 0 { plan.defenses[best] } else { none }
+}
+
 test "the verdict matches a plain model" (seed: u64) {
-  for_plans(seed, plan => {
-    verdict = plan.judge(plan.documents())
-    counted = model.counted(plan)
-    var used = counted.map(sheet => sheet.id)
-    if model.ledger(plan) is not none { used.push("sale") }
-    expect verdict.set_aside.map(aside => aside.id)
-      == plan.documents().map(one => one.id).filter(id => not used.has(id))
-    expect verdict.liability?.party == model.liable(counted)
+  for_plans(seed, plan => expect_as_modeled(plan))
+}
 
-    splits = plan.defenses.map(defense => model.split(plan, counted, defense.requires))
-    expect verdict.findings.map(finding => finding.contested)
-      == splits.map(split => split.contested)
-    expect verdict.findings.map(finding => finding.unmet)
-      == plan.defenses.map(defense => model.unmet(plan, counted, defense.requires))
-
-    best = splits.find_where(split => splits.all(other => other.contested <= split.contested))
-      else panic("a plan has a defense")
-    expect verdict.split == splits[best]
-    expect verdict.defense == if splits[best].contested > 0 { plan.defenses[best] } else { none }
-  })
+test "so it does when another payment has goods too" (seed: u64) {
+  var rng = random.new(seed)
+  for _ in 0..20 { expect_as_modeled(Plan.draw_installments(edit rng)) }
 }
 
 fn Plan.expect_just_enough(self) {
