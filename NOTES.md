@@ -67,6 +67,7 @@ Weighing them:
 - A link from an order number to the payment is a requirement of every reason too. It's listed when another listed document has only that number.
 - So is a receipt with a listed parcel's address, if the list would otherwise have only receipts for other addresses.
 - So is another payment's refund, if the amounts depend on it.
+- So are the parcels of another payment whose receipt is listed, if the list alone would otherwise back less. They're listed as `delivered`, even if they're unsigned and the defense needs a signature.
 - The order record is listed only if the rest of the list, judged without it, would lose a document or give other amounts, under the chosen defense or a better one, or if another payment's refund is listed. No other document is listed just to stand in for it as the link. It comes first, as the only link, with the rest in the case's order.
 - "Charged twice" is defended from this purchase's own documents. The dispute names the order that was already paid, and this purchase's receipt has to be for another. The two are compared exactly, so "#315" is another order than "315". Or else an order record with several payments shows that the amount was due.
 - Liability for the card read is one fixed table, after the usual chip liability shift. The supplied rules only say for which reasons it matters. Online payments and 3-D Secure aren't covered.

@@ -15,7 +15,7 @@ import ./usability
 // Whatever its rules list, every reason also requires proof of any refund that's claimed, be it
 // this payment's or an `other_refund` of its order, a `link` from the payment to any order number
 // that other evidence goes by, and a receipt with a parcel's `address` if another receipt would put
-// it in doubt.
+// it in doubt. Likewise, another payment's parcel may have to go with that payment's receipt.
 pub type Purpose = requirement(Requirement) | refund | other_refund | link | address
 
 pub data Exhibit { document: Document, purposes: List<Purpose> }
@@ -85,22 +85,33 @@ pub fn select(
 
   var kept = prune(dispute, sale, reuse, ranked, requires, target), doors = Set<Text>()
   if not addresses.agree(kept) {
-    kept = prune_with_addresses(dispute, sale, reuse, ranked, requires, target)
+    kept = prune_with_addresses(dispute, sale, reuse, ranked, requires, target, false)
+    doors = doors_of(kept)
+  }
+
+  // Without its parcels, another payment's receipt may seem to await this payment's goods.
+  if sale.has_other_payments
+      and defenses.assess(dispute, Sale.of(dispute.payment, kept), kept, requires).contested
+        < target.contested {
+    kept = prune_with_addresses(dispute, sale, reuse, ranked, requires, target, true)
     doors = doors_of(kept)
   }
 
   // What can't be spared has a purpose: it bears on the amounts, or gives an address or the link.
   prove every at in 0..kept.size {
-    is_needed(dispute, sale, reuse, kept, at, requires, target) or vouches(kept[at], doors)
+    is_needed(dispute, sale, reuse, kept, at, requires, target)
+      or vouches(kept[at], doors)
+      or is_others_parcel(dispute, sale, kept[at], requires)
   } by {
-    if not is_needed(dispute, sale, reuse, kept, at, requires, target) {
+    if not is_needed(dispute, sale, reuse, kept, at, requires, target)
+        and not is_others_parcel(dispute, sale, kept[at], requires) {
       prove not addresses.are_consistent(kept.without(at))
       prove any parcel in kept { addresses.went_to(parcel, kept[at]) }
     }
   }
 
   prove every at in 0..kept.size {
-    has_own_purpose(dispute, kept[at], requires, doors)
+    has_own_purpose(dispute, sale, kept[at], requires, doors)
       or (not names_record(kept) and is_only_link(dispute, reuse, kept, at))
   } by {
     needed_has_purpose(dispute, sale, reuse, kept, at, requires, target)
@@ -143,7 +154,7 @@ fn label(
 ) -> List<Exhibit> {
   proved require records_link(dispute, reuse, kept)
   proved require every at in 0..kept.size {
-    has_own_purpose(dispute, kept[at], requires, doors)
+    has_own_purpose(dispute, sale, kept[at], requires, doors)
       or (not names_record(kept) and is_only_link(dispute, reuse, kept, at))
   }
 
@@ -348,7 +359,7 @@ pub spec fn has_no_spare(
   }
 }
 
-// Whether the document is needed, or gives an address that a parcel needs.
+// Whether the document is needed, gives an address that a parcel needs, or goes with its receipt.
 spec fn is_vital(
   dispute: Dispute,
   sale: Sale,
@@ -360,7 +371,40 @@ spec fn is_vital(
 ) -> Bool {
   0 <= at < documents.size
     and (is_needed(dispute, sale, reuse, documents, at, requires, split)
-      or not addresses.are_consistent(documents.without(at)))
+      or not addresses.are_consistent(documents.without(at))
+      or goes_with_receipt(dispute, sale, documents, documents[at], requires))
+}
+
+// Whether the document is another payment's parcel, and that payment has a receipt among these.
+spec fn goes_with_receipt(
+  dispute: Dispute,
+  sale: Sale,
+  documents: [Document],
+  parcel: Document,
+  requires: [Requirement],
+) -> Bool {
+  is_others_parcel(dispute, sale, parcel, requires) and any receipt in documents {
+    receipt.details is :receipt(_) and receipt.purchase.transaction == parcel.purchase.transaction
+  }
+}
+
+// Whether the defense rests on a delivery, and the document delivered another payment's goods.
+fn is_others_parcel(
+  dispute: Dispute,
+  sale: Sale,
+  document: Document,
+  requires: [Requirement],
+) -> Bool {
+  claim result
+    == (backing.meets(dispute, document, :delivered)
+      and amounts.is_anothers(dispute.payment, sale, document)
+      and (requires.has(:delivered) or requires.has(:signed_delivery)))
+
+  sale.has_other_payments
+    and document.purchase.transaction is some(number)
+    and number != dispute.payment.transaction
+    and defenses.shows(dispute, document, :delivered)
+    and requires.any(needed => needed is :delivered | :signed_delivery)
 }
 
 // Whether the document is needed for the amounts, or as the link. Pruning takes the order record to
@@ -390,7 +434,8 @@ pub spec fn serves(
   purpose: Purpose,
 ) -> Bool {
   match purpose {
-    :requirement(needed) => requires.has(needed) and backing.bears_on(dispute, document, needed)
+    :requirement(needed) => (requires.has(needed) and backing.bears_on(dispute, document, needed))
+      or (needed == :delivered and is_others_parcel(dispute, sale, document, requires))
     :refund =>
       document.details is :refund(_) and not amounts.is_anothers(dispute.payment, sale, document)
     :other_refund =>
@@ -429,6 +474,11 @@ fn purposes(
   var found = List<Purpose>()
   for needed in requires {
     if defenses.supports(dispute, document, needed) { _ = found.push_unique(:requirement(needed)) }
+  }
+
+  // It needn't be signed for to show that the signed parcels weren't for that payment.
+  if found.is_empty() and is_others_parcel(dispute, sale, document, requires) {
+    found.push(:requirement(:delivered))
   }
 
   if document.details is :refund(_) {
@@ -516,6 +566,7 @@ fn prune(
 
 // For the rare case in which `prune` keeps a parcel, and only receipts for other addresses. Here
 // leaving out one document can free another that was already tried, so it takes several passes.
+// With `keeps_parcels`, another payment's parcels stay for as long as one of its receipts does.
 fn prune_with_addresses(
   dispute: Dispute,
   sale: Sale,
@@ -523,6 +574,7 @@ fn prune_with_addresses(
   ranked: [Document],
   requires: [Requirement],
   target: Split,
+  keeps_parcels: Bool,
 ) -> List<Document> {
   proved require backing.is_best(dispute, sale, ranked, requires, target)
     and stand_alone(dispute, reuse, ranked)
@@ -541,11 +593,19 @@ fn prune_with_addresses(
       invariant backing.is_best(dispute, sale, kept, requires, target)
         and stand_alone(dispute, reuse, kept)
       invariant kept.size < size_before or every tried in at..kept.size {
-        is_needed(dispute, sale, reuse, kept, tried, requires, target)
-          or not addresses.are_consistent(kept.without(tried))
+        is_vital(dispute, sale, reuse, kept, tried, requires, target)
       }
 
       if at >= kept.size or is_record(kept[at]) { continue }
+      if keeps_parcels
+          and is_others_parcel(dispute, sale, kept[at], requires)
+          and kept.any(
+            one => one.details is :receipt(_)
+              and one.purchase.transaction == kept[at].purchase.transaction
+          ) {
+        continue
+      }
+
       spec before = kept
       document = kept.remove(at)
       if is_linked(dispute, reuse, kept)
@@ -564,7 +624,8 @@ fn prune_with_addresses(
       // they could take an uncertain parcel for their link.
       rest = screening.screen(Case { dispute, documents: copy kept }).usable
       prove addresses.are_consistent(rest) and rest.size <= kept.size
-      if rest.any(one => is_record(one)) == kept.any(one => is_record(one))
+      if not keeps_parcels
+          and rest.any(one => is_record(one)) == kept.any(one => is_record(one))
           and is_linked(dispute, reuse, rest)
           and gives(dispute, sale, rest, requires, target) {
         kept = rest

@@ -168,3 +168,26 @@ test "the others' receipts and parcels aren't listed for what they await" {
   expect ids(verdict_on([:delivered], in_two() + [sent(none, 3)]))
     == ["sale", "bill-1", "order box of 3"]
 }
+
+fn at_door(take paper: Document, take address: Name) -> Document {
+  if edit paper.details is :receipt(receipt) { receipt.ship_to = address }
+  if edit paper.details is :delivery(parcel) { parcel.address = address }
+  paper
+}
+
+// By itself, that receipt would show that the only listed parcel may have been T0's.
+test "but a parcel is, if its payment's receipt is listed and the list would otherwise back less" {
+  documents = [
+    paid_by(["T0", "T1"]),
+    at_door(paper("bill-0", "T0", sold(2)), "1 Elm St"),
+    at_door(paper("bill-1", "T1", sold(2)), "2 Oak St"),
+    at_door(sent("T0", 2), "1 Elm St"),
+    at_door(sent(none, 2, signed: true), "1 Elm St"),
+  ]
+
+  requires = [each(Requirement.delivered, :signed_delivery)]
+  verdict = verdict_on(requires, documents)
+  expect verdict.split.contested == 2000
+  expect verdict.evidence.map(exhibit => exhibit.document) == documents
+  expect verdict.evidence[3].purposes == [:requirement(:delivered)]
+}

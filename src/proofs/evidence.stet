@@ -61,11 +61,13 @@ spec fn is_lean(
 // Whether the document bears on the amounts, gives an address, or is the order record.
 spec fn has_own_purpose(
   dispute: Dispute,
+  sale: Sale,
   document: Document,
   requires: [Requirement],
   doors: Set<Text>,
 ) -> Bool {
   not backing.is_idle(dispute, document, requires)
+    or is_others_parcel(dispute, sale, document, requires)
     or vouches(document, doors)
     or document.details is :order(_)
 }
