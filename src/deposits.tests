@@ -237,8 +237,10 @@ test "a second charge for the whole order wasn't due" {
     """
 }
 
-test "unless the first was refunded" {
-  expect charged_twice([paper("back", date(11, 3), refund(10_000), "T0")]) == """
+test "unless the first was refunded, whether or not the refund names the order" {
+  var back = paper("back", date(11, 3), refund(10_000), "T0")
+  if each(false, true) { back.purchase.order = none }
+  expect charged_twice([back]) == """
     Dispute D1: Charged twice, 100.00 EUR
     Recommendation: contest
       Refunded:  0.00 EUR
