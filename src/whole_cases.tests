@@ -307,6 +307,34 @@ test "it gets the verdict of a refund that names only the order, wherever that o
   })
 }
 
+test "another listed payment's refund gets the same verdict without its order" (
+  seed: u64,
+  refund: Refund,
+  card: LastFour?,
+) {
+  for_plans(seed, plan => {
+    ledger = model.ledger(plan) else return
+    if ledger.other is none { return }
+    named = Document {
+      id: "back",
+      date: samples.march(ledger.other_day + Sim.below(20)),
+      purchase: Reference { merchant: "shop", transaction: "T5", order: "7", card },
+      details: if Sim.below(2) == 0 { :refund(refund) } else { samples.refund(2500) },
+    }
+
+    var bare = copy named
+    bare.purchase.order = none
+    others = plan.documents()
+    at = Sim.below(others.size + 1)
+    var expected = plan.judge(others[..at] + [named] + others[at..])
+    for edit exhibit in expected.evidence {
+      if exhibit.document == named { exhibit.document = bare }
+    }
+
+    expect plan.judge(others[..at] + [bare] + others[at..]) == expected
+  })
+}
+
 test "the documents' order doesn't change the amounts or who is liable" (seed: u64) {
   for_plans(seed, plan => {
     forward = plan.judge(plan.documents())
