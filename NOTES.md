@@ -61,6 +61,7 @@ Order records:
   - A terminal record with another listed payment's transaction and day is set aside as that payment's, whatever else it says. It casts no doubt, and has no bearing on liability.
   - The grace for declined tries runs to the last listed payment's day.
   - With several payments, a refund that names no transaction is set aside for that, whatever else it says. It casts no doubt.
+- With a usable record, a refund that names another listed transaction and no order, from that payment's day on, and no other merchant or currency, is judged as if it named the record's order. It stays set aside if, by its day, an approved terminal record of the shop's has that transaction with another day or order than the record gives.
 
 Weighing them:
 - Proof of a refund is a requirement of every reason, whatever the rules list. So a full refund gives "contest", and a partial one at least "contest in part".

@@ -159,7 +159,11 @@ pub spec fn is_tied(
   not goes_by_order(payment, document)
     or chosen.any(
       link => gives_order(payment, documents, link)
-        and link.purchase.order == document.purchase.order
+        and if document.purchase.order is none {
+          link.details is :order(_)
+        } else {
+          link.purchase.order == document.purchase.order
+        }
     )
 }
 
@@ -297,6 +301,42 @@ spec fn is_listed_payment(payment: Payment, record: Document?, document: Documen
     }
 }
 
+// Whether the document is an approved record of another transaction, and its day or its order
+// isn't what the record gives that transaction.
+spec fn belies_record(payment: Payment, record: Document, document: Document) -> Bool {
+  is_approved_elsewhere(payment, document)
+    and not (record.details is :order(whole)
+      and (document.purchase.order is none or document.purchase.order == record.purchase.order)
+      and any listed in whole.payments {
+        document.purchase.transaction == listed.transaction and document.date == listed.date
+      })
+}
+
+// Whether the document is a refund that names no order, and can only be another listed payment's.
+spec fn refunds_listed_payment(
+  payment: Payment,
+  documents: [Document],
+  record: Document?,
+  refund: Document,
+) -> Bool {
+  opened = record else return false
+  :order(whole) = opened.details else return false
+  stated = refund.purchase
+  refund.details is :refund(_)
+    and stated.order is none
+    and stated.merchant == payment.merchant
+    and stated.transaction != payment.transaction
+    and (stated.currency is none or stated.currency == payment.currency)
+    and (any listed in whole.payments {
+      stated.transaction == listed.transaction and listed.date <= refund.date
+    })
+    and not documents.any(
+      other => belies_record(payment, opened, other)
+        and other.purchase.transaction == stated.transaction
+        and other.date <= refund.date
+    )
+}
+
 // Whether the document is a refund that could be for any of several listed payments.
 spec fn is_vague_refund(record: Document?, document: Document) -> Bool {
   document.details is :refund(_)
@@ -381,6 +421,7 @@ pub spec fn belongs(dispute: Dispute, documents: [Document], document: Document)
   payment = dispute.payment
   record = trusted_record(payment, documents)
   if is_vague_refund(record, document) { return false }
+  if refunds_listed_payment(payment, documents, record, document) { return true }
   if fits_order(payment, record, document) {
     return document.details is not :receipt(_) or document.date <= dispute.filed
   }
@@ -645,6 +686,55 @@ fn is_renumbered(payment: Payment, rivals: Rivals, document: Document) -> Bool {
     and not rivals.transactions.seen_by(stated.transaction, document.date)
 }
 
+// The transactions that the order record lists, and those that were approved for something else.
+type Listed { paid: FirstDays, belied: FirstDays }
+
+spec fn is_listed_of(
+  payment: Payment,
+  documents: [Document],
+  record: Document?,
+  listed: Listed,
+) -> Bool {
+  every refund: Document {
+    listed.has_refund(payment, refund) == refunds_listed_payment(payment, documents, record, refund)
+  }
+}
+
+fn Listed.of(payment: Payment, record: Document?, documents: [Document]) -> Listed {
+  claim is_listed_of(payment, documents, record, result)
+
+  var paid = FirstDays.new(), belied = FirstDays.new()
+  if record is some(opened) and opened.details is :order(whole) {
+    var days = Set<(Name?, time.Date)>()
+    for one in whole.payments {
+      paid.add(one.transaction, one.date)
+      _ = days.add((one.transaction, one.date))
+    }
+
+    for other in documents {
+      stated = other.purchase
+      if is_other_payment(payment, other)
+          and ((stated.order is not none and stated.order != opened.purchase.order)
+            or not days.has((stated.transaction, other.date))) {
+        belied.add(stated.transaction, other.date)
+      }
+    }
+  }
+
+  Listed { paid, belied }
+}
+
+// Whether the document is another listed payment's refund, though it names no order.
+fn Listed.has_refund(self, payment: Payment, document: Document) -> Bool {
+  stated = document.purchase
+  document.details is :refund(_)
+    and stated.order is none
+    and contradiction(payment, document) == :other_transaction
+    and (stated.currency is none or stated.currency == payment.currency)
+    and @paid.seen_by(stated.transaction, document.date)
+    and not @belied.seen_by(stated.transaction, document.date)
+}
+
 // What a case's documents show about the payment's order number.
 type Order = unknown | in_doubt | known(number: Name, is_shared: Bool)
 
@@ -669,7 +759,8 @@ pub type Numbers {
   pub readonly reuse: Reuse,
   rivals: Rivals,
   order: Order,
-  record: Document?,          // the order record, unless it's set aside
+  record: Document?,  // the order record, unless it's set aside
+  listed: Listed,
   paid_elsewhere: Set<Text>,  // the orders that the shop's other transactions were approved for
 }
 
@@ -678,6 +769,7 @@ pub fn Numbers.of(payment: Payment, documents: [Document]) -> Numbers {
   claim are_rivals_of(payment, documents, result.rivals)
   claim is_order_of(payment, documents, result.order)
   claim result.record == trusted_record(payment, documents)
+  claim is_listed_of(payment, documents, result.record, result.listed)
   claim every order: Text {
     result.paid_elsewhere.has(order) == documents.any(
       other => is_approved_elsewhere(payment, other) and other.purchase.order == order
@@ -697,7 +789,8 @@ pub fn Numbers.of(payment: Payment, documents: [Document]) -> Numbers {
   rivals = Rivals.of(payment, orderless, documents)
   order = find_order(payment, reuse, orderless, rivals, fitting, documents)
   record = if order is :known(_, false) { fitting } else { none }
-  Numbers { reuse, rivals, order, record, paid_elsewhere }
+  listed = Listed.of(payment, record, documents)
+  Numbers { reuse, rivals, order, record, listed, paid_elsewhere }
 }
 
 fn is_other_payment(payment: Payment, document: Document) -> Bool {
@@ -815,6 +908,7 @@ fn suggests_another_sale(payment: Payment, document: Document) -> Bool {
 // Returns why the document can't be taken to concern the purchase, or none if it does.
 pub fn mismatch(dispute: Dispute, numbers: Numbers, document: Document) -> Mismatch? {
   payment = dispute.payment
+  if numbers.listed.has_refund(payment, document) { return none }
   match role_under(payment, numbers.record, document) {
     some(:fits) if document.details is :receipt(_) and document.date > dispute.filed =>
       return :wrong_date

@@ -163,7 +163,47 @@ test "another payment's refund may precede this payment, but this one's may not"
   expect outcome(of_order(refund(1), "T0", each(5, 25), "1111")) == (none, false)
   expect outcome(of_order(refund(1), "T0", 2)) == (other_transaction, true)
   expect outcome(of_order(refund(1), "T1", 9)) == (wrong_date, true)
-  expect outcome(document("tried", refund(1), "T0")) == (other_transaction, false)
+}
+
+fn bare(take details: Details, day: Int, take transaction: Name = "T0") -> Document {
+  Document { ..document("tried", details, transaction), date: march(day) }
+}
+
+test "it needn't name the order, from that payment's day on, if it otherwise fits" {
+  expect outcome(bare(refund(1), each(4, 10, 25))) == (none, false)
+  expect outcome(bare(refund(1), 15, "T2")) == (none, false)
+
+  var near = List.filled(7, bare(refund(1), 12))
+  near[0].date = march(3)
+  near[1].purchase.transaction = "T2"
+  near[2].purchase.transaction = "T9"
+  near[3].purchase.currency = "USD"
+  near[4].purchase.order = "R-7"
+  near[5].details = receipt()
+  near[6].details = parcel()
+  expect outcome(near[each(0..7)]) == (other_transaction, false)
+
+  var theirs = bare(refund(1), 12)
+  theirs.purchase.merchant = "bakery"
+  expect outcome(theirs) == ("it's from another merchant", false)
+}
+
+test "that takes a usable record" {
+  stranger = document("stranger", terminal(), "T9", "7")
+  expect objection(bare(refund(1), 12), [in_three(), stranger]) == other_transaction
+}
+
+test "and no approval of that number by its day, with another day or order" {
+  var sales = List.filled(7, Document { ..bare(terminal(), 4), id: "sale of T0" })
+  sales[0].date = march(each(1, 5, 12))
+  sales[1].purchase.order = "8"
+  expect outcome(bare(refund(1), 12), [sales[each(0, 1)]]) == (other_transaction, false)
+
+  sales[2].purchase.order = "7"
+  sales[3].date = march(13)
+  sales[4] = Document { ..sales[1], details: terminal(approved: false) }
+  sales[5].purchase = Reference { ..sales[1].purchase, merchant: "bakery" }
+  expect outcome(bare(refund(1), 12), [sales[each(2..7)]]) == (none, false)
 }
 
 test "a refund has to say which payment it's for, if there are several" {

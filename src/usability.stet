@@ -184,7 +184,8 @@ pub spec fn usable(dispute: Dispute, documents: [Document]) -> [Document] {
         and refund.purchase.transaction is some(number)
         and number != payment.transaction
         and not any record in result {
-          any listed in matching.payments_over(record, refund) { listed.transaction == number }
+          record.details is :order(whole)
+            and any listed in whole.payments { listed.transaction == number }
         } {
       refund.purchase.card == payment.card
         and refund.date >= payment.date
@@ -202,9 +203,32 @@ pub spec fn usable(dispute: Dispute, documents: [Document]) -> [Document] {
     }
   }
 
-  // A transaction number alone isn't enough from the day that another payment was approved with it.
+  // Another transaction's refund that names no order is used only if a usable order record lists
+  // every approval of that number up to its day, and none of them is for another order.
+  claim every refund in result {
+    if refund.purchase.order is none and refund.purchase.transaction != payment.transaction {
+      refund.details is :refund(_) and every other in documents {
+        if other.details is :terminal(slip)
+            and slip.approved
+            and other.purchase.merchant == payment.merchant
+            and other.purchase.transaction == refund.purchase.transaction
+            and other.date <= refund.date {
+          any record in result {
+            record.details is :order(whole)
+              and (other.purchase.order is none or other.purchase.order == record.purchase.order)
+              and any listed in whole.payments {
+                other.purchase.transaction == listed.transaction and other.date == listed.date
+              }
+          }
+        }
+      }
+    }
+  }
+
+  // The payment's number alone isn't enough from the day that another payment was approved with it.
   claim every document in result {
     if document.details is :refund(_) | :delivery(_)
+        and document.purchase.transaction == payment.transaction
         and document.purchase.order is none
         and document.purchase.card is none {
       every other in documents {
