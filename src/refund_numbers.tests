@@ -172,21 +172,43 @@ test "a listed payment's refund to the same card stays that payment's, and keeps
     """
 }
 
+// This report lacks only the lines under "Set aside".
+const refunded_in_part = """
+  Dispute D1: Goods not received, 100.00 EUR
+  Recommendation: contest
+    Refunded:  10.00 EUR
+    Contested: 90.00 EUR
+    Conceded:  0.00 EUR
+  Liable for the card read: the issuer, as the card's chip was read
+  Defenses:
+    Goods were delivered (chosen): contests 90.00 EUR
+  Evidence to send:
+    bill: a receipt lists the goods; goods were delivered; the order was paid for by this payment
+    box: goods were delivered
+    back: money was refunded
+  Set aside:
+  """
+
 test "a delivered order with a small refund is contested" {
-  expect report_on([slip(), bill(), box(), back()]) == """
-    Dispute D1: Goods not received, 100.00 EUR
-    Recommendation: contest
-      Refunded:  10.00 EUR
-      Contested: 90.00 EUR
-      Conceded:  0.00 EUR
-    Liable for the card read: the issuer, as the card's chip was read
-    Defenses:
-      Goods were delivered (chosen): contests 90.00 EUR
-    Evidence to send:
-      bill: a receipt lists the goods; goods were delivered; the order was paid for by this payment
-      box: goods were delivered
-      back: money was refunded
-    Set aside: none
+  expect report_on([slip(), bill(), box(), back()]) == "{refunded_in_part} none\n"
+}
+
+test "so it is if another card's sale had the refund's number that day" {
+  sale = other(terminal(amount: 500), "T9", none, 17, "1111")
+  expect report_on([slip(), bill(), box(), back(), sale]) == """
+    {refunded_in_part}
+      other: {other_transaction}
+
+    """
+}
+
+test "or had it earlier, with a receipt that names no card" {
+  sale = other(terminal(amount: 500), "T9", "12", 1, "1111")
+  old_bill = Document { ..other(receipt(500), "T9", "12", 1), id: "old-bill" }
+  expect report_on([slip(), bill(), box(), back(), sale, old_bill]) == """
+    {refunded_in_part}
+      other: {other_transaction}
+      old-bill: {other_transaction}
 
     """
 }
