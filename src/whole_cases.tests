@@ -307,6 +307,50 @@ test "it gets the verdict of a refund that names only the order, wherever that o
   })
 }
 
+// A sale on another card, with the papers that it left. They name no card, and may name its order.
+fn strangers_sale(number: Name, order: Name, day: Int, papers: [Details]) -> List<Document> {
+  var sale = List<Document>()
+  for at, details in [samples.terminal()][..] + papers {
+    var paper = samples.document("theirs {at}", samples.receipt(), number, order)
+    paper.date = samples.march(day)
+    if details is :order(record) {
+      paper.details = :order(OrderRecord { ..record, payments: [samples.listed(number, day, 500)] })
+    } else {
+      paper.details = details
+      if Sim.below(2) == 0 { paper.purchase.order = none }
+    }
+
+    sale.push(paper)
+  }
+
+  sale[0].purchase.card = "1111"
+  sale
+}
+
+fn is_mismatched(verdict: Verdict, id: Name) -> Bool {
+  verdict.set_aside.any(aside => aside.id == id and aside.objection is :mismatch(_))
+}
+
+test "a sale on another card never stands in its way, whichever numbers they share" (
+  seed: u64,
+  papers: List<Details>,
+) {
+  for_plans(seed, plan => {
+    back = renumbered(samples.refund(2500))
+    number: Name = if Sim.below(2) == 0 { "R1" } else { "R2" }
+    order: Name = if Sim.below(2) == 0 { "12" } else { "7" }
+    sale = strangers_sale(number, order, back.date.day - 9 * Sim.below(2), papers)
+    plain = plan.judge(plan.documents() + [back])
+    verdict = plan.judge(plan.documents() + [back] + sale)
+    expect is_mismatched(verdict, "back") == is_mismatched(plain, "back")
+
+    // With this order, that sale does cast doubt on the documents that name nothing else.
+    if order != "7" {
+      expect Verdict { ..verdict, set_aside: [] } == Verdict { ..plain, set_aside: [] }
+    }
+  })
+}
+
 test "another listed payment's refund gets the same verdict without its order" (
   seed: u64,
   refund: Refund,
