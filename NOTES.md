@@ -49,6 +49,7 @@ Refunds with a number of their own:
   - A receipt that names another transaction, unless it has another card.
   - An order record that lists another payment, whether or not it's usable. Its listed transactions count too.
   - A declined try, a parcel or a refund that names an order, if its transaction went through as in rule 7.
+- But a payment is on other cards if the approved terminal records with its transaction and day show another card, and none shows this payment's. It then never stands in the refund's way, and nor do documents with its transaction and day and no card, an order record of that one payment, or what only went through by it. A receipt or an order record with this payment's card still does, as does an order record of several payments.
 
 Order records:
 - An order record is invalid if it names no order, has no payments, repeats a transaction, or has a payment before its own date.

@@ -200,10 +200,34 @@ pub spec fn went_through(payment: Payment, documents: [Document], document: Docu
     )
 }
 
+// Whether that day's approved records of the transaction show other cards, and not the payment's.
+pub spec fn was_on_other_cards(
+  payment: Payment,
+  documents: [Document],
+  transaction: Name?,
+  day: time.Date,
+) -> Bool {
+  transaction is not none
+    and documents.any(
+      other => is_approved_on_other_card(payment, other)
+        and other.purchase.transaction == transaction
+        and other.date == day
+    )
+    and not documents.any(
+      other => other.details is :terminal(record)
+        and record.approved
+        and other.purchase.merchant == payment.merchant
+        and other.purchase.card == payment.card
+        and other.purchase.transaction == transaction
+        and other.date == day
+    )
+}
+
 // Whether the document shows another of the shop's payments, which may have been on this card.
 spec fn shows_rival(payment: Payment, documents: [Document], document: Document) -> Bool {
   stated = document.purchase
-  may_be_on_card = stated.card is none or stated.card == payment.card
+  is_elsewhere = was_on_other_cards(payment, documents, stated.transaction, document.date)
+  may_be_on_card = stated.card == payment.card or (stated.card is none and not is_elsewhere)
   stated.merchant == payment.merchant and match document.details {
     :terminal(record) if record.approved => may_be_on_card
       and if stated.transaction == payment.transaction {
@@ -215,9 +239,13 @@ spec fn shows_rival(payment: Payment, documents: [Document], document: Document)
     :receipt(_) =>
       may_be_on_card and stated.transaction is some(number) and number != payment.transaction
     :order(record) => any listed in record.payments {
-      listed.transaction != payment.transaction or listed.date != payment.date
+      (listed.transaction != payment.transaction or listed.date != payment.date)
+        and (record.payments.size >= 2
+          or stated.card == payment.card
+          or not was_on_other_cards(payment, documents, listed.transaction, listed.date))
     }
-    :terminal(_) | :refund(_) | :delivery(_) => went_through(payment, documents, document)
+    :terminal(_) | :refund(_) | :delivery(_) =>
+      went_through(payment, documents, document) and not is_elsewhere
   }
 }
 
@@ -584,6 +612,28 @@ fn find_orderless(payment: Payment, documents: [Document]) -> Orderless {
   orderless
 }
 
+// The shop's transactions that were approved only on other cards than the payment's, and their
+// days.
+type OtherCards = Set<(Name?, time.Date)>
+
+fn find_other_cards(payment: Payment, documents: [Document]) -> OtherCards {
+  claim every key: (Name?, time.Date) {
+    result.has(key) == was_on_other_cards(payment, documents, key.0, key.1)
+  }
+
+  var on_card = OtherCards(), elsewhere = OtherCards()
+  for other in documents {
+    :terminal(record) = other.details else continue
+    stated = other.purchase
+    if not record.approved or stated.merchant != payment.merchant { continue }
+    if stated.transaction is none or stated.card is none { continue }
+    key = (stated.transaction, other.date)
+    _ = if stated.card == payment.card { on_card.add(key) } else { elsewhere.add(key) }
+  }
+
+  elsewhere.difference(on_card)
+}
+
 // The numbers of the shop's other payments that a refund to the payment's card could be for.
 type Rivals { transactions: FirstDays, orders: FirstDays }
 
@@ -599,6 +649,7 @@ fn Rivals.of(payment: Payment, orderless: Orderless, documents: [Document]) -> R
   proved require is_orderless_of(payment, documents, orderless)
   claim are_rivals_of(payment, documents, result)
 
+  other_cards = find_other_cards(payment, documents)
   var transactions = FirstDays.new(), orders = FirstDays.new()
   for at, document in documents {
     invariant every number: Name? {
@@ -620,8 +671,9 @@ fn Rivals.of(payment: Payment, orderless: Orderless, documents: [Document]) -> R
       }
     }
 
-    prove is_rival(payment, orderless, document) == shows_rival(payment, documents, document)
-    if not is_rival(payment, orderless, document) { continue }
+    prove is_rival(payment, orderless, other_cards, document)
+      == shows_rival(payment, documents, document)
+    if not is_rival(payment, orderless, other_cards, document) { continue }
     orders.add(document.purchase.order, document.date)
     add_transactions(edit transactions, document)
   }
@@ -655,10 +707,16 @@ fn add_transactions(edit seen: FirstDays, document: Document) {
   }
 }
 
-fn is_rival(payment: Payment, orderless: Orderless, document: Document) -> Bool {
+fn is_rival(
+  payment: Payment,
+  orderless: Orderless,
+  other_cards: OtherCards,
+  document: Document,
+) -> Bool {
   stated = document.purchase
   if stated.merchant != payment.merchant { return false }
-  is_other_card = stated.card is some(card) and card != payment.card
+  is_elsewhere = other_cards.has((stated.transaction, document.date))
+  is_other_card = if stated.card is some(card) { card != payment.card } else { is_elsewhere }
   match document.details {
     :terminal(record) if record.approved => not is_other_card
       and if stated.transaction == payment.transaction {
@@ -668,10 +726,14 @@ fn is_rival(payment: Payment, orderless: Orderless, document: Document) -> Bool 
       }
     :receipt(_) => not is_other_card and contradiction(payment, document) == :other_transaction
     :order(record) => record.payments.any(
-      listed => listed.transaction != payment.transaction or listed.date != payment.date
+      listed => (listed.transaction != payment.transaction or listed.date != payment.date)
+        and (record.payments.size > 1
+          or stated.card == payment.card
+          or not other_cards.has((listed.transaction, listed.date)))
     )
-    :terminal(_) | :refund(_) | :delivery(_) =>
-      stated.order is not none and orderless.has((stated.transaction, document.date))
+    :terminal(_) | :refund(_) | :delivery(_) => stated.order is not none
+      and orderless.has((stated.transaction, document.date))
+      and not is_elsewhere
   }
 }
 

@@ -84,7 +84,7 @@ test "a number that's another payment's isn't the refund's own" {
     other(terminal(), "T9", "7", 10, "4242"),
     other(terminal(), "T9", "8", 17),
     other(terminal(), "T9", none, 2),
-    other(terminal(), "T9", none, 17, "1111"),
+    other(terminal(), "T9", none, 17),
     other(receipt(), "T9", "8"),
     record_of("8", "T9"),
   ]
@@ -137,6 +137,45 @@ test "it is if the order number is shared in any other way" {
     other(refund(1), "T8", "7"),
   ]
   expect outcome(back(), [doubts[each(0..7)]]) == (none, shared)
+}
+
+fn on_other_card(take transaction: Name) -> Document {
+  Document { ..other(terminal(), transaction, none, 12, "1111"), id: "theirs" }
+}
+
+test "a paper goes with another card's payment only by its transaction and day, and with no card" {
+  expect outcome(back(), [on_other_card("T9"), other(receipt(), "T9", "8")]) == (none, none)
+  expect outcome(back(), [on_other_card("T2"), other(receipt(), "T2", "7")]) == (none, shared)
+
+  rivals = [
+    other(receipt(), "T9", "8", 11),
+    other(receipt(), "T2", "7"),
+    other(receipt(), "T9", "8", 12, "4242"),
+    other(terminal(), "T9", "8", 12, "4242"),
+  ]
+  expect outcome(back(), [on_other_card("T9"), rivals[each(0..4)]]) == (other_transaction, shared)
+}
+
+test "only the shop's approved records show that, and none of them may have the payment's card" {
+  cardless = other(receipt(), "T2", "7")
+  var near = List.filled(2, on_other_card("T2"))
+  near[0].details = terminal(approved: false)
+  near[1].purchase.merchant = "bakery"
+  expect outcome(back(), [cardless, near[each(0, 1)]]) == (other_transaction, shared)
+
+  on_ours = Document { ..other(terminal(), "T2", none, 12, "4242"), id: "ours" }
+  expect outcome(back(), [cardless, on_other_card("T2"), on_ours]) == (other_transaction, shared)
+}
+
+test "a try on this card is no payment on it, if it then went through on another" {
+  tried = other(terminal(approved: false), "T2", "7", 12, "4242")
+  expect outcome(back(), [tried, on_other_card("T2")]) == (none, shared)
+}
+
+test "a record of several payments sets it aside, whatever their cards" {
+  in_two = order_record(13_000, [listed("T0", 12, 3000)])
+  expect outcome(back(), [in_two, on_other_card("T0")])
+    == ("it doesn't say which payment was refunded", none)
 }
 
 test "under an order record it's taken only if there's one payment" {

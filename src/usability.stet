@@ -153,6 +153,7 @@ pub spec fn usable(dispute: Dispute, documents: [Document]) -> [Document] {
   }
 
   // That holds too if the approved record has no order, and any other of its records that day does.
+  // A refund with a number of its own isn't one of those.
   claim every document in result {
     if document.purchase.transaction is none {
       every other in documents {
@@ -160,6 +161,7 @@ pub spec fn usable(dispute: Dispute, documents: [Document]) -> [Document] {
             and other.purchase.order == document.purchase.order
             and other.purchase.transaction is some(number)
             and number != payment.transaction
+            and not matching.has_own_number(payment, documents, other)
             and not any record in result {
               any listed in matching.payments_over(record, other) { listed.transaction == number }
             } {
@@ -197,7 +199,9 @@ pub spec fn usable(dispute: Dispute, documents: [Document]) -> [Document] {
               and theirs != payment.transaction
               and other.date <= refund.date
               and (theirs == number or other.purchase.order == refund.purchase.order) {
-            other.purchase.card is some(card) and card != payment.card
+            other.purchase.card != payment.card
+              and (other.purchase.card is not none
+                or matching.was_on_other_cards(payment, documents, theirs, other.date))
           }
         }
     }
@@ -360,13 +364,6 @@ pub spec fn usable(dispute: Dispute, documents: [Document]) -> [Document] {
   kept = documents.filter(document => is_usable(dispute, documents, document))
   prove if matching.trusted_record(payment, documents) is some(record) { kept.has(record) } by {
     trusted_record_is_usable(dispute, documents)
-  }
-
-  // A refund whose transaction went through has another payment's number, so it still casts doubt.
-  prove every one in documents {
-    if matching.has_own_number(payment, documents, one) {
-      not matching.went_through(payment, documents, one)
-    }
   }
 
   prove every parcel in kept {
