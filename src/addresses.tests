@@ -10,6 +10,9 @@ test is_same_door {
   "1\u{a0}Elm St", "1 Elm St"                 => true
   "東京都 港区1", "東京都港区1"               => true
   "Kadıköy 1, İstanbul", "KADIKÖY 1 istanbul" => true
+  "Place de l'Église", "PLACE DE L'EGLISE"    => true
+  "شارع 1، دبي", "شارع 1 دبي"                 => true
+  "北京市，朝阳区1号", "北京市朝阳区1号"      => true
   "1 Elm St", "1 Elm Street"                  => false
   "1 Elm St", "Elm St 1"                      => false
   "1 Elm St", "1 Elm St, Flat 2"              => false

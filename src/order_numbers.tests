@@ -212,3 +212,10 @@ test "a receipt that differs from a reprint in any way casts doubt on the order 
 
     """
 }
+
+test "a parcel's address may be in capitals, which Greek writes without accents" {
+  var addressed = bill(), sent = box()
+  if edit addressed.details is :receipt(paper) { paper.ship_to = "Ερμού 1, Αθήνα" }
+  if edit sent.details is :delivery(label) { label.address = "ΕΡΜΟΥ 1 ΑΘΗΝΑ" }
+  expect report_on([slip(), addressed, sent]) == "{contested} none\n"
+}
