@@ -28,7 +28,20 @@ test "another flat or house number is another door" (a: (u8, u8), b: (u8, u8)) {
   expect is_same_door("Flat {a.0}, {a.1} Elm St.", "FLAT {b.0} {b.1} ELM ST") == (a == b)
 }
 
-const separators: List<Text> = [" ", ",", ".", ". ", "\n", "\u{a0}", "\u{3000}"]
+const separators: List<Text> = [
+  " ",
+  ",",
+  "،",
+  "，",
+  "、",
+  ".",
+  ". ",
+  "。",
+  "．",
+  "\n",
+  "\u{a0}",
+  "\u{3000}",
+]
 
 test "spacing, commas and periods matter only between two digits" (start: Text, end: Text) {
   left = each('k', '7', 'ö', '区', '٧')
@@ -45,6 +58,22 @@ test "every letter is the same in capitals and in small letters" {
     street = "1 {letter}a St"
     expect is_same_door(street, unicode.upper(street))
       and is_same_door(street, unicode.lower(street))
+  }
+}
+
+// Unicode takes each accented letter apart, into a plain one and its marks.
+test "every Latin and Greek letter is the same without its accents, and no other letter is" {
+  for code in 0..0x20000 {
+    letter = Char.of(u32(code)) else continue
+    parts = unicode.nfd("{letter}").char_list()
+    has_marks = parts[1..].any(part => unicode.category(part) == :nonspacing_mark)
+    if not unicode.is_letter(letter) or not has_marks { continue }
+
+    // The iota under a Greek vowel is a letter, which is written out in capitals.
+    plain = if parts.has('\u{345}') { "{parts[0]}ι" } else { "{parts[0]}" }
+    is_accented = unicode.script(letter) is :latin | :greek
+    expect is_same_door("1 {letter}a St", "1 {plain}a St") == is_accented
+    expect is_same_door("1 {letter}a St", unicode.nfd("1 {letter}a St"))
   }
 }
 
