@@ -74,7 +74,7 @@ Weighing them:
 - "Charged twice" is defended from this purchase's own documents. The dispute names the order that was already paid, and this purchase's receipt has to be for another. The two are compared exactly, so "#315" is another order than "315". Or else an order record with several payments shows that the amount was due.
 - Liability for the card read is one fixed table, after the usual chip liability shift. The supplied rules only say for which reasons it matters. Online payments and 3-D Secure aren't covered.
 - Declined terminal records are set aside, and so are approved ones that disagree on how the card was read. With none left, liability is unknown.
-- A parcel counts if it was delivered by the day the dispute was filed. If any receipt has an address, the parcel may match any one of the purchase's receipts, and has to match one, apart from case, spacing, commas and periods. A gap between two digits does count. A receipt that only a declined record ties to the payment gives no address. One whose link was set aside for another reason, or that's a link to an order that's in doubt, gives its address only if no usable receipt has one. Any other receipt that's set aside gives none.
+- A parcel counts if it was delivered by the day the dispute was filed. If any receipt has an address, the parcel may match any one of the purchase's receipts, and has to match one, apart from case, spacing, commas, periods, and accents on Latin and Greek letters. "،", "，" and "、" are commas, and "。" and "．" are periods. A gap between two digits does count, and so do other scripts' marks, and the stroke in a letter such as "ø" or "ł". A receipt that only a declined record ties to the payment gives no address. One whose link was set aside for another reason, or that's a link to an order that's in doubt, gives its address only if no usable receipt has one. Any other receipt that's set aside gives none.
 - A completed refund counts even if it came after the dispute.
 - A terminal record or a receipt backs up to its own amount. Of several, the one that backs most is used.
 - A parcel marked `whole_order` backs the whole payment. Otherwise parcels back the receipt's total, less the missing goods' share of it. An item that's on several lines is priced at their average. Fractions go to the cardholder.

@@ -2,11 +2,14 @@
 import unicode
 import ./records { Document }
 
-// Carriers change an address's case, spacing, commas and periods. Any other difference may be
-// another door, and so may a gap between digits: "Flat 1, 12" isn't "Flat 11, 2".
+// Carriers change an address's case, accents, spacing, commas and periods. Any other difference may
+// be another door, and so may a gap between digits: "Flat 1, 12" isn't "Flat 11, 2".
 fn key(address: Str) -> Text {
   var joined = "", after_digit = false
-  for word in unicode.split_where(address, c => c.is_space() or c is ',' | '.') {
+  for word in unicode.split_where(
+    address,
+    c => c.is_space() or c is ',' | '،' | '，' | '、' | '.' | '。' | '．',
+  ) {
     chars = word.char_list()
     if chars.is_empty() { continue }
     if after_digit and unicode.is_digit(chars[0]) { joined.push(' ') }
@@ -14,8 +17,25 @@ fn key(address: Str) -> Text {
     after_digit = unicode.is_digit(chars[chars.size - 1])
   }
 
-  // Turkish pairs ı with I and i with İ, which `name_key` doesn't.
-  unicode.name_key(joined).replace("ı", "i").replace("i\u{307}", "i")
+  // Turkish pairs ı with I, which `name_key` doesn't.
+  without_accents(unicode.name_key(joined)).replace("ı", "i")
+}
+
+// In scripts other than Latin and Greek, a mark can be a vowel, or make another letter.
+fn without_accents(take text: Text) -> Text {
+  if text.is_ascii() { return text }
+  var plain = "", takes_accents = false
+  for c in unicode.nfd(text).chars {
+    if unicode.category(c) != :nonspacing_mark {
+      takes_accents = unicode.script(c) is :latin | :greek
+    } else if takes_accents {
+      continue
+    }
+
+    plain.push_char(c)
+  }
+
+  plain
 }
 
 pub fn on_receipt(document: Document) -> Text? {

@@ -13,6 +13,8 @@ test is_same_door {
   "Place de l'Église", "PLACE DE L'EGLISE"    => true
   "شارع 1، دبي", "شارع 1 دبي"                 => true
   "北京市，朝阳区1号", "北京市朝阳区1号"      => true
+  "Đường Nguyễn Huệ 1", "ĐUONG NGUYEN HUE 1"  => true
+  "1 कुल मार्ग", "1 कल मार्ग"                    => false
   "1 Elm St", "1 Elm Street"                  => false
   "1 Elm St", "Elm St 1"                      => false
   "1 Elm St", "1 Elm St, Flat 2"              => false
@@ -78,7 +80,7 @@ test "every Latin and Greek letter is the same without its accents, and no other
 }
 
 test "another letter or digit is another door" (start: Text, end: Text) {
-  signs = ['a', 'b', 'ä', '1', '2', '-', '/', '港', '北']
+  signs = ['a', 'b', 'и', 'й', '1', '2', '-', '/', '港', '北']
   a = each(signs)
   b = each(signs)
   expect is_same_door("{start}{a}{end}", "{start}{b}{end}") == (a == b)
