@@ -162,7 +162,13 @@ fn own_goods(dispute: Dispute, sale: Sale, documents: [Document], needed: Requir
   add_parcels(edit tally, dispute, documents, needed, none)
   tally.withhold(sale.awaited)
   add_parcels(edit tally, dispute, documents, needed, dispute.payment.transaction)
-  for document in documents {
+  spec before = tally
+  for at, document in documents {
+    invariant every item: Text {
+      tally.arrived_of(item) == before.arrived_of(item)
+        and tally.credited_for(item) == backing.own_credited(dispute, documents[..at], item)
+    }
+
     if document.details is :refund(refund)
         and document.purchase.transaction == dispute.payment.transaction {
       tally.add_refund(refund.items)

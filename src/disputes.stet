@@ -345,7 +345,8 @@ pub fn judge(rules: Rules, case: Case) -> Verdict {
   prove every link in usable {
     every other in usable {
       if matching.gives_order(dispute.payment, case.documents, link)
-          and matching.goes_by_order(dispute.payment, other) {
+          and matching.goes_by_order(dispute.payment, other)
+          and other.purchase.order is not none {
         link.purchase.order == other.purchase.order
       }
     }
@@ -357,10 +358,32 @@ pub fn judge(rules: Rules, case: Case) -> Verdict {
         == matching.gives_order(dispute.payment, case.documents, one)
   }
 
+  // A refund that goes by no order is another payment's, so the order record is its link.
+  prove every one in sent {
+    if matching.goes_by_order(dispute.payment, one) and one.purchase.order is none {
+      amounts.is_other_refund(dispute.payment, sale, one) and evidence.names_record(sent)
+    }
+  } by {
+    orderless_refund_is_anothers(dispute, sale, case.documents, one)
+  }
+
   prove evidence.has_link(dispute, reuse, sent)
   prove every one in sent { matching.is_tied(dispute.payment, case.documents, sent, one) }
 
   proof readings_agree(dispute, case.documents)
+
+  // Whatever calls the issuer liable rests on a usable terminal record.
+  spec has_liable_slip = any one in usable { backing.meets(dispute, one, :issuer_liable) }
+  prove every exhibit in listed {
+    if exhibit.purposes.has(:requirement(:issuer_liable)) { has_liable_slip }
+  }
+
+  prove every finding in findings {
+    if finding.defense.requires.has(:issuer_liable)
+        and (finding.contested > 0 or not finding.unmet.has(:issuer_liable)) {
+      has_liable_slip
+    }
+  }
 
   Verdict {
     reason,

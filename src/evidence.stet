@@ -60,6 +60,10 @@ pub fn select(
     names_record(documents_of(result))
   }
 
+  claim every one in documents_of(result) {
+    if amounts.is_other_refund(dispute.payment, sale, one) { names_record(documents_of(result)) }
+  }
+
   // Any other link, or an address, is listed only for a listed document that needs it.
   claim every exhibit in result {
     if exhibit.purposes.has(:link) and exhibit.document.details is not :order(_) {
@@ -466,6 +470,7 @@ fn purposes(
   claim every purpose in result { serves(dispute, sale, reuse, document, requires, purpose) }
   claim result.has(:link) == (with_link and matching.is_link(dispute.payment, reuse, document))
   claim result.has(:address) == vouches(document, doors)
+  claim if is_others_parcel(dispute, sale, document, requires) { not result.is_empty() }
   claim (result.has(:refund) or result.has(:other_refund)) == (document.details is :refund(_))
   claim every needed in requires {
     result.has(:requirement(needed)) == backing.bears_on(dispute, document, needed)

@@ -49,7 +49,7 @@ pub fn Tally.withhold(edit self, awaited: Map<Text, Int>) {
   }
 
   for item, quantity in awaited {
-    if edit @arrived.get(item) is some(count) { count = max(count - quantity, 0) }
+    @arrived[item] = max((@arrived.get(item) else 0) - quantity, 0)
   }
 }
 

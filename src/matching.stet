@@ -68,6 +68,16 @@ spec fn is_approved_on_other_card(payment: Payment, document: Document) -> Bool 
 
 // Whether the document is a receipt that fits the payment, but is for another card's sale.
 pub spec fn is_strangers(payment: Payment, documents: [Document], document: Document) -> Bool {
+  opaque
+
+  claim if result {
+    document.details is :receipt(_) and names_both(payment, document) and any other in documents {
+      is_approved_on_other_card(payment, other)
+        and other.purchase.transaction == payment.transaction
+        and other.purchase.order == document.purchase.order
+    }
+  }
+
   document.details is :receipt(_)
     and names_both(payment, document)
     and document.purchase.card is none
@@ -200,6 +210,13 @@ pub spec fn went_through(payment: Payment, documents: [Document], document: Docu
     )
 }
 
+spec fn is_approved_on_card(payment: Payment, document: Document) -> Bool {
+  document.details is :terminal(record)
+    and record.approved
+    and document.purchase.merchant == payment.merchant
+    and document.purchase.card == payment.card
+}
+
 // Whether that day's approved records of the transaction show other cards, and not the payment's.
 pub spec fn was_on_other_cards(
   payment: Payment,
@@ -207,6 +224,8 @@ pub spec fn was_on_other_cards(
   transaction: Name?,
   day: time.Date,
 ) -> Bool {
+  opaque
+
   transaction is not none
     and documents.any(
       other => is_approved_on_other_card(payment, other)
@@ -214,10 +233,7 @@ pub spec fn was_on_other_cards(
         and other.date == day
     )
     and not documents.any(
-      other => other.details is :terminal(record)
-        and record.approved
-        and other.purchase.merchant == payment.merchant
-        and other.purchase.card == payment.card
+      other => is_approved_on_card(payment, other)
         and other.purchase.transaction == transaction
         and other.date == day
     )
@@ -347,6 +363,18 @@ spec fn refunds_listed_payment(
   record: Document?,
   refund: Document,
 ) -> Bool {
+  opaque
+
+  claim if result {
+    refund.details is :refund(_)
+      and refund.purchase.order is none
+      and refund.purchase.transaction != payment.transaction
+      and record?.details is some(:order(whole))
+      and any listed in whole.payments {
+        refund.purchase.transaction == listed.transaction and listed.date <= refund.date
+      }
+  }
+
   opened = record else return false
   :order(whole) = opened.details else return false
   stated = refund.purchase
@@ -622,7 +650,25 @@ fn find_other_cards(payment: Payment, documents: [Document]) -> OtherCards {
   }
 
   var on_card = OtherCards(), elsewhere = OtherCards()
-  for other in documents {
+  for at, other in documents {
+    invariant every key: (Name?, time.Date) {
+      on_card.has(key)
+        == (key.0 is not none and any one in documents[..at] {
+          is_approved_on_card(payment, one)
+            and one.purchase.transaction == key.0
+            and one.date == key.1
+        })
+    }
+
+    invariant every key: (Name?, time.Date) {
+      elsewhere.has(key)
+        == (key.0 is not none and any one in documents[..at] {
+          is_approved_on_other_card(payment, one)
+            and one.purchase.transaction == key.0
+            and one.date == key.1
+        })
+    }
+
     :terminal(record) = other.details else continue
     stated = other.purchase
     if not record.approved or stated.merchant != payment.merchant { continue }
@@ -768,12 +814,36 @@ fn Listed.of(payment: Payment, record: Document?, documents: [Document]) -> List
   var paid = FirstDays.new(), belied = FirstDays.new()
   if record is some(opened) and opened.details is :order(whole) {
     var days = Set<(Name?, time.Date)>()
-    for one in whole.payments {
+    for at, one in whole.payments {
+      invariant every number: Name? {
+        every day: time.Date {
+          paid.seen_by(number, day) == any listed in whole.payments[..at] {
+            number == listed.transaction and listed.date <= day
+          }
+        }
+      }
+
+      invariant every key: (Name?, time.Date) {
+        days.has(key) == any listed in whole.payments[..at] {
+          key.0 == listed.transaction and key.1 == listed.date
+        }
+      }
+
       paid.add(one.transaction, one.date)
       _ = days.add((one.transaction, one.date))
     }
 
-    for other in documents {
+    for at, other in documents {
+      invariant every number: Name? {
+        every day: time.Date {
+          belied.seen_by(number, day) == any one in documents[..at] {
+            belies_record(payment, opened, one)
+              and one.purchase.transaction == number
+              and one.date <= day
+          }
+        }
+      }
+
       stated = other.purchase
       if is_other_payment(payment, other)
           and ((stated.order is not none and stated.order != opened.purchase.order)
@@ -827,7 +897,11 @@ pub type Numbers {
 }
 
 pub fn Numbers.of(payment: Payment, documents: [Document]) -> Numbers {
-  claim result.reuse == Reuse.of(payment, documents)
+  claim identical(result.reuse, Reuse.of(payment, documents))
+  claim every document: Document {
+    result.reuse.covers(payment, document) == is_uncertain(payment, documents, document)
+  }
+
   claim are_rivals_of(payment, documents, result.rivals)
   claim is_order_of(payment, documents, result.order)
   claim result.record == trusted_record(payment, documents)
@@ -1103,6 +1177,15 @@ pub proof fn matching_is_exact(dispute: Dispute, documents: [Document], document
 
   spec payment = dispute.payment
   spec numbers = Numbers.of(payment, documents)
+  prove numbers.listed.has_refund(payment, document)
+    == refunds_listed_payment(payment, documents, numbers.record, document)
+  prove numbers.reuse.covers(payment, document) == is_uncertain(payment, documents, document)
+  prove if is_strangers(payment, documents, document) {
+    not belongs(dispute, documents, document)
+  } by {
+    stranger_is_left_out(dispute, documents, document)
+  }
+
   prove if is_listed_payment(payment, numbers.record, document) {
     not belongs(dispute, documents, document)
   }
@@ -1128,21 +1211,35 @@ pub proof fn noise_changes_nothing(dispute: Dispute, documents: [Document], docu
   noise_shares_no_number(payment, documents)
   noise_casts_no_doubt(payment, documents)
   noise_is_no_rival(payment, documents)
+  approvals_decide(payment, documents, rest)
   prove every one in documents {
     if gives_order(payment, documents, one) { rest.has(one) }
   }
 
   prove is_order_of(payment, documents, Numbers.of(payment, rest).order)
   prove Numbers.of(payment, documents).order == Numbers.of(payment, rest).order
+  spec noisy = Numbers.of(payment, documents)
+  spec quiet = Numbers.of(payment, rest)
+  prove noisy.record == quiet.record
+  prove noisy.listed.has_refund(payment, document) == quiet.listed.has_refund(payment, document)
+  prove noisy.reuse.covers(payment, document) == quiet.reuse.covers(payment, document)
+  prove is_renumbered(payment, noisy.rivals, document)
+    == is_renumbered(payment, quiet.rivals, document)
+  prove noisy.rivals.orders.seen_by(document.purchase.order, document.date)
+    == quiet.rivals.orders.seen_by(document.purchase.order, document.date)
+  prove every order: Text {
+    noisy.paid_elsewhere.has(order) == quiet.paid_elsewhere.has(order)
+  }
 }
 
 // Nor does noise change which documents are uncertain.
 pub proof fn noise_shares_no_number(payment: Payment, documents: [Document]) {
   spec rest = documents.filter(other => not is_noise(payment, documents, other))
 
-  claim Reuse.of(payment, documents) == Reuse.of(payment, rest)
+  claim identical(Reuse.of(payment, documents), Reuse.of(payment, rest))
 
   noise_is_no_link(payment, documents)
+  strangers_orders_stay(payment, documents, documents)
 
   // Only an approved record shares the number, and none of those is noise.
   prove every one in documents {

@@ -30,6 +30,11 @@ spec fn tallies_cover(
   every item: Text {
     arrived(dispute, fewer, needed, item) <= arrived(dispute, more, needed, item)
       and credited(fewer, item) <= credited(more, item)
+      and own_credited(dispute, fewer, item) <= own_credited(dispute, more, item)
+      and arrived_under(dispute, fewer, needed, item, none)
+        <= arrived_under(dispute, more, needed, item, none)
+      and arrived_under(dispute, fewer, needed, item, dispute.payment.transaction)
+        <= arrived_under(dispute, more, needed, item, dispute.payment.transaction)
   }
 }
 
@@ -64,6 +69,30 @@ proof fn goods_keep_value(
         credited(fewer, item),
         arrived(dispute, more, needed, item),
         credited(more, item),
+      )
+    }
+
+    prove every item in goods.items(receipt.lines) {
+      goods.owed_for(
+        receipt,
+        item,
+        own_arrived(dispute, sale, more, needed, item),
+        own_credited(dispute, more, item),
+      )
+        <= goods.owed_for(
+          receipt,
+          item,
+          own_arrived(dispute, sale, fewer, needed, item),
+          own_credited(dispute, fewer, item),
+        )
+    } by {
+      goods.more_leaves_less_owed(
+        receipt,
+        item,
+        own_arrived(dispute, sale, fewer, needed, item),
+        own_credited(dispute, fewer, item),
+        own_arrived(dispute, sale, more, needed, item),
+        own_credited(dispute, more, item),
       )
     }
   }
@@ -168,12 +197,23 @@ pub proof fn order_is_ignored(
   prove every needed in requires {
     every item: Text {
       arrived(dispute, a, needed, item) == arrived(dispute, b, needed, item)
+        and every transaction: Name? {
+          arrived_under(dispute, a, needed, item, transaction)
+            == arrived_under(dispute, b, needed, item, transaction)
+        }
     }
   }
 
-  prove every item: Text { credited(a, item) == credited(b, item) }
+  prove every item: Text {
+    credited(a, item) == credited(b, item)
+      and own_credited(dispute, a, item) == own_credited(dispute, b, item)
+  }
+
+  prove covers(dispute, sale, a, b, requires) and covers(dispute, sale, b, a, requires)
 
   cover_justifies(dispute, sale, b, a, requires, split)
+  spec more = at_stake(dispute, sale, b, split) + 1
+  cover_defends(dispute, sale, a, b, requires, more, at_stake(dispute, sale, a, split) + 1)
 }
 
 pub proof fn best_is_unique(

@@ -119,3 +119,25 @@ proof fn readings_agree(dispute: Dispute, documents: [Document]) {
     }
   }
 }
+
+proof fn orderless_refund_is_anothers(
+  dispute: Dispute,
+  sale: Sale,
+  documents: [Document],
+  one: Document,
+) {
+  spec usable = usability.usable(dispute, documents)
+
+  require has_one_record(dispute.payment, documents)
+  require sale.has_other_payments
+    == (usable.first_where(other => other.details is :order(_))?.details is some(:order(whole))
+      and whole.payments.size >= 2)
+
+  claim if usable.has(one)
+      and matching.goes_by_order(dispute.payment, one)
+      and one.purchase.order is none {
+    amounts.is_other_refund(dispute.payment, sale, one)
+  }
+
+  refunds_are_this_payments(dispute, sale, documents)
+}

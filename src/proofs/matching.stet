@@ -16,6 +16,8 @@ pub proof fn noise_casts_no_doubt(payment: Payment, documents: [Document]) {
   claim trusted_record(payment, documents) == trusted_record(payment, rest)
 
   noise_is_no_link(payment, documents)
+  approvals_decide(payment, documents, rest)
+  noise_is_no_rival(payment, documents)
 
   prove every one: Document {
     is_uncertain(payment, documents, one) == is_uncertain(payment, rest, one)
@@ -47,6 +49,61 @@ pub proof fn noise_is_no_link(payment: Payment, documents: [Document]) {
   claim every one: Document {
     differs_from_link(payment, documents, one) == differs_from_link(payment, rest, one)
   }
+
+  claim have_same_approvals(documents, rest)
+
+  approvals_decide(payment, documents, rest)
+}
+
+pub spec fn have_same_approvals(more: [Document], rest: [Document]) -> Bool {
+  (every one in rest { more.has(one) }) and every one in more {
+    if one.details is :terminal(record) and record.approved { rest.has(one) }
+  }
+}
+
+// These go by the approved terminal records alone.
+pub proof fn approvals_decide(payment: Payment, more: [Document], rest: [Document]) {
+  require have_same_approvals(more, rest)
+
+  claim every one: Document {
+    is_strangers(payment, more, one) == is_strangers(payment, rest, one)
+  }
+
+  claim every number: Name? {
+    every day: time.Date {
+      was_on_other_cards(payment, more, number, day)
+        == was_on_other_cards(payment, rest, number, day)
+    }
+  }
+
+  claim every record: Document? {
+    every one: Document {
+      refunds_listed_payment(payment, more, record, one)
+        == refunds_listed_payment(payment, rest, record, one)
+    }
+  }
+}
+
+proof fn strangers_orders_stay(payment: Payment, noisy: [Document], documents: [Document]) {
+  claim documents.filter_map(document => strangers_order(payment, document))
+    == documents
+      .filter(other => not is_noise(payment, noisy, other))
+      .filter_map(document => strangers_order(payment, document))
+
+  if documents.last() is some(last) {
+    strangers_orders_stay(payment, noisy, documents[..documents.size - 1])
+  }
+}
+
+// The other card's record shares the receipt's order too.
+pub proof fn stranger_is_left_out(dispute: Dispute, documents: [Document], receipt: Document) {
+  spec payment = dispute.payment
+
+  require is_strangers(payment, documents, receipt)
+
+  claim not belongs(dispute, documents, receipt)
+
+  prove receipt.purchase.order is some(order) and is_used_elsewhere(payment, documents, order)
 }
 
 proof fn first_record_stays(payment: Payment, noisy: [Document], documents: [Document]) {
@@ -82,7 +139,7 @@ pub proof fn other_number_is_listed_or_own(
   }
 }
 
-proof fn noise_is_no_rival(payment: Payment, documents: [Document]) {
+pub proof fn noise_is_no_rival(payment: Payment, documents: [Document]) {
   spec rest = documents.filter(other => not is_noise(payment, documents, other))
 
   claim every refund: Document {
@@ -90,6 +147,7 @@ proof fn noise_is_no_rival(payment: Payment, documents: [Document]) {
       and has_rival(payment, documents, refund) == has_rival(payment, rest, refund)
   }
 
+  approvals_decide(payment, documents, rest)
   prove every one in documents {
     shows_rival(payment, documents, one) == shows_rival(payment, rest, one)
   }
@@ -123,6 +181,7 @@ pub proof fn refund_changes_no_match(
       and gives_order(payment, more, one) == gives_order(payment, rest, one)
   }
 
+  approvals_decide(payment, more, rest)
   prove every one: Document {
     differs_from_link(payment, more, one) == differs_from_link(payment, rest, one)
       and went_through(payment, more, one) == went_through(payment, rest, one)

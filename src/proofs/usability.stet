@@ -37,7 +37,9 @@ proof fn parcel_has_receipt(dispute: Dispute, documents: [Document], parcel: Doc
 
   // With a usable link, the order isn't in doubt.
   prove every receipt in documents {
-    if is_linked and receipt.details is :receipt(_) and matching.names_both(payment, receipt) {
+    if is_linked
+        and receipt.details is :receipt(_)
+        and matching.gives_order(payment, documents, receipt) {
       matching.belongs(dispute, documents, receipt)
     }
   }
@@ -85,6 +87,8 @@ proof fn noise_changes_no_flaw(dispute: Dispute, documents: [Document], document
 
   matching.noise_is_no_link(payment, documents)
   matching.noise_casts_no_doubt(payment, documents)
+  matching.noise_is_no_rival(payment, documents)
+  matching.approvals_decide(payment, documents, rest)
 
   prove every one in documents {
     matching.belongs(dispute, documents, one) == matching.belongs(dispute, rest, one)
