@@ -1,6 +1,11 @@
 // Prices the goods on a receipt that neither arrived nor were refunded.
 import ./records { Credit, Line, Packed, Receipt }
 
+// How many there are of each item.
+pub type Counts = Map<Text, Int>
+
+pub spec fn count_in(counts: Counts, item: Text) -> Int { counts.get(item) else 0 }
+
 // For each item, how many arrived and how much was refunded.
 pub type Tally { arrived: Map<Text, Int>, credited: Map<Text, i128> }
 
@@ -42,7 +47,7 @@ pub fn Tally.add_refund(edit self, credits: [Credit]) {
 }
 
 // Takes these goods off what arrived, as far as that goes.
-pub fn Tally.withhold(edit self, awaited: Map<Text, Int>) {
+pub fn Tally.withhold(edit self, awaited: Counts) {
   claim every item: Text {
     @credited_for(item) == (old self).credited_for(item)
       and @arrived_of(item) == less_awaited((old self).arrived_of(item), awaited, item)
@@ -53,7 +58,7 @@ pub fn Tally.withhold(edit self, awaited: Map<Text, Int>) {
   }
 }
 
-pub spec fn less_awaited(arrived: Int, awaited: Map<Text, Int>, item: Text) -> Int {
+pub spec fn less_awaited(arrived: Int, awaited: Counts, item: Text) -> Int {
   if awaited.get(item) is some(quantity) { max(arrived - quantity, 0) } else { arrived }
 }
 
@@ -66,7 +71,7 @@ pub spec fn items(lines: [Line]) -> [Text] {
   if before.has(last.item) { before } else { before + [last.item] }
 }
 
-spec fn quantity_of(lines: [Line], item: Text) -> Int {
+pub spec fn quantity_of(lines: [Line], item: Text) -> Int {
   claim result >= 0
 
   lines.sum(line => if line.item == item { line.quantity } else { 0 })

@@ -1,14 +1,11 @@
 // The order that a payment was for, as far as the amounts depend on it.
-import ./records { Amount, Document, ListedPayment, OrderRecord, Payment }
+import ./goods { Counts, count_in }
+import ./records { Amount, Document, Line, ListedPayment, OrderRecord, Packed, Payment }
 
 // `others` is the sum of the order's other payments, which may be 0 even if it has some.
 // `awaited` has the goods on their receipts that their own parcels didn't deliver.
-pub data Sale {
-  total: Amount,
-  others: i128,
-  has_other_payments: Bool,
-  awaited: Map<Text, Int> = Map(),
-} where others >= 0
+pub data Sale { total: Amount, others: i128, has_other_payments: Bool, awaited: Counts = Counts() }
+  where others >= 0
 
 // With no order record, the payment is taken to be for the whole order.
 pub fn Sale.of(payment: Payment, usable: [Document]) -> Sale {
@@ -16,6 +13,9 @@ pub fn Sale.of(payment: Payment, usable: [Document]) -> Sale {
     result.total == record.total
       and result.others == paid_by_others(payment, record)
       and result.has_other_payments == (record.payments.size >= 2)
+      and every item: Text {
+        count_in(result.awaited, item) == awaited_of(payment, record.payments, usable, item)
+      }
   } else {
     result.total == payment.amount and result.others == 0 and not result.has_other_payments
   }
@@ -27,7 +27,7 @@ pub fn Sale.of(payment: Payment, usable: [Document]) -> Sale {
       total: record.total,
       others,
       has_other_payments: record.payments.size > 1,
-      awaited: awaited_by_others(payment, usable),
+      awaited: awaited_by_others(payment, record.payments, usable),
     }
   }
 
@@ -44,36 +44,126 @@ pub spec fn paid_by_others(payment: Payment, record: OrderRecord) -> Int {
     .sum(listed => listed.amount)
 }
 
-// One payment's parcels never make up for another's goods.
-fn awaited_by_others(payment: Payment, usable: [Document]) -> Map<Text, Int> {
-  theirs =
-    usable.filter(one => one.purchase.transaction is some(number) and number != payment.transaction)
+// How many of the item the other payments bought, and their own parcels didn't deliver. One
+// payment's parcels never make up for another's goods.
+pub spec fn awaited_of(
+  payment: Payment,
+  payments: [ListedPayment],
+  usable: [Document],
+  item: Text,
+) -> Int {
+  payments.sum(listed => if listed.transaction == payment.transaction {
+    0
+  } else {
+    undelivered_of(usable.filter(one => one.purchase.transaction == listed.transaction), item)
+  })
+}
 
-  var awaited = Map<Text, Int>()
-  for _, documents in theirs.group_by(one => one.purchase.transaction) {
-    for item, quantity in undelivered(documents) { awaited.get_or_insert(item, 0) += quantity }
+// The documents are one payment's. Its receipts may repeat each other, so they aren't added up.
+spec fn undelivered_of(documents: [Document], item: Text) -> Int {
+  if documents.any(one => has_everything(one)) { return 0 }
+  max(most_sold(documents, item) - documents.sum(one => packed_in(one, item)), 0)
+}
+
+spec fn has_everything(document: Document) -> Bool {
+  document.details is :delivery(parcel) and parcel.contents == :whole_order
+}
+
+spec fn most_sold(documents: [Document], item: Text) -> Int {
+  claim result >= 0
+
+  last = documents.last() else return 0
+  sold = if last.details is :receipt(receipt) { goods.quantity_of(receipt.lines, item) } else { 0 }
+  max(most_sold(documents[..documents.size - 1], item), sold)
+}
+
+spec fn packed_in(document: Document, item: Text) -> Int {
+  claim result >= 0
+
+  :delivery(parcel) = document.details else return 0
+  if parcel.contents is :items(contents) { goods.packed_of(contents, item) } else { 0 }
+}
+
+fn awaited_by_others(payment: Payment, payments: [ListedPayment], usable: [Document]) -> Counts {
+  claim every item: Text {
+    count_in(result, item) == awaited_of(payment, payments, usable, item)
+  }
+
+  groups = usable.group_by(one => one.purchase.transaction)
+  var awaited = Counts()
+  for at, listed in payments {
+    invariant every item: Text {
+      count_in(awaited, item) == awaited_of(payment, payments[..at], usable, item)
+    }
+
+    if listed.transaction == payment.transaction { continue }
+    documents = groups.get(listed.transaction) else continue
+    prove documents == usable.filter(one => one.purchase.transaction == listed.transaction)
+    add_counts(edit awaited, undelivered(documents))
   }
 
   awaited
 }
 
-// The documents are one payment's. Its receipts may repeat each other, so they aren't added up.
-fn undelivered(documents: [Document]) -> Map<Text, Int> {
-  var left = Map<Text, Int>()
-  for document in documents {
-    :receipt(receipt) = document.details else continue
-    var sold = Map<Text, Int>()
-    for line in receipt.lines { sold.get_or_insert(line.item, 0) += line.quantity }
-    for item, quantity in sold { left[item] = max(left.get(item) else 0, quantity) }
+fn add_counts(edit total: Counts, more: Counts) {
+  claim every item: Text {
+    count_in(total, item) == count_in(old total, item) + count_in(more, item)
   }
 
-  for document in documents {
-    :delivery(parcel) = document.details else continue
-    :items(contents) = parcel.contents else return Map()
-    for packed in contents {
-      if edit left.get(packed.item) is some(count) { count = max(count - packed.quantity, 0) }
+  for item, quantity in more { total.get_or_insert(item, 0) += quantity }
+}
+
+fn undelivered(documents: [Document]) -> Counts {
+  claim every item: Text { count_in(result, item) == undelivered_of(documents, item) }
+
+  var left = Counts()
+  for at, document in documents {
+    invariant every item: Text { count_in(left, item) == most_sold(documents[..at], item) }
+
+    if document.details is :receipt(receipt) { raise_to(edit left, receipt.lines) }
+  }
+
+  for at, document in documents {
+    invariant every item: Text {
+      count_in(left, item)
+        == max(most_sold(documents, item) - documents[..at].sum(one => packed_in(one, item)), 0)
     }
+
+    invariant not documents[..at].any(one => has_everything(one))
+
+    :delivery(parcel) = document.details else continue
+    :items(contents) = parcel.contents else return Counts()
+    take_off(edit left, contents)
   }
 
   left
+}
+
+fn raise_to(edit counts: Counts, lines: [Line]) {
+  claim every item: Text {
+    if count_in(old counts, item) >= 0 {
+      count_in(counts, item) == max(count_in(old counts, item), goods.quantity_of(lines, item))
+    }
+  }
+
+  var sold = Counts()
+  for at, line in lines {
+    invariant every item: Text { count_in(sold, item) == goods.quantity_of(lines[..at], item) }
+
+    sold.get_or_insert(line.item, 0) += line.quantity
+  }
+
+  for item, quantity in sold { counts[item] = max(counts.get(item) else 0, quantity) }
+}
+
+fn take_off(edit counts: Counts, contents: [Packed]) {
+  claim every item: Text {
+    if count_in(old counts, item) >= 0 {
+      count_in(counts, item) == max(count_in(old counts, item) - goods.packed_of(contents, item), 0)
+    }
+  }
+
+  for packed in contents {
+    if edit counts.get(packed.item) is some(count) { count = max(count - packed.quantity, 0) }
+  }
 }
