@@ -94,3 +94,27 @@ for n in range(parcels):
     purchase = {"transaction": f"sale-{n}", "order": "ours", "card": "4242"}
     documents.append(document(f"back-{n}", purchase, {**refund, "amount": 100}))
 check(listed=parcels + 1, refunded=total - 100)
+
+# The order had many payments, each with a receipt for one mug, and this one was for all the rest.
+# Every parcel names only the order, and one is missing. Each of the others had a cent refunded under
+# its transaction alone. The archive's sales were on another card, and reuse this payment's number.
+mugs = parcels // 2
+payment["amount"] = dispute["amount"] = 100 * mugs
+paid = [{"transaction": f"part-{n}", "date": "2026-03-10", "amount": 100} for n in range(mugs)]
+paid.append({"transaction": "T1", "date": "2026-03-10", "amount": 100 * mugs})
+documents = [document("sale", {"order": "ours"}, {"kind": "order", "total": 200 * mugs, "payments": paid})]
+for part in paid:
+    number, amount = part["transaction"], part["amount"]
+    bill = {"kind": "receipt", "total": amount, "lines": [{"item": "mug", "quantity": amount // 100, "amount": amount}]}
+    documents.append(document(f"bill-{number}", {"transaction": number, "order": "ours"}, bill))
+documents += [parcel(f"parcel-{n}", "ours", "mug") for n in range(2 * mugs - 1)]
+documents += [document(f"back-{n}", {"transaction": f"part-{n}"}, {**refund, "amount": 1}) for n in range(mugs)]
+for n in range(other_purchases):
+    purchase, details = [
+        ({"transaction": "T1", "order": f"order-{n}", "card": "1111"}, approved),
+        ({"transaction": "T1", "order": f"order-{n - 1}"}, {"kind": "receipt", "total": 1}),
+        ({"transaction": f"sale-{n}", "card": "1111"}, approved),
+        ({"transaction": f"sale-{n - 1}"}, refund),
+    ][n % 4]
+    documents.append(document(f"other-{n}", purchase, details))
+check(listed=2 * mugs + 1)
