@@ -150,7 +150,7 @@ pub fn backed(
 
 // The goods that count on this payment's own receipt, if the order has other payments.
 fn own_goods(dispute: Dispute, sale: Sale, documents: [Document], needed: Requirement) -> Tally {
-  claim if sale.has_other_payments {
+  claim if sale.has_other_payments and documents.any(one => backing.is_own_receipt(dispute, one)) {
     every item: Text {
       result.arrived_of(item) == backing.own_arrived(dispute, sale, documents, needed, item)
         and result.credited_for(item) == backing.own_credited(dispute, documents, item)
@@ -158,7 +158,12 @@ fn own_goods(dispute: Dispute, sale: Sale, documents: [Document], needed: Requir
   }
 
   var tally = Tally.new()
-  if not sale.has_other_payments { return tally }
+  is_needed = sale.has_other_payments
+    and documents.any(
+      one => one.details is :receipt(receipt) and is_own(dispute.payment, one, receipt.total)
+    )
+
+  if not is_needed { return tally }
   add_parcels(edit tally, dispute, documents, needed, none)
   tally.withhold(sale.awaited)
   add_parcels(edit tally, dispute, documents, needed, dispute.payment.transaction)
