@@ -1,10 +1,11 @@
 # Notes
 
 ## Open questions about the spec
-- **Is a refund with another number taken if that number is another payment's?** Taken as no, though it names this payment's order and card, since rules 1 and 11 outrank the ticket. It's judged as before, so it casts doubt on the order number unless the order record lists that payment.
-- **Is it taken if the order has another payment that may be on the same card?** Taken as no, for the same rules, since it could be for either. It's taken if that payment is later than the refund, or on another card, or if the order number is shared only by something that shows no payment.
-- **Could cards tell an order record's payments apart?** Taken as no, as for a refund that names no transaction. The record gives no cards, and the other payments' terminal records are never sent. So with several payments the refund is set aside, though it casts no doubt.
-- **Are two refunds with different ids, and the same number of their own, one refund?** Taken as no. Both count, as rule 12 lets neither set the other aside.
+- **Is another payment's parcel ever listed for the goods that it delivered?** Taken as yes, in one case, since rule 4 outranks the ticket. If that payment's receipt is listed for something else, such as an address, the list alone could back less than is contested. Its parcels then go with it.
+- **Does another payment's `whole_order` parcel still back this one?** Taken as yes, for what's left after the other payments. It speaks for the whole order, and no receipt prices it.
+- **Does another payment's receipt take goods from a parcel if it's set aside,** as for naming no order, or for being from after the filing? Taken as no. It's as good as missing.
+- **Is a payment only on other cards if one of its approved records that day has another card, and one has none?** Taken as yes, since the second is a document with its transaction and day and no card.
+- **Is the stroke in "ø" or "ł" an accent?** Taken as no, as in Unicode. So "Łódź" matches "ŁODZ", but not "LODZ".
 
 ## Rules that must always hold
 1. A defense never relies on a document belonging to another purchase.
@@ -19,7 +20,7 @@
 10. With a usable order record, a document for the whole order never defends money that the order's other payments already covered.
 11. Another payment's refund never counts toward this dispute's "Refunded".
 12. A refund that's taken under a number of its own never causes another document to be set aside.
-13. Only a completed refund counts, and it counts once.
+13. Only a completed refund counts, and it counts once. Refunds are told apart by id, so two with the same transaction number both count.
 14. A defense never relies on a receipt that the records show is another card's sale.
 15. Goods that the records show another payment paid for never defend this payment's own receipt.
 
@@ -42,8 +43,9 @@ Matching documents:
 
 Refunds with a number of their own:
 - A refund has a number of its own if it names another transaction, the payment's merchant and card, and no other currency, is from the payment's day or later, and no other payment has that number.
-- It casts no doubt on its order number. It's this payment's if it names the payment's order, and no other payment has that order. It then counts, needs a link and is listed just like a refund that names only the order.
-- Otherwise it's set aside as for another transaction, or, if it names the order of a usable record of several payments, as not saying which was refunded.
+- One whose number is another payment's is judged as that transaction's, so it casts doubt on its order number unless the order record lists that payment.
+- One with a number of its own casts no doubt on its order number. It's this payment's if it names the payment's order, and no other payment has that order. It then counts, needs a link and is listed just like a refund that names only the order.
+- Otherwise it's set aside as for another transaction, or, if it names the order of a usable record of several payments, as not saying which was refunded, whatever their cards.
 - Here another payment has the numbers on any of these documents of the shop's, if it's from the refund's day or earlier:
   - An approved terminal record that contradicts the payment, unless it has another card, or has the payment's transaction and doesn't show that it's shared.
   - A receipt that names another transaction, unless it has another card.

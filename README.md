@@ -65,8 +65,8 @@ It then counts like any refund, once it's completed, and casts no doubt on the o
 
 It's also set aside if it could be another payment's:
 
-- By its day, the records show another payment with its transaction number or its order, and not that it was on another card. NOTES.md lists what shows that.
-- The order record lists several payments. If the refund names one of them, it's that payment's. Otherwise it's set aside as `payment_unknown`.
+- By its day, the records show another payment with its transaction number or its order, and not that it was on another card. NOTES.md lists what shows that. A payment that approved terminal records show only on other cards is never in the way, and nor are documents with its transaction and day and no card.
+- The order record lists several payments, on whatever cards. If the refund names one of them, it's that payment's. Otherwise it's set aside as `payment_unknown`.
 
 In those cases, enter it under the transaction that was refunded. A payment that isn't in the records goes unnoticed, and one slip that's entered twice, with two ids, counts as two refunds.
 
@@ -94,8 +94,19 @@ It has to list the disputed payment's transaction and day, and two that fit refu
 - The other payments' terminal records are set aside, as `other_payment` in JSON, and cast no doubt. Nor do declined tries up to the last payment's day, or receipts from after the filing.
 - With several payments, a refund has to name the transaction that it refunds, or it's set aside as `payment_unknown`.
 
-A receipt or a parcel for the whole order backs only what's left after the other payments. Their refunds make more room, and are listed as `other_refund` if they're needed, but never count as "Refunded". A receipt with this payment's transaction, for no more than the payment, is this payment's alone. The record is listed only if the rest would be judged otherwise without it, or has another payment's refund, and then comes first. The limits:
+Another listed payment's refund needn't name the order, from that payment's day on. It's set aside, though, if by its day an approved terminal record has that transaction with another day or order.
 
+A receipt or a parcel for the whole order backs only what's left after the other payments. Their refunds make more room, and are listed as `other_refund` if they're needed, but never count as "Refunded". A receipt with this payment's transaction, for no more than the payment, is this payment's own. With several payments, for the goods on that receipt:
+
+- No parcel or refund that names another payment counts.
+- Parcels that name only the order go first to the goods on the other payments' receipts that their own parcels didn't deliver. Those receipts and parcels aren't listed for this, so the list alone may back more.
+- They never back more than a `whole_order` parcel would.
+
+The record is listed only if the rest would be judged otherwise without it, or has another payment's refund, and then comes first. The limits:
+
+- If a deposit's and a balance's receipts list the same goods, add a receipt for the whole order.
+- Another payment's goods go unnoticed in a parcel that names only the order, if its receipt is missing or set aside.
+- A duplicate charge's refund has to name no goods, and no return number.
 - Another sale with this order number and no transaction goes unnoticed.
 - Disputes on two payments may each concede the same goods.
 - If the order is in doubt, or shared by a document that the record doesn't account for, the record is set aside, and nothing in this section applies. A document that names the transaction may then back the whole payment.
@@ -121,9 +132,11 @@ A refund that names the transaction may give any order, such as its own return n
 
 Terminals reuse numbers. An approved terminal record that has the payment's merchant and transaction, but contradicts the payment, shows that the number is shared, unless it differs only in its day and has the payment's amount. Even then it does if it names an order, and a link other than a parcel gives another.
 
-From that record's day on, a refund or a parcel that names the number is uncertain, unless it has the payment's card and the record has another. An uncertain document is no link. It's used only if it names the payment's order, and that order is neither in doubt nor shared. Otherwise it's set aside, as `transaction_shared` in JSON. The limits:
+From that record's day on, a refund or a parcel that names the number is uncertain, unless it has the payment's card and the record has another. An uncertain document is no link. It's used only if it names the payment's order, and that order is neither in doubt nor shared. Otherwise it's set aside, as `transaction_shared` in JSON.
 
-- Receipts aren't held to this. One from another purchase with the same number and day is taken for this one's, unless it contradicts the payment. So is a terminal record.
+A receipt that fits the payment, and names its transaction and an order but no card, is another card's if an approved terminal record has its merchant, transaction, order and day, and another card. It's no link, and is set aside in the same words, unless the dispute gives the order. The limits:
+
+- Any other receipt from another purchase with the same number and day is taken for this one's, unless it contradicts the payment. So is a terminal record.
 - A shared number goes unnoticed if the other payment's approved record isn't in the case, or has the same amount and nothing but its day contradicts the payment. Its order gives it away only if the dispute, or a link other than a parcel, gives another.
 
 **A refund that can't be tied to the payment is shown as set aside, and isn't counted.** So look for refunds under "Set aside" before you accept a dispute.
@@ -134,6 +147,7 @@ From that record's day on, a refund or a parcel that names the number is uncerta
 - The dispute's `already_paid_order` is compared exactly. If it says "#315", a receipt for "315" is for a separate order.
 - A reprint that keeps its original's `id` refuses the case.
 - A parcel may match any one of the purchase's receipts, though another gives a different address.
+- Addresses match apart from case, spacing, commas, periods, and accents on Latin and Greek letters. "ø" and "ł" are letters of their own.
 
 ## The rules
 
@@ -151,7 +165,7 @@ Each dispute reason lists its defenses, and each defense lists requirements that
 | `amount_due` | an order record with several payments, valued as a receipt for the whole order |
 | `delivered`, `signed_delivery` | delivered parcels, or those that were signed for. An itemized receipt prices their contents |
 
-Every reason also requires proof of a `refund` or an `other_refund` that's claimed, a `link` to the payment for any document that goes by its order number or relies on the order record, and a receipt with a parcel's `address` if the list would otherwise have only receipts for other addresses.
+Every reason also requires proof of a `refund` or an `other_refund` that's claimed, a `link` to the payment for any document that goes by its order number or relies on the order record, and a receipt with a parcel's `address` if the list would otherwise have only receipts for other addresses. If another payment's receipt is listed, and the list alone would back less without that payment's parcels, they're listed too, as `delivered`.
 
 ## What's proved
 
@@ -161,10 +175,12 @@ Which documents are used:
 - Every document that a defense is tested on, or that's listed, fits the disputed payment. It contradicts nothing about it, apart from a refund's order or its own number, and what a usable order record allows.
 - Each of those names the payment's transaction, or an order that the case ties to the payment, and that number is free of doubt, as "Order numbers" and "Transaction numbers" say. A refund with a number of its own is held only to the conditions in its own section.
 - Exactly the documents that NOTES.md allows are used, and every other is shown as set aside. So no declined record, reprint, unfinished refund, or late or undelivered parcel is used, nor a parcel for another address than the usable receipts give.
-- If a receipt names the payment's transaction, contradicts nothing about it and has an address, then a parcel is used only if it went there, or to another receipt's address. That holds even if the receipt was set aside for doubt about its order.
-- A document that names only an order number is never used if another of the shop's transactions was approved for that order, unless a usable order record lists that transaction. The order has to be on the approved terminal record or, if that has none, on another document with its transaction and day.
-- A parcel or a refund that names only the transaction, with no order or card, is never used from the day of a record that shows the number is shared.
-- A refund under another number, which no usable order record lists, is used only if it has the payment's card and isn't from before the payment. It's never used if an approved terminal record of another transaction, from the refund's day or earlier, names the refund's number or order, unless that record has another card.
+- If a receipt names the payment's transaction, contradicts nothing about it, isn't another card's and has an address, then a parcel is used only if it went there, or to another receipt's address. That holds even if the receipt was set aside for doubt about its order.
+- A receipt is never used if an approved terminal record has the payment's transaction, the receipt's order and day, and another card, unless the receipt has the payment's card or the dispute gives the order.
+- A document that names only an order number is never used if another of the shop's transactions was approved for that order, unless a usable order record lists that transaction. The order has to be on the approved terminal record or, if that has none, on another document with its transaction and day, other than a refund with a number of its own.
+- A parcel or a refund that names only the payment's transaction, with no order or card, is never used from the day of a record that shows the number is shared.
+- A refund that names another transaction and no order is used only if a usable order record lists each approval of that number up to the refund's day, and none is for another order.
+- A refund under another number, which no usable order record lists, is used only if it has the payment's card and isn't from before the payment. It's never used if an approved terminal record of another transaction, from the refund's day or earlier, names the refund's number or order, unless that record has another card, or has none and that day's approvals of its transaction show only other cards.
 - A refund that's taken under a number of its own makes no other document usable or unusable. That the reasons for setting them aside stay the same too is only tested. One that's set aside because another payment has its number can still cost the shop a parcel.
 - Reprints, and declined tries under another transaction from the payment's day or earlier, change nothing in a verdict but the list of what's set aside, unless the try's transaction was approved that day on a record with no order. A receipt under a usable order record is no reprint. That they add only their own lines to it is only tested.
 
@@ -173,7 +189,8 @@ The amounts:
 - The refunded, contested and conceded amounts add up to the disputed amount. "Accept" is recommended exactly when all of it is conceded, and "contest" when none is.
 - Each defense contests exactly what NOTES.md says that the usable documents allow, with missing goods priced as it says. The one that contests most is chosen, and the first in a tie.
 - Nothing is contested unless the listed documents meet each of that defense's requirements, and no more than they back, less any goods that they show were refunded from this payment.
-- With a usable order record, a receipt or a parcel for the whole order should back only what's left after the other payments. That's proved for receipts and `whole_order` parcels, and for goods that are priced by a receipt for the whole order. It doesn't hold for goods that are priced by this payment's own receipt: one parcel can then defend two payments.
+- With a usable order record, a receipt or a parcel for the whole order backs only what's left after the other payments. With several payments, so do the goods on this payment's own receipt.
+- Those goods count as delivered or refunded only by documents that name this payment, or by what's left in parcels that name only the order, after the other payments' undelivered goods. That's worked out from all the usable documents, whichever are listed.
 - "Refunded" counts only completed refunds that name this payment, name no transaction, or have a number of their own. With a usable order record of several payments, they have to name this one. None counts twice, or for another payment too.
 - A completed refund that names the payment's transaction, and otherwise fits it, is counted whatever its order, unless an approved terminal record that names a transaction, and contradicts the payment, has either number.
 - So is one with another number, the payment's card and an order that the dispute or a usable link gives, if it otherwise fits and the case has no other sale's documents. Beside other sales, only the next line is proved.
@@ -182,9 +199,9 @@ The amounts:
 
 The list:
 
-- Every listed document supports a requirement of the chosen defense, which is one that the rules give for the dispute's reason, or is a refund, a link or a receipt with a listed parcel's address.
+- Every listed document supports a requirement of the chosen defense, which is one that the rules give for the dispute's reason, or is a refund, a link, a receipt with a listed parcel's address, or another payment's delivered parcel under a defense that needs a delivery.
 - The list names no document twice, and gives the same amounts as all the usable documents. A document with only an order number, or a refund with a number of its own, has a link for that number listed too, unless the dispute gives it. If a listed receipt has an address, every listed parcel matches a listed receipt.
-- Apart from the order record, no one document can be left out without losing one of those three things. Any other link is listed only if a listed document needs it, and a document that's only a link is the only link. No refund or uncertain parcel is listed as one.
+- Apart from the order record, and another payment's parcels beside its receipt, no one document can be left out without losing one of those three things. Any other link is listed only if a listed document needs it, and a document that's only a link is the only link. No refund or uncertain parcel is listed as one.
 - If the order record is listed, it comes first, as the only link. It's always listed if another payment's refund is. If it's usable and left out, the list loses no document when it's judged alone, and the chosen defense gives the same amounts.
 
 Liability:
@@ -195,8 +212,8 @@ Liability:
 Where the proofs stop:
 
 - They're about `judge`, for calls that return. That it never panics is only tested.
-- A document that fits the payment can still be another purchase's. The proofs hold it to the rules in NOTES.md, which miss some cases, such as a receipt with the same transaction number and day, or a refund for a second payment whose records don't clearly name the order. They also take documents with different ids to be different refunds or parcels. [REVIEWS.md](REVIEWS.md) has examples.
-- They hold the code to plain definitions, mainly in [src/matching.stet](src/matching.stet), [src/usability.stet](src/usability.stet), [src/backing.stet](src/backing.stet), [src/goods.stet](src/goods.stet) and [src/amounts.stet](src/amounts.stet). That those say what NOTES.md does is only tested, against a separate model.
+- A document that fits the payment can still be another purchase's. The proofs hold it to the rules in NOTES.md, which miss some cases, such as a receipt with the same transaction number and day and no order, or a refund for a second payment whose records don't clearly name the order. They also take documents with different ids to be different refunds or parcels. [REVIEWS.md](REVIEWS.md) has examples.
+- They hold the code to plain definitions, mainly in [src/matching.stet](src/matching.stet), [src/usability.stet](src/usability.stet), [src/backing.stet](src/backing.stet), [src/goods.stet](src/goods.stet), [src/sales.stet](src/sales.stet) and [src/amounts.stet](src/amounts.stet). That those say what NOTES.md does is only tested, against a separate model.
 - They compare addresses as the code does. Which spellings are the same address is only tested.
 - A record that contradicts the payment, as by its day or its card, is taken for another purchase's, even if it names the transaction. It has no effect on liability.
 - The list isn't always the shortest possible, and a later defense that ties may need fewer documents.
@@ -205,7 +222,8 @@ Where the proofs stop:
 
 - That verdicts match a plain model, on generated cases with every requirement, up to three defenses, addresses, shared numbers, order records and refunds with numbers of their own.
 - That such a refund takes the same place in the list as one that names only the order.
-- That judging just the listed documents gives the same amounts again, and sets none aside.
+- That disputes on all of an order's payments never contest more than arrived, if each has its own receipt.
+- That judging just the listed documents sets none aside, and gives the same amounts again. If another payment's goods weren't all delivered by its own parcels, it may contest more, but never less.
 - That the order record is listed only if it's needed, and that the rest are then in the case's order.
 - The reason that's given for setting a document aside, and which of a party's explanations is given for liability.
 - Reading JSON, writing the verdict as text or JSON, with one defense marked as chosen, the command, and adding the library to another project.
@@ -214,4 +232,4 @@ Where the proofs stop:
 
 Ranges, and the other rules on a case's fields, are checked as it's read or built. Running totals of goods are checked for overflow.
 
-Time grows in step with the archive, and with the square of the disputed purchase's own documents. An archive of 100,000 takes under 2 seconds, one purchase with 10,000 parcels takes 13, and an order with 10,000 payments and a refund for each takes 2. It's slower if the list has to be chosen again for a parcel's address: about twice for one address, and 5 seconds for 2,000 parcels that each have a receipt and an address of their own. Each itemized receipt is priced afresh, so 500 parcels with 500 receipts of 500 lines take 8 seconds.
+Time grows in step with the archive, and with the square of the disputed purchase's own documents. An archive of 100,000 takes under 2 seconds, one purchase with 10,000 parcels takes 13, and an order with 10,000 payments and a refund for each takes 2. An order with 5,000 payments, a receipt for each and 10,000 parcels takes 23. It's slower if the list has to be chosen again, as for a parcel's address: about twice for one address, and 5 seconds for 2,000 parcels that each have a receipt and an address of their own, or three times that if the addresses aren't ASCII. Each itemized receipt is priced afresh, so 500 parcels with 500 receipts of 500 lines take 8 seconds.

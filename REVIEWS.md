@@ -1,5 +1,7 @@
 # Reviews
 
+Bugs 1 to 4 have since been fixed. So have two of the gaps: another customer's receipt, and a double charge whose refund names only its transaction.
+
 ## 2027-01-09, at 81f7585
 
 Three bugs were found. All cases ran through the built command, with examples/rules.json.
