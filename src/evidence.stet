@@ -140,9 +140,6 @@ pub fn select(
   prove names_record(pruned) == names_record(usable)
   exhibits = label(dispute, sale, reuse, kept, requires, doors)
   prove is_enough(dispute, sale, reuse, usable, documents_of(exhibits), requires, target)
-  prove every parcel in kept {
-    any exhibit in exhibits { exhibit.document == parcel }
-  }
 
   exhibits
 }

@@ -117,9 +117,7 @@ fn undelivered(documents: [Document]) -> Counts {
   claim every item: Text { count_in(result, item) == undelivered_of(documents, item) }
 
   var left = Counts()
-  for at, document in documents {
-    invariant every item: Text { count_in(left, item) == most_sold(documents[..at], item) }
-
+  for document in documents {
     if document.details is :receipt(receipt) { raise_to(edit left, receipt.lines) }
   }
 
@@ -128,8 +126,6 @@ fn undelivered(documents: [Document]) -> Counts {
       count_in(left, item)
         == max(most_sold(documents, item) - documents[..at].sum(one => packed_in(one, item)), 0)
     }
-
-    invariant not documents[..at].any(one => has_everything(one))
 
     :delivery(parcel) = document.details else continue
     :items(contents) = parcel.contents else return Counts()

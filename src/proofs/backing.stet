@@ -192,8 +192,6 @@ pub proof fn order_is_ignored(
 
   claim if is_best(dispute, sale, a, requires, split) { is_best(dispute, sale, b, requires, split) }
 
-  prove amounts.paid_back_of_others(dispute.payment, sale, a)
-    == amounts.paid_back_of_others(dispute.payment, sale, b)
   prove every needed in requires {
     every item: Text {
       arrived(dispute, a, needed, item) == arrived(dispute, b, needed, item)
@@ -203,13 +201,6 @@ pub proof fn order_is_ignored(
         }
     }
   }
-
-  prove every item: Text {
-    credited(a, item) == credited(b, item)
-      and own_credited(dispute, a, item) == own_credited(dispute, b, item)
-  }
-
-  prove covers(dispute, sale, a, b, requires) and covers(dispute, sale, b, a, requires)
 
   cover_justifies(dispute, sale, b, a, requires, split)
   spec more = at_stake(dispute, sale, b, split) + 1

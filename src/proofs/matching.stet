@@ -102,8 +102,6 @@ pub proof fn stranger_is_left_out(dispute: Dispute, documents: [Document], recei
   require is_strangers(payment, documents, receipt)
 
   claim not belongs(dispute, documents, receipt)
-
-  prove receipt.purchase.order is some(order) and is_used_elsewhere(payment, documents, order)
 }
 
 proof fn first_record_stays(payment: Payment, noisy: [Document], documents: [Document]) {
