@@ -173,7 +173,7 @@ Which documents are used:
 
 - A well-formed case is refused only if a document's id is repeated, two order records fit, or the rules don't have its reason exactly once.
 - Every document that a defense is tested on, or that's listed, fits the disputed payment. It contradicts nothing about it, apart from a refund's order or its own number, and what a usable order record allows.
-- Each of those names the payment's transaction, or an order that the case ties to the payment, and that number is free of doubt, as "Order numbers" and "Transaction numbers" say. A refund with a number of its own is held only to the conditions in its own section.
+- Each of those names the payment's transaction, or an order that the case ties to the payment, and that number is free of doubt, as "Order numbers" and "Transaction numbers" say. A refund with a number of its own, or another listed payment's with no order, is held only to the conditions in its own section.
 - Exactly the documents that NOTES.md allows are used, and every other is shown as set aside. So no declined record, reprint, unfinished refund, or late or undelivered parcel is used, nor a parcel for another address than the usable receipts give.
 - If a receipt names the payment's transaction, contradicts nothing about it, isn't another card's and has an address, then a parcel is used only if it went there, or to another receipt's address. That holds even if the receipt was set aside for doubt about its order.
 - A receipt is never used if an approved terminal record has the payment's transaction, the receipt's order and day, and another card, unless the receipt has the payment's card or the dispute gives the order.

@@ -583,6 +583,13 @@ fn first_reuse(
 
 // Parcels are left out, since whether one is a link depends on whether the number was reused.
 fn links_firmly(payment: Payment, strangers_orders: Set<Text>, document: Document) -> Bool {
+  claim every documents: [Document] {
+    if is_strangers_receipt(payment, strangers_orders, document)
+        == is_strangers(payment, documents, document) {
+      result == is_firm_link(payment, documents, document)
+    }
+  }
+
   document.details is not :refund(_) | :delivery(_)
     and names_transaction(document)
     and document.purchase.order is not none
