@@ -1,28 +1,19 @@
 # Notes
 
-## Open questions about the spec
-- **Is another payment's parcel ever listed for the goods that it delivered?** Taken as yes, in one case, since rule 4 outranks the ticket. If that payment's receipt is listed for something else, such as an address, the list alone could back less than is contested. Its parcels then go with it.
-- **Does another payment's `whole_order` parcel still back this one?** Taken as yes, for what's left after the other payments. It speaks for the whole order, and no receipt prices it.
-- **Does another payment's receipt take goods from a parcel if it's set aside,** as for naming no order, or for being from after the filing? Taken as no. It's as good as missing.
-- **Is a payment only on other cards if one of its approved records that day has another card, and one has none?** Taken as yes, since the second is a document with its transaction and day and no card.
-- **Is the stroke in "ø" or "ł" an accent?** Taken as no, as in Unicode. So "Łódź" matches "ŁODZ", but not "LODZ".
-
 ## Rules that must always hold
-1. A defense never relies on a document belonging to another purchase.
+1. A defense never relies on a document belonging to another purchase. So none of these is ever used:
+   - A parcel or a refund that names only an order number, if the records show that another of the shop's payments was approved for that number, unless the order record lists that payment.
+   - A parcel or a refund that names only a shared transaction number, from the other payment's day on.
+   - A receipt that the records show is another card's sale.
 2. Refunded, contested and conceded amounts add up exactly to the disputed amount.
 3. Every document in the recommended list supports a requirement for that dispute's reason.
 4. A shop is never told to contest more than the listed documents back up.
 5. A shop is never told to give back more than it was paid, or to accept a dispute that it has refunded. A refund that can't be tied to the payment is shown as set aside, and isn't counted. A completed refund that names the payment's transaction, and otherwise fits it, is counted whatever its order, unless another approved payment has either number.
 6. The card's issuer is never called liable for a keyed number, or for a chip card that the shop chose to swipe. That's judged by the records that fit the payment.
 7. A declined try under another transaction, from the payment's day or earlier, or a reprint with an id of its own, changes nothing in a verdict except to add its own line to those set aside. The exception is a try whose transaction went through: if an approved terminal record with its merchant, transaction and day names no order, the try casts doubt on its order number. "Order records" below says which receipts are no reprints, and which tries get more grace.
-8. A parcel or a refund that names only an order number is never used when the records show that another of the shop's payments was approved for that number, unless the order record lists that payment.
-9. A parcel or a refund that names only a shared transaction number is never used from the other payment's day on.
-10. With a usable order record, a document for the whole order never defends money that the order's other payments already covered.
-11. Another payment's refund never counts toward this dispute's "Refunded".
-12. A refund that's taken under a number of its own never causes another document to be set aside.
-13. Only a completed refund counts, and it counts once. Refunds are told apart by id, so two with the same transaction number both count.
-14. A defense never relies on a receipt that the records show is another card's sale.
-15. Goods that the records show another payment paid for never defend this payment's own receipt.
+8. With a usable order record, what the order's other payments paid for never defends this payment. A document for the whole order never defends money that they already covered, and goods that the records show one of them paid for never defend this payment's own receipt.
+9. A refund counts as "Refunded" only if it's completed and isn't another payment's, and it counts once. Refunds are told apart by id, so two with the same transaction number both count.
+10. A refund that's taken under a number of its own never causes another document to be set aside.
 
 ## Other rules
 Matching documents:
@@ -51,7 +42,7 @@ Refunds with a number of their own:
   - A receipt that names another transaction, unless it has another card.
   - An order record that lists another payment, whether or not it's usable. Its listed transactions count too.
   - A declined try, a parcel or a refund that names an order, if its transaction went through as in rule 7.
-- But a payment is on other cards if the approved terminal records with its transaction and day show another card, and none shows this payment's. It then never stands in the refund's way, and nor do documents with its transaction and day and no card, an order record of that one payment, or what only went through by it. A receipt or an order record with this payment's card still does, as does an order record of several payments.
+- But a payment is on other cards if the approved terminal records with its transaction and day show another card, and none shows this payment's. One with no card doesn't change that. It then never stands in the refund's way, and nor do documents with its transaction and day and no card, an order record of that one payment, or what only went through by it. A receipt or an order record with this payment's card still does, as does an order record of several payments.
 
 Order records:
 - An order record is invalid if it names no order, has no payments, repeats a transaction, or has a payment before its own date.
@@ -76,20 +67,20 @@ Weighing them:
 - "Charged twice" is defended from this purchase's own documents. The dispute names the order that was already paid, and this purchase's receipt has to be for another. The two are compared exactly, so "#315" is another order than "315". Or else an order record with several payments shows that the amount was due.
 - Liability for the card read is one fixed table, after the usual chip liability shift. The supplied rules only say for which reasons it matters. Online payments and 3-D Secure aren't covered.
 - Declined terminal records are set aside, and so are approved ones that disagree on how the card was read. With none left, liability is unknown.
-- A parcel counts if it was delivered by the day the dispute was filed. If any receipt has an address, the parcel may match any one of the purchase's receipts, and has to match one, apart from case, spacing, commas, periods, and accents on Latin and Greek letters. "،", "，" and "、" are commas, and "。" and "．" are periods. A gap between two digits does count, and so do other scripts' marks, and the stroke in a letter such as "ø" or "ł". A receipt that only a declined record ties to the payment gives no address. One whose link was set aside for another reason, or that's a link to an order that's in doubt, gives its address only if no usable receipt has one. Any other receipt that's set aside gives none.
+- A parcel counts if it was delivered by the day the dispute was filed. If any receipt has an address, the parcel may match any one of the purchase's receipts, and has to match one, apart from case, spacing, commas, periods, and accents on Latin and Greek letters. "،", "，" and "、" are commas, and "。" and "．" are periods. A gap between two digits does count, and so do other scripts' marks, and the stroke in a letter such as "ø" or "ł", so "Łódź" matches "ŁODZ", but not "LODZ". A receipt that only a declined record ties to the payment gives no address. One whose link was set aside for another reason, or that's a link to an order that's in doubt, gives its address only if no usable receipt has one. Any other receipt that's set aside gives none.
 - A completed refund counts even if it came after the dispute.
 - A terminal record or a receipt backs up to its own amount. Of several, the one that backs most is used.
 - A parcel marked `whole_order` backs the whole payment. Otherwise parcels back the receipt's total, less the missing goods' share of it. An item that's on several lines is priced at their average. Fractions go to the cardholder.
 - With an order record, receipts and the goods they price are valued against the sum of its payments, this one at the dispute's figure. A `whole_order` parcel is valued as a receipt for the record's total, and so is the record itself for `amount_due`.
 - They back this payment only with what's left after the other payments. Those count as their sum, less their completed refunds' part that names no goods, never below 0. Goods that those refunds name count as refunded goods, but not on this payment's own receipt.
 - A receipt that names the payment's transaction, with a total no higher than the payment, is this payment's own. Nothing is taken off its total for the other payments. But with a usable record of several payments, for the goods on it:
-  - No document that names another payment counts them as delivered or refunded.
-  - Parcels that name only the order go first to the goods on each other payment's usable receipts that its own usable parcels didn't deliver, signed for or not. Of one payment's receipts, each item's highest quantity is taken. Its `whole_order` parcel delivers them all. None of these is listed for that, so the list alone may back more.
+  - No document that names another payment counts them as delivered or refunded. That payment's `whole_order` parcel still backs what's left after the other payments, since no receipt prices it.
+  - Parcels that name only the order go first to the goods on each other payment's usable receipts that its own usable parcels didn't deliver, signed for or not. Of one payment's receipts, each item's highest quantity is taken. Its `whole_order` parcel delivers them all, and a receipt that's set aside is as good as missing. None of these is listed for that, so the list alone may back more.
   - They never back more than a `whole_order` parcel would.
 - A defense backs as much as its weakest requirement. Defenses aren't added together: the one that contests most is chosen, and the rules' first in a tie. If it's listed twice, only the first is marked as chosen.
 
 Amounts:
-- This payment's refunds count toward the disputed amount, up to all of it, except for the dispute's `deducted_refunds`. For a partial dispute, that's also how to say that a refund was for another part of the payment.
+- This payment's refunds count toward the disputed amount, up to all of it, except for the dispute's `deducted_refunds`. A deducted refund still makes up for what the defense doesn't back, so that field can't say that a refund was for another part of the payment.
 - The shop concedes what the defense doesn't back, so a partial dispute is taken to be about that part.
 - A refund that names goods makes up only for those goods. One that names none makes up for anything that isn't backed.
 - Deadlines for filing and for answering aren't checked.

@@ -125,7 +125,7 @@ pub fn judge(rules: Rules, case: Case) -> Verdict {
     backing.defends(dispute, order, list, requirements(result.defense), claimed)
   }
 
-  // Rule 10. Unless a terminal record or this payment's own receipt meets a requirement, some total
+  // Rule 8. Unless a terminal record or this payment's own receipt meets a requirement, some total
   // has room for what's contested on top of what the other payments covered. Pricing a parcel's
   // goods doesn't meet one.
   claim if succeeds and result.split.contested > 0 {
@@ -231,7 +231,7 @@ pub fn judge(rules: Rules, case: Case) -> Verdict {
     result.split.refunded == amounts.counted_refunds(dispute, order, usable)
   }
 
-  // Rule 13. A refund with a number of its own counts for this payment, and not for another too.
+  // Rule 9. A refund with a number of its own counts for this payment, and not for another too.
   claim if succeeds {
     every refund in usable {
       if refund.details is :refund(_) {
@@ -241,7 +241,7 @@ pub fn judge(rules: Rules, case: Case) -> Verdict {
     }
   }
 
-  // Rule 11. What's called refunded is within the refunds that can only be this payment's.
+  // Rule 9. What's called refunded is within the refunds that can only be this payment's.
   claim if succeeds {
     result.split.refunded <= surely_paid_back(dispute.payment, case.documents, usable)
   }

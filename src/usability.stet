@@ -178,7 +178,7 @@ pub spec fn usable(dispute: Dispute, documents: [Document]) -> [Document] {
     }
   }
 
-  // Rule 11. A refund under another number is never used if, by its day, another payment was
+  // Rule 9. A refund under another number is never used if, by its day, another payment was
   // approved under that number or for its order, unless on another card, or a usable order record
   // lists the number.
   claim every refund in result {
@@ -255,7 +255,7 @@ pub spec fn usable(dispute: Dispute, documents: [Document]) -> [Document] {
     }
   }
 
-  // Rule 14. If the records show that an order was paid for on another card, by a payment with this
+  // Rule 1. If the records show that an order was paid for on another card, by a payment with this
   // one's number, then only the dispute or the payment's card makes a receipt for it this one's.
   claim every receipt in result {
     if receipt.details is :receipt(_) and receipt.purchase.order is not none {
@@ -386,7 +386,7 @@ pub spec fn unusable_ids(dispute: Dispute, documents: [Document]) -> [Name] {
   documents.filter(one => not is_usable(dispute, documents, one)).map(one => one.id)
 }
 
-// Rule 12: with a refund that has a number of its own, be it taken or not, the other documents are
+// Rule 10: with a refund that has a number of its own, be it taken or not, the other documents are
 // as usable as without it.
 pub proof fn own_number_sets_nothing_aside(
   dispute: Dispute,
