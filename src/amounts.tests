@@ -1,4 +1,3 @@
-import ./records { Credit }
 import ./samples { document, refund }
 
 fn only_payment() -> Sale { Sale.of(samples.payment(), []) }

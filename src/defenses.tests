@@ -1,5 +1,5 @@
-import ./records { Credit, Details, Line, Name, Packed, Receipt, TerminalRecord, Verification }
-import ./samples { document, listed, order_record, parcel, receipt, refund, terminal }
+import ./records { Credit, Details, Line, Receipt, TerminalRecord, Verification }
+import ./samples { document, listed, order_record, packed, parcel, receipt, refund, terminal }
 
 fn met_by(details: Details) -> List<Requirement> {
   Requirement.all.filter(
@@ -20,10 +20,6 @@ fn itemized(total: Amount = 10_000) -> Details {
   ]
 
   :receipt(Receipt { total, lines })
-}
-
-fn parcel_of(item: Name, signed: Bool = false) -> Details {
-  parcel(:items([Packed { item, quantity: 1 }]), signed)
 }
 
 test met_by {
@@ -75,21 +71,24 @@ test "two copies of a receipt don't add up" {
 
 test "a delivery backs what its goods were worth" {
   expect contested([:delivered], [parcel()]) == 10_000
-  expect contested([:delivered], [itemized(), parcel_of("teapot")]) == 6000
-  expect contested([:delivered], [itemized(), parcel_of("teapot"), parcel_of("mug")]) == 10_000
-  expect contested([:signed_delivery], [itemized(), parcel_of("teapot"), parcel_of("mug", true)])
-    == 4000
-  expect contested([:delivered], [receipt(), parcel_of("teapot")]) == 0
+  expect contested([:delivered], [itemized(), parcel(packed("teapot"))]) == 6000
+  expect contested([:delivered], [itemized(), parcel(packed("teapot")), parcel(packed("mug"))])
+    == 10_000
+  expect contested(
+    [:signed_delivery],
+    [itemized(), parcel(packed("teapot")), parcel(packed("mug"), signed: true)],
+  ) == 4000
+  expect contested([:delivered], [receipt(), parcel(packed("teapot"))]) == 0
   expect contested([:delivered], [itemized()]) == 0
 }
 
 test "a card that paid for part of an order bears all that's missing from it" {
-  expect contested([:delivered], [itemized(20_000), parcel_of("teapot")]) == 2000
+  expect contested([:delivered], [itemized(20_000), parcel(packed("teapot"))]) == 2000
 }
 
 test "goods that were delivered and then refunded aren't contested" {
   returned = refund(6000, [Credit { item: "teapot", amount: 6000 }])
-  expect contested([:delivered], [itemized(), parcel_of("teapot"), returned]) == 0
+  expect contested([:delivered], [itemized(), parcel(packed("teapot")), returned]) == 0
 }
 
 // The payment of 100.00 follows a deposit of 50.00.
@@ -112,7 +111,7 @@ test backed_by_receipt {
 }
 
 test "goods back what's left after the other payments, unless their receipt is this payment's" {
-  teapot = document("box", parcel_of("teapot"))
+  teapot = document("box", parcel(packed("teapot")))
   invoice = document("invoice", itemized(15_000), none, "7")
   expect contested_with([:delivered], [with_deposit(), invoice, teapot]) == 4000
   expect contested_with([:delivered], [with_deposit(), document("own", itemized()), teapot]) == 6000
@@ -128,7 +127,7 @@ test "a parcel of the whole order is worth the record's total, and its goods are
   expect contested_with([:delivered], [with_deposit(7000), whole]) == 2000
   expect contested_with([:delivered], [order_record(7000), whole]) == 7000
 
-  goods = [document("own", itemized()), document("part", parcel_of("teapot"))]
+  goods = [document("own", itemized()), document("part", parcel(packed("teapot")))]
   expect contested_with([:delivered], [with_deposit(7000), whole] + goods) == 2000
   expect contested_with([:delivered], [order_record(5000), whole] + goods) == 6000
 }
@@ -169,7 +168,7 @@ test "another payment's refund for goods makes up only for those goods" {
   order = [
     with_deposit(),
     document("invoice", itemized(15_000), none, "7"),
-    document("box", parcel_of("teapot")),
+    document("box", parcel(packed("teapot"))),
   ]
   for (item, backed) in [("mug", 7000), ("teapot", 4000)] {
     back = document("back", refund(3000, [Credit { item, amount: 3000 }]), "T0", "7")

@@ -4,11 +4,10 @@ import time
 import ./disputes
 import ./reasons { Defense, Reason, Requirement, Rules }
 import ./records {
-  Amount, Case, Details, Dispute, Document, LastFour, Line, ListedPayment, Name, OrderRecord,
-  Packed, Payment, Receipt, Reference,
+  Amount, Case, Details, Dispute, Document, ListedPayment, Name, OrderRecord, Payment, Receipt,
 }
 import ./report
-import ./samples { parcel, refund, terminal }
+import ./samples { document, packed, parcel, refund, terminal }
 
 fn date(month: Int, day: Int) -> time.Date {
   time.Date.of(2026, month, day) else panic("the tests give real dates")
@@ -17,19 +16,8 @@ fn date(month: Int, day: Int) -> time.Date {
 const opened = date(10, 20)
 const paid = date(11, 2)
 
-fn paper(
-  take id: Name,
-  date: time.Date,
-  take details: Details,
-  take transaction: Name? = none,
-  take card: LastFour? = none,
-) -> Document {
-  purchase = Reference { merchant: "shop", transaction, order: "315", card }
-  Document { id, date, purchase, details }
-}
-
 fn sale(take payments: List<ListedPayment>) -> Document {
-  paper("sale", payments[0].date, :order(OrderRecord { total: 10_000, payments }))
+  document("sale", :order(OrderRecord { total: 10_000, payments }), none, "315", payments[0].date)
 }
 
 fn in_full(take transaction: Name) -> ListedPayment {
@@ -44,22 +32,21 @@ fn in_two() -> Document {
 }
 
 fn goods(is_collected: Bool = false) -> Details {
-  lines: List<Line> = [
-    Line { item: "teapot", quantity: 1, amount: 6000 },
-    Line { item: "mug", quantity: 4, amount: 4000 },
-  ]
-
+  lines = samples.teapot_and_mugs()
   :receipt(Receipt { total: 10_000, lines, signed: is_collected, handed_over: is_collected })
 }
 
-fn invoice() -> Document { paper("invoice", opened, goods()) }
+fn invoice() -> Document { document("invoice", goods(), none, "315", opened) }
 
 fn deposit() -> Document {
-  paper("deposit", opened, terminal(:keyed, 3000), "T0", "1111")
+  document("deposit", terminal(:keyed, 3000), "T0", "315", opened, "1111")
 }
 
-fn balance() -> Document { paper("balance", paid, terminal(:chip, 7000), "T1", "4242") }
-fn box() -> Document { paper("box", date(11, 5), parcel()) }
+fn balance() -> Document {
+  document("balance", terminal(:chip, 7000), "T1", "315", paid, "4242")
+}
+
+fn box() -> Document { document("box", parcel(), none, "315", date(11, 5)) }
 
 fn dispute_of(amount: Amount) -> Dispute {
   payment = Payment { ..samples.payment(), date: paid, amount }
@@ -102,7 +89,7 @@ test "an invoice from ahead of the payment defends the balance" {
 }
 
 test "but not once a payment that the record doesn't list has the order" {
-  stranger = paper("stranger", date(11, 3), terminal(:chip, 2500), "T2")
+  stranger = document("stranger", terminal(:chip, 2500), "T2", "315", date(11, 3))
   documents = [invoice(), deposit(), balance(), box(), in_two(), stranger]
   expect report_on(delivered, dispute_of(7000), documents) == """
     Dispute D1: Goods not received, 70.00 EUR
@@ -125,11 +112,11 @@ test "but not once a payment that the record doesn't list has the order" {
 }
 
 test "each refund counts against its own payment" {
-  teapot = paper("box", date(10, 28), parcel(:items([Packed { item: "teapot", quantity: 1 }])))
-  back0 = paper("back0", date(10, 30), refund(1000), "T0", "1111")
-  var back1 = paper("back1", date(11, 9), refund(500), "T1")
+  teapot = document("box", parcel(packed("teapot")), none, "315", date(10, 28))
+  back0 = document("back0", refund(1000), "T0", "315", date(10, 30), "1111")
+  var back1 = document("back1", refund(500), "T1", "315", date(11, 9))
   back1.purchase.order = none
-  loose = paper("loose", date(11, 10), refund(700))
+  loose = document("loose", refund(700), none, "315", date(11, 10))
   case = Case {
     dispute: dispute_of(7000),
     documents: [in_two(), invoice(), deposit(), balance(), teapot, back0, back1, loose],
@@ -154,9 +141,9 @@ test "each refund counts against its own payment" {
 test "goods may be collected later, up to the filing" {
   documents = [
     sale([in_full("T1")]),
-    paper("slip", paid, terminal(), "T1"),
-    paper("pickup", date(11, 9), goods(is_collected: true), "T1"),
-    paper("copy", date(12, 3), goods()),
+    document("slip", terminal(), "T1", "315", paid),
+    document("pickup", goods(is_collected: true), "T1", "315", date(11, 9)),
+    document("copy", goods(), none, "315", date(12, 3)),
   ]
 
   expect report_on(collected, dispute_of(10_000), documents) == """
@@ -182,10 +169,10 @@ test "the balance's receipt defends the deposit" {
   dispute.payment = Payment { ..dispute.payment, transaction: "T0", date: opened, card: "1111" }
   documents = [
     in_two(),
-    paper("deposit", opened, terminal(:chip, 3000), "T0"),
-    paper("declined", paid, terminal(:chip, 7000, approved: false), "T7"),
+    document("deposit", terminal(:chip, 3000), "T0", "315", opened),
+    document("declined", terminal(:chip, 7000, approved: false), "T7", "315", paid),
     balance(),
-    paper("pickup", paid, goods(is_collected: true), "T1", "4242"),
+    document("pickup", goods(is_collected: true), "T1", "315", paid, "4242"),
   ]
 
   expect report_on(collected, dispute, documents) == """
@@ -213,8 +200,8 @@ fn charged_twice(refunds: [Document]) -> Text {
   dispute = Dispute { ..dispute_of(10_000), already_paid_order: "315" }
   documents = [
     sale([in_full("T0"), in_full("T1")]),
-    paper("twin", paid, terminal(), "T0"),
-    paper("slip", paid, terminal(), "T1"),
+    document("twin", terminal(), "T0", "315", paid),
+    document("slip", terminal(), "T1", "315", paid),
   ]
 
   report_on(rules, dispute, documents + refunds)
@@ -238,7 +225,7 @@ test "a second charge for the whole order wasn't due" {
 }
 
 test "unless the first was refunded, whether or not the refund names the order" {
-  var back = paper("back", date(11, 3), refund(10_000), "T0")
+  var back = document("back", refund(10_000), "T0", "315", date(11, 3))
   if each(false, true) { back.purchase.order = none }
   expect charged_twice([back]) == """
     Dispute D1: Charged twice, 100.00 EUR
@@ -261,7 +248,7 @@ test "unless the first was refunded, whether or not the refund names the order" 
 
 test "a receipt for the balance alone needs no record in the list" {
   rules = reason("Incorrect amount", "Amount was signed for", [:signed_receipt])
-  bill = paper("bill", paid, :receipt(Receipt { total: 6500, signed: true }), "T1")
+  bill = document("bill", :receipt(Receipt { total: 6500, signed: true }), "T1", "315", paid)
   expect report_on(rules, dispute_of(7000), [in_two(), deposit(), balance(), bill]) == """
     Dispute D1: Incorrect amount, 70.00 EUR
     Recommendation: contest in part

@@ -1,5 +1,7 @@
-import ./records { Delivery, Details, Line, Name, Packed, Quantity, Receipt }
-import ./samples { document, order_record, parcel, receipt, refund, terminal }
+import ./records { Delivery, Line, Name, Receipt }
+import ./samples {
+  bill_to, document, order_record, packed, parcel, parcel_to, receipt, refund, terminal,
+}
 
 fn listed(requires: [Requirement], usable: [Document]) -> List<(Name, List<Purpose>)> {
   reuse = Reuse.of(samples.payment(), usable)
@@ -11,8 +13,6 @@ fn listed(requires: [Requirement], usable: [Document]) -> List<(Name, List<Purpo
 fn ids(requires: [Requirement], usable: [Document]) -> List<Name> {
   listed(requires, usable).map(((id, _)) => id)
 }
-
-fn mugs(quantity: Quantity) -> Details { parcel(:items([Packed { item: "mug", quantity }])) }
 
 test "documents that the defense has no use for are left out" {
   usable = [document("slip", terminal()), document("bill", receipt()), document("box", parcel())]
@@ -37,9 +37,9 @@ test "every parcel that adds something is listed, with the receipt that prices i
     [:delivered],
     [
       document("bill", :receipt(Receipt { total: 10_000, lines })),
-      document("first", mugs(3)),
-      document("second", mugs(1)),
-      document("spare", mugs(1)),
+      document("first", parcel(packed("mug", 3))),
+      document("second", parcel(packed("mug", 1))),
+      document("spare", parcel(packed("mug", 1))),
     ],
   ) == ["bill", "first", "second"]
 }
@@ -55,14 +55,6 @@ test "a delivery that goes by its order number brings its link" {
 test "refunds are listed as far as they change the amounts" {
   usable = [document("a", refund(6000)), document("b", refund(4000)), document("c", refund(1))]
   expect listed([], usable) == [("a", [:refund]), ("b", [:refund])]
-}
-
-fn bill_to(take ship_to: Name, signed: Bool = false) -> Details {
-  :receipt(Receipt { total: 10_000, signed, ship_to })
-}
-
-fn parcel_to(take address: Name) -> Details {
-  :delivery(Delivery { status: :delivered, contents: :whole_order, address })
 }
 
 test "a parcel isn't sent with only a receipt for another address" {

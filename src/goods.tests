@@ -1,4 +1,4 @@
-import ./records { Amount, Line, Quantity, max_amount }
+import ./records { Amount, Quantity, max_amount }
 
 // A teapot for 60.00 and four mugs for 40.00, on two lines.
 fn lines() -> List<Line> {

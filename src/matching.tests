@@ -25,7 +25,7 @@ test "a sale's records are from its day, and refunds and deliveries may come lat
     (refund(1), true),
     (parcel(), true),
   ] {
-    dated = [9, 10, 11].map(day => Document { ..document("a", details), date: march(day) })
+    dated = [9, 10, 11].map(day => document("a", details, date: march(day)))
     expect mismatches(dated) == [:wrong_date, none, if may_be_later { none } else { :wrong_date }]
   }
 }
@@ -52,7 +52,7 @@ test "an order that was also paid for by another transaction ties nothing" {
 }
 
 test "an order number that the shop used on another day ties nothing" {
-  other = Document { ..document("other", receipt(), none, "7"), date: march(3) }
+  other = document("other", receipt(), none, "7", date: march(3))
   expect mismatches([by_order("7"), link(), other]) == [:order_shared, none, :wrong_date]
 }
 

@@ -1,28 +1,12 @@
 // When a parcel or a refund that names only an order number is taken to be this payment's.
 import ./disputes
 import ./reasons { Defense, Reason, Rules }
-import ./records { Case, Contents, Dispute, Document, Line, Name, Packed, Receipt }
+import ./records { Case, Dispute, Document, Name, Packed }
 import ./report
-import ./samples { document, march, parcel, receipt, refund, terminal }
-
-pub fn slip() -> Document { document("slip", terminal(), order: "7") }
-
-pub fn bill() -> Document {
-  lines: List<Line> = [
-    Line { item: "teapot", quantity: 1, amount: 6000 },
-    Line { item: "mug", quantity: 4, amount: 4000 },
-  ]
-
-  document("bill", :receipt(Receipt { total: 10_000, lines }), order: "7")
-}
-
-pub fn box(take contents: Contents = :whole_order) -> Document {
-  Document { ..document("box", parcel(contents), none, "7"), date: march(13) }
-}
+import ./samples { bill, box, document, march, receipt, refund, slip, terminal }
 
 fn declined(take transaction: Name = "T0", day: Int = 10) -> Document {
-  record = document("declined", terminal(approved: false), transaction, "7")
-  Document { ..record, date: march(day) }
+  document("declined", terminal(approved: false), transaction, "7", march(day))
 }
 
 fn reprint() -> Document { Document { ..bill(), id: "copy", date: march(22) } }
@@ -75,7 +59,7 @@ test "a declined first try doesn't cost the shop its parcel" {
 }
 
 test "a declined first try doesn't make the shop pay a refund twice" {
-  back = Document { ..document("back", refund(10_000), none, "7"), date: march(17) }
+  back = document("back", refund(10_000), none, "7", date: march(17))
   expect report_on([declined(), slip(), back]) == """
     Dispute D1: Goods not received, 100.00 EUR
     Recommendation: contest

@@ -3,10 +3,10 @@ import random
 import ./disputes { Verdict }
 import ./reasons { Defense, Reason, Requirement, Rules }
 import ./records {
-  Amount, Case, Credit, Delivery, Details, Dispute, Document, LastFour, Line, ListedPayment, Name,
-  Packed, Quantity, Reading, Receipt, Refund, TerminalRecord,
+  Amount, Case, Credit, Delivery, Details, Dispute, Document, LastFour, ListedPayment, Name,
+  Reading, Receipt, Refund, TerminalRecord,
 }
-import ./samples
+import ./samples { dispute, document, march, packed, teapot_and_mugs }
 
 pub type Kind = terminal | receipt | parcel | refund
 
@@ -19,14 +19,14 @@ pub table Paper  | kind: Kind | day: Int | details: Details {
   swiped         | :terminal  | 10       | samples.terminal(:swipe)
   keyed          | :terminal  | 10       | samples.terminal(:keyed)
   declined       | :terminal  | 10       | samples.terminal(:chip, approved: false)
-  bill           | :receipt   | 10       | :receipt(Receipt { total: 10_000, lines: order_lines() })
-  bill_for_90    | :receipt   | 10       | :receipt(Receipt { total: 9000, lines: order_lines() })
+  bill           | :receipt   | 10       | :receipt(Receipt { total: 10_000, lines: teapot_and_mugs() })
+  bill_for_90    | :receipt   | 10       | :receipt(Receipt { total: 9000, lines: teapot_and_mugs() })
   signed_for_80  | :receipt   | 10       | :receipt(Receipt { total: 8000, signed: true })
   final_for_50   | :receipt   | 10       | :receipt(Receipt { total: 5000, final_sale: true })
   handed_for_120 | :receipt   | 10       | :receipt(Receipt { total: 12_000, handed_over: true })
   everything     | :parcel    | 10       | samples.parcel()
-  teapot         | :parcel    | 13       | parcel_of("teapot", 1, signed: true)
-  three_mugs     | :parcel    | 20       | parcel_of("mug", 3, signed: false)
+  teapot         | :parcel    | 13       | samples.parcel(packed("teapot"), signed: true)
+  three_mugs     | :parcel    | 20       | samples.parcel(packed("mug", 3))
   late           | :parcel    | 21       | samples.parcel(signed: true)
   lost           | :parcel    | 13       | :delivery(Delivery { status: :lost, contents: :whole_order })
   refund_25      | :refund    | 10       | samples.refund(2500)
@@ -39,17 +39,6 @@ pub fn Paper.is_approval(self) -> Bool { @kind == :terminal and self != :decline
 fn with_pin() -> Details {
   reading = Reading { ..samples.reading(:chip), verification: :pin }
   :terminal(TerminalRecord { amount: 10_000, approved: true, reading })
-}
-
-fn order_lines() -> List<Line> {
-  [
-    Line { item: "teapot", quantity: 1, amount: 6000 },
-    Line { item: "mug", quantity: 4, amount: 4000 },
-  ]
-}
-
-fn parcel_of(take item: Name, quantity: Quantity, signed: Bool) -> Details {
-  samples.parcel(:items([Packed { item, quantity }]), signed)
 }
 
 // What a sheet says of its purchase. The payment is T1, and usually for order 7.
@@ -230,32 +219,27 @@ pub fn Plan.draw_installments(edit rng: random.Rng) -> Plan {
 }
 
 fn Sheet.document(self) -> Document {
-  var document = samples.document(@id, @paper.details, @tie.transaction_id, @tie.order_id)
-  document.date = samples.march(@day())
-  if edit document.details is :receipt(receipt) { receipt.ship_to = @address.written }
-  if edit document.details is :delivery(parcel) { parcel.address = @address.written }
-  document.purchase.card = @tie.card
-  document
+  var details = @paper.details
+  if edit details is :receipt(receipt) { receipt.ship_to = @address.written }
+  if edit details is :delivery(parcel) { parcel.address = @address.written }
+  document(@id, details, @tie.transaction_id, @tie.order_id, march(@day()), @tie.card)
 }
 
 pub fn Plan.documents(self) -> List<Document> {
   var documents = @sheets.map(sheet => sheet.document())
   for at, stray in @strays {
-    document = samples.document("stray {at}", stray.paper.details, stray.transaction, "7")
-    documents.push(Document { ..document, date: samples.march(stray.day) })
+    day = march(stray.day)
+    documents.push(document("stray {at}", stray.paper.details, stray.transaction, "7", day))
 
     // That try's transaction then went through, on a record with no order.
     if stray == :retried {
-      approval = samples.document("retry {at}", samples.terminal(), stray.transaction)
-      documents.push(Document { ..approval, date: samples.march(stray.day) })
+      documents.push(document("retry {at}", samples.terminal(), stray.transaction, none, day))
     }
   }
 
   for at, twin in @twins {
-    var document = samples.document("twin {at}", twin.paper.details, order: twin.order)
-    document.date = samples.march(twin.day)
-    document.purchase.card = twin.card
-    documents.push(document)
+    day = march(twin.day)
+    documents.push(document("twin {at}", twin.paper.details, "T1", twin.order, day, twin.card))
   }
 
   if @ledger is some(ledger) {

@@ -1,32 +1,20 @@
 // When a refund with another transaction number is taken to be this payment's.
 import json
 import ./disputes
-import ./order_numbers { accepted, bill, box, contested, report_on, slip }
+import ./order_numbers { accepted, contested, report_on }
 import ./reasons { Defense, Reason, Rules }
-import ./records {
-  Amount, Case, Credit, Details, Document, LastFour, Name, OrderRecord, Packed, Reference, Refund,
-}
+import ./records { Amount, Case, Credit, Details, Document, Name, OrderRecord, Refund }
 import ./report
-import ./samples { document, listed, march, order_record, parcel, receipt, refund, terminal }
+import ./samples {
+  bill, box, document, listed, march, order_record, packed, parcel, receipt, refund, slip, terminal,
+}
 import ./transaction_numbers { objection }
 
 const other_transaction = "it's for another transaction"
 const shared = "its order number is also used by another purchase"
 
 fn back(amount: Amount = 1000, take transaction: Name = "T9") -> Document {
-  purchase = Reference { merchant: "shop", transaction, order: "7", card: "4242" }
-  Document { id: "back", date: march(17), purchase, details: refund(amount) }
-}
-
-fn other(
-  take details: Details,
-  take transaction: Name?,
-  take order: Name?,
-  day: Int = 12,
-  take card: LastFour? = none,
-) -> Document {
-  purchase = Reference { merchant: "shop", transaction, order, card }
-  Document { id: "other", date: march(day), purchase, details }
+  document("back", refund(amount), transaction, "7", march(17), "4242")
 }
 
 // Why the refund is set aside, and why the parcel is.
@@ -71,28 +59,29 @@ test "the payment needs one order, and the refund is no link" {
   declined = document("declined", terminal(approved: false), order: "7")
   link_set_aside = "what ties its order to the payment was set aside"
   expect objection(back(), [declined]) == link_set_aside
-  expect objection(back(), [order_record(), other(refund(1), "T8", "7")]) == link_set_aside
+  expect objection(back(), [order_record(), document("other", refund(1), "T8", "7", march(12))])
+    == link_set_aside
 }
 
 fn record_of(take order: Name, take transaction: Name) -> Document {
   record = OrderRecord { total: 10_000, payments: [listed(transaction, 19, 10_000)] }
-  other(:order(record), none, order)
+  document("other", :order(record), none, order, march(12))
 }
 
 test "a number that's another payment's isn't the refund's own" {
   sales = [
-    other(terminal(), "T9", "7", 10, "4242"),
-    other(terminal(), "T9", "8", 17),
-    other(terminal(), "T9", none, 2),
-    other(terminal(), "T9", none, 17),
-    other(receipt(), "T9", "8"),
+    document("other", terminal(), "T9", "7", march(10), "4242"),
+    document("other", terminal(), "T9", "8", march(17)),
+    document("other", terminal(), "T9", none, march(2)),
+    document("other", terminal(), "T9", none, march(17)),
+    document("other", receipt(), "T9", "8", march(12)),
     record_of("8", "T9"),
   ]
   expect outcome(back(), [sales[each(0..6)]]) == (other_transaction, shared)
 }
 
 test "it is if that payment is later, declined, on another card or another shop's" {
-  var near = List.filled(4, other(terminal(), "T9", "8"))
+  var near = List.filled(4, document("other", terminal(), "T9", "8", march(12)))
   near[0].date = march(18)
   near[1].details = terminal(approved: false)
   near[2].purchase.card = "1111"
@@ -102,8 +91,8 @@ test "it is if that payment is later, declined, on another card or another shop'
 
 test "the first of the payments with that number is the one that matters" {
   sales = [
-    other(terminal(), "T9", "8", 18),
-    Document { ..other(terminal(), "T9", "8"), id: "first" },
+    document("other", terminal(), "T9", "8", march(18)),
+    document("first", terminal(), "T9", "8", march(12)),
   ]
   expect outcome(back(), sales) == (other_transaction, shared)
   expect outcome(back(), sales.reversed()) == (other_transaction, shared)
@@ -111,64 +100,66 @@ test "the first of the payments with that number is the one that matters" {
 
 test "it isn't taken if the order has another payment that may be on the card" {
   sales = [
-    other(terminal(), "T2", "7", 10, "4242"),
-    other(terminal(), "T2", "7", 17),
-    other(terminal(), none, "7", 2),
-    other(terminal(amount: 7000), "T1", "7"),
-    other(receipt(), "T2", "7"),
+    document("other", terminal(), "T2", "7", march(10), "4242"),
+    document("other", terminal(), "T2", "7", march(17)),
+    document("other", terminal(), none, "7", march(2)),
+    document("other", terminal(amount: 7000), "T1", "7", march(12)),
+    document("other", receipt(), "T2", "7", march(12)),
     record_of("7", "T2"),
     record_of("7", "T1"),
   ]
   expect outcome(back(), [sales[each(0..7)]]) == (other_transaction, shared)
 
-  retried = other(terminal(approved: false), "T2", "7", 9)
-  approval = Document { ..other(terminal(), "T2", none, 9), id: "approval" }
+  retried = document("other", terminal(approved: false), "T2", "7", march(9))
+  approval = document("approval", terminal(), "T2", none, march(9))
   expect outcome(back(), [retried, approval]) == (other_transaction, shared)
 }
 
 test "it is if the order number is shared in any other way" {
   doubts = [
-    other(terminal(), "T2", "7", 12, "1111"),
-    other(receipt(), "T2", "7", 12, "1111"),
-    other(terminal(), "T2", "7", 18),
-    other(terminal(approved: false), "T2", "7"),
-    other(terminal(), "T1", "7", 11),
-    other(receipt(4000), "T1", "7"),
-    other(refund(1), "T8", "7"),
+    document("other", terminal(), "T2", "7", march(12), "1111"),
+    document("other", receipt(), "T2", "7", march(12), "1111"),
+    document("other", terminal(), "T2", "7", march(18)),
+    document("other", terminal(approved: false), "T2", "7", march(12)),
+    document("other", terminal(), "T1", "7", march(11)),
+    document("other", receipt(4000), "T1", "7", march(12)),
+    document("other", refund(1), "T8", "7", march(12)),
   ]
   expect outcome(back(), [doubts[each(0..7)]]) == (none, shared)
 }
 
 fn on_other_card(take transaction: Name) -> Document {
-  Document { ..other(terminal(), transaction, none, 12, "1111"), id: "theirs" }
+  document("theirs", terminal(), transaction, none, march(12), "1111")
 }
 
 test "a paper goes with another card's payment only by its transaction and day, and with no card" {
-  expect outcome(back(), [on_other_card("T9"), other(receipt(), "T9", "8")]) == (none, none)
-  expect outcome(back(), [on_other_card("T2"), other(receipt(), "T2", "7")]) == (none, shared)
+  expect outcome(back(), [on_other_card("T9"), document("other", receipt(), "T9", "8", march(12))])
+    == (none, none)
+  expect outcome(back(), [on_other_card("T2"), document("other", receipt(), "T2", "7", march(12))])
+    == (none, shared)
 
   rivals = [
-    other(receipt(), "T9", "8", 11),
-    other(receipt(), "T2", "7"),
-    other(receipt(), "T9", "8", 12, "4242"),
-    other(terminal(), "T9", "8", 12, "4242"),
+    document("other", receipt(), "T9", "8", march(11)),
+    document("other", receipt(), "T2", "7", march(12)),
+    document("other", receipt(), "T9", "8", march(12), "4242"),
+    document("other", terminal(), "T9", "8", march(12), "4242"),
   ]
   expect outcome(back(), [on_other_card("T9"), rivals[each(0..4)]]) == (other_transaction, shared)
 }
 
 test "only the shop's approved records show that, and none of them may have the payment's card" {
-  cardless = other(receipt(), "T2", "7")
+  cardless = document("other", receipt(), "T2", "7", march(12))
   var near = List.filled(2, on_other_card("T2"))
   near[0].details = terminal(approved: false)
   near[1].purchase.merchant = "bakery"
   expect outcome(back(), [cardless, near[each(0, 1)]]) == (other_transaction, shared)
 
-  on_ours = Document { ..other(terminal(), "T2", none, 12, "4242"), id: "ours" }
+  on_ours = document("ours", terminal(), "T2", none, march(12), "4242")
   expect outcome(back(), [cardless, on_other_card("T2"), on_ours]) == (other_transaction, shared)
 }
 
 test "a try on this card is no payment on it, if it then went through on another" {
-  tried = other(terminal(approved: false), "T2", "7", 12, "4242")
+  tried = document("other", terminal(approved: false), "T2", "7", march(12), "4242")
   expect outcome(back(), [tried, on_other_card("T2")]) == (none, shared)
 }
 
@@ -233,7 +224,7 @@ test "a delivered order with a small refund is contested" {
 }
 
 test "so it is if another card's sale had the refund's number that day" {
-  sale = other(terminal(amount: 500), "T9", none, 17, "1111")
+  sale = document("other", terminal(amount: 500), "T9", none, march(17), "1111")
   expect report_on([slip(), bill(), box(), back(), sale]) == """
     {refunded_in_part}
       other: {other_transaction}
@@ -242,8 +233,8 @@ test "so it is if another card's sale had the refund's number that day" {
 }
 
 test "or had it earlier, with a receipt that names no card" {
-  sale = other(terminal(amount: 500), "T9", "12", 1, "1111")
-  old_bill = Document { ..other(receipt(500), "T9", "12", 1), id: "old-bill" }
+  sale = document("other", terminal(amount: 500), "T9", "12", march(1), "1111")
+  old_bill = document("old-bill", receipt(500), "T9", "12", march(1))
   expect report_on([slip(), bill(), box(), back(), sale, old_bill]) == """
     {refunded_in_part}
       other: {other_transaction}
@@ -280,7 +271,7 @@ fn for_mugs(take id: Name, take transaction: Name, amount: Amount) -> Document {
 test "goods and deducted refunds work as for any refund" {
   var dispute = samples.dispute(8000)
   dispute.deducted_refunds = 2000
-  teapot = box(:items([Packed { item: "teapot", quantity: 1 }]))
+  teapot = box(packed("teapot"))
   documents = [bill(), teapot, for_mugs("first", "T8", 2000), for_mugs("second", "T9", 1000)]
   expect report_on(documents, dispute) == """
     Dispute D1: Goods not received, 80.00 EUR

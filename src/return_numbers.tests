@@ -1,10 +1,10 @@
 // When a refund that names the payment's transaction counts, whatever order it names.
-import ./order_numbers { accepted, bill, box, contested, report_on, slip }
-import ./records { Amount, Credit, Document, Name, Packed }
-import ./samples { document, march, refund, terminal }
+import ./order_numbers { accepted, contested, report_on }
+import ./records { Amount, Credit, Document, Name }
+import ./samples { bill, box, document, march, packed, refund, slip, terminal }
 
 fn back(take order: Name, amount: Amount = 10_000, take items: List<Credit> = []) -> Document {
-  Document { ..document("back", refund(amount, items), order: order), date: march(17) }
+  document("back", refund(amount, items), order: order, date: march(17))
 }
 
 fn next_sale() -> Document { document("next", terminal(amount: 2500), "T2", "8") }
@@ -30,7 +30,7 @@ test "a refund under a return number counts" {
 }
 
 test "a return number doesn't put the order in doubt" {
-  teapot = box(:items([Packed { item: "teapot", quantity: 1 }]))
+  teapot = box(packed("teapot"))
   mugs = back("R-7", 4000, [Credit { item: "mug", amount: 4000 }])
   expect report_on([slip(), bill(), teapot, mugs]) == """
     Dispute D1: Goods not received, 100.00 EUR

@@ -1,5 +1,5 @@
-import ./records { Delivery, DeliveryStatus, Details, Receipt, Refund, RefundStatus }
-import ./samples { document, march, parcel, receipt, refund, terminal }
+import ./records { Delivery, DeliveryStatus, Details, Refund, RefundStatus }
+import ./samples { bill_to, document, march, parcel, parcel_to, receipt, refund, terminal }
 
 // Returns the objection to each document, or none if it's usable.
 fn objections(documents: [Document]) -> List<Objection?> {
@@ -48,15 +48,9 @@ test "a parcel counts if it arrived by the day of the dispute" {
   status = each(DeliveryStatus.in_transit, :returned, :lost)
   expect objections([
     document("a", :delivery(Delivery { status, contents: :whole_order })),
-    Document { ..document("b", parcel()), date: march(20) },
-    Document { ..document("c", parcel()), date: march(21) },
+    document("b", parcel(), date: march(20)),
+    document("c", parcel(), date: march(21)),
   ]) == [:flaw(:not_delivered), none, :flaw(:after_dispute)]
-}
-
-fn bill_to(take ship_to: Name?) -> Details { :receipt(Receipt { total: 1, ship_to }) }
-
-fn parcel_to(take address: Name?) -> Details {
-  :delivery(Delivery { status: :delivered, contents: :whole_order, address })
 }
 
 fn counts_as_delivered(ship_to: Name?, address: Name?) -> Bool {

@@ -1,13 +1,13 @@
 // Which goods defend this payment's own receipt, when the order's other payments have goods too.
 import random
 import ./disputes { Verdict }
-import ./order_numbers { accepted, bill, box, report_on, rules, slip }
+import ./order_numbers { accepted, report_on, rules }
 import ./reasons { Requirement }
 import ./records {
-  Amount, Case, Contents, Credit, Delivery, Details, Dispute, Document, Line, Name, OrderRecord,
-  Packed, Quantity, Receipt,
+  Amount, Case, Credit, Delivery, Details, Dispute, Document, Line, Name, OrderRecord, Packed,
+  Quantity, Receipt,
 }
-import ./samples { document, listed, march, order_record, parcel, refund }
+import ./samples { bill, box, document, listed, march, order_record, packed, parcel, refund, slip }
 
 // Each payment is for two mugs, at 10.00 each.
 fn dispute() -> Dispute {
@@ -24,25 +24,24 @@ fn paid_by(transactions: [Name]) -> Document {
   }
 }
 
-fn paper(take id: Name, take transaction: Name?, take details: Details) -> Document {
-  document(id, details, transaction, "7")
-}
-
 fn sold(quantity: Quantity) -> Details {
   total: Amount = 1000 * Int(quantity)
   :receipt(Receipt { total, lines: [Line { item: "mug", quantity, amount: total }] })
 }
 
-fn mugs(quantity: Quantity) -> Contents { :items([Packed { item: "mug", quantity }]) }
-
 fn in_two() -> List<Document> {
-  [paid_by(["T0", "T1"]), paper("bill-0", "T0", sold(2)), paper("bill-1", "T1", sold(2))]
+  [
+    paid_by(["T0", "T1"]),
+    document("bill-0", sold(2), "T0", "7"),
+    document("bill-1", sold(2), "T1", "7"),
+  ]
 }
 
 test "the first payment's parcel doesn't defend the second's lost goods" {
   transaction: Name? = if each(true, false) { "T0" } else { none }
-  first = Document { ..paper("box-0", transaction, parcel(mugs(2))), date: march(5) }
-  lost = paper("box-1", "T1", :delivery(Delivery { status: :lost, contents: mugs(2) }))
+  first = document("box-0", parcel(packed("mug", 2)), transaction, "7", date: march(5))
+  lost =
+    document("box-1", :delivery(Delivery { status: :lost, contents: packed("mug", 2) }), "T1", "7")
   expect report_on(in_two() + [first, lost], dispute()) == """
     Dispute D1: Goods not received, 20.00 EUR
     Recommendation: accept
@@ -68,8 +67,8 @@ test "a double charge is accepted, though its parcel lists the goods" {
 }
 
 test "another payment's refund doesn't make up for this payment's lost goods" {
-  teapot = box(:items([Packed { item: "teapot", quantity: 1 }]))
-  canceled = paper("back", "T0", refund(2000, [Credit { item: "mug", amount: 2000 }]))
+  teapot = box(packed("teapot"))
+  canceled = document("back", refund(2000, [Credit { item: "mug", amount: 2000 }]), "T0", "7")
   record = order_record(12_000, [listed("T0", 3, 2000)])
   expect report_on([record, canceled, bill(), teapot]).contains("Conceded:  40.00 EUR")
 }
@@ -87,18 +86,19 @@ test "disputes on all of an order's payments never contest more than arrived" (s
   var rng = random.new(seed)
   for _ in 0..20 {
     payers: List<Name> = if rng.below(2) == 0 { ["T0", "T1"] } else { ["T0", "T1", "T2"] }
-    var documents = [paid_by(payers)][..] + payers.map(one => paper("bill {one}", one, sold(2)))
+    var documents =
+      [paid_by(payers)][..] + payers.map(one => document("bill {one}", sold(2), one, "7"))
     var arrived = List.filled(payers.size, 0), named = List.filled(payers.size, 0)
     for mug in 0..2 * payers.size {
       at = mug / 2
       match rng.below(6) {
         0 => {}
-        1 => documents.push(paper("{mug}", payers[at], refund(1000, [
-          Credit { item: "mug", amount: 1000 },
-        ])))
+        1 => documents.push(
+          document("{mug}", refund(1000, [Credit { item: "mug", amount: 1000 }]), payers[at], "7")
+        )
         else => {
           transaction: Name? = if rng.below(2) == 0 { payers[at] } else { none }
-          documents.push(paper("{mug}", transaction, parcel(mugs(1))))
+          documents.push(document("{mug}", parcel(packed("mug", 1)), transaction, "7"))
           arrived[at] += 1000
           if transaction is not none { named[at] += 1000 }
         }
@@ -115,7 +115,12 @@ test "disputes on all of an order's payments never contest more than arrived" (s
 }
 
 fn sent(take transaction: Name?, quantity: Quantity, signed: Bool = false) -> Document {
-  paper("{transaction else "order"} box of {quantity}", transaction, parcel(mugs(quantity), signed))
+  document(
+    "{transaction else "order"} box of {quantity}",
+    parcel(packed("mug", quantity), signed),
+    transaction,
+    "7",
+  )
 }
 
 test "a parcel that names only the order goes first to what the others still await" {
@@ -127,22 +132,25 @@ test "a parcel that names only the order goes first to what the others still awa
 }
 
 test "a payment's receipts count at each item's highest quantity" {
-  expect contested(in_two() + [paper("copy", "T0", sold(each(1, 2))), sent(none, 3)]) == 1000
+  expect contested(in_two() + [document("copy", sold(each(1, 2)), "T0", "7"), sent(none, 3)])
+    == 1000
 
   line = Line { item: "mug", quantity: 1, amount: 0 }
-  three_lines = paper("copy", "T0", :receipt(Receipt { total: 0, lines: [line, line, line] }))
+  three_lines =
+    document("copy", :receipt(Receipt { total: 0, lines: [line, line, line] }), "T0", "7")
   expect contested(in_two() + [three_lines, sent(none, 4)]) == 1000
 }
 
 test "each payment awaits its own goods, whatever another was sent" {
-  bills = in_two()[1..] + [paper("bill-2", "T2", sold(2))]
+  bills = in_two()[1..] + [document("bill-2", sold(2), "T2", "7")]
   in_three = [paid_by(["T0", "T1", "T2"])][..] + bills
   expect contested(in_three + [sent(none, 5)]) == 1000
   expect contested(in_three + [sent(none, 3), sent("T0", 4)]) == 1000
 }
 
 test "without its receipt, another payment's goods go unnoticed" {
-  expect contested([paid_by(["T0", "T1"]), paper("bill-1", "T1", sold(2)), sent(none, 2)]) == 2000
+  expect contested([paid_by(["T0", "T1"]), document("bill-1", sold(2), "T1", "7"), sent(none, 2)])
+    == 2000
 }
 
 fn verdict_on(requires: [Requirement], documents: [Document]) -> Verdict {
@@ -155,7 +163,7 @@ fn ids(verdict: Verdict) -> List<Name> { verdict.evidence.map(exhibit => exhibit
 
 test "the others' parcels needn't be signed for, and one signature isn't used twice" {
   signed = sent(none, 2, signed: true)
-  theirs = each(sent("T0", 2), paper("all", "T0", parcel()))
+  theirs = each(sent("T0", 2), document("all", parcel(), "T0", "7"))
   expect verdict_on([:signed_delivery], in_two() + [signed, theirs]).split.contested == 2000
   expect verdict_on([:signed_delivery], in_two() + [signed, sent(none, 3)]).split.contested == 0
 }
@@ -169,18 +177,18 @@ test "the others' receipts and parcels aren't listed for what they await" {
     == ["sale", "bill-1", "order box of 3"]
 }
 
-fn at_door(take paper: Document, take address: Name) -> Document {
-  if edit paper.details is :receipt(receipt) { receipt.ship_to = address }
-  if edit paper.details is :delivery(parcel) { parcel.address = address }
-  paper
+fn at_door(take sheet: Document, take address: Name) -> Document {
+  if edit sheet.details is :receipt(receipt) { receipt.ship_to = address }
+  if edit sheet.details is :delivery(parcel) { parcel.address = address }
+  sheet
 }
 
 // By itself, that receipt would show that the only listed parcel may have been T0's.
 test "but a parcel is, if its payment's receipt is listed and the list would otherwise back less" {
   documents = [
     paid_by(["T0", "T1"]),
-    at_door(paper("bill-0", "T0", sold(2)), "1 Elm St"),
-    at_door(paper("bill-1", "T1", sold(2)), "2 Oak St"),
+    at_door(document("bill-0", sold(2), "T0", "7"), "1 Elm St"),
+    at_door(document("bill-1", sold(2), "T1", "7"), "2 Oak St"),
     at_door(sent("T0", 2), "1 Elm St"),
     at_door(sent(none, 2, signed: true), "1 Elm St"),
   ]

@@ -2,31 +2,30 @@
 // transaction number.
 import json
 import ./disputes
-import ./order_numbers { accepted, bill, contested, report_on, rules, slip }
+import ./order_numbers { accepted, contested, report_on, rules }
 import ./reasons { Defense }
-import ./records { Case, Contents, Credit, Document, Method, Name, Packed, Reference }
+import ./records { Case, Contents, Credit, Document, Method, Name, Reference }
 import ./report
-import ./samples { document, march, parcel, refund, terminal }
+import ./samples { bill, document, march, packed, parcel, refund, slip, terminal }
 
 const shared = "its transaction number is also used by another purchase"
 
 // Another customer's payment, two days later, which the terminal also numbered T1.
-fn other() -> Document {
-  var record = Document { ..document("other", terminal(:keyed, 2500)), date: march(12) }
-  record.purchase.card = "1111"
-  record
+fn next_customer() -> Document {
+  document("other", terminal(:keyed, 2500), date: march(12), card: "1111")
 }
 
-fn box(
+// A parcel that names the transaction.
+fn numbered_box(
   day: Int = 13,
   take order: Name? = none,
   take contents: Contents = :whole_order,
 ) -> Document {
-  Document { ..document("box", parcel(contents), order: order), date: march(day) }
+  document("box", parcel(contents), order: order, date: march(day))
 }
 
 fn back(take order: Name? = none) -> Document {
-  Document { ..document("back", refund(10_000), order: order), date: march(17) }
+  document("back", refund(10_000), order: order, date: march(17))
 }
 
 // Why the document is set aside, or none if it's usable.
@@ -40,7 +39,7 @@ pub fn objection(tried: Document, others: [Document], take order: Name? = none) 
 }
 
 test "a parcel with only a shared number may be another customer's" {
-  expect report_on([slip(), bill(), other(), box(each(12, 13))]) == """
+  expect report_on([slip(), bill(), next_customer(), numbered_box(each(12, 13))]) == """
     {accepted}
       other: it's for another card
       box: {shared}
@@ -49,15 +48,15 @@ test "a parcel with only a shared number may be another customer's" {
 }
 
 test "an earlier day, the payment's order or its card still ties a document" {
-  mugs = box(order: "7", contents: :items([Packed { item: "mug", quantity: 2 }]))
-  teapot = box(11, contents: :items([Packed { item: "teapot", quantity: 1 }]))
+  mugs = numbered_box(order: "7", contents: packed("mug", 2))
+  teapot = numbered_box(11, contents: packed("teapot"))
   var on_card = Document { ..back(), details: refund(1000, [Credit { item: "mug", amount: 1000 }]) }
   on_card.purchase.card = "4242"
   early = Document { ..teapot, id: "early" }
-  stray = Document { ..box(14, "9"), id: "stray" }
+  stray = Document { ..numbered_box(14, "9"), id: "stray" }
   case = Case {
     dispute: samples.dispute(),
-    documents: [slip(), bill(), other(), mugs, early, stray, on_card],
+    documents: [slip(), bill(), next_customer(), mugs, early, stray, on_card],
   }
 
   expect report.as_json(case.dispute, disputes.judge(rules(), case))
@@ -81,7 +80,7 @@ test "a record that differs only in its day, and has the payment's amount, share
     date: march(each(9, 11)),
   }
 
-  expect report_on([slip(), bill(), batch, box()]) == """
+  expect report_on([slip(), bill(), batch, numbered_box()]) == """
     {contested.replace("; the order was paid for by this payment", "")}
       batch: its date doesn't fit the payment's
 
@@ -89,19 +88,20 @@ test "a record that differs only in its day, and has the payment's amount, share
 }
 
 fn batch_for(take order: Name) -> Document {
-  Document { ..document("batch", terminal(), order: order), date: march(11) }
+  document("batch", terminal(), order: order, date: march(11))
 }
 
 test "but it does if a link gives another order than the record's" {
   link = each(slip(), bill(), document("declined", terminal(approved: false), order: "7"))
-  expect objection(each(box(), back()), [link, batch_for("8")]) == shared
-  expect objection(box(), [link, batch_for("7")]) is none
-  expect objection(box(), [link, document("b", terminal(), order: "8"), batch_for("7")]) == shared
+  expect objection(each(numbered_box(), back()), [link, batch_for("8")]) == shared
+  expect objection(numbered_box(), [link, batch_for("7")]) is none
+  expect objection(numbered_box(), [link, document("b", terminal(), order: "8"), batch_for("7")])
+    == shared
 }
 
 test "a parcel's order or a refund's isn't enough for that" {
-  early = Document { ..each(box(order: "7"), back("7")), id: "early", date: march(10) }
-  expect objection(box(), [early, batch_for("8")]) is none
+  early = Document { ..each(numbered_box(order: "7"), back("7")), id: "early", date: march(10) }
+  expect objection(numbered_box(), [early, batch_for("8")]) is none
 }
 
 test "any other contradiction on an approved record shares the number" {
@@ -110,62 +110,64 @@ test "any other contradiction on an approved record shares the number" {
   near[1].purchase.currency = "USD"
   near[2].purchase.order = "8"
   near[3] = Document { ..near[3], date: march(9), details: terminal(amount: 2500) }
-  near[4] = Document { ..other(), details: terminal() }
-  expect objection(each(box(), back()), [near[each(0..5)]], "7") == shared
+  near[4] = Document { ..next_customer(), details: terminal() }
+  expect objection(each(numbered_box(), back()), [near[each(0..5)]], "7") == shared
 }
 
 test "only the shop's approved record of that transaction does" {
-  var near = List.filled(5, other())
+  var near = List.filled(5, next_customer())
   near[0].details = terminal(approved: false)
   near[1].details = samples.receipt()
   near[2].purchase.merchant = "bakery"
   near[3].purchase.transaction = none
   near[4] = document("tip", terminal(amount: 11_000))
-  expect objection(each(box(), back()), [near[each(0..5)]]) is none
+  expect objection(each(numbered_box(), back()), [near[each(0..5)]]) is none
 }
 
 test "the payment's card answers only the records that have another" {
-  var on_card = box(), later = Document { ..other(), id: "later", date: march(13) }
+  var on_card = numbered_box(), later = Document { ..next_customer(), id: "later", date: march(13) }
   on_card.purchase.card = "4242"
   later.purchase.card = if each(true, false) { "4242" } else { none }
-  expect objection(on_card, [other(), later]) == shared
-  expect objection(Document { ..on_card, date: march(12) }, [later, other()]) is none
+  expect objection(on_card, [next_customer(), later]) == shared
+  expect objection(Document { ..on_card, date: march(12) }, [later, next_customer()]) is none
 }
 
 test "an uncertain document needs an order that's known, undoubted and unshared" {
-  tried = each(box(order: "7"), back("7"))
-  expect objection(tried, [other(), slip()]) is none
-  expect objection(tried, [other()], "7") is none
-  expect objection(tried, [other()]) == shared
-  expect objection(tried, [other(), slip(), document("b", terminal(), order: "8")]) == shared
-  expect objection(tried, [other(), slip(), document("b", terminal(), "T2", "7")]) == shared
+  tried = each(numbered_box(order: "7"), back("7"))
+  expect objection(tried, [next_customer(), slip()]) is none
+  expect objection(tried, [next_customer()], "7") is none
+  expect objection(tried, [next_customer()]) == shared
+  expect objection(tried, [next_customer(), slip(), document("b", terminal(), order: "8")])
+    == shared
+  expect objection(tried, [next_customer(), slip(), document("b", terminal(), "T2", "7")]) == shared
 }
 
 test "another purchase's receipt shares that order too" {
   theirs = document("theirs", samples.receipt(), "T2", "7")
-  expect objection(box(order: "7"), [other(), bill(), theirs]) == shared
+  expect objection(numbered_box(order: "7"), [next_customer(), bill(), theirs]) == shared
 }
 
 test "that outranks a return number, and a contradiction is told first" {
-  expect objection(back("R-7"), [other(), slip()]) == shared
-  expect objection(back("R-7"), [other(), slip()], "7") == "it's for another order"
+  expect objection(back("R-7"), [next_customer(), slip()]) == shared
+  expect objection(back("R-7"), [next_customer(), slip()], "7") == "it's for another order"
 
-  var theirs = box()
+  var theirs = numbered_box()
   theirs.purchase.card = "1111"
-  expect objection(theirs, [other()]) == "it's for another card"
+  expect objection(theirs, [next_customer()]) == "it's for another card"
 }
 
 test "an uncertain parcel is no link" {
   by_order = document("back", refund(1), none, "7")
   declined = document("declined", terminal(approved: false), order: "7")
-  expect objection(by_order, [other(), box(order: "7")]) == "nothing ties it to the payment"
-  expect objection(by_order, [other(), box(order: "7"), declined])
+  expect objection(by_order, [next_customer(), numbered_box(order: "7")])
+    == "nothing ties it to the payment"
+  expect objection(by_order, [next_customer(), numbered_box(order: "7"), declined])
     == "what ties its order to the payment was set aside"
 }
 
 test "nor is it listed as one" {
   priced = Document { ..bill(), purchase: Reference { merchant: "shop", order: "7" } }
-  expect report_on([other(), box(order: "7"), priced, slip()]).contains("""
+  expect report_on([next_customer(), numbered_box(order: "7"), priced, slip()]).contains("""
     Evidence to send:
       box: goods were delivered
       slip: the order was paid for by this payment
@@ -176,7 +178,7 @@ test "nor is it listed as one" {
 
 test "not even if the link that's listed is all that makes it uncertain" {
   priced = Document { ..bill(), purchase: Reference { merchant: "shop", order: "7" } }
-  expect report_on([batch_for("8"), box(order: "7"), priced, slip()]).contains("""
+  expect report_on([batch_for("8"), numbered_box(order: "7"), priced, slip()]).contains("""
     Evidence to send:
       box: goods were delivered
       slip: the order was paid for by this payment
@@ -187,9 +189,7 @@ test "not even if the link that's listed is all that makes it uncertain" {
 
 // Another customer's sale on the payment's day, which the terminal also numbered T1.
 fn their_slip() -> Document {
-  var record = document("other-slip", terminal(), order: "400")
-  record.purchase.card = "1111"
-  record
+  document("other-slip", terminal(), order: "400", card: "1111")
 }
 
 fn their_bill() -> Document { document("other-bill", bill().details, order: "400") }
@@ -250,7 +250,7 @@ test "it's this payment's if it has the card or no order, or the dispute gives i
 }
 
 test "another card's receipt doesn't make the payment's own batch record another payment" {
-  var on_card = box()
+  var on_card = numbered_box()
   on_card.purchase.card = "4242"
   expect objection(on_card, [slip(), batch_for("7"), their_slip(), their_bill()]) is none
 }

@@ -268,8 +268,7 @@ test "the receipt for another card's sale is only set aside" (seed: u64, receipt
 
 // The number is one that no plan has.
 fn renumbered(take details: Details) -> Document {
-  purchase = Reference { merchant: "shop", transaction: "R1", order: "7", card: "4242" }
-  Document { id: "back", date: samples.march(10 + Sim.below(22)), purchase, details }
+  samples.document("back", details, "R1", "7", samples.march(10 + Sim.below(22)), "4242")
 }
 
 test "a refund with a number of its own sets nothing else aside, and counts once if completed" (
