@@ -1,13 +1,11 @@
 // Whole verdicts on order 315, a teapot and four mugs for 100.00, as it's paid for in several ways.
 import json
 import time
-import ./disputes
-import ./reasons { Defense, Reason, Requirement, Rules }
 import ./records {
-  Amount, Case, Details, Dispute, Document, ListedPayment, Name, OrderRecord, Payment, Receipt,
+  Amount, Details, Dispute, Document, ListedPayment, Name, OrderRecord, Payment, Receipt,
 }
-import ./report
 import ./samples { document, packed, parcel, refund, terminal }
+import ./verdicts { json_on, report_on, rules_for }
 
 fn date(month: Int, day: Int) -> time.Date {
   time.Date.of(2026, month, day) else panic("the tests give real dates")
@@ -53,45 +51,33 @@ fn dispute_of(amount: Amount) -> Dispute {
   Dispute { id: "D1", reason: "reason", filed: date(12, 1), amount, payment }
 }
 
-fn reason(take title: Name, take name: Name, take requires: List<Requirement>) -> Rules {
-  Rules { reasons: [Reason { code: "reason", title, defenses: [Defense { name, requires }] }] }
-}
-
-const delivered =
-  reason("Goods not received", "Goods were delivered", [:itemized_receipt, :delivered])
-
-const collected =
-  reason("Goods not received", "Goods were collected", [:handed_over, :signed_receipt])
-
-fn report_on(rules: Rules, dispute: Dispute, documents: [Document]) -> Text {
-  report.as_text(dispute, disputes.judge(rules, Case { dispute, documents: copy documents }))
-}
+const collection_rules =
+  rules_for("Goods not received", "Goods were collected", [:handed_over, :signed_receipt])
 
 test "an invoice from ahead of the payment defends the balance" {
-  expect report_on(delivered, dispute_of(7000), [invoice(), deposit(), balance(), box(), in_two()])
-    == """
-      Dispute D1: Goods not received, 70.00 EUR
-      Recommendation: contest
-        Refunded:  0.00 EUR
-        Contested: 70.00 EUR
-        Conceded:  0.00 EUR
-      Liable for the card read: the issuer, as the card's chip was read
-      Defenses:
-        Goods were delivered (chosen): contests 70.00 EUR
-      Evidence to send:
-        sale: the order was paid for by this payment
-        invoice: a receipt lists the goods; goods were delivered
-        box: goods were delivered
-      Set aside:
-        deposit: it's for another payment of this order
+  expect report_on([invoice(), deposit(), balance(), box(), in_two()], dispute_of(7000)) == """
+    Dispute D1: Goods not received, 70.00 EUR
+    Recommendation: contest
+      Refunded:  0.00 EUR
+      Contested: 70.00 EUR
+      Conceded:  0.00 EUR
+    Liable for the card read: the issuer, as the card's chip was read
+    Defenses:
+      Goods were delivered (chosen): contests 70.00 EUR
+    Evidence to send:
+      sale: the order was paid for by this payment
+      invoice: a receipt lists the goods; goods were delivered
+      box: goods were delivered
+    Set aside:
+      deposit: it's for another payment of this order
 
-      """
+    """
 }
 
 test "but not once a payment that the record doesn't list has the order" {
   stranger = document("stranger", terminal(:chip, 2500), "T2", "315", date(11, 3))
   documents = [invoice(), deposit(), balance(), box(), in_two(), stranger]
-  expect report_on(delivered, dispute_of(7000), documents) == """
+  expect report_on(documents, dispute_of(7000)) == """
     Dispute D1: Goods not received, 70.00 EUR
     Recommendation: accept
       Refunded:  0.00 EUR
@@ -117,12 +103,8 @@ test "each refund counts against its own payment" {
   var back1 = document("back1", refund(500), "T1", "315", date(11, 9))
   back1.purchase.order = none
   loose = document("loose", refund(700), none, "315", date(11, 10))
-  case = Case {
-    dispute: dispute_of(7000),
-    documents: [in_two(), invoice(), deposit(), balance(), teapot, back0, back1, loose],
-  }
-
-  expect report.as_json(case.dispute, disputes.judge(delivered, case))
+  documents = [in_two(), invoice(), deposit(), balance(), teapot, back0, back1, loose]
+  expect json_on(documents, dispute_of(7000))
     == json.pretty(
       [
         `{"dispute":"D1","reason":"reason","recommendation":"contest_in_part","currency":"EUR",`,
@@ -146,7 +128,7 @@ test "goods may be collected later, up to the filing" {
     document("copy", goods(), none, "315", date(12, 3)),
   ]
 
-  expect report_on(collected, dispute_of(10_000), documents) == """
+  expect report_on(documents, dispute_of(10_000), collection_rules) == """
     Dispute D1: Goods not received, 100.00 EUR
     Recommendation: contest
       Refunded:  0.00 EUR
@@ -175,7 +157,7 @@ test "the balance's receipt defends the deposit" {
     document("pickup", goods(is_collected: true), "T1", "315", paid, "4242"),
   ]
 
-  expect report_on(collected, dispute, documents) == """
+  expect report_on(documents, dispute, collection_rules) == """
     Dispute D1: Goods not received, 30.00 EUR
     Recommendation: contest
       Refunded:  0.00 EUR
@@ -196,7 +178,7 @@ test "the balance's receipt defends the deposit" {
 
 // The whole order was charged as T0, and again as T1.
 fn charged_twice(refunds: [Document]) -> Text {
-  rules = reason("Charged twice", "Amount was due", [:approved, :amount_due])
+  rules = rules_for("Charged twice", "Amount was due", [:approved, :amount_due])
   dispute = Dispute { ..dispute_of(10_000), already_paid_order: "315" }
   documents = [
     sale([in_full("T0"), in_full("T1")]),
@@ -204,7 +186,7 @@ fn charged_twice(refunds: [Document]) -> Text {
     document("slip", terminal(), "T1", "315", paid),
   ]
 
-  report_on(rules, dispute, documents + refunds)
+  report_on(documents + refunds, dispute, rules)
 }
 
 test "a second charge for the whole order wasn't due" {
@@ -247,9 +229,9 @@ test "unless the first was refunded, whether or not the refund names the order" 
 }
 
 test "a receipt for the balance alone needs no record in the list" {
-  rules = reason("Incorrect amount", "Amount was signed for", [:signed_receipt])
+  rules = rules_for("Incorrect amount", "Amount was signed for", [:signed_receipt])
   bill = document("bill", :receipt(Receipt { total: 6500, signed: true }), "T1", "315", paid)
-  expect report_on(rules, dispute_of(7000), [in_two(), deposit(), balance(), bill]) == """
+  expect report_on([in_two(), deposit(), balance(), bill], dispute_of(7000), rules) == """
     Dispute D1: Incorrect amount, 70.00 EUR
     Recommendation: contest in part
       Refunded:  0.00 EUR

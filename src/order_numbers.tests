@@ -1,54 +1,13 @@
 // When a parcel or a refund that names only an order number is taken to be this payment's.
-import ./disputes
-import ./reasons { Defense, Reason, Rules }
-import ./records { Case, Dispute, Document, Name, Packed }
-import ./report
+import ./records { Document, Name, Packed }
 import ./samples { bill, box, document, march, receipt, refund, slip, terminal }
+import ./verdicts { accepted, contested, report_on }
 
 fn declined(take transaction: Name = "T0", day: Int = 10) -> Document {
   document("declined", terminal(approved: false), transaction, "7", march(day))
 }
 
 fn reprint() -> Document { Document { ..bill(), id: "copy", date: march(22) } }
-
-pub fn rules() -> Rules {
-  defense = Defense { name: "Goods were delivered", requires: [:itemized_receipt, :delivered] }
-  Rules { reasons: [Reason { code: "reason", title: "Goods not received", defenses: [defense] }] }
-}
-
-pub fn report_on(documents: [Document], dispute: Dispute = samples.dispute()) -> Text {
-  case = Case { dispute, documents: copy documents }
-  report.as_text(dispute, disputes.judge(rules(), case))
-}
-
-// Each of these reports lacks only the lines under "Set aside".
-pub const contested = """
-  Dispute D1: Goods not received, 100.00 EUR
-  Recommendation: contest
-    Refunded:  0.00 EUR
-    Contested: 100.00 EUR
-    Conceded:  0.00 EUR
-  Liable for the card read: the issuer, as the card's chip was read
-  Defenses:
-    Goods were delivered (chosen): contests 100.00 EUR
-  Evidence to send:
-    bill: a receipt lists the goods; goods were delivered; the order was paid for by this payment
-    box: goods were delivered
-  Set aside:
-  """
-
-pub const accepted = """
-  Dispute D1: Goods not received, 100.00 EUR
-  Recommendation: accept
-    Refunded:  0.00 EUR
-    Contested: 0.00 EUR
-    Conceded:  100.00 EUR
-  Liable for the card read: the issuer, as the card's chip was read
-  Defenses:
-    Goods were delivered: nothing shows that goods were delivered
-  Evidence to send: none
-  Set aside:
-  """
 
 test "a declined first try doesn't cost the shop its parcel" {
   expect report_on([declined(), slip(), bill(), box()]) == """

@@ -1,14 +1,13 @@
 // When an order record is taken to be this payment's, and which documents it then lets in.
 import ./disputes { RivalOrderRecords }
-import ./order_numbers { report_on }
 import ./records { Details, Document, LastFour, Name, OrderRecord, Receipt, Reference }
 import ./samples {
   box, document, listed, march, order_record, parcel, receipt, refund, slip, terminal,
 }
-import ./transaction_numbers { objection }
-
-const shared = "its order number is also used by another purchase"
-const in_doubt = "the payment's documents disagree on its order"
+import ./screening { Objection }
+import ./verdicts {
+  objection, order_shared, other_transaction, report_on, transaction_shared, wrong_date,
+}
 
 test "a record that lists the payment is a link" {
   var record = order_record()
@@ -26,23 +25,23 @@ test "any other is set aside, and casts doubt on its order number" {
   near[4].details = :order(OrderRecord { total: 10_000, payments: [listed("T1", 11, 10_000)] })
   near[5] = Document { ..near[4], date: march(11) }
   near[5].purchase.transaction = "T1"
-  why = ["it's for another transaction", "it's for another card", "it's in another currency"]
-    + List.filled(3, "nothing ties it to the payment")
+  why = [other_transaction, :mismatch(:other_card), :mismatch(:other_currency)]
+    + List.filled(3, Objection.mismatch(:no_link))
 
   at = each(0..6)
   expect objection(near[at], [slip()]) == why[at]
-  expect objection(box(), [slip(), near[at]]) == shared
-  expect objection(Document { ..order_record(), id: "ours" }, [near[at]]) == shared
+  expect objection(box(), [slip(), near[at]]) == order_shared
+  expect objection(Document { ..order_record(), id: "ours" }, [near[at]]) == order_shared
 }
 
 test "another merchant's record, or another order's, casts none on this one" {
   var theirs = order_record()
   theirs.purchase.merchant = "bakery"
-  expect objection(theirs, []) == "it's from another merchant"
+  expect objection(theirs, []) == :mismatch(:other_merchant)
   expect objection(box(), [slip(), theirs]) is none
 
   theirs.purchase = Reference { merchant: "shop", order: "8" }
-  expect objection(theirs, [], "7") == "it's for another order"
+  expect objection(theirs, [], "7") == :mismatch(:other_order)
   expect objection(box(), [theirs], "7") is none
 }
 
@@ -62,19 +61,18 @@ test "a record is set aside if its order is in doubt or shared, even if it names
   var record = order_record()
   if each(true, false) { record.purchase.transaction = "T1" }
   other_link = document("slip", terminal(), order: "8")
-  expect objection(record, [other_link]) == in_doubt
-  expect objection(other_link, [record]) == in_doubt
+  expect objection(record, [other_link]) == :mismatch(:order_in_doubt)
+  expect objection(other_link, [record]) == :mismatch(:order_in_doubt)
 
   stranger = document("stranger", terminal(), "T2", "7")
-  expect objection(record, [stranger]) == shared
-  expect objection(box(), [record, stranger]) == shared
+  expect objection(record, [stranger]) == order_shared
+  expect objection(box(), [record, stranger]) == order_shared
 }
 
 test "a record's order shows that another day's payment shares the transaction number" {
   batch = document("batch", terminal(), order: "8", date: march(11))
   direct = document("box", parcel(), date: march(13))
-  expect objection(direct, [order_record(), batch])
-    == "its transaction number is also used by another purchase"
+  expect objection(direct, [order_record(), batch]) == transaction_shared
 }
 
 // A deposit on the 4th, this payment on the 10th and a last one on the 15th.
@@ -83,13 +81,9 @@ fn in_three() -> Document {
 }
 
 // Why the document is set aside beside that record, and whether it costs the shop the record.
-fn outcome(tried: Document, others: [Document] = []) -> (Text?, Bool) {
-  (objection(tried, others + [in_three()]), objection(in_three(), others + [tried]) == shared)
+fn outcome(tried: Document, others: [Document] = []) -> (Objection?, Bool) {
+  (objection(tried, others + [in_three()]), objection(in_three(), others + [tried]) == order_shared)
 }
-
-const wrong_date = "its date doesn't fit the payment's"
-const other_transaction = "it's for another transaction"
-const other_payment = "it's for another payment of this order"
 
 test "receipts and parcels may be from the record's date on" {
   details = each(receipt(), parcel())
@@ -102,7 +96,7 @@ test "receipts and parcels may be from the record's date on" {
 test "that takes the order's number, and the payment's card" {
   expect outcome(document("tried", receipt(), date: march(9))) == (wrong_date, false)
   expect outcome(document("tried", receipt(), none, "7", march(9), "1111"))
-    == ("it's for another card", true)
+    == (:mismatch(:other_card), true)
 }
 
 test "a receipt from after the filing casts no doubt, unless it's another transaction's" {
@@ -121,7 +115,8 @@ test "they may name another listed transaction, and then any card, but no other 
 
 test "another payment's terminal record casts no doubt if it's from the listed day" {
   details = terminal(:keyed, approved: each(true, false))
-  expect outcome(document("tried", details, "T0", "7", march(4), "1111")) == (other_payment, false)
+  expect outcome(document("tried", details, "T0", "7", march(4), "1111"))
+    == (:mismatch(:other_payment), false)
   expect outcome(document("tried", terminal(), "T0", "7", march(5))) == (other_transaction, true)
   expect outcome(document("tried", terminal(), "T1", "7", march(4))) == (wrong_date, true)
 }
@@ -153,7 +148,7 @@ test "a record that's set aside lets nothing in" {
 test "an invoice's address holds a parcel, and a late receipt's doesn't" {
   invoice: Details = :receipt(Receipt { total: 15_000, ship_to: "1 Elm St" })
   expect objection(box(), [in_three(), document("tried", invoice, none, "7", march(3))])
-    == "the parcel isn't shown to have gone to the receipt's address"
+    == :flaw(:wrong_address)
   expect objection(box(), [in_three(), document("tried", invoice, "T1", "7", march(21))]) is none
 }
 
@@ -180,7 +175,7 @@ test "it needn't name the order, from that payment's day on, if it otherwise fit
 
   var theirs = document("tried", refund(1), "T0", none, march(12))
   theirs.purchase.merchant = "bakery"
-  expect outcome(theirs) == ("it's from another merchant", false)
+  expect outcome(theirs) == (:mismatch(:other_merchant), false)
 }
 
 test "that takes a usable record" {
@@ -207,6 +202,6 @@ test "and no approval of that number by its day, with another day or order" {
 test "a refund has to say which payment it's for, if there are several" {
   card: LastFour? = if each(true, false) { "1111" } else { none }
   expect outcome(document("tried", refund(1), none, "7", march(each(3, 12)), card))
-    == ("it doesn't say which payment was refunded", false)
+    == (:mismatch(:payment_unknown), false)
   expect objection(document("tried", refund(1), none, "7", march(12)), [order_record()]) is none
 }

@@ -1,24 +1,20 @@
 // When a refund with another transaction number is taken to be this payment's.
 import json
-import ./disputes
-import ./order_numbers { accepted, contested, report_on }
-import ./reasons { Defense, Reason, Rules }
-import ./records { Amount, Case, Credit, Details, Document, Name, OrderRecord, Refund }
-import ./report
+import ./records { Amount, Credit, Details, Document, Name, OrderRecord, Refund }
 import ./samples {
   bill, box, document, listed, march, order_record, packed, parcel, receipt, refund, slip, terminal,
 }
-import ./transaction_numbers { objection }
-
-const other_transaction = "it's for another transaction"
-const shared = "its order number is also used by another purchase"
+import ./screening { Objection }
+import ./verdicts {
+  accepted, contested, json_on, objection, order_shared, other_transaction, report_on, rules_for,
+}
 
 fn back(amount: Amount = 1000, take transaction: Name = "T9") -> Document {
   document("back", refund(amount), transaction, "7", march(17), "4242")
 }
 
 // Why the refund is set aside, and why the parcel is.
-fn outcome(tried: Document, others: [Document] = []) -> (Text?, Text?) {
+fn outcome(tried: Document, others: [Document] = []) -> (Objection?, Objection?) {
   (objection(tried, others + [slip()]), objection(box(), others + [slip(), tried]))
 }
 
@@ -30,7 +26,7 @@ test "a refund that names the order and the card is taken, and casts no doubt" {
 
 test "one that hasn't gone through casts none either" {
   details: Details = :refund(Refund { amount: 1000, status: each(:pending, :failed) })
-  expect outcome(Document { ..back(), details }) == ("the refund hasn't gone through", none)
+  expect outcome(Document { ..back(), details }) == (:flaw(:not_completed), none)
 }
 
 test "one that differs in any way is judged as another transaction's" {
@@ -45,22 +41,21 @@ test "one that differs in any way is judged as another transaction's" {
   near[7].purchase.order = none
   near[8].purchase.order = "8"
   near[9].purchase.merchant = "bakery"
-  expect outcome(near[each(0..7)]) == (other_transaction, shared)
+  expect outcome(near[each(0..7)]) == (other_transaction, order_shared)
   expect outcome(near[each(7, 8)]) == (other_transaction, none)
-  expect outcome(near[9]) == ("it's from another merchant", none)
+  expect outcome(near[9]) == (:mismatch(:other_merchant), none)
 }
 
 test "the payment needs one order, and the refund is no link" {
   expect objection(back(), [], "7") is none
   expect objection(back(), []) == other_transaction
-  expect objection(box(), [back()]) == "nothing ties it to the payment"
+  expect objection(box(), [back()]) == :mismatch(:no_link)
   expect objection(back(), [slip(), document("bill", receipt(), order: "8")]) == other_transaction
 
   declined = document("declined", terminal(approved: false), order: "7")
-  link_set_aside = "what ties its order to the payment was set aside"
-  expect objection(back(), [declined]) == link_set_aside
+  expect objection(back(), [declined]) == :flaw(:link_set_aside)
   expect objection(back(), [order_record(), document("other", refund(1), "T8", "7", march(12))])
-    == link_set_aside
+    == :flaw(:link_set_aside)
 }
 
 fn record_of(take order: Name, take transaction: Name) -> Document {
@@ -77,7 +72,7 @@ test "a number that's another payment's isn't the refund's own" {
     document("other", receipt(), "T9", "8", march(12)),
     record_of("8", "T9"),
   ]
-  expect outcome(back(), [sales[each(0..6)]]) == (other_transaction, shared)
+  expect outcome(back(), [sales[each(0..6)]]) == (other_transaction, order_shared)
 }
 
 test "it is if that payment is later, declined, on another card or another shop's" {
@@ -94,8 +89,8 @@ test "the first of the payments with that number is the one that matters" {
     document("other", terminal(), "T9", "8", march(18)),
     document("first", terminal(), "T9", "8", march(12)),
   ]
-  expect outcome(back(), sales) == (other_transaction, shared)
-  expect outcome(back(), sales.reversed()) == (other_transaction, shared)
+  expect outcome(back(), sales) == (other_transaction, order_shared)
+  expect outcome(back(), sales.reversed()) == (other_transaction, order_shared)
 }
 
 test "it isn't taken if the order has another payment that may be on the card" {
@@ -108,11 +103,11 @@ test "it isn't taken if the order has another payment that may be on the card" {
     record_of("7", "T2"),
     record_of("7", "T1"),
   ]
-  expect outcome(back(), [sales[each(0..7)]]) == (other_transaction, shared)
+  expect outcome(back(), [sales[each(0..7)]]) == (other_transaction, order_shared)
 
   retried = document("other", terminal(approved: false), "T2", "7", march(9))
   approval = document("approval", terminal(), "T2", none, march(9))
-  expect outcome(back(), [retried, approval]) == (other_transaction, shared)
+  expect outcome(back(), [retried, approval]) == (other_transaction, order_shared)
 }
 
 test "it is if the order number is shared in any other way" {
@@ -125,7 +120,7 @@ test "it is if the order number is shared in any other way" {
     document("other", receipt(4000), "T1", "7", march(12)),
     document("other", refund(1), "T8", "7", march(12)),
   ]
-  expect outcome(back(), [doubts[each(0..7)]]) == (none, shared)
+  expect outcome(back(), [doubts[each(0..7)]]) == (none, order_shared)
 }
 
 fn on_other_card(take transaction: Name) -> Document {
@@ -136,7 +131,7 @@ test "a paper goes with another card's payment only by its transaction and day, 
   expect outcome(back(), [on_other_card("T9"), document("other", receipt(), "T9", "8", march(12))])
     == (none, none)
   expect outcome(back(), [on_other_card("T2"), document("other", receipt(), "T2", "7", march(12))])
-    == (none, shared)
+    == (none, order_shared)
 
   rivals = [
     document("other", receipt(), "T9", "8", march(11)),
@@ -144,7 +139,8 @@ test "a paper goes with another card's payment only by its transaction and day, 
     document("other", receipt(), "T9", "8", march(12), "4242"),
     document("other", terminal(), "T9", "8", march(12), "4242"),
   ]
-  expect outcome(back(), [on_other_card("T9"), rivals[each(0..4)]]) == (other_transaction, shared)
+  expect outcome(back(), [on_other_card("T9"), rivals[each(0..4)]])
+    == (other_transaction, order_shared)
 }
 
 test "only the shop's approved records show that, and none of them may have the payment's card" {
@@ -152,28 +148,28 @@ test "only the shop's approved records show that, and none of them may have the 
   var near = List.filled(2, on_other_card("T2"))
   near[0].details = terminal(approved: false)
   near[1].purchase.merchant = "bakery"
-  expect outcome(back(), [cardless, near[each(0, 1)]]) == (other_transaction, shared)
+  expect outcome(back(), [cardless, near[each(0, 1)]]) == (other_transaction, order_shared)
 
   on_ours = document("ours", terminal(), "T2", none, march(12), "4242")
-  expect outcome(back(), [cardless, on_other_card("T2"), on_ours]) == (other_transaction, shared)
+  expect outcome(back(), [cardless, on_other_card("T2"), on_ours])
+    == (other_transaction, order_shared)
 }
 
 test "a try on this card is no payment on it, if it then went through on another" {
   tried = document("other", terminal(approved: false), "T2", "7", march(12), "4242")
-  expect outcome(back(), [tried, on_other_card("T2")]) == (none, shared)
+  expect outcome(back(), [tried, on_other_card("T2")]) == (none, order_shared)
 }
 
 test "a record of several payments sets it aside, whatever their cards" {
   in_two = order_record(13_000, [listed("T0", 12, 3000)])
-  expect outcome(back(), [in_two, on_other_card("T0")])
-    == ("it doesn't say which payment was refunded", none)
+  expect outcome(back(), [in_two, on_other_card("T0")]) == (:mismatch(:payment_unknown), none)
 }
 
 test "under an order record it's taken only if there's one payment" {
   expect outcome(back(), [order_record()]) == (none, none)
 
   in_two = order_record(13_000, [listed("T0", each(4, 19), each(0, 3000))])
-  expect outcome(back(), [in_two]) == ("it doesn't say which payment was refunded", none)
+  expect outcome(back(), [in_two]) == (:mismatch(:payment_unknown), none)
 }
 
 // Judged without the record, this list would give the same amounts, with T0 for the refund's own.
@@ -227,7 +223,7 @@ test "so it is if another card's sale had the refund's number that day" {
   sale = document("other", terminal(amount: 500), "T9", none, march(17), "1111")
   expect report_on([slip(), bill(), box(), back(), sale]) == """
     {refunded_in_part}
-      other: {other_transaction}
+      other: it's for another transaction
 
     """
 }
@@ -237,8 +233,8 @@ test "or had it earlier, with a receipt that names no card" {
   old_bill = document("old-bill", receipt(500), "T9", "12", march(1))
   expect report_on([slip(), bill(), box(), back(), sale, old_bill]) == """
     {refunded_in_part}
-      other: {other_transaction}
-      old-bill: {other_transaction}
+      other: it's for another transaction
+      old-bill: it's for another transaction
 
     """
 }
@@ -257,8 +253,8 @@ test "one with no card still does" {
   cardless.purchase.card = none
   expect report_on([slip(), bill(), box(), cardless]) == """
     {accepted}
-      box: {shared}
-      back: {other_transaction}
+      box: its order number is also used by another purchase
+      back: it's for another transaction
 
     """
 }
@@ -313,20 +309,12 @@ test "an order record of one payment is the refund's link" {
     """
 }
 
-fn refund_rules() -> Rules {
-  defense = Defense { name: "Sale was final", requires: [:final_sale] }
-  Rules { reasons: [Reason { code: "reason", title: "Refund not received", defenses: [defense] }] }
-}
-
-fn refund_report_on(documents: [Document]) -> Text {
-  case = Case { dispute: samples.dispute(), documents: copy documents }
-  report.as_text(case.dispute, disputes.judge(refund_rules(), case))
-}
+const refund_rules = rules_for("Refund not received", "Sale was final", [:final_sale])
 
 test "a full refund on the payment's day is listed with its link" {
   var full = Document { ..back(10_000), date: march(10) }
   full.purchase.currency = "EUR"
-  expect refund_report_on([slip(), full]) == """
+  expect report_on([slip(), full], rules: refund_rules) == """
     Dispute D1: Refund not received, 100.00 EUR
     Recommendation: contest
       Refunded:  100.00 EUR
@@ -344,7 +332,7 @@ test "a full refund on the payment's day is listed with its link" {
 }
 
 test "it's set aside if nothing gives the payment an order" {
-  expect refund_report_on([document("slip", terminal()), back(10_000)]) == """
+  expect report_on([document("slip", terminal()), back(10_000)], rules: refund_rules) == """
     Dispute D1: Refund not received, 100.00 EUR
     Recommendation: accept
       Refunded:  0.00 EUR
@@ -355,7 +343,7 @@ test "it's set aside if nothing gives the payment an order" {
       Sale was final: nothing shows that a receipt says that the sale was final
     Evidence to send: none
     Set aside:
-      back: {other_transaction}
+      back: it's for another transaction
 
     """
 }
@@ -363,7 +351,7 @@ test "it's set aside if nothing gives the payment an order" {
 test "it needs no link if the dispute gives the order, and may come after the filing" {
   var dispute = samples.dispute()
   dispute.payment.order = "7"
-  case = Case { dispute, documents: [slip(), Document { ..back(4000), date: march(22) }] }
+  late = Document { ..back(4000), date: march(22) }
   expected = [
     `{"dispute":"D1","reason":"reason","recommendation":"contest_in_part","currency":"EUR",`,
     `"disputed":10000,"refunded":4000,"contested":0,"conceded":6000,`,
@@ -372,6 +360,5 @@ test "it needs no link if the dispute gives the order, and may come after the fi
     `"evidence":[{"id":"back","supports":["refund"]}],"set_aside":[]}`,
   ]
 
-  expect report.as_json(dispute, disputes.judge(refund_rules(), case))
-    == json.pretty(expected.join("")) + "\n"
+  expect json_on([slip(), late], dispute, refund_rules) == json.pretty(expected.join("")) + "\n"
 }

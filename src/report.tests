@@ -16,6 +16,28 @@ test money {
   1005, "CLF"   => "0.1005 CLF"
 }
 
+test explanation {
+  :mismatch(:other_merchant)     => "it's from another merchant"
+  :mismatch(:other_transaction)  => "it's for another transaction"
+  :mismatch(:other_card)         => "it's for another card"
+  :mismatch(:other_currency)     => "it's in another currency"
+  :mismatch(:other_order)        => "it's for another order"
+  :mismatch(:wrong_date)         => "its date doesn't fit the payment's"
+  :mismatch(:no_link)            => "nothing ties it to the payment"
+  :mismatch(:order_in_doubt)     => "the payment's documents disagree on its order"
+  :mismatch(:order_shared)       => "its order number is also used by another purchase"
+  :mismatch(:transaction_shared) => "its transaction number is also used by another purchase"
+  :mismatch(:other_payment)      => "it's for another payment of this order"
+  :mismatch(:payment_unknown)    => "it doesn't say which payment was refunded"
+  :flaw(:declined)               => "the payment wasn't approved"
+  :flaw(:readings_conflict)      => "the terminal records disagree on how the card was read"
+  :flaw(:not_completed)          => "the refund hasn't gone through"
+  :flaw(:not_delivered)          => "the parcel wasn't delivered"
+  :flaw(:after_dispute)          => "the parcel arrived after the dispute was filed"
+  :flaw(:wrong_address)          => "the parcel isn't shown to have gone to the receipt's address"
+  :flaw(:link_set_aside)         => "what ties its order to the payment was set aside"
+}
+
 test "the text gives the advice, the evidence and what was set aside" {
   case = Case.from_json(sample_case)
   expect as_text(case.dispute, disputes.judge(Rules.from_json(sample_rules), case)) == """

@@ -1,7 +1,7 @@
 // When a refund that names the payment's transaction counts, whatever order it names.
-import ./order_numbers { accepted, contested, report_on }
 import ./records { Amount, Credit, Document, Name }
 import ./samples { bill, box, document, march, packed, refund, slip, terminal }
+import ./verdicts { accepted, contested, report_on }
 
 fn back(take order: Name, amount: Amount = 10_000, take items: List<Credit> = []) -> Document {
   document("back", refund(amount, items), order: order, date: march(17))

@@ -1,13 +1,13 @@
 // Which goods defend this payment's own receipt, when the order's other payments have goods too.
 import random
 import ./disputes { Verdict }
-import ./order_numbers { accepted, report_on, rules }
 import ./reasons { Requirement }
 import ./records {
-  Amount, Case, Credit, Delivery, Details, Dispute, Document, Line, Name, OrderRecord, Packed,
-  Quantity, Receipt,
+  Amount, Credit, Delivery, Details, Dispute, Document, Line, Name, OrderRecord, Packed, Quantity,
+  Receipt,
 }
 import ./samples { bill, box, document, listed, march, order_record, packed, parcel, refund, slip }
+import ./verdicts { accepted, listed_ids, report_on, rules_for, verdict_on }
 
 // Each payment is for two mugs, at 10.00 each.
 fn dispute() -> Dispute {
@@ -74,11 +74,11 @@ test "another payment's refund doesn't make up for this payment's lost goods" {
 }
 
 // What's contested if that payment is the one that's disputed.
-fn contested(documents: [Document], take transaction: Name = "T1") -> Int {
+fn amount_contested(documents: [Document], take transaction: Name = "T1") -> Int {
   var disputed = dispute()
   if transaction != "T1" { disputed.payment.date = march(3) }
   disputed.payment.transaction = transaction
-  disputes.judge(rules(), Case { dispute: disputed, documents: copy documents }).split.contested
+  verdict_on(documents, disputed).split.contested
 }
 
 // Each mug of the order arrives, is refunded or is lost, so the right answers are known.
@@ -107,7 +107,7 @@ test "disputes on all of an order's payments never contest more than arrived" (s
 
     // A payment never gets more than its own goods, or less than the parcels that name it.
     for at, payer in payers {
-      found = contested(documents, payer)
+      found = amount_contested(documents, payer)
       expect named[at] <= found <= arrived[at]
       if arrived.all(value => value == 2000) { expect found == 2000 }
     }
@@ -124,56 +124,56 @@ fn sent(take transaction: Name?, quantity: Quantity, signed: Bool = false) -> Do
 }
 
 test "a parcel that names only the order goes first to what the others still await" {
-  expect contested(in_two() + [sent(none, 3)]) == 1000
-  expect contested(in_two() + [sent(none, 2), sent("T0", 1)]) == 1000
-  expect contested(in_two() + [sent(none, 2), sent("T0", 2)]) == 2000
-  expect contested(in_two() + [sent(none, 1), sent("T1", 1)]) == 1000
-  expect contested(in_two() + [sent("T0", 4)]) == 0
+  expect amount_contested(in_two() + [sent(none, 3)]) == 1000
+  expect amount_contested(in_two() + [sent(none, 2), sent("T0", 1)]) == 1000
+  expect amount_contested(in_two() + [sent(none, 2), sent("T0", 2)]) == 2000
+  expect amount_contested(in_two() + [sent(none, 1), sent("T1", 1)]) == 1000
+  expect amount_contested(in_two() + [sent("T0", 4)]) == 0
 }
 
 test "a payment's receipts count at each item's highest quantity" {
-  expect contested(in_two() + [document("copy", sold(each(1, 2)), "T0", "7"), sent(none, 3)])
+  expect amount_contested(in_two() + [document("copy", sold(each(1, 2)), "T0", "7"), sent(none, 3)])
     == 1000
 
   line = Line { item: "mug", quantity: 1, amount: 0 }
   three_lines =
     document("copy", :receipt(Receipt { total: 0, lines: [line, line, line] }), "T0", "7")
-  expect contested(in_two() + [three_lines, sent(none, 4)]) == 1000
+  expect amount_contested(in_two() + [three_lines, sent(none, 4)]) == 1000
 }
 
 test "each payment awaits its own goods, whatever another was sent" {
   bills = in_two()[1..] + [document("bill-2", sold(2), "T2", "7")]
   in_three = [paid_by(["T0", "T1", "T2"])][..] + bills
-  expect contested(in_three + [sent(none, 5)]) == 1000
-  expect contested(in_three + [sent(none, 3), sent("T0", 4)]) == 1000
+  expect amount_contested(in_three + [sent(none, 5)]) == 1000
+  expect amount_contested(in_three + [sent(none, 3), sent("T0", 4)]) == 1000
 }
 
 test "without its receipt, another payment's goods go unnoticed" {
-  expect contested([paid_by(["T0", "T1"]), document("bill-1", sold(2), "T1", "7"), sent(none, 2)])
-    == 2000
+  expect amount_contested([
+    paid_by(["T0", "T1"]),
+    document("bill-1", sold(2), "T1", "7"),
+    sent(none, 2),
+  ]) == 2000
 }
 
-fn verdict_on(requires: [Requirement], documents: [Document]) -> Verdict {
-  var needing = rules()
-  needing.reasons[0].defenses[0].requires = copy requires
-  disputes.judge(needing, Case { dispute: dispute(), documents: copy documents })
+fn verdict_needing(requires: [Requirement], documents: [Document]) -> Verdict {
+  verdict_on(documents, dispute(), rules_for("Reason", "Defense", copy requires))
 }
-
-fn ids(verdict: Verdict) -> List<Name> { verdict.evidence.map(exhibit => exhibit.document.id) }
 
 test "the others' parcels needn't be signed for, and one signature isn't used twice" {
   signed = sent(none, 2, signed: true)
   theirs = each(sent("T0", 2), document("all", parcel(), "T0", "7"))
-  expect verdict_on([:signed_delivery], in_two() + [signed, theirs]).split.contested == 2000
-  expect verdict_on([:signed_delivery], in_two() + [signed, sent(none, 3)]).split.contested == 0
+  expect verdict_needing([:signed_delivery], in_two() + [signed, theirs]).split.contested == 2000
+  expect verdict_needing([:signed_delivery], in_two() + [signed, sent(none, 3)]).split.contested
+    == 0
 }
 
 test "the others' receipts and parcels aren't listed for what they await" {
-  expect ids(verdict_on([:delivered], in_two() + [sent("T0", 2), sent(none, 2)]))
+  expect listed_ids(verdict_needing([:delivered], in_two() + [sent("T0", 2), sent(none, 2)]))
     == ["bill-1", "order box of 2"]
-  expect ids(verdict_on([:delivered], in_two() + [sent(none, 1), sent(none, 3)]))
+  expect listed_ids(verdict_needing([:delivered], in_two() + [sent(none, 1), sent(none, 3)]))
     == ["bill-1", "order box of 1", "order box of 3"]
-  expect ids(verdict_on([:delivered], in_two() + [sent(none, 3)]))
+  expect listed_ids(verdict_needing([:delivered], in_two() + [sent(none, 3)]))
     == ["sale", "bill-1", "order box of 3"]
 }
 
@@ -194,7 +194,7 @@ test "but a parcel is, if its payment's receipt is listed and the list would oth
   ]
 
   requires = [each(Requirement.delivered, :signed_delivery)]
-  verdict = verdict_on(requires, documents)
+  verdict = verdict_needing(requires, documents)
   expect verdict.split.contested == 2000
   expect verdict.evidence.map(exhibit => exhibit.document) == documents
   expect verdict.evidence[3].purposes == [:requirement(:delivered)]

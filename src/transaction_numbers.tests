@@ -1,14 +1,12 @@
 // When a parcel, a refund or a receipt is taken to be this payment's, though another has its
 // transaction number.
 import json
-import ./disputes
-import ./order_numbers { accepted, contested, report_on, rules }
 import ./reasons { Defense }
-import ./records { Case, Contents, Credit, Document, Method, Name, Reference }
-import ./report
+import ./records { Contents, Credit, Document, Method, Name, Reference }
 import ./samples { bill, document, march, packed, parcel, refund, slip, terminal }
-
-const shared = "its transaction number is also used by another purchase"
+import ./verdicts {
+  accepted, contested, delivery_rules, json_on, objection, report_on, transaction_shared,
+}
 
 // Another customer's payment, two days later, which the terminal also numbered T1.
 fn next_customer() -> Document {
@@ -28,21 +26,11 @@ fn back(take order: Name? = none) -> Document {
   document("back", refund(10_000), order: order, date: march(17))
 }
 
-// Why the document is set aside, or none if it's usable.
-pub fn objection(tried: Document, others: [Document], take order: Name? = none) -> Text? {
-  var dispute = samples.dispute()
-  dispute.payment.order = order
-  text = report_on(others + [tried], dispute)
-  set_aside = try text.cut_text("Set aside:").1
-  line = try set_aside.cut_text("\n  {tried.id}: ").1
-  line.trim()
-}
-
 test "a parcel with only a shared number may be another customer's" {
   expect report_on([slip(), bill(), next_customer(), numbered_box(each(12, 13))]) == """
     {accepted}
       other: it's for another card
-      box: {shared}
+      box: its transaction number is also used by another purchase
 
     """
 }
@@ -54,12 +42,7 @@ test "an earlier day, the payment's order or its card still ties a document" {
   on_card.purchase.card = "4242"
   early = Document { ..teapot, id: "early" }
   stray = Document { ..numbered_box(14, "9"), id: "stray" }
-  case = Case {
-    dispute: samples.dispute(),
-    documents: [slip(), bill(), next_customer(), mugs, early, stray, on_card],
-  }
-
-  expect report.as_json(case.dispute, disputes.judge(rules(), case))
+  expect json_on([slip(), bill(), next_customer(), mugs, early, stray, on_card])
     == json.pretty(
       [
         `{"dispute":"D1","reason":"reason","recommendation":"contest_in_part","currency":"EUR",`,
@@ -93,10 +76,10 @@ fn batch_for(take order: Name) -> Document {
 
 test "but it does if a link gives another order than the record's" {
   link = each(slip(), bill(), document("declined", terminal(approved: false), order: "7"))
-  expect objection(each(numbered_box(), back()), [link, batch_for("8")]) == shared
+  expect objection(each(numbered_box(), back()), [link, batch_for("8")]) == transaction_shared
   expect objection(numbered_box(), [link, batch_for("7")]) is none
   expect objection(numbered_box(), [link, document("b", terminal(), order: "8"), batch_for("7")])
-    == shared
+    == transaction_shared
 }
 
 test "a parcel's order or a refund's isn't enough for that" {
@@ -111,7 +94,7 @@ test "any other contradiction on an approved record shares the number" {
   near[2].purchase.order = "8"
   near[3] = Document { ..near[3], date: march(9), details: terminal(amount: 2500) }
   near[4] = Document { ..next_customer(), details: terminal() }
-  expect objection(each(numbered_box(), back()), [near[each(0..5)]], "7") == shared
+  expect objection(each(numbered_box(), back()), [near[each(0..5)]], "7") == transaction_shared
 }
 
 test "only the shop's approved record of that transaction does" {
@@ -128,7 +111,7 @@ test "the payment's card answers only the records that have another" {
   var on_card = numbered_box(), later = Document { ..next_customer(), id: "later", date: march(13) }
   on_card.purchase.card = "4242"
   later.purchase.card = if each(true, false) { "4242" } else { none }
-  expect objection(on_card, [next_customer(), later]) == shared
+  expect objection(on_card, [next_customer(), later]) == transaction_shared
   expect objection(Document { ..on_card, date: march(12) }, [later, next_customer()]) is none
 }
 
@@ -136,33 +119,34 @@ test "an uncertain document needs an order that's known, undoubted and unshared"
   tried = each(numbered_box(order: "7"), back("7"))
   expect objection(tried, [next_customer(), slip()]) is none
   expect objection(tried, [next_customer()], "7") is none
-  expect objection(tried, [next_customer()]) == shared
+  expect objection(tried, [next_customer()]) == transaction_shared
   expect objection(tried, [next_customer(), slip(), document("b", terminal(), order: "8")])
-    == shared
-  expect objection(tried, [next_customer(), slip(), document("b", terminal(), "T2", "7")]) == shared
+    == transaction_shared
+  expect objection(tried, [next_customer(), slip(), document("b", terminal(), "T2", "7")])
+    == transaction_shared
 }
 
 test "another purchase's receipt shares that order too" {
   theirs = document("theirs", samples.receipt(), "T2", "7")
-  expect objection(numbered_box(order: "7"), [next_customer(), bill(), theirs]) == shared
+  expect objection(numbered_box(order: "7"), [next_customer(), bill(), theirs])
+    == transaction_shared
 }
 
 test "that outranks a return number, and a contradiction is told first" {
-  expect objection(back("R-7"), [next_customer(), slip()]) == shared
-  expect objection(back("R-7"), [next_customer(), slip()], "7") == "it's for another order"
+  expect objection(back("R-7"), [next_customer(), slip()]) == transaction_shared
+  expect objection(back("R-7"), [next_customer(), slip()], "7") == :mismatch(:other_order)
 
   var theirs = numbered_box()
   theirs.purchase.card = "1111"
-  expect objection(theirs, [next_customer()]) == "it's for another card"
+  expect objection(theirs, [next_customer()]) == :mismatch(:other_card)
 }
 
 test "an uncertain parcel is no link" {
   by_order = document("back", refund(1), none, "7")
   declined = document("declined", terminal(approved: false), order: "7")
-  expect objection(by_order, [next_customer(), numbered_box(order: "7")])
-    == "nothing ties it to the payment"
+  expect objection(by_order, [next_customer(), numbered_box(order: "7")]) == :mismatch(:no_link)
   expect objection(by_order, [next_customer(), numbered_box(order: "7"), declined])
-    == "what ties its order to the payment was set aside"
+    == :flaw(:link_set_aside)
 }
 
 test "nor is it listed as one" {
@@ -202,14 +186,13 @@ test "another customer's receipt isn't sent" {
     receipt.handed_over = true
   }
 
-  var both = rules()
+  var both = delivery_rules
   both.reasons[0].defenses.push(Defense {
     name: "Goods were collected",
     requires: [:handed_over, :signed_receipt],
   })
 
-  case = Case { dispute: samples.dispute(), documents: [ours, their_slip(), collected] }
-  expect report.as_text(case.dispute, disputes.judge(both, case)) == """
+  expect report_on([ours, their_slip(), collected], rules: both) == """
     Dispute D1: Goods not received, 100.00 EUR
     Recommendation: accept
       Refunded:  0.00 EUR
@@ -222,7 +205,7 @@ test "another customer's receipt isn't sent" {
     Evidence to send: none
     Set aside:
       other-slip: it's for another card
-      other-bill: {shared}
+      other-bill: its transaction number is also used by another purchase
 
     """
 }
