@@ -74,9 +74,9 @@ test "an invoice from ahead of the payment defends the balance" {
     """
 }
 
-test "but not once a payment that the record doesn't list has the order" {
-  stranger = document("stranger", terminal(:chip, 2500), "T2", "315", date(11, 3))
-  documents = [invoice(), deposit(), balance(), box(), in_two(), stranger]
+test "an early invoice is set aside once a payment that the record doesn't list has the order" {
+  unlisted = document("unlisted", terminal(:chip, 2500), "T2", "315", date(11, 3))
+  documents = [invoice(), deposit(), balance(), box(), in_two(), unlisted]
   expect report_on(documents, dispute_of(7000)) == """
     Dispute D1: Goods not received, 70.00 EUR
     Recommendation: accept
@@ -92,7 +92,7 @@ test "but not once a payment that the record doesn't list has the order" {
       deposit: it's for another transaction
       box: its order number is also used by another purchase
       sale: its order number is also used by another purchase
-      stranger: it's for another transaction
+      unlisted: it's for another transaction
 
     """
 }
@@ -206,7 +206,7 @@ test "a second charge for the whole order wasn't due" {
     """
 }
 
-test "unless the first was refunded, whether or not the refund names the order" {
+test "a second charge was due if the first was refunded, with or without the order's number" {
   var back = document("back", refund(10_000), "T0", "315", date(11, 3))
   if each(false, true) { back.purchase.order = none }
   expect charged_twice([back]) == """

@@ -113,7 +113,7 @@ test "the order record is left out of a list that's judged the same without it" 
     == [("bill", [:requirement(:receipt), :link]), ("box", [:requirement(:delivered)])]
 }
 
-test "it's listed if a document would be lost without it, and no other link is" {
+test "the order record is listed, as the only link, if a document would be lost without it" {
   usable = [
     document("box", parcel(), none, "7"),
     document("slip", terminal(), order: "7"),
@@ -122,7 +122,7 @@ test "it's listed if a document would be lost without it, and no other link is" 
   expect listed([:delivered], usable) == [("sale", [:link]), ("box", [:requirement(:delivered)])]
 }
 
-test "it's listed if the amounts would differ, and the rest follow in the case's order" {
+test "the order record is listed if the amounts would differ, with the rest in the case's order" {
   usable = [
     document("box", parcel(), none, "7"),
     document("slip", terminal(), order: "7"),
@@ -132,7 +132,7 @@ test "it's listed if the amounts would differ, and the rest follow in the case's
     == [("sale", [:link]), ("box", [:requirement(:delivered)]), ("slip", [:requirement(:approved)])]
 }
 
-test "it's listed if another defense would contest more without it" {
+test "the order record is listed if another defense would contest more without it" {
   slip = document("slip", terminal(amount: 7000))
   usable = [slip, document("box", parcel()), order_record(7000)]
   dispute = samples.dispute()

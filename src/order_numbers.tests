@@ -48,7 +48,7 @@ test "an approved record of another transaction casts doubt on the order number"
     """
 }
 
-test "so does a receipt of a transaction whose approved record names no order" {
+test "another transaction's receipt casts doubt on the order, though its approval names no order" {
   paid = [document("other", terminal(), "T0"), document("its bill", receipt(), "T0", "7")]
   expect report_on(paid + [declined(), slip(), bill(), box()]) == """
     {accepted}
@@ -60,7 +60,7 @@ test "so does a receipt of a transaction whose approved record names no order" {
     """
 }
 
-test "so does a declined try whose transaction was approved that day with no order" {
+test "a declined try casts doubt if its transaction was approved that day with no order" {
   other = document("other", terminal(), "T0")
   expect report_on([declined(), other, slip(), bill(), box()]) == """
     {accepted}
@@ -71,7 +71,7 @@ test "so does a declined try whose transaction was approved that day with no ord
     """
 }
 
-test "but not if that record differs in any way" {
+test "only the shop's approval that day, with no order, shows that a try went through" {
   var near = List.filled(6, document("other", terminal(), "T0"))
   near[0].details = terminal(approved: false)
   near[1].details = receipt()
@@ -82,7 +82,7 @@ test "but not if that record differs in any way" {
   expect report_on([declined(), near[each(0..6)], slip(), bill(), box()]).starts_with(contested)
 }
 
-test "nor if the try names no transaction, or the payment's" {
+test "a declined try that names no transaction, or the payment's, never went through" {
   transaction: Name? = if each(true, false) { "T1" } else { none }
   var tries: List<Document> = [declined(day: 9), document("other", terminal())]
   for edit one in tries {
@@ -110,7 +110,7 @@ test "a reprinted receipt doesn't cost the shop its parcel" {
     """
 }
 
-test "nor do a reprint and another card's try the day before, if the dispute gives the order" {
+test "a reprint and another card's earlier try cast no doubt on the order that the dispute gives" {
   var dispute = samples.dispute(), other_card = declined(day: 9)
   dispute.payment.order = "7"
   other_card.purchase.card = "1111"

@@ -9,14 +9,14 @@ import ./verdicts {
   objection, order_shared, other_transaction, report_on, transaction_shared, wrong_date,
 }
 
-test "a record that lists the payment is a link" {
+test "an order record that lists the payment is a link" {
   var record = order_record()
   if each(true, false) { record.purchase.transaction = "T1" }
   expect objection(record, []) is none
   expect objection(box(), [record]) is none
 }
 
-test "any other is set aside, and casts doubt on its order number" {
+test "an order record that doesn't fit is set aside, and casts doubt on its order number" {
   var near = List.filled(6, order_record())
   near[0].purchase.transaction = "T0"
   near[1].purchase.card = "1111"
@@ -34,7 +34,7 @@ test "any other is set aside, and casts doubt on its order number" {
   expect objection(Document { ..order_record(), id: "ours" }, [near[at]]) == order_shared
 }
 
-test "another merchant's record, or another order's, casts none on this one" {
+test "another merchant's order record, or another order's, casts no doubt on this order" {
   var theirs = order_record()
   theirs.purchase.merchant = "bakery"
   expect objection(theirs, []) == :mismatch(:other_merchant)
@@ -64,9 +64,9 @@ test "a record is set aside if its order is in doubt or shared, even if it names
   expect objection(record, [other_link]) == :mismatch(:order_in_doubt)
   expect objection(other_link, [record]) == :mismatch(:order_in_doubt)
 
-  stranger = document("stranger", terminal(), "T2", "7")
-  expect objection(record, [stranger]) == order_shared
-  expect objection(box(), [record, stranger]) == order_shared
+  unlisted = document("unlisted", terminal(), "T2", "7")
+  expect objection(record, [unlisted]) == order_shared
+  expect objection(box(), [record, unlisted]) == order_shared
 }
 
 test "a record's order shows that another day's payment shares the transaction number" {
@@ -93,7 +93,7 @@ test "receipts and parcels may be from the record's date on" {
   expect outcome(document("tried", details, transaction, "7", march(2))) == (wrong_date, true)
 }
 
-test "that takes the order's number, and the payment's card" {
+test "a receipt from before the payment needs the order's number, and no other card" {
   expect outcome(document("tried", receipt(), date: march(9))) == (wrong_date, false)
   expect outcome(document("tried", receipt(), none, "7", march(9), "1111"))
     == (:mismatch(:other_card), true)
@@ -106,7 +106,7 @@ test "a receipt from after the filing casts no doubt, unless it's another transa
     == (other_transaction, true)
 }
 
-test "they may name another listed transaction, and then any card, but no other currency" {
+test "a receipt or a parcel of another listed payment may have any card, but no other currency" {
   var tried = document("tried", each(receipt(), parcel()), each("T0", "T2"), "7", march(5), "1111")
   expect outcome(tried) == (none, false)
   tried.purchase.currency = "USD"
@@ -121,7 +121,7 @@ test "another payment's terminal record casts no doubt if it's from the listed d
   expect outcome(document("tried", terminal(), "T1", "7", march(4))) == (wrong_date, true)
 }
 
-test "nor does its receipt, if that record names no order" {
+test "another payment's receipt casts no doubt, though its terminal record names no order" {
   deposit = document("deposit", terminal(), "T0", date: march(4))
   expect outcome(document("tried", receipt(), "T0", "7", march(4)), [deposit]) == (none, false)
   expect objection(deposit, [in_three()]) == other_transaction
@@ -138,7 +138,7 @@ test "declined tries have until the last payment's day, unless they went through
 
 test "a record that's set aside lets nothing in" {
   spoiler =
-    each(document("stranger", terminal(), "T9", "7"), document("slip", terminal(), order: "8"))
+    each(document("unlisted", terminal(), "T9", "7"), document("slip", terminal(), order: "8"))
   expect objection(document("tried", receipt(), "T1", "7", march(9)), [in_three(), spoiler])
     == wrong_date
   expect objection(document("tried", terminal(), "T0", "7", march(4)), [in_three(), spoiler])
@@ -159,7 +159,7 @@ test "another payment's refund may precede this payment, but this one's may not"
   expect outcome(document("tried", refund(1), "T1", "7", march(9))) == (wrong_date, true)
 }
 
-test "it needn't name the order, from that payment's day on, if it otherwise fits" {
+test "another payment's refund that fits needn't name the order, from that payment's day on" {
   expect outcome(document("tried", refund(1), "T0", none, march(each(4, 10, 25)))) == (none, false)
   expect outcome(document("tried", refund(1), "T2", none, march(15))) == (none, false)
 
@@ -178,13 +178,13 @@ test "it needn't name the order, from that payment's day on, if it otherwise fit
   expect outcome(theirs) == (:mismatch(:other_merchant), false)
 }
 
-test "that takes a usable record" {
-  stranger = document("stranger", terminal(), "T9", "7")
-  expect objection(document("tried", refund(1), "T0", none, march(12)), [in_three(), stranger])
+test "another payment's refund with no order needs a usable order record" {
+  unlisted = document("unlisted", terminal(), "T9", "7")
+  expect objection(document("tried", refund(1), "T0", none, march(12)), [in_three(), unlisted])
     == other_transaction
 }
 
-test "and no approval of that number by its day, with another day or order" {
+test "another payment's refund with no order is set aside if an approval belies the record" {
   var sales = List.filled(7, document("sale of T0", terminal(), "T0", none, march(4)))
   sales[0].date = march(each(1, 5, 12))
   sales[1].purchase.order = "8"

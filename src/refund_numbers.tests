@@ -24,12 +24,12 @@ test "a refund that names the order and the card is taken, and casts no doubt" {
   expect outcome(tried) == (none, none)
 }
 
-test "one that hasn't gone through casts none either" {
+test "a refund with a number of its own casts no doubt, though it hasn't gone through" {
   details: Details = :refund(Refund { amount: 1000, status: each(:pending, :failed) })
   expect outcome(Document { ..back(), details }) == (:flaw(:not_completed), none)
 }
 
-test "one that differs in any way is judged as another transaction's" {
+test "a refund that lacks what a number of its own takes is judged as another transaction's" {
   var near = List.filled(10, back())
   near[0].purchase.card = none
   near[1].purchase.card = "1111"
@@ -46,7 +46,7 @@ test "one that differs in any way is judged as another transaction's" {
   expect outcome(near[9]) == (:mismatch(:other_merchant), none)
 }
 
-test "the payment needs one order, and the refund is no link" {
+test "a refund with a number of its own needs the payment to have one order, and is no link" {
   expect objection(back(), [], "7") is none
   expect objection(back(), []) == other_transaction
   expect objection(box(), [back()]) == :mismatch(:no_link)
@@ -75,7 +75,7 @@ test "a number that's another payment's isn't the refund's own" {
   expect outcome(back(), [sales[each(0..6)]]) == (other_transaction, order_shared)
 }
 
-test "it is if that payment is later, declined, on another card or another shop's" {
+test "a later, declined, other card's or other shop's payment doesn't take a refund's number" {
   var near = List.filled(4, document("other", terminal(), "T9", "8", march(12)))
   near[0].date = march(18)
   near[1].details = terminal(approved: false)
@@ -84,7 +84,7 @@ test "it is if that payment is later, declined, on another card or another shop'
   expect outcome(back(), [near[each(0..4)]]) == (none, none)
 }
 
-test "the first of the payments with that number is the one that matters" {
+test "the first of the payments with a refund's number is the one that matters" {
   sales = [
     document("other", terminal(), "T9", "8", march(18)),
     document("first", terminal(), "T9", "8", march(12)),
@@ -93,7 +93,7 @@ test "the first of the payments with that number is the one that matters" {
   expect outcome(back(), sales.reversed()) == (other_transaction, order_shared)
 }
 
-test "it isn't taken if the order has another payment that may be on the card" {
+test "a refund under its own number isn't taken if the order's other payment may be on the card" {
   sales = [
     document("other", terminal(), "T2", "7", march(10), "4242"),
     document("other", terminal(), "T2", "7", march(17)),
@@ -110,7 +110,7 @@ test "it isn't taken if the order has another payment that may be on the card" {
   expect outcome(back(), [retried, approval]) == (other_transaction, order_shared)
 }
 
-test "it is if the order number is shared in any other way" {
+test "a refund under its own number is taken though its order is shared, if not by such a payment" {
   doubts = [
     document("other", terminal(), "T2", "7", march(12), "1111"),
     document("other", receipt(), "T2", "7", march(12), "1111"),
@@ -143,7 +143,7 @@ test "a paper goes with another card's payment only by its transaction and day, 
     == (other_transaction, order_shared)
 }
 
-test "only the shop's approved records show that, and none of them may have the payment's card" {
+test "a payment is on other cards only by the shop's approvals, if none has the payment's card" {
   cardless = document("other", receipt(), "T2", "7", march(12))
   var near = List.filled(2, on_other_card("T2"))
   near[0].details = terminal(approved: false)
@@ -160,12 +160,12 @@ test "a try on this card is no payment on it, if it then went through on another
   expect outcome(back(), [tried, on_other_card("T2")]) == (none, order_shared)
 }
 
-test "a record of several payments sets it aside, whatever their cards" {
+test "a record of several payments sets aside a refund under its own number, whatever their cards" {
   in_two = order_record(13_000, [listed("T0", 12, 3000)])
   expect outcome(back(), [in_two, on_other_card("T0")]) == (:mismatch(:payment_unknown), none)
 }
 
-test "under an order record it's taken only if there's one payment" {
+test "a refund under its own number is taken only if the order record has one payment" {
   expect outcome(back(), [order_record()]) == (none, none)
 
   in_two = order_record(13_000, [listed("T0", each(4, 19), each(0, 3000))])
@@ -219,7 +219,7 @@ test "a delivered order with a small refund is contested" {
   expect report_on([slip(), bill(), box(), back()]) == "{refunded_in_part} none\n"
 }
 
-test "so it is if another card's sale had the refund's number that day" {
+test "a refund counts though another card's sale had its number that day" {
   sale = document("other", terminal(amount: 500), "T9", none, march(17), "1111")
   expect report_on([slip(), bill(), box(), back(), sale]) == """
     {refunded_in_part}
@@ -228,7 +228,7 @@ test "so it is if another card's sale had the refund's number that day" {
     """
 }
 
-test "or had it earlier, with a receipt that names no card" {
+test "a refund counts though another card's old sale had its number, on a receipt with no card" {
   sale = document("other", terminal(amount: 500), "T9", "12", march(1), "1111")
   old_bill = document("old-bill", receipt(500), "T9", "12", march(1))
   expect report_on([slip(), bill(), box(), back(), sale, old_bill]) == """
@@ -248,7 +248,7 @@ test "a pending refund doesn't cost the shop its parcel" {
     """
 }
 
-test "one with no card still does" {
+test "a refund with another number and no card costs the shop its parcel" {
   var cardless = back()
   cardless.purchase.card = none
   expect report_on([slip(), bill(), box(), cardless]) == """
@@ -264,7 +264,7 @@ fn for_mugs(take id: Name, take transaction: Name, amount: Amount) -> Document {
   Document { ..back(amount, transaction), id, details }
 }
 
-test "goods and deducted refunds work as for any refund" {
+test "a refund under its own number may name goods, or have been deducted" {
   var dispute = samples.dispute(8000)
   dispute.deducted_refunds = 2000
   teapot = box(packed("teapot"))
@@ -331,7 +331,7 @@ test "a full refund on the payment's day is listed with its link" {
     """
 }
 
-test "it's set aside if nothing gives the payment an order" {
+test "a refund under its own number is set aside if nothing gives the payment an order" {
   expect report_on([document("slip", terminal()), back(10_000)], rules: refund_rules) == """
     Dispute D1: Refund not received, 100.00 EUR
     Recommendation: accept
@@ -348,7 +348,7 @@ test "it's set aside if nothing gives the payment an order" {
     """
 }
 
-test "it needs no link if the dispute gives the order, and may come after the filing" {
+test "a refund under its own number needs no link to the dispute's order, and may be late" {
   var dispute = samples.dispute()
   dispute.payment.order = "7"
   late = Document { ..back(4000), date: march(22) }

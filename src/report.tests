@@ -61,7 +61,7 @@ test "the text gives the advice, the evidence and what was set aside" {
     """
 }
 
-test "the JSON says the same in codes" {
+test "the JSON gives the advice, the evidence and what was set aside, in codes" {
   case = Case.from_json(sample_case.replace(`"amount": 2200`, `"amount": 1000`))
   expect as_json(case.dispute, disputes.judge(Rules.from_json(sample_rules), case))
     == json.pretty(

@@ -92,7 +92,7 @@ test "a receipt that's set aside doesn't overrule the address on one that isn't"
   ]) == [:flaw(:link_set_aside), none, :flaw(:wrong_address), none]
 }
 
-test "but if no other has an address, a parcel is still held to it" {
+test "a parcel is held to a receipt whose link was set aside, if no other has an address" {
   expect with_link_set_aside([
     document("a", bill_to("2 Oak St"), none, "7"),
     document("b", parcel_to("2 Oak St")),
@@ -109,7 +109,7 @@ test "doubt about the order doesn't hide a receipt's address" {
   ]) == [:mismatch(:order_in_doubt), :mismatch(:order_in_doubt), :flaw(:wrong_address), none]
 }
 
-test "nor does it let that address overrule a usable receipt's" {
+test "the address on a receipt whose order is in doubt doesn't overrule a usable receipt's" {
   expect objections([
     document("a", bill_to("1 Elm St"), order: "7"),
     document("b", terminal(), order: "8"),

@@ -184,7 +184,7 @@ fn at_door(take sheet: Document, take address: Name) -> Document {
 }
 
 // By itself, that receipt would show that the only listed parcel may have been T0's.
-test "but a parcel is, if its payment's receipt is listed and the list would otherwise back less" {
+test "another payment's parcel is listed with its receipt if the list would otherwise back less" {
   documents = [
     paid_by(["T0", "T1"]),
     at_door(document("bill-0", sold(2), "T0", "7"), "1 Elm St"),

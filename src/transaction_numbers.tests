@@ -35,7 +35,7 @@ test "a parcel with only a shared number may be another customer's" {
     """
 }
 
-test "an earlier day, the payment's order or its card still ties a document" {
+test "an earlier day, the payment's order or its card ties a document with a shared number" {
   mugs = numbered_box(order: "7", contents: packed("mug", 2))
   teapot = numbered_box(11, contents: packed("teapot"))
   var on_card = Document { ..back(), details: refund(1000, [Credit { item: "mug", amount: 1000 }]) }
@@ -74,7 +74,7 @@ fn batch_for(take order: Name) -> Document {
   document("batch", terminal(), order: order, date: march(11))
 }
 
-test "but it does if a link gives another order than the record's" {
+test "another day's record shares the number if a link gives another order than the record's" {
   link = each(slip(), bill(), document("declined", terminal(approved: false), order: "7"))
   expect objection(each(numbered_box(), back()), [link, batch_for("8")]) == transaction_shared
   expect objection(numbered_box(), [link, batch_for("7")]) is none
@@ -82,12 +82,12 @@ test "but it does if a link gives another order than the record's" {
     == transaction_shared
 }
 
-test "a parcel's order or a refund's isn't enough for that" {
+test "a parcel's order or a refund's doesn't show that another day's record shares the number" {
   early = Document { ..each(numbered_box(order: "7"), back("7")), id: "early", date: march(10) }
   expect objection(numbered_box(), [early, batch_for("8")]) is none
 }
 
-test "any other contradiction on an approved record shares the number" {
+test "an approved record that differs in more than its day shares the number" {
   var near = List.filled(5, document("other", terminal()))
   near[0].purchase.card = "1111"
   near[1].purchase.currency = "USD"
@@ -97,7 +97,7 @@ test "any other contradiction on an approved record shares the number" {
   expect objection(each(numbered_box(), back()), [near[each(0..5)]], "7") == transaction_shared
 }
 
-test "only the shop's approved record of that transaction does" {
+test "only the shop's approved record of another payment with the number shares it" {
   var near = List.filled(5, next_customer())
   near[0].details = terminal(approved: false)
   near[1].details = samples.receipt()
@@ -126,13 +126,13 @@ test "an uncertain document needs an order that's known, undoubted and unshared"
     == transaction_shared
 }
 
-test "another purchase's receipt shares that order too" {
+test "an uncertain parcel's order doesn't tie it if another purchase's receipt has that order" {
   theirs = document("theirs", samples.receipt(), "T2", "7")
   expect objection(numbered_box(order: "7"), [next_customer(), bill(), theirs])
     == transaction_shared
 }
 
-test "that outranks a return number, and a contradiction is told first" {
+test "a shared number outranks a return number, and a contradiction is told first" {
   expect objection(back("R-7"), [next_customer(), slip()]) == transaction_shared
   expect objection(back("R-7"), [next_customer(), slip()], "7") == :mismatch(:other_order)
 
@@ -149,7 +149,7 @@ test "an uncertain parcel is no link" {
     == :flaw(:link_set_aside)
 }
 
-test "nor is it listed as one" {
+test "an uncertain parcel isn't listed as the link" {
   priced = Document { ..bill(), purchase: Reference { merchant: "shop", order: "7" } }
   expect report_on([next_customer(), numbered_box(order: "7"), priced, slip()]).contains("""
     Evidence to send:
@@ -160,7 +160,7 @@ test "nor is it listed as one" {
     """)
 }
 
-test "not even if the link that's listed is all that makes it uncertain" {
+test "a parcel isn't listed as the link if the listed link is all that makes it uncertain" {
   priced = Document { ..bill(), purchase: Reference { merchant: "shop", order: "7" } }
   expect report_on([batch_for("8"), numbered_box(order: "7"), priced, slip()]).contains("""
     Evidence to send:
@@ -224,7 +224,7 @@ test "a receipt is another card's only if an approved record has all of its numb
   expect objection(their_bill(), [near[each(0..9)]]) is none
 }
 
-test "it's this payment's if it has the card or no order, or the dispute gives its order" {
+test "a receipt with the card, with no order or with the dispute's order isn't another card's" {
   var on_card = their_bill(), orderless = their_bill()
   on_card.purchase.card = "4242"
   orderless.purchase.order = none

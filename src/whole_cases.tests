@@ -81,7 +81,7 @@ test "the verdict matches a plain model" (seed: u64) {
   for_plans(seed, plan => expect_as_modeled(plan))
 }
 
-test "so it does when another payment has goods too" (seed: u64) {
+test "the verdict matches the model when another payment has goods too" (seed: u64) {
   var rng = random.new(seed)
   for _ in 0..20 { expect_as_modeled(Plan.draw_installments(edit rng)) }
 }
@@ -288,7 +288,7 @@ test "a refund with a number of its own sets nothing else aside, and counts once
   })
 }
 
-test "it gets the verdict of a refund that names only the order, wherever that one is used" (
+test "a refund under its own number gets the verdict of a usable one that names only the order" (
   seed: u64,
 ) {
   for_plans(seed, plan => {
@@ -307,7 +307,7 @@ test "it gets the verdict of a refund that names only the order, wherever that o
 }
 
 // A sale on another card, with the papers that it left. They name no card, and may name its order.
-fn strangers_sale(number: Name, order: Name, day: Int, papers: [Details]) -> List<Document> {
+fn other_cards_sale(number: Name, order: Name, day: Int, papers: [Details]) -> List<Document> {
   var sale = List<Document>()
   for at, details in [samples.terminal()][..] + papers {
     var paper = samples.document("theirs {at}", samples.receipt(), number, order)
@@ -330,7 +330,7 @@ fn is_mismatched(verdict: Verdict, id: Name) -> Bool {
   verdict.set_aside.any(aside => aside.id == id and aside.objection is :mismatch(_))
 }
 
-test "a sale on another card never stands in its way, whichever numbers they share" (
+test "a sale on another card never stands in the way of a refund under its own number" (
   seed: u64,
   papers: List<Details>,
 ) {
@@ -338,7 +338,7 @@ test "a sale on another card never stands in its way, whichever numbers they sha
     back = renumbered(samples.refund(2500))
     number: Name = if Sim.below(2) == 0 { "R1" } else { "R2" }
     order: Name = if Sim.below(2) == 0 { "12" } else { "7" }
-    sale = strangers_sale(number, order, back.date.day - 9 * Sim.below(2), papers)
+    sale = other_cards_sale(number, order, back.date.day - 9 * Sim.below(2), papers)
     plain = plan.judge(plan.documents() + [back])
     verdict = plan.judge(plan.documents() + [back] + sale)
     expect is_mismatched(verdict, "back") == is_mismatched(plain, "back")
