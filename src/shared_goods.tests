@@ -1,4 +1,5 @@
 // Which goods defend this payment's own receipt, when the order's other payments have goods too.
+import json
 import random
 import ./disputes { Verdict }
 import ./reasons { Requirement }
@@ -7,7 +8,7 @@ import ./records {
   Receipt,
 }
 import ./samples { bill, box, document, listed, march, order_record, packed, parcel, refund, slip }
-import ./verdicts { accepted, listed_ids, report_on, rules_for, verdict_on }
+import ./verdicts { accepted, json_on, listed_ids, report_on, rules_for, verdict_on }
 
 // Each payment is for two mugs, at 10.00 each.
 fn dispute() -> Dispute {
@@ -198,4 +199,49 @@ test "another payment's parcel is listed with its receipt if the list would othe
   expect verdict.split.contested == 2000
   expect verdict.evidence.map(exhibit => exhibit.document) == documents
   expect verdict.evidence[3].purposes == [:requirement(:delivered)]
+}
+
+test "the report contests the one mug that's left after the other payment's two" {
+  expect report_on(in_two() + [box(packed("mug", 3))], dispute()) == """
+    Dispute D1: Goods not received, 20.00 EUR
+    Recommendation: contest in part
+      Refunded:  0.00 EUR
+      Contested: 10.00 EUR
+      Conceded:  10.00 EUR
+    Liable for the card read: unknown, as there's no usable terminal record
+    Defenses:
+      Goods were delivered (chosen): contests 10.00 EUR
+    Evidence to send:
+      sale: the order was paid for by this payment
+      bill-1: a receipt lists the goods; goods were delivered
+      box: goods were delivered
+    Set aside: none
+
+    """
+}
+
+test "the JSON lists another payment's unsigned parcel as delivered" {
+  first = document("box-0", parcel(packed("mug", 2)), "T0", "7", march(5))
+  second = document("box", parcel(packed("mug", 2), signed: true), none, "7", march(12))
+  documents = [
+    paid_by(["T0", "T1"]),
+    at_door(document("bill-0", sold(2), "T0", "7", march(3)), "1 Elm St"),
+    at_door(first, "1 Elm St"),
+    at_door(document("bill-1", sold(2), "T1", "7"), "2 Oak St"),
+    at_door(second, "1 Elm St"),
+  ]
+
+  expected = [
+    `{"dispute":"D1","reason":"reason","recommendation":"contest","currency":"EUR",`,
+    `"disputed":2000,"refunded":0,"contested":2000,"conceded":0,"liability":null,`,
+    `"defense":"Goods were signed for","defenses":[{"name":"Goods were signed for",`,
+    `"contested":2000,"unmet":[]}],"evidence":[{"id":"sale",`,
+    `"supports":["link"]},{"id":"bill-0","supports":["signed_delivery",`,
+    `"address"]},{"id":"box-0","supports":["delivered"]},{"id":"bill-1",`,
+    `"supports":["signed_delivery"]},{"id":"box","supports":["signed_delivery"]}],`,
+    `"set_aside":[]}`,
+  ]
+
+  rules = rules_for("Goods not received", "Goods were signed for", [:signed_delivery])
+  expect json_on(documents, dispute(), rules) == json.pretty(expected.join("")) + "\n"
 }
