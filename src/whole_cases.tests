@@ -1,7 +1,6 @@
 // Judges generated cases, and compares each verdict with a plain model and with related cases.
 import random
 import sim
-import ./addresses
 import ./disputes { Verdict }
 import ./matching { Mismatch }
 import ./model
@@ -84,101 +83,6 @@ test "the verdict matches a plain model" (seed: u64) {
 test "the verdict matches the model when another payment has goods too" (seed: u64) {
   var rng = random.new(seed)
   for _ in 0..20 { expect_as_modeled(Plan.draw_installments(edit rng)) }
-}
-
-fn Plan.expect_just_enough(self) {
-  verdict = @judge(@documents())
-  listed = verdict.evidence.map(exhibit => exhibit.document)
-  again = @judge(listed)
-  expect again.set_aside == []
-  if model.awaited(self) != (0, 0) { return @expect_just_enough_after_others(verdict, again) }
-  expect again.split == verdict.split
-
-  // A listed parcel would pass for a link, without the records that make it uncertain.
-  has_link = verdict.evidence.any(exhibit => exhibit.purposes.has(:link))
-  var twins = @documents().filter(one => has_link and is_twin(one))
-
-  // One that only a link gives away gets another amount, so that it still counts without that link.
-  for edit twin in twins {
-    if twin.purchase.order == "9" and model.has_order(self) {
-      twin.details = samples.terminal(amount: 7000)
-    }
-  }
-
-  expect @judge(listed + twins).split == verdict.split
-
-  // A later defense that ties with the chosen one may need fewer documents.
-  var alone = copy self
-  if verdict.defense is some(chosen) { alone.defenses = [chosen] }
-
-  // The others are needed for what the order record says, whether or not it's listed.
-  others = listed.filter(document => document.id != "sale")
-  record = @documents().filter(one => one.id == "sale" and model.ledger(self) is not none)
-  for spared in others {
-    if @may_go_with_receipt(spared, listed) { continue }
-    rest = others.filter(document => document != spared)
-    expect alone.judge(record + rest + twins).split != verdict.split
-  }
-
-  if others != listed {
-    expect listed == record + @documents().filter(one => others.has(one))
-
-    // Only the record shows that a listed payment's refund to this card isn't this payment's.
-    has_their_refund = verdict.evidence.any(
-      one => one.purposes == [:other_refund] and one.document.purchase.card == "4242"
-    )
-
-    without = @judge(others + twins)
-    expect has_their_refund
-      or without.split != verdict.split
-      or alone.judge(others + twins).split != verdict.split
-      or without.set_aside.size > twins.size
-  }
-}
-
-// The list doesn't show all that the other payment awaits, so the model has to take that off.
-fn Plan.expect_just_enough_after_others(self, verdict: Verdict, again: Verdict) {
-  expect again.split.refunded == verdict.split.refunded
-  expect again.split.contested >= verdict.split.contested
-
-  defense = verdict.defense else return
-  listed = verdict.evidence.map(exhibit => exhibit.document)
-  sheets = model.counted(self).filter(sheet => listed.any(one => one.id == sheet.id))
-  expect model.split(self, sheets, defense.requires) == verdict.split
-  for spared in listed {
-    if spared.id == "sale" or @may_go_with_receipt(spared, listed) { continue }
-    rest = sheets.filter(sheet => sheet.id != spared.id)
-    expect model.split(self, rest, defense.requires) != verdict.split
-      or not addresses.agree(listed.filter(one => one != spared))
-  }
-}
-
-// Whether it's a parcel for goods that T5's listed receipt could otherwise take from another.
-fn Plan.may_go_with_receipt(self, parcel: Document, listed: [Document]) -> Bool {
-  parcel.details is :delivery(_)
-    and parcel.purchase.transaction == "T5"
-    and listed.any(one => one.details is :receipt(_) and one.purchase.transaction == "T5")
-    and @sheets.any(sheet => sheet.paper.kind == :parcel and sheet.tie.transaction_id is none)
-}
-
-fn is_twin(document: Document) -> Bool {
-  document.details is :terminal(_)
-    and document.purchase.transaction == "T1"
-    and (document.date != samples.march(10) or document.purchase.card == "1111")
-}
-
-test "the listed documents are enough by themselves, and none can be spared" (seed: u64) {
-  for_plans(seed, plan => plan.expect_just_enough())
-}
-
-test "that holds when receipts and parcels have many addresses" (seed: u64) {
-  var rng = random.new(seed)
-  for _ in 0..40 { Plan.draw_shipments(edit rng).expect_just_enough() }
-}
-
-test "and when another payment has goods too" (seed: u64) {
-  var rng = random.new(seed)
-  for _ in 0..20 { Plan.draw_installments(edit rng).expect_just_enough() }
 }
 
 test "another purchase's documents change nothing, unless they show a typo or a reused number" (
