@@ -213,7 +213,7 @@ Where the proofs stop:
 
 - They're about `judge`, for calls that return. That it never panics is only tested.
 - A document that fits the payment can still be another purchase's. The proofs hold it to the rules in NOTES.md, which miss some cases, such as a receipt with the same transaction number and day and no order, or a refund for a second payment whose records don't clearly name the order. They also take documents with different ids to be different refunds or parcels. [REVIEWS.md](REVIEWS.md) has examples.
-- They hold the code to plain definitions, mainly in [src/matching.stet](src/matching.stet), [src/usability.stet](src/usability.stet), [src/backing.stet](src/backing.stet), [src/goods.stet](src/goods.stet), [src/sales.stet](src/sales.stet) and [src/amounts.stet](src/amounts.stet). That those say what NOTES.md does is only tested, against a separate model.
+- They hold the code to plain definitions, mainly in [src/belonging.stet](src/belonging.stet), [src/usability.stet](src/usability.stet), [src/backing.stet](src/backing.stet), [src/goods.stet](src/goods.stet), [src/sales.stet](src/sales.stet) and [src/amounts.stet](src/amounts.stet). That those say what NOTES.md does is only tested, against a separate model.
 - They compare addresses as the code does. Which spellings are the same address is only tested.
 - A record that contradicts the payment, as by its day or its card, is taken for another purchase's, even if it names the transaction. It has no effect on liability.
 - The list isn't always the shortest possible, and a later defense that ties may need fewer documents.

@@ -4,6 +4,7 @@ part proofs/disputes
 import ./addresses
 import ./amounts { Split }
 import ./backing
+import ./belonging
 import ./defenses
 import ./evidence { Exhibit }
 import ./liability { Liability }
@@ -52,7 +53,7 @@ pub fn judge(rules: Rules, case: Case) -> Verdict {
   claim succeeds
     == (rules.reasons.count(reason => reason.code == dispute.reason) == 1
       and has_distinct_ids(case.documents)
-      and case.documents.count(one => matching.is_order_record(dispute.payment, one)) <= 1)
+      and case.documents.count(one => belonging.is_order_record(dispute.payment, one)) <= 1)
 
   // Each defense is tested, and only on the usable documents, which are all this purchase's.
   claim if succeeds {
@@ -81,7 +82,7 @@ pub fn judge(rules: Rules, case: Case) -> Verdict {
   claim if succeeds {
     every exhibit in result.evidence {
       case.documents.has(exhibit.document)
-        and matching.belongs(dispute, case.documents, exhibit.document)
+        and belonging.belongs(dispute, case.documents, exhibit.document)
     }
   }
 
@@ -149,7 +150,7 @@ pub fn judge(rules: Rules, case: Case) -> Verdict {
   claim if succeeds {
     list = evidence.documents_of(result.evidence)
     addresses.are_consistent(list) and every document in list {
-      matching.is_tied(dispute.payment, case.documents, list, document)
+      belonging.is_tied(dispute.payment, case.documents, list, document)
     }
   }
 
@@ -171,7 +172,7 @@ pub fn judge(rules: Rules, case: Case) -> Verdict {
     every at, link in result.evidence {
       if link.purposes.has(:link) and link.document.details is not :order(_) {
         result.evidence.any(
-          other => matching.goes_by_order(dispute.payment, other.document)
+          other => belonging.goes_by_order(dispute.payment, other.document)
             and other.document.purchase.order == link.document.purchase.order
         )
           and (link.purposes != [:link]
@@ -184,7 +185,7 @@ pub fn judge(rules: Rules, case: Case) -> Verdict {
   claim if succeeds {
     every link in result.evidence {
       if link.purposes.has(:link) {
-        matching.gives_order(dispute.payment, case.documents, link.document)
+        belonging.gives_order(dispute.payment, case.documents, link.document)
       }
     }
   }
@@ -344,8 +345,8 @@ pub fn judge(rules: Rules, case: Case) -> Verdict {
   // The usable documents go by one order between them, so any link among them serves for all.
   prove every link in usable {
     every other in usable {
-      if matching.gives_order(dispute.payment, case.documents, link)
-          and matching.goes_by_order(dispute.payment, other)
+      if belonging.gives_order(dispute.payment, case.documents, link)
+          and belonging.goes_by_order(dispute.payment, other)
           and other.purchase.order is not none {
         link.purchase.order == other.purchase.order
       }
@@ -355,12 +356,12 @@ pub fn judge(rules: Rules, case: Case) -> Verdict {
   prove every one in sent {
     usable.has(one)
       and matching.is_link(dispute.payment, reuse, one)
-        == matching.gives_order(dispute.payment, case.documents, one)
+        == belonging.gives_order(dispute.payment, case.documents, one)
   }
 
   // A refund that goes by no order is another payment's, so the order record is its link.
   prove every one in sent {
-    if matching.goes_by_order(dispute.payment, one) and one.purchase.order is none {
+    if belonging.goes_by_order(dispute.payment, one) and one.purchase.order is none {
       amounts.is_other_refund(dispute.payment, sale, one) and evidence.names_record(sent)
     }
   } by {
@@ -368,7 +369,9 @@ pub fn judge(rules: Rules, case: Case) -> Verdict {
   }
 
   prove evidence.has_link(dispute, reuse, sent)
-  prove every one in sent { matching.is_tied(dispute.payment, case.documents, sent, one) }
+  prove every one in sent {
+    belonging.is_tied(dispute.payment, case.documents, sent, one)
+  }
 
   proof readings_agree(dispute, case.documents)
 
@@ -400,7 +403,7 @@ pub fn judge(rules: Rules, case: Case) -> Verdict {
 pub proof fn noise_changes_no_verdict(rules: Rules, noisy: Case, quiet: Case) {
   require quiet.dispute == noisy.dispute
   require quiet.documents == noisy.documents.filter(
-    one => not matching.is_noise(noisy.dispute.payment, noisy.documents, one)
+    one => not belonging.is_noise(noisy.dispute.payment, noisy.documents, one)
   )
   claim if judge(rules, noisy) returns with_noise and judge(rules, quiet) returns without {
     Verdict { ..with_noise, set_aside: [] } == Verdict { ..without, set_aside: [] }
@@ -475,7 +478,7 @@ spec fn is_only_payment(
   document: Document,
 ) -> Bool {
   names_none =
-    document.purchase.transaction is none or matching.has_own_number(payment, documents, document)
+    document.purchase.transaction is none or belonging.has_own_number(payment, documents, document)
   document.purchase.transaction == payment.transaction
     or (names_none and every record in usable {
       if record.details is :order(whole) { whole.payments.size == 1 }
@@ -513,7 +516,7 @@ fn check_ids(documents: [Document]) {
 }
 
 fn check_order_records(payment: Payment, documents: [Document]) {
-  claim succeeds == (documents.count(one => matching.is_order_record(payment, one)) <= 1)
+  claim succeeds == (documents.count(one => belonging.is_order_record(payment, one)) <= 1)
 
   if documents.filter(one => matching.is_fitting_record(payment, one)) is [first, second, ..] {
     fail RivalOrderRecords { first: first.id, second: second.id }

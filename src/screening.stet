@@ -2,6 +2,7 @@
 part proofs/screening
 
 import ./addresses
+import ./belonging
 import ./matching { Mismatch, Numbers }
 import ./records { Case, Dispute, Document, Name, Reading }
 import ./usability
@@ -41,7 +42,7 @@ pub fn screen(case: Case) -> Screened {
   prove is_matched_by(case, numbers) by {
     prove every one in case.documents {
       (matching.mismatch(case.dispute, numbers, one) is none)
-        == matching.belongs(case.dispute, case.documents, one)
+        == belonging.belongs(case.dispute, case.documents, one)
     } by {
       // This is where the code's matching meets its definition.
       matching.matching_is_exact(case.dispute, case.documents, one)
@@ -51,7 +52,7 @@ pub fn screen(case: Case) -> Screened {
   var facts = Facts.of(case, numbers)
   prove every one in case.documents {
     usability.is_sound(case.dispute, case.documents, one)
-      == (matching.belongs(case.dispute, case.documents, one)
+      == (belonging.belongs(case.dispute, case.documents, one)
         and is_flawless(one, case.dispute, facts))
   } by {
     flaws_are_exact(case, facts, one)

@@ -2,13 +2,13 @@
 part proofs/usability
 
 import ./addresses
-import ./matching
+import ./belonging
 import ./records { Dispute, Document, Name, Payment, Reading }
 
 // How the card was read, if this is an approved record of the payment, be it usable or not.
 pub spec fn approved_reading(payment: Payment, document: Document) -> Reading? {
   :terminal(record) = document.details else return none
-  is_ours = document.purchase.transaction is not none and matching.agrees(payment, document)
+  is_ours = document.purchase.transaction is not none and belonging.agrees(payment, document)
   if is_ours and record.approved { record.reading } else { none }
 }
 
@@ -21,7 +21,7 @@ pub spec fn is_undisputed(payment: Payment, documents: [Document], reading: Read
 // Whether anything but a declined record gives the payment an order.
 pub spec fn names_order(payment: Payment, documents: [Document]) -> Bool {
   documents.any(
-    link => matching.gives_order(payment, documents, link)
+    link => belonging.gives_order(payment, documents, link)
       and not (link.details is :terminal(record) and not record.approved)
   )
 }
@@ -34,12 +34,12 @@ pub spec fn gives_address(
   receipt: Document,
   by_order: Bool,
 ) -> Bool {
-  belongs = matching.belongs(dispute, documents, receipt)
+  belongs = belonging.belongs(dispute, documents, receipt)
   addresses.on_receipt(receipt) is not none
     and if by_order {
-      belongs or matching.gives_order(dispute.payment, documents, receipt)
+      belongs or belonging.gives_order(dispute.payment, documents, receipt)
     } else {
-      belongs and not matching.goes_by_order(dispute.payment, receipt)
+      belongs and not belonging.goes_by_order(dispute.payment, receipt)
     }
 }
 
@@ -60,7 +60,7 @@ pub spec fn went_astray(
 // Whether the document is usable, provided that a link is.
 pub spec fn is_sound(dispute: Dispute, documents: [Document], document: Document) -> Bool {
   payment = dispute.payment
-  matching.belongs(dispute, documents, document) and match document.details {
+  belonging.belongs(dispute, documents, document) and match document.details {
     :terminal(record) => record.approved and is_undisputed(payment, documents, record.reading)
     :receipt(_) | :order(_) => true
     :refund(refund) => refund.status == :completed
@@ -72,7 +72,7 @@ pub spec fn is_sound(dispute: Dispute, documents: [Document], document: Document
 
 pub spec fn has_sound_link(dispute: Dispute, documents: [Document]) -> Bool {
   documents.any(
-    link => matching.gives_order(dispute.payment, documents, link)
+    link => belonging.gives_order(dispute.payment, documents, link)
       and is_sound(dispute, documents, link)
   )
 }
@@ -82,7 +82,7 @@ pub spec fn is_usable(dispute: Dispute, documents: [Document], document: Documen
 
   is_sound(dispute, documents, document)
     and (has_sound_link(dispute, documents)
-      or not (matching.goes_by_order(dispute.payment, document)
+      or not (belonging.goes_by_order(dispute.payment, document)
         or went_astray(dispute, documents, document, false)))
 }
 
@@ -90,9 +90,9 @@ pub spec fn is_usable(dispute: Dispute, documents: [Document], document: Documen
 // isn't for another card's sale.
 spec fn names_address(payment: Payment, documents: [Document]) -> Bool {
   any receipt in documents {
-    matching.agrees(payment, receipt)
+    belonging.agrees(payment, receipt)
       and receipt.purchase.transaction is not none
-      and not matching.is_strangers(payment, documents, receipt)
+      and not belonging.is_strangers(payment, documents, receipt)
       and addresses.on_receipt(receipt) is not none
   }
 }
@@ -104,7 +104,7 @@ spec fn has_anothers_number(payment: Payment, documents: [Document], document: D
       and record.approved
       and other.purchase.merchant == payment.merchant
       and other.purchase.transaction is not none
-      and not matching.agrees(payment, other)
+      and not belonging.agrees(payment, other)
       and (other.purchase.transaction == document.purchase.transaction
         or (other.purchase.order is not none and other.purchase.order == document.purchase.order))
   }
@@ -115,8 +115,8 @@ spec fn has_anothers_number(payment: Payment, documents: [Document], document: D
 spec fn has_sale_with_number(payment: Payment, documents: [Document], refund: Document) -> Bool {
   any other in documents {
     other.purchase.merchant == payment.merchant and match other.details {
-      :order(record) => record.payments.size >= 2 or not matching.agrees(payment, other)
-      :terminal(_) | :receipt(_) => not matching.agrees(payment, other)
+      :order(record) => record.payments.size >= 2 or not belonging.agrees(payment, other)
+      :terminal(_) | :receipt(_) => not belonging.agrees(payment, other)
         and (other.purchase.transaction == refund.purchase.transaction
           or other.purchase.order is none
           or other.purchase.order == refund.purchase.order)
@@ -129,7 +129,7 @@ pub spec fn usable(dispute: Dispute, documents: [Document]) -> [Document] {
   spec payment = dispute.payment
 
   claim every document in result {
-    documents.has(document) and matching.belongs(dispute, documents, document)
+    documents.has(document) and belonging.belongs(dispute, documents, document)
   }
 
   // An order number alone is never enough once another payment was approved for it, unless a
@@ -143,7 +143,7 @@ pub spec fn usable(dispute: Dispute, documents: [Document]) -> [Document] {
             and other.purchase.order == document.purchase.order
             and other.purchase.transaction is some(number) {
           number == payment.transaction or any sale in result {
-            any listed in matching.payments_over(sale, other) {
+            any listed in belonging.payments_over(sale, other) {
               listed.transaction == number and listed.date == other.date
             }
           }
@@ -161,9 +161,9 @@ pub spec fn usable(dispute: Dispute, documents: [Document]) -> [Document] {
             and other.purchase.order == document.purchase.order
             and other.purchase.transaction is some(number)
             and number != payment.transaction
-            and not matching.has_own_number(payment, documents, other)
+            and not belonging.has_own_number(payment, documents, other)
             and not any record in result {
-              any listed in matching.payments_over(record, other) { listed.transaction == number }
+              any listed in belonging.payments_over(record, other) { listed.transaction == number }
             } {
           not any paid in documents {
             paid.details is :terminal(record)
@@ -201,7 +201,7 @@ pub spec fn usable(dispute: Dispute, documents: [Document]) -> [Document] {
               and (theirs == number or other.purchase.order == refund.purchase.order) {
             other.purchase.card != payment.card
               and (other.purchase.card is not none
-                or matching.was_on_other_cards(payment, documents, theirs, other.date))
+                or belonging.was_on_other_cards(payment, documents, theirs, other.date))
           }
         }
     }
@@ -241,12 +241,12 @@ pub spec fn usable(dispute: Dispute, documents: [Document]) -> [Document] {
             and other.purchase.merchant == payment.merchant
             and other.purchase.transaction == document.purchase.transaction
             and other.date <= document.date {
-          matching.agrees(payment, Document { ..other, date: payment.date })
+          belonging.agrees(payment, Document { ..other, date: payment.date })
             and (other.date == payment.date
               or (record.amount == payment.amount
                 and (other.purchase.order is none or every link in documents {
                   if link.details is not :refund(_) | :delivery(_)
-                      and matching.gives_order(payment, documents, link) {
+                      and belonging.gives_order(payment, documents, link) {
                     link.purchase.order == other.purchase.order
                   }
                 })))
@@ -281,7 +281,7 @@ pub spec fn usable(dispute: Dispute, documents: [Document]) -> [Document] {
       :terminal(record) => record.approved
       :receipt(_) => document.date == payment.date
         or (document.date <= dispute.filed
-          and any record in result { not matching.payments_over(record, document).is_empty() })
+          and any record in result { not belonging.payments_over(record, document).is_empty() })
       :refund(_) | :delivery(_) | :order(_) => true
     }
   }
@@ -293,7 +293,7 @@ pub spec fn usable(dispute: Dispute, documents: [Document]) -> [Document] {
 
   claim every document in documents {
     if approved_reading(payment, document) is some(reading)
-        and matching.belongs(dispute, documents, document)
+        and belonging.belongs(dispute, documents, document)
         and is_undisputed(payment, documents, reading) {
       result.has(document)
     }
@@ -307,8 +307,8 @@ pub spec fn usable(dispute: Dispute, documents: [Document]) -> [Document] {
   claim every document in documents {
     if document.details is :refund(refund)
         and refund.status == :completed
-        and matching.belongs(dispute, documents, document)
-        and matching.is_tied(payment, documents, result, document) {
+        and belonging.belongs(dispute, documents, document)
+        and belonging.is_tied(payment, documents, result, document) {
       result.has(document)
     }
   }
@@ -318,7 +318,7 @@ pub spec fn usable(dispute: Dispute, documents: [Document]) -> [Document] {
     if document.details is :refund(refund)
         and refund.status == :completed
         and document.purchase.transaction == payment.transaction
-        and matching.agrees(Payment { ..payment, order: none }, document)
+        and belonging.agrees(Payment { ..payment, order: none }, document)
         and not has_anothers_number(payment, documents, document) {
       result.has(document)
     }
@@ -333,14 +333,14 @@ pub spec fn usable(dispute: Dispute, documents: [Document]) -> [Document] {
         and document.purchase.order is not none
         and document.purchase.transaction is some(number)
         and number != payment.transaction
-        and matching.agrees(Payment { ..payment, transaction: number }, document)
-        and matching.is_tied(payment, documents, result, document)
+        and belonging.agrees(Payment { ..payment, transaction: number }, document)
+        and belonging.is_tied(payment, documents, result, document)
         and not has_sale_with_number(payment, documents, document) {
       result.has(document)
     }
   }
 
-  claim every document in result { matching.is_tied(payment, documents, result, document) }
+  claim every document in result { belonging.is_tied(payment, documents, result, document) }
 
   // A parcel counts only if it arrived in time, and where the usable receipts say.
   claim every document in result {
@@ -355,14 +355,14 @@ pub spec fn usable(dispute: Dispute, documents: [Document]) -> [Document] {
   claim every parcel in result {
     if parcel.details is :delivery(_) and names_address(payment, documents) {
       any receipt in documents {
-        (matching.agrees(payment, receipt) or result.has(receipt))
+        (belonging.agrees(payment, receipt) or result.has(receipt))
           and addresses.went_to(parcel, receipt)
       }
     }
   }
 
   kept = documents.filter(document => is_usable(dispute, documents, document))
-  prove if matching.trusted_record(payment, documents) is some(record) { kept.has(record) } by {
+  prove if belonging.trusted_record(payment, documents) is some(record) { kept.has(record) } by {
     trusted_record_is_usable(dispute, documents)
   }
 
@@ -371,7 +371,7 @@ pub spec fn usable(dispute: Dispute, documents: [Document]) -> [Document] {
       (not kept.any(receipt => addresses.on_receipt(receipt) is not none)
           or any receipt in kept { addresses.went_to(parcel, receipt) })
         and (not names_address(payment, documents) or any receipt in documents {
-          (matching.agrees(payment, receipt) or kept.has(receipt))
+          (belonging.agrees(payment, receipt) or kept.has(receipt))
             and addresses.went_to(parcel, receipt)
         })
     }
@@ -398,7 +398,7 @@ pub proof fn own_number_sets_nothing_aside(
   spec with_refund = before + [refund] + after
   spec rest = before + after
 
-  require matching.has_own_number(dispute.payment, with_refund, refund)
+  require belonging.has_own_number(dispute.payment, with_refund, refund)
 
   claim is_usable(dispute, with_refund, other) == is_usable(dispute, rest, other)
 
@@ -408,12 +408,12 @@ pub proof fn own_number_sets_nothing_aside(
 // The same documents are usable with reprints and declined tries as without them.
 pub proof fn noise_is_never_used(dispute: Dispute, documents: [Document]) {
   spec payment = dispute.payment
-  spec rest = documents.filter(other => not matching.is_noise(payment, documents, other))
+  spec rest = documents.filter(other => not belonging.is_noise(payment, documents, other))
   claim usable(dispute, documents) == usable(dispute, rest)
 
   prove every one in documents {
     is_usable(dispute, documents, one)
-      == (not matching.is_noise(payment, documents, one) and is_usable(dispute, rest, one))
+      == (not belonging.is_noise(payment, documents, one) and is_usable(dispute, rest, one))
   } by {
     noise_is_unsound(dispute, documents, one)
     noise_changes_no_flaw(dispute, documents, one)
@@ -423,26 +423,4 @@ pub proof fn noise_is_never_used(dispute: Dispute, documents: [Document]) {
   }
 
   filters_agree(dispute, documents, rest, documents)
-}
-
-proof fn filters_agree(
-  dispute: Dispute,
-  noisy: [Document],
-  quiet: [Document],
-  documents: [Document],
-) {
-  require every one in documents {
-    is_usable(dispute, noisy, one)
-      == (not matching.is_noise(dispute.payment, noisy, one) and is_usable(dispute, quiet, one))
-  }
-
-  claim documents.filter(one => is_usable(dispute, noisy, one))
-    == documents
-      .filter(other => not matching.is_noise(dispute.payment, noisy, other))
-      .filter(one => is_usable(dispute, quiet, one))
-
-  if documents.last() is some(last) {
-    before = documents[..documents.size - 1]
-    filters_agree(dispute, noisy, quiet, before)
-  }
 }

@@ -2,7 +2,7 @@
 part of disputes
 
 spec fn has_one_record(payment: Payment, documents: [Document]) -> Bool {
-  documents.count(one => matching.is_order_record(payment, one)) <= 1
+  documents.count(one => belonging.is_order_record(payment, one)) <= 1
 }
 
 proof fn usable_record_is_trusted(dispute: Dispute, documents: [Document], record: Document) {
@@ -11,13 +11,14 @@ proof fn usable_record_is_trusted(dispute: Dispute, documents: [Document], recor
   require has_one_record(payment, documents)
 
   claim if record.details is :order(_) and usability.usable(dispute, documents).has(record) {
-    matching.trusted_record(payment, documents) == record
-      and matching.is_order_record(payment, record)
+    belonging.trusted_record(payment, documents) == record
+      and belonging.is_order_record(payment, record)
   }
 
   if record.details is :order(_) and usability.usable(dispute, documents).has(record) {
-    prove matching.belongs(dispute, documents, record) and matching.is_order_record(payment, record)
-    prove matching.fitting_record(payment, documents) is not none
+    prove belonging.belongs(dispute, documents, record)
+      and belonging.is_order_record(payment, record)
+    prove belonging.fitting_record(payment, documents) is not none
   }
 }
 
@@ -73,8 +74,8 @@ proof fn refunds_are_this_payments(dispute: Dispute, sale: Sale, documents: [Doc
   usability.trusted_record_is_usable(dispute, documents)
   prove every record in usable {
     if record.details is :order(whole) {
-      matching.trusted_record(payment, documents) == record
-        and matching.is_order_record(payment, record)
+      belonging.trusted_record(payment, documents) == record
+        and belonging.is_order_record(payment, record)
         and sale.has_other_payments == (whole.payments.size >= 2)
     }
   } by {
@@ -85,17 +86,17 @@ proof fn refunds_are_this_payments(dispute: Dispute, sale: Sale, documents: [Doc
     if refund.details is :refund(_)
         and refund.purchase.transaction is some(number)
         and number != payment.transaction {
-      matching.has_own_number(payment, documents, refund) == not sale.has_other_payments
+      belonging.has_own_number(payment, documents, refund) == not sale.has_other_payments
     }
   } by {
-    matching.other_number_is_listed_or_own(dispute, documents, refund)
+    belonging.other_number_is_listed_or_own(dispute, documents, refund)
   }
 
   prove every refund in usable {
     every record in usable {
       if refund.details is :refund(_)
           and (refund.purchase.transaction is none
-            or matching.has_own_number(payment, documents, refund))
+            or belonging.has_own_number(payment, documents, refund))
           and record.details is :order(whole) {
         whole.payments.size == 1
       }
@@ -134,7 +135,7 @@ proof fn orderless_refund_is_anothers(
       and whole.payments.size >= 2)
 
   claim if usable.has(one)
-      and matching.goes_by_order(dispute.payment, one)
+      and belonging.goes_by_order(dispute.payment, one)
       and one.purchase.order is none {
     amounts.is_other_refund(dispute.payment, sale, one)
   }

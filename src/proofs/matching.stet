@@ -1,214 +1,84 @@
-// Why reprints and declined tries change nothing that's known of an order.
+// Why `mismatch` lets in just the documents that belong, and why noise changes none of its answers.
 part of matching
 
-pub proof fn noise_casts_no_doubt(payment: Payment, documents: [Document]) {
-  spec rest = documents.filter(other => not is_noise(payment, documents, other))
+// No document of another purchase gets in, and none of this purchase's is left out.
+pub proof fn matching_is_exact(dispute: Dispute, documents: [Document], document: Document) {
+  require documents.has(document)
 
-  claim every one: Document {
-    is_uncertain(payment, documents, one) == is_uncertain(payment, rest, one)
+  claim (mismatch(dispute, Numbers.of(dispute.payment, documents), document) is none)
+    == belonging.belongs(dispute, documents, document)
+
+  spec payment = dispute.payment
+  spec numbers = Numbers.of(payment, documents)
+  prove numbers.listed.has_refund(payment, document)
+    == belonging.refunds_listed_payment(payment, documents, numbers.record, document)
+  prove numbers.reuse.covers(payment, document)
+    == belonging.is_uncertain(payment, documents, document)
+  prove if belonging.is_strangers(payment, documents, document) {
+    not belonging.belongs(dispute, documents, document)
+  } by {
+    belonging.stranger_is_left_out(dispute, documents, document)
   }
 
-  claim every order: Name {
-    was_for(payment, documents, order) == was_for(payment, rest, order)
-      and is_used_elsewhere(payment, documents, order) == is_used_elsewhere(payment, rest, order)
+  prove if belonging.is_listed_payment(payment, numbers.record, document) {
+    not belonging.belongs(dispute, documents, document)
   }
+}
 
-  claim trusted_record(payment, documents) == trusted_record(payment, rest)
+// Every document is matched as it would be if the records had no noise.
+pub proof fn noise_changes_nothing(dispute: Dispute, documents: [Document], document: Document) {
+  spec payment = dispute.payment
+  spec rest = documents.filter(other => not belonging.is_noise(payment, documents, other))
 
-  noise_is_no_link(payment, documents)
-  approvals_decide(payment, documents, rest)
-  noise_is_no_rival(payment, documents)
+  claim mismatch(dispute, Numbers.of(payment, documents), document)
+    == mismatch(dispute, Numbers.of(payment, rest), document)
 
-  prove every one: Document {
-    is_uncertain(payment, documents, one) == is_uncertain(payment, rest, one)
-  }
-
-  prove every order: Name {
-    was_for(payment, documents, order) == was_for(payment, rest, order)
-  }
-
-  prove fitting_record(payment, documents) == fitting_record(payment, rest) by {
-    first_record_stays(payment, documents, documents)
-  }
-
+  noise_shares_no_number(payment, documents)
+  belonging.noise_casts_no_doubt(payment, documents)
+  belonging.noise_is_no_rival(payment, documents)
+  belonging.approvals_decide(payment, documents, rest)
   prove every one in documents {
-    went_through(payment, documents, one) == went_through(payment, rest, one)
+    if belonging.gives_order(payment, documents, one) { rest.has(one) }
+  }
+
+  prove is_order_of(payment, documents, Numbers.of(payment, rest).order)
+  prove Numbers.of(payment, documents).order == Numbers.of(payment, rest).order
+  spec noisy = Numbers.of(payment, documents)
+  spec quiet = Numbers.of(payment, rest)
+  prove noisy.record == quiet.record
+  prove noisy.listed.has_refund(payment, document) == quiet.listed.has_refund(payment, document)
+  prove noisy.reuse.covers(payment, document) == quiet.reuse.covers(payment, document)
+  prove is_renumbered(payment, noisy.rivals, document)
+    == is_renumbered(payment, quiet.rivals, document)
+  prove noisy.rivals.orders.seen_by(document.purchase.order, document.date)
+    == quiet.rivals.orders.seen_by(document.purchase.order, document.date)
+  prove every order: Text {
+    noisy.paid_elsewhere.has(order) == quiet.paid_elsewhere.has(order)
   }
 }
 
-pub proof fn noise_is_no_link(payment: Payment, documents: [Document]) {
-  spec rest = documents.filter(other => not is_noise(payment, documents, other))
+// Nor does noise change which documents are uncertain.
+pub proof fn noise_shares_no_number(payment: Payment, documents: [Document]) {
+  spec rest = documents.filter(other => not belonging.is_noise(payment, documents, other))
 
-  claim every one in rest { documents.has(one) }
-  claim every one in documents {
-    if agrees(payment, one) or (one.details is :terminal(record) and record.approved) {
-      rest.has(one)
-    }
-  }
+  claim identical(Reuse.of(payment, documents), Reuse.of(payment, rest))
 
-  claim every one: Document {
-    differs_from_link(payment, documents, one) == differs_from_link(payment, rest, one)
-  }
+  belonging.noise_is_no_link(payment, documents)
+  strangers_orders_stay(payment, documents, documents)
 
-  claim have_same_approvals(documents, rest)
-
-  approvals_decide(payment, documents, rest)
-}
-
-pub spec fn have_same_approvals(more: [Document], rest: [Document]) -> Bool {
-  (every one in rest { more.has(one) }) and every one in more {
-    if one.details is :terminal(record) and record.approved { rest.has(one) }
-  }
-}
-
-// These go by the approved terminal records alone.
-pub proof fn approvals_decide(payment: Payment, more: [Document], rest: [Document]) {
-  require have_same_approvals(more, rest)
-
-  claim every one: Document {
-    is_strangers(payment, more, one) == is_strangers(payment, rest, one)
-  }
-
-  claim every number: Name? {
-    every day: time.Date {
-      was_on_other_cards(payment, more, number, day)
-        == was_on_other_cards(payment, rest, number, day)
-    }
-  }
-
-  claim every record: Document? {
-    every one: Document {
-      refunds_listed_payment(payment, more, record, one)
-        == refunds_listed_payment(payment, rest, record, one)
-    }
+  // Only an approved record shares the number, and none of those is noise.
+  prove every one in documents {
+    if belonging.shares_transaction(payment, documents, one) { rest.has(one) }
   }
 }
 
 proof fn strangers_orders_stay(payment: Payment, noisy: [Document], documents: [Document]) {
   claim documents.filter_map(document => strangers_order(payment, document))
     == documents
-      .filter(other => not is_noise(payment, noisy, other))
+      .filter(other => not belonging.is_noise(payment, noisy, other))
       .filter_map(document => strangers_order(payment, document))
 
   if documents.last() is some(last) {
     strangers_orders_stay(payment, noisy, documents[..documents.size - 1])
-  }
-}
-
-// The other card's record shares the receipt's order too.
-pub proof fn stranger_is_left_out(dispute: Dispute, documents: [Document], receipt: Document) {
-  spec payment = dispute.payment
-
-  require is_strangers(payment, documents, receipt)
-
-  claim not belongs(dispute, documents, receipt)
-}
-
-proof fn first_record_stays(payment: Payment, noisy: [Document], documents: [Document]) {
-  claim documents.first_where(one => is_order_record(payment, one))
-    == documents
-      .filter(other => not is_noise(payment, noisy, other))
-      .first_where(one => is_order_record(payment, one))
-
-  if documents.last() is some(last) {
-    first_record_stays(payment, noisy, documents[..documents.size - 1])
-  }
-}
-
-// A refund with another number is a listed payment's if there are several, and else has its own.
-pub proof fn other_number_is_listed_or_own(
-  dispute: Dispute,
-  documents: [Document],
-  refund: Document,
-) {
-  spec payment = dispute.payment
-
-  claim if refund.details is :refund(_)
-      and refund.purchase.transaction is some(number)
-      and number != payment.transaction
-      and belongs(dispute, documents, refund) {
-    has_own_number(payment, documents, refund)
-      == not (trusted_record(payment, documents)?.details is some(:order(whole))
-        and whole.payments.size >= 2)
-  }
-
-  if trusted_record(payment, documents) is some(record) and record.details is :order(whole) {
-    prove record.date <= payment.date
-  }
-}
-
-pub proof fn noise_is_no_rival(payment: Payment, documents: [Document]) {
-  spec rest = documents.filter(other => not is_noise(payment, documents, other))
-
-  claim every refund: Document {
-    has_own_number(payment, documents, refund) == has_own_number(payment, rest, refund)
-      and has_rival(payment, documents, refund) == has_rival(payment, rest, refund)
-  }
-
-  approvals_decide(payment, documents, rest)
-  prove every one in documents {
-    shows_rival(payment, documents, one) == shows_rival(payment, rest, one)
-  }
-}
-
-// Whether `more` is `rest` and a refund with a number of its own.
-pub spec fn adds_own_refund(
-  payment: Payment,
-  more: [Document],
-  rest: [Document],
-  refund: Document,
-) -> Bool {
-  has_own_number(payment, more, refund)
-    and (every one in rest { more.has(one) })
-    and (every one in more { rest.has(one) or one == refund })
-    and fitting_record(payment, more) == fitting_record(payment, rest)
-}
-
-pub proof fn refund_changes_no_match(
-  dispute: Dispute,
-  more: [Document],
-  rest: [Document],
-  refund: Document,
-) {
-  spec payment = dispute.payment
-
-  require adds_own_refund(payment, more, rest, refund)
-
-  claim every one: Document {
-    belongs(dispute, more, one) == belongs(dispute, rest, one)
-      and gives_order(payment, more, one) == gives_order(payment, rest, one)
-  }
-
-  approvals_decide(payment, more, rest)
-  prove every one: Document {
-    differs_from_link(payment, more, one) == differs_from_link(payment, rest, one)
-      and went_through(payment, more, one) == went_through(payment, rest, one)
-  }
-
-  prove every one: Document {
-    is_uncertain(payment, more, one) == is_uncertain(payment, rest, one)
-  }
-
-  prove every one: Document {
-    shows_rival(payment, more, one) == shows_rival(payment, rest, one)
-  }
-
-  prove every one: Document {
-    has_own_number(payment, more, one) == has_own_number(payment, rest, one)
-      and has_rival(payment, more, one) == has_rival(payment, rest, one)
-  }
-
-  prove every order: Name {
-    was_for(payment, more, order) == was_for(payment, rest, order)
-  }
-
-  prove every order: Name {
-    is_used_elsewhere(payment, more, order) == is_used_elsewhere(payment, rest, order)
-  }
-
-  prove trusted_record(payment, more) == trusted_record(payment, rest)
-
-  prove every one: Document {
-    is_mistyped(payment, more, one) == is_mistyped(payment, rest, one)
   }
 }

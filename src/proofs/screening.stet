@@ -5,9 +5,9 @@ spec fn is_matched_by(case: Case, numbers: Numbers) -> Bool {
   payment = case.dispute.payment
   every one in case.documents {
     (matching.mismatch(case.dispute, numbers, one) is none)
-        == matching.belongs(case.dispute, case.documents, one)
+        == belonging.belongs(case.dispute, case.documents, one)
       and matching.is_link(payment, numbers.reuse, one)
-        == matching.gives_order(payment, case.documents, one)
+        == belonging.gives_order(payment, case.documents, one)
   }
 }
 
@@ -59,7 +59,7 @@ proof fn flaws_are_exact(case: Case, facts: Facts, document: Document) {
   require has_addresses(case, facts.addresses, usability.names_order(payment, case.documents))
 
   claim usability.is_sound(case.dispute, case.documents, document)
-    == (matching.belongs(case.dispute, case.documents, document)
+    == (belonging.belongs(case.dispute, case.documents, document)
       and is_flawless(document, case.dispute, facts))
 
   addresses_are_exact(
@@ -87,7 +87,7 @@ proof fn choice_is_exact(
 ) {
   spec payment = case.dispute.payment
   spec direct = at_first.direct_addresses
-  spec belongs = matching.belongs(case.dispute, case.documents, document)
+  spec belongs = belonging.belongs(case.dispute, case.documents, document)
 
   require has_link == usability.has_sound_link(case.dispute, case.documents)
   require has_addresses(case, direct, false),
@@ -100,7 +100,7 @@ proof fn choice_is_exact(
   claim usability.is_usable(case.dispute, case.documents, document)
       == (belongs
         and is_flawless(document, case.dispute, facts)
-        and (has_link or not matching.goes_by_order(payment, document))) by {
+        and (has_link or not belonging.goes_by_order(payment, document))) by {
     unfold usability.is_usable(case.dispute, case.documents, document)
   }
 

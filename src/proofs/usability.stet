@@ -1,4 +1,5 @@
-// Why a usable parcel has its receipt, and why noise makes no document more or less sound.
+// Why a usable parcel has its receipt, why a trusted order record is usable, and why neither noise
+// nor a refund with a number of its own makes another document more or less usable.
 part of usability
 
 proof fn parcel_has_receipt(dispute: Dispute, documents: [Document], parcel: Document) {
@@ -16,7 +17,7 @@ proof fn parcel_has_receipt(dispute: Dispute, documents: [Document], parcel: Doc
 
   claim if names_address(payment, documents) {
     any receipt in documents {
-      (matching.agrees(payment, receipt) or is_usable(dispute, documents, receipt))
+      (belonging.agrees(payment, receipt) or is_usable(dispute, documents, receipt))
         and addresses.went_to(parcel, receipt)
     }
   }
@@ -28,8 +29,8 @@ proof fn parcel_has_receipt(dispute: Dispute, documents: [Document], parcel: Doc
   prove every receipt in documents {
     if receipt.details is :receipt(_) {
       is_usable(dispute, documents, receipt)
-        == (matching.belongs(dispute, documents, receipt)
-          and (is_linked or not matching.goes_by_order(payment, receipt)))
+        == (belonging.belongs(dispute, documents, receipt)
+          and (is_linked or not belonging.goes_by_order(payment, receipt)))
     }
   } by {
     unfold is_usable(dispute, documents, receipt)
@@ -39,14 +40,14 @@ proof fn parcel_has_receipt(dispute: Dispute, documents: [Document], parcel: Doc
   prove every receipt in documents {
     if is_linked
         and receipt.details is :receipt(_)
-        and matching.gives_order(payment, documents, receipt) {
-      matching.belongs(dispute, documents, receipt)
+        and belonging.gives_order(payment, documents, receipt) {
+      belonging.belongs(dispute, documents, receipt)
     }
   }
 
   prove every receipt in documents {
-    if receipt.details is :receipt(_) and matching.belongs(dispute, documents, receipt) {
-      matching.agrees(payment, receipt) or is_linked
+    if receipt.details is :receipt(_) and belonging.belongs(dispute, documents, receipt) {
+      belonging.agrees(payment, receipt) or is_linked
     }
   }
 
@@ -59,43 +60,43 @@ proof fn parcel_has_receipt(dispute: Dispute, documents: [Document], parcel: Doc
 }
 
 pub proof fn trusted_record_is_usable(dispute: Dispute, documents: [Document]) {
-  claim if matching.trusted_record(dispute.payment, documents) is some(record) {
+  claim if belonging.trusted_record(dispute.payment, documents) is some(record) {
     documents.has(record)
       and is_usable(dispute, documents, record)
-      and matching.gives_order(dispute.payment, documents, record)
+      and belonging.gives_order(dispute.payment, documents, record)
       and has_sound_link(dispute, documents)
   }
 }
 
 proof fn noise_is_unsound(dispute: Dispute, documents: [Document], one: Document) {
-  claim if matching.is_noise(dispute.payment, documents, one) {
+  claim if belonging.is_noise(dispute.payment, documents, one) {
     not is_sound(dispute, documents, one)
   }
 }
 
 proof fn noise_changes_no_flaw(dispute: Dispute, documents: [Document], document: Document) {
   spec payment = dispute.payment
-  spec rest = documents.filter(other => not matching.is_noise(payment, documents, other))
+  spec rest = documents.filter(other => not belonging.is_noise(payment, documents, other))
 
   require documents.has(document)
 
   claim went_astray(dispute, documents, document, false)
     == went_astray(dispute, rest, document, false)
   claim is_sound(dispute, documents, document) == is_sound(dispute, rest, document)
-  claim matching.gives_order(payment, documents, document)
-    == matching.gives_order(payment, rest, document)
+  claim belonging.gives_order(payment, documents, document)
+    == belonging.gives_order(payment, rest, document)
 
-  matching.noise_is_no_link(payment, documents)
-  matching.noise_casts_no_doubt(payment, documents)
-  matching.noise_is_no_rival(payment, documents)
-  matching.approvals_decide(payment, documents, rest)
+  belonging.noise_is_no_link(payment, documents)
+  belonging.noise_casts_no_doubt(payment, documents)
+  belonging.noise_is_no_rival(payment, documents)
+  belonging.approvals_decide(payment, documents, rest)
 
   prove every one in documents {
-    matching.belongs(dispute, documents, one) == matching.belongs(dispute, rest, one)
+    belonging.belongs(dispute, documents, one) == belonging.belongs(dispute, rest, one)
   }
 
   prove every one in documents {
-    if matching.belongs(dispute, documents, one) { rest.has(one) }
+    if belonging.belongs(dispute, documents, one) { rest.has(one) }
   }
 
   prove names_order(payment, documents) == names_order(payment, rest)
@@ -109,19 +110,41 @@ proof fn noise_changes_no_flaw(dispute: Dispute, documents: [Document], document
 
 proof fn noise_changes_no_link(dispute: Dispute, documents: [Document]) {
   spec payment = dispute.payment
-  spec rest = documents.filter(other => not matching.is_noise(payment, documents, other))
+  spec rest = documents.filter(other => not belonging.is_noise(payment, documents, other))
   claim has_sound_link(dispute, documents) == has_sound_link(dispute, rest)
 
   if documents.first_where(
-    one => matching.gives_order(payment, documents, one) and is_sound(dispute, documents, one)
+    one => belonging.gives_order(payment, documents, one) and is_sound(dispute, documents, one)
   ) is some(link) {
     noise_changes_no_flaw(dispute, documents, link)
     noise_is_unsound(dispute, documents, link)
     prove rest.has(link)
   } else if rest.first_where(
-    one => matching.gives_order(payment, rest, one) and is_sound(dispute, rest, one)
+    one => belonging.gives_order(payment, rest, one) and is_sound(dispute, rest, one)
   ) is some(link) {
     noise_changes_no_flaw(dispute, documents, link)
+  }
+}
+
+proof fn filters_agree(
+  dispute: Dispute,
+  noisy: [Document],
+  quiet: [Document],
+  documents: [Document],
+) {
+  require every one in documents {
+    is_usable(dispute, noisy, one)
+      == (not belonging.is_noise(dispute.payment, noisy, one) and is_usable(dispute, quiet, one))
+  }
+
+  claim documents.filter(one => is_usable(dispute, noisy, one))
+    == documents
+      .filter(other => not belonging.is_noise(dispute.payment, noisy, other))
+      .filter(one => is_usable(dispute, quiet, one))
+
+  if documents.last() is some(last) {
+    before = documents[..documents.size - 1]
+    filters_agree(dispute, noisy, quiet, before)
   }
 }
 
@@ -134,14 +157,14 @@ proof fn refund_changes_no_flaw(
 ) {
   spec payment = dispute.payment
 
-  require matching.adds_own_refund(payment, more, rest, refund)
+  require belonging.adds_own_refund(payment, more, rest, refund)
 
   claim is_sound(dispute, more, document) == is_sound(dispute, rest, document)
   claim went_astray(dispute, more, document, false) == went_astray(dispute, rest, document, false)
-  claim matching.gives_order(payment, more, document)
-    == matching.gives_order(payment, rest, document)
+  claim belonging.gives_order(payment, more, document)
+    == belonging.gives_order(payment, rest, document)
 
-  matching.refund_changes_no_match(dispute, more, rest, refund)
+  belonging.refund_changes_no_match(dispute, more, rest, refund)
   prove names_order(payment, more) == names_order(payment, rest)
   prove every reading: Reading {
     is_undisputed(payment, more, reading) == is_undisputed(payment, rest, reading)
@@ -158,17 +181,17 @@ proof fn refund_changes_no_link(
 ) {
   spec payment = dispute.payment
 
-  require matching.adds_own_refund(payment, more, rest, refund)
+  require belonging.adds_own_refund(payment, more, rest, refund)
 
   claim has_sound_link(dispute, more) == has_sound_link(dispute, rest)
 
   if more.first_where(
-    one => matching.gives_order(payment, more, one) and is_sound(dispute, more, one)
+    one => belonging.gives_order(payment, more, one) and is_sound(dispute, more, one)
   ) is some(link) {
     refund_changes_no_flaw(dispute, more, rest, refund, link)
     prove rest.has(link)
   } else if rest.first_where(
-    one => matching.gives_order(payment, rest, one) and is_sound(dispute, rest, one)
+    one => belonging.gives_order(payment, rest, one) and is_sound(dispute, rest, one)
   ) is some(link) {
     refund_changes_no_flaw(dispute, more, rest, refund, link)
   }
@@ -181,7 +204,7 @@ proof fn refund_changes_no_use(
   refund: Document,
   document: Document,
 ) {
-  require matching.adds_own_refund(dispute.payment, more, rest, refund)
+  require belonging.adds_own_refund(dispute.payment, more, rest, refund)
 
   claim is_usable(dispute, more, document) == is_usable(dispute, rest, document) by {
     unfold is_usable(dispute, more, document)
