@@ -31,7 +31,7 @@ pub spec fn agrees(payment: Payment, document: Document) -> Bool {
 }
 
 // Whether the document is an order record that lists the payment, and fits it.
-pub spec fn is_order_record(payment: Payment, document: Document) -> Bool {
+pub spec fn is_fitting_record(payment: Payment, document: Document) -> Bool {
   document.details is :order(_) and agrees(payment, document)
 }
 
@@ -130,14 +130,14 @@ pub spec fn is_uncertain(payment: Payment, documents: [Document], document: Docu
 }
 
 // Whether the document says which order the payment was for. A refund's may be a return number.
-pub spec fn gives_order(payment: Payment, documents: [Document], document: Document) -> Bool {
+pub spec fn is_link(payment: Payment, documents: [Document], document: Document) -> Bool {
   names_both(payment, document)
     and document.details is not :refund(_)
     and not is_uncertain(payment, documents, document)
 }
 
 // Whether it takes an order number to tie the document, and the dispute doesn't give that number.
-pub spec fn goes_by_order(payment: Payment, document: Document) -> Bool {
+pub spec fn needs_link(payment: Payment, document: Document) -> Bool {
   (document.purchase.transaction is none
       or (document.details is :refund(_) and document.purchase.transaction != payment.transaction))
     and payment.order is none
@@ -151,9 +151,9 @@ pub spec fn is_tied(
   chosen: [Document],
   document: Document,
 ) -> Bool {
-  not goes_by_order(payment, document)
+  not needs_link(payment, document)
     or chosen.any(
-      link => gives_order(payment, documents, link)
+      link => is_link(payment, documents, link)
         and if document.purchase.order is none {
           link.details is :order(_)
         } else {
@@ -165,11 +165,9 @@ pub spec fn is_tied(
 // Whether the payment is known to be for this order, and nothing says that it was for another.
 pub spec fn was_for(payment: Payment, documents: [Document], order: Name) -> Bool {
   payment.order == order
-    or (documents.any(
-      other => gives_order(payment, documents, other) and other.purchase.order == order
-    )
+    or (documents.any(other => is_link(payment, documents, other) and other.purchase.order == order)
       and documents.all(
-        other => not gives_order(payment, documents, other) or other.purchase.order == order
+        other => not is_link(payment, documents, other) or other.purchase.order == order
       ))
 }
 
@@ -289,9 +287,9 @@ pub spec fn has_rival(payment: Payment, documents: [Document], refund: Document)
 pub spec fn fitting_record(payment: Payment, documents: [Document]) -> Document? {
   opaque
 
-  claim if result is some(record) { documents.has(record) and is_order_record(payment, record) }
+  claim if result is some(record) { documents.has(record) and is_fitting_record(payment, record) }
 
-  documents.first_where(one => is_order_record(payment, one))
+  documents.first_where(one => is_fitting_record(payment, one))
 }
 
 // The payments that the record lists, if the document names its order and is from its date on.
@@ -439,7 +437,7 @@ pub spec fn trusted_record(payment: Payment, documents: [Document]) -> Document?
 }
 
 // Whether the document is a refund that names the transaction, and fits it apart from any order.
-pub spec fn refunds_payment(payment: Payment, document: Document) -> Bool {
+pub spec fn is_direct_refund(payment: Payment, document: Document) -> Bool {
   document.details is :refund(_)
     and document.purchase.transaction is not none
     and agrees(Payment { ..payment, order: none }, document)
@@ -452,9 +450,7 @@ spec fn is_mistyped(payment: Payment, documents: [Document], refund: Document) -
       other => is_approved_elsewhere(payment, other) and other.purchase.order == order
     )
     and ((payment.order is some(ours) and ours != order)
-      or documents.any(
-        link => gives_order(payment, documents, link) and link.purchase.order != order
-      ))
+      or documents.any(link => is_link(payment, documents, link) and link.purchase.order != order))
 }
 
 // What it means for one of a case's documents to concern the disputed purchase.
@@ -475,7 +471,7 @@ pub spec fn belongs(dispute: Dispute, documents: [Document], document: Document)
   is_certain = document.purchase.transaction == payment.transaction
     and document.details is not :order(_)
     and not is_uncertain(payment, documents, document)
-  if is_certain and refunds_payment(payment, document) {
+  if is_certain and is_direct_refund(payment, document) {
     return not is_mistyped(payment, documents, document)
   }
 

@@ -53,7 +53,7 @@ pub fn judge(rules: Rules, case: Case) -> Verdict {
   claim succeeds
     == (rules.reasons.count(reason => reason.code == dispute.reason) == 1
       and has_distinct_ids(case.documents)
-      and case.documents.count(one => belonging.is_order_record(dispute.payment, one)) <= 1)
+      and case.documents.count(one => belonging.is_fitting_record(dispute.payment, one)) <= 1)
 
   // Each defense is tested, and only on the usable documents, which are all this purchase's.
   claim if succeeds {
@@ -172,7 +172,7 @@ pub fn judge(rules: Rules, case: Case) -> Verdict {
     every at, link in result.evidence {
       if link.purposes.has(:link) and link.document.details is not :order(_) {
         result.evidence.any(
-          other => belonging.goes_by_order(dispute.payment, other.document)
+          other => belonging.needs_link(dispute.payment, other.document)
             and other.document.purchase.order == link.document.purchase.order
         )
           and (link.purposes != [:link]
@@ -185,7 +185,7 @@ pub fn judge(rules: Rules, case: Case) -> Verdict {
   claim if succeeds {
     every link in result.evidence {
       if link.purposes.has(:link) {
-        belonging.gives_order(dispute.payment, case.documents, link.document)
+        belonging.is_link(dispute.payment, case.documents, link.document)
       }
     }
   }
@@ -345,8 +345,8 @@ pub fn judge(rules: Rules, case: Case) -> Verdict {
   // The usable documents go by one order between them, so any link among them serves for all.
   prove every link in usable {
     every other in usable {
-      if belonging.gives_order(dispute.payment, case.documents, link)
-          and belonging.goes_by_order(dispute.payment, other)
+      if belonging.is_link(dispute.payment, case.documents, link)
+          and belonging.needs_link(dispute.payment, other)
           and other.purchase.order is not none {
         link.purchase.order == other.purchase.order
       }
@@ -356,12 +356,12 @@ pub fn judge(rules: Rules, case: Case) -> Verdict {
   prove every one in sent {
     usable.has(one)
       and matching.is_link(dispute.payment, reuse, one)
-        == belonging.gives_order(dispute.payment, case.documents, one)
+        == belonging.is_link(dispute.payment, case.documents, one)
   }
 
   // A refund that goes by no order is another payment's, so the order record is its link.
   prove every one in sent {
-    if belonging.goes_by_order(dispute.payment, one) and one.purchase.order is none {
+    if belonging.needs_link(dispute.payment, one) and one.purchase.order is none {
       amounts.is_other_refund(dispute.payment, sale, one) and evidence.names_record(sent)
     }
   } by {
@@ -516,7 +516,7 @@ fn check_ids(documents: [Document]) {
 }
 
 fn check_order_records(payment: Payment, documents: [Document]) {
-  claim succeeds == (documents.count(one => belonging.is_order_record(payment, one)) <= 1)
+  claim succeeds == (documents.count(one => belonging.is_fitting_record(payment, one)) <= 1)
 
   if documents.filter(one => matching.is_fitting_record(payment, one)) is [first, second, ..] {
     fail RivalOrderRecords { first: first.id, second: second.id }

@@ -68,7 +68,7 @@ pub fn select(
   // Any other link, or an address, is listed only for a listed document that needs it.
   claim every exhibit in result {
     if exhibit.purposes.has(:link) and exhibit.document.details is not :order(_) {
-      result.any(other => belonging.goes_by_order(dispute.payment, other.document))
+      result.any(other => belonging.needs_link(dispute.payment, other.document))
     }
   }
 
@@ -173,7 +173,7 @@ fn label(
         exhibit.document.details is :order(_)
       } else {
         matching.is_link(dispute.payment, reuse, exhibit.document)
-          and kept.any(other => belonging.goes_by_order(dispute.payment, other))
+          and kept.any(other => belonging.needs_link(dispute.payment, other))
       }
   }
 
@@ -335,7 +335,7 @@ pub spec fn stand_alone(dispute: Dispute, reuse: Reuse, documents: [Document]) -
 }
 
 pub spec fn has_link(dispute: Dispute, reuse: Reuse, documents: [Document]) -> Bool {
-  documents.all(document => not belonging.goes_by_order(dispute.payment, document))
+  documents.all(document => not belonging.needs_link(dispute.payment, document))
     or documents.any(document => matching.is_link(dispute.payment, reuse, document))
 }
 

@@ -1,6 +1,7 @@
 // Decides which documents concern the disputed purchase.
 //
-// The code here is proved to follow the definitions in belonging.stet, which say why.
+// belonging.stet defines that, and says why. The code here gathers what it needs in a few passes
+// over the case, and a test that has a definition's name is proved to give that one's answer.
 part proofs/matching
 
 import time
@@ -32,7 +33,7 @@ pub type Reuse {
 
 pub fn Reuse.of(payment: Payment, documents: [Document]) -> Reuse {
   claim every document: Document {
-    result.covers(payment, document) == belonging.is_uncertain(payment, documents, document)
+    result.is_uncertain(payment, document) == belonging.is_uncertain(payment, documents, document)
   }
 
   strangers_orders = Set.of(documents.filter_map(document => strangers_order(payment, document)))
@@ -83,9 +84,9 @@ fn first_reuse(
   }
 
   linked =
-    documents.first_where(link => links_firmly(payment, strangers_orders, link))?.purchase.order
+    documents.first_where(link => is_firm_link(payment, strangers_orders, link))?.purchase.order
   has_two = documents.any(
-    link => links_firmly(payment, strangers_orders, link) and link.purchase.order != linked
+    link => is_firm_link(payment, strangers_orders, link) and link.purchase.order != linked
   )
 
   var first: time.Date? = none
@@ -93,7 +94,7 @@ fn first_reuse(
     order = other.purchase.order
     has_other_order = order is not none and linked is not none and (has_two or order != linked)
     prove has_other_order == belonging.differs_from_link(payment, documents, other)
-    if not shows_reuse(payment, other, has_other_order) { continue }
+    if not shares_transaction(payment, other, has_other_order) { continue }
     if on_card and contradiction(payment, other) == :other_card { continue }
     if first is some(day) and day <= other.date { continue }
     first = other.date
@@ -103,7 +104,7 @@ fn first_reuse(
 }
 
 // Parcels are left out, since whether one is a link depends on whether the number was reused.
-fn links_firmly(payment: Payment, strangers_orders: Set<Text>, document: Document) -> Bool {
+fn is_firm_link(payment: Payment, strangers_orders: Set<Text>, document: Document) -> Bool {
   claim every documents: [Document] {
     if is_strangers_receipt(payment, strangers_orders, document)
         == belonging.is_strangers(payment, documents, document) {
@@ -118,7 +119,7 @@ fn links_firmly(payment: Payment, strangers_orders: Set<Text>, document: Documen
     and not is_strangers_receipt(payment, strangers_orders, document)
 }
 
-fn shows_reuse(payment: Payment, document: Document, has_other_order: Bool) -> Bool {
+fn shares_transaction(payment: Payment, document: Document, has_other_order: Bool) -> Bool {
   :terminal(record) = document.details else return false
   if not record.approved or document.purchase.transaction != payment.transaction { return false }
   match contradiction(payment, document) {
@@ -130,7 +131,7 @@ fn shows_reuse(payment: Payment, document: Document, has_other_order: Bool) -> B
 }
 
 // Whether the document is uncertain, as its transaction number may mean one of those payments.
-pub fn Reuse.covers(self, payment: Payment, document: Document) -> Bool {
+pub fn Reuse.is_uncertain(self, payment: Payment, document: Document) -> Bool {
   if is_strangers_receipt(payment, @strangers_orders, document) { return true }
   since = if document.purchase.card == payment.card { @on_card_since } else { @since }
   since is some(day)
@@ -160,7 +161,7 @@ fn find_orderless(payment: Payment, documents: [Document]) -> Orderless {
   for at, other in documents {
     invariant is_orderless_of(payment, documents[..at], orderless)
 
-    if other.purchase.order is none and is_other_payment(payment, other) {
+    if other.purchase.order is none and is_approved_elsewhere(payment, other) {
       _ = orderless.add((other.purchase.transaction, other.date))
     }
   }
@@ -213,9 +214,8 @@ type Rivals { transactions: FirstDays, orders: FirstDays }
 
 spec fn are_rivals_of(payment: Payment, documents: [Document], rivals: Rivals) -> Bool {
   every refund: Document {
-    is_renumbered(payment, rivals, refund) == belonging.has_own_number(payment, documents, refund)
-      and rivals.orders.seen_by(refund.purchase.order, refund.date)
-        == belonging.has_rival(payment, documents, refund)
+    rivals.has_own_number(payment, refund) == belonging.has_own_number(payment, documents, refund)
+      and rivals.has_rival(refund) == belonging.has_rival(payment, documents, refund)
   }
 }
 
@@ -247,9 +247,9 @@ fn Rivals.of(payment: Payment, orderless: Orderless, documents: [Document]) -> R
       }
     }
 
-    prove is_rival(payment, orderless, other_cards, document)
+    prove shows_rival(payment, orderless, other_cards, document)
       == belonging.shows_rival(payment, documents, document)
-    if not is_rival(payment, orderless, other_cards, document) { continue }
+    if not shows_rival(payment, orderless, other_cards, document) { continue }
     orders.add(document.purchase.order, document.date)
     add_transactions(edit transactions, document)
   }
@@ -283,7 +283,7 @@ fn add_transactions(edit seen: FirstDays, document: Document) {
   }
 }
 
-fn is_rival(
+fn shows_rival(
   payment: Payment,
   orderless: Orderless,
   other_cards: OtherCards,
@@ -296,7 +296,7 @@ fn is_rival(
   match document.details {
     :terminal(record) if record.approved => not is_other_card
       and if stated.transaction == payment.transaction {
-        shows_reuse(payment, document, has_other_order: false)
+        shares_transaction(payment, document, has_other_order: false)
       } else {
         contradiction(payment, document) is not none
       }
@@ -314,14 +314,19 @@ fn is_rival(
 }
 
 // Whether the document is a refund to the payment's card, under a number of its own.
-fn is_renumbered(payment: Payment, rivals: Rivals, document: Document) -> Bool {
+fn Rivals.has_own_number(self, payment: Payment, document: Document) -> Bool {
   stated = document.purchase
   document.details is :refund(_)
     and contradiction(payment, document) == :other_transaction
     and stated.card == payment.card
     and (stated.currency is none or stated.currency == payment.currency)
     and document.date >= payment.date
-    and not rivals.transactions.seen_by(stated.transaction, document.date)
+    and not @transactions.seen_by(stated.transaction, document.date)
+}
+
+// Whether another payment had the refund's order by then.
+fn Rivals.has_rival(self, refund: Document) -> Bool {
+  @orders.seen_by(refund.purchase.order, refund.date)
 }
 
 // The transactions that the order record lists, and those that were approved for something else.
@@ -334,7 +339,7 @@ spec fn is_listed_of(
   listed: Listed,
 ) -> Bool {
   every refund: Document {
-    listed.has_refund(payment, refund)
+    listed.refunds_listed_payment(payment, refund)
       == belonging.refunds_listed_payment(payment, documents, record, refund)
   }
 }
@@ -376,7 +381,7 @@ fn Listed.of(payment: Payment, record: Document?, documents: [Document]) -> List
       }
 
       stated = other.purchase
-      if is_other_payment(payment, other)
+      if is_approved_elsewhere(payment, other)
           and ((stated.order is not none and stated.order != opened.purchase.order)
             or not days.has((stated.transaction, other.date))) {
         belied.add(stated.transaction, other.date)
@@ -388,7 +393,7 @@ fn Listed.of(payment: Payment, record: Document?, documents: [Document]) -> List
 }
 
 // Whether the document is another listed payment's refund, though it names no order.
-fn Listed.has_refund(self, payment: Payment, document: Document) -> Bool {
+fn Listed.refunds_listed_payment(self, payment: Payment, document: Document) -> Bool {
   stated = document.purchase
   document.details is :refund(_)
     and stated.order is none
@@ -404,11 +409,11 @@ type Order = unknown | in_doubt | known(number: Name, is_shared: Bool)
 spec fn is_order_of(payment: Payment, documents: [Document], order: Order) -> Bool {
   match order {
     :unknown => payment.order is none
-      and not documents.any(link => belonging.gives_order(payment, documents, link))
+      and not documents.any(link => belonging.is_link(payment, documents, link))
     :in_doubt => payment.order is none and any one in documents {
       any other in documents {
-        belonging.gives_order(payment, documents, one)
-          and belonging.gives_order(payment, documents, other)
+        belonging.is_link(payment, documents, one)
+          and belonging.is_link(payment, documents, other)
           and one.purchase.order != other.purchase.order
       }
     }
@@ -430,7 +435,8 @@ pub type Numbers {
 pub fn Numbers.of(payment: Payment, documents: [Document]) -> Numbers {
   claim identical(result.reuse, Reuse.of(payment, documents))
   claim every document: Document {
-    result.reuse.covers(payment, document) == belonging.is_uncertain(payment, documents, document)
+    result.reuse.is_uncertain(payment, document)
+      == belonging.is_uncertain(payment, documents, document)
   }
 
   claim are_rivals_of(payment, documents, result.rivals)
@@ -445,7 +451,7 @@ pub fn Numbers.of(payment: Payment, documents: [Document]) -> Numbers {
 
   var paid_elsewhere = Set<Text>()
   for document in documents {
-    if is_other_payment(payment, document) and document.purchase.order is some(order) {
+    if is_approved_elsewhere(payment, document) and document.purchase.order is some(order) {
       _ = paid_elsewhere.add(order)
     }
   }
@@ -460,7 +466,7 @@ pub fn Numbers.of(payment: Payment, documents: [Document]) -> Numbers {
   Numbers { reuse, rivals, order, record, listed, paid_elsewhere }
 }
 
-fn is_other_payment(payment: Payment, document: Document) -> Bool {
+fn is_approved_elsewhere(payment: Payment, document: Document) -> Bool {
   claim result == belonging.is_approved_elsewhere(payment, document)
 
   document.details is :terminal(record)
@@ -480,7 +486,7 @@ fn find_order(
   proved require are_rivals_of(payment, documents, rivals)
   proved require record == belonging.fitting_record(payment, documents)
   proved require every link in documents {
-    is_link(payment, reuse, link) == belonging.gives_order(payment, documents, link)
+    is_link(payment, reuse, link) == belonging.is_link(payment, documents, link)
   }
 
   claim is_order_of(payment, documents, result)
@@ -503,7 +509,7 @@ fn find_order(
   is_shared = documents.any(
     other => other.purchase.merchant == payment.merchant
       and other.purchase.order == number
-      and not is_renumbered(payment, rivals, other)
+      and not rivals.has_own_number(payment, other)
       and match role_under(payment, record, other) {
         none => suggests_another_sale(payment, other)
           or orderless.has((other.purchase.transaction, other.date))
@@ -519,7 +525,7 @@ fn find_order(
 type Role = fits | other_payment | vague_refund | declined_try
 
 fn role_under(payment: Payment, record: Document?, document: Document) -> Role? {
-  claim if record is not some(opened) or belonging.is_order_record(payment, opened) {
+  claim if record is not some(opened) or belonging.is_fitting_record(payment, opened) {
     (result == :fits) == belonging.fits_order(payment, record, document)
   }
 
@@ -575,7 +581,7 @@ fn suggests_another_sale(payment: Payment, document: Document) -> Bool {
 // Returns why the document can't be taken to concern the purchase, or none if it does.
 pub fn mismatch(dispute: Dispute, numbers: Numbers, document: Document) -> Mismatch? {
   payment = dispute.payment
-  if numbers.listed.has_refund(payment, document) { return none }
+  if numbers.listed.refunds_listed_payment(payment, document) { return none }
   match role_under(payment, numbers.record, document) {
     some(:fits) if document.details is :receipt(_) and document.date > dispute.filed =>
       return :wrong_date
@@ -587,17 +593,16 @@ pub fn mismatch(dispute: Dispute, numbers: Numbers, document: Document) -> Misma
 
   stated = document.purchase
   order = numbers.order
-  if is_renumbered(payment, numbers.rivals, document)
+  if numbers.rivals.has_own_number(payment, document)
       and order is :known(number, _)
       and stated.order == number {
-    if not numbers.rivals.orders.seen_by(stated.order, document.date) { return none }
+    if not numbers.rivals.has_rival(document) { return none }
     return if numbers.record is none { :other_transaction } else { :payment_unknown }
   }
 
-  is_certain = not numbers.reuse.covers(payment, document)
+  is_certain = not numbers.reuse.is_uncertain(payment, document)
   if is_certain and is_direct_refund(payment, document) {
-    is_typo = stated.order is some(number) and numbers.is_anothers_order(number)
-    return if is_typo { :other_order } else { none }
+    return if numbers.is_mistyped(document) { :other_order } else { none }
   }
 
   if contradiction(payment, document) is some(found) { return found }
@@ -623,16 +628,16 @@ pub fn mismatch(dispute: Dispute, numbers: Numbers, document: Document) -> Misma
 
 // Such a refund's order may be its own return number, so that contradicts nothing.
 fn is_direct_refund(payment: Payment, document: Document) -> Bool {
-  claim result == belonging.refunds_payment(payment, document)
+  claim result == belonging.is_direct_refund(payment, document)
 
   document.details is :refund(_)
     and document.purchase.transaction == payment.transaction
     and contradiction(Payment { ..payment, order: none }, document) is none
 }
 
-// Whether another transaction paid for the order, and something gives this payment a different one.
-fn Numbers.is_anothers_order(self, number: Name) -> Bool {
-  @paid_elsewhere.has(number) and match @order {
+// Whether another transaction paid for the refund's order, and this payment is given another.
+fn Numbers.is_mistyped(self, refund: Document) -> Bool {
+  refund.purchase.order is some(number) and @paid_elsewhere.has(number) and match @order {
     :unknown => false
     :in_doubt => true
     :known(ours, _) => ours != number
@@ -644,13 +649,13 @@ pub fn is_link(payment: Payment, reuse: Reuse, document: Document) -> Bool {
   claim result
     == (belonging.names_both(payment, document)
       and document.details is not :refund(_)
-      and not reuse.covers(payment, document))
+      and not reuse.is_uncertain(payment, document))
 
   names_transaction(document)
     and document.purchase.order is not none
     and document.details is not :refund(_)
     and contradiction(payment, document) is none
-    and not reuse.covers(payment, document)
+    and not reuse.is_uncertain(payment, document)
 }
 
 // Whether it takes another document to show that this one concerns the payment.
@@ -667,7 +672,7 @@ fn names_transaction(document: Document) -> Bool {
 }
 
 pub fn is_fitting_record(payment: Payment, document: Document) -> Bool {
-  claim result == belonging.is_order_record(payment, document)
+  claim result == belonging.is_fitting_record(payment, document)
 
   document.details is :order(_) and contradiction(payment, document) is none
 }

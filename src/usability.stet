@@ -21,7 +21,7 @@ pub spec fn is_undisputed(payment: Payment, documents: [Document], reading: Read
 // Whether anything but a declined record gives the payment an order.
 pub spec fn names_order(payment: Payment, documents: [Document]) -> Bool {
   documents.any(
-    link => belonging.gives_order(payment, documents, link)
+    link => belonging.is_link(payment, documents, link)
       and not (link.details is :terminal(record) and not record.approved)
   )
 }
@@ -37,9 +37,9 @@ pub spec fn gives_address(
   belongs = belonging.belongs(dispute, documents, receipt)
   addresses.on_receipt(receipt) is not none
     and if by_order {
-      belongs or belonging.gives_order(dispute.payment, documents, receipt)
+      belongs or belonging.is_link(dispute.payment, documents, receipt)
     } else {
-      belongs and not belonging.goes_by_order(dispute.payment, receipt)
+      belongs and not belonging.needs_link(dispute.payment, receipt)
     }
 }
 
@@ -72,7 +72,7 @@ pub spec fn is_sound(dispute: Dispute, documents: [Document], document: Document
 
 pub spec fn has_sound_link(dispute: Dispute, documents: [Document]) -> Bool {
   documents.any(
-    link => belonging.gives_order(dispute.payment, documents, link)
+    link => belonging.is_link(dispute.payment, documents, link)
       and is_sound(dispute, documents, link)
   )
 }
@@ -82,7 +82,7 @@ pub spec fn is_usable(dispute: Dispute, documents: [Document], document: Documen
 
   is_sound(dispute, documents, document)
     and (has_sound_link(dispute, documents)
-      or not (belonging.goes_by_order(dispute.payment, document)
+      or not (belonging.needs_link(dispute.payment, document)
         or went_astray(dispute, documents, document, false)))
 }
 
@@ -246,7 +246,7 @@ pub spec fn usable(dispute: Dispute, documents: [Document]) -> [Document] {
               or (record.amount == payment.amount
                 and (other.purchase.order is none or every link in documents {
                   if link.details is not :refund(_) | :delivery(_)
-                      and belonging.gives_order(payment, documents, link) {
+                      and belonging.is_link(payment, documents, link) {
                     link.purchase.order == other.purchase.order
                   }
                 })))

@@ -96,10 +96,10 @@ pub proof fn stranger_is_left_out(dispute: Dispute, documents: [Document], recei
 }
 
 proof fn first_record_stays(payment: Payment, noisy: [Document], documents: [Document]) {
-  claim documents.first_where(one => is_order_record(payment, one))
+  claim documents.first_where(one => is_fitting_record(payment, one))
     == documents
       .filter(other => not is_noise(payment, noisy, other))
-      .first_where(one => is_order_record(payment, one))
+      .first_where(one => is_fitting_record(payment, one))
 
   if documents.last() is some(last) {
     first_record_stays(payment, noisy, documents[..documents.size - 1])
@@ -167,7 +167,7 @@ pub proof fn refund_changes_no_match(
 
   claim every one: Document {
     belongs(dispute, more, one) == belongs(dispute, rest, one)
-      and gives_order(payment, more, one) == gives_order(payment, rest, one)
+      and is_link(payment, more, one) == is_link(payment, rest, one)
   }
 
   approvals_decide(payment, more, rest)

@@ -2,7 +2,7 @@
 part of disputes
 
 spec fn has_one_record(payment: Payment, documents: [Document]) -> Bool {
-  documents.count(one => belonging.is_order_record(payment, one)) <= 1
+  documents.count(one => belonging.is_fitting_record(payment, one)) <= 1
 }
 
 proof fn usable_record_is_trusted(dispute: Dispute, documents: [Document], record: Document) {
@@ -12,12 +12,12 @@ proof fn usable_record_is_trusted(dispute: Dispute, documents: [Document], recor
 
   claim if record.details is :order(_) and usability.usable(dispute, documents).has(record) {
     belonging.trusted_record(payment, documents) == record
-      and belonging.is_order_record(payment, record)
+      and belonging.is_fitting_record(payment, record)
   }
 
   if record.details is :order(_) and usability.usable(dispute, documents).has(record) {
     prove belonging.belongs(dispute, documents, record)
-      and belonging.is_order_record(payment, record)
+      and belonging.is_fitting_record(payment, record)
     prove belonging.fitting_record(payment, documents) is not none
   }
 }
@@ -75,7 +75,7 @@ proof fn refunds_are_this_payments(dispute: Dispute, sale: Sale, documents: [Doc
   prove every record in usable {
     if record.details is :order(whole) {
       belonging.trusted_record(payment, documents) == record
-        and belonging.is_order_record(payment, record)
+        and belonging.is_fitting_record(payment, record)
         and sale.has_other_payments == (whole.payments.size >= 2)
     }
   } by {
@@ -135,7 +135,7 @@ proof fn orderless_refund_is_anothers(
       and whole.payments.size >= 2)
 
   claim if usable.has(one)
-      and belonging.goes_by_order(dispute.payment, one)
+      and belonging.needs_link(dispute.payment, one)
       and one.purchase.order is none {
     amounts.is_other_refund(dispute.payment, sale, one)
   }

@@ -7,8 +7,8 @@ spec fn are_ranked(dispute: Dispute, reuse: Reuse, documents: [Document]) -> Boo
   (names_record(documents) and records_link(dispute, reuse, documents))
     or every later in 0..documents.size {
       every earlier in 0..later {
-        if belonging.goes_by_order(dispute.payment, documents[earlier]) {
-          belonging.goes_by_order(dispute.payment, documents[later])
+        if belonging.needs_link(dispute.payment, documents[earlier]) {
+          belonging.needs_link(dispute.payment, documents[later])
         }
       }
     }
@@ -36,7 +36,7 @@ proof fn stays_needed(
   if documents[tried].details is not :order(_)
       and not has_link(dispute, reuse, documents.without(tried)) {
     prove matching.is_link(dispute.payment, reuse, documents[tried])
-    prove not belonging.goes_by_order(dispute.payment, documents[gone])
+    prove not belonging.needs_link(dispute.payment, documents[gone])
   }
 }
 

@@ -10,9 +10,9 @@ pub proof fn matching_is_exact(dispute: Dispute, documents: [Document], document
 
   spec payment = dispute.payment
   spec numbers = Numbers.of(payment, documents)
-  prove numbers.listed.has_refund(payment, document)
+  prove numbers.listed.refunds_listed_payment(payment, document)
     == belonging.refunds_listed_payment(payment, documents, numbers.record, document)
-  prove numbers.reuse.covers(payment, document)
+  prove numbers.reuse.is_uncertain(payment, document)
     == belonging.is_uncertain(payment, documents, document)
   prove if belonging.is_strangers(payment, documents, document) {
     not belonging.belongs(dispute, documents, document)
@@ -38,7 +38,7 @@ pub proof fn noise_changes_nothing(dispute: Dispute, documents: [Document], docu
   belonging.noise_is_no_rival(payment, documents)
   belonging.approvals_decide(payment, documents, rest)
   prove every one in documents {
-    if belonging.gives_order(payment, documents, one) { rest.has(one) }
+    if belonging.is_link(payment, documents, one) { rest.has(one) }
   }
 
   prove is_order_of(payment, documents, Numbers.of(payment, rest).order)
@@ -46,12 +46,12 @@ pub proof fn noise_changes_nothing(dispute: Dispute, documents: [Document], docu
   spec noisy = Numbers.of(payment, documents)
   spec quiet = Numbers.of(payment, rest)
   prove noisy.record == quiet.record
-  prove noisy.listed.has_refund(payment, document) == quiet.listed.has_refund(payment, document)
-  prove noisy.reuse.covers(payment, document) == quiet.reuse.covers(payment, document)
-  prove is_renumbered(payment, noisy.rivals, document)
-    == is_renumbered(payment, quiet.rivals, document)
-  prove noisy.rivals.orders.seen_by(document.purchase.order, document.date)
-    == quiet.rivals.orders.seen_by(document.purchase.order, document.date)
+  prove noisy.listed.refunds_listed_payment(payment, document)
+    == quiet.listed.refunds_listed_payment(payment, document)
+  prove noisy.reuse.is_uncertain(payment, document) == quiet.reuse.is_uncertain(payment, document)
+  prove noisy.rivals.has_own_number(payment, document)
+    == quiet.rivals.has_own_number(payment, document)
+  prove noisy.rivals.has_rival(document) == quiet.rivals.has_rival(document)
   prove every order: Text {
     noisy.paid_elsewhere.has(order) == quiet.paid_elsewhere.has(order)
   }

@@ -7,7 +7,7 @@ spec fn is_matched_by(case: Case, numbers: Numbers) -> Bool {
     (matching.mismatch(case.dispute, numbers, one) is none)
         == belonging.belongs(case.dispute, case.documents, one)
       and matching.is_link(payment, numbers.reuse, one)
-        == belonging.gives_order(payment, case.documents, one)
+        == belonging.is_link(payment, case.documents, one)
   }
 }
 
@@ -100,7 +100,7 @@ proof fn choice_is_exact(
   claim usability.is_usable(case.dispute, case.documents, document)
       == (belongs
         and is_flawless(document, case.dispute, facts)
-        and (has_link or not belonging.goes_by_order(payment, document))) by {
+        and (has_link or not belonging.needs_link(payment, document))) by {
     unfold usability.is_usable(case.dispute, case.documents, document)
   }
 

@@ -30,7 +30,7 @@ proof fn parcel_has_receipt(dispute: Dispute, documents: [Document], parcel: Doc
     if receipt.details is :receipt(_) {
       is_usable(dispute, documents, receipt)
         == (belonging.belongs(dispute, documents, receipt)
-          and (is_linked or not belonging.goes_by_order(payment, receipt)))
+          and (is_linked or not belonging.needs_link(payment, receipt)))
     }
   } by {
     unfold is_usable(dispute, documents, receipt)
@@ -40,7 +40,7 @@ proof fn parcel_has_receipt(dispute: Dispute, documents: [Document], parcel: Doc
   prove every receipt in documents {
     if is_linked
         and receipt.details is :receipt(_)
-        and belonging.gives_order(payment, documents, receipt) {
+        and belonging.is_link(payment, documents, receipt) {
       belonging.belongs(dispute, documents, receipt)
     }
   }
@@ -63,7 +63,7 @@ pub proof fn trusted_record_is_usable(dispute: Dispute, documents: [Document]) {
   claim if belonging.trusted_record(dispute.payment, documents) is some(record) {
     documents.has(record)
       and is_usable(dispute, documents, record)
-      and belonging.gives_order(dispute.payment, documents, record)
+      and belonging.is_link(dispute.payment, documents, record)
       and has_sound_link(dispute, documents)
   }
 }
@@ -83,8 +83,8 @@ proof fn noise_changes_no_flaw(dispute: Dispute, documents: [Document], document
   claim went_astray(dispute, documents, document, false)
     == went_astray(dispute, rest, document, false)
   claim is_sound(dispute, documents, document) == is_sound(dispute, rest, document)
-  claim belonging.gives_order(payment, documents, document)
-    == belonging.gives_order(payment, rest, document)
+  claim belonging.is_link(payment, documents, document)
+    == belonging.is_link(payment, rest, document)
 
   belonging.noise_is_no_link(payment, documents)
   belonging.noise_casts_no_doubt(payment, documents)
@@ -114,13 +114,13 @@ proof fn noise_changes_no_link(dispute: Dispute, documents: [Document]) {
   claim has_sound_link(dispute, documents) == has_sound_link(dispute, rest)
 
   if documents.first_where(
-    one => belonging.gives_order(payment, documents, one) and is_sound(dispute, documents, one)
+    one => belonging.is_link(payment, documents, one) and is_sound(dispute, documents, one)
   ) is some(link) {
     noise_changes_no_flaw(dispute, documents, link)
     noise_is_unsound(dispute, documents, link)
     prove rest.has(link)
   } else if rest.first_where(
-    one => belonging.gives_order(payment, rest, one) and is_sound(dispute, rest, one)
+    one => belonging.is_link(payment, rest, one) and is_sound(dispute, rest, one)
   ) is some(link) {
     noise_changes_no_flaw(dispute, documents, link)
   }
@@ -161,8 +161,7 @@ proof fn refund_changes_no_flaw(
 
   claim is_sound(dispute, more, document) == is_sound(dispute, rest, document)
   claim went_astray(dispute, more, document, false) == went_astray(dispute, rest, document, false)
-  claim belonging.gives_order(payment, more, document)
-    == belonging.gives_order(payment, rest, document)
+  claim belonging.is_link(payment, more, document) == belonging.is_link(payment, rest, document)
 
   belonging.refund_changes_no_match(dispute, more, rest, refund)
   prove names_order(payment, more) == names_order(payment, rest)
@@ -185,13 +184,12 @@ proof fn refund_changes_no_link(
 
   claim has_sound_link(dispute, more) == has_sound_link(dispute, rest)
 
-  if more.first_where(
-    one => belonging.gives_order(payment, more, one) and is_sound(dispute, more, one)
-  ) is some(link) {
+  if more.first_where(one => belonging.is_link(payment, more, one) and is_sound(dispute, more, one))
+      is some(link) {
     refund_changes_no_flaw(dispute, more, rest, refund, link)
     prove rest.has(link)
   } else if rest.first_where(
-    one => belonging.gives_order(payment, rest, one) and is_sound(dispute, rest, one)
+    one => belonging.is_link(payment, rest, one) and is_sound(dispute, rest, one)
   ) is some(link) {
     refund_changes_no_flaw(dispute, more, rest, refund, link)
   }
