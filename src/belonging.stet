@@ -52,7 +52,11 @@ pub spec fn is_approved_on_other_card(payment: Payment, document: Document) -> B
 }
 
 // Whether the document is a receipt that fits the payment, but is for another card's sale.
-pub spec fn is_strangers(payment: Payment, documents: [Document], document: Document) -> Bool {
+pub spec fn is_other_cards_receipt(
+  payment: Payment,
+  documents: [Document],
+  document: Document,
+) -> Bool {
   opaque
 
   claim if result {
@@ -79,7 +83,7 @@ pub spec fn is_strangers(payment: Payment, documents: [Document], document: Docu
 pub spec fn is_firm_link(payment: Payment, documents: [Document], document: Document) -> Bool {
   names_both(payment, document)
     and document.details is not :refund(_) | :delivery(_)
-    and not is_strangers(payment, documents, document)
+    and not is_other_cards_receipt(payment, documents, document)
 }
 
 // Whether the document names an order, and a link other than a parcel gives another.
@@ -118,9 +122,8 @@ pub spec fn counts_against(
     and not (on_card and record.purchase.card is some(card) and card != payment.card)
 }
 
-// Whether the document's transaction number may mean such a payment.
+// Whether the document is a refund or a parcel whose transaction number may mean such a payment.
 pub spec fn is_uncertain(payment: Payment, documents: [Document], document: Document) -> Bool {
-  if document.details is :receipt(_) { return is_strangers(payment, documents, document) }
   document.details is :refund(_) | :delivery(_)
     and document.purchase.transaction == payment.transaction
     and documents.any(
@@ -133,6 +136,7 @@ pub spec fn is_uncertain(payment: Payment, documents: [Document], document: Docu
 pub spec fn is_link(payment: Payment, documents: [Document], document: Document) -> Bool {
   names_both(payment, document)
     and document.details is not :refund(_)
+    and not is_other_cards_receipt(payment, documents, document)
     and not is_uncertain(payment, documents, document)
 }
 
@@ -457,6 +461,7 @@ spec fn is_mistyped(payment: Payment, documents: [Document], refund: Document) -
 pub spec fn belongs(dispute: Dispute, documents: [Document], document: Document) -> Bool {
   payment = dispute.payment
   record = trusted_record(payment, documents)
+  if is_other_cards_receipt(payment, documents, document) { return false }
   if is_vague_refund(record, document) { return false }
   if refunds_listed_payment(payment, documents, record, document) { return true }
   if fits_order(payment, record, document) {

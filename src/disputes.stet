@@ -8,7 +8,7 @@ import ./belonging
 import ./defenses
 import ./evidence { Exhibit }
 import ./liability { Liability }
-import ./matching { Reuse }
+import ./matching { Links }
 import ./reasons { Defense, Reason, Requirement, Rules }
 import ./records { Amount, Case, Dispute, Document, Name, OrderRecord, Payment }
 import ./sales { Sale }
@@ -47,7 +47,7 @@ pub fn judge(rules: Rules, case: Case) -> Verdict {
   spec dispute = case.dispute
   spec usable = screening.screen(case).usable
   spec order = Sale.of(dispute.payment, usable)
-  spec reuse = Reuse.of(dispute.payment, case.documents)
+  spec links = Links.of(dispute.payment, case.documents)
 
   // A case is refused only for its reason, a repeated id or a second order record.
   claim succeeds
@@ -103,7 +103,7 @@ pub fn judge(rules: Rules, case: Case) -> Verdict {
         evidence.serves(
           dispute,
           order,
-          reuse,
+          links,
           exhibit.document,
           requirements(result.defense),
           purpose,
@@ -176,7 +176,7 @@ pub fn judge(rules: Rules, case: Case) -> Verdict {
             and other.document.purchase.order == link.document.purchase.order
         )
           and (link.purposes != [:link]
-            or evidence.is_only_link(dispute, reuse, evidence.documents_of(result.evidence), at))
+            or evidence.is_only_link(dispute, links, evidence.documents_of(result.evidence), at))
       }
     }
   }
@@ -205,7 +205,7 @@ pub fn judge(rules: Rules, case: Case) -> Verdict {
     chosen = requirements(result.defense)
     backing.is_best(dispute, order, usable, chosen, result.split)
       and backing.is_best(dispute, order, list, chosen, result.split)
-      and evidence.has_no_spare(dispute, order, reuse, list, chosen, result.split)
+      and evidence.has_no_spare(dispute, order, links, list, chosen, result.split)
   }
 
   // A list that leaves out a usable order record loses no document or money if it's judged alone.
@@ -296,14 +296,8 @@ pub fn judge(rules: Rules, case: Case) -> Verdict {
     reason.defenses.map(defense => try_defense(case.dispute, sale, screened.usable, defense))
   defense = strongest(findings)
   requires = requirements(defense)
-  listed = evidence.select(
-    case.dispute,
-    sale,
-    Reuse.of(case.dispute.payment, case.documents),
-    screened.usable,
-    requires,
-    reason.defenses,
-  )
+  listed =
+    evidence.select(case.dispute, sale, screened.links, screened.usable, requires, reason.defenses)
 
   // The amounts come from the list alone, since that's all that the issuer will see.
   sent = listed.map(exhibit => exhibit.document)
@@ -355,7 +349,7 @@ pub fn judge(rules: Rules, case: Case) -> Verdict {
 
   prove every one in sent {
     usable.has(one)
-      and matching.is_link(dispute.payment, reuse, one)
+      and links.is_link(dispute.payment, one)
         == belonging.is_link(dispute.payment, case.documents, one)
   }
 
@@ -368,7 +362,7 @@ pub fn judge(rules: Rules, case: Case) -> Verdict {
     orderless_refund_is_anothers(dispute, sale, case.documents, one)
   }
 
-  prove evidence.has_link(dispute, reuse, sent)
+  prove evidence.has_link(dispute, links, sent)
   prove every one in sent {
     belonging.is_tied(dispute.payment, case.documents, sent, one)
   }
@@ -409,7 +403,7 @@ pub proof fn noise_changes_no_verdict(rules: Rules, noisy: Case, quiet: Case) {
     Verdict { ..with_noise, set_aside: [] } == Verdict { ..without, set_aside: [] }
   }
 
-  matching.noise_shares_no_number(noisy.dispute.payment, noisy.documents)
+  matching.links_ignore_noise(noisy.dispute.payment, noisy.documents)
   usability.noise_is_never_used(noisy.dispute, noisy.documents)
 }
 

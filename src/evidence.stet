@@ -6,7 +6,7 @@ import ./amounts { Split }
 import ./backing
 import ./belonging
 import ./defenses
-import ./matching { Reuse }
+import ./matching { Links }
 import ./reasons { Defense, Requirement }
 import ./records { Case, Dispute, Document }
 import ./sales { Sale }
@@ -26,26 +26,26 @@ pub data Exhibit { document: Document, purposes: List<Purpose> }
 pub fn select(
   dispute: Dispute,
   sale: Sale,
-  reuse: Reuse,
+  links: Links,
   usable: [Document],
   requires: [Requirement],
   rivals: [Defense],
 ) -> List<Exhibit> {
-  proved require stand_alone(dispute, reuse, usable) and records_link(dispute, reuse, usable)
+  proved require stand_alone(dispute, links, usable) and records_link(dispute, links, usable)
   proved require if sale.has_other_payments { names_record(usable) }
 
   claim every exhibit in result {
     usable.has(exhibit.document)
       and not exhibit.purposes.is_empty()
       and every purpose in exhibit.purposes {
-        serves(dispute, sale, reuse, exhibit.document, requires, purpose)
+        serves(dispute, sale, links, exhibit.document, requires, purpose)
       }
   }
 
   claim is_drawn_from(documents_of(result), usable)
-  claim stand_alone(dispute, reuse, documents_of(result))
+  claim stand_alone(dispute, links, documents_of(result))
   claim any split: Split {
-    is_enough(dispute, sale, reuse, usable, documents_of(result), requires, split)
+    is_enough(dispute, sale, links, usable, documents_of(result), requires, split)
   }
 
   // The order record comes first, as the only link.
@@ -74,7 +74,7 @@ pub fn select(
 
   claim every at in 0..result.size {
     if result[at].purposes == [:link] and result[at].document.details is not :order(_) {
-      is_only_link(dispute, reuse, documents_of(result), at)
+      is_only_link(dispute, links, documents_of(result), at)
     }
   }
 
@@ -84,13 +84,13 @@ pub fn select(
     }
   }
 
-  ranked = rank(dispute, sale, reuse, usable, requires)
+  ranked = rank(dispute, sale, links, usable, requires)
   target = defenses.assess(dispute, sale, ranked, requires)
   proof backing.order_is_ignored(dispute, sale, ranked, usable, requires, target)
 
-  var kept = prune(dispute, sale, reuse, ranked, requires, target), doors = Set<Text>()
+  var kept = prune(dispute, sale, links, ranked, requires, target), doors = Set<Text>()
   if not addresses.agree(kept) {
-    kept = prune_with_addresses(dispute, sale, reuse, ranked, requires, target, false)
+    kept = prune_with_addresses(dispute, sale, links, ranked, requires, target, false)
     doors = doors_of(kept)
   }
 
@@ -98,17 +98,17 @@ pub fn select(
   if sale.has_other_payments
       and defenses.assess(dispute, Sale.of(dispute.payment, kept), kept, requires).contested
         < target.contested {
-    kept = prune_with_addresses(dispute, sale, reuse, ranked, requires, target, true)
+    kept = prune_with_addresses(dispute, sale, links, ranked, requires, target, true)
     doors = doors_of(kept)
   }
 
   // What can't be spared has a purpose: it bears on the amounts, or gives an address or the link.
   prove every at in 0..kept.size {
-    is_needed(dispute, sale, reuse, kept, at, requires, target)
+    is_needed(dispute, sale, links, kept, at, requires, target)
       or vouches(kept[at], doors)
       or is_others_parcel(dispute, sale, kept[at], requires)
   } by {
-    if not is_needed(dispute, sale, reuse, kept, at, requires, target)
+    if not is_needed(dispute, sale, links, kept, at, requires, target)
         and not is_others_parcel(dispute, sale, kept[at], requires) {
       prove not addresses.are_consistent(kept.without(at))
       prove any parcel in kept { addresses.went_to(parcel, kept[at]) }
@@ -117,9 +117,9 @@ pub fn select(
 
   prove every at in 0..kept.size {
     has_own_purpose(dispute, sale, kept[at], requires, doors)
-      or (not names_record(kept) and is_only_link(dispute, reuse, kept, at))
+      or (not names_record(kept) and is_only_link(dispute, links, kept, at))
   } by {
-    needed_has_purpose(dispute, sale, reuse, kept, at, requires, target)
+    needed_has_purpose(dispute, sale, links, kept, at, requires, target)
   }
 
   prove every receipt in kept {
@@ -129,7 +129,7 @@ pub fn select(
   }
 
   spec pruned = kept
-  kept = settle_record(dispute, sale, reuse, kept, usable, requires, rivals, target)
+  kept = settle_record(dispute, sale, links, kept, usable, requires, rivals, target)
   prove every document in kept { usable.has(document) }
 
   prove every receipt in kept {
@@ -139,8 +139,8 @@ pub fn select(
   }
 
   prove names_record(pruned) == names_record(usable)
-  exhibits = label(dispute, sale, reuse, kept, requires, doors)
-  prove is_enough(dispute, sale, reuse, usable, documents_of(exhibits), requires, target)
+  exhibits = label(dispute, sale, links, kept, requires, doors)
+  prove is_enough(dispute, sale, links, usable, documents_of(exhibits), requires, target)
 
   exhibits
 }
@@ -149,21 +149,21 @@ pub fn select(
 fn label(
   dispute: Dispute,
   sale: Sale,
-  reuse: Reuse,
+  links: Links,
   kept: [Document],
   requires: [Requirement],
   doors: Set<Text>,
 ) -> List<Exhibit> {
-  proved require records_link(dispute, reuse, kept)
+  proved require records_link(dispute, links, kept)
   proved require every at in 0..kept.size {
     has_own_purpose(dispute, sale, kept[at], requires, doors)
-      or (not names_record(kept) and is_only_link(dispute, reuse, kept, at))
+      or (not names_record(kept) and is_only_link(dispute, links, kept, at))
   }
 
   claim documents_of(result) == kept
   claim every exhibit in result {
     not exhibit.purposes.is_empty() and every purpose in exhibit.purposes {
-      serves(dispute, sale, reuse, exhibit.document, requires, purpose)
+      serves(dispute, sale, links, exhibit.document, requires, purpose)
     }
   }
 
@@ -172,14 +172,14 @@ fn label(
       == if names_record(kept) {
         exhibit.document.details is :order(_)
       } else {
-        matching.is_link(dispute.payment, reuse, exhibit.document)
+        links.is_link(dispute.payment, exhibit.document)
           and kept.any(other => belonging.needs_link(dispute.payment, other))
       }
   }
 
   claim every at in 0..result.size {
     if result[at].purposes == [:link] and result[at].document.details is not :order(_) {
-      is_only_link(dispute, reuse, kept, at)
+      is_only_link(dispute, links, kept, at)
     }
   }
 
@@ -193,7 +193,7 @@ fn label(
     with_link = if has_record { is_record(document) } else { needs_link }
     Exhibit {
       document,
-      purposes: purposes(dispute, sale, reuse, document, requires, with_link, doors),
+      purposes: purposes(dispute, sale, links, document, requires, with_link, doors),
     }
   })
 
@@ -206,16 +206,16 @@ fn is_record(document: Document) -> Bool { document.details is :order(_) }
 fn settle_record(
   dispute: Dispute,
   sale: Sale,
-  reuse: Reuse,
+  links: Links,
   take pruned: List<Document>,
   usable: [Document],
   requires: [Requirement],
   rivals: [Defense],
   target: Split,
 ) -> List<Document> {
-  proved require is_lean(dispute, sale, reuse, pruned, requires, target)
-    and records_link(dispute, reuse, pruned)
-  claim is_lean(dispute, sale, reuse, result, requires, target)
+  proved require is_lean(dispute, sale, links, pruned, requires, target)
+    and records_link(dispute, links, pruned)
+  claim is_lean(dispute, sale, links, result, requires, target)
   claim is_drawn_from(result, pruned)
   claim every document in result { pruned.has(document) }
   claim every document in pruned { result.has(document) or document.details is :order(_) }
@@ -232,15 +232,15 @@ fn settle_record(
 
   // Without the record, another payment's refund could pass for one with a number of its own.
   if not rest.any(one => is_record(one) or amounts.is_other_refund(dispute.payment, sale, one))
-      and is_linked(dispute, reuse, rest)
+      and is_linked(dispute, links, rest)
       and gives(dispute, sale, rest, requires, target)
       and is_judged_alike(dispute, rest, requires, rivals, target) {
-    proof stays_lean(dispute, sale, reuse, pruned, at, requires, target)
+    proof stays_lean(dispute, sale, links, pruned, at, requires, target)
     return rest
   }
 
   sorted = in_case_order(pruned, usable)
-  proof lean_in_any_order(dispute, sale, reuse, pruned, sorted, requires, target)
+  proof lean_in_any_order(dispute, sale, links, pruned, sorted, requires, target)
   sorted
 }
 
@@ -288,7 +288,7 @@ pub spec fn documents_of(exhibits: [Exhibit]) -> [Document] {
 pub spec fn is_enough(
   dispute: Dispute,
   sale: Sale,
-  reuse: Reuse,
+  links: Links,
   usable: [Document],
   list: [Document],
   requires: [Requirement],
@@ -296,7 +296,7 @@ pub spec fn is_enough(
 ) -> Bool {
   backing.is_best(dispute, sale, usable, requires, split)
     and backing.is_best(dispute, sale, list, requires, split)
-    and has_no_spare(dispute, sale, reuse, list, requires, split)
+    and has_no_spare(dispute, sale, links, list, requires, split)
     and (not names_record(usable)
       or names_record(list)
       or holds_alone(dispute, list, requires, split))
@@ -306,9 +306,9 @@ pub spec fn names_record(documents: [Document]) -> Bool {
   any document in documents { document.details is :order(_) }
 }
 
-pub spec fn records_link(dispute: Dispute, reuse: Reuse, documents: [Document]) -> Bool {
+pub spec fn records_link(dispute: Dispute, links: Links, documents: [Document]) -> Bool {
   every record in documents {
-    if record.details is :order(_) { matching.is_link(dispute.payment, reuse, record) }
+    if record.details is :order(_) { links.is_link(dispute.payment, record) }
   }
 }
 
@@ -330,20 +330,20 @@ spec fn is_drawn_from(chosen: [Document], given: [Document]) -> Bool {
 }
 
 // Whether the documents have the link and the addresses that they need.
-pub spec fn stand_alone(dispute: Dispute, reuse: Reuse, documents: [Document]) -> Bool {
-  has_link(dispute, reuse, documents) and addresses.are_consistent(documents)
+pub spec fn stand_alone(dispute: Dispute, links: Links, documents: [Document]) -> Bool {
+  has_link(dispute, links, documents) and addresses.are_consistent(documents)
 }
 
-pub spec fn has_link(dispute: Dispute, reuse: Reuse, documents: [Document]) -> Bool {
+pub spec fn has_link(dispute: Dispute, links: Links, documents: [Document]) -> Bool {
   documents.all(document => not belonging.needs_link(dispute.payment, document))
-    or documents.any(document => matching.is_link(dispute.payment, reuse, document))
+    or documents.any(document => links.is_link(dispute.payment, document))
 }
 
 // Whether another of the documents needs a link, and this is the only one.
-pub spec fn is_only_link(dispute: Dispute, reuse: Reuse, documents: [Document], at: Int) -> Bool {
+pub spec fn is_only_link(dispute: Dispute, links: Links, documents: [Document], at: Int) -> Bool {
   0 <= at < documents.size
-    and matching.is_link(dispute.payment, reuse, documents[at])
-    and not has_link(dispute, reuse, documents.without(at))
+    and links.is_link(dispute.payment, documents[at])
+    and not has_link(dispute, links, documents.without(at))
 }
 
 // Whether the rest would lack a link or an address, or justify less, without any one document but
@@ -351,13 +351,13 @@ pub spec fn is_only_link(dispute: Dispute, reuse: Reuse, documents: [Document], 
 pub spec fn has_no_spare(
   dispute: Dispute,
   sale: Sale,
-  reuse: Reuse,
+  links: Links,
   documents: [Document],
   requires: [Requirement],
   split: Split,
 ) -> Bool {
   every at in 0..documents.size {
-    is_vital(dispute, sale, reuse, documents, at, requires, split)
+    is_vital(dispute, sale, links, documents, at, requires, split)
   }
 }
 
@@ -365,14 +365,14 @@ pub spec fn has_no_spare(
 spec fn is_vital(
   dispute: Dispute,
   sale: Sale,
-  reuse: Reuse,
+  links: Links,
   documents: [Document],
   at: Int,
   requires: [Requirement],
   split: Split,
 ) -> Bool {
   0 <= at < documents.size
-    and (is_needed(dispute, sale, reuse, documents, at, requires, split)
+    and (is_needed(dispute, sale, links, documents, at, requires, split)
       or not addresses.are_consistent(documents.without(at))
       or goes_with_receipt(dispute, sale, documents, documents[at], requires))
 }
@@ -414,7 +414,7 @@ fn is_others_parcel(
 spec fn is_needed(
   dispute: Dispute,
   sale: Sale,
-  reuse: Reuse,
+  links: Links,
   documents: [Document],
   at: Int,
   requires: [Requirement],
@@ -422,7 +422,7 @@ spec fn is_needed(
 ) -> Bool {
   0 <= at < documents.size
     and (documents[at].details is :order(_)
-      or not has_link(dispute, reuse, documents.without(at))
+      or not has_link(dispute, links, documents.without(at))
       or not backing.justifies(dispute, sale, documents.without(at), requires, split))
 }
 
@@ -430,7 +430,7 @@ spec fn is_needed(
 pub spec fn serves(
   dispute: Dispute,
   sale: Sale,
-  reuse: Reuse,
+  links: Links,
   document: Document,
   requires: [Requirement],
   purpose: Purpose,
@@ -442,7 +442,7 @@ pub spec fn serves(
       document.details is :refund(_) and not amounts.is_anothers(dispute.payment, sale, document)
     :other_refund =>
       document.details is :refund(_) and amounts.is_anothers(dispute.payment, sale, document)
-    :link => matching.is_link(dispute.payment, reuse, document)
+    :link => links.is_link(dispute.payment, document)
     :address => document.details is :receipt(receipt) and receipt.ship_to is not none
   }
 }
@@ -459,14 +459,14 @@ fn doors_of(documents: [Document]) -> Set<Text> {
 fn purposes(
   dispute: Dispute,
   sale: Sale,
-  reuse: Reuse,
+  links: Links,
   document: Document,
   requires: [Requirement],
   with_link: Bool,
   doors: Set<Text>,
 ) -> List<Purpose> {
-  claim every purpose in result { serves(dispute, sale, reuse, document, requires, purpose) }
-  claim result.has(:link) == (with_link and matching.is_link(dispute.payment, reuse, document))
+  claim every purpose in result { serves(dispute, sale, links, document, requires, purpose) }
+  claim result.has(:link) == (with_link and links.is_link(dispute.payment, document))
   claim result.has(:address) == vouches(document, doors)
   claim if is_others_parcel(dispute, sale, document, requires) { not result.is_empty() }
   claim (result.has(:refund) or result.has(:other_refund)) == (document.details is :refund(_))
@@ -490,7 +490,7 @@ fn purposes(
     )
   }
 
-  if with_link and matching.is_link(dispute.payment, reuse, document) { found.push(:link) }
+  if with_link and links.is_link(dispute.payment, document) { found.push(:link) }
   if addresses.on_receipt(document) is some(address) and doors.has(address) { found.push(:address) }
   found
 }
@@ -501,20 +501,20 @@ fn purposes(
 fn rank(
   dispute: Dispute,
   sale: Sale,
-  reuse: Reuse,
+  links: Links,
   usable: [Document],
   requires: [Requirement],
 ) -> List<Document> {
-  proved require records_link(dispute, reuse, usable)
+  proved require records_link(dispute, links, usable)
   proved require if sale.has_other_payments { names_record(usable) }
   claim is_permutation(result, usable)
-  claim are_ranked(dispute, reuse, result)
+  claim are_ranked(dispute, links, result)
 
   usable.sorted_by(
     document => (
       matching.needs_link(dispute.payment, document)
         and not amounts.is_other_refund(dispute.payment, sale, document),
-      -purposes(dispute, sale, reuse, document, requires, true, Set()).size,
+      -purposes(dispute, sale, links, document, requires, true, Set()).size,
     )
   )
 }
@@ -523,43 +523,43 @@ fn rank(
 fn prune(
   dispute: Dispute,
   sale: Sale,
-  reuse: Reuse,
+  links: Links,
   ranked: [Document],
   requires: [Requirement],
   target: Split,
 ) -> List<Document> {
   proved require backing.is_best(dispute, sale, ranked, requires, target)
-  proved require has_link(dispute, reuse, ranked) and are_ranked(dispute, reuse, ranked)
+  proved require has_link(dispute, links, ranked) and are_ranked(dispute, links, ranked)
   claim every document in result { ranked.has(document) }
   claim is_drawn_from(result, ranked)
   claim backing.is_best(dispute, sale, result, requires, target)
-    and has_link(dispute, reuse, result)
+    and has_link(dispute, links, result)
   claim names_record(result) == names_record(ranked)
   claim every at in 0..result.size {
-    is_needed(dispute, sale, reuse, result, at, requires, target)
+    is_needed(dispute, sale, links, result, at, requires, target)
   }
 
   var kept = copy ranked
   for at in reverse 0..ranked.size {
     // What's kept always gives the target, and those that were tried can't be spared.
     invariant backing.is_best(dispute, sale, kept, requires, target)
-      and has_link(dispute, reuse, kept)
+      and has_link(dispute, links, kept)
     invariant every tried in at..kept.size {
-      is_needed(dispute, sale, reuse, kept, tried, requires, target)
+      is_needed(dispute, sale, links, kept, tried, requires, target)
     }
 
     if is_record(kept[at]) { continue }
     spec before = kept
     document = kept.remove(at)
-    if not is_linked(dispute, reuse, kept) or not gives(dispute, sale, kept, requires, target) {
+    if not is_linked(dispute, links, kept) or not gives(dispute, sale, kept, requires, target) {
       proof backing.stays_best(dispute, sale, before, at, requires, target)
       kept.insert(at, document)
       prove kept == before
     } else {
       prove every tried in at..kept.size {
-        is_needed(dispute, sale, reuse, kept, tried, requires, target)
+        is_needed(dispute, sale, links, kept, tried, requires, target)
       } by {
-        stays_needed(dispute, sale, reuse, before, at, tried + 1, requires, target)
+        stays_needed(dispute, sale, links, before, at, tried + 1, requires, target)
       }
     }
   }
@@ -573,19 +573,19 @@ fn prune(
 fn prune_with_addresses(
   dispute: Dispute,
   sale: Sale,
-  reuse: Reuse,
+  links: Links,
   ranked: [Document],
   requires: [Requirement],
   target: Split,
   keeps_parcels: Bool,
 ) -> List<Document> {
   proved require backing.is_best(dispute, sale, ranked, requires, target)
-    and stand_alone(dispute, reuse, ranked)
+    and stand_alone(dispute, links, ranked)
   claim every document in result { ranked.has(document) }
   claim is_drawn_from(result, ranked)
   claim backing.is_best(dispute, sale, result, requires, target)
-    and stand_alone(dispute, reuse, result)
-  claim has_no_spare(dispute, sale, reuse, result, requires, target)
+    and stand_alone(dispute, links, result)
+  claim has_no_spare(dispute, sale, links, result, requires, target)
   claim names_record(result) == names_record(ranked)
 
   var kept = copy ranked
@@ -594,9 +594,9 @@ fn prune_with_addresses(
     for at in reverse 0..size_before {
       invariant kept.size <= size_before and every document in kept { ranked.has(document) }
       invariant backing.is_best(dispute, sale, kept, requires, target)
-        and stand_alone(dispute, reuse, kept)
+        and stand_alone(dispute, links, kept)
       invariant kept.size < size_before or every tried in at..kept.size {
-        is_vital(dispute, sale, reuse, kept, tried, requires, target)
+        is_vital(dispute, sale, links, kept, tried, requires, target)
       }
 
       if at >= kept.size or is_record(kept[at]) { continue }
@@ -611,7 +611,7 @@ fn prune_with_addresses(
 
       spec before = kept
       document = kept.remove(at)
-      if is_linked(dispute, reuse, kept)
+      if is_linked(dispute, links, kept)
           and (addresses.on_receipt(document) is none or addresses.agree(kept)) {
         proof backing.stays_best(dispute, sale, before, at, requires, target)
         prove addresses.are_consistent(kept)
@@ -629,7 +629,7 @@ fn prune_with_addresses(
       prove addresses.are_consistent(rest) and rest.size <= kept.size
       if not keeps_parcels
           and rest.any(one => is_record(one)) == kept.any(one => is_record(one))
-          and is_linked(dispute, reuse, rest)
+          and is_linked(dispute, links, rest)
           and gives(dispute, sale, rest, requires, target) {
         kept = rest
       } else {
@@ -655,9 +655,9 @@ fn gives(
   split == target
 }
 
-fn is_linked(dispute: Dispute, reuse: Reuse, documents: [Document]) -> Bool {
-  claim result == has_link(dispute, reuse, documents)
+fn is_linked(dispute: Dispute, links: Links, documents: [Document]) -> Bool {
+  claim result == has_link(dispute, links, documents)
 
   not documents.any(document => matching.needs_link(dispute.payment, document))
-    or documents.any(document => matching.is_link(dispute.payment, reuse, document))
+    or documents.any(document => links.is_link(dispute.payment, document))
 }

@@ -4,9 +4,9 @@ import ./samples {
 }
 
 fn listed(requires: [Requirement], usable: [Document]) -> List<(Name, List<Purpose>)> {
-  reuse = Reuse.of(samples.payment(), usable)
+  links = Links.of(samples.payment(), usable)
   sale = Sale.of(samples.payment(), usable)
-  select(samples.dispute(), sale, reuse, usable, requires, [])
+  select(samples.dispute(), sale, links, usable, requires, [])
     .map(one => (one.document.id, one.purposes))
 }
 
@@ -137,10 +137,10 @@ test "the order record is listed if another defense would contest more without i
   usable = [slip, document("box", parcel()), order_record(7000)]
   dispute = samples.dispute()
   sale = Sale.of(dispute.payment, usable)
-  reuse = Reuse.of(dispute.payment, usable)
+  links = Links.of(dispute.payment, usable)
   rivals = [Defense { name: "rival", requires: [:delivered] }]
   expect ids([:approved, :delivered], usable) == ["slip", "box"]
-  expect select(dispute, sale, reuse, usable, [:approved, :delivered], rivals)
+  expect select(dispute, sale, links, usable, [:approved, :delivered], rivals)
       .map(one => one.document.id)
     == ["sale", "slip", "box"]
 }
@@ -155,8 +155,8 @@ test "an uncertain parcel doesn't take the record's place as the link" {
   ]
   dispute = samples.dispute()
   sale = Sale.of(dispute.payment, usable)
-  reuse = Reuse.of(dispute.payment, [twin])
-  expect select(dispute, sale, reuse, usable, [:receipt, :delivered], [])
+  links = Links.of(dispute.payment, [twin])
+  expect select(dispute, sale, links, usable, [:receipt, :delivered], [])
       .map(one => one.document.id)
     == ["sale", "box", "bill"]
 }

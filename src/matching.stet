@@ -2,7 +2,8 @@
 //
 // belonging.stet defines that, and says why. The code here gathers what it needs in a few passes
 // over the case, and a test that has a definition's name is proved to give that one's answer.
-part matching/approvals, matching/listed, matching/order, matching/reuse, matching/rivals
+part matching/approvals, matching/links, matching/listed, matching/order, matching/reuse
+part matching/rivals
 part proofs/matching
 
 import time
@@ -27,7 +28,7 @@ pub table Mismatch   | explanation: Str {
 
 // What a case's documents show about the numbers that could tie a document to the payment.
 pub type Numbers {
-  pub readonly reuse: Reuse,
+  pub readonly links: Links,
   rivals: Rivals,
   order: Order,
   record: Document?,  // the order record, unless it's set aside
@@ -36,10 +37,10 @@ pub type Numbers {
 }
 
 pub fn Numbers.of(payment: Payment, documents: [Document]) -> Numbers {
-  claim identical(result.reuse, Reuse.of(payment, documents))
+  claim identical(result.links, Links.of(payment, documents))
+  claim are_links_of(payment, documents, result.links)
   claim every document: Document {
-    result.reuse.is_uncertain(payment, document)
-      == belonging.is_uncertain(payment, documents, document)
+    result.links.is_link(payment, document) == belonging.is_link(payment, documents, document)
   }
 
   claim are_rivals_of(payment, documents, result.rivals)
@@ -59,19 +60,23 @@ pub fn Numbers.of(payment: Payment, documents: [Document]) -> Numbers {
     }
   }
 
-  reuse = Reuse.of(payment, documents)
+  links = Links.of(payment, documents)
   fitting = copy documents.first_where(document => is_fitting_record(payment, document))
   orderless = find_orderless(payment, documents)
   rivals = Rivals.of(payment, orderless, documents)
-  order = find_order(payment, reuse, orderless, rivals, fitting, documents)
+  order = find_order(payment, links, orderless, rivals, fitting, documents)
   record = if order is :known(_, false) { fitting } else { none }
   listed = Listed.of(payment, record, documents)
-  Numbers { reuse, rivals, order, record, listed, paid_elsewhere }
+  Numbers { links, rivals, order, record, listed, paid_elsewhere }
 }
 
 // Returns why the document can't be taken to concern the purchase, or none if it does.
 pub fn mismatch(dispute: Dispute, numbers: Numbers, document: Document) -> Mismatch? {
   payment = dispute.payment
+  if numbers.links.other_card_orders.is_other_cards_receipt(payment, document) {
+    return :transaction_shared
+  }
+
   if numbers.listed.refunds_listed_payment(payment, document) { return none }
   match role_under(payment, numbers.record, document) {
     some(:fits) if document.details is :receipt(_) and document.date > dispute.filed =>
@@ -91,7 +96,7 @@ pub fn mismatch(dispute: Dispute, numbers: Numbers, document: Document) -> Misma
     return if numbers.record is none { :other_transaction } else { :payment_unknown }
   }
 
-  is_certain = not numbers.reuse.is_uncertain(payment, document)
+  is_certain = not numbers.links.reuse.is_uncertain(payment, document)
   if is_certain and is_direct_refund(payment, document) {
     return if numbers.is_mistyped(document) { :other_order } else { none }
   }
@@ -133,20 +138,6 @@ fn Numbers.is_mistyped(self, refund: Document) -> Bool {
     :in_doubt => true
     :known(ours, _) => ours != number
   }
-}
-
-// Whether the document ties an order number to the payment.
-pub fn is_link(payment: Payment, reuse: Reuse, document: Document) -> Bool {
-  claim result
-    == (belonging.names_both(payment, document)
-      and document.details is not :refund(_)
-      and not reuse.is_uncertain(payment, document))
-
-  names_transaction(document)
-    and document.purchase.order is not none
-    and document.details is not :refund(_)
-    and contradiction(payment, document) is none
-    and not reuse.is_uncertain(payment, document)
 }
 
 // Whether it takes another document to show that this one concerns the payment.

@@ -3,7 +3,7 @@ part proofs/screening
 
 import ./addresses
 import ./belonging
-import ./matching { Mismatch, Numbers }
+import ./matching { Links, Mismatch, Numbers }
 import ./records { Case, Dispute, Document, Name, Reading }
 import ./usability
 
@@ -20,12 +20,13 @@ pub table Flaw      | explanation: Str {
 
 pub type Objection = mismatch(Mismatch) | flaw(Flaw)
 pub data SetAside { id: Name, objection: Objection }
-pub data Screened { usable: List<Document>, set_aside: List<SetAside> }
+pub data Screened { usable: List<Document>, set_aside: List<SetAside>, links: Links }
 
 pub fn screen(case: Case) -> Screened {
   claim result.usable == usability.usable(case.dispute, case.documents)
   claim result.set_aside.map(aside => aside.id)
     == usability.unusable_ids(case.dispute, case.documents)
+  claim identical(result.links, Links.of(case.dispute.payment, case.documents))
 
   // No document is lost, or used twice.
   claim result.usable.size + result.set_aside.size == case.documents.size
@@ -59,7 +60,7 @@ pub fn screen(case: Case) -> Screened {
   }
 
   has_link = case.documents.any(
-    document => matching.is_link(payment, numbers.reuse, document)
+    document => numbers.links.is_link(payment, document)
       and matching.mismatch(case.dispute, numbers, document) is none
       and flaw_in(document, case.dispute, facts) is none
   )
@@ -99,7 +100,7 @@ pub fn screen(case: Case) -> Screened {
       }
   }
 
-  Screened { usable, set_aside }
+  Screened { usable, set_aside, links: numbers.links }
 }
 
 // What the purchase's documents say between them, which each one is then held to.
@@ -123,7 +124,7 @@ fn Facts.of(case: Case, numbers: Numbers) -> Facts {
   // A declined record is no link, so a receipt that only it ties to the payment gives no address.
   payment = case.dispute.payment
   order_is_tied = case.documents.any(
-    document => matching.is_link(payment, numbers.reuse, document)
+    document => numbers.links.is_link(payment, document)
       and not (document.details is :terminal(record) and not record.approved)
   )
 
@@ -149,7 +150,7 @@ fn Facts.of(case: Case, numbers: Numbers) -> Facts {
         _ = facts.readings.add(record.reading)
       }
       // Nor can such a receipt be used, but it still says where the goods should go.
-      :receipt(_) => if (mismatch is none or matching.is_link(payment, numbers.reuse, document))
+      :receipt(_) => if (mismatch is none or numbers.links.is_link(payment, document))
           and addresses.on_receipt(document) is some(address) {
         _ = facts.addresses.add(address)
         if mismatch is none and not matching.needs_link(payment, document) {

@@ -92,7 +92,7 @@ spec fn names_address(payment: Payment, documents: [Document]) -> Bool {
   any receipt in documents {
     belonging.agrees(payment, receipt)
       and receipt.purchase.transaction is not none
-      and not belonging.is_strangers(payment, documents, receipt)
+      and not belonging.is_other_cards_receipt(payment, documents, receipt)
       and addresses.on_receipt(receipt) is not none
   }
 }

@@ -22,7 +22,7 @@ spec fn is_order_of(payment: Payment, documents: [Document], order: Order) -> Bo
 
 fn find_order(
   payment: Payment,
-  reuse: Reuse,
+  links: Links,
   orderless: Orderless,
   rivals: Rivals,
   record: Document?,
@@ -32,16 +32,16 @@ fn find_order(
   proved require are_rivals_of(payment, documents, rivals)
   proved require record == belonging.fitting_record(payment, documents)
   proved require every link in documents {
-    is_link(payment, reuse, link) == belonging.is_link(payment, documents, link)
+    links.is_link(payment, link) == belonging.is_link(payment, documents, link)
   }
 
   claim is_order_of(payment, documents, result)
 
   number = payment.order
-    else documents.first_where(document => is_link(payment, reuse, document))?.purchase.order
+    else documents.first_where(document => links.is_link(payment, document))?.purchase.order
     else return :unknown
 
-  if documents.any(other => is_link(payment, reuse, other) and other.purchase.order != number) {
+  if documents.any(other => links.is_link(payment, other) and other.purchase.order != number) {
     return :in_doubt
   }
 

@@ -1,6 +1,5 @@
 // What follows from the definitions: that noise, or a refund with a number of its own, changes no
-// other document's match, that another card's receipt never belongs, and whose a refund under
-// another number is.
+// other document's match, and whose a refund under another number is.
 part of belonging
 
 pub proof fn noise_casts_no_doubt(payment: Payment, documents: [Document]) {
@@ -68,7 +67,7 @@ pub proof fn approvals_decide(payment: Payment, more: [Document], rest: [Documen
   require have_same_approvals(more, rest)
 
   claim every one: Document {
-    is_strangers(payment, more, one) == is_strangers(payment, rest, one)
+    is_other_cards_receipt(payment, more, one) == is_other_cards_receipt(payment, rest, one)
   }
 
   claim every number: Name? {
@@ -84,15 +83,6 @@ pub proof fn approvals_decide(payment: Payment, more: [Document], rest: [Documen
         == refunds_listed_payment(payment, rest, record, one)
     }
   }
-}
-
-// The other card's record shares the receipt's order too.
-pub proof fn stranger_is_left_out(dispute: Dispute, documents: [Document], receipt: Document) {
-  spec payment = dispute.payment
-
-  require is_strangers(payment, documents, receipt)
-
-  claim not belongs(dispute, documents, receipt)
 }
 
 proof fn first_record_stays(payment: Payment, noisy: [Document], documents: [Document]) {

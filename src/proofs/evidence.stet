@@ -3,8 +3,8 @@ part of evidence
 
 // Whether the documents that need a link come after all the others. That doesn't matter beside an
 // order record, which is a link that pruning always keeps.
-spec fn are_ranked(dispute: Dispute, reuse: Reuse, documents: [Document]) -> Bool {
-  (names_record(documents) and records_link(dispute, reuse, documents))
+spec fn are_ranked(dispute: Dispute, links: Links, documents: [Document]) -> Bool {
+  (names_record(documents) and records_link(dispute, links, documents))
     or every later in 0..documents.size {
       every earlier in 0..later {
         if belonging.needs_link(dispute.payment, documents[earlier]) {
@@ -18,7 +18,7 @@ spec fn are_ranked(dispute: Dispute, reuse: Reuse, documents: [Document]) -> Boo
 proof fn stays_needed(
   dispute: Dispute,
   sale: Sale,
-  reuse: Reuse,
+  links: Links,
   documents: [Document],
   gone: Int,
   tried: Int,
@@ -26,16 +26,16 @@ proof fn stays_needed(
   split: Split,
 ) {
   require 0 <= gone < tried < documents.size
-  require are_ranked(dispute, reuse, documents), has_link(dispute, reuse, documents)
-  require is_needed(dispute, sale, reuse, documents, tried, requires, split)
-  claim is_needed(dispute, sale, reuse, documents.without(gone), tried - 1, requires, split)
+  require are_ranked(dispute, links, documents), has_link(dispute, links, documents)
+  require is_needed(dispute, sale, links, documents, tried, requires, split)
+  claim is_needed(dispute, sale, links, documents.without(gone), tried - 1, requires, split)
 
   backing.leaving_out(dispute, sale, documents.without(tried), gone, requires, split)
 
   // If it's the only link, the ranking says that the one that goes isn't what needs it.
   if documents[tried].details is not :order(_)
-      and not has_link(dispute, reuse, documents.without(tried)) {
-    prove matching.is_link(dispute.payment, reuse, documents[tried])
+      and not has_link(dispute, links, documents.without(tried)) {
+    prove links.is_link(dispute.payment, documents[tried])
     prove not belonging.needs_link(dispute.payment, documents[gone])
   }
 }
@@ -48,14 +48,14 @@ spec fn vouches(receipt: Document, doors: Set<Text>) -> Bool {
 spec fn is_lean(
   dispute: Dispute,
   sale: Sale,
-  reuse: Reuse,
+  links: Links,
   documents: [Document],
   requires: [Requirement],
   split: Split,
 ) -> Bool {
   backing.is_best(dispute, sale, documents, requires, split)
-    and stand_alone(dispute, reuse, documents)
-    and has_no_spare(dispute, sale, reuse, documents, requires, split)
+    and stand_alone(dispute, links, documents)
+    and has_no_spare(dispute, sale, links, documents, requires, split)
 }
 
 // Whether the document bears on the amounts, gives an address, or is the order record.
@@ -75,18 +75,18 @@ spec fn has_own_purpose(
 proof fn needed_has_purpose(
   dispute: Dispute,
   sale: Sale,
-  reuse: Reuse,
+  links: Links,
   documents: [Document],
   at: Int,
   requires: [Requirement],
   split: Split,
 ) {
   require 0 <= at < documents.size, backing.justifies(dispute, sale, documents, requires, split)
-  require has_link(dispute, reuse, documents), records_link(dispute, reuse, documents)
-  claim if is_needed(dispute, sale, reuse, documents, at, requires, split) {
+  require has_link(dispute, links, documents), records_link(dispute, links, documents)
+  claim if is_needed(dispute, sale, links, documents, at, requires, split) {
     not backing.is_idle(dispute, documents[at], requires)
       or documents[at].details is :order(_)
-      or (not names_record(documents) and is_only_link(dispute, reuse, documents, at))
+      or (not names_record(documents) and is_only_link(dispute, links, documents, at))
   }
 
   backing.leaving_out(dispute, sale, documents, at, requires, split)
@@ -96,43 +96,43 @@ proof fn needed_has_purpose(
 proof fn stays_lean(
   dispute: Dispute,
   sale: Sale,
-  reuse: Reuse,
+  links: Links,
   documents: [Document],
   gone: Int,
   requires: [Requirement],
   split: Split,
 ) {
   require 0 <= gone < documents.size, documents[gone].details is :order(_)
-  require is_lean(dispute, sale, reuse, documents, requires, split),
-    records_link(dispute, reuse, documents)
+  require is_lean(dispute, sale, links, documents, requires, split),
+    records_link(dispute, links, documents)
 
   spec rest = documents.without(gone)
   claim addresses.are_consistent(rest)
-  claim has_no_spare(dispute, sale, reuse, rest, requires, split)
+  claim has_no_spare(dispute, sale, links, rest, requires, split)
 
   record_has_no_address(documents, gone)
-  stay_vital(dispute, sale, reuse, documents, gone, rest.size, requires, split)
+  stay_vital(dispute, sale, links, documents, gone, rest.size, requires, split)
 }
 
 // The same as `has_no_spare`, of the first few documents, so that it can be proved by induction.
 spec fn are_vital(
   dispute: Dispute,
   sale: Sale,
-  reuse: Reuse,
+  links: Links,
   documents: [Document],
   count: Int,
   requires: [Requirement],
   split: Split,
 ) -> Bool {
   every at in 0..count {
-    is_vital(dispute, sale, reuse, documents, at, requires, split)
+    is_vital(dispute, sale, links, documents, at, requires, split)
   }
 }
 
 proof fn stay_vital(
   dispute: Dispute,
   sale: Sale,
-  reuse: Reuse,
+  links: Links,
   documents: [Document],
   gone: Int,
   count: Int,
@@ -142,19 +142,19 @@ proof fn stay_vital(
   require 0 <= gone < documents.size,
     documents[gone].details is :order(_),
     0 <= count < documents.size
-  require has_no_spare(dispute, sale, reuse, documents, requires, split),
-    matching.is_link(dispute.payment, reuse, documents[gone])
+  require has_no_spare(dispute, sale, links, documents, requires, split),
+    links.is_link(dispute.payment, documents[gone])
 
   spec rest = documents.without(gone)
-  claim are_vital(dispute, sale, reuse, rest, count, requires, split)
+  claim are_vital(dispute, sale, links, rest, count, requires, split)
 
   if count > 0 {
     at = count - 1
-    stay_vital(dispute, sale, reuse, documents, gone, at, requires, split)
+    stay_vital(dispute, sale, links, documents, gone, at, requires, split)
     was_at = if at < gone { at } else { at + 1 }
     record_at = if at < gone { gone - 1 } else { gone }
     others = documents.without(was_at)
-    prove is_vital(dispute, sale, reuse, documents, was_at, requires, split)
+    prove is_vital(dispute, sale, links, documents, was_at, requires, split)
     prove rest[at] == documents[was_at] and others[record_at] == documents[gone]
     prove others.without(record_at) == rest.without(at)
     backing.leaving_out(dispute, sale, others, record_at, requires, split)
@@ -172,24 +172,24 @@ proof fn record_has_no_address(documents: [Document], at: Int) {
 proof fn lean_in_any_order(
   dispute: Dispute,
   sale: Sale,
-  reuse: Reuse,
+  links: Links,
   a: [Document],
   b: [Document],
   requires: [Requirement],
   split: Split,
 ) {
-  require is_permutation(a, b), is_lean(dispute, sale, reuse, a, requires, split)
-  claim is_lean(dispute, sale, reuse, b, requires, split)
+  require is_permutation(a, b), is_lean(dispute, sale, links, a, requires, split)
+  claim is_lean(dispute, sale, links, b, requires, split)
 
-  order_changes_nothing(dispute, sale, reuse, a, b, requires, split)
+  order_changes_nothing(dispute, sale, links, a, b, requires, split)
   backing.order_is_ignored(dispute, sale, a, b, requires, split)
-  vital_in_any_order(dispute, sale, reuse, a, b, b.size, requires, split)
+  vital_in_any_order(dispute, sale, links, a, b, b.size, requires, split)
 }
 
 proof fn vital_in_any_order(
   dispute: Dispute,
   sale: Sale,
-  reuse: Reuse,
+  links: Links,
   a: [Document],
   b: [Document],
   count: Int,
@@ -197,16 +197,16 @@ proof fn vital_in_any_order(
   split: Split,
 ) {
   require is_permutation(a, b),
-    has_no_spare(dispute, sale, reuse, a, requires, split),
+    has_no_spare(dispute, sale, links, a, requires, split),
     0 <= count <= b.size
-  claim are_vital(dispute, sale, reuse, b, count, requires, split)
+  claim are_vital(dispute, sale, links, b, count, requires, split)
 
   if count > 0 {
     at = count - 1
-    vital_in_any_order(dispute, sale, reuse, a, b, at, requires, split)
+    vital_in_any_order(dispute, sale, links, a, b, at, requires, split)
     if a.find(b[at]) is some(was_at) {
-      order_changes_nothing(dispute, sale, reuse, a.without(was_at), b.without(at), requires, split)
-      prove is_vital(dispute, sale, reuse, b, at, requires, split)
+      order_changes_nothing(dispute, sale, links, a.without(was_at), b.without(at), requires, split)
+      prove is_vital(dispute, sale, links, b, at, requires, split)
     }
   }
 }
@@ -214,14 +214,14 @@ proof fn vital_in_any_order(
 proof fn order_changes_nothing(
   dispute: Dispute,
   sale: Sale,
-  reuse: Reuse,
+  links: Links,
   a: [Document],
   b: [Document],
   requires: [Requirement],
   split: Split,
 ) {
   require is_permutation(a, b)
-  claim has_link(dispute, reuse, a) == has_link(dispute, reuse, b)
+  claim has_link(dispute, links, a) == has_link(dispute, links, b)
   claim addresses.are_consistent(a) == addresses.are_consistent(b)
   claim if backing.justifies(dispute, sale, b, requires, split) {
     backing.justifies(dispute, sale, a, requires, split)

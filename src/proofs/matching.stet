@@ -12,14 +12,10 @@ pub proof fn matching_is_exact(dispute: Dispute, documents: [Document], document
   spec numbers = Numbers.of(payment, documents)
   prove numbers.listed.refunds_listed_payment(payment, document)
     == belonging.refunds_listed_payment(payment, documents, numbers.record, document)
-  prove numbers.reuse.is_uncertain(payment, document)
+  prove numbers.links.reuse.is_uncertain(payment, document)
     == belonging.is_uncertain(payment, documents, document)
-  prove if belonging.is_strangers(payment, documents, document) {
-    not belonging.belongs(dispute, documents, document)
-  } by {
-    belonging.stranger_is_left_out(dispute, documents, document)
-  }
-
+  prove numbers.links.other_card_orders.is_other_cards_receipt(payment, document)
+    == belonging.is_other_cards_receipt(payment, documents, document)
   prove if belonging.is_listed_payment(payment, numbers.record, document) {
     not belonging.belongs(dispute, documents, document)
   }
@@ -33,7 +29,7 @@ pub proof fn noise_changes_nothing(dispute: Dispute, documents: [Document], docu
   claim mismatch(dispute, Numbers.of(payment, documents), document)
     == mismatch(dispute, Numbers.of(payment, rest), document)
 
-  noise_shares_no_number(payment, documents)
+  links_ignore_noise(payment, documents)
   belonging.noise_casts_no_doubt(payment, documents)
   belonging.noise_is_no_rival(payment, documents)
   belonging.approvals_decide(payment, documents, rest)
@@ -46,9 +42,12 @@ pub proof fn noise_changes_nothing(dispute: Dispute, documents: [Document], docu
   spec noisy = Numbers.of(payment, documents)
   spec quiet = Numbers.of(payment, rest)
   prove noisy.record == quiet.record
+  prove noisy.links.other_card_orders.is_other_cards_receipt(payment, document)
+    == quiet.links.other_card_orders.is_other_cards_receipt(payment, document)
   prove noisy.listed.refunds_listed_payment(payment, document)
     == quiet.listed.refunds_listed_payment(payment, document)
-  prove noisy.reuse.is_uncertain(payment, document) == quiet.reuse.is_uncertain(payment, document)
+  prove noisy.links.reuse.is_uncertain(payment, document)
+    == quiet.links.reuse.is_uncertain(payment, document)
   prove noisy.rivals.has_own_number(payment, document)
     == quiet.rivals.has_own_number(payment, document)
   prove noisy.rivals.has_rival(document) == quiet.rivals.has_rival(document)
@@ -57,14 +56,14 @@ pub proof fn noise_changes_nothing(dispute: Dispute, documents: [Document], docu
   }
 }
 
-// Nor does noise change which documents are uncertain.
-pub proof fn noise_shares_no_number(payment: Payment, documents: [Document]) {
+// Nor does noise change which documents are links.
+pub proof fn links_ignore_noise(payment: Payment, documents: [Document]) {
   spec rest = documents.filter(other => not belonging.is_noise(payment, documents, other))
 
-  claim identical(Reuse.of(payment, documents), Reuse.of(payment, rest))
+  claim identical(Links.of(payment, documents), Links.of(payment, rest))
 
   belonging.noise_is_no_link(payment, documents)
-  strangers_orders_stay(payment, documents, documents)
+  other_card_orders_stay(payment, documents, documents)
 
   // Only an approved record shares the number, and none of those is noise.
   prove every one in documents {
@@ -72,13 +71,13 @@ pub proof fn noise_shares_no_number(payment: Payment, documents: [Document]) {
   }
 }
 
-proof fn strangers_orders_stay(payment: Payment, noisy: [Document], documents: [Document]) {
-  claim documents.filter_map(document => strangers_order(payment, document))
+proof fn other_card_orders_stay(payment: Payment, noisy: [Document], documents: [Document]) {
+  claim documents.filter_map(document => other_cards_order(payment, document))
     == documents
       .filter(other => not belonging.is_noise(payment, noisy, other))
-      .filter_map(document => strangers_order(payment, document))
+      .filter_map(document => other_cards_order(payment, document))
 
   if documents.last() is some(last) {
-    strangers_orders_stay(payment, noisy, documents[..documents.size - 1])
+    other_card_orders_stay(payment, noisy, documents[..documents.size - 1])
   }
 }

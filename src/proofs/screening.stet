@@ -6,8 +6,7 @@ spec fn is_matched_by(case: Case, numbers: Numbers) -> Bool {
   every one in case.documents {
     (matching.mismatch(case.dispute, numbers, one) is none)
         == belonging.belongs(case.dispute, case.documents, one)
-      and matching.is_link(payment, numbers.reuse, one)
-        == belonging.is_link(payment, case.documents, one)
+      and numbers.links.is_link(payment, one) == belonging.is_link(payment, case.documents, one)
   }
 }
 
