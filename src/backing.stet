@@ -3,6 +3,7 @@
 part proofs/backing
 
 import ./amounts { Split }
+import ./counts
 import ./goods
 import ./liability
 import ./reasons { Requirement }
@@ -131,7 +132,7 @@ pub spec fn arrived(
   needed: Requirement,
   item: Text,
 ) -> Int {
-  documents.sum(document => goods.packed_of(contents(dispute, document, needed), item))
+  documents.sum(document => counts.packed_of(contents(dispute, document, needed), item))
 }
 
 spec fn contents(dispute: Dispute, document: Document, needed: Requirement) -> [Packed] {
@@ -153,7 +154,7 @@ pub spec fn own_arrived(
   item: Text,
 ) -> Int {
   arrived_under(dispute, documents, needed, item, dispute.payment.transaction)
-    + goods.less_awaited(arrived_under(dispute, documents, needed, item, none), sale.awaited, item)
+    + max(arrived_under(dispute, documents, needed, item, none) - sale.awaited.count(item), 0)
 }
 
 pub spec fn arrived_under(
@@ -164,7 +165,7 @@ pub spec fn arrived_under(
   transaction: Name?,
 ) -> Int {
   documents.sum(document => if document.purchase.transaction == transaction {
-    goods.packed_of(contents(dispute, document, needed), item)
+    counts.packed_of(contents(dispute, document, needed), item)
   } else {
     0
   })

@@ -1,6 +1,7 @@
 // Tests a defense: which documents meet each requirement, and how much of the payment they back.
 import ./amounts { Split }
 import ./backing
+import ./counts { Counts }
 import ./goods { Tally }
 import ./liability
 import ./reasons { Requirement }
@@ -102,7 +103,7 @@ pub fn backed(
     }
 
     invariant every item: Text {
-      tally.arrived_of(item) == backing.arrived(dispute, documents[..at], requirement, item)
+      tally.arrived.count(item) == backing.arrived(dispute, documents[..at], requirement, item)
         and tally.credited_for(item) == backing.credited(documents[..at], item)
     }
 
@@ -123,7 +124,7 @@ pub fn backed(
       :delivery(parcel) => {
         match parcel.contents {
           :whole_order => best = max(best, share.of_order(sale.total))
-          :items(contents) => tally.add_parcel(contents)
+          :items(contents) => tally.arrived.add_parcel(contents)
         }
 
         has_parcel = true
@@ -148,34 +149,43 @@ pub fn backed(
   Amount(min(best, payment.amount))
 }
 
-// The goods that count on this payment's own receipt, if the order has other payments.
-fn own_goods(dispute: Dispute, sale: Sale, documents: [Document], needed: Requirement) -> Tally {
-  claim if sale.has_other_payments and documents.any(one => backing.is_own_receipt(dispute, one)) {
+// The goods that count on this payment's own receipts. It's none if they need no count of their
+// own, as the order has no other payment, or this one has no such receipt.
+fn own_goods(dispute: Dispute, sale: Sale, documents: [Document], needed: Requirement) -> Tally? {
+  claim (result is not none)
+    == (sale.has_other_payments and documents.any(one => backing.is_own_receipt(dispute, one)))
+  claim if result is some(own) {
     every item: Text {
-      result.arrived_of(item) == backing.own_arrived(dispute, sale, documents, needed, item)
-        and result.credited_for(item) == backing.own_credited(dispute, documents, item)
+      own.arrived.count(item) == backing.own_arrived(dispute, sale, documents, needed, item)
+        and own.credited_for(item) == backing.own_credited(dispute, documents, item)
     }
   }
 
-  var tally = Tally.new()
-  is_needed = sale.has_other_payments
-    and documents.any(
-      one => one.details is :receipt(receipt) and is_own(dispute.payment, one, receipt.total)
-    )
+  payment = dispute.payment
+  if not sale.has_other_payments
+      or not documents.any(
+        one => one.details is :receipt(bill) and is_own(payment, one, bill.total)
+      ) {
+    return none
+  }
 
-  if not is_needed { return tally }
-  add_parcels(edit tally, dispute, documents, needed, none)
-  tally.withhold(sale.awaited)
-  add_parcels(edit tally, dispute, documents, needed, dispute.payment.transaction)
+  // The other payments' goods can only be in the parcels that name no payment, so they're taken off
+  // before this payment's own parcels are added.
+  var arrived = Counts()
+  add_parcels(edit arrived, dispute, documents, needed, transaction: none)
+  arrived.take_off(sale.awaited)
+  add_parcels(edit arrived, dispute, documents, needed, payment.transaction)
+
+  var tally = Tally.new(arrived)
   spec before = tally
   for at, document in documents {
     invariant every item: Text {
-      tally.arrived_of(item) == before.arrived_of(item)
+      tally.arrived.count(item) == before.arrived.count(item)
         and tally.credited_for(item) == backing.own_credited(dispute, documents[..at], item)
     }
 
     if document.details is :refund(refund)
-        and document.purchase.transaction == dispute.payment.transaction {
+        and document.purchase.transaction == payment.transaction {
       tally.add_refund(refund.items)
     }
   }
@@ -184,17 +194,16 @@ fn own_goods(dispute: Dispute, sale: Sale, documents: [Document], needed: Requir
 }
 
 fn add_parcels(
-  edit tally: Tally,
+  edit arrived: Counts,
   dispute: Dispute,
   documents: [Document],
   needed: Requirement,
   transaction: Name?,
 ) {
   claim every item: Text {
-    tally.credited_for(item) == (old tally).credited_for(item)
-      and tally.arrived_of(item)
-        == (old tally).arrived_of(item)
-          + backing.arrived_under(dispute, documents, needed, item, transaction)
+    arrived.count(item)
+      == (old arrived).count(item)
+        + backing.arrived_under(dispute, documents, needed, item, transaction)
   }
 
   for document in documents {
@@ -202,7 +211,7 @@ fn add_parcels(
         and document.details is :delivery(parcel)
         and parcel.contents is :items(contents)
         and shows(dispute, document, needed) {
-      tally.add_parcel(contents)
+      arrived.add_parcel(contents)
     }
   }
 }
@@ -231,14 +240,14 @@ fn is_own(payment: Payment, bill: Document, total: Amount) -> Bool {
   total <= payment.amount and bill.purchase.transaction == payment.transaction
 }
 
-// `tally` has all of the order's goods, and `own` has this payment's.
+// `tally` has all of the order's goods, and `own` has this payment's if they're counted apart.
 fn delivered_value(
   payment: Payment,
   sale: Sale,
   share: Share,
   documents: [Document],
   tally: Tally,
-  own: Tally,
+  own: Tally?,
 ) -> i128 {
   claim result >= 0
     and every bill in documents { value_on(payment, sale, share, bill, tally, own) <= result }
@@ -249,8 +258,8 @@ fn delivered_value(
   for bill in documents {
     :receipt(receipt) = bill.details else continue
     if not goods.is_itemized(receipt) { continue }
-    value = if sale.has_other_payments and is_own(payment, bill, receipt.total) {
-      min(i128(receipt.total) - own.shortfall(receipt), share.of_order(sale.total))
+    value = if own is some(ours) and is_own(payment, bill, receipt.total) {
+      min(i128(receipt.total) - ours.shortfall(receipt), share.of_order(sale.total))
     } else {
       share.of_receipt(payment, bill, receipt.total) - tally.shortfall(receipt)
     }
@@ -282,13 +291,13 @@ spec fn value_on(
   share: Share,
   bill: Document,
   tally: Tally,
-  own: Tally,
+  own: Tally?,
 ) -> Int {
   :receipt(receipt) = bill.details else return 0
   if not backing.prices_goods(bill) { return 0 }
   items = goods.items(receipt.lines)
-  if sale.has_other_payments and is_own(payment, bill, receipt.total) {
-    min(receipt.total - own.owed(receipt, items), share.of_order(sale.total))
+  if own is some(ours) and is_own(payment, bill, receipt.total) {
+    min(receipt.total - ours.owed(receipt, items), share.of_order(sale.total))
   } else {
     share.of_receipt(payment, bill, receipt.total) - tally.owed(receipt, items)
   }

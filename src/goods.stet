@@ -1,65 +1,31 @@
 // Prices the goods on a receipt that neither arrived nor were refunded.
-import ./records { Credit, Line, Packed, Receipt }
-
-// How many there are of each item.
-pub type Counts = Map<Text, Int>
-
-pub spec fn count_in(counts: Counts, item: Text) -> Int { counts.get(item) else 0 }
+import ./counts { Counts, quantity_of }
+import ./records { Credit, Line, Receipt }
 
 // For each item, how many arrived and how much was refunded.
-pub type Tally { arrived: Map<Text, Int>, credited: Map<Text, i128> }
+pub type Tally { pub arrived: Counts, credited: Map<Text, i128> }
 
-pub spec fn Tally.arrived_of(self, item: Text) -> Int { @arrived.get(item) else 0 }
 pub spec fn Tally.credited_for(self, item: Text) -> Int { @credited.get(item) else 0 }
-
-pub spec fn packed_of(contents: [Packed], item: Text) -> Int {
-  contents.sum(packed => if packed.item == item { packed.quantity } else { 0 })
-}
 
 pub spec fn credit_for(credits: [Credit], item: Text) -> Int {
   credits.sum(credit => if credit.item == item { credit.amount } else { 0 })
 }
 
-pub fn Tally.new() -> Tally {
+pub fn Tally.new(take arrived: Counts = Counts()) -> Tally {
   claim every item: Text {
-    result.arrived_of(item) == 0 and result.credited_for(item) == 0
+    result.arrived.count(item) == arrived.count(item) and result.credited_for(item) == 0
   }
 
-  Tally { arrived: Map(), credited: Map() }
-}
-
-pub fn Tally.add_parcel(edit self, contents: [Packed]) {
-  claim every item: Text {
-    @arrived_of(item) == (old self).arrived_of(item) + packed_of(contents, item)
-      and @credited_for(item) == (old self).credited_for(item)
-  }
-
-  for packed in contents { @arrived.get_or_insert(packed.item, 0) += packed.quantity }
+  Tally { arrived, credited: Map() }
 }
 
 pub fn Tally.add_refund(edit self, credits: [Credit]) {
   claim every item: Text {
     @credited_for(item) == (old self).credited_for(item) + credit_for(credits, item)
-      and @arrived_of(item) == (old self).arrived_of(item)
+      and @arrived.count(item) == (old self).arrived.count(item)
   }
 
   for credit in credits { @credited.get_or_insert(credit.item, 0) += credit.amount }
-}
-
-// Takes these goods off what arrived, as far as that goes.
-pub fn Tally.withhold(edit self, awaited: Counts) {
-  claim every item: Text {
-    @credited_for(item) == (old self).credited_for(item)
-      and @arrived_of(item) == less_awaited((old self).arrived_of(item), awaited, item)
-  }
-
-  for item, quantity in awaited {
-    @arrived[item] = max((@arrived.get(item) else 0) - quantity, 0)
-  }
-}
-
-pub spec fn less_awaited(arrived: Int, awaited: Counts, item: Text) -> Int {
-  if awaited.get(item) is some(quantity) { max(arrived - quantity, 0) } else { arrived }
 }
 
 pub fn is_itemized(receipt: Receipt) -> Bool { receipt.lines.any(line => line.amount > 0) }
@@ -69,12 +35,6 @@ pub spec fn items(lines: [Line]) -> [Text] {
   last = lines.last() else return []
   before = items(lines[..lines.size - 1])
   if before.has(last.item) { before } else { before + [last.item] }
-}
-
-pub spec fn quantity_of(lines: [Line], item: Text) -> Int {
-  claim result >= 0
-
-  lines.sum(line => if line.item == item { line.quantity } else { 0 })
 }
 
 spec fn price_of(lines: [Line], item: Text) -> Int {
@@ -98,7 +58,7 @@ pub spec fn owed_for(receipt: Receipt, item: Text, arrived: Int, credited: Int) 
 pub spec fn Tally.owed(self, receipt: Receipt, names: [Text]) -> Int {
   claim result >= 0
 
-  names.sum(item => owed_for(receipt, item, @arrived_of(item), @credited_for(item)))
+  names.sum(item => owed_for(receipt, item, @arrived.count(item), @credited_for(item)))
 }
 
 // All of a receipt's lines for one item.
@@ -129,21 +89,22 @@ pub fn Tally.shortfall(self, receipt: Receipt) -> i128 {
   for item, ordered in order {
     invariant shortfall + @owed(receipt, _rest.keys()) == @owed(receipt, order.keys())
 
-    missing = max(ordered.quantity - (@arrived.get(item) else 0), 0)
-    list_price = share(ordered.amount, missing, ordered.quantity)
-    price = share(receipt.total, list_price, list_total)
+    missing = max(ordered.quantity - @arrived.count(item), 0)
+    list_price = prorate(ordered.amount, missing, ordered.quantity)
+    price = prorate(receipt.total, list_price, list_total)
     prove ordered.quantity == quantity_of(receipt.lines, item)
     prove ordered.amount == price_of(receipt.lines, item)
     prove list_total == receipt.lines.sum(line => line.amount) and list_total > 0
     prove max(price - @credited_for(item), 0)
-      == owed_for(receipt, item, @arrived_of(item), @credited_for(item))
+      == owed_for(receipt, item, @arrived.count(item), @credited_for(item))
     shortfall += max(i128(price) - (@credited.get(item) else 0), 0)
   }
 
   shortfall
 }
 
-fn share(amount: Int, part: Int, whole: Int) -> Int {
+// The part's share of the amount, rounded up.
+fn prorate(amount: Int, part: Int, whole: Int) -> Int {
   claim if amount >= 0 and part >= 0 and whole > 0 {
     result == rounded_up(amount * part, whole) and result >= 0
   }
@@ -165,7 +126,7 @@ pub proof fn more_leaves_less_owed(
 
   ordered = quantity_of(receipt.lines, item)
   price = price_of(receipt.lines, item)
-  share_grows(
+  prorated_grows(
     receipt.total,
     rounded_up(price * max(ordered - more_arrived, 0), ordered),
     rounded_up(price * max(ordered - arrived, 0), ordered),
@@ -173,7 +134,7 @@ pub proof fn more_leaves_less_owed(
   )
 }
 
-proof fn share_grows(amount: Int, part: Int, larger_part: Int, whole: Int) {
+proof fn prorated_grows(amount: Int, part: Int, larger_part: Int, whole: Int) {
   require amount >= 0, part <= larger_part
   claim rounded_up(amount * part, whole) <= rounded_up(amount * larger_part, whole)
 }

@@ -1,4 +1,4 @@
-import ./records { Amount, Quantity, max_amount }
+import ./records { Amount, Packed, Quantity, max_amount }
 
 // A teapot for 60.00 and four mugs for 40.00, on two lines.
 fn lines() -> List<Line> {
@@ -11,7 +11,7 @@ fn lines() -> List<Line> {
 
 fn owed(total: Amount, arrived: [Str], mugs_refunded: Amount) -> Int {
   var tally = Tally.new()
-  for item in arrived { tally.add_parcel([Packed { item, quantity: 1 }]) }
+  for item in arrived { tally.arrived.add_parcel([Packed { item, quantity: 1 }]) }
   tally.add_refund([Credit { item: "mug", amount: mugs_refunded }])
   Int(tally.shortfall(Receipt { total, lines: lines() }))
 }
@@ -35,7 +35,7 @@ test owed {
 test "the largest amounts and quantities are priced exactly" {
   quantity = Quantity(u32.max_value())
   var tally = Tally.new()
-  tally.add_parcel([Packed { item: "pin", quantity: quantity / 3 }])
+  tally.arrived.add_parcel([Packed { item: "pin", quantity: quantity / 3 }])
   receipt = Receipt {
     total: max_amount,
     lines: [Line { item: "pin", quantity, amount: max_amount }],

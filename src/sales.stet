@@ -1,6 +1,6 @@
 // The order that a payment was for, as far as the amounts depend on it.
-import ./goods { Counts, count_in }
-import ./records { Amount, Document, Line, ListedPayment, OrderRecord, Packed, Payment }
+import ./counts { Counts }
+import ./records { Amount, Document, ListedPayment, OrderRecord, Payment }
 
 // `others` is the sum of the order's other payments, which may be 0 even if it has some.
 // `awaited` has the goods on their receipts that their own parcels didn't deliver.
@@ -14,7 +14,7 @@ pub fn Sale.of(payment: Payment, usable: [Document]) -> Sale {
       and result.others == paid_by_others(payment, record)
       and result.has_other_payments == (record.payments.size >= 2)
       and every item: Text {
-        count_in(result.awaited, item) == awaited_of(payment, record.payments, usable, item)
+        result.awaited.count(item) == awaited_of(payment, record.payments, usable, item)
       }
   } else {
     result.total == payment.amount and result.others == 0 and not result.has_other_payments
@@ -73,7 +73,7 @@ spec fn most_sold(documents: [Document], item: Text) -> Int {
   claim result >= 0
 
   last = documents.last() else return 0
-  sold = if last.details is :receipt(receipt) { goods.quantity_of(receipt.lines, item) } else { 0 }
+  sold = if last.details is :receipt(receipt) { counts.quantity_of(receipt.lines, item) } else { 0 }
   max(most_sold(documents[..documents.size - 1], item), sold)
 }
 
@@ -81,85 +81,47 @@ spec fn packed_in(document: Document, item: Text) -> Int {
   claim result >= 0
 
   :delivery(parcel) = document.details else return 0
-  if parcel.contents is :items(contents) { goods.packed_of(contents, item) } else { 0 }
+  if parcel.contents is :items(contents) { counts.packed_of(contents, item) } else { 0 }
 }
 
 fn awaited_by_others(payment: Payment, payments: [ListedPayment], usable: [Document]) -> Counts {
   claim every item: Text {
-    count_in(result, item) == awaited_of(payment, payments, usable, item)
+    result.count(item) == awaited_of(payment, payments, usable, item)
   }
 
   groups = usable.group_by(one => one.purchase.transaction)
   var awaited = Counts()
   for at, listed in payments {
     invariant every item: Text {
-      count_in(awaited, item) == awaited_of(payment, payments[..at], usable, item)
+      awaited.count(item) == awaited_of(payment, payments[..at], usable, item)
     }
 
     if listed.transaction == payment.transaction { continue }
     documents = groups.get(listed.transaction) else continue
     prove documents == usable.filter(one => one.purchase.transaction == listed.transaction)
-    add_counts(edit awaited, undelivered(documents))
+    awaited.add(undelivered(documents))
   }
 
   awaited
 }
 
-fn add_counts(edit total: Counts, more: Counts) {
-  claim every item: Text {
-    count_in(total, item) == count_in(old total, item) + count_in(more, item)
-  }
-
-  for item, quantity in more { total.get_or_insert(item, 0) += quantity }
-}
-
 fn undelivered(documents: [Document]) -> Counts {
-  claim every item: Text { count_in(result, item) == undelivered_of(documents, item) }
+  claim every item: Text { result.count(item) == undelivered_of(documents, item) }
 
-  var left = Counts()
-  for document in documents {
-    if document.details is :receipt(receipt) { raise_to(edit left, receipt.lines) }
-  }
-
+  var sold = Counts(), delivered = Counts()
   for at, document in documents {
+    invariant not documents[..at].any(one => has_everything(one))
     invariant every item: Text {
-      count_in(left, item)
-        == max(most_sold(documents, item) - documents[..at].sum(one => packed_in(one, item)), 0)
+      sold.count(item) == most_sold(documents[..at], item)
+        and delivered.count(item) == documents[..at].sum(one => packed_in(one, item))
     }
 
+    if document.details is :receipt(receipt) { sold.raise_to(Counts.sold_on(receipt.lines)) }
     :delivery(parcel) = document.details else continue
     :items(contents) = parcel.contents else return Counts()
-    take_off(edit left, contents)
+    delivered.add_parcel(contents)
   }
 
-  left
-}
-
-fn raise_to(edit counts: Counts, lines: [Line]) {
-  claim every item: Text {
-    if count_in(old counts, item) >= 0 {
-      count_in(counts, item) == max(count_in(old counts, item), goods.quantity_of(lines, item))
-    }
-  }
-
-  var sold = Counts()
-  for at, line in lines {
-    invariant every item: Text { count_in(sold, item) == goods.quantity_of(lines[..at], item) }
-
-    sold.get_or_insert(line.item, 0) += line.quantity
-  }
-
-  for item, quantity in sold { counts[item] = max(counts.get(item) else 0, quantity) }
-}
-
-fn take_off(edit counts: Counts, contents: [Packed]) {
-  claim every item: Text {
-    if count_in(old counts, item) >= 0 {
-      count_in(counts, item) == max(count_in(old counts, item) - goods.packed_of(contents, item), 0)
-    }
-  }
-
-  for packed in contents {
-    if edit counts.get(packed.item) is some(count) { count = max(count - packed.quantity, 0) }
-  }
+  sold.take_off(delivered)
+  sold
 }
