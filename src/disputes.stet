@@ -6,7 +6,7 @@ import ./amounts { Split }
 import ./backing
 import ./belonging
 import ./defenses
-import ./evidence { Exhibit }
+import ./evidence { Exhibit, Goal }
 import ./liability { Liability }
 import ./matching { Links }
 import ./reasons { Defense, Reason, Requirement, Rules }
@@ -100,14 +100,7 @@ pub fn judge(rules: Rules, case: Case) -> Verdict {
   claim if succeeds {
     every exhibit in result.evidence {
       not exhibit.purposes.is_empty() and every purpose in exhibit.purposes {
-        evidence.serves(
-          dispute,
-          order,
-          links,
-          exhibit.document,
-          requirements(result.defense),
-          purpose,
-        )
+        evidence.serves(goal_of(dispute, order, links, result), exhibit.document, purpose)
       }
     }
   }
@@ -176,7 +169,11 @@ pub fn judge(rules: Rules, case: Case) -> Verdict {
             and other.document.purchase.order == link.document.purchase.order
         )
           and (link.purposes != [:link]
-            or evidence.is_only_link(dispute, links, evidence.documents_of(result.evidence), at))
+            or evidence.is_only_link(
+              goal_of(dispute, order, links, result),
+              evidence.documents_of(result.evidence),
+              at,
+            ))
       }
     }
   }
@@ -205,14 +202,14 @@ pub fn judge(rules: Rules, case: Case) -> Verdict {
     chosen = requirements(result.defense)
     backing.is_best(dispute, order, usable, chosen, result.split)
       and backing.is_best(dispute, order, list, chosen, result.split)
-      and evidence.has_no_spare(dispute, order, links, list, chosen, result.split)
+      and evidence.has_no_spare(goal_of(dispute, order, links, result), list)
   }
 
   // A list that leaves out a usable order record loses no document or money if it's judged alone.
   claim if succeeds and evidence.names_record(usable) {
     list = evidence.documents_of(result.evidence)
     evidence.names_record(list)
-      or evidence.holds_alone(dispute, list, requirements(result.defense), result.split)
+      or evidence.holds_alone(goal_of(dispute, order, links, result), list)
   }
 
   // No defense would contest more, and one is named just if something is contested.
@@ -295,14 +292,11 @@ pub fn judge(rules: Rules, case: Case) -> Verdict {
   findings =
     reason.defenses.map(defense => try_defense(case.dispute, sale, screened.usable, defense))
   defense = strongest(findings)
-  requires = requirements(defense)
-  listed =
-    evidence.select(case.dispute, sale, screened.links, screened.usable, requires, reason.defenses)
-
-  // The amounts come from the list alone, since that's all that the issuer will see.
-  sent = listed.map(exhibit => exhibit.document)
-  split = defenses.assess(case.dispute, sale, sent, requires)
-  prove sent == evidence.documents_of(listed)
+  goal = Goal.of(case.dispute, sale, screened.links, screened.usable, requirements(defense))
+  listed = evidence.select(goal, screened.usable, reason.defenses)
+  split = goal.split
+  spec requires = goal.requires
+  spec sent = evidence.documents_of(listed)
 
   // A document that was listed twice would have been given twice, and refused for its id.
   prove every document: Document { case.documents.count_of(document) <= 1 }
@@ -311,30 +305,30 @@ pub fn judge(rules: Rules, case: Case) -> Verdict {
     if defense == finding.defense { finding.contested == split.contested }
   } by {
     prove every other: Split {
-      if backing.is_best(dispute, sale, usable, requires, other) { other == split }
+      if backing.is_best(dispute, goal.sale, usable, requires, other) { other == split }
     }
   }
 
   prove every record in usable {
     if record.details is :order(whole) and split.contested > 0 {
-      leaves_room(dispute, sale, whole, sent, requires, split.contested)
+      leaves_room(dispute, goal.sale, whole, sent, requires, split.contested)
     }
   } by {
     record_gives_sale(dispute, case.documents, record)
     if record.details is :order(whole) {
       backing_leaves_room(
         dispute,
-        sale,
+        goal.sale,
         whole,
         sent,
         requires,
         split.contested,
-        split.contested + amounts.paid_for_goods(dispute.payment, sale, sent),
+        split.contested + amounts.paid_for_goods(dispute.payment, goal.sale, sent),
       )
     }
   }
 
-  proof refunds_are_this_payments(dispute, sale, case.documents)
+  proof refunds_are_this_payments(dispute, goal.sale, case.documents)
 
   // The usable documents go by one order between them, so any link among them serves for all.
   prove every link in usable {
@@ -356,13 +350,13 @@ pub fn judge(rules: Rules, case: Case) -> Verdict {
   // A refund that goes by no order is another payment's, so the order record is its link.
   prove every one in sent {
     if belonging.needs_link(dispute.payment, one) and one.purchase.order is none {
-      amounts.is_other_refund(dispute.payment, sale, one) and evidence.names_record(sent)
+      amounts.is_other_refund(dispute.payment, goal.sale, one) and evidence.names_record(sent)
     }
   } by {
-    orderless_refund_is_anothers(dispute, sale, case.documents, one)
+    orderless_refund_is_anothers(dispute, goal.sale, case.documents, one)
   }
 
-  prove evidence.has_link(dispute, links, sent)
+  prove evidence.has_link(goal, sent)
   prove every one in sent {
     belonging.is_tied(dispute.payment, case.documents, sent, one)
   }
@@ -405,6 +399,10 @@ pub proof fn noise_changes_no_verdict(rules: Rules, noisy: Case, quiet: Case) {
 
   matching.links_ignore_noise(noisy.dispute.payment, noisy.documents)
   usability.noise_is_never_used(noisy.dispute, noisy.documents)
+}
+
+spec fn goal_of(dispute: Dispute, sale: Sale, links: Links, verdict: Verdict) -> Goal {
+  Goal { dispute, sale, links, requires: requirements(verdict.defense), split: verdict.split }
 }
 
 // Whether the finding contests all that the documents allow and no more, and names what they lack.

@@ -3,11 +3,13 @@ import ./samples {
   bill_to, document, order_record, packed, parcel, parcel_to, receipt, refund, terminal,
 }
 
-fn listed(requires: [Requirement], usable: [Document]) -> List<(Name, List<Purpose>)> {
+fn goal_of(requires: [Requirement], usable: [Document]) -> Goal {
   links = Links.of(samples.payment(), usable)
-  sale = Sale.of(samples.payment(), usable)
-  select(samples.dispute(), sale, links, usable, requires, [])
-    .map(one => (one.document.id, one.purposes))
+  Goal.of(samples.dispute(), Sale.of(samples.payment(), usable), links, usable, copy requires)
+}
+
+fn listed(requires: [Requirement], usable: [Document]) -> List<(Name, List<Purpose>)> {
+  select(goal_of(requires, usable), usable, []).map(one => (one.document.id, one.purposes))
 }
 
 fn ids(requires: [Requirement], usable: [Document]) -> List<Name> {
@@ -135,12 +137,9 @@ test "the order record is listed if the amounts would differ, with the rest in t
 test "the order record is listed if another defense would contest more without it" {
   slip = document("slip", terminal(amount: 7000))
   usable = [slip, document("box", parcel()), order_record(7000)]
-  dispute = samples.dispute()
-  sale = Sale.of(dispute.payment, usable)
-  links = Links.of(dispute.payment, usable)
-  rivals = [Defense { name: "rival", requires: [:delivered] }]
+  all_defenses = [Defense { name: "other", requires: [:delivered] }]
   expect ids([:approved, :delivered], usable) == ["slip", "box"]
-  expect select(dispute, sale, links, usable, [:approved, :delivered], rivals)
+  expect select(goal_of([:approved, :delivered], usable), usable, all_defenses)
       .map(one => one.document.id)
     == ["sale", "slip", "box"]
 }
@@ -153,10 +152,10 @@ test "an uncertain parcel doesn't take the record's place as the link" {
     document("bill", receipt(), none, "7"),
     order_record(),
   ]
-  dispute = samples.dispute()
-  sale = Sale.of(dispute.payment, usable)
-  links = Links.of(dispute.payment, [twin])
-  expect select(dispute, sale, links, usable, [:receipt, :delivered], [])
-      .map(one => one.document.id)
-    == ["sale", "box", "bill"]
+  goal = Goal {
+    ..goal_of([:receipt, :delivered], usable),
+    links: Links.of(samples.payment(), [twin]),
+  }
+
+  expect select(goal, usable, []).map(one => one.document.id) == ["sale", "box", "bill"]
 }
