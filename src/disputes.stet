@@ -6,13 +6,15 @@ import ./amounts { Split }
 import ./backing
 import ./belonging
 import ./defenses
-import ./evidence { Exhibit, Goal }
+import ./evidence { Exhibit }
+import ./goals { Goal }
 import ./liability { Liability }
 import ./matching { Links }
 import ./reasons { Defense, Reason, Requirement, Rules }
 import ./records { Amount, Case, Dispute, Document, Name, OrderRecord, Payment }
 import ./sales { Sale }
 import ./screening { SetAside }
+import ./sufficiency
 import ./usability
 
 pub data Verdict {
@@ -156,7 +158,7 @@ pub fn judge(rules: Rules, case: Case) -> Verdict {
 
   // Another payment's refund is never listed without the record that shows whose it is.
   claim if succeeds and result.evidence.any(exhibit => exhibit.purposes.has(:other_refund)) {
-    evidence.names_record(evidence.documents_of(result.evidence))
+    sufficiency.names_record(evidence.documents_of(result.evidence))
   }
 
   // Any other link is listed only for a listed document that goes by its order number, and one
@@ -169,7 +171,7 @@ pub fn judge(rules: Rules, case: Case) -> Verdict {
             and other.document.purchase.order == link.document.purchase.order
         )
           and (link.purposes != [:link]
-            or evidence.is_only_link(
+            or sufficiency.is_only_link(
               goal_of(dispute, order, links, result),
               evidence.documents_of(result.evidence),
               at,
@@ -202,14 +204,14 @@ pub fn judge(rules: Rules, case: Case) -> Verdict {
     chosen = requirements(result.defense)
     backing.is_best(dispute, order, usable, chosen, result.split)
       and backing.is_best(dispute, order, list, chosen, result.split)
-      and evidence.has_no_spare(goal_of(dispute, order, links, result), list)
+      and sufficiency.has_no_spare(goal_of(dispute, order, links, result), list)
   }
 
   // A list that leaves out a usable order record loses no document or money if it's judged alone.
-  claim if succeeds and evidence.names_record(usable) {
+  claim if succeeds and sufficiency.names_record(usable) {
     list = evidence.documents_of(result.evidence)
-    evidence.names_record(list)
-      or evidence.holds_alone(goal_of(dispute, order, links, result), list)
+    sufficiency.names_record(list)
+      or sufficiency.holds_alone(goal_of(dispute, order, links, result), list)
   }
 
   // No defense would contest more, and one is named just if something is contested.
@@ -350,13 +352,13 @@ pub fn judge(rules: Rules, case: Case) -> Verdict {
   // A refund that goes by no order is another payment's, so the order record is its link.
   prove every one in sent {
     if belonging.needs_link(dispute.payment, one) and one.purchase.order is none {
-      amounts.is_other_refund(dispute.payment, goal.sale, one) and evidence.names_record(sent)
+      amounts.is_other_refund(dispute.payment, goal.sale, one) and sufficiency.names_record(sent)
     }
   } by {
     orderless_refund_is_anothers(dispute, goal.sale, case.documents, one)
   }
 
-  prove evidence.has_link(goal, sent)
+  prove sufficiency.has_link(goal, sent)
   prove every one in sent {
     belonging.is_tied(dispute.payment, case.documents, sent, one)
   }

@@ -1,3 +1,4 @@
+import ./matching { Links }
 import ./records { Delivery, Line, Name, Receipt }
 import ./samples {
   bill_to, document, order_record, packed, parcel, parcel_to, receipt, refund, terminal,

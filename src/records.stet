@@ -49,6 +49,8 @@ pub data Document { id: Name, date: time.Date, purchase: Reference, details: Det
     not (details is :order(record) and record.payments.any(listed => listed.date < date)),
     "a payment can't be from before its order was opened"
 
+pub fn Document.is_order_record(self) -> Bool { @details is :order(_) }
+
 // What a document says about the purchase that it concerns.
 pub data Reference {
   merchant: Name,
