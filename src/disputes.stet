@@ -198,20 +198,11 @@ pub fn judge(rules: Rules, case: Case) -> Verdict {
     }
   }
 
-  // The list gives the same amounts as all the usable documents, and has none to spare.
+  // The list gives the same amounts as all the usable documents, and has none to spare. If it
+  // leaves out a usable order record, it loses no document or money when it's judged alone.
   claim if succeeds {
     list = evidence.documents_of(result.evidence)
-    chosen = requirements(result.defense)
-    backing.is_best(dispute, order, usable, chosen, result.split)
-      and backing.is_best(dispute, order, list, chosen, result.split)
-      and sufficiency.has_no_spare(goal_of(dispute, order, links, result), list)
-  }
-
-  // A list that leaves out a usable order record loses no document or money if it's judged alone.
-  claim if succeeds and sufficiency.names_record(usable) {
-    list = evidence.documents_of(result.evidence)
-    sufficiency.names_record(list)
-      or sufficiency.holds_alone(goal_of(dispute, order, links, result), list)
+    sufficiency.is_enough(goal_of(dispute, order, links, result), usable, list)
   }
 
   // No defense would contest more, and one is named just if something is contested.

@@ -13,7 +13,7 @@ import ./reasons { Defense, Requirement }
 import ./records { Case, Document }
 import ./sales { Sale }
 import ./screening
-import ./sufficiency { names_record }
+import ./sufficiency { TheirParcels, names_record }
 
 // Whatever its rules list, every reason also requires proof of any refund that's claimed, be it
 // this payment's or an `other_refund` of its order, a `link` from the payment to any order number
@@ -90,7 +90,7 @@ pub fn select(goal: Goal, usable: [Document], all_defenses: [Defense]) -> List<E
     needed_has_purpose(goal, chosen, at)
   }
 
-  kept = settle_record(goal, pruned.documents, usable, all_defenses)
+  kept = settle_record(goal, pruned.documents, pruned.theirs, usable, all_defenses)
   prove every document in kept { usable.has(document) }
 
   prove every receipt in kept {
@@ -154,11 +154,13 @@ fn label(goal: Goal, kept: [Document], doors: Set<Text>) -> List<Exhibit> {
 fn settle_record(
   goal: Goal,
   pruned: [Document],
+  theirs: TheirParcels,
   usable: [Document],
   all_defenses: [Defense],
 ) -> List<Document> {
-  proved require sufficiency.is_lean(goal, pruned) and sufficiency.records_link(goal, pruned)
-  claim sufficiency.is_lean(goal, result)
+  proved require sufficiency.is_lean(goal, pruned, theirs)
+    and sufficiency.records_link(goal, pruned)
+  claim sufficiency.is_lean(goal, result, theirs)
   claim sufficiency.is_drawn_from(result, pruned)
   claim every document in result { pruned.has(document) }
   claim every document in pruned { result.has(document) or document.details is :order(_) }
@@ -177,12 +179,12 @@ fn settle_record(
       and goal.has_link(rest)
       and goal.gives_split(rest)
       and is_judged_alike(goal, rest, all_defenses) {
-    proof sufficiency.stays_lean(goal, pruned, at)
+    proof sufficiency.stays_lean(goal, pruned, at, theirs)
     return rest
   }
 
   sorted = in_case_order(pruned, usable)
-  proof sufficiency.lean_in_any_order(goal, pruned, sorted)
+  proof sufficiency.lean_in_any_order(goal, pruned, sorted, theirs)
   sorted
 }
 

@@ -1,5 +1,5 @@
 // What a list has to do, and the tests that choosing it takes. A test that has the name of a
-// definition in sufficiency.stet is proved to give that one's answer.
+// definition in sufficiency.stet is proved against it.
 import ./amounts { Split }
 import ./defenses
 import ./matching { Links }
@@ -69,6 +69,8 @@ pub fn Goal.goes_with_receipt(self, documents: [Document], parcel: Document) -> 
 
 // Without its parcels, another payment's receipt may seem to await this payment's goods.
 pub fn Goal.backs_less_alone(self, documents: [Document]) -> Bool {
+  claim if result { sufficiency.backs_less_alone(self, documents) }
+
   if not @sale.has_other_payments { return false }
   alone = Sale.of(@dispute.payment, documents)
   defenses.assess(@dispute, alone, documents, @requires).contested < @split.contested

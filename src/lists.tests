@@ -4,7 +4,8 @@ import ./addresses
 import ./amounts { Split }
 import ./disputes { Verdict }
 import ./model
-import ./plans { Plan }
+import ./plans { Plan, Sheet }
+import ./reasons { Defense }
 import ./records { Document }
 import ./samples
 
@@ -99,20 +100,119 @@ fn Listing.needs(self, document: Document) -> Bool {
   }
 }
 
-// Whether it's a parcel for goods that T5's listed receipt could otherwise take from another.
-fn Listing.goes_with_receipt(self, parcel: Document) -> Bool {
+// Whether it's a parcel of the other payment, T5, that the amounts don't depend on.
+fn Listing.is_their_extra_parcel(self, parcel: Document, documents: [Document]) -> Bool {
   parcel.details is :delivery(_)
     and parcel.purchase.transaction == "T5"
-    and @listed.any(one => one.details is :receipt(_) and one.purchase.transaction == "T5")
-    and @plan.sheets.any(sheet => sheet.paper.kind == :parcel and sheet.tie.transaction_id is none)
+    and @modeled_split(documents.filter(one => one != parcel)) == @verdict.split
 }
 
-test "no listed document can be spared" (seed: u64) {
+fn Listing.without_their_extra_parcels(self) -> List<Document> {
+  var rest = copy @listed
+  for parcel in @listed.reversed() {
+    if @is_their_extra_parcel(parcel, rest) { rest.retain(one => one != parcel) }
+  }
+
+  rest
+}
+
+// Whether it's such a parcel, or the receipt with the address that one went to.
+fn Listing.is_listed_for_their_parcel(self, document: Document) -> Bool {
+  rest = @listed.filter(one => one != document)
+  @is_their_extra_parcel(document, @listed)
+    or (not addresses.agree(rest)
+      and addresses.agree(rest.filter(one => not @is_their_extra_parcel(one, @listed))))
+}
+
+test "no listed document can be spared, apart from another payment's extra parcels" (seed: u64) {
   for_listings(seed, listing => {
     for document in listing.without_record() {
-      expect listing.needs(document) or listing.goes_with_receipt(document)
+      expect listing.needs(document) or listing.is_listed_for_their_parcel(document)
     }
   })
+}
+
+fn Listing.backs_less_alone(self, documents: [Document]) -> Bool {
+  @split_alone(documents).contested < @verdict.split.contested
+}
+
+fn Listing.would_do(self, documents: [Document]) -> Bool {
+  addresses.agree(documents) and @modeled_split(documents) == @verdict.split
+}
+
+// Whether `chosen` and that many more of `rest` make a list that has nothing to spare, and yet
+// backs less when it's judged alone.
+fn Listing.has_weak_list(self, chosen: [Document], rest: [Document], more: Int) -> Bool {
+  if more == 0 {
+    return @would_do(chosen)
+      and not chosen.any(spare => @would_do(chosen.filter(one => one != spare)))
+      and @backs_less_alone(@record() + chosen)
+  }
+
+  for at in 0..rest.size {
+    if @has_weak_list(chosen + [rest[at]], rest[at + 1..], more - 1) { return true }
+  }
+
+  false
+}
+
+// The list that would otherwise be sent is nearly always this one, less those parcels. But the list
+// is chosen afresh to take them in, so it may have been any other.
+fn Listing.would_otherwise_back_less(self) -> Bool {
+  if @backs_less_alone(@without_their_extra_parcels()) { return true }
+  counted = model.counted(@plan)
+  usable = @plan.documents().filter(one => counted.any(sheet => sheet.id == one.id))
+  for size in 1..=usable.size {
+    if @has_weak_list([], usable, size) { return true }
+  }
+
+  false
+}
+
+test "another payment's extra parcels are listed only if the list alone would otherwise back less" (
+  seed: u64,
+) {
+  for_listings(seed, listing => {
+    rest = listing.without_their_extra_parcels()
+    if rest == listing.listed { return }
+    expect rest.any(one => one.details is :receipt(_) and one.purchase.transaction == "T5")
+    expect listing.would_otherwise_back_less()
+  })
+}
+
+test "the generated lists sometimes have another payment's extra parcels" {
+  var rng = random.new(1), found = 0
+  for _ in 0..1000 {
+    listing = Listing.of(Plan.draw_installments(edit rng))
+    if listing.without_their_extra_parcels() != listing.listed { found += 1 }
+  }
+
+  expect found >= 5
+}
+
+// At first the loose teapot is chosen, with T5's bill for its address, which backs less alone.
+test "a list that's chosen afresh may keep another payment's bill and parcel for each other" {
+  defense = Defense { name: "defense", requires: [:itemized_receipt, :delivered] }
+  listing = Listing.of(Plan {
+    disputed: 10_000,
+    gives_order: false,
+    already_paid: none,
+    defenses: [defense],
+    ledger: :half_paid,
+    sheets: [
+      Sheet { id: "note", paper: :final_for_50, tie: :order, address: :ash },
+      Sheet { id: "teapot", paper: :teapot, tie: :transaction, address: :ash },
+      Sheet { id: "loose teapot", paper: :teapot, tie: :order, address: :oak },
+      Sheet { id: "their bill", paper: :bill, tie: :other_payment, address: :oak },
+      Sheet { id: "their teapot", paper: :teapot, tie: :other_payment, address: :oak },
+      Sheet { id: "bill", paper: :bill_for_90, tie: :both, address: :elm },
+    ],
+  })
+
+  expect listing.listed.map(one => one.id)
+    == ["sale", "note", "teapot", "their bill", "their teapot", "bill"]
+  expect not listing.backs_less_alone(listing.without_their_extra_parcels())
+  expect listing.would_otherwise_back_less()
 }
 
 // Whether the rest would be judged otherwise without the order record.

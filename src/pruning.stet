@@ -4,22 +4,24 @@ import ./backing
 import ./goals { Goal }
 import ./records { Case, Document }
 import ./screening
-import ./sufficiency { names_record }
-
-// When another payment's parcels are kept: only if they're needed, like any document, or for as
-// long as one of that payment's receipts is.
-type TheirParcels = if_needed | with_receipt
+import ./sufficiency { TheirParcels, names_record }
 
 // `doors` has the parcels' addresses, if receipts have to account for them.
-pub data Pruned { documents: List<Document>, doors: Set<Text> }
+pub data Pruned { documents: List<Document>, doors: Set<Text>, theirs: TheirParcels }
 
 // The order record is always kept.
 pub fn prune(goal: Goal, ranked: [Document]) -> Pruned {
   proved require sufficiency.gives_split(goal, ranked) and sufficiency.stand_alone(goal, ranked)
   proved require sufficiency.are_ranked(goal, ranked)
   claim is_pruned_from(goal, ranked, result)
+  claim if result.theirs == :with_receipt { sufficiency.needs_their_parcels(goal, ranked) }
 
-  var pruned = Pruned { documents: prune_in_one_pass(goal, ranked), doors: Set() }
+  var pruned = Pruned {
+    documents: prune_in_one_pass(goal, ranked),
+    doors: Set(),
+    theirs: :if_needed,
+  }
+
   if not addresses.agree(pruned.documents) { pruned = prune_again(goal, ranked, :if_needed) }
   if goal.backs_less_alone(pruned.documents) { pruned = prune_again(goal, ranked, :with_receipt) }
   pruned
@@ -30,7 +32,7 @@ pub fn prune(goal: Goal, ranked: [Document]) -> Pruned {
 pub spec fn is_pruned_from(goal: Goal, ranked: [Document], pruned: Pruned) -> Bool {
   kept = pruned.documents
   sufficiency.is_drawn_from(kept, ranked)
-    and sufficiency.is_lean(goal, kept)
+    and sufficiency.is_lean(goal, kept, pruned.theirs)
     and names_record(kept) == names_record(ranked)
     and (every at in 0..kept.size {
       sufficiency.is_needed(goal, kept, at)
@@ -51,7 +53,7 @@ pub spec fn vouches(receipt: Document, doors: Set<Text>) -> Bool {
 // The slower way, for the rare list that one pass leaves wanting.
 fn prune_again(goal: Goal, ranked: [Document], theirs: TheirParcels) -> Pruned {
   proved require sufficiency.gives_split(goal, ranked) and sufficiency.stand_alone(goal, ranked)
-  claim is_pruned_from(goal, ranked, result)
+  claim is_pruned_from(goal, ranked, result) and result.theirs == theirs
 
   documents = prune_in_passes(goal, ranked, theirs)
   doors = doors_of(documents)
@@ -67,7 +69,7 @@ fn prune_again(goal: Goal, ranked: [Document], theirs: TheirParcels) -> Pruned {
     }
   }
 
-  Pruned { documents, doors }
+  Pruned { documents, doors, theirs }
 }
 
 fn doors_of(documents: [Document]) -> Set<Text> {
@@ -118,7 +120,7 @@ fn prune_in_passes(goal: Goal, ranked: [Document], theirs: TheirParcels) -> List
   claim every document in result { ranked.has(document) }
   claim sufficiency.is_drawn_from(result, ranked)
   claim sufficiency.gives_split(goal, result) and sufficiency.stand_alone(goal, result)
-  claim sufficiency.has_no_spare(goal, result)
+  claim sufficiency.has_no_spare(goal, result, theirs)
   claim names_record(result) == names_record(ranked)
 
   var kept = copy ranked
@@ -128,7 +130,7 @@ fn prune_in_passes(goal: Goal, ranked: [Document], theirs: TheirParcels) -> List
       invariant kept.size <= size_before and every document in kept { ranked.has(document) }
       invariant sufficiency.gives_split(goal, kept) and sufficiency.stand_alone(goal, kept)
       invariant kept.size < size_before
-        or every tried in at..kept.size { sufficiency.is_vital(goal, kept, tried) }
+        or every tried in at..kept.size { sufficiency.is_vital(goal, kept, tried, theirs) }
 
       if at >= kept.size or kept[at].is_order_record() { continue }
       if theirs == :with_receipt and goal.goes_with_receipt(kept, kept[at]) { continue }

@@ -9,16 +9,7 @@ pub data Sale { total: Amount, others: i128, has_other_payments: Bool, awaited: 
 
 // With no order record, the payment is taken to be for the whole order.
 pub fn Sale.of(payment: Payment, usable: [Document]) -> Sale {
-  claim if usable.first_where(one => one.details is :order(_))?.details is some(:order(record)) {
-    result.total == record.total
-      and result.others == paid_by_others(payment, record)
-      and result.has_other_payments == (record.payments.size >= 2)
-      and every item: Text {
-        result.awaited.count(item) == awaited_of(payment, record.payments, usable, item)
-      }
-  } else {
-    result.total == payment.amount and result.others == 0 and not result.has_other_payments
-  }
+  claim is_sale_of(payment, usable, result)
 
   for document in usable {
     :order(record) = document.details else continue
@@ -32,6 +23,19 @@ pub fn Sale.of(payment: Payment, usable: [Document]) -> Sale {
   }
 
   Sale { total: payment.amount, others: 0, has_other_payments: false }
+}
+
+pub spec fn is_sale_of(payment: Payment, usable: [Document], sale: Sale) -> Bool {
+  if usable.first_where(one => one.details is :order(_))?.details is some(:order(record)) {
+    sale.total == record.total
+      and sale.others == paid_by_others(payment, record)
+      and sale.has_other_payments == (record.payments.size >= 2)
+      and every item: Text {
+        sale.awaited.count(item) == awaited_of(payment, record.payments, usable, item)
+      }
+  } else {
+    sale.total == payment.amount and sale.others == 0 and not sale.has_other_payments
+  }
 }
 
 fn other_amount(payment: Payment, listed: ListedPayment) -> Amount {

@@ -3,7 +3,7 @@
 part proofs/sufficiency
 
 import ./addresses
-import ./amounts
+import ./amounts { Split }
 import ./backing
 import ./belonging
 import ./goals { Goal }
@@ -11,17 +11,44 @@ import ./records { Document }
 import ./sales { Sale }
 import ./usability
 
+// When another payment's parcels are kept: only if they're needed, like any document, or for as
+// long as one of that payment's receipts is.
+pub type TheirParcels = if_needed | with_receipt
+
 // Whether the list gives the split that all the usable documents do, with none to spare.
 pub spec fn is_enough(goal: Goal, usable: [Document], list: [Document]) -> Bool {
   gives_split(goal, usable)
     and gives_split(goal, list)
-    and has_no_spare(goal, list)
+    and (has_no_spare(goal, list, :if_needed)
+      or (has_no_spare(goal, list, :with_receipt) and needs_their_parcels(goal, usable)))
     and (not names_record(usable) or names_record(list) or holds_alone(goal, list))
 }
 
+// Whether some list that would do, if it weren't for this rule, backs less when it's judged alone.
+pub spec fn needs_their_parcels(goal: Goal, usable: [Document]) -> Bool {
+  any plain: List<Document> {
+    is_drawn_from(plain, usable)
+      and names_record(plain) == names_record(usable)
+      and is_lean(goal, plain, :if_needed)
+      and backs_less_alone(goal, plain)
+  }
+}
+
+// Whether less is contested if the other payments' goods are counted from these documents alone.
+pub spec fn backs_less_alone(goal: Goal, documents: [Document]) -> Bool {
+  goal.sale.has_other_payments and any alone: Sale {
+    sales.is_sale_of(goal.dispute.payment, documents, alone) and any split: Split {
+      backing.is_best(goal.dispute, alone, documents, goal.requires, split)
+        and split.contested < goal.split.contested
+    }
+  }
+}
+
 // Whether the documents give the split by themselves, with none to spare.
-pub spec fn is_lean(goal: Goal, documents: [Document]) -> Bool {
-  gives_split(goal, documents) and stand_alone(goal, documents) and has_no_spare(goal, documents)
+pub spec fn is_lean(goal: Goal, documents: [Document], theirs: TheirParcels) -> Bool {
+  gives_split(goal, documents)
+    and stand_alone(goal, documents)
+    and has_no_spare(goal, documents, theirs)
 }
 
 pub spec fn gives_split(goal: Goal, documents: [Document]) -> Bool {
@@ -73,16 +100,16 @@ pub spec fn is_only_link(goal: Goal, documents: [Document], at: Int) -> Bool {
 
 // Whether the rest would lack a link or an address, or justify less, without any one document but
 // the order record.
-pub spec fn has_no_spare(goal: Goal, documents: [Document]) -> Bool {
-  every at in 0..documents.size { is_vital(goal, documents, at) }
+pub spec fn has_no_spare(goal: Goal, documents: [Document], theirs: TheirParcels) -> Bool {
+  every at in 0..documents.size { is_vital(goal, documents, at, theirs) }
 }
 
 // Whether the document is needed, gives an address that a parcel needs, or goes with its receipt.
-pub spec fn is_vital(goal: Goal, documents: [Document], at: Int) -> Bool {
+pub spec fn is_vital(goal: Goal, documents: [Document], at: Int, theirs: TheirParcels) -> Bool {
   0 <= at < documents.size
     and (is_needed(goal, documents, at)
       or not addresses.are_consistent(documents.without(at))
-      or goes_with_receipt(goal, documents, documents[at]))
+      or (theirs == :with_receipt and goes_with_receipt(goal, documents, documents[at])))
 }
 
 // Whether the document is another payment's parcel, and that payment has a receipt among these.

@@ -38,39 +38,46 @@ pub proof fn stays_needed(goal: Goal, documents: [Document], gone: Int, tried: I
 }
 
 // While the order record was there, no other document was kept as a link. So all are still needed.
-pub proof fn stays_lean(goal: Goal, documents: [Document], gone: Int) {
+pub proof fn stays_lean(goal: Goal, documents: [Document], gone: Int, theirs: TheirParcels) {
   require 0 <= gone < documents.size, documents[gone].details is :order(_)
-  require is_lean(goal, documents), records_link(goal, documents)
+  require is_lean(goal, documents, theirs), records_link(goal, documents)
 
   spec rest = documents.without(gone)
   claim addresses.are_consistent(rest)
-  claim has_no_spare(goal, rest)
+  claim has_no_spare(goal, rest, theirs)
 
   record_has_no_address(documents, gone)
-  stay_vital(goal, documents, gone, rest.size)
+  stay_vital(goal, documents, gone, rest.size, theirs)
 }
 
 // The same as `has_no_spare`, of the first few documents, so that it can be proved by induction.
-spec fn are_vital(goal: Goal, documents: [Document], count: Int) -> Bool {
-  every at in 0..count { is_vital(goal, documents, at) }
+spec fn are_vital(goal: Goal, documents: [Document], count: Int, theirs: TheirParcels) -> Bool {
+  every at in 0..count { is_vital(goal, documents, at, theirs) }
 }
 
-proof fn stay_vital(goal: Goal, documents: [Document], gone: Int, count: Int) {
+proof fn stay_vital(
+  goal: Goal,
+  documents: [Document],
+  gone: Int,
+  count: Int,
+  theirs: TheirParcels,
+) {
   require 0 <= gone < documents.size,
     documents[gone].details is :order(_),
     0 <= count < documents.size
-  require has_no_spare(goal, documents), goal.links.is_link(goal.dispute.payment, documents[gone])
+  require has_no_spare(goal, documents, theirs),
+    goal.links.is_link(goal.dispute.payment, documents[gone])
 
   spec rest = documents.without(gone)
-  claim are_vital(goal, rest, count)
+  claim are_vital(goal, rest, count, theirs)
 
   if count > 0 {
     at = count - 1
-    stay_vital(goal, documents, gone, at)
+    stay_vital(goal, documents, gone, at, theirs)
     was_at = if at < gone { at } else { at + 1 }
     record_at = if at < gone { gone - 1 } else { gone }
     others = documents.without(was_at)
-    prove is_vital(goal, documents, was_at)
+    prove is_vital(goal, documents, was_at, theirs)
     prove rest[at] == documents[was_at] and others[record_at] == documents[gone]
     prove others.without(record_at) == rest.without(at)
     backing.leaving_out(goal.dispute, goal.sale, others, record_at, goal.requires, goal.split)
@@ -85,25 +92,31 @@ proof fn record_has_no_address(documents: [Document], at: Int) {
   prove every one in documents.without(at) { documents.has(one) }
 }
 
-pub proof fn lean_in_any_order(goal: Goal, a: [Document], b: [Document]) {
-  require is_permutation(a, b), is_lean(goal, a)
-  claim is_lean(goal, b)
+pub proof fn lean_in_any_order(goal: Goal, a: [Document], b: [Document], theirs: TheirParcels) {
+  require is_permutation(a, b), is_lean(goal, a, theirs)
+  claim is_lean(goal, b, theirs)
 
   order_changes_nothing(goal, a, b)
   backing.order_is_ignored(goal.dispute, goal.sale, a, b, goal.requires, goal.split)
-  vital_in_any_order(goal, a, b, b.size)
+  vital_in_any_order(goal, a, b, b.size, theirs)
 }
 
-proof fn vital_in_any_order(goal: Goal, a: [Document], b: [Document], count: Int) {
-  require is_permutation(a, b), has_no_spare(goal, a), 0 <= count <= b.size
-  claim are_vital(goal, b, count)
+proof fn vital_in_any_order(
+  goal: Goal,
+  a: [Document],
+  b: [Document],
+  count: Int,
+  theirs: TheirParcels,
+) {
+  require is_permutation(a, b), has_no_spare(goal, a, theirs), 0 <= count <= b.size
+  claim are_vital(goal, b, count, theirs)
 
   if count > 0 {
     at = count - 1
-    vital_in_any_order(goal, a, b, at)
+    vital_in_any_order(goal, a, b, at, theirs)
     if a.find(b[at]) is some(was_at) {
       order_changes_nothing(goal, a.without(was_at), b.without(at))
-      prove is_vital(goal, b, at)
+      prove is_vital(goal, b, at, theirs)
     }
   }
 }
