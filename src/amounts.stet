@@ -130,7 +130,6 @@ pub fn split(dispute: Dispute, sale: Sale, documents: [Document], backed: Amount
   claim result.contested == contestable(dispute, sale, documents, backed)
 
   // The shop doesn't contest what isn't backed, or goods that it has refunded.
-  claim result.contested <= backed
   claim result.contested == 0
     or result.contested + paid_for_goods(dispute.payment, sale, documents) <= backed
 

@@ -48,10 +48,7 @@ pub fn select(goal: Goal, usable: [Document], all_defenses: [Defense]) -> List<E
     }
   }
 
-  claim if result.any(exhibit => exhibit.purposes.has(:other_refund)) {
-    names_record(documents_of(result))
-  }
-
+  // Another payment's refund is never listed without it.
   claim every one in documents_of(result) {
     if goal.is_other_refund(one) { names_record(documents_of(result)) }
   }
@@ -76,9 +73,10 @@ pub fn select(goal: Goal, usable: [Document], all_defenses: [Defense]) -> List<E
   }
 
   ranked = rank(goal, usable)
-  proof backing.order_is_ignored(goal.dispute, goal.sale, ranked, usable, goal.requires, goal.split)
+  proof backing.order_is_ignored(goal.dispute, goal.sale, usable, ranked, goal.requires, goal.split)
 
   pruned = pruning.prune(goal, ranked)
+  proof sufficiency.need_in_any_order(goal, ranked, usable)
   spec chosen = pruned.documents
   prove every document in chosen { usable.has(document) }
 
@@ -93,17 +91,9 @@ pub fn select(goal: Goal, usable: [Document], all_defenses: [Defense]) -> List<E
   kept = settle_record(goal, pruned.documents, pruned.theirs, usable, all_defenses)
   prove every document in kept { usable.has(document) }
 
-  prove every receipt in kept {
-    if vouches(receipt, pruned.doors) {
-      any parcel in kept { addresses.went_to(parcel, receipt) }
-    }
-  }
-
   prove names_record(chosen) == names_record(usable)
-  exhibits = label(goal, kept, pruned.doors)
-  prove sufficiency.is_enough(goal, usable, documents_of(exhibits))
-
-  exhibits
+  proof sufficiency.lean_is_enough(goal, usable, kept, pruned.theirs)
+  label(goal, kept, pruned.doors)
 }
 
 // Says what each document is for.
@@ -112,6 +102,12 @@ fn label(goal: Goal, kept: [Document], doors: Set<Text>) -> List<Exhibit> {
   proved require every at in 0..kept.size {
     has_own_purpose(goal, kept[at], doors)
       or (not names_record(kept) and sufficiency.is_only_link(goal, kept, at))
+  }
+
+  proved require every receipt in kept {
+    if vouches(receipt, doors) {
+      any parcel in kept { addresses.went_to(parcel, receipt) }
+    }
   }
 
   claim documents_of(result) == kept
@@ -138,6 +134,12 @@ fn label(goal: Goal, kept: [Document], doors: Set<Text>) -> List<Exhibit> {
 
   claim every exhibit in result {
     exhibit.purposes.has(:address) == vouches(exhibit.document, doors)
+  }
+
+  claim every exhibit in result {
+    if exhibit.purposes.has(:address) {
+      result.any(other => addresses.went_to(other.document, exhibit.document))
+    }
   }
 
   has_record = kept.any(document => document.is_order_record())

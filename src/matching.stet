@@ -37,6 +37,7 @@ pub type Numbers {
 }
 
 pub fn Numbers.of(payment: Payment, documents: [Document]) -> Numbers {
+  claim Links.of(payment, documents) returns _
   claim identical(result.links, Links.of(payment, documents))
   claim are_links_of(payment, documents, result.links)
   claim every document: Document {

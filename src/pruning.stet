@@ -23,8 +23,10 @@ pub fn prune(goal: Goal, ranked: [Document]) -> Pruned {
   }
 
   if not addresses.agree(pruned.documents) { pruned = prune_again(goal, ranked, :if_needed) }
-  if goal.backs_less_alone(pruned.documents) { pruned = prune_again(goal, ranked, :with_receipt) }
-  pruned
+  if not goal.backs_less_alone(pruned.documents) { return pruned }
+
+  proof sufficiency.short_list_shows_need(goal, ranked, pruned.documents)
+  prune_again(goal, ranked, :with_receipt)
 }
 
 // Whether the documents are enough, with none to spare. One that's only there for its address has
@@ -32,6 +34,7 @@ pub fn prune(goal: Goal, ranked: [Document]) -> Pruned {
 pub spec fn is_pruned_from(goal: Goal, ranked: [Document], pruned: Pruned) -> Bool {
   kept = pruned.documents
   sufficiency.is_drawn_from(kept, ranked)
+    and (every one in kept { ranked.has(one) })
     and sufficiency.is_lean(goal, kept, pruned.theirs)
     and names_record(kept) == names_record(ranked)
     and (every at in 0..kept.size {

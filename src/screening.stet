@@ -26,7 +26,12 @@ pub fn screen(case: Case) -> Screened {
   claim result.usable == usability.usable(case.dispute, case.documents)
   claim result.set_aside.map(aside => aside.id)
     == usability.unusable_ids(case.dispute, case.documents)
+  claim Links.of(case.dispute.payment, case.documents) returns _
   claim identical(result.links, Links.of(case.dispute.payment, case.documents))
+  claim every one: Document {
+    result.links.is_link(case.dispute.payment, one)
+      == belonging.is_link(case.dispute.payment, case.documents, one)
+  }
 
   // No document is lost, or used twice.
   claim result.usable.size + result.set_aside.size == case.documents.size

@@ -17,6 +17,10 @@ pub type TheirParcels = if_needed | with_receipt
 
 // Whether the list gives the split that all the usable documents do, with none to spare.
 pub spec fn is_enough(goal: Goal, usable: [Document], list: [Document]) -> Bool {
+  opaque
+
+  claim if result { gives_split(goal, usable) and gives_split(goal, list) }
+
   gives_split(goal, usable)
     and gives_split(goal, list)
     and (has_no_spare(goal, list, :if_needed)
@@ -26,12 +30,19 @@ pub spec fn is_enough(goal: Goal, usable: [Document], list: [Document]) -> Bool 
 
 // Whether some list that would do, if it weren't for this rule, backs less when it's judged alone.
 pub spec fn needs_their_parcels(goal: Goal, usable: [Document]) -> Bool {
-  any plain: List<Document> {
-    is_drawn_from(plain, usable)
-      and names_record(plain) == names_record(usable)
-      and is_lean(goal, plain, :if_needed)
-      and backs_less_alone(goal, plain)
-  }
+  opaque
+
+  any plain: Choice { falls_short(goal, usable, plain) }
+}
+
+// Some documents, as a value that a claim can say exists.
+spec data Choice { documents: [Document] }
+
+spec fn falls_short(goal: Goal, usable: [Document], plain: Choice) -> Bool {
+  is_drawn_from(plain.documents, usable)
+    and names_record(plain.documents) == names_record(usable)
+    and is_lean(goal, plain.documents, :if_needed)
+    and backs_less_alone(goal, plain.documents)
 }
 
 // Whether less is contested if the other payments' goods are counted from these documents alone.

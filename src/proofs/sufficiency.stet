@@ -1,5 +1,5 @@
 // Why a document that's needed stays so when an earlier one or the order record is left out, or
-// the list is put in another order.
+// the list is put in another order, and why a lean list is enough.
 part of sufficiency
 
 // Whether the documents that need a link come after all the others. That doesn't matter beside an
@@ -128,4 +128,37 @@ proof fn order_changes_nothing(goal: Goal, a: [Document], b: [Document]) {
   claim if justifies(goal, b) { justifies(goal, a) }
 
   backing.order_is_ignored(goal.dispute, goal.sale, b, a, goal.requires, goal.split)
+}
+
+pub proof fn short_list_shows_need(goal: Goal, usable: [Document], plain: [Document]) {
+  require falls_short(goal, usable, Choice { documents: plain })
+  claim needs_their_parcels(goal, usable) by { unfold needs_their_parcels(goal, usable) }
+}
+
+pub proof fn need_in_any_order(goal: Goal, a: [Document], b: [Document]) {
+  require is_permutation(a, b)
+  claim if needs_their_parcels(goal, a) { needs_their_parcels(goal, b) }
+
+  prove names_record(a) == names_record(b)
+  prove every plain: Choice { falls_short(goal, a, plain) == falls_short(goal, b, plain) }
+}
+
+pub proof fn lean_is_enough(
+  goal: Goal,
+  usable: [Document],
+  list: [Document],
+  theirs: TheirParcels,
+) {
+  require gives_split(goal, usable), is_lean(goal, list, theirs)
+  require if theirs == :with_receipt { needs_their_parcels(goal, usable) }
+  require not names_record(usable) or names_record(list) or holds_alone(goal, list)
+
+  claim is_enough(goal, usable, list) by { unfold is_enough(goal, usable, list) }
+
+  if theirs == :if_needed {
+    prove has_no_spare(goal, list, :if_needed)
+  } else {
+    prove theirs == :with_receipt
+    prove has_no_spare(goal, list, :with_receipt)
+  }
 }
