@@ -34,7 +34,8 @@ pub fn Counts.sold_on(lines: [Line]) -> Counts {
   sold
 }
 
-pub fn Counts.count(self, item: Text) -> Int {
+// Pricing goods calls this for each item, each time that pruning tries a list.
+pub inline fn Counts.count(self, item: Text) -> Int {
   claim result >= 0
 
   @by_item.get(item) else 0
