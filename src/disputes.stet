@@ -45,7 +45,8 @@ pub RivalOrderRecords is Shown {
   }
 }
 
-// promises.stet spells out each claim. The rules are those of NOTES.md.
+// promises.stet spells out each claim. The rules are those of NOTES.md. Rule 7 is proved below, and
+// rule 10 in usability.stet, since each compares two cases.
 pub fn judge(rules: Rules, case: Case) -> Verdict {
   claim succeeds == promises.can_be_judged(rules, case)
 

@@ -1,4 +1,5 @@
-// What the verdict on a plan should be, worked out from NOTES.md. It calls none of the library.
+// What the verdict on a plan should be, worked out from README.md and NOTES.md. It calls none of
+// the library.
 import ./amounts { Split }
 import ./liability { Party }
 import ./plans { Ledger, Paper, Plan, Sheet, Stray, Tie }

@@ -1,4 +1,5 @@
-// Which documents NOTES.md says are usable. `screen` is proved to agree, so this mustn't call it.
+// Which documents README.md and NOTES.md say are usable. `screen` is proved to agree, so this
+// mustn't call it.
 part proofs/usability
 
 import ./addresses
@@ -132,8 +133,8 @@ pub spec fn usable(dispute: Dispute, documents: [Document]) -> [Document] {
     documents.has(document) and belonging.belongs(dispute, documents, document)
   }
 
-  // An order number alone is never enough once another payment was approved for it, unless a
-  // usable order record lists that payment.
+  // Rule 1. An order number alone is never enough once another payment was approved for it, unless
+  // a usable order record lists that payment.
   claim every document in result {
     if document.purchase.transaction is none {
       every other in documents {
@@ -229,7 +230,8 @@ pub spec fn usable(dispute: Dispute, documents: [Document]) -> [Document] {
     }
   }
 
-  // The payment's number alone isn't enough from the day that another payment was approved with it.
+  // Rule 1. The payment's number alone isn't enough from the day that another payment was approved
+  // with it.
   claim every document in result {
     if document.details is :refund(_) | :delivery(_)
         and document.purchase.transaction == payment.transaction
