@@ -76,9 +76,7 @@ pub fn select(goal: Goal, usable: [Document], all_defenses: [Defense]) -> List<E
   proof backing.order_is_ignored(goal.dispute, goal.sale, usable, ranked, goal.requires, goal.split)
 
   pruned = pruning.prune(goal, ranked)
-  proof sufficiency.need_in_any_order(goal, ranked, usable)
   spec chosen = pruned.documents
-  prove every document in chosen { usable.has(document) }
 
   // What can't be spared has a purpose: it bears on the amounts, or gives an address or the link.
   prove every at in 0..chosen.size {

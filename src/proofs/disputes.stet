@@ -67,7 +67,6 @@ proof fn promises_follow(case: Case, goal: Goal, verdict: Verdict) {
   refunds_are_this_payments(dispute, goal.sale, case.documents)
   links_agree(case)
   list_is_tied(case, goal, list)
-  readings_agree(case)
   chosen_gives_split(case, goal, verdict)
   blame_has_slip(case, goal, verdict)
 }
@@ -288,8 +287,6 @@ spec fn have_one_reading(case: Case) -> Bool {
     }
   }
 }
-
-proof fn readings_agree(case: Case) { claim have_one_reading(case) }
 
 proof fn orderless_refund_is_anothers(
   dispute: Dispute,

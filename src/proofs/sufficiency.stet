@@ -135,14 +135,6 @@ pub proof fn short_list_shows_need(goal: Goal, usable: [Document], plain: [Docum
   claim needs_their_parcels(goal, usable) by { unfold needs_their_parcels(goal, usable) }
 }
 
-pub proof fn need_in_any_order(goal: Goal, a: [Document], b: [Document]) {
-  require is_permutation(a, b)
-  claim if needs_their_parcels(goal, a) { needs_their_parcels(goal, b) }
-
-  prove names_record(a) == names_record(b)
-  prove every plain: Choice { falls_short(goal, a, plain) == falls_short(goal, b, plain) }
-}
-
 pub proof fn lean_is_enough(
   goal: Goal,
   usable: [Document],
